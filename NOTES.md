@@ -1,0 +1,31 @@
+# Notes
+
+## Open questions
+The brief is silent on these. Each has the answer that the game uses today.
+
+- **Why would anyone take the inner lane?** It's shorter: 8 spaces to the outer lane's 16. The exits are on the outer lane.
+- **How is an exit taken?** By moving out from the outer space beside it. Whoever takes an exit that isn't theirs is out of the race.
+- **Who wins if several take their exits in the same round?** Whoever has told the fewest fibs. If that's level too, they share the win.
+- **What if nobody gives way?** After 30 rounds the race ends in gridlock, with no winner.
+- **What if a driver never answers?** Nobody ever moves for them. After two minutes, a driver who is waiting for them may have them towed out of the race.
+
+## Rules that must always hold
+1. Only the host starts the race, and it takes two to six cars.
+2. Nobody joins a race that has started.
+3. Nobody learns my exit until I take it or the race is over, and it never changes.
+4. Nobody learns my real move, or whether it's a fib, until every driver who is still racing has chosen.
+5. Nobody signals or chooses for me.
+6. No move is chosen until everyone has signaled, and from then on no signal changes.
+7. The move that I sealed can't be changed, and it's the one that's played.
+8. A move that differs from my signal costs one fib, and nothing else does. A third is refused.
+9. A car advances one space, unless it aims for the same space as another, or for the space of a car that has stalled.
+10. Two cars are never on the same space.
+11. Only a driver who takes their own exit wins, and that ends the race. A result never changes.
+
+## Who may see and do what
+- **A visitor** can read how to play, create an account and sign in.
+- **Anyone who is signed in** can host a race. With a race's code they can watch it, or join it before it starts. They can't find a race without its code.
+- **A watcher** sees the cars, the signals, who has chosen, and the moves and fibs of the rounds that are over.
+- **A driver** also sees their own exit and their own sealed move. They can leave before the start, or retire after it.
+- **The host** is a driver who can also add robots, remove drivers and call the race off, all before the start.
+- **Staff and admins** manage accounts. In a race they have no more rights than anyone else.

@@ -1,0 +1,12 @@
+// A race knows each of its cars by its paint, so it has room for as many as there are paints.
+pub table Paint | color: Literal {
+  red           | "#e5484d"
+  blue          | "#3e8bff"
+  white         | "#f1f3f5"
+  green         | "#2fbf71"
+  purple        | "#a472f0"
+  pink          | "#ff8fc7"
+}
+
+pub const min_cars = 2
+pub const max_cars = 6

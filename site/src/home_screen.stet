@@ -1,0 +1,20 @@
+// The first screen, where someone hosts a race or goes back to one of theirs.
+import widgets/relative_time { RelativeTime }
+import ../../src/garage
+import ../../src/lobby
+import ./layout { Shell }
+
+view HomeScreen() at "/" in Shell {
+  live races = await Server.garage.my_races()
+
+  <main class="flow">
+    <button class="primary" on.click={_ = await Server.lobby.host()}>"Host a race"</button>
+    <ul class="list races">
+      for race in @races {
+        <li>
+          <strong>"{race.host_name}’s race"</strong><RelativeTime at={race.opened} is_past={true}/>
+        </li>
+      }
+    </ul>
+  </main>
+}

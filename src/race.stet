@@ -1,0 +1,17 @@
+// A race as it's saved. Anyone who has its code may know all of this.
+import ../share/cars { Paint }
+
+// `user_id` is none for a robot.
+pub data Driver { user_id: Text?, name: Text, paint: Paint }
+
+// A driver's position in `drivers` is called their seat.
+pub data Race { host_id: Text, opened: Moment, drivers: List<Driver> }
+
+pub fn Race.seat_of(self, user_id: Str) -> Int? {
+  @drivers.find_where(driver => driver.user_id == user_id)
+}
+
+pub fn Race.host_name(self) -> Text {
+  @drivers.first_where(driver => driver.user_id == @host_id)?.name
+    else panic("the host can't leave")
+}

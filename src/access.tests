@@ -1,7 +1,9 @@
+import calls { Seen }
 import server/access_test { Customer }
-import server/scenarios { anonymous }
+import server/scenarios { TestClient, anonymous }
 import server/two_worlds
 import ./account { joined, signed_in }
+import ./lobby { Entrant }
 import ./main { play }
 import ./people { invited }
 
@@ -12,6 +14,8 @@ test "each route keeps users apart" with scenarios {
   access_test.run(play, set_up_users, [
     :shared("/_calls/account/join"),
     :shared("/_calls/reset/*"),
+    // A race's code is an invitation, which works for whoever has it.
+    :shared_input("/_calls/watching/* /_calls/lobby/join /_calls/lobby/leave", "code"),
   ])
 }
 
@@ -44,6 +48,7 @@ fn set_up_users(name: Str) -> Customer {
   expect signed_out.post("/_calls/sign_out", "").status() == 204
   ((clerk, _), (leaver, leaver_id)) =
     (invited("clerk-{name}", :staff), invited("left-{name}", :staff))
+  set_up_races(user, clerk)
   Customer {
     people: [user],
     staff: [copy admin, copy clerk],  // They may see every user's data.
@@ -51,4 +56,15 @@ fn set_up_users(name: Str) -> Customer {
     refused: [(signed_out, "/_calls/account/my_name"), (clerk, only_for_admins)],
     leavers: [(leaver, admin.new_call(Server.people.set_disabled(leaver_id, true)))],
   }
+}
+
+// Shows the test one call that works, for each export whose arguments it can't guess.
+fn set_up_races(user: TestClient, friend: TestClient) {
+  theirs = friend.send(Server.lobby.host())
+  user.send(Server.lobby.join(theirs))
+  user.send(Server.lobby.leave(theirs))
+
+  waiting = user.send(Server.lobby.host())
+  for _ in 0..2 { user.send(Server.lobby.add_robot(waiting)) }
+  user.send(Server.lobby.remove(waiting, Seen.of(Entrant { paint: :blue, name: "Gasket" })))
 }

@@ -1,5 +1,8 @@
 // Getting a race together.
+import calls { Seen }
 import server/backend { Tx, User }
+import ../share/cars { Paint }
+import ./access
 import ./account
 import ./race { Driver, Race }
 import ./state { State }
@@ -22,4 +25,61 @@ export mutation host(user: User, edit db: State, edit tx: Tx) -> Text {
   driver = Driver { user_id: user.id, name: account.name_of(db, user.id), paint: :red }
   db.races.insert(code, Race { host_id: user.id, opened: tx.now, drivers: [driver] })
   code
+}
+
+// Joining a race that you're already in does nothing.
+export mutation join(user: User, edit db: State, code: Text) {
+  var race = access.race(db, code)
+  if race.seat_of(user.id) is not none { return }
+  paint = race.free_paint()
+  race.drivers.push(Driver { user_id: user.id, name: account.name_of(db, user.id), paint })
+  db.races.put(code, race)
+}
+
+export mutation leave(user: User, edit db: State, code: Text) {
+  var race = access.race(db, code)
+  seat = race.seat_of(user.id) else return
+  give_up_seat(edit race, seat)
+  db.races.put(code, race)
+}
+
+export mutation add_robot(user: User, edit db: State, code: Text) {
+  var race = access.hosted_race(db, user, code)
+  paint = race.free_paint()
+  race.drivers.push(Driver { user_id: none, name: robot_name(paint), paint })
+  db.races.put(code, race)
+}
+
+table robot_name(paint: Paint) -> Str {
+  :red    => "Sparky"
+  :blue   => "Gasket"
+  :white  => "Hubcap"
+  :green  => "Dipstick"
+  :purple => "Clutch"
+  :pink   => "Bumper"
+}
+
+// A car as the host saw it. Its paint isn't enough, since that may have gone to someone else.
+pub data Entrant { paint: Paint, name: Text }
+
+export mutation remove(user: User, edit db: State, code: Text, seen: Seen<Entrant>) {
+  var race = access.hosted_race(db, user, code)
+  paint = seen.value.paint
+  seat = race.drivers.find_where(driver => driver.paint == paint) else return
+  seen.check_unchanged(Entrant { paint, name: race.drivers[seat].name })
+  give_up_seat(edit race, seat)
+  db.races.put(code, race)
+}
+
+fn give_up_seat(edit race: Race, seat: Int) {
+  if race.drivers[seat].user_id == race.host_id {
+    fail calls.invalid("The host can’t leave, but can call the race off.")
+  }
+
+  _ = race.drivers.remove(seat)
+}
+
+export mutation call_off(user: User, edit db: State, code: Text) {
+  _ = access.hosted_race(db, user, code)
+  db.races.remove(code)
 }

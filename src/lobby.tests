@@ -1,10 +1,16 @@
+import tasks
 import test_tabs { css, open_tab }
-import server/scenarios { anonymous, kill }
+import server/scenarios { TestClient, anonymous, kill }
 import ./account { join_by_form, joined }
 import ./garage
 import ./main { play }
+import ./watching
 
 with scenarios
+
+fn names_in(code: Str, viewer: TestClient) -> List<Text> {
+  viewer.send(Server.watching.show(code)).cars.map(car => car.name)
+}
 
 test "a race is opened once, even if that's asked again after a restart" {
   play(() => {
@@ -18,6 +24,63 @@ test "a race is opened once, even if that's asked again after a restart" {
     expect anonymous().send(Server.lobby.host()) fails e and e.kind is :signed_out
   })
 }
+
+test "a driver joins once, and can leave, but the host can't" {
+  play(() => {
+    (ann, bo) = (joined("ann"), joined("bo"))
+    code = ann.send(Server.lobby.host())
+    for _ in 0..2 { bo.send(Server.lobby.join(code)) }
+    expect names_in(code, ann) == ["ann", "bo"]
+    bo.send(Server.lobby.leave(code))
+    expect ann.send(Server.lobby.leave(code)) fails e and e.message.contains("host can’t leave")
+    expect names_in(code, bo) == ["ann"]
+  })
+}
+
+test "four people go for the last two places, and exactly two get in" {
+  play(() => {
+    simulate(only: [], () => {
+      ann = joined("ann")
+      code = ann.send(Server.lobby.host())
+      for _ in 0..3 { ann.send(Server.lobby.add_robot(code)) }
+      friends = ["bo", "cy", "di", "ed"].map(name => joined(name))
+      replies = tasks.map_index(friends.size, i => friends[i].post_call(Server.lobby.join(code)))
+      expect replies.count(reply => reply.contains("This race is full")) == 2
+      expect ann.send(Server.watching.show(code)).cars.map(car => car.paint) == Paint.all
+    })
+  })
+}
+
+test "only the host adds robots, removes drivers or calls the race off" {
+  play(() => {
+    (ann, bo) = (joined("ann"), joined("bo"))
+    code = ann.send(Server.lobby.host())
+    ann.send(Server.lobby.add_robot(code))
+    bo.send(Server.lobby.join(code))
+    removal = Server.lobby.remove(code, Seen.of(Entrant { paint: :blue, name: "Gasket" }))
+    for call in [Server.lobby.add_robot(code), copy removal, Server.lobby.call_off(code)] {
+      expect bo.send(call) fails e and e.message == "Only the host can do that."
+    }
+
+    ann.send(removal)
+    expect names_in(code, bo) == ["ann", "bo"]
+    ann.send(Server.lobby.call_off(code))
+    expect names_in(code, bo) fails e and e.kind is :not_found
+    expect bo.send(Server.garage.my_races()).is_empty()
+  })
+}
+
+test "a host whose screen is behind doesn't remove whoever has that paint now" {
+  play(() => {
+    (ann, cy) = (joined("ann"), joined("cy"))
+    code = ann.send(Server.lobby.host())
+    cy.send(Server.lobby.join(code))
+    removal = Server.lobby.remove(code, Seen.of(Entrant { paint: :blue, name: "bo" }))
+    expect ann.send(removal) fails e and e.code == "changed_elsewhere"
+  })
+}
+
+// ## Through the page
 
 test "a newcomer hosts a race, and a sign-out clears every tab" with test_tabs {
   play(() => {

@@ -3,6 +3,7 @@
 import server/members
 import server/saved_state
 import server/store
+import ./fair_play
 import ./race { Race }
 import ./roles { Role }
 
@@ -50,12 +51,29 @@ pub State is saved_state.Stored {
   // nothing is saved. To add a rule, copy one of these, and test it in state.tests.
   fn rules(before: State, after: State, edit tx: saved_state.Tx) {
     // A new table won't compile until it's listed here. Give it a rule, or write `name: _`.
-    State { names, races: _ } = after
+    State { names, races } = after
 
     only_own_name = names.all_changes(before.names, (member_id, _, _) => member_id == tx.user_id)
     tx.guard_rule(
       "only staff can set someone else's name",
       only_own_name or tx.role >= Role.staff.rank(),
     )
+
+    is_own = races.all_new_values(before.races, race => race.host_id, id => id == tx.user_id)
+      and all_edits(before, after, (was, now) => now.host_id == was.host_id)
+    tx.guard_rule("a race's host is whoever opened it", is_own)
+
+    tx.guard_rule(
+      "people enter themselves, and only the host removes others or adds robots",
+      all_edits(before, after, (was, now) => fair_play.entries_are_allowed(was, now, tx.user_id)),
+    )
   }
+}
+
+// Tests each race that a change has edited, and not those that it has added or removed.
+fn all_edits(before: State, after: State, is_fair: fn(Race, Race) -> Bool) -> Bool {
+  after.races.all_changes(before.races, (_, old_race, new_race) => match (old_race, new_race) {
+    (some(was), some(now)) => is_fair(was, now)
+    else => true
+  })
 }

@@ -1,17 +1,48 @@
 // These tests break each rule in `State.rules` on purpose. The mutations never do, so nothing else
-// would notice if a rule were weakened or removed. The same works for a rule that you add.
+// would notice if a rule were weakened or removed.
+import ./race { Driver }
 
-// Returns whether the rules let `user_id` make this edit.
-fn is_allowed(user_id: Str, role: Int = 0, make_edit: fn(edit State)) -> Bool {
-  before = State {}
+// Returns the name of the rule that stops `user_id` from making this edit, or "" if none does.
+fn broken_by(user_id: Str, before: State, role: Int = 0, make_edit: fn(edit State)) -> Text {
   var after = copy before, tx = saved_state.fake_tx(user_id, Moment.epoch(), role)
   make_edit(edit after)
   saved_state.run_rules(before, after, edit tx)
-  tx.broken_rule is none  // It's an Error, whose text() is the rule's message, or else its name.
+  if tx.broken_rule is some(rule) { "{rule.text()}" } else { "" }
+}
+
+// The same, for an edit of the race "R".
+fn broken_in_race(user_id: Str, before: State, make_edit: fn(edit Race)) -> Text {
+  broken_by(user_id, before, db => { _ = db.races.update("R", race => make_edit(edit race)) })
+}
+
+// Ann is the host of the race "R", and Bo has joined it.
+fn in_lobby() -> State {
+  var db = State {}
+  ann = Driver { user_id: "ann", name: "Ann", paint: :red }
+  bo = Driver { user_id: "bo", name: "Bo", paint: :blue }
+  db.races.insert("R", Race { host_id: "ann", opened: Moment.epoch(), drivers: [ann, bo] })
+  db
 }
 
 test "only staff can set someone else's name" {
-  expect is_allowed("ann", current => current.names.put("ann", "Ann"))
-  expect not is_allowed("bo", current => current.names.put("ann", "Ann"))
-  expect is_allowed("bo", Role.staff.rank(), current => current.names.put("ann", "Ann"))
+  expect broken_by("ann", State {}, db => db.names.put("ann", "Ann")) == ""
+  expect broken_by("bo", State {}, db => db.names.put("ann", "Ann")).contains("only staff")
+  expect broken_by("bo", State {}, Role.staff.rank(), db => db.names.put("ann", "Ann")) == ""
+}
+
+test "nobody takes over as the host" {
+  expect broken_in_race(each("ann", "bo"), in_lobby(), race => { race.host_id = "bo" })
+    .contains("whoever opened it")
+}
+
+test "people enter themselves, and only the host removes others or adds robots" {
+  rule = "people enter themselves"
+  cy = Driver { user_id: "cy", name: "Cy", paint: :white }
+  robot = Driver { user_id: none, name: "Hubcap", paint: :white }
+  expect broken_in_race("cy", in_lobby(), race => race.drivers.push(cy)) == ""
+  expect broken_in_race("ann", in_lobby(), race => race.drivers.push(cy)).contains(rule)
+  expect broken_in_race("ann", in_lobby(), race => race.drivers.push(robot)) == ""
+  expect broken_in_race("bo", in_lobby(), race => race.drivers.push(robot)).contains(rule)
+  expect broken_in_race("cy", in_lobby(), race => race.drivers.truncate(1)).contains(rule)
+  expect broken_in_race(each("ann", "bo"), in_lobby(), race => race.drivers.truncate(1)) == ""
 }

@@ -1,3 +1,6 @@
+// What the server and the page both know about cars.
+import ./roundabout { Space }
+
 // A race knows each of its cars by its paint, so it has room for as many as there are paints.
 pub table Paint | color: Literal {
   red           | "#e5484d"
@@ -10,3 +13,5 @@ pub table Paint | color: Literal {
 
 pub const min_cars = 2
 pub const max_cars = 6
+
+pub type Place = parked | on(Space)

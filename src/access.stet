@@ -2,6 +2,7 @@
 // test the user themselves.
 import calls
 import server/backend { User }
+import server/private_rows { Private }
 import ./race { Race }
 import ./state { State }
 
@@ -16,8 +17,23 @@ pub fn race(db: State, code: Str) -> Race {
     else fail calls.not_found("There’s no race with that code. It may have been called off.")
 }
 
-pub fn hosted_race(db: State, user: User, code: Str) -> Race {
+// A race that hasn't started.
+pub fn lobby(db: State, code: Str) -> Race {
   found = race(db, code)
-  if found.host_id != user.id { fail calls.forbidden("Only the host can do that.") }
+  if found.has_started { fail calls.invalid("That race has already started.") }
   found
+}
+
+pub fn hosted_lobby(db: State, user: User, code: Str) -> Race {
+  if race(db, code).host_id != user.id { fail calls.forbidden("Only the host can do that.") }
+  lobby(db, code)
+}
+
+// ## Secrets
+// Only these functions can look inside a private row. main.stet lists them.
+
+pub fn own<T: Copy>(user: User, stored: Private<T>) -> T? {
+  claim (result is not none) == (stored.owner == user.id)
+
+  copy try stored.read(private_rows.read_as(user.id))
 }

@@ -1,6 +1,6 @@
 // How a race may change. `State.rules` holds every change to these. Each is given the race as it
 // was and as it's about to be saved, and none of them calls the code that it checks.
-import ./race { Race }
+import ./race { Driver, Race }
 
 // Anyone may add or remove themselves. Only the host may add a robot, or remove someone else.
 pub fn entries_are_allowed(was: Race, now: Race, user_id: Str) -> Bool {
@@ -15,4 +15,26 @@ pub fn entries_are_allowed(was: Race, now: Race, user_id: Str) -> Bool {
         or is_host
         or now.drivers.any(other => other.user_id == driver.user_id and other.paint == driver.paint)
     })
+}
+
+pub fn start_is_allowed(old_race: Race?, new_race: Race?, user_id: Str) -> Bool {
+  if old_race?.has_started == true or new_race?.has_started != true { return true }
+  old_race?.host_id == user_id and (new_race?.drivers.size else 0) >= 2
+}
+
+pub fn keeps_its_drivers(old_race: Race?, new_race: Race?) -> Bool {
+  was = old_race else return true
+  if not was.has_started { return true }
+  now = new_race else return false
+  now.has_started and all_drivers(was, now, (before, after) => after.user_id == before.user_id)
+}
+
+// Tests each driver as they were and as they are now.
+fn all_drivers(was: Race, now: Race, is_fair: fn(Driver, Driver) -> Bool) -> Bool {
+  if now.drivers.size != was.drivers.size { return false }
+  for seat, before in was.drivers {
+    if not is_fair(before, now.drivers[seat]) { return false }
+  }
+
+  true
 }

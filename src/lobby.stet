@@ -23,13 +23,14 @@ export mutation host(user: User, edit db: State, edit tx: Tx) -> Text {
   while db.races.has(code) { code = random_code() }
 
   driver = Driver { user_id: user.id, name: account.name_of(db, user.id), paint: :red }
-  db.races.insert(code, Race { host_id: user.id, opened: tx.now, drivers: [driver] })
+  race = Race { host_id: user.id, opened: tx.now, drivers: [driver], waiting_since: tx.now }
+  db.races.insert(code, race)
   code
 }
 
 // Joining a race that you're already in does nothing.
 export mutation join(user: User, edit db: State, code: Text) {
-  var race = access.race(db, code)
+  var race = access.lobby(db, code)
   if race.seat_of(user.id) is not none { return }
   paint = race.free_paint()
   race.drivers.push(Driver { user_id: user.id, name: account.name_of(db, user.id), paint })
@@ -37,14 +38,14 @@ export mutation join(user: User, edit db: State, code: Text) {
 }
 
 export mutation leave(user: User, edit db: State, code: Text) {
-  var race = access.race(db, code)
+  var race = access.lobby(db, code)
   seat = race.seat_of(user.id) else return
   give_up_seat(edit race, seat)
   db.races.put(code, race)
 }
 
 export mutation add_robot(user: User, edit db: State, code: Text) {
-  var race = access.hosted_race(db, user, code)
+  var race = access.hosted_lobby(db, user, code)
   paint = race.free_paint()
   race.drivers.push(Driver { user_id: none, name: robot_name(paint), paint })
   db.races.put(code, race)
@@ -63,7 +64,7 @@ table robot_name(paint: Paint) -> Str {
 pub data Entrant { paint: Paint, name: Text }
 
 export mutation remove(user: User, edit db: State, code: Text, seen: Seen<Entrant>) {
-  var race = access.hosted_race(db, user, code)
+  var race = access.hosted_lobby(db, user, code)
   paint = seen.value.paint
   seat = race.drivers.find_where(driver => driver.paint == paint) else return
   seen.check_unchanged(Entrant { paint, name: race.drivers[seat].name })
@@ -80,6 +81,6 @@ fn give_up_seat(edit race: Race, seat: Int) {
 }
 
 export mutation call_off(user: User, edit db: State, code: Text) {
-  _ = access.hosted_race(db, user, code)
+  _ = access.hosted_lobby(db, user, code)
   db.races.remove(code)
 }

@@ -7,6 +7,7 @@ import ./garage
 import ./lobby
 import ./people
 import ./reset
+import ./starting
 import ./state { database }
 import ./watching
 
@@ -24,6 +25,7 @@ pub fn add(edit router: backend.Router) {
   lobby.add_routes(edit router)
   people.add_routes(edit router)
   reset.add_routes(edit router)
+  starting.add_routes(edit router)
   watching.add_routes(edit router)
   backend.add_sign_out(edit router, database)
   router.background(() => account_mail.send_codes(database))

@@ -1,8 +1,10 @@
 // What the server saves, and the rules that it follows. Rows are held in memory, and each change is
 // synced to a log on disk before the reply is sent.
 import server/members
+import server/private_rows { Private }
 import server/saved_state
 import server/store
+import ../share/roundabout { Exit }
 import ./fair_play
 import ./race { Race }
 import ./roles { Role }
@@ -25,6 +27,9 @@ pub type State {
   // By user id. Show these to others, and not email addresses.
   pub names: store.Table<Text, UserName> = store.Table(),
   pub races: store.Table<Text, Race, store.InMemory, RaceIndexes> = store.Table(),  // by code
+
+  // By the race's code and the driver's seat.
+  pub exits: store.Table<(Text, Int), Private<Exit>> = store.Table(),
 }
 
 pub State is store.Tables
@@ -51,7 +56,7 @@ pub State is saved_state.Stored {
   // nothing is saved. To add a rule, copy one of these, and test it in state.tests.
   fn rules(before: State, after: State, edit tx: saved_state.Tx) {
     // A new table won't compile until it's listed here. Give it a rule, or write `name: _`.
-    State { names, races } = after
+    State { names, races, exits } = after
 
     only_own_name = names.all_changes(before.names, (member_id, _, _) => member_id == tx.user_id)
     tx.guard_rule(
@@ -67,6 +72,21 @@ pub State is saved_state.Stored {
       "people enter themselves, and only the host removes others or adds robots",
       all_edits(before, after, (was, now) => fair_play.entries_are_allowed(was, now, tx.user_id)),
     )
+
+    tx.guard_rule(
+      "only the host starts the race, and not alone",
+      races.all_changes(
+        before.races,
+        (_, was, now) => fair_play.start_is_allowed(was, now, tx.user_id),
+      ),
+    )
+
+    tx.guard_rule(
+      "a race that has started keeps its drivers",
+      races.all_changes(before.races, (_, was, now) => fair_play.keeps_its_drivers(was, now)),
+    )
+
+    tx.guard_rule("an exit never changes", exits.all_old_rows(before.exits, _ => false))
   }
 }
 

@@ -20,7 +20,22 @@ fn in_lobby() -> State {
   var db = State {}
   ann = Driver { user_id: "ann", name: "Ann", paint: :red }
   bo = Driver { user_id: "bo", name: "Bo", paint: :blue }
-  db.races.insert("R", Race { host_id: "ann", opened: Moment.epoch(), drivers: [ann, bo] })
+  opened = Moment.epoch()
+  db.races.insert("R", Race { host_id: "ann", opened, drivers: [ann, bo], waiting_since: opened })
+  db
+}
+
+// The race has started. Ann is right behind Bo, who is beside the Harbor but wants the Zoo.
+fn on_the_road() -> State {
+  var db = in_lobby()
+  _ = db.races.update("R", race => {
+    race.has_started = true
+    race.drivers[0].place = :on(:outer(1))
+    race.drivers[1].place = :on(:outer(2))
+  })
+
+  db.exits.insert(("R", 0), Private("ann", Exit.beach))
+  db.exits.insert(("R", 1), Private("bo", Exit.zoo))
   db
 }
 
@@ -45,4 +60,29 @@ test "people enter themselves, and only the host removes others or adds robots" 
   expect broken_in_race("bo", in_lobby(), race => race.drivers.push(robot)).contains(rule)
   expect broken_in_race("cy", in_lobby(), race => race.drivers.truncate(1)).contains(rule)
   expect broken_in_race(each("ann", "bo"), in_lobby(), race => race.drivers.truncate(1)) == ""
+}
+
+test "only the host starts the race, and not alone" {
+  rule = "only the host starts"
+  expect broken_in_race("ann", in_lobby(), race => { race.has_started = true }) == ""
+  expect broken_in_race("bo", in_lobby(), race => { race.has_started = true }).contains(rule)
+  alone = broken_in_race("ann", in_lobby(), race => {
+    race.drivers.truncate(1)
+    race.has_started = true
+  })
+
+  expect alone.contains(rule)
+}
+
+test "a race that has started keeps its drivers" {
+  rule = "keeps its drivers"
+  cy = Driver { user_id: "cy", name: "Cy", paint: :white }
+  expect broken_in_race("cy", on_the_road(), race => race.drivers.push(cy)).contains(rule)
+  expect broken_in_race("ann", on_the_road(), race => { race.has_started = false }).contains(rule)
+  expect broken_by("ann", on_the_road(), db => db.races.remove("R")).contains(rule)
+}
+
+test "an exit never changes" {
+  nearer = Private("bo", Exit.harbor)
+  expect broken_by("bo", on_the_road(), db => db.exits.put(("R", 1), nearer)).contains("an exit")
 }

@@ -1,0 +1,63 @@
+import server/scenarios { TestClient }
+import ./account { joined, signed_in }
+import ./lobby { Entrant }
+import ./main { play }
+import ./watching { Car }
+
+with scenarios
+
+// Starts a race that the first of the drivers hosts, and returns its code.
+pub fn started(drivers: [TestClient]) -> Text {
+  code = drivers[0].send(Server.lobby.host())
+  for driver in drivers[1..] { driver.send(Server.lobby.join(code)) }
+  drivers[0].send(Server.starting.start(code))
+  code
+}
+
+pub fn cars_seen_by(viewer: TestClient, code: Str) -> List<Car> {
+  copy viewer.send(Server.watching.show(code)).cars
+}
+
+test "only the host starts a race, and not alone" {
+  play(() => {
+    (ann, bo) = (joined("ann"), joined("bo"))
+    code = ann.send(Server.lobby.host())
+    expect ann.send(Server.starting.start(code)) fails e and e.message.contains("at least 2 cars")
+    bo.send(Server.lobby.join(code))
+    for other in [bo, signed_in("admin")] {
+      expect other.send(Server.starting.start(code)) fails e and e.kind is :forbidden
+    }
+
+    ann.send(Server.starting.start(code))
+    places = cars_seen_by(ann, code).map(car => car.place)
+    expect places.has(:on(:outer(1))) and places.has(:on(:outer(2)))
+  })
+}
+
+test "the entries are closed once the race has started" {
+  play(() => {
+    (ann, bo, cy) = (joined("ann"), joined("bo"), joined("cy"))
+    code = started([copy ann, copy bo])
+    too_late = "That race has already started."
+    expect cy.send(Server.lobby.join(code)) fails e and e.message == too_late
+    expect bo.send(Server.lobby.leave(code)) fails e and e.message == too_late
+    hosts_calls = [
+      Server.starting.start(code),
+      Server.lobby.add_robot(code),
+      Server.lobby.remove(code, calls.Seen.of(Entrant { paint: :blue, name: "bo" })),
+      Server.lobby.call_off(code),
+    ]
+
+    for call in hosts_calls { expect ann.send(call) fails e and e.message == too_late }
+  })
+}
+
+test "each driver is shown their own exit, and a watcher is shown none" {
+  play(() => {
+    (ann, bo) = (joined("ann"), joined("bo"))
+    code = started([copy ann, copy bo])
+    expect cars_seen_by(ann, code).map(car => car.exit is not none) == [true, false]
+    expect cars_seen_by(bo, code).map(car => car.exit is not none) == [false, true]
+    expect cars_seen_by(signed_in("admin"), code).all(car => car.exit is none)
+  })
+}

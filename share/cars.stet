@@ -15,3 +15,7 @@ pub const min_cars = 2
 pub const max_cars = 6
 
 pub type Place = parked | on(Space)
+
+pub fn Place.space(self) -> Space? {
+  if self is :on(space) { space } else { none }
+}

@@ -29,6 +29,19 @@ pub fn hosted_lobby(db: State, user: User, code: Str) -> Race {
   lobby(db, code)
 }
 
+// The user's seat, if they're still racing and `round` is the one that's being played.
+pub fn seat_in_round(found: Race, user: User, round: Int) -> Int {
+  seat = found.seat_of(user.id) else fail calls.forbidden("You aren’t driving in this race.")
+  if found.stage() is :lobby { fail calls.invalid("The race hasn’t started yet.") }
+  if found.stage() is :finished { fail calls.invalid("The race is over.") }
+  if not found.drivers[seat].is_racing() { fail calls.invalid("You’re out of this race.") }
+  if round != found.round() {
+    fail calls.invalid("That was for another round. This is round {found.round()}.")
+  }
+
+  seat
+}
+
 // ## Secrets
 // Only these functions can look inside a private row. main.stet lists them.
 

@@ -38,3 +38,22 @@ fn all_drivers(was: Race, now: Race, is_fair: fn(Driver, Driver) -> Bool) -> Boo
 
   true
 }
+
+fn all_have_signaled(race: Race) -> Bool {
+  race.drivers.all(driver => not driver.is_racing() or driver.signal is not none)
+}
+
+pub fn signals_stay_locked(was: Race, now: Race) -> Bool {
+  if not was.has_started or not all_have_signaled(was) or now.round() > was.round() { return true }
+  all_drivers(was, now, (before, after) => after.signal == before.signal)
+}
+
+// A new round clears everyone's signal. The server drives the robots.
+pub fn drives_only_own_car(was: Race, now: Race, user_id: Str) -> Bool {
+  if not was.has_started { return true }
+  is_new_round = now.round() > was.round()
+  all_drivers(was, now, (before, after) => {
+    if before.is_robot() or before.user_id == user_id { return true }
+    if is_new_round { after.signal is none } else { after.signal == before.signal }
+  })
+}

@@ -1,11 +1,21 @@
 // A race as it's saved. Anyone who has its code may know all of this.
 import calls
 import ../share/cars { Paint, Place, max_cars }
+import ../share/roundabout { Move }
+import ../share/stages { Stage }
 
-// `user_id` is none for a robot.
-pub data Driver { user_id: Text?, name: Text, paint: Paint, place: Place = :parked }
+pub data Driver {
+  user_id: Text?,  // none for a robot
+  name: Text,
+  paint: Paint,
+  place: Place = :parked,
+  signal: Move? = none,
+}
 
 pub fn Driver.is_robot(self) -> Bool { @user_id is none }
+pub fn Driver.is_racing(self) -> Bool { @place is :on(_) }
+
+pub fn Driver.can_steer(self, move: Move) -> Bool { @place is :on(space) and space.allows(move) }
 
 // Whom this driver's secrets belong to.
 pub fn Driver.owner(self) -> Text { @user_id else "robot" }
@@ -17,6 +27,15 @@ pub data Race {
   drivers: List<Driver>,
   has_started: Bool = false,
   waiting_since: Moment,  // when the drivers were last asked to signal or to choose
+}
+
+pub fn Race.round(self) -> Int { 1 }
+
+// The stage isn't saved, so it can't disagree with the drivers.
+pub fn Race.stage(self) -> Stage {
+  if not @has_started { return :lobby }
+  if @drivers.any(driver => driver.is_racing() and driver.signal is none) { return :signaling }
+  :choosing
 }
 
 pub fn Race.seat_of(self, user_id: Str) -> Int? {

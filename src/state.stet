@@ -87,6 +87,16 @@ pub State is saved_state.Stored {
     )
 
     tx.guard_rule("an exit never changes", exits.all_old_rows(before.exits, _ => false))
+
+    tx.guard_rule(
+      "no signal changes once the choosing has begun",
+      all_edits(before, after, fair_play.signals_stay_locked),
+    )
+
+    tx.guard_rule(
+      "nobody signals or chooses for another person",
+      all_edits(before, after, (was, now) => fair_play.drives_only_own_car(was, now, tx.user_id)),
+    )
   }
 }
 

@@ -1,5 +1,6 @@
 // These tests break each rule in `State.rules` on purpose. The mutations never do, so nothing else
 // would notice if a rule were weakened or removed.
+import ../share/roundabout { Move }
 import ./race { Driver }
 
 // Returns the name of the rule that stops `user_id` from making this edit, or "" if none does.
@@ -36,6 +37,16 @@ fn on_the_road() -> State {
 
   db.exits.insert(("R", 0), Private("ann", Exit.beach))
   db.exits.insert(("R", 1), Private("bo", Exit.zoo))
+  db
+}
+
+// Both have signaled that they'll stay in lane.
+fn choosing() -> State {
+  var db = on_the_road()
+  _ = db.races.update("R", race => {
+    for edit driver in race.drivers { driver.signal = :stay }
+  })
+
   db
 }
 
@@ -85,4 +96,16 @@ test "a race that has started keeps its drivers" {
 test "an exit never changes" {
   nearer = Private("bo", Exit.harbor)
   expect broken_by("bo", on_the_road(), db => db.exits.put(("R", 1), nearer)).contains("an exit")
+}
+
+test "no signal changes once the choosing has begun" {
+  signal = each(none, some(Move.move_in))
+  expect broken_in_race("ann", choosing(), race => { race.drivers[0].signal = signal })
+    .contains("no signal changes")
+}
+
+test "nobody signals for another person" {
+  expect broken_in_race("bo", on_the_road(), race => { race.drivers[1].signal = :stay }) == ""
+  expect broken_in_race("ann", on_the_road(), race => { race.drivers[1].signal = :stay })
+    .contains("for another person")
 }

@@ -1,7 +1,8 @@
 // What a user is shown of one race.
 import server/backend { User }
 import ../share/cars { Paint, Place }
-import ../share/roundabout { Exit }
+import ../share/roundabout { Exit, Move }
+import ../share/stages { Stage }
 import ./access
 import ./race { Driver, Race }
 import ./state { State }
@@ -14,10 +15,11 @@ pub data Car {
   is_host: Bool,
   is_mine: Bool,
   place: Place,
+  signal: Move?,
   exit: Exit?,
 }
 
-pub data RaceView { code: Text, host_name: Text, cars: List<Car> }
+pub data RaceView { code: Text, host_name: Text, stage: Stage, cars: List<Car> }
 
 export query show(user: User, db: State, code: Text) -> RaceView {
   race = access.race(db, code)
@@ -25,7 +27,7 @@ export query show(user: User, db: State, code: Text) -> RaceView {
     shown_car(user, race, race.drivers[seat], known_exit(user, db, code, seat))
   })
 
-  RaceView { code, host_name: race.host_name(), cars }
+  RaceView { code, host_name: race.host_name(), stage: race.stage(), cars }
 }
 
 fn known_exit(user: User, db: State, code: Str, seat: Int) -> Exit? {
@@ -40,6 +42,7 @@ fn shown_car(user: User, race: Race, driver: Driver, exit: Exit?) -> Car {
     is_host: driver.user_id == race.host_id,
     is_mine: driver.user_id == user.id,
     place: driver.place,
+    signal: driver.signal,
     exit,
   }
 }

@@ -1,0 +1,2 @@
+// A race leaves its lobby once, and then each round has signaling and choosing.
+pub type Stage = lobby | signaling | choosing | finished

@@ -1,0 +1,14 @@
+// What a driver does in a race. Each call names its round, so that one from a screen that's behind
+// isn't taken to be about the next.
+import server/backend { User }
+import ../share/roundabout { Move }
+import ./access
+import ./rounds
+import ./state { State }
+
+export mutation signal(user: User, edit db: State, code: Text, round: Int, move: Move) {
+  var race = access.race(db, code)
+  seat = access.seat_in_round(race, user, round)
+  rounds.signal(edit race, seat, move)
+  db.races.put(code, race)
+}

@@ -13,6 +13,9 @@ pub table Paint | color: Literal {
 
 pub const min_cars = 2
 pub const max_cars = 6
+pub const max_fibs = 2
+
+pub type FibCount = Int where 0 <= it <= max_fibs
 
 pub type Place = parked | on(Space)
 

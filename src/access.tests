@@ -3,9 +3,11 @@ import server/access_test { Customer }
 import server/scenarios { TestClient, anonymous }
 import server/two_worlds
 import ./account { joined, signed_in }
+import ./driving
 import ./lobby { Entrant }
 import ./main { play }
 import ./people { invited }
+import ./starting { started }
 
 // This fails if a user can see or change what's another's, or use what's only for staff. It finds
 // each export by itself.
@@ -20,8 +22,7 @@ test "each route keeps users apart" with scenarios {
 }
 
 // The test above lets a `:shared` route send anything. This one plays a scene twice, changing only
-// a secret, and fails if any route then sends an outsider something different. Copy it for each
-// thing that your app hides, such as a private title or a bid.
+// a secret, and fails if any route then sends an outsider something different.
 test "only staff can tell what a member's email address is" with scenarios {
   set_time_limit(5m)
   two_worlds.run(play, worlds => {
@@ -32,6 +33,24 @@ test "only staff can tell what a member's email address is" with scenarios {
       () => admin.post_call(Server.people.invite("Ann", "ann@example.com", :member)),
       () => admin.post_call(Server.people.invite("Ann", "amy@example.com", :member)),
     )
+  })
+}
+
+test "nobody else can tell whether a sealed move is a fib" with scenarios {
+  set_time_limit(5m)
+  two_worlds.run(play, worlds => {
+    (ann, bo, cy) = (joined("ann"), joined("bo"), joined("cy"))
+    drivers = [copy bo, copy ann, cy]
+    code = started(drivers)
+    for driver in drivers { driver.send(Server.driving.signal(code, 1, :stay)) }
+    _ = worlds.secretly_either(
+      owner: ann,
+      outsiders: [copy bo, signed_in("admin")],
+      () => ann.post_call(Server.driving.choose(code, 1, :stay)),
+      () => ann.post_call(Server.driving.choose(code, 1, :move_in)),
+    )
+
+    bo.send(Server.driving.choose(code, 1, :move_in))
   })
 }
 
@@ -67,4 +86,8 @@ fn set_up_races(user: TestClient, friend: TestClient) {
   waiting = user.send(Server.lobby.host())
   for _ in 0..2 { user.send(Server.lobby.add_robot(waiting)) }
   user.send(Server.lobby.remove(waiting, Seen.of(Entrant { paint: :blue, name: "Gasket" })))
+
+  running = started([copy user, copy friend])
+  for driver in [copy friend, copy user] { driver.send(Server.driving.signal(running, 1, :stay)) }
+  user.send(Server.driving.choose(running, 1, :move_in))
 }

@@ -1,6 +1,7 @@
 // What a driver does in a race. Each call names its round, so that one from a screen that's behind
 // isn't taken to be about the next.
 import server/backend { User }
+import server/private_rows { Private }
 import ../share/roundabout { Move }
 import ./access
 import ./rounds
@@ -10,5 +11,13 @@ export mutation signal(user: User, edit db: State, code: Text, round: Int, move:
   var race = access.race(db, code)
   seat = access.seat_in_round(race, user, round)
   rounds.signal(edit race, seat, move)
+  db.races.put(code, race)
+}
+
+export mutation choose(user: User, edit db: State, code: Text, round: Int, move: Move) {
+  var race = access.race(db, code)
+  seat = access.seat_in_round(race, user, round)
+  rounds.choose(edit race, seat, move)
+  db.moves.insert((code, round, seat), Private(user.id, move))
   db.races.put(code, race)
 }

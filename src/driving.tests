@@ -37,6 +37,25 @@ test "a signal has to come from a driver, be for this round, and follow the road
   })
 }
 
+test "a move is sealed once, after every signal is in, and only its driver is shown it" {
+  play(() => {
+    (ann, bo) = (joined("ann"), joined("bo"))
+    code = started([copy ann, copy bo])
+    fib = Server.driving.choose(code, 1, :move_in)
+    ann.send(Server.driving.signal(code, 1, :stay))
+    expect ann.send(fib) fails e and e.message == "Wait until everyone has signaled."
+
+    bo.send(Server.driving.signal(code, 1, :stay))
+    ann.send(fib)
+    expect ann.send(Server.driving.choose(code, 1, :stay)) fails e
+      and e.message.contains("already sealed")
+    expect ann.send(Server.watching.show(code)).my_sealed_move == :move_in
+
+    seen = bo.send(Server.watching.show(code))
+    expect seen.my_sealed_move is none and seen.cars[0].has_chosen and seen.cars[0].fibs_left == 2
+  })
+}
+
 // ## Helpers
 
 // Returns the code, then the driver who starts on outer space 1, and then the one who is on 2.

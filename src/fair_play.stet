@@ -54,6 +54,7 @@ pub fn drives_only_own_car(was: Race, now: Race, user_id: Str) -> Bool {
   is_new_round = now.round() > was.round()
   all_drivers(was, now, (before, after) => {
     if before.is_robot() or before.user_id == user_id { return true }
-    if is_new_round { after.signal is none } else { after.signal == before.signal }
+    if is_new_round { return after.signal is none and not after.has_chosen }
+    after.signal == before.signal and after.has_chosen == before.has_chosen
   })
 }

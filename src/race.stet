@@ -1,6 +1,6 @@
 // A race as it's saved. Anyone who has its code may know all of this.
 import calls
-import ../share/cars { Paint, Place, max_cars }
+import ../share/cars { FibCount, Paint, Place, max_cars }
 import ../share/roundabout { Move }
 import ../share/stages { Stage }
 
@@ -10,6 +10,10 @@ pub data Driver {
   paint: Paint,
   place: Place = :parked,
   signal: Move? = none,
+  has_chosen: Bool = false,
+
+  // A fib is counted when it's played. Counting it when it's sealed would give it away.
+  fibs_told: FibCount = 0,
 }
 
 pub fn Driver.is_robot(self) -> Bool { @user_id is none }

@@ -1,5 +1,6 @@
 // The steps of a round, as changes to a race.
 import calls
+import ../share/cars { max_fibs }
 import ../share/roundabout { Move }
 import ./race { Driver, Race }
 
@@ -15,6 +16,30 @@ pub fn signal(edit race: Race, seat: Int, move: Move) {
 
   check_road(race.drivers[seat], move)
   race.drivers[seat].signal = move
+}
+
+// Notes that a driver has chosen. The move itself isn't kept in the race, which anyone may see.
+pub fn choose(edit race: Race, seat: Int, move: Move) {
+  require 0 <= seat < race.drivers.size
+  spec chooser = old race.drivers[seat]
+  claim succeeds
+    == (old race.stage() is :choosing
+      and not chooser.has_chosen
+      and chooser.can_steer(move)
+      and (chooser.signal == move or chooser.fibs_told < 2))
+
+  driver = race.drivers[seat]
+  if race.stage() is not :choosing { fail calls.invalid("Wait until everyone has signaled.") }
+  if driver.has_chosen {
+    fail calls.invalid("You’ve already sealed your move for this round.")
+  }
+
+  check_road(driver, move)
+  if driver.signal != move and driver.fibs_told == max_fibs {
+    fail calls.invalid("You’ve spent both of your fibs, so you have to do as you signaled.")
+  }
+
+  race.drivers[seat].has_chosen = true
 }
 
 fn check_road(driver: Driver, move: Move) {

@@ -4,7 +4,7 @@ import server/members
 import server/private_rows { Private }
 import server/saved_state
 import server/store
-import ../share/roundabout { Exit }
+import ../share/roundabout { Exit, Move }
 import ./fair_play
 import ./race { Race }
 import ./roles { Role }
@@ -30,6 +30,9 @@ pub type State {
 
   // By the race's code and the driver's seat.
   pub exits: store.Table<(Text, Int), Private<Exit>> = store.Table(),
+
+  // By the race's code, the round and the driver's seat.
+  pub moves: store.Table<(Text, Int, Int), Private<Move>> = store.Table(),
 }
 
 pub State is store.Tables
@@ -56,7 +59,7 @@ pub State is saved_state.Stored {
   // nothing is saved. To add a rule, copy one of these, and test it in state.tests.
   fn rules(before: State, after: State, edit tx: saved_state.Tx) {
     // A new table won't compile until it's listed here. Give it a rule, or write `name: _`.
-    State { names, races, exits } = after
+    State { names, races, exits, moves } = after
 
     only_own_name = names.all_changes(before.names, (member_id, _, _) => member_id == tx.user_id)
     tx.guard_rule(
@@ -87,6 +90,7 @@ pub State is saved_state.Stored {
     )
 
     tx.guard_rule("an exit never changes", exits.all_old_rows(before.exits, _ => false))
+    tx.guard_rule("a sealed move never changes", moves.all_old_rows(before.moves, _ => false))
 
     tx.guard_rule(
       "no signal changes once the choosing has begun",

@@ -104,8 +104,17 @@ test "no signal changes once the choosing has begun" {
     .contains("no signal changes")
 }
 
-test "nobody signals for another person" {
+test "nobody signals or chooses for another person" {
   expect broken_in_race("bo", on_the_road(), race => { race.drivers[1].signal = :stay }) == ""
   expect broken_in_race("ann", on_the_road(), race => { race.drivers[1].signal = :stay })
     .contains("for another person")
+  expect broken_in_race("ann", choosing(), race => { race.drivers[1].has_chosen = true })
+    .contains("for another person")
+}
+
+test "a sealed move never changes" {
+  var before = choosing()
+  before.moves.insert(("R", 1, 0), Private("ann", Move.stay))
+  expect broken_by("ann", before, db => db.moves.put(("R", 1, 0), Private("ann", Move.move_in)))
+    .contains("a sealed move")
 }

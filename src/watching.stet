@@ -1,6 +1,6 @@
 // What a user is shown of one race.
 import server/backend { User }
-import ../share/cars { Paint, Place }
+import ../share/cars { FibCount, Paint, Place, max_fibs }
 import ../share/roundabout { Exit, Move }
 import ../share/stages { Stage }
 import ./access
@@ -16,10 +16,19 @@ pub data Car {
   is_mine: Bool,
   place: Place,
   signal: Move?,
+  has_chosen: Bool,
+  fibs_left: FibCount,
   exit: Exit?,
 }
 
-pub data RaceView { code: Text, host_name: Text, stage: Stage, cars: List<Car> }
+pub data RaceView {
+  code: Text,
+  host_name: Text,
+  stage: Stage,
+  round: Int,
+  cars: List<Car>,
+  my_sealed_move: Move?,
+}
 
 export query show(user: User, db: State, code: Text) -> RaceView {
   race = access.race(db, code)
@@ -27,7 +36,18 @@ export query show(user: User, db: State, code: Text) -> RaceView {
     shown_car(user, race, race.drivers[seat], known_exit(user, db, code, seat))
   })
 
-  RaceView { code, host_name: race.host_name(), stage: race.stage(), cars }
+  RaceView {
+    code,
+    host_name: race.host_name(),
+    stage: race.stage(),
+    round: race.round(),
+    cars,
+    my_sealed_move: sealed_move(user, db, code, race),
+  }
+}
+
+fn sealed_move(user: User, db: State, code: Str, race: Race) -> Move? {
+  access.own(user, try db.moves.get((code, race.round(), try race.seat_of(user.id))))
 }
 
 fn known_exit(user: User, db: State, code: Str, seat: Int) -> Exit? {
@@ -43,6 +63,8 @@ fn shown_car(user: User, race: Race, driver: Driver, exit: Exit?) -> Car {
     is_mine: driver.user_id == user.id,
     place: driver.place,
     signal: driver.signal,
+    has_chosen: driver.has_chosen,
+    fibs_left: max_fibs - driver.fibs_told,
     exit,
   }
 }

@@ -1,5 +1,5 @@
 // What the server and the page both know about cars.
-import ./roundabout { Space }
+import ./roundabout { Exit, Space }
 
 // A race knows each of its cars by its paint, so it has room for as many as there are paints.
 pub table Paint | color: Literal {
@@ -17,7 +17,8 @@ pub const max_fibs = 2
 
 pub type FibCount = Int where 0 <= it <= max_fibs
 
-pub type Place = parked | on(Space)
+// A car is parked until the start, and is home once it has taken its own exit.
+pub type Place = parked | on(Space) | home(Exit) | wrong_exit(Exit)
 
 pub fn Place.space(self) -> Space? {
   if self is :on(space) { space } else { none }

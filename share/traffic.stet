@@ -1,11 +1,16 @@
 // What happens when all the cars move at once. The server plays each round with this, and the page
 // uses it to show what the signals would lead to.
-import ./roundabout { Space, Target }
+import ./roundabout { Move, Space, Target }
 
 pub data Plan { from: Space, to: Target }
 
+pub fn plan(from: Space, move: Move) -> Plan? { Plan { from, to: try from.target(move) } }
+
 // A car that has clashed or been blocked stalls, which means that it stays where it was.
 pub type Outcome = moved | clashed | blocked
+
+// What one car did in a round that has been played.
+pub data Turn { from: Space, signal: Move, move: Move, outcome: Outcome }
 
 // `plans` has an item for each seat, which is none if that car is off the road.
 pub fn outcomes(plans: [Plan?]) -> List<Outcome> {

@@ -1,7 +1,3 @@
-import ./roundabout { Move }
-
-fn plan(from: Space, move: Move) -> Plan? { Plan { from, to: try from.target(move) } }
-
 test "cars that are nose to tail all advance" {
   queue = [plan(:outer(15), :stay), plan(:outer(0), :stay), plan(:outer(1), :stay)]
   expect outcomes(queue) == [:moved, :moved, :moved]

@@ -3,6 +3,7 @@
 import calls
 import server/backend { User }
 import server/private_rows { Private }
+import ./playing { Choice }
 import ./race { Race }
 import ./state { State }
 
@@ -49,4 +50,30 @@ pub fn own<T: Copy>(user: User, stored: Private<T>) -> T? {
   claim (result is not none) == (stored.owner == user.id)
 
   copy try stored.read(private_rows.read_as(user.id))
+}
+
+// Opens this round's moves, by seat. It returns none while anyone has yet to choose.
+pub fn unseal(db: State, code: Str) -> List<Choice?>? {
+  claim (result is not none)
+    == (db.races.row(code) is some(saved)
+      and saved.stage() is :choosing
+      and every driver in saved.drivers { driver.has_chosen or not driver.is_racing() })
+
+  found = try db.races.get(code)
+  if found.stage() is not :choosing { return none }
+  if found.drivers.any(driver => driver.is_racing() and not driver.has_chosen) { return none }
+  List.filled_by(found.drivers.size, seat => opened_choice(db, code, found, seat))
+}
+
+// The driver's exit stays secret. This only says whether they're taking it.
+fn opened_choice(db: State, code: Str, found: Race, seat: Int) -> Choice? {
+  space = try found.drivers[seat].place.space()
+  move = opened(db.moves.get((code, found.round(), seat)))
+  exit = opened(db.exits.get((code, seat)))
+  Choice { move, takes_own_exit: space.target(move) == some(:exit(exit)) }
+}
+
+fn opened<T: Copy>(row: Private<T>?) -> T {
+  stored = row else panic("a secret is saved before it's needed")
+  copy (stored.read(private_rows.read_as(stored.owner)) else never)
 }

@@ -4,6 +4,7 @@ import server/backend { User }
 import server/private_rows { Private }
 import ../share/roundabout { Move }
 import ./access
+import ./referee
 import ./rounds
 import ./state { State }
 
@@ -11,7 +12,7 @@ export mutation signal(user: User, edit db: State, code: Text, round: Int, move:
   var race = access.race(db, code)
   seat = access.seat_in_round(race, user, round)
   rounds.signal(edit race, seat, move)
-  db.races.put(code, race)
+  referee.carry_on(edit db, code, race)
 }
 
 export mutation choose(user: User, edit db: State, code: Text, round: Int, move: Move) {
@@ -19,5 +20,5 @@ export mutation choose(user: User, edit db: State, code: Text, round: Int, move:
   seat = access.seat_in_round(race, user, round)
   rounds.choose(edit race, seat, move)
   db.moves.insert((code, round, seat), Private(user.id, move))
-  db.races.put(code, race)
+  referee.carry_on(edit db, code, race)
 }

@@ -1,9 +1,10 @@
+import tasks
 import server/scenarios { TestClient }
 import ./account { joined }
 import ./lobby
 import ./main { play }
 import ./starting { cars_seen_by, started }
-import ./watching
+import ./watching { Car }
 
 with scenarios
 
@@ -56,7 +57,84 @@ test "a move is sealed once, after every signal is in, and only its driver is sh
   })
 }
 
+test "the last move to be sealed plays the round, even if the server has restarted" {
+  play(() => {
+    (code, back, front) = started_pair(joined("ann"), joined("bo"))
+    for driver in [copy back, copy front] { driver.send(Server.driving.signal(code, 1, :stay)) }
+    back.send(Server.driving.choose(code, 1, :move_in))
+    scenarios.kill()
+    scenarios.start([])
+    expect front.send(Server.watching.show(code)).history.is_empty()
+
+    front.send(Server.driving.choose(code, 1, :stay))
+    expect my_car(back, code).place == :on(:inner(1)) and my_car(back, code).fibs_left == 1
+    expect my_car(front, code).place == :on(:outer(3)) and my_car(front, code).fibs_left == 2
+    seen = back.send(Server.watching.show(code))
+    expect seen.round == 2 and seen.stage is :signaling and seen.my_sealed_move is none
+    expect back.send(Server.driving.signal(code, 1, :stay)) fails e
+      and e.message.contains("round 2")
+  })
+}
+
+test "a fib is spent even if the car stalls, and a third is refused" {
+  play(() => {
+    (code, back, front) = started_pair(joined("ann"), joined("bo"))
+    for _ in 0..2 {
+      drive(code, [(copy back, :stay, :move_in), (copy front, :move_in, :move_in)])
+    }
+
+    expect my_car(back, code).place == :on(:outer(1)) and my_car(back, code).fibs_left == 0
+
+    for driver in [copy back, copy front] { driver.send(Server.driving.signal(code, 3, :stay)) }
+    expect back.send(Server.driving.choose(code, 3, :move_in)) fails e
+      and e.message == "You’ve spent both of your fibs, so you have to do as you signaled."
+    back.send(Server.driving.choose(code, 3, :stay))
+  })
+}
+
+test "drivers who all act at once play one round" {
+  play(() => {
+    simulate(only: [], () => {
+      drivers = ["ann", "bo", "cy"].map(name => joined(name))
+      code = started(drivers)
+      for call in [
+        Server.driving.signal(code, 1, :move_in),
+        Server.driving.choose(code, 1, :stay),
+      ] {
+        _ = tasks.map_index(drivers.size, i => drivers[i].post_call(call))
+      }
+
+      seen = drivers[0].send(Server.watching.show(code))
+      expect seen.round == 2 and seen.cars.map(car => car.fibs_left) == [1, 1, 1]
+    })
+  })
+}
+
+test "a fib is played and counted once, even if the server crashes or its disk fails" {
+  play(() => {
+    (code, back, front) = started_pair(joined("ann"), joined("bo"))
+    for driver in [copy back, copy front] { driver.send(Server.driving.signal(code, 1, :stay)) }
+    front.send(Server.driving.choose(code, 1, :stay))
+    (same_call, fib) =
+      (back.with_header("idempotency-key", "k1"), Server.driving.choose(code, 1, :move_in))
+    _ = simulate(() => same_call.post_call(fib))
+    same_call.send(fib)
+    expect my_car(back, code).place == :on(:inner(1)) and my_car(back, code).fibs_left == 1
+  })
+}
+
 // ## Helpers
+
+pub fn my_car(driver: TestClient, code: Str) -> Car {
+  copy (cars_seen_by(driver, code).first_where(car => car.is_mine) else panic("not driving"))
+}
+
+// Plays one round, in which each driver gives a signal and then a move.
+pub fn drive(code: Str, orders: [(TestClient, Move, Move)]) {
+  round = orders[0].0.send(Server.watching.show(code)).round
+  for (driver, shown, _) in orders { driver.send(Server.driving.signal(code, round, shown)) }
+  for (driver, _, move) in orders { driver.send(Server.driving.choose(code, round, move)) }
+}
 
 // Returns the code, then the driver who starts on outer space 1, and then the one who is on 2.
 pub fn started_pair(host: TestClient, guest: TestClient) -> (Text, TestClient, TestClient) {

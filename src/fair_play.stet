@@ -1,5 +1,6 @@
 // How a race may change. `State.rules` holds every change to these. Each is given the race as it
 // was and as it's about to be saved, and none of them calls the code that it checks.
+import ../share/roundabout { Move }
 import ./race { Driver, Race }
 
 // Anyone may add or remove themselves. Only the host may add a robot, or remove someone else.
@@ -57,4 +58,33 @@ pub fn drives_only_own_car(was: Race, now: Race, user_id: Str) -> Bool {
     if is_new_round { return after.signal is none and not after.has_chosen }
     after.signal == before.signal and after.has_chosen == before.has_chosen
   })
+}
+
+pub fn fibs_add_up(was: Race, now: Race) -> Bool {
+  if not was.has_started { return true }
+  for seat, before in was.drivers {
+    has_fibbed = move_played(now, was.round(), seat) is some(move) and before.signal != move
+    expected = if has_fibbed { before.fibs_told + 1 } else { before.fibs_told }
+    if now.drivers.get(seat)?.fibs_told != expected { return false }
+  }
+
+  true
+}
+
+fn move_played(race: Race, round: Int, seat: Int) -> Move? {
+  turns = try race.history.get(round - 1)
+  (try turns.get(seat))?.move
+}
+
+// A proof starts from any saved race at all, so this allows for one that was already wrong.
+pub fn keeps_cars_apart(was: Race, now: Race) -> Bool { has_crash(was) or not has_crash(now) }
+
+fn has_crash(race: Race) -> Bool {
+  for seat, driver in race.drivers {
+    for other in 0..seat {
+      if driver.is_racing() and race.drivers[other].place == driver.place { return true }
+    }
+  }
+
+  false
 }

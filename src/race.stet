@@ -3,6 +3,7 @@ import calls
 import ../share/cars { FibCount, Paint, Place, max_cars }
 import ../share/roundabout { Move }
 import ../share/stages { Stage }
+import ../share/traffic { Turn }
 
 pub data Driver {
   user_id: Text?,  // none for a robot
@@ -30,10 +31,11 @@ pub data Race {
   opened: Moment,
   drivers: List<Driver>,
   has_started: Bool = false,
-  waiting_since: Moment,  // when the drivers were last asked to signal or to choose
+  history: List<List<Turn?>> = [],  // by round, and then by seat
+  waiting_since: Moment,            // when the drivers were last asked to signal or to choose
 }
 
-pub fn Race.round(self) -> Int { 1 }
+pub fn Race.round(self) -> Int { @history.size + 1 }
 
 // The stage isn't saved, so it can't disagree with the drivers.
 pub fn Race.stage(self) -> Stage {

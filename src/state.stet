@@ -8,6 +8,7 @@ import ../share/roundabout { Exit, Move }
 import ./fair_play
 import ./race { Race }
 import ./roles { Role }
+import ./sealed_play
 
 // A form shows the message that follows each `where`.
 pub type UserName = Text
@@ -100,6 +101,24 @@ pub State is saved_state.Stored {
     tx.guard_rule(
       "nobody signals or chooses for another person",
       all_edits(before, after, (was, now) => fair_play.drives_only_own_car(was, now, tx.user_id)),
+    )
+
+    tx.guard_rule(
+      "a round is played only when every driver has sealed a move, and with those moves",
+      races.all_changes(
+        before.races,
+        (code, was, now) => sealed_play.plays_sealed_moves(after, code, was, now),
+      ),
+    )
+
+    tx.guard_rule(
+      "a move that differs from its signal costs a fib, and nothing else does",
+      all_edits(before, after, fair_play.fibs_add_up),
+    )
+
+    tx.guard_rule(
+      "two cars are never on the same space",
+      all_edits(before, after, fair_play.keeps_cars_apart),
     )
   }
 }

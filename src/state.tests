@@ -1,6 +1,7 @@
 // These tests break each rule in `State.rules` on purpose. The mutations never do, so nothing else
 // would notice if a rule were weakened or removed.
 import ../share/roundabout { Move }
+import ./playing { Choice, play_round }
 import ./race { Driver }
 
 // Returns the name of the rule that stops `user_id` from making this edit, or "" if none does.
@@ -117,4 +118,27 @@ test "a sealed move never changes" {
   before.moves.insert(("R", 1, 0), Private("ann", Move.stay))
   expect broken_by("ann", before, db => db.moves.put(("R", 1, 0), Private("ann", Move.move_in)))
     .contains("a sealed move")
+}
+
+test "a round is played only when every driver has sealed a move, and with those moves" {
+  var before = choosing()
+  before.moves.insert(("R", 1, 0), Private("ann", Move.stay))
+  both_stay = List.filled(2, some(Choice { move: :stay, takes_own_exit: false }))
+  bos_move = each(none, some(Move.stay), some(Move.move_in))
+  if bos_move is some(move) { before.moves.insert(("R", 1, 1), Private("bo", move)) }
+  broken = broken_in_race("ann", before, race => play_round(edit race, both_stay))
+  expect if bos_move == :stay { broken == "" } else { broken.contains("a round is played only") }
+}
+
+test "a fib is neither charged for nothing, nor given back" {
+  var before = on_the_road()
+  _ = before.races.update("R", race => { race.drivers[0].fibs_told = 1 })
+  count = each(0, 2)
+  expect broken_in_race("ann", before, race => { race.drivers[0].fibs_told = count })
+    .contains("costs a fib")
+}
+
+test "two cars are never on the same space" {
+  expect broken_in_race("ann", on_the_road(), race => { race.drivers[0].place = :on(:outer(2)) })
+    .contains("same space")
 }

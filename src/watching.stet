@@ -3,6 +3,7 @@ import server/backend { User }
 import ../share/cars { FibCount, Paint, Place, max_fibs }
 import ../share/roundabout { Exit, Move }
 import ../share/stages { Stage }
+import ../share/traffic { Turn }
 import ./access
 import ./race { Driver, Race }
 import ./state { State }
@@ -27,6 +28,7 @@ pub data RaceView {
   stage: Stage,
   round: Int,
   cars: List<Car>,
+  history: List<List<Turn?>>,  // by round, and then in the order of `cars`
   my_sealed_move: Move?,
 }
 
@@ -42,6 +44,7 @@ export query show(user: User, db: State, code: Text) -> RaceView {
     stage: race.stage(),
     round: race.round(),
     cars,
+    history: race.history,
     my_sealed_move: sealed_move(user, db, code, race),
   }
 }

@@ -3,6 +3,7 @@
 import calls
 import server/backend { User }
 import server/private_rows { Private }
+import ../share/roundabout { Exit }
 import ./playing { Choice }
 import ./race { Race }
 import ./state { State }
@@ -50,6 +51,13 @@ pub fn own<T: Copy>(user: User, stored: Private<T>) -> T? {
   claim (result is not none) == (stored.owner == user.id)
 
   copy try stored.read(private_rows.read_as(user.id))
+}
+
+pub fn exit_after_finish(db: State, code: Str, seat: Int) -> Exit? {
+  claim (result is not none) == (db.races.row(code) is some(saved) and saved.stage() is :finished)
+
+  found = try db.races.get(code)
+  if found.stage() is :finished { opened(db.exits.get((code, seat))) } else { none }
 }
 
 // Opens this round's moves, by seat. It returns none while anyone has yet to choose.

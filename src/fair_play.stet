@@ -88,3 +88,7 @@ fn has_crash(race: Race) -> Bool {
 
   false
 }
+
+pub fn result_stands(was: Race, now: Race) -> Bool {
+  was.stage() is not :finished or (now.drivers == was.drivers and now.history == was.history)
+}

@@ -18,7 +18,12 @@ import ./routes
 import ./state { database }
 
 // No other code can look at a secret.
-claim never uses private_rows.read_as except [access.own, access.unseal, state.State.rules]
+claim never uses private_rows.read_as except [
+  access.own,
+  access.exit_after_finish,
+  access.unseal,
+  state.State.rules,
+]
 
 fn main() {
   system.private_file_modes()  // so that this machine's other users can't read what it saves

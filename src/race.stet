@@ -2,7 +2,7 @@
 import calls
 import ../share/cars { FibCount, Paint, Place, max_cars }
 import ../share/roundabout { Move }
-import ../share/stages { Stage }
+import ../share/stages { Stage, max_rounds }
 import ../share/traffic { Turn }
 
 pub data Driver {
@@ -40,8 +40,22 @@ pub fn Race.round(self) -> Int { @history.size + 1 }
 // The stage isn't saved, so it can't disagree with the drivers.
 pub fn Race.stage(self) -> Stage {
   if not @has_started { return :lobby }
+  if @is_over() { return :finished }
   if @drivers.any(driver => driver.is_racing() and driver.signal is none) { return :signaling }
   :choosing
+}
+
+// Robots don't race on by themselves.
+fn Race.is_over(self) -> Bool {
+  @drivers.any(driver => driver.place is :home(_))
+    or @drivers.all(driver => driver.is_robot() or not driver.is_racing())
+    or @history.size >= max_rounds
+}
+
+// If several get home in the same round, those who told the fewest fibs win.
+pub fn Race.is_winner(self, driver: Driver) -> Bool {
+  driver.place is :home(_)
+    and @drivers.all(other => other.place is not :home(_) or other.fibs_told >= driver.fibs_told)
 }
 
 pub fn Race.seat_of(self, user_id: Str) -> Int? {

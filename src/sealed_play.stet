@@ -16,6 +16,17 @@ pub fn plays_sealed_moves(db: State, code: Str, old_race: Race?, new_race: Race?
   true
 }
 
+pub fn exits_are_judged_right(db: State, code: Str, new_race: Race?) -> Bool {
+  now = new_race else return true
+  for seat, driver in now.drivers {
+    dealt = db.exits.get((code, seat))
+    if driver.place is :home(taken) and not holds(dealt, taken) { return false }
+    if driver.place is :wrong_exit(taken) and holds(dealt, taken) { return false }
+  }
+
+  true
+}
+
 fn holds<T: Equal>(row: Private<T>?, value: T) -> Bool {
   row is some(stored)
     and stored.read(private_rows.read_as(stored.owner)) is some(secret)

@@ -120,6 +120,16 @@ pub State is saved_state.Stored {
       "two cars are never on the same space",
       all_edits(before, after, fair_play.keeps_cars_apart),
     )
+
+    tx.guard_rule(
+      "a driver gets home only by their own exit",
+      races.all_changes(
+        before.races,
+        (code, _, now) => sealed_play.exits_are_judged_right(after, code, now),
+      ),
+    )
+
+    tx.guard_rule("a result never changes", all_edits(before, after, fair_play.result_stands))
   }
 }
 

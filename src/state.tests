@@ -1,5 +1,6 @@
 // These tests break each rule in `State.rules` on purpose. The mutations never do, so nothing else
 // would notice if a rule were weakened or removed.
+import ../share/cars { Place }
 import ../share/roundabout { Move }
 import ./playing { Choice, play_round }
 import ./race { Driver }
@@ -141,4 +142,18 @@ test "a fib is neither charged for nothing, nor given back" {
 test "two cars are never on the same space" {
   expect broken_in_race("ann", on_the_road(), race => { race.drivers[0].place = :on(:outer(2)) })
     .contains("same space")
+}
+
+test "a driver gets home only by their own exit" {
+  expect broken_in_race("bo", on_the_road(), race => { race.drivers[1].place = :home(:zoo) }) == ""
+  misjudged = each(Place.home(:harbor), Place.wrong_exit(:zoo))
+  expect broken_in_race("bo", on_the_road(), race => { race.drivers[1].place = misjudged })
+    .contains("their own exit")
+}
+
+test "a result never changes" {
+  var before = on_the_road()
+  _ = before.races.update("R", race => { race.drivers[1].place = :home(:zoo) })
+  expect broken_in_race("ann", before, race => { race.drivers[0].place = :home(:beach) })
+    .contains("a result never")
 }

@@ -15,6 +15,7 @@ pub data Car {
   is_robot: Bool,
   is_host: Bool,
   is_mine: Bool,
+  is_winner: Bool,
   place: Place,
   signal: Move?,
   has_chosen: Bool,
@@ -54,7 +55,7 @@ fn sealed_move(user: User, db: State, code: Str, race: Race) -> Move? {
 }
 
 fn known_exit(user: User, db: State, code: Str, seat: Int) -> Exit? {
-  access.own(user, try db.exits.get((code, seat)))
+  access.own(user, try db.exits.get((code, seat))) else access.exit_after_finish(db, code, seat)
 }
 
 fn shown_car(user: User, race: Race, driver: Driver, exit: Exit?) -> Car {
@@ -64,6 +65,7 @@ fn shown_car(user: User, race: Race, driver: Driver, exit: Exit?) -> Car {
     is_robot: driver.is_robot(),
     is_host: driver.user_id == race.host_id,
     is_mine: driver.user_id == user.id,
+    is_winner: race.is_winner(driver),
     place: driver.place,
     signal: driver.signal,
     has_chosen: driver.has_chosen,

@@ -18,7 +18,7 @@ pub const max_fibs = 2
 pub type FibCount = Int where 0 <= it <= max_fibs
 
 // A car is parked until the start, and is home once it has taken its own exit.
-pub type Place = parked | on(Space) | home(Exit) | wrong_exit(Exit)
+pub type Place = parked | on(Space) | home(Exit) | wrong_exit(Exit) | retired | towed
 
 pub fn Place.space(self) -> Space? {
   if self is :on(space) { space } else { none }

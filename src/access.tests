@@ -18,6 +18,8 @@ test "each route keeps users apart" with scenarios {
     :shared("/_calls/reset/*"),
     // A race's code is an invitation, which works for whoever has it.
     :shared_input("/_calls/watching/* /_calls/lobby/join /_calls/lobby/leave", "code"),
+    :shared_input("/_calls/towing/may_tow", "code"),
+    :untested("/_calls/towing/tow"),  // It takes a wait of two minutes, so towing.tests tries it.
   ])
 }
 

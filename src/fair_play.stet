@@ -60,6 +60,15 @@ pub fn drives_only_own_car(was: Race, now: Race, user_id: Str) -> Bool {
   })
 }
 
+pub fn removals_are_fair(was: Race, now: Race, user_id: Str, time: Moment) -> Bool {
+  if not was.has_started { return true }
+  all_drivers(was, now, (before, after) => match after.place {
+    :retired => before.place is :retired or before.user_id == user_id
+    :towed => before.place is :towed or (not before.has_chosen and time >= was.waiting_since + 2m)
+    else => true
+  })
+}
+
 pub fn fibs_add_up(was: Race, now: Race) -> Bool {
   if not was.has_started { return true }
   for seat, before in was.drivers {

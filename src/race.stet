@@ -45,6 +45,14 @@ pub fn Race.stage(self) -> Stage {
   :choosing
 }
 
+pub fn Race.is_waiting_for(self, driver: Driver) -> Bool {
+  match @stage() {
+    :signaling => driver.is_racing() and driver.signal is none
+    :choosing => driver.is_racing() and not driver.has_chosen
+    :lobby | :finished => false
+  }
+}
+
 // Robots don't race on by themselves.
 fn Race.is_over(self) -> Bool {
   @drivers.any(driver => driver.place is :home(_))

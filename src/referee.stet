@@ -5,9 +5,10 @@ import ./race { Race }
 import ./state { State }
 
 // Saves the race, and plays its round if nobody is left to choose.
-pub fn carry_on(edit db: State, code: Str, take race: Race) {
+pub fn carry_on(edit db: State, code: Str, take race: Race, now: Moment) {
+  earlier = access.race(db, code)
   db.races.put(code, race)
-  choices = access.unseal(db, code) else return
-  playing.play_round(edit race, choices)
+  if access.unseal(db, code) is some(choices) { playing.play_round(edit race, choices) }
+  if race.stage() != earlier.stage() { race.waiting_since = now }
   db.races.put(code, race)
 }

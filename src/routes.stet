@@ -10,6 +10,7 @@ import ./people
 import ./reset
 import ./starting
 import ./state { database }
+import ./towing
 import ./watching
 
 // To keep one user from filling the server, add `calls_per_tenant` (`stet doc OVERLOAD`).
@@ -28,6 +29,7 @@ pub fn add(edit router: backend.Router) {
   people.add_routes(edit router)
   reset.add_routes(edit router)
   starting.add_routes(edit router)
+  towing.add_routes(edit router)
   watching.add_routes(edit router)
   backend.add_sign_out(edit router, database)
   router.background(() => account_mail.send_codes(database))

@@ -8,7 +8,9 @@ pub fn plays_sealed_moves(db: State, code: Str, old_race: Race?, new_race: Race?
   if now.history.size == was.history.size { return true }
   turns = now.history.last() else return false
   for seat, driver in was.drivers {
-    if not driver.is_racing() { continue }
+    // The last driver's leaving may be just what lets the round be played.
+    has_left = now.drivers.get(seat)?.place is some(:retired | :towed)
+    if has_left or not driver.is_racing() { continue }
     some(some(turn)) = turns.get(seat) else return false
     if not holds(db.moves.get((code, was.round(), seat)), turn.move) { return false }
   }

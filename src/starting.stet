@@ -1,14 +1,15 @@
 // Starting a race.
 import calls
-import server/backend { Tx, User }
+import server/backend { Now, User }
 import server/private_rows { Private }
 import ../share/cars { min_cars }
 import ../share/grid
 import ./access
+import ./referee
 import ./state { State }
 
 // Lines the cars up, with a random one at the back, and deals each its secret exit.
-export mutation start(user: User, edit db: State, edit tx: Tx, code: Text) {
+export mutation start(user: User, edit db: State, now: Now, code: Text) {
   var race = access.hosted_lobby(db, user, code)
   car_count = race.drivers.size
   if car_count < min_cars {
@@ -27,6 +28,5 @@ export mutation start(user: User, edit db: State, edit tx: Tx, code: Text) {
   }
 
   race.has_started = true
-  race.waiting_since = tx.now
-  db.races.put(code, race)
+  referee.carry_on(edit db, code, race, now)
 }

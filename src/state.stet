@@ -129,6 +129,15 @@ pub State is saved_state.Stored {
       ),
     )
 
+    tx.guard_rule(
+      "nobody is retired by someone else, or towed before two minutes are up",
+      all_edits(
+        before,
+        after,
+        (was, now) => fair_play.removals_are_fair(was, now, tx.user_id, tx.now),
+      ),
+    )
+
     tx.guard_rule("a result never changes", all_edits(before, after, fair_play.result_stands))
   }
 }

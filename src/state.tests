@@ -157,3 +157,9 @@ test "a result never changes" {
   expect broken_in_race("ann", before, race => { race.drivers[0].place = :home(:beach) })
     .contains("a result never")
 }
+
+test "nobody is retired by someone else, or towed before two minutes are up" {
+  gone = each(Place.retired, Place.towed)
+  expect broken_in_race("ann", on_the_road(), race => { race.drivers[1].place = gone })
+    .contains("nobody is retired")
+}

@@ -1,0 +1,41 @@
+// Taking a car out of a race, so that one driver who has gone can't hold up the rest for ever.
+import calls
+import server/backend { Now, User }
+import ../share/cars { Paint }
+import ./access
+import ./race { Race }
+import ./referee
+import ./state { State }
+
+const patience = 2m
+
+export mutation retire(user: User, edit db: State, now: Now, code: Text) {
+  var race = access.race(db, code)
+  seat = access.seat_in_round(race, user, race.round())
+  race.drivers[seat].place = :retired
+  referee.carry_on(edit db, code, race, now)
+}
+
+// Returns why the driver in this seat may not call the tow truck, or none if they may.
+fn tow_refusal(race: Race, seat: Int, now: Moment) -> Str? {
+  if race.is_waiting_for(race.drivers[seat]) { return "Take your own turn first." }
+  if now < race.waiting_since + patience { return "Every driver gets two minutes to decide." }
+  none
+}
+
+export query may_tow(user: User, db: State, now: Now, code: Text) -> Bool {
+  race = access.race(db, code)
+  seat = race.seat_of(user.id) else return false
+  race.drivers[seat].is_racing() and tow_refusal(race, seat, now) is none
+}
+
+export mutation tow(user: User, edit db: State, now: Now, code: Text, round: Int, paint: Paint) {
+  var race = access.race(db, code)
+  seat = access.seat_in_round(race, user, round)
+  slow = race.drivers.find_where(driver => driver.paint == paint and race.is_waiting_for(driver))
+    else fail calls.invalid("The race isn’t waiting for that driver any more.")
+
+  if tow_refusal(race, seat, now) is some(reason) { fail calls.invalid(reason) }
+  race.drivers[slow].place = :towed
+  referee.carry_on(edit db, code, race, now)
+}

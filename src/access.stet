@@ -5,7 +5,7 @@ import server/backend { User }
 import server/private_rows { Private }
 import ../share/roundabout { Exit }
 import ./playing { Choice }
-import ./race { Race }
+import ./race { Race, robot_owner }
 import ./state { State }
 
 // The races that the user has a car in, each with its code.
@@ -51,6 +51,14 @@ pub fn own<T: Copy>(user: User, stored: Private<T>) -> T? {
   claim (result is not none) == (stored.owner == user.id)
 
   copy try stored.read(private_rows.read_as(user.id))
+}
+
+// Returns none for a person's seat.
+pub fn robots_exit(db: State, code: Str, seat: Int) -> Exit? {
+  claim if result is not none { db.exits.row((code, seat))?.owner == robot_owner }
+
+  stored = try db.exits.get((code, seat))
+  copy try stored.read(private_rows.read_as(robot_owner))
 }
 
 pub fn exit_after_finish(db: State, code: Str, seat: Int) -> Exit? {

@@ -20,6 +20,7 @@ import ./state { database }
 // No other code can look at a secret.
 claim never uses private_rows.read_as except [
   access.own,
+  access.robots_exit,
   access.exit_after_finish,
   access.unseal,
   state.State.rules,

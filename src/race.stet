@@ -22,8 +22,11 @@ pub fn Driver.is_racing(self) -> Bool { @place is :on(_) }
 
 pub fn Driver.can_steer(self, move: Move) -> Bool { @place is :on(space) and space.allows(move) }
 
+// No account has this id.
+pub const robot_owner = "robot"
+
 // Whom this driver's secrets belong to.
-pub fn Driver.owner(self) -> Text { @user_id else "robot" }
+pub fn Driver.owner(self) -> Text { @user_id else robot_owner }
 
 // A driver's position in `drivers` is called their seat.
 pub data Race {

@@ -6,7 +6,7 @@ import ./main { play }
 import ./watching
 
 // A race under way, with a driver in each of these places who has told this many fibs.
-fn race_with(cars: [(Place, FibCount)]) -> Race {
+pub fn race_with(cars: [(Place, FibCount)]) -> Race {
   drivers = List.filled_by(cars.size, seat => {
     (place, fibs_told) = cars[seat]
     Driver { user_id: "{seat}", name: "Someone", paint: Paint.all[seat], place, fibs_told }

@@ -31,6 +31,20 @@ pub fn hosted_lobby(db: State, user: User, code: Str) -> Race {
   lobby(db, code)
 }
 
+// A race that the user drove in, and that's over.
+pub fn finished_race(db: State, user: User, code: Str) -> Race {
+  found = race(db, code)
+  if found.seat_of(user.id) is none { fail calls.forbidden("You didn’t drive in this race.") }
+  if found.stage() is not :finished { fail calls.invalid("This race isn’t over yet.") }
+  found
+}
+
+// The code of the race that follows this one, for as long as it's taking entries.
+pub fn open_rematch(db: State, finished: Race) -> Text? {
+  code = try finished.rematch
+  if db.races.get(code)?.has_started == false { code } else { none }
+}
+
 // The user's seat, if they're still racing and `round` is the one that's being played.
 pub fn seat_in_round(found: Race, user: User, round: Int) -> Int {
   seat = found.seat_of(user.id) else fail calls.forbidden("You aren’t driving in this race.")

@@ -1,6 +1,6 @@
 // Getting a race together.
 import calls { Seen }
-import server/backend { Tx, User }
+import server/backend { Now, User }
 import ../share/cars { Paint }
 import ./access
 import ./account
@@ -18,23 +18,46 @@ fn random_code() -> Text {
 }
 
 // Opens a race with the user as its host and first driver, and returns its code.
-export mutation host(user: User, edit db: State, edit tx: Tx) -> Text {
+export mutation host(user: User, edit db: State, now: Now) -> Text { open_race(user, edit db, now) }
+
+fn open_race(user: User, edit db: State, now: Moment) -> Text {
   var code = random_code()
   while db.races.has(code) { code = random_code() }
 
   driver = Driver { user_id: user.id, name: account.name_of(db, user.id), paint: :red }
-  race = Race { host_id: user.id, opened: tx.now, drivers: [driver], waiting_since: tx.now }
-  db.races.insert(code, race)
+  db.races.insert(code, Race {
+    host_id: user.id,
+    opened: now,
+    drivers: [driver],
+    waiting_since: now,
+  })
+
   code
 }
 
 // Joining a race that you're already in does nothing.
-export mutation join(user: User, edit db: State, code: Text) {
+export mutation join(user: User, edit db: State, code: Text) { enter(user, edit db, code) }
+
+fn enter(user: User, edit db: State, code: Str) {
   var race = access.lobby(db, code)
   if race.seat_of(user.id) is not none { return }
   paint = race.free_paint()
   race.drivers.push(Driver { user_id: user.id, name: account.name_of(db, user.id), paint })
   db.races.put(code, race)
+}
+
+// The first driver to ask hosts the next race, and the others join it. Returns its code.
+export mutation race_again(user: User, edit db: State, now: Now, code: Text) -> Text {
+  var race = access.finished_race(db, user, code)
+  if access.open_rematch(db, race) is some(next) {
+    enter(user, edit db, next)
+    return next
+  }
+
+  next = open_race(user, edit db, now)
+  race.rematch = next
+  db.races.put(code, race)
+  next
 }
 
 export mutation leave(user: User, edit db: State, code: Text) {

@@ -4,6 +4,8 @@ import server/scenarios { TestClient, anonymous, kill }
 import ./account { join_by_form, joined }
 import ./garage
 import ./main { play }
+import ./starting { started }
+import ./towing
 import ./watching
 
 with scenarios
@@ -77,6 +79,33 @@ test "a host whose screen is behind doesn't remove whoever has that paint now" {
     cy.send(Server.lobby.join(code))
     removal = Server.lobby.remove(code, Seen.of(Entrant { paint: :blue, name: "bo" }))
     expect ann.send(removal) fails e and e.code == "changed_elsewhere"
+  })
+}
+
+test "drivers who ask to race again at the same time end up in one race" {
+  play(() => {
+    simulate(only: [], () => {
+      drivers = [joined("ann"), joined("bo")]
+      code = started(drivers)
+      again = Server.lobby.race_again(code)
+      expect drivers[0].send(again) fails e and e.message == "This race isn’t over yet."
+      for driver in drivers { driver.send(Server.towing.retire(code)) }
+      expect joined("cy").send(again) fails e and e.kind is :forbidden
+
+      codes = tasks.map_index(2, i => drivers[i].send(again))
+      expect codes[0] == codes[1] and names_in(codes[0], drivers[0]).sorted() == ["ann", "bo"]
+    })
+  })
+}
+
+test "if a rematch is called off, asking again opens another" {
+  play(() => {
+    (ann, bo) = (joined("ann"), joined("bo"))
+    code = started([copy ann, copy bo])
+    for driver in [copy ann, copy bo] { driver.send(Server.towing.retire(code)) }
+    ann.send(Server.lobby.call_off(ann.send(Server.lobby.race_again(code))))
+    expect not bo.send(Server.watching.show(code)).has_rematch
+    expect names_in(bo.send(Server.lobby.race_again(code)), bo) == ["bo"]
   })
 }
 

@@ -36,6 +36,7 @@ pub data Race {
   has_started: Bool = false,
   history: List<List<Turn?>> = [],  // by round, and then by seat
   waiting_since: Moment,            // when the drivers were last asked to signal or to choose
+  rematch: Text? = none,            // the code of the race that follows this one
 }
 
 pub fn Race.round(self) -> Int { @history.size + 1 }

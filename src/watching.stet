@@ -31,6 +31,7 @@ pub data RaceView {
   cars: List<Car>,
   history: List<List<Turn?>>,  // by round, and then in the order of `cars`
   my_sealed_move: Move?,
+  has_rematch: Bool,
 }
 
 export query show(user: User, db: State, code: Text) -> RaceView {
@@ -47,6 +48,7 @@ export query show(user: User, db: State, code: Text) -> RaceView {
     cars,
     history: race.history,
     my_sealed_move: sealed_move(user, db, code, race),
+    has_rematch: access.open_rematch(db, race) is not none,
   }
 }
 

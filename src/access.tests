@@ -8,6 +8,7 @@ import ./lobby { Entrant }
 import ./main { play }
 import ./people { invited }
 import ./starting { started }
+import ./towing
 
 // This fails if a user can see or change what's another's, or use what's only for staff. It finds
 // each export by itself.
@@ -88,6 +89,10 @@ fn set_up_races(user: TestClient, friend: TestClient) {
   waiting = user.send(Server.lobby.host())
   for _ in 0..2 { user.send(Server.lobby.add_robot(waiting)) }
   user.send(Server.lobby.remove(waiting, Seen.of(Entrant { paint: :blue, name: "Gasket" })))
+
+  over = started([copy user, copy friend])
+  for driver in [copy friend, copy user] { driver.send(Server.towing.retire(over)) }
+  _ = user.send(Server.lobby.race_again(over))
 
   running = started([copy user, copy friend])
   for driver in [copy friend, copy user] { driver.send(Server.driving.signal(running, 1, :stay)) }

@@ -1,6 +1,6 @@
 import tasks
 import test_tabs { css, open_tab }
-import server/scenarios { TestClient, anonymous, kill }
+import server/scenarios { TestClient, anonymous, becomes_true, kill, wait }
 import ./account { join_by_form, joined }
 import ./garage
 import ./main { play }
@@ -119,5 +119,33 @@ test "a newcomer hosts a race, and a sign-out clears every tab" with test_tabs {
     expect tab.is_visible("ann’s race")
     open_tab("/").click("Sign out")
     expect tab.is_visible("Sign in") and not tab.is_visible("ann’s race")
+  })
+}
+
+test "a friend follows the link and joins, and both see the grid fill" with test_tabs {
+  play(() => {
+    host_tab = joined("ann").open_tab("/")
+    host_tab.click("Host a race")
+    expect host_tab.is_disabled("Start the race")
+    host_tab.click("Copy link")
+    link = host_tab.copied() else ""
+    expect link.starts_with("http") and link.ends_with(host_tab.address())
+
+    friend = open_tab(host_tab.address(), browser: "bo's phone")
+    join_by_form(friend, "bo")
+    friend.click("Join this race")
+    expect friend.is_visible("Waiting for ann to start the race.")
+      and not friend.is_visible("Start the race")
+    wait(2s)
+    host_tab.click("Add a robot")
+    expect becomes_true(2s, () => friend.texts(css(".entries .name")) == ["ann", "bo", "Hubcap"])
+    expect friend.is_visible("3 of 6")
+
+    host_tab.click("Remove bo")
+    expect becomes_true(2s, () => friend.is_visible("Join this race"))
+    host_tab.click("Call off")
+    host_tab.click("Call it off")
+    expect host_tab.address() == "/"
+    expect becomes_true(2s, () => friend.screen().contains("may have been called off"))
   })
 }

@@ -6,6 +6,7 @@ import ./layout { Narrow }
 import ./account_screen
 import ./home_screen
 import ./people_screen
+import ./race_screen
 import ./reset_screens
 import ./sign_in { SignInForm }
 

@@ -1,0 +1,14 @@
+.plate {
+  padding: 0.1em 0.45em 0.1em 0.6em;
+  border: 3px solid #14171c;
+  border-radius: 8px;
+  background: #ffd43b;
+  color: #14171c;
+  font: 800 1.7rem/1.3 ui-monospace, monospace;
+  letter-spacing: 0.15em;
+  user-select: all;
+}
+
+h2 small { margin-inline-start: 0.3em; font-weight: 500 }
+.name { flex: 1 1 0; min-width: 0; font-weight: 600; overflow-wrap: anywhere }
+button.primary { width: 100%; min-height: 3rem; font-size: 1.05rem }

@@ -8,6 +8,21 @@
   --amber: #ffb400;
   --asphalt: #343a43;
   --sign: #0b6b43;
+  --curb: #e4e0d3;
+  --island: #1d7a4e;
+  --tree: #4f9d55;
+  --treetop: #66b465;
+  --grass: #9ad07f;
+}
+
+@media (prefers-color-scheme: dark) {
+  :root {
+    --curb: #6d716c;
+    --island: #17503a;
+    --tree: #1a4630;
+    --treetop: #23573b;
+    --grass: #2a5a3e;
+  }
 }
 
 h1, h2 { font-weight: 750; letter-spacing: -0.02em }

@@ -1,0 +1,25 @@
+.board { display: block; width: 100%; height: auto; border-radius: 20px; background: var(--grass) }
+
+.island-text { fill: #ffffffdd; font-size: 19px; font-weight: 600; text-anchor: middle }
+.island-text .main { fill: white; font-size: 62px; font-weight: 800 }
+
+.contested { fill: #ff4d4d66; stroke: #ff6b6b; stroke-width: 3; stroke-linejoin: round }
+.arrow { fill: none; stroke-width: 5; stroke-linecap: round }
+.arrow circle { fill: var(--asphalt) }
+
+.car { transform: rotate(var(--end-angle)) translateY(var(--end-radius)) rotate(var(--heading)) scale(1.15) }
+.car text { fill: #14171c; font-size: 14px; font-weight: 800; text-anchor: middle; text-transform: uppercase }
+.halo { fill: #ffd43b30; stroke: #ffd43b; stroke-width: 2 }
+
+@media (prefers-reduced-motion: no-preference) {
+  .car { animation: drive 0.9s ease-in-out }
+  .car.stalled { animation: stall 0.3s ease-in-out 3 }
+}
+
+@keyframes drive {
+  from { transform: rotate(var(--start-angle)) translateY(var(--start-radius)) rotate(0deg) scale(1.15) }
+}
+
+@keyframes stall {
+  50% { transform: rotate(calc(var(--end-angle) - 3deg)) translateY(var(--end-radius)) rotate(-6deg) scale(1.15) }
+}

@@ -1,0 +1,75 @@
+// The roundabout, with its cars and their signals.
+import ../../share/roundabout { Exit }
+import ../../share/traffic { Plan }
+import ./car_art { CarBody }
+import ./geometry { Spot, outline, spot_of }
+import ./pieces { Piece }
+import ./scenery { Scenery }
+
+// The cars act out their turns again whenever `round` changes. `children` is drawn on the island.
+pub view Board(pieces: List<Piece>, round: Int, my_exit: Exit?, children: view()) {
+  live plans = pieces.map(piece => piece.plan())
+  live outcomes = traffic.outcomes(@plans)
+
+  <svg class="board" viewBox="-360 -360 720 720" role="img" aria-label="The roundabout">
+    <Scenery my_exit={my_exit}/>
+    children()
+    for i, piece in pieces {
+      plan = @plans[i] else continue
+      if plan.to is :space(space) and @outcomes[i] is :clashed {
+        <path class="contested" d={outline(space)}/>
+      }
+      <Arrow plan={plan} color={piece.paint.color}/>
+    }
+    for piece in pieces { <MovingCar key={round} piece={piece}/> }
+  </svg>
+}
+
+pub view IslandText(above: Str, main: Str, below: Str) {
+  <g class="island-text">
+    <text y="-38">{above}</text>
+    <text class="main" y="22">{main}</text>
+    <text y="54">{below}</text>
+  </g>
+}
+
+view Arrow(plan: Plan, color: Literal) {
+  live end = spot_of(plan.to)
+  live start = spot_of(:space(plan.from)).behind(@end)
+  live bend = Spot { angle: (@start.angle + @end.angle) / 2.0, radius: @start.radius + 6.0 }
+
+  <g class="arrow" stroke={color}>
+    <path d="M{@start.point()} Q{@bend.point()} {@end.point()}"/>
+    <circle r="8" transform="translate({@end.point()})"/>
+  </g>
+}
+
+// A car that moved slides from where it was. One that stalled shudders where it is.
+view MovingCar(piece: Piece) {
+  live end = spot_of(piece.at)
+  live start = if piece.turn is some(turn) { spot_of(:space(turn.from)).behind(@end) } else { @end }
+  live heading = if piece.at is :exit(_) { 90.0 } else { 0.0 }
+
+  <g
+    class="car {piece.paint.name}"
+    class.stalled={piece.turn?.outcome is some(:clashed | :blocked)}
+    style.--start-angle="{-@start.angle}deg"
+    style.--start-radius="{@start.radius}px"
+    style.--end-angle="{-@end.angle}deg"
+    style.--end-radius="{@end.radius}px"
+    style.--heading="{@heading}deg"
+  >
+    if piece.is_mine {
+      <rect class="halo" x="-28" y="-18" width="56" height="36" rx="14"/>
+    }
+    <CarBody paint={piece.paint} signal={piece.signal}/>
+    <text transform="translate(-2.5 0) rotate({@end.angle - @heading})" y="5">
+      {initial(piece.name)}
+    </text>
+  </g>
+}
+
+fn initial(name: Str) -> Text {
+  for letter in name.trim().chars { return "{letter}" }
+  ""
+}

@@ -1,0 +1,16 @@
+.curb { fill: var(--curb) }
+.road { fill: var(--asphalt) }
+.island { fill: var(--island) }
+.space { fill: none; stroke: #ffffff38; stroke-width: 1.5 }
+.space.inner { fill: #ffffff12 }
+.dashes { fill: none; stroke: #ffffffcc; stroke-width: 3; stroke-dasharray: 12 10 }
+.chevrons { fill: none; stroke: #ffffff30; stroke-width: 4; stroke-linecap: round; stroke-linejoin: round }
+
+.tree { fill: var(--tree) }
+.tree > :last-child { fill: var(--treetop) }
+
+.sign { color: white }
+.sign rect { fill: var(--sign); stroke: currentColor; stroke-width: 2.5 }
+.sign text { fill: currentColor; font-size: 16px; font-weight: 700; text-anchor: middle }
+.sign.mine { color: #14171c }
+.sign.mine rect { fill: #ffd43b; filter: drop-shadow(0 0 12px #ffe98a) }

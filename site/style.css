@@ -6,6 +6,7 @@
 :root {
   --radius: 12px;
   --amber: #ffb400;
+  --fib: #7a3fd1;
   --asphalt: #343a43;
   --sign: #0b6b43;
   --curb: #e4e0d3;

@@ -3,6 +3,8 @@
 .island-text { fill: #ffffffdd; font-size: 19px; font-weight: 600; text-anchor: middle }
 .island-text .main { fill: white; font-size: 62px; font-weight: 800 }
 
+.option { fill: none; stroke: #ffd43b; stroke-width: 2.5; stroke-linejoin: round }
+.option.intended { fill: #ffd43b55 }
 .contested { fill: #ff4d4d66; stroke: #ff6b6b; stroke-width: 3; stroke-linejoin: round }
 .arrow { fill: none; stroke-width: 5; stroke-linecap: round }
 .arrow circle { fill: var(--asphalt) }

@@ -1,12 +1,14 @@
 // The roundabout, with its cars and their signals.
-import ../../share/roundabout { Exit }
+import ../../share/roundabout { Exit, Move }
 import ../../share/traffic { Plan }
+import ../../src/watching { Car, RaceView }
+import ./advice
 import ./car_art { CarBody }
 import ./geometry { Spot, outline, spot_of }
 import ./pieces { Piece }
 import ./scenery { Scenery }
 
-// The cars act out their turns again whenever `round` changes. `children` is drawn on the island.
+// The cars act out their turns again whenever `round` changes. `children` is drawn under them.
 pub view Board(pieces: List<Piece>, round: Int, my_exit: Exit?, children: view()) {
   live plans = pieces.map(piece => piece.plan())
   live outcomes = traffic.outcomes(@plans)
@@ -31,6 +33,16 @@ pub view IslandText(above: Str, main: Str, below: Str) {
     <text class="main" y="22">{main}</text>
     <text y="54">{below}</text>
   </g>
+}
+
+// Outlines the spaces that a driver could go to, and fills the one that they mean to.
+pub view Options(race: RaceView, car: Car, intended: Move?) {
+  if race.stage is :finished { return }
+  for move in Move.all if advice.is_open(race, car, move) or move == intended key move {
+    if car.place is :on(from) and from.target(move) is some(:space(space)) {
+      <path class="option" class.intended={move == intended} d={outline(space)}/>
+    }
+  }
 }
 
 view Arrow(plan: Plan, color: Literal) {

@@ -1,27 +1,57 @@
 // One race, from its lobby to its result.
+import widgets/shortcuts
 import ../../share/cars { max_cars }
-import ../../src/watching
-import ./board { Board, IslandText }
+import ../../src/watching { RaceView }
+import ./board { Board, IslandText, Options }
+import ./drivers_panel { DriversPanel }
 import ./layout { Shell }
 import ./lobby_panel { LobbyPanel }
 import ./pieces
+import ./turn_panel { Control, TurnPanel, commands }
+import ./wheel { wheel }
 
 view RaceScreen(code: Text) at "/races/{code}" in Shell {
   live race = await Server.watching.show(code)
   live my_car = @race.cars.first_where(car => car.is_mine)
+  live steering = wheel(@race)
+  var keys = shortcuts.Listener()
+
+  fn use(control: Control) {
+    match control {
+      :steer(move) => @steering.steer(move)
+      :seal => @steering.seal()
+    }
+  }
 
   <title>"{@race.host_name}’s race"</title>
-  <main class="race">
+  <main class="race" on.keydown={if @keys.press(event, commands) is some(control) { use(control) }}>
     <div class="track">
       <Board pieces={pieces.current(@race)} round={@race.round} my_exit={@my_car?.exit}>
-        if @race.stage is :lobby {
-          <IslandText above="On the grid" main="{@race.cars.size}" below="of {max_cars} cars"/>
+        <Island race={@race}/>
+        if @my_car is some(car) {
+          <Options race={@race} car={car} intended={@steering.intended}/>
         }
       </Board>
     </div>
     <div class="panels">
-      <h1>"{@race.host_name}’s race"</h1>
-      if @race.stage is :lobby { <LobbyPanel race={@race}/> }
+      <h1 class.sr-only={@race.stage is not :lobby}>"{@race.host_name}’s race"</h1>
+      if @race.stage is :lobby {
+        <LobbyPanel race={@race}/>
+      } else {
+        if @race.stage is not :finished and @my_car is some(car) and car.place is :on(_) {
+          <TurnPanel race={@race} car={car} intended={@steering.intended} on.use={use(value)}/>
+        }
+        <DriversPanel race={@race}/>
+      }
     </div>
   </main>
+}
+
+view Island(race: RaceView) {
+  match race.stage {
+    :lobby => <IslandText above="On the grid" main="{race.cars.size}" below="of {max_cars} cars"/>
+    :signaling => <IslandText above="Round" main="{race.round}" below="Signal!"/>
+    :choosing => <IslandText above="Round" main="{race.round}" below="Choose!"/>
+    :finished => <IslandText above="Rounds" main="{race.history.size}" below="Race over"/>
+  }
 }

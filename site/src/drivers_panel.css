@@ -1,0 +1,14 @@
+.card { padding: 0.35rem 1rem }
+.drivers { margin: 0; padding: 0; list-style: none }
+li { display: flex; align-items: center; gap: 0.7rem; padding-block: 0.35rem }
+li + li { border-top: 1px solid var(--border) }
+
+.who { display: grid; flex: 1; min-width: 0; line-height: 1.25 }
+.who strong { overflow: hidden; text-overflow: ellipsis; white-space: nowrap }
+.state { color: var(--muted-foreground) }
+
+.signal { display: flex; align-items: center; gap: 0.25rem; padding: 0.15rem 0.6rem; border-radius: 1rem; background: var(--asphalt); color: var(--amber); font-size: 0.8rem; font-weight: 650; white-space: nowrap }
+
+.fibs { display: flex; gap: 0.2rem }
+.token { display: grid; place-items: center; width: 1.6rem; height: 1.6rem; border-radius: 50%; background: var(--fib); color: white }
+.token.spent { border: 1px dashed var(--muted-foreground); background: none; color: transparent }

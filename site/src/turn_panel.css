@@ -1,0 +1,23 @@
+.turn { --gap: 0.75rem; padding: 1rem }
+
+.sat-nav { display: flex; align-items: center; gap: 0.7rem; padding: 0.45rem 0.9rem; border-radius: var(--radius); background: #ffd43b; color: #14171c }
+.sat-nav p { display: grid; margin: 0; line-height: 1.25 }
+.sat-nav small { color: inherit }
+.sat-nav strong { font-size: 1.15rem }
+.emblem { width: 1.9rem; height: 1.9rem }
+.distance { margin-inline-start: auto; text-align: end }
+
+h2 { font-size: 1.2rem }
+
+.moves { display: grid; grid-template-columns: repeat(3, minmax(0, 1fr)); gap: 0.5rem }
+.move { position: relative; display: flex; flex-direction: column; justify-content: start; gap: 0.15rem; height: auto; padding: 0.6rem 0.25rem; white-space: normal }
+.move[aria-pressed=true] { background: var(--amber); color: #14171c; opacity: 1 }
+.move.fib[aria-pressed=true] { background: var(--fib); color: white }
+.move .key { position: absolute; top: 0.3rem; left: 0.4rem }
+.move[aria-pressed=true] .key { display: none }
+.pointer { width: 2rem; height: 2rem; color: inherit }
+.move[aria-pressed=true] .pointer { fill: currentColor }
+.about { display: grid; font-size: 0.78rem; font-weight: 400 }
+.cost { font-weight: 700 }
+
+.seal { width: 100%; min-height: 3rem; font-size: 1.05rem }

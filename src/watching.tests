@@ -1,0 +1,127 @@
+// The race's screen, as each person sees it.
+import test_tabs { BrowserTab, css }
+import server/scenarios { wait }
+import ./account { joined }
+import ./driving { drive, my_car, started_pair }
+import ./main { play }
+
+with scenarios, test_tabs
+
+// Clicks, once the other drivers' changes have had time to show.
+pub fn tap(tab: BrowserTab, label: Str) {
+  wait(2s)
+  tab.click(label)
+  wait(2s)
+}
+
+fn is_drawn_at(tab: BrowserTab, car: Car, angle: Str, radius: Str) -> Bool {
+  style = (tab.attribute(css(".car.{car.paint.name}"), "style") else "").replace(" ", "")
+  style.contains("--end-angle:{angle}") and style.contains("--end-radius:{radius}")
+}
+
+test "two drivers signal for one space, and one of them fibs to miss the clash" {
+  play(() => {
+    (code, back, front) = started_pair(joined("ann"), joined("bo"))
+    (fibber, other) = (back.open_tab("/races/{code}"), front.open_tab("/races/{code}"))
+    (fibbers_car, others_car) = (my_car(back, code), my_car(front, code))
+    expect fibber.texts(css(".verdict")) == ["On course", "Loses 1 round", "No road"]
+    expect other.texts(css(".verdict")) == ["On course", "On course", "Wrong exit"]
+    expect fibber.is_disabled("Move out")
+
+    tap(fibber, "Move in")
+    expect other.texts(css(".drivers .signal")) == ["Move in"] and other.count(css(".arrow")) == 1
+    tap(other, "Move in")
+    expect fibber.is_visible("By the signals, you’ll clash with {others_car.name}.")
+    expect fibber.count(css(".contested")) > 0
+
+    tap(fibber, "Stay in lane")
+    expect fibber.is_visible("By the signals, your way is clear.")
+    tap(fibber, "Seal it, and spend a fib")
+    expect fibber.is_visible("Your move is sealed") and fibber.is_disabled("Move in")
+    expect other.is_visible("Move sealed") and other.count(css(".token.spent")) == 0
+
+    tap(other, "Seal my move")
+    expect other.count(css(".token.spent")) == 1 and other.count(css(".arrow")) == 0
+    expect other.count(css("[aria-label='{fibbers_car.name} has 1 fib left']")) == 1
+    expect is_drawn_at(other, fibbers_car, "-45", "201")
+    expect is_drawn_at(other, others_car, "-56.25", "139")
+  })
+}
+
+test "a driver's exit is named and lit on their own screen, with how far it is" {
+  play(() => {
+    (code, back, _) = started_pair(joined("ann"), joined("bo"))
+    (tab, exit) = (back.open_tab("/races/{code}"), my_car(back, code).exit else never)
+    distance = match exit {
+      :zoo => "7 rounds"
+      :funfair => "8 rounds"
+      else => "9 rounds"
+    }
+
+    expect tab.texts(css(".sat-nav strong")) == [exit.title, distance]
+    expect tab.texts(css(".sign.mine text")) == [exit.title]
+    watcher = joined("cy").open_tab("/races/{code}")
+    expect watcher.count(css(".car")) == 2
+      and watcher.count(css(".sign.mine, .sat-nav, .move")) == 0
+  })
+}
+
+test "with no fibs left, a driver can only seal what they signaled, even by the keys" {
+  play(() => {
+    (code, back, front) = started_pair(joined("ann"), joined("bo"))
+    for _ in 0..2 {
+      drive(code, [(copy back, :move_in, :stay), (copy front, :stay, :stay)])
+    }
+
+    front.send(Server.driving.signal(code, 3, :stay))
+    tab = back.open_tab("/races/{code}")
+    tab.press("2")
+    expect tab.is_visible("You’re out of fibs, so you have to keep your word.")
+    expect tab.is_disabled("Move in")
+    tab.press("1")
+    tab.press("s")
+    expect back.send(Server.watching.show(code)).my_sealed_move == :stay
+  })
+}
+
+test "a change of signal that arrives too late is refused, and isn't taken for a move" {
+  play(() => {
+    (code, back, front) = started_pair(joined("ann"), joined("bo"))
+    tab = back.open_tab("/races/{code}")
+    tap(tab, "Stay in lane")
+    tab.set_network(:late_request(2s))
+    tab.click("Move in")
+    front.send(Server.driving.signal(code, 1, :stay))
+    wait(5s)
+    expect tab.screen().contains("Everyone has signaled, so the signals are locked.")
+    expect my_car(back, code).signal == :stay and not my_car(back, code).has_chosen
+  })
+}
+
+test "a fib is sealed once, whatever the network does" {
+  play(() => {
+    (code, back, front) = started_pair(joined("ann"), joined("bo"))
+    for driver in [copy back, copy front] { driver.send(Server.driving.signal(code, 1, :stay)) }
+    front.send(Server.driving.choose(code, 1, :stay))
+    tab = back.open_tab("/races/{code}")
+    tap(tab, "Move in")
+    tab.set_network(each(:lost_request(1), :lost_reply(1), :repeat(5s)))
+    tab.click("Seal it, and spend a fib")
+    wait(45s)
+    expect tab.is_visible("Show your signal") and tab.count(css(".token.spent")) == 1
+    expect not tab.screen().contains("another round")
+  })
+}
+
+test "the page asks before a driver takes the wrong exit" {
+  play(() => {
+    (code, back, front) = started_pair(joined("ann"), joined("bo"))
+    back.send(Server.driving.signal(code, 1, :stay))
+    tab = front.open_tab("/races/{code}")
+    tap(tab, "Move out")
+    tap(tab, "Seal my move")
+    expect tab.is_visible("Leave at the Harbor?")
+    tap(tab, "Keep driving")
+    expect not my_car(front, code).has_chosen
+  })
+}

@@ -125,3 +125,20 @@ test "the page asks before a driver takes the wrong exit" {
     expect not my_car(front, code).has_chosen
   })
 }
+
+test "the log tells each round, and a replay shows it again for a moment" {
+  play(() => {
+    (code, back, front) = started_pair(joined("ann"), joined("bo"))
+    drive(code, [(copy back, :stay, :move_in), (copy front, :move_in, :move_in)])
+    drive(code, [(copy back, :stay, :stay), (copy front, :stay, :stay)])
+    (tab, car) = (front.open_tab("/races/{code}"), my_car(back, code))
+    expect tab.texts(css(".log p"))
+      == ["No fibs, and no stalls.", "{car.name} fibbed, and chose to move in. ann and bo clashed."]
+
+    tab.click("Replay round 1")
+    expect is_drawn_at(tab, car, "-22.5", "201")
+    expect tab.texts(css(".callout text")).sorted() == ["Clash!", "Fib!"]
+    wait(4s)
+    expect is_drawn_at(tab, car, "-45", "201") and tab.count(css(".callout")) == 0
+  })
+}

@@ -13,6 +13,17 @@
 .car text { fill: #14171c; font-size: 14px; font-weight: 800; text-anchor: middle; text-transform: uppercase }
 .halo { fill: #ffd43b30; stroke: #ffd43b; stroke-width: 2 }
 
+.callout { animation: announce 4s both }
+.callout path { fill: white; stroke: #14171c; stroke-width: 1.5 }
+.callout text { fill: #14171c; font-size: 16px; font-weight: 800; text-anchor: middle }
+.callout.fib path { fill: var(--fib); stroke: white }
+.callout.fib text { fill: white }
+
+@keyframes announce {
+  0%, 15%, 100% { opacity: 0 }
+  20%, 90% { opacity: 1 }
+}
+
 @media (prefers-reduced-motion: no-preference) {
   .car { animation: drive 0.9s ease-in-out }
   .car.stalled { animation: stall 0.3s ease-in-out 3 }

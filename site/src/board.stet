@@ -1,6 +1,6 @@
 // The roundabout, with its cars and their signals.
 import ../../share/roundabout { Exit, Move }
-import ../../share/traffic { Plan }
+import ../../share/traffic { Outcome, Plan }
 import ../../src/watching { Car, RaceView }
 import ./advice
 import ./car_art { CarBody }
@@ -8,8 +8,8 @@ import ./geometry { Spot, outline, spot_of }
 import ./pieces { Piece }
 import ./scenery { Scenery }
 
-// The cars act out their turns again whenever `round` changes. `children` is drawn under them.
-pub view Board(pieces: List<Piece>, round: Int, my_exit: Exit?, children: view()) {
+// The cars act out their turns again whenever `scene` changes. `children` is drawn under them.
+pub view Board(pieces: List<Piece>, scene: Text, my_exit: Exit?, children: view()) {
   live plans = pieces.map(piece => piece.plan())
   live outcomes = traffic.outcomes(@plans)
 
@@ -23,7 +23,8 @@ pub view Board(pieces: List<Piece>, round: Int, my_exit: Exit?, children: view()
       }
       <Arrow plan={plan} color={piece.paint.color}/>
     }
-    for piece in pieces { <MovingCar key={round} piece={piece}/> }
+    for piece in pieces { <MovingCar key={scene} piece={piece}/> }
+    for piece in pieces { <Callout key={scene} piece={piece}/> }
   </svg>
 }
 
@@ -79,6 +80,25 @@ view MovingCar(piece: Piece) {
       {initial(piece.name)}
     </text>
   </g>
+}
+
+// Says for a few seconds that a car has fibbed or stalled.
+view Callout(piece: Piece) {
+  turn = piece.turn else return
+  is_fib = turn.move != turn.signal
+  word = callout_word(is_fib, turn.outcome) else return
+
+  <g class="callout" class.fib={is_fib} transform="translate({spot_of(piece.at).point()})">
+    <path d="M-27 -48h54a13 13 0 0 1 0 26h-20l-7 8l-7 -8h-20a13 13 0 0 1 0 -26z"/>
+    <text y="-29.5">{word}</text>
+  </g>
+}
+
+table callout_word(is_fib: Bool, outcome: Outcome) -> Str? {
+  true  | _        => "Fib!"
+  false | :clashed => "Clash!"
+  false | :blocked => "Stuck"
+  false | :moved   => none
 }
 
 fn initial(name: Str) -> Text {

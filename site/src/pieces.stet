@@ -42,3 +42,15 @@ pub fn current(race: RaceView) -> List<Piece> {
 
   pieces
 }
+
+// The cars as they stood at the end of an earlier round.
+pub fn after_round(race: RaceView, round: Int) -> List<Piece> {
+  var pieces = List<Piece>()
+  for seat, car in race.cars {
+    turn = race.history[round - 1][seat] else continue
+    reached = if turn.outcome is :moved { turn.from.target(turn.move) } else { none }
+    pieces.push(piece(car, reached else Target.space(turn.from), turn))
+  }
+
+  pieces
+}

@@ -6,6 +6,7 @@ import ./board { Board, IslandText, Options }
 import ./drivers_panel { DriversPanel }
 import ./layout { Shell }
 import ./lobby_panel { LobbyPanel }
+import ./log_panel { LogPanel }
 import ./pieces
 import ./turn_panel { Control, TurnPanel, commands }
 import ./wheel { wheel }
@@ -15,6 +16,24 @@ view RaceScreen(code: Text) at "/races/{code}" in Shell {
   live my_car = @race.cars.first_where(car => car.is_mine)
   live steering = wheel(@race)
   var keys = shortcuts.Listener()
+  var replayed: Int? = none
+  live shown = if @replayed is some(round) {
+    pieces.after_round(@race, round)
+  } else {
+    pieces.current(@race)
+  }
+
+  action replay(first: Int, last: Int) {
+    restart if running
+
+    Window.scroll_into_view("track")
+    for round in first..=last {
+      @replayed = round
+      await sleep(if round == last { 3s } else { 1.6s })
+    }
+
+    @replayed = none
+  }
 
   fn use(control: Control) {
     match control {
@@ -25,11 +44,15 @@ view RaceScreen(code: Text) at "/races/{code}" in Shell {
 
   <title>"{@race.host_name}’s race"</title>
   <main class="race" on.keydown={if @keys.press(event, commands) is some(control) { use(control) }}>
-    <div class="track">
-      <Board pieces={pieces.current(@race)} round={@race.round} my_exit={@my_car?.exit}>
-        <Island race={@race}/>
-        if @my_car is some(car) {
-          <Options race={@race} car={car} intended={@steering.intended}/>
+    <div class="track" id="track">
+      <Board pieces={@shown} scene="{@race.round} {@replayed else 0}" my_exit={@my_car?.exit}>
+        if @replayed is some(round) {
+          <IslandText above="Round" main="{round}" below="Replay"/>
+        } else {
+          <Island race={@race}/>
+          if @my_car is some(car) {
+            <Options race={@race} car={car} intended={@steering.intended}/>
+          }
         }
       </Board>
     </div>
@@ -42,6 +65,7 @@ view RaceScreen(code: Text) at "/races/{code}" in Shell {
           <TurnPanel race={@race} car={car} intended={@steering.intended} on.use={use(value)}/>
         }
         <DriversPanel race={@race}/>
+        <LogPanel race={@race} on.replay={replay(value, value)}/>
       }
     </div>
   </main>

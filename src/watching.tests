@@ -4,6 +4,7 @@ import server/scenarios { wait }
 import ./account { joined }
 import ./driving { drive, my_car, started_pair }
 import ./main { play }
+import ./race { race_home }
 
 with scenarios, test_tabs
 
@@ -140,5 +141,41 @@ test "the log tells each round, and a replay shows it again for a moment" {
     expect tab.texts(css(".callout text")).sorted() == ["Clash!", "Fib!"]
     wait(4s)
     expect is_drawn_at(tab, car, "-45", "201") and tab.count(css(".callout")) == 0
+  })
+}
+
+test "the result names the winner and every exit, and leads to a rematch" {
+  play(() => {
+    (ann, bo) = (joined("ann"), joined("bo"))
+    (code, _, _) = started_pair(ann, bo)
+    (anns_exit, bos_exit) = (my_car(ann, code).exit else never, my_car(bo, code).exit else never)
+    race_home(code, bo, ann)
+    (loser, winner) = (ann.open_tab("/races/{code}"), bo.open_tab("/races/{code}"))
+    expect winner.is_visible("You win!") and loser.is_visible("bo wins!")
+    expect winner.texts(css(".drivers .state"))
+      == ["Was heading for the {anns_exit.title}", "Made it to the {bos_exit.title}"]
+
+    tap(winner, "Race again")
+    tap(loser, "Join the rematch")
+    expect winner.texts(css(".entries .name")) == ["bo", "ann"]
+  })
+}
+
+test "a driver tows one who has gone quiet, and then retires" {
+  play(() => {
+    (ann, bo) = (joined("ann"), joined("bo"))
+    (code, _, _) = started_pair(ann, bo)
+    tab = ann.open_tab("/races/{code}")
+    tap(tab, "Stay in lane")
+    expect not tab.is_visible("Tow bo")
+    wait(2m)
+    tap(tab, "Tow bo")
+    tap(tab, "Tow them")
+    expect tab.texts(css(".drivers .state")) == ["Choosing…", "Towed away"]
+    expect bo.open_tab("/races/{code}").is_visible("You’re out, but you can watch the rest.")
+
+    tap(tab, "Retire from the race")
+    tap(tab, "Retire")
+    expect tab.is_visible("Race abandoned")
   })
 }

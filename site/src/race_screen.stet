@@ -8,12 +8,15 @@ import ./layout { Shell }
 import ./lobby_panel { LobbyPanel }
 import ./log_panel { LogPanel }
 import ./pieces
+import ./result_panel { ResultPanel }
+import ./roadside { RetireButton, TowTruck }
 import ./turn_panel { Control, TurnPanel, commands }
 import ./wheel { wheel }
 
 view RaceScreen(code: Text) at "/races/{code}" in Shell {
   live race = await Server.watching.show(code)
   live my_car = @race.cars.first_where(car => car.is_mine)
+  live is_driving = @race.stage is not :finished and @my_car?.place is some(:on(_))
   live steering = wheel(@race)
   var keys = shortcuts.Listener()
   var replayed: Int? = none
@@ -61,11 +64,23 @@ view RaceScreen(code: Text) at "/races/{code}" in Shell {
       if @race.stage is :lobby {
         <LobbyPanel race={@race}/>
       } else {
-        if @race.stage is not :finished and @my_car is some(car) and car.place is :on(_) {
+        if @race.stage is :finished {
+          <ResultPanel race={@race} on.replay={replay(1, @race.history.size)}/>
+        } else if @is_driving and @my_car is some(car) {
           <TurnPanel race={@race} car={car} intended={@steering.intended} on.use={use(value)}/>
+          <TowTruck race={@race}/>
+        } else {
+          <p class="alert">
+            if @my_car is none {
+              "You’re watching this race."
+            } else {
+              "You’re out, but you can watch the rest."
+            }
+          </p>
         }
         <DriversPanel race={@race}/>
         <LogPanel race={@race} on.replay={replay(value, value)}/>
+        if @is_driving { <RetireButton code={code}/> }
       }
     </div>
   </main>

@@ -1,4 +1,5 @@
 // What a user is shown of one race.
+import calls
 import server/backend { User }
 import ../share/cars { FibCount, Paint, Place, max_fibs }
 import ../share/roundabout { Exit, Move }
@@ -32,6 +33,16 @@ pub data RaceView {
   history: List<List<Turn?>>,  // by round, and then in the order of `cars`
   my_sealed_move: Move?,
   has_rematch: Bool,
+}
+
+// Returns the code as it's properly written.
+export query find(_user: User, db: State, code: Text) -> Text {
+  tidied = code.replace(" ", "").upper_ascii()
+  if not db.races.has(tidied) {
+    fail calls.invalid("There’s no race with that code.", field: "code")
+  }
+
+  tidied
 }
 
 export query show(user: User, db: State, code: Text) -> RaceView {

@@ -1,0 +1,10 @@
+.hero { display: grid; gap: 3rem; align-items: center }
+.host { width: 100%; max-width: 22rem; min-height: 3rem; font-size: 1.05rem }
+form { max-width: 22rem }
+form > div { flex: 1 1 0 }
+.title { flex: 1 1 8rem; min-width: 0; overflow-wrap: anywhere }
+.title a { font-weight: 600 }
+
+@media (min-width: 48rem) {
+  .hero { grid-template-columns: minmax(0, 1fr) 22rem }
+}

@@ -1,0 +1,66 @@
+import test_tabs { css }
+import server/scenarios { wait }
+import ./account { joined }
+import ./driving { drive, started_pair }
+import ./lobby
+import ./main { play }
+import ./race { race_home }
+import ./starting { started }
+import ./towing
+
+with scenarios, test_tabs
+
+test "the first screen lists my races, and counts only the finished ones that I drove in" {
+  play(() => {
+    (ann, bo, cy) = (joined("ann"), joined("bo"), joined("cy"))
+    unfinished = started([copy cy, copy ann])
+    drive(unfinished, [(copy ann, :move_in, :stay), (copy cy, :stay, :stay)])
+    for _ in 0..2 {
+      wait(1m)
+      code = started([copy ann, copy bo])
+      drive(code, [(copy ann, :move_in, :stay), (copy bo, :stay, :stay)])
+      race_home(code, bo, ann)
+    }
+
+    race_home(started([copy bo, copy cy]), bo, cy)
+    _ = ann.send(Server.lobby.host())
+
+    tab = ann.open_tab("/")
+    expect tab.texts(css(".races .badge")) == ["On the grid", "Your turn", "Won by bo", "Won by bo"]
+    expect tab.texts(css("tbody td")).filter(text => text != "")
+      == ["bo", "2", "2", "0", "ann", "0", "2", "2"]
+  })
+}
+
+test "only the latest six results are listed, but all of them count" {
+  play(() => {
+    ann = joined("ann")
+    for _ in 0..7 {
+      code = ann.send(Server.lobby.host())
+      for call in [
+        Server.lobby.add_robot(code),
+        Server.starting.start(code),
+        Server.towing.retire(code),
+      ] {
+        ann.send(call)
+      }
+    }
+
+    expect ann.send(Server.garage.my_races()).size == 6
+    expect ann.send(Server.garage.standings()) == [Standing { number: 0, name: "ann", races: 7 }]
+  })
+}
+
+test "a code finds its race however it's typed, and a wrong one is explained" {
+  play(() => {
+    code = joined("ann").send(Server.lobby.host())
+    tab = joined("bo").open_tab("/")
+    expect tab.is_visible("The races that you host or join will be here.")
+    tab.type("Race code", "nonsense")
+    tab.click("Find race")
+    expect tab.is_visible("There’s no race with that code.")
+    tab.type("Race code", " {code.lower_ascii()} ")
+    tab.click("Find race")
+    expect tab.address() == "/races/{code}"
+  })
+}

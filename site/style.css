@@ -27,9 +27,12 @@
 }
 
 h1, h2 { font-weight: 750; letter-spacing: -0.02em }
-.brand { white-space: nowrap }
+.brand { margin-inline: 0 auto; white-space: nowrap }
+.account { gap: 0; flex-wrap: nowrap }
+.account > :is(a, button) { padding-inline: 0.45rem }
 
-.sign-in { width: 100%; max-width: 24rem; margin-inline: auto }
+.sign-in { width: 100%; max-width: 26rem }
+.sign-in button { width: 100% }
 .signed-out { visibility: hidden }
 .sign-in-again { width: 26rem; border: 0; background: none; box-shadow: none }
 .sign-in-again[open] { display: grid; gap: 1rem }

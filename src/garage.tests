@@ -1,4 +1,4 @@
-import test_tabs { css }
+import test_tabs { css, open_tab }
 import server/scenarios { wait }
 import ./account { joined }
 import ./driving { drive, started_pair }
@@ -62,5 +62,16 @@ test "a code finds its race however it's typed, and a wrong one is explained" {
     tab.type("Race code", " {code.lower_ascii()} ")
     tab.click("Find race")
     expect tab.address() == "/races/{code}"
+  })
+}
+
+test "the rules can be read before signing in, and after" {
+  play(() => {
+    expect open_tab("/").is_visible("Move in secret")
+    tab = joined("ann").open_tab("/")
+    tab.click("How to play")
+    expect tab.is_visible("Move in secret")
+    tab.click("Got it")
+    expect not tab.is_visible("Move in secret")
   })
 }

@@ -2,10 +2,12 @@
 // import that file here.
 import calls { CallError }
 import site
-import ./layout { Narrow }
+import ./layout { Brand, Layout }
 import ./account_screen
 import ./home_screen
+import ./how_to_play { Rules }
 import ./people_screen
+import ./poster { Pitch, Poster }
 import ./race_screen
 import ./reset_screens
 import ./sign_in { SignInForm }
@@ -15,12 +17,27 @@ const config = site.Config {}
 
 // This takes a screen's place if there's no such address, or if a query that the screen awaits is
 // refused.
-view ErrorPage(error: CallError) at else in Narrow {
+view ErrorPage(error: CallError) at else in Layout {
   // If a session has just ended, the layout is already offering a sign-in.
   if error.kind is :signed_out and not Server.session_ended {
-    <SignInForm/>
+    <Welcome/>
   } else {
-    <h1>{error.message}</h1>
-    <a href="/">"Back to your races"</a>
+    <main class="flow narrow">
+      <h1>{error.message}</h1>
+      <a href="/">"Back to your races"</a>
+    </main>
   }
+}
+
+view Welcome() {
+  <div class="shell">
+    <header><Brand/></header>
+    <main class="flow">
+      <div class="welcome">
+        <div class="stack"><Pitch/><SignInForm/></div>
+        <Poster/>
+      </div>
+      <section><h2>"How to play"</h2><Rules/></section>
+    </main>
+  </div>
 }

@@ -5,6 +5,7 @@ import widgets/dialog
 import widgets/toasts
 import widgets/tooltips
 import ../../src/account
+import ./how_to_play { HowToPlayButton }
 import ./sign_in { SignInAgain }
 
 // Goes around every screen.
@@ -32,8 +33,9 @@ pub view Shell(children: view()) in Layout {
 
   <div class="shell">
     <header>
-      <a class="brand" href="/"><Icon name={icons.refresh_ccw}/>"Stuck on the Inner Lane"</a>
-      <div class="row end">
+      <Brand/>
+      <div class="row end account">
+        <HowToPlayButton/>
         <a class="button ghost" href="/account" aria-label="Your account">
           <Avatar name={@name}/>
           <span class="wide-only">{@name}</span>
@@ -48,6 +50,10 @@ pub view Shell(children: view()) in Layout {
   <dialog.ConfirmDialog/>
   <toasts.ToastList/>
   <tooltips.Tooltips/>
+}
+
+pub view Brand() {
+  <a class="brand" href="/"><Icon name={icons.refresh_ccw}/>"Stuck on the Inner Lane"</a>
 }
 
 // An input and its label. If what's typed is refused, Stet puts the reason after the label, inside

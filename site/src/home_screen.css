@@ -3,6 +3,7 @@
 form { max-width: 22rem }
 form > div { flex: 1 1 0 }
 .title { flex: 1 1 8rem; min-width: 0; overflow-wrap: anywhere }
+.badge { max-width: 45%; height: auto; white-space: normal; overflow-wrap: anywhere }
 .title a { font-weight: 600 }
 
 @media (min-width: 48rem) {

@@ -84,15 +84,15 @@ fn progress(race: ListedRace) -> Text {
 view Standings(standings: List<Standing>) {
   live columns = [
     data_table.column("name", "Driver", cell_class: "wrap"),
-    data_table.column("wins", "Wins"),
-    data_table.column("races", "Races"),
-    data_table.column("fibs", "Fibs"),
+    data_table.column("wins", "Wins", width: 80),
+    data_table.column("races", "Races", width: 80),
+    data_table.column("fibs", "Fibs", width: 80),
   ]
   live table = data_table.table(
     standings,
     row => "{row.number}",
     @columns,
-    default_sort: "-wins,fibs",
+    default_sort: "-wins",
     is_paged: false,
   )
 

@@ -5,7 +5,7 @@
 .sat-nav small { color: inherit }
 .sat-nav strong { font-size: 1.15rem }
 .emblem { width: 1.9rem; height: 1.9rem }
-.distance { margin-inline-start: auto; text-align: end }
+.sat-nav .distance { margin-inline-start: auto; text-align: end }
 
 h2 { font-size: 1.2rem }
 

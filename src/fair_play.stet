@@ -85,17 +85,9 @@ fn move_played(race: Race, round: Int, seat: Int) -> Move? {
   (try turns.get(seat))?.move
 }
 
-// A proof starts from any saved race at all, so this allows for one that was already wrong.
-pub fn keeps_cars_apart(was: Race, now: Race) -> Bool { has_crash(was) or not has_crash(now) }
-
-fn has_crash(race: Race) -> Bool {
-  for seat, driver in race.drivers {
-    for other in 0..seat {
-      if driver.is_racing() and race.drivers[other].place == driver.place { return true }
-    }
-  }
-
-  false
+pub fn cars_are_apart(race: Race) -> Bool {
+  spaces = race.drivers.filter_map(driver => driver.place.space())
+  Set.of(spaces).size == spaces.size
 }
 
 pub fn result_stands(was: Race, now: Race) -> Bool {

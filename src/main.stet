@@ -15,6 +15,7 @@ import server/saved_state
 import ./access
 import ./people
 import ./routes
+import ./secrecy  // so that its proofs are part of the program
 import ./state { database }
 
 // No other code can look at a secret.

@@ -9,6 +9,18 @@ pub data Choice { move: Move, takes_own_exit: Bool }
 // `choices` has an item for each seat, which is none for a car that's out of the race.
 pub fn play_round(edit race: Race, choices: [Choice?]) {
   require choices.size == race.drivers.size
+  spec before = old race.drivers
+  claim race.drivers.size == before.size and race.history.size == old race.history.size + 1
+  claim every seat in 0..before.size {
+    pays_for_fib(before[seat], choices[seat], race.drivers[seat])
+  }
+
+  claim every seat in 0..before.size {
+    stalls_or_advances(before[seat], choices[seat], race.drivers[seat])
+  }
+
+  // However they drive, no two cars end up on one space.
+  claim if are_apart(before) and all_have_choices(before, choices) { are_apart(race.drivers) }
 
   seats = race.drivers.size
   plans = List.filled_by(seats, seat => plan(race.drivers[seat], choices[seat]))
@@ -17,6 +29,34 @@ pub fn play_round(edit race: Race, choices: [Choice?]) {
   race.drivers =
     List.filled_by(seats, seat => driven(race.drivers[seat], choices[seat], outcomes[seat]))
   race.history.push(turns)
+}
+
+spec fn pays_for_fib(before: Driver, choice: Choice?, after: Driver) -> Bool {
+  is_fib = choice is some(made) and before.signal != made.move
+  after.fibs_told == before.fibs_told + (if is_fib { 1 } else { 0 })
+}
+
+spec fn stalls_or_advances(before: Driver, choice: Choice?, after: Driver) -> Bool {
+  if after.place == before.place { return true }
+  (:on(from), some(made)) = (before.place, choice) else return false
+  match after.place {
+    :on(space) => from.target(made.move) == some(:space(space))
+    :home(exit) => from.target(made.move) == some(:exit(exit)) and made.takes_own_exit
+    :wrong_exit(exit) => from.target(made.move) == some(:exit(exit)) and not made.takes_own_exit
+    else => false
+  }
+}
+
+spec fn are_apart(drivers: [Driver]) -> Bool {
+  every a in 0..drivers.size {
+    every b in 0..drivers.size {
+      a == b or not drivers[a].is_racing() or drivers[a].place != drivers[b].place
+    }
+  }
+}
+
+spec fn all_have_choices(drivers: [Driver], choices: [Choice?]) -> Bool {
+  every seat in 0..drivers.size { choices[seat] is not none or not drivers[seat].is_racing() }
 }
 
 fn plan(driver: Driver, choice: Choice?) -> Plan? {

@@ -43,6 +43,17 @@ pub fn Race.round(self) -> Int { @history.size + 1 }
 
 // The stage isn't saved, so it can't disagree with the drivers.
 pub fn Race.stage(self) -> Stage {
+  // Other claims speak of stages, so only these would notice a mistake here.
+  claim if result is :choosing {
+    every driver in @drivers {
+      if driver.is_racing() { driver.signal is not none }
+    }
+  }
+
+  claim if @has_started and any driver in @drivers { driver.place is :home(_) } {
+    result is :finished
+  }
+
   if not @has_started { return :lobby }
   if @is_over() { return :finished }
   if @drivers.any(driver => driver.is_racing() and driver.signal is none) { return :signaling }

@@ -57,9 +57,8 @@ pub State is saved_state.Stored {
   staff_role = Role.staff.rank()  // The lowest rank for an export that takes `Staff`.
 
   // This runs after every change, whichever mutation, job or sign-up made it. If a rule is broken,
-  // nothing is saved. To add a rule, copy one of these, and test it in state.tests.
+  // nothing is saved. state.tests breaks each of them on purpose.
   fn rules(before: State, after: State, edit tx: saved_state.Tx) {
-    // A new table won't compile until it's listed here. Give it a rule, or write `name: _`.
     State { names, races, exits, moves } = after
 
     only_own_name = names.all_changes(before.names, (member_id, _, _) => member_id == tx.user_id)
@@ -68,78 +67,83 @@ pub State is saved_state.Stored {
       only_own_name or tx.role >= Role.staff.rank(),
     )
 
-    is_own = races.all_new_values(before.races, race => race.host_id, id => id == tx.user_id)
+    hosts_own = races.all_new_values(before.races, race => race.host_id, id => id == tx.user_id)
       and all_edits(before, after, (was, now) => now.host_id == was.host_id)
-    tx.guard_rule("a race's host is whoever opened it", is_own)
+    kept_hosts = tx.keeps_rule("a race's host is whoever opened it", hosts_own)
+    proved require kept_hosts
 
-    tx.guard_rule(
-      "people enter themselves, and only the host removes others or adds robots",
-      all_edits(before, after, (was, now) => fair_play.entries_are_allowed(was, now, tx.user_id)),
-    )
+    host_starts = races.all_changes(before.races, (_, was, now) => {
+      fair_play.start_is_allowed(was, now, tx.user_id)
+    })
 
-    tx.guard_rule(
-      "only the host starts the race, and not alone",
-      races.all_changes(
-        before.races,
-        (_, was, now) => fair_play.start_is_allowed(was, now, tx.user_id),
-      ),
-    )
+    kept_starts = tx.keeps_rule("only the host starts the race, and not alone", host_starts)
+    proved require kept_starts
 
-    tx.guard_rule(
-      "a race that has started keeps its drivers",
-      races.all_changes(before.races, (_, was, now) => fair_play.keeps_its_drivers(was, now)),
-    )
+    same_drivers =
+      races.all_changes(before.races, (_, was, now) => fair_play.keeps_its_drivers(was, now))
+    kept_drivers = tx.keeps_rule("a race that has started keeps its drivers", same_drivers)
+    proved require kept_drivers
 
-    tx.guard_rule("an exit never changes", exits.all_old_rows(before.exits, _ => false))
-    tx.guard_rule("a sealed move never changes", moves.all_old_rows(before.moves, _ => false))
+    same_exits = exits.all_old_rows(before.exits, _ => false)
+    kept_exits = tx.keeps_rule("an exit never changes", same_exits)
+    proved require kept_exits
 
-    tx.guard_rule(
-      "no signal changes once the choosing has begun",
-      all_edits(before, after, fair_play.signals_stay_locked),
-    )
+    same_moves = moves.all_old_rows(before.moves, _ => false)
+    kept_moves = tx.keeps_rule("a sealed move never changes", same_moves)
+    proved require kept_moves
 
-    tx.guard_rule(
-      "nobody signals or chooses for another person",
-      all_edits(before, after, (was, now) => fair_play.drives_only_own_car(was, now, tx.user_id)),
-    )
+    same_signals = all_edits(before, after, fair_play.signals_stay_locked)
+    kept_signals = tx.keeps_rule("no signal changes once the choosing has begun", same_signals)
+    proved require kept_signals
 
-    tx.guard_rule(
-      "a round is played only when every driver has sealed a move, and with those moves",
-      races.all_changes(
-        before.races,
-        (code, was, now) => sealed_play.plays_sealed_moves(after, code, was, now),
-      ),
-    )
+    same_results = all_edits(before, after, fair_play.result_stands)
+    kept_results = tx.keeps_rule("a result never changes", same_results)
+    proved require kept_results
 
-    tx.guard_rule(
-      "a move that differs from its signal costs a fib, and nothing else does",
-      all_edits(before, after, fair_play.fibs_add_up),
-    )
-
-    tx.guard_rule(
-      "two cars are never on the same space",
-      all_edits(before, after, fair_play.keeps_cars_apart),
-    )
-
-    tx.guard_rule(
-      "a driver gets home only by their own exit",
-      races.all_changes(
-        before.races,
-        (code, _, now) => sealed_play.exits_are_judged_right(after, code, now),
-      ),
-    )
-
-    tx.guard_rule(
-      "nobody is retired by someone else, or towed before two minutes are up",
-      all_edits(
-        before,
-        after,
-        (was, now) => fair_play.removals_are_fair(was, now, tx.user_id, tx.now),
-      ),
-    )
-
-    tx.guard_rule("a result never changes", all_edits(before, after, fair_play.result_stands))
+    guard_drivers(before, after, edit tx)
+    guard_rounds(before, after, edit tx)
   }
+}
+
+// What one person may do to another's car.
+fn guard_drivers(before: State, after: State, edit tx: saved_state.Tx) {
+  (caller, time) = (tx.user_id, tx.now)
+  tx.guard_rule(
+    "people enter themselves, and only the host removes others or adds robots",
+    all_edits(before, after, (was, now) => fair_play.entries_are_allowed(was, now, caller)),
+  )
+  tx.guard_rule(
+    "nobody signals or chooses for another person",
+    all_edits(before, after, (was, now) => fair_play.drives_only_own_car(was, now, caller)),
+  )
+  tx.guard_rule(
+    "nobody is retired by someone else, or towed before two minutes are up",
+    all_edits(before, after, (was, now) => fair_play.removals_are_fair(was, now, caller, time)),
+  )
+}
+
+// How a round is played.
+fn guard_rounds(before: State, after: State, edit tx: saved_state.Tx) {
+  tx.guard_rule(
+    "a round is played only when every driver has sealed a move, and with those moves",
+    after.races.all_changes(before.races, (code, was, now) => {
+      sealed_play.plays_sealed_moves(after, code, was, now)
+    }),
+  )
+  tx.guard_rule(
+    "a move that differs from its signal costs a fib, and nothing else does",
+    all_edits(before, after, fair_play.fibs_add_up),
+  )
+  tx.guard_rule(
+    "two cars are never on the same space",
+    all_edits(before, after, (_, now) => fair_play.cars_are_apart(now)),
+  )
+  tx.guard_rule(
+    "a driver gets home only by their own exit",
+    after.races.all_changes(before.races, (code, _, now) => {
+      sealed_play.exits_are_judged_right(after, code, now)
+    }),
+  )
 }
 
 // Tests each race that a change has edited, and not those that it has added or removed.

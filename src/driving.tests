@@ -5,6 +5,7 @@ import ./lobby
 import ./main { play }
 import ./starting { cars_seen_by, started }
 import ./watching { Car }
+import ./towing
 
 with scenarios
 
@@ -54,6 +55,20 @@ test "a move is sealed once, after every signal is in, and only its driver is sh
 
     seen = bo.send(Server.watching.show(code))
     expect seen.my_sealed_move is none and seen.cars[0].has_chosen and seen.cars[0].fibs_left == 2
+  })
+}
+
+test "a watcher can't choose or retire, and a driver can't seal a move that leaves the road" {
+  play(() => {
+    (code, back, front) = started_pair(joined("ann"), joined("bo"))
+    for driver in [copy back, copy front] { driver.send(Server.driving.signal(code, 1, :stay)) }
+    watcher = joined("cy")
+    for call in [Server.driving.choose(code, 1, :stay), Server.towing.retire(code)] {
+      expect watcher.send(call) fails e and e.message == "You aren’t driving in this race."
+    }
+
+    expect back.send(Server.driving.choose(code, 1, :move_out)) fails e
+      and e.message.contains("no road")
   })
 }
 

@@ -1,6 +1,7 @@
 // Every driver's signal, fibs and state.
 import icons { Icon }
 import ../../share/cars { max_fibs }
+import ../../share/roundabout { Exit, Space }
 import ../../share/stages { Stage }
 import ../../src/watching { Car, RaceView }
 import ./car_art { CarIcon }
@@ -22,6 +23,7 @@ view DriverRow(car: Car, stage: Stage) {
         {car.name} if car.is_mine { " (you)" }
       </strong>
       <small class="state">{state_of(car, stage)}</small>
+      if car.place is :on(space) { <span class="sr-only">{whereabouts(space)}</span> }
     </div>
     if car.place is :on(_) and stage is not :finished and car.signal is some(signal) {
       <span class="signal"><Icon name={move_icon(signal)}/>{signal.title}</span>
@@ -54,3 +56,16 @@ fn state_of(car: Car, stage: Stage) -> Text {
     else => "Has signaled"
   }
 }
+
+// For someone who can't see the board.
+fn whereabouts(space: Space) -> Text {
+  match space {
+    :inner(n) => "Inner lane, level with the {Exit.all[n].title}"
+    :outer(n) if n % 2 == 0 => "Outer lane, at the {Exit.all[n / 2].title}"
+    :outer(n) => "Outer lane, just past the {Exit.all[n / 2].title}"
+  }
+}
+
+expect whereabouts(:inner(2)) == "Inner lane, level with the Airport"
+expect whereabouts(:outer(2)) == "Outer lane, at the Harbor"
+expect whereabouts(:outer(15)) == "Outer lane, just past the Funfair"

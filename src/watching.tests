@@ -34,6 +34,8 @@ test "two drivers signal for one space, and one of them fibs to miss the clash" 
     tap(other, "Move in")
     expect fibber.is_visible("By the signals, you’ll clash with {others_car.name}.")
     expect fibber.count(css(".contested")) > 0
+    expect fibber.texts(css(".island-text text")) == ["Round", "1", "Choose!"]
+    expect fibber.texts(css(".cost")) == ["As signaled", "A fib"]
 
     tap(fibber, "Stay in lane")
     expect fibber.is_visible("By the signals, your way is clear.")
@@ -177,5 +179,18 @@ test "a driver tows one who has gone quiet, and then retires" {
     tap(tab, "Retire from the race")
     tap(tab, "Retire")
     expect tab.is_visible("Race abandoned")
+  })
+}
+
+test "a race with a robot is started from the lobby, and its signals go off when it's over" {
+  play(() => {
+    tab = joined("ann").open_tab("/")
+    for label in ["Host a race", "Add a robot", "Start the race"] { tap(tab, label) }
+    expect tab.texts(css(".drivers .state")) == ["Yet to signal…", "Has signaled"]
+    expect tab.count(css(".arrow")) == 1 and tab.count(css(".option")) == 2
+    expect tab.count(css(".contested")) == 0
+
+    for label in ["Retire from the race", "Retire"] { tap(tab, label) }
+    expect tab.count(css(".car")) == 1 and tab.count(css(".arrow, .option")) == 0
   })
 }

@@ -37,7 +37,8 @@ pub fn current(race: RaceView) -> List<Piece> {
       else => continue
     }
 
-    pieces.push(Piece { ..piece(car, at, turn), signal: car.signal })
+    signal = if race.stage is :finished { none } else { car.signal }
+    pieces.push(Piece { ..piece(car, at, turn), signal })
   }
 
   pieces

@@ -23,3 +23,5 @@ pub type Place = parked | on(Space) | home(Exit) | wrong_exit(Exit) | retired | 
 pub fn Place.space(self) -> Space? {
   if self is :on(space) { space } else { none }
 }
+
+expect Paint.all.size == max_cars

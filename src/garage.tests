@@ -29,6 +29,12 @@ test "the first screen lists my races, and counts only the finished ones that I 
     expect tab.texts(css(".races .badge")) == ["On the grid", "Your turn", "Won by bo", "Won by bo"]
     expect tab.texts(css("tbody td")).filter(text => text != "")
       == ["bo", "2", "2", "0", "ann", "0", "2", "2"]
+    expect tab.texts(css(".races small"))[..2] == ["1 car · now", "2 cars · 2 minutes ago"]
+    expect tab.texts(css(".races small"))[2].starts_with("2 cars")
+
+    ann.send(Server.driving.signal(unfinished, 2, :stay))
+    wait(2s)
+    expect tab.texts(css(".races .badge"))[1] == "Round 2"
   })
 }
 

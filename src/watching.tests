@@ -5,6 +5,7 @@ import ./account { joined }
 import ./driving { drive, my_car, started_pair }
 import ./main { play }
 import ./race { race_home }
+import ./starting { started }
 
 with scenarios, test_tabs
 
@@ -36,6 +37,8 @@ test "two drivers signal for one space, and one of them fibs to miss the clash" 
     expect fibber.count(css(".contested")) > 0
     expect fibber.texts(css(".island-text text")) == ["Round", "1", "Choose!"]
     expect fibber.texts(css(".cost")) == ["As signaled", "A fib"]
+    expect fibber.is_visible("Keep your word, or fib. You have 2 fibs left.")
+    expect fibber.count(css(".blinker[cy='-12']")) == 4  // That's the side nearer the island.
 
     tap(fibber, "Stay in lane")
     expect fibber.is_visible("By the signals, your way is clear.")
@@ -48,6 +51,21 @@ test "two drivers signal for one space, and one of them fibs to miss the clash" 
     expect other.count(css("[aria-label='{fibbers_car.name} has 1 fib left']")) == 1
     expect is_drawn_at(other, fibbers_car, "-45", "201")
     expect is_drawn_at(other, others_car, "-56.25", "139")
+  })
+}
+
+test "a driver is warned when they're heading into a jam" {
+  play(() => {
+    drivers = ["ann", "bo", "cy", "di"].map(name => joined(name))
+    code = started(drivers)
+    queue = [2, 3, 4].map(n => {
+      copy (drivers.first_where(it => my_car(it, code).place == :on(:outer(n))) else never)
+    })
+
+    for ahead in queue[1..] { ahead.send(Server.driving.signal(code, 1, :move_in)) }
+    tab = queue[0].open_tab("/races/{code}")
+    tap(tab, "Stay in lane")
+    expect tab.is_visible("By the signals, a stalled car will block you.")
   })
 }
 

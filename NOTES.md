@@ -8,11 +8,12 @@ The brief is silent on these. Each has the answer that the game uses today.
 - **Who wins if several take their exits in the same round?** Whoever has told the fewest fibs. If that's level too, they share the win.
 - **What if nobody gives way?** After 30 rounds the race ends in gridlock, with no winner.
 - **What if a driver never answers?** Nobody ever moves for them. After two minutes, a driver who is waiting for them may have them towed out of the race.
+- **Are the exits equally far?** No, since a driver could then work out everyone else's. Each is 7, 8 or 9 rounds away on a clear road, at random, and two drivers may have the same one.
 
 ## Rules that must always hold
 1. Only the host starts the race, and it takes two to six cars.
 2. Nobody joins a race that has started.
-3. Nobody learns my exit until I take it or the race is over, and it never changes.
+3. Nobody learns my exit until the race is over, and it never changes.
 4. Nobody learns my real move, or whether it's a fib, until every driver who is still racing has chosen.
 5. Nobody signals or chooses for me.
 6. No move is chosen until everyone has signaled, and from then on no signal changes.
@@ -29,3 +30,15 @@ The brief is silent on these. Each has the answer that the game uses today.
 - **A driver** also sees their own exit and their own sealed move. They can leave before the start, or retire after it.
 - **The host** is a driver who can also add robots, remove drivers and call the race off, all before the start.
 - **Staff and admins** manage accounts. In a race they have no more rights than anyone else.
+
+## Other rules
+- The cars start in a queue on the outer lane, and a random one is at the back.
+- A driver can change their signal until the last one is in. A signal or a move has to follow the road.
+- A fib is spent when its round is played, even if the car stalls.
+- Cars that are side by side can swap lanes without a clash.
+- A driver who is left alone still has to take their exit to win. If no person is left on the road, the race ends with no winner.
+- Robots signal and choose before any person does, and go only by what a person in their seat would know.
+- The host can't leave the lobby, but can call the race off. Someone whom they remove can join again with the code.
+- The first driver to ask for a rematch hosts it, and the others can join until it starts. Robots aren't carried over.
+- The first screen lists a user's unfinished races and their latest six results. Its standings count every finished race that they drove in, and leave out robots.
+- A race that has started is kept for good.

@@ -1,19 +1,41 @@
 # Stuck on the Inner Lane
 
-A bluffing game for two to six drivers on a roundabout, written in Stet. Its tests and `stet run --watch` need Node 22.15 or later.
+A bluffing game for two to six drivers on a two-lane roundabout. Each has a secret exit. In every round they all signal in public and then move in secret, and each may break that promise twice. Cars that aim for the same space stall, and the first to take their own exit wins.
 
-    stet run --watch    # serves it at http://127.0.0.1:8081, and shows each change that you save
-    stet test           # checks the code and runs its tests
-    stet accept         # records the stored types, before the first release and after they change
+A host shares a link or a code, and can fill the grid with robots. Races can be watched, replayed and run again, and the first screen keeps the score between friends. NOTES.md has the rules, and what was decided where SPEC.md is silent.
+
+    stet run --watch    # serves it at http://127.0.0.1:8081, and needs Node 22.15 or later
+    stet test           # runs the tests, some of them in Chromium
+    stet prove          # proves the claims
     stet release        # writes a release of the server, with the page in it, to out/
 
-- src/ is the server. Its routes are in src/routes.stet, and its stored data is in src/state.stet. src/access.stet says who may do what.
-- site/ is the page, which starts in site/src/app.stet.
-- The .tests files are the tests. `stet test --scripts` also starts the built server, and opens its page in Chromium.
-- Anyone can join, with a code that's mailed to their address, unless share/joining.stet says otherwise. Invitations and forgotten passwords go by mail too, so nobody learns another's password. `stet run` prints the mail.
-- Admins give roles, and can demote or disable each other. Staff can invite members and disable them.
-- package.stet limits what the server and the page can access.
-- AGENTS.md has instructions for coding agents, and names the guides to read.
+Create an account on the first screen. That takes a code which is mailed to you, and with no mail settings the server prints it instead.
+
+## What's proved, and what isn't
+**Proved for every change that the server can save** (src/state.stet):
+- Only the host starts a race, with at least two cars. From then on, no driver is added or replaced.
+- No signal changes between the last one being given and the round being played.
+- A sealed move, a dealt exit and a finished race's result never change.
+
+**Proved of the function that does the job.** That the server calls it with the right values is only tested.
+- What you're sent about a race is the same whatever move someone else has sealed, and until the race is over, whatever exit they were dealt (src/secrecy.stet).
+- The moves are unsealed exactly when every driver who is still racing has chosen (src/access.stet). The compiler checks that only the five functions listed in src/main.stet can read a secret.
+- A move is accepted exactly when all the signals are in, the driver hasn't chosen yet, there's a road that way, and it isn't a third fib (src/rounds.stet).
+- Cars stall exactly when they aim for the same space, or for that of a stalled car (share/traffic.stet).
+- A round charges one fib for each broken signal and for nothing else, moves a car only where its move leads, and never puts two cars on one space (src/playing.stet).
+
+**Checked at every save, and tested:** nobody joins, signals, chooses or retires for someone else; nobody is towed early; a round is played with the moves that were sealed; and a driver gets home only by their own exit.
+
+**Only tested:** which space each move leads to, the deal, the limit of six cars, who wins and when, the robots, the standings, the accounts, that no other call gives a sealed move away, and everything that the page shows.
+
+## Finding your way
+- share/ has the roundabout and its traffic, which both the server and the page use.
+- src/ is the server. race.stet is what's saved of a race, access.stet says who may see and do what, and referee.stet moves a race on after each call.
+- site/src/ is the page. Start at race_screen.stet.
+
+The page uses Stet's look, icons, avatar, data table, dialogs, toasts, tooltips and shortcuts. It leaves out tabs, since a driver needs the signals and the controls in view together.
+
+Accounts are managed at /people. Staff can invite members and disable them. Admins give roles, and can demote or disable each other.
 
 ## Putting it online
 Stet's pages are experimental, and `stet doc KNOWN.pages` lists their known bugs.

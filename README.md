@@ -20,13 +20,13 @@ Create an account on the first screen. That takes a code which is mailed to you,
 **Proved of the function that does the job.** That the server calls it with the right values is only tested.
 - What you're sent about a race is the same whatever move someone else has sealed, and until the race is over, whatever exit they were dealt (src/secrecy.stet).
 - The moves are unsealed exactly when every driver who is still racing has chosen (src/access.stet). The compiler checks that only the five functions listed in src/main.stet can read a secret.
-- A move is accepted exactly when all the signals are in, the driver hasn't chosen yet, there's a road that way, and it isn't a third fib (src/rounds.stet).
+- In a race that's under way, a move is accepted exactly when all the signals are in, the driver hasn't chosen yet, there's a road that way, and it isn't a third fib (src/rounds.stet).
 - Cars stall exactly when they aim for the same space, or for that of a stalled car (share/traffic.stet).
 - A round charges one fib for each broken signal and for nothing else, moves a car only where its move leads, and never puts two cars on one space (src/playing.stet).
 
 **Checked at every save, and tested:** nobody joins, signals, chooses or retires for someone else; nobody is towed early; a round is played with the moves that were sealed; and a driver gets home only by their own exit.
 
-**Only tested:** which space each move leads to, the deal, the limit of six cars, who wins and when, the robots, the standings, the accounts, that no other call gives a sealed move away, and everything that the page shows.
+**Only tested:** which space each move leads to, that a car which hasn't stalled does advance, the deal, the limit of six cars, who wins and when, the robots, the standings, the accounts, that no other call gives a sealed move away, and everything that the page shows.
 
 ## Finding your way
 - share/ has the roundabout and its traffic, which both the server and the page use.

@@ -50,6 +50,10 @@ pub fn Race.stage(self) -> Stage {
     }
   }
 
+  claim if result is :signaling {
+    any driver in @drivers { driver.is_racing() and driver.signal is none }
+  }
+
   claim if @has_started and any driver in @drivers { driver.place is :home(_) } {
     result is :finished
   }

@@ -37,6 +37,17 @@ pub fn Space.target(self, move: Move) -> Target? {
   // There's no way off the inner lane but through the outer one.
   claim if result is some(:exit(_)) { self is :outer(_) and move is :move_out }
 
+  // A move leads one space on: to the space, in the lane that it names, where this one ends.
+  claim if result is some(:space(to)) { to.begins() <= @ends() % 16 < to.ends() }
+  claim if result is some(:space(to)) { follows_lanes(self, move, to) }
+
+  // The exit that's taken is the one beside the car.
+  claim if result is some(:exit(taken)) { @begins() == 2 * Int(taken) }
+
+  // Only the island and the verge between two exits are off the road.
+  claim (result is none)
+    == if self is :inner(_) { move is :move_in } else { move is :move_out and @begins() % 2 == 1 }
+
   match (self, move) {
     (:inner(_), :move_in) => none
     (:inner(n), :stay) => Target.space(:inner((n + 1) % inner_spaces))
@@ -49,3 +60,23 @@ pub fn Space.target(self, move: Move) -> Target? {
 }
 
 pub fn Space.allows(self, move: Move) -> Bool { @target(move) is not none }
+
+// How far round the roundabout a space begins and ends, measured in outer spaces.
+spec fn Space.begins(self) -> Int {
+  match self {
+    :inner(n) => 2 * n
+    :outer(n) => n
+  }
+}
+
+spec fn Space.ends(self) -> Int {
+  @begins() + (if self is :inner(_) { 2 } else { 1 })
+}
+
+spec fn follows_lanes(from: Space, move: Move, to: Space) -> Bool {
+  match move {
+    :move_in => from is :outer(_) and to is :inner(_)
+    :stay => (from is :inner(_)) == (to is :inner(_))
+    :move_out => from is :inner(_) and to is :outer(_)
+  }
+}

@@ -1,6 +1,6 @@
 // Playing a round, once its moves have been unsealed.
 import ../share/cars { Place }
-import ../share/roundabout { Move }
+import ../share/roundabout { Move, Target }
 import ../share/traffic { Outcome, Plan, Turn }
 import ./race { Driver, Race }
 
@@ -21,6 +21,20 @@ pub fn play_round(edit race: Race, choices: [Choice?]) {
 
   // However they drive, no two cars end up on one space.
   claim if are_apart(before) and all_have_choices(before, choices) { are_apart(race.drivers) }
+
+  // The history gains a true account of the round, and a car stays put only if it stalled there.
+  claim every round, earlier in old race.history { race.history[round] == earlier }
+  claim race.history.last() is some(told)
+    and told.size == before.size
+    and every seat in 0..before.size {
+      is_true_account(before[seat], choices[seat], told[seat], race.drivers[seat])
+    }
+
+  // A car stalls exactly when it aims for the same space as another, or for that of a stalled car.
+  claim if all_are_ready(before, choices) {
+    race.history.last() is some(told)
+      and every seat in 0..told.size { is_right_outcome(told, seat) }
+  }
 
   seats = race.drivers.size
   plans = List.filled_by(seats, seat => plan(race.drivers[seat], choices[seat]))
@@ -44,6 +58,44 @@ spec fn stalls_or_advances(before: Driver, choice: Choice?, after: Driver) -> Bo
     :home(exit) => from.target(made.move) == some(:exit(exit)) and made.takes_own_exit
     :wrong_exit(exit) => from.target(made.move) == some(:exit(exit)) and not made.takes_own_exit
     else => false
+  }
+}
+
+spec fn is_true_account(before: Driver, choice: Choice?, told: Turn?, after: Driver) -> Bool {
+  played = told else return choice is none or not before.is_racing() or before.signal is none
+  before.place == :on(played.from)
+    and before.signal == played.signal
+    and choice?.move == played.move
+    and (played.outcome is :moved) == (after.place != before.place)
+}
+
+spec fn is_right_outcome(told: [Turn?], seat: Int) -> Bool {
+  mine = told[seat] else return true
+  has_rival = any other in 0..told.size { other != seat and aim(told[other]) == aim(mine) }
+  is_behind_stall = any other in 0..told.size {
+    told[other] is some(theirs)
+      and theirs.outcome is not :moved
+      and aim(mine) == some(:space(theirs.from))
+  }
+
+  match mine.outcome {
+    :clashed => has_rival
+    :blocked => is_behind_stall and not has_rival
+    :moved => not is_behind_stall and not has_rival
+  }
+}
+
+spec fn aim(told: Turn?) -> Target? {
+  played = try told
+  played.from.target(played.move)
+}
+
+// Whoever has a move has signaled, and there's a road that way.
+spec fn all_are_ready(drivers: [Driver], choices: [Choice?]) -> Bool {
+  every seat in 0..drivers.size {
+    if choices[seat] is some(made) {
+      drivers[seat].signal is not none and drivers[seat].can_steer(made.move)
+    }
   }
 }
 

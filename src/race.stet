@@ -58,6 +58,14 @@ pub fn Race.stage(self) -> Stage {
     result is :finished
   }
 
+  // A race goes on until someone is home, no person is left on the road, or it's gridlock.
+  claim (result is :lobby) == not @has_started
+  claim (result is :finished)
+    == (@has_started
+      and (@history.size >= 30
+        or any driver in @drivers { driver.place is :home(_) }
+        or every driver in @drivers { driver.user_id is none or driver.place is not :on(_) }))
+
   if not @has_started { return :lobby }
   if @is_over() { return :finished }
   if @drivers.any(driver => driver.is_racing() and driver.signal is none) { return :signaling }
@@ -81,11 +89,28 @@ fn Race.is_over(self) -> Bool {
 
 // If several get home in the same round, those who told the fewest fibs win.
 pub fn Race.is_winner(self, driver: Driver) -> Bool {
+  claim result
+    == (driver.place is :home(_) and not any other in @drivers {
+      other.place is :home(_) and other.fibs_told < driver.fibs_told
+    })
+
   driver.place is :home(_)
     and @drivers.all(other => other.place is not :home(_) or other.fibs_told >= driver.fibs_told)
 }
 
+// Nobody is called a winner while the race goes on, and a photo finish never leaves it without one.
+pub proof fn a_race_is_won_once_someone_is_home(race: Race) {
+  require race.has_started
+
+  spec is_won = any driver in race.drivers { race.is_winner(driver) }
+  claim if is_won { race.stage() is :finished }
+  claim is_won == any driver in race.drivers { driver.place is :home(_) }
+}
+
 pub fn Race.seat_of(self, user_id: Str) -> Int? {
+  claim if result is some(seat) { @drivers.get(seat)?.user_id == user_id }
+  claim (result is none) == every driver in @drivers { driver.user_id != user_id }
+
   @drivers.find_where(driver => driver.user_id == user_id)
 }
 

@@ -8,8 +8,9 @@ import ./driving
 import ./lobby { Entrant }
 import ./main { play }
 import ./people { invited }
-import ./starting { started }
+import ./starting { gathered, rig_deal, started }
 import ./towing
+import ./watching
 
 // This fails if a user can see or change what's another's, or use what's only for staff. It finds
 // each export by itself.
@@ -60,7 +61,37 @@ test "nobody else can tell whether a sealed move is a fib" with scenarios {
     )
 
     bo.send(Server.driving.choose(code, 1, :move_in))
+    _ = bo.send(Server.watching.find(code))
   })
+}
+
+// The robot's signals and moves are compared too, so it can't be going by Ann's exit.
+test "nobody else can tell which exit a driver was dealt" with scenarios {
+  set_time_limit(5m)
+  two_worlds.run(play, worlds => {
+    (ann, bo, cy) = (joined("ann"), joined("bo"), joined("cy"))
+    drivers = [copy ann, copy bo, cy]
+    code = gathered(drivers)
+    ann.send(Server.lobby.add_robot(code))
+    _ = worlds.secretly_either(
+      owner: ann,
+      outsiders: [copy bo, signed_in("admin")],
+      () => start_with_exit(ann, code, 0),
+      () => start_with_exit(ann, code, 2),
+    )
+
+    for driver in drivers { driver.send(Server.driving.signal(code, 1, :stay)) }
+    for driver in drivers { driver.send(Server.driving.choose(code, 1, :stay)) }
+
+    // Her own race is over now, but the others' isn't.
+    ann.send(Server.towing.retire(code))
+    _ = bo.send(Server.watching.find(code))
+  })
+}
+
+fn start_with_exit(host: TestClient, code: Str, distance: Int) -> scenarios.Reply {
+  rig_deal([distance, 1, 1, 1])
+  host.post_call(Server.starting.start(code))
 }
 
 // List what a lower role may use after `except`, so that a route that's added later is refused too.

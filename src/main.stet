@@ -14,11 +14,13 @@ import server/private_rows
 import server/saved_state
 import ./access
 import ./people
+import ./referee
+import ./robots
 import ./routes
 import ./secrecy  // so that its proofs are part of the program
 import ./state { database }
 
-// No other code can look at a secret.
+// No other code can open a secret.
 claim never uses private_rows.read_as except [
   access.own,
   access.robots_exit,
@@ -26,6 +28,12 @@ claim never uses private_rows.read_as except [
   access.unseal,
   state.State.rules,
 ]
+
+// Two of those don't ask who wants to know. So a robot's exit is only opened to drive that robot,
+// and the sealed moves only to play their round.
+claim never uses access.robots_exit except [robots.take_turns]
+claim never uses robots.take_turns except [referee.carry_on]
+claim never uses access.unseal except [referee.carry_on]
 
 fn main() {
   system.private_file_modes()  // so that this machine's other users can't read what it saves

@@ -8,7 +8,9 @@ import ./race { Driver, Race }
 pub fn signal(edit race: Race, seat: Int, move: Move) {
   require 0 <= seat < race.drivers.size
   claim succeeds == (old race.stage() is :signaling and old race.drivers[seat].can_steer(move))
-  claim if succeeds { race.drivers[seat].signal == move }
+  claim if succeeds {
+    race == with_driver(old race, seat, Driver { ..old race.drivers[seat], signal: move })
+  }
 
   if race.stage() is not :signaling {
     fail calls.invalid("Everyone has signaled, so the signals are locked.")
@@ -28,6 +30,11 @@ pub fn choose(edit race: Race, seat: Int, move: Move) {
       and chooser.can_steer(move)
       and (chooser.signal == move or chooser.fibs_told < 2))
 
+  // This doesn't mention the move, so the race is left the same whichever one was chosen.
+  claim if succeeds {
+    race == with_driver(old race, seat, Driver { ..chooser, has_chosen: true })
+  }
+
   driver = race.drivers[seat]
   if race.stage() is not :choosing { fail calls.invalid("Wait until everyone has signaled.") }
   if driver.has_chosen {
@@ -44,4 +51,10 @@ pub fn choose(edit race: Race, seat: Int, move: Move) {
 
 fn check_road(driver: Driver, move: Move) {
   if not driver.can_steer(move) { fail calls.invalid("There’s no road that way.") }
+}
+
+spec fn with_driver(race: Race, seat: Int, driver: Driver) -> Race {
+  var changed = race
+  changed.drivers[seat] = driver
+  changed
 }

@@ -1,38 +1,75 @@
-// Proofs that a race's screen gives no secret away. Each changes someone else's secret, and shows
-// that the user is sent just what they were before. Nothing calls them.
-import server/backend { User }
+// Proofs that no query about races gives a secret away. Each changes someone else's secret, and
+// shows that the user gets just the reply or the refusal that they did before. Nothing calls them.
+import server/backend { Now, User }
 import server/private_rows { Private }
 import ../share/roundabout { Exit, Move }
+import ./garage { ListedRace, Standing }
 import ./state { State }
+import ./towing
 import ./watching { RaceView }
 
-fn shown(user: User, db: State, code: Str) -> RaceView? {
-  watching.show(user, db, code) catch _ { return none }
+// Every query that reads a race, with its arguments. Add a case for each new one.
+pub type Query =
+  | show(code: Text)
+  | find(code: Text)
+  | may_tow(now: Now, code: Text)
+  | my_races
+  | standings
+
+type Reply =
+  | race(RaceView)
+  | code(Text)
+  | may_tow(Bool)
+  | races(List<ListedRace>)
+  | standings(List<Standing>)
+
+type Outcome<E> = replied(Reply) | refused(E)
+
+fn outcome<E>(ask: fn() -> Reply fails E) -> Outcome<E> {
+  :replied(ask() catch refusal { return :refused(refusal) })
+}
+
+fn reply(user: User, db: State, asked: Query) -> Reply {
+  match asked {
+    :show(code) => :race(watching.show(user, db, code))
+    :find(code) => :code(watching.find(user, db, code))
+    :may_tow(now, code) => :may_tow(towing.may_tow(user, db, now, code))
+    :my_races => :races(garage.my_races(user, db))
+    :standings => :standings(garage.standings(user, db))
+  }
 }
 
 pub fn hides_sealed_move(
   edit db: State,
   user: User,
-  code: Str,
+  asked: Query,
   key: (Text, Int, Int),
   other: Move,
-) -> Bool fails nothing {
+) -> ProofOnly<Bool> fails nothing {
   claim result
 
-  owner = db.moves.get(key)?.owner else return true
-  if owner == user.id { return true }
-  before = shown(user, db, code)
+  owner = db.moves.get(key)?.owner else return proof_only(true)
+  if owner == user.id { return proof_only(true) }
+  before = outcome(() => reply(user, db, asked))
   db.moves.put(key, Private(owner, other))
-  shown(user, db, code) == before
+  after = outcome(() => reply(user, db, asked))
+  proof_only(identical(before, after))
 }
 
-pub fn hides_exit(edit db: State, user: User, code: Str, key: (Text, Int), other: Exit) -> Bool
-    fails nothing {
+// It's the exit's own race that has to be over, whichever one is asked about.
+pub fn hides_exit(
+  edit db: State,
+  user: User,
+  asked: Query,
+  key: (Text, Int),
+  other: Exit,
+) -> ProofOnly<Bool> fails nothing {
   claim result
 
-  owner = db.exits.get(key)?.owner else return true
-  if owner == user.id or db.races.get(code)?.stage() == :finished { return true }
-  before = shown(user, db, code)
+  owner = db.exits.get(key)?.owner else return proof_only(true)
+  if owner == user.id or db.races.get(key.0)?.stage() == :finished { return proof_only(true) }
+  before = outcome(() => reply(user, db, asked))
   db.exits.put(key, Private(owner, other))
-  shown(user, db, code) == before
+  after = outcome(() => reply(user, db, asked))
+  proof_only(identical(before, after))
 }

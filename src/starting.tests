@@ -8,10 +8,23 @@ with scenarios
 
 // Starts a race that the first of the drivers hosts, and returns its code.
 pub fn started(drivers: [TestClient]) -> Text {
-  code = drivers[0].send(Server.lobby.host())
-  for driver in drivers[1..] { driver.send(Server.lobby.join(code)) }
+  code = gathered(drivers)
   drivers[0].send(Server.starting.start(code))
   code
+}
+
+// The same, but the race is left in its lobby.
+pub fn gathered(drivers: [TestClient]) -> Text {
+  code = drivers[0].send(Server.lobby.host())
+  for driver in drivers[1..] { driver.send(Server.lobby.join(code)) }
+  code
+}
+
+// Has the next start put the host at the back, and deal each seat the nearest of its three exits
+// (0), the middle one (1) or the farthest (2).
+pub fn rig_deal(distances: [Int]) {
+  Random.below.answer_next(0)
+  for distance in distances { Random.below.answer_next(distance) }
 }
 
 pub fn cars_seen_by(viewer: TestClient, code: Str) -> List<Car> {
@@ -59,5 +72,16 @@ test "each driver is shown their own exit, and a watcher is shown none" {
     expect cars_seen_by(ann, code).map(car => car.exit is not none) == [true, false]
     expect cars_seen_by(bo, code).map(car => car.exit is not none) == [false, true]
     expect cars_seen_by(signed_in("admin"), code).all(car => car.exit is none)
+  })
+}
+
+test "each exit is drawn by itself, from the last three of that car's first lap" {
+  play(() => {
+    drivers = ["ann", "bo", "cy"].map(name => joined(name))
+    code = gathered(drivers)
+    rig_deal([0, 2, 1])
+    drivers[0].send(Server.starting.start(code))
+    dealt = List.filled_by(3, seat => cars_seen_by(drivers[seat], code)[seat].exit)
+    expect dealt == [some(:zoo), some(:beach), some(:beach)]
   })
 }

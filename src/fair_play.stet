@@ -3,6 +3,16 @@
 import ../share/roundabout { Move }
 import ./race { Driver, Race }
 
+pub fn opens_with_host_alone(old_race: Race?, new_race: Race?) -> Bool {
+  (none, some(now)) = (old_race, new_race) else return true
+  now.drivers.size == 1
+}
+
+pub fn call_off_is_allowed(old_race: Race?, new_race: Race?, user_id: Str) -> Bool {
+  (some(was), none) = (old_race, new_race) else return true
+  was.host_id == user_id
+}
+
 // Anyone may add or remove themselves. Only the host may add a robot, or remove someone else.
 pub fn entries_are_allowed(was: Race, now: Race, user_id: Str) -> Bool {
   is_host = user_id == was.host_id

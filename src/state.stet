@@ -9,6 +9,7 @@ import ./fair_play
 import ./race { Race }
 import ./roles { Role }
 import ./sealed_play
+import ./sound_race
 
 // A form shows the message that follows each `where`.
 pub type UserName = Text
@@ -103,11 +104,41 @@ pub State is saved_state.Stored {
     guard_drivers(before, after, edit tx)
     guard_rounds(before, after, edit tx)
   }
+
+  // These are also tested, as the server starts, on the races that an earlier release saved.
+  fn invariants(before: State, after: State, edit checks: saved_state.Checks) {
+    checks.guard_rule(
+      "a race has at most six cars",
+      all_saved(before, after, sound_race.has_at_most_six_cars),
+    )
+    checks.guard_rule("the host is a driver", all_saved(before, after, sound_race.host_drives))
+    checks.guard_rule(
+      "no two cars have the same driver or the same paint",
+      all_saved(before, after, sound_race.drivers_differ),
+    )
+    checks.guard_rule(
+      "nobody moves, signals, chooses or fibs before the start",
+      all_saved(before, after, sound_race.nobody_jumps_the_start),
+    )
+  }
 }
 
 // What one person may do to another's car.
 fn guard_drivers(before: State, after: State, edit tx: saved_state.Tx) {
   (caller, time) = (tx.user_id, tx.now)
+  tx.guard_rule(
+    "a race opens with nobody in it but its host",
+    after.races.all_changes(
+      before.races,
+      (_, was, now) => fair_play.opens_with_host_alone(was, now),
+    ),
+  )
+  tx.guard_rule(
+    "only the host calls a race off",
+    after.races.all_changes(before.races, (_, was, now) => {
+      fair_play.call_off_is_allowed(was, now, caller)
+    }),
+  )
   tx.guard_rule(
     "people enter themselves, and only the host removes others or adds robots",
     all_edits(before, after, (was, now) => fair_play.entries_are_allowed(was, now, caller)),
@@ -151,5 +182,13 @@ fn all_edits(before: State, after: State, is_fair: fn(Race, Race) -> Bool) -> Bo
   after.races.all_changes(before.races, (_, old_race, new_race) => match (old_race, new_race) {
     (some(was), some(now)) => is_fair(was, now)
     else => true
+  })
+}
+
+// Tests each race that a change has added or edited.
+fn all_saved(before: State, after: State, is_sound: fn(Race) -> Bool) -> Bool {
+  after.races.all_changes(before.races, (_, _, new_race) => match new_race {
+    some(now) => is_sound(now)
+    none => true
   })
 }

@@ -1,6 +1,6 @@
 // These tests break each rule in `State.rules` on purpose. The mutations never do, so nothing else
 // would notice if a rule were weakened or removed.
-import ../share/cars { Place }
+import ../share/cars { Paint, Place }
 import ../share/roundabout { Move }
 import ./playing { Choice, play_round }
 import ./race { Driver }
@@ -73,6 +73,54 @@ test "people enter themselves, and only the host removes others or adds robots" 
   expect broken_in_race("bo", in_lobby(), race => race.drivers.push(robot)).contains(rule)
   expect broken_in_race("cy", in_lobby(), race => race.drivers.truncate(1)).contains(rule)
   expect broken_in_race(each("ann", "bo"), in_lobby(), race => race.drivers.truncate(1)) == ""
+}
+
+test "a race opens with nobody in it but its host, and only they call it off" {
+  var race = in_lobby().races.get("R") else never
+  expect broken_by("ann", State {}, db => db.races.insert("R", race)).contains("but its host")
+  race.drivers.truncate(1)
+  expect broken_by("ann", State {}, db => db.races.insert("R", race)) == ""
+
+  expect broken_by("bo", in_lobby(), db => db.races.remove("R")).contains("calls a race off")
+  expect broken_by("ann", in_lobby(), db => db.races.remove("R")) == ""
+}
+
+fn add_robots(edit race: Race, paints: [Paint]) {
+  for paint in paints {
+    race.drivers.push(Driver { user_id: none, name: "Robot", paint })
+  }
+}
+
+test "a race has at most six cars" {
+  others: List<Paint> = [:white, :green, :purple, :pink]
+  expect broken_in_race("ann", in_lobby(), race => add_robots(edit race, others)) == ""
+  expect broken_in_race("ann", in_lobby(), race => add_robots(edit race, others + [:pink]))
+    .contains("at most six")
+}
+
+test "the host is a driver" {
+  expect broken_in_race("ann", in_lobby(), race => { _ = race.drivers.remove(0) })
+    == "the host is a driver"
+}
+
+test "no two cars have the same driver or the same paint" {
+  rule = "no two cars have"
+  second_car = Driver { user_id: "bo", name: "Bo", paint: :white }
+  expect broken_in_race("bo", in_lobby(), race => race.drivers.push(second_car)).contains(rule)
+  expect broken_in_race("ann", in_lobby(), race => add_robots(edit race, [:blue])).contains(rule)
+}
+
+test "nobody moves, signals, chooses or fibs before the start" {
+  bo = Driver { user_id: "bo", name: "Bo", paint: :blue }
+  early = each(
+    Driver { ..bo, place: :on(:inner(5)) },
+    Driver { ..bo, signal: :stay },
+    Driver { ..bo, has_chosen: true },
+    Driver { ..bo, fibs_told: 1 },
+  )
+
+  expect broken_in_race("ann", in_lobby(), race => { race.drivers[1] = early })
+    .contains("before the start")
 }
 
 test "only the host starts the race, and not alone" {

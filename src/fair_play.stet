@@ -59,6 +59,17 @@ pub fn signals_stay_locked(was: Race, now: Race) -> Bool {
   all_drivers(was, now, (before, after) => after.signal == before.signal)
 }
 
+pub fn choices_stand(was: Race, now: Race) -> Bool {
+  if not was.has_started or now.round() > was.round() { return true }
+  all_drivers(was, now, (before, after) => after.has_chosen or not before.has_chosen)
+}
+
+// Only the robots get a head start on a round, and only with their signals.
+pub fn round_begins_afresh(was: Race, now: Race) -> Bool {
+  if now.has_started == was.has_started and now.round() == was.round() { return true }
+  now.drivers.all(driver => not driver.has_chosen and (driver.is_robot() or driver.signal is none))
+}
+
 // A new round clears everyone's signal. The server drives the robots.
 pub fn drives_only_own_car(was: Race, now: Race, user_id: Str) -> Bool {
   if not was.has_started { return true }

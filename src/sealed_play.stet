@@ -1,10 +1,51 @@
 // The rules that compare a race with its drivers' secrets. Only `State.rules` may call these.
 import server/private_rows { Private }
-import ./race { Race }
+import ../share/roundabout { Exit, Move }
+import ./race { Race, robot_owner }
 import ./state { State }
 
-pub fn plays_sealed_moves(db: State, code: Str, old_race: Race?, new_race: Race?) -> Bool {
-  (some(was), some(now)) = (old_race, new_race) else return true
+// The proofs in secrecy.stet go by a row's owner, so they rest on this.
+pub fn belongs_to_seat(db: State, code: Str, seat: Int, owner: Str) -> Bool {
+  race = db.races.get(code) else return false
+  driver = race.drivers.get(seat) else return false
+
+  // Before the start, a seat can still pass to someone else.
+  race.has_started and owner == (driver.user_id else robot_owner)
+}
+
+pub fn deals_every_car(db: State, code: Str, was: Race, now: Race) -> Bool {
+  if was.has_started or not now.has_started { return true }
+  every seat in 0..now.drivers.size { db.exits.has((code, seat)) }
+}
+
+// Whether this change is the one in which the seat's driver chooses their move for that round.
+pub fn is_sealed_in_turn(before: State, after: State, code: Str, round: Int, seat: Int) -> Bool {
+  (some(was), some(now)) = (before.races.get(code), after.races.get(code)) else return false
+  driver = was.drivers.get(seat) else return false
+  round == was.round()
+    and driver.is_racing()
+    and not driver.has_chosen
+    and (now.round() > round or now.drivers.get(seat)?.has_chosen == true)
+}
+
+pub fn choices_are_sealed(db: State, code: Str, was: Race, now: Race) -> Bool {
+  if not was.has_started { return true }
+  every seat, driver in now.drivers {
+    not driver.has_chosen
+      or was.drivers.get(seat)?.has_chosen == true
+      or db.moves.has((code, now.round(), seat))
+  }
+}
+
+// A round couldn't be played with a move that leaves the road, or with a third fib.
+pub fn can_be_played(before: State, code: Str, seat: Int, sealed: Private<Move>) -> Bool {
+  race = before.races.get(code) else return false
+  driver = race.drivers.get(seat) else return false
+  move = sealed.read(private_rows.read_as(sealed.owner)) else return false
+  driver.can_steer(move) and (driver.signal == move or driver.fibs_told < 2)
+}
+
+pub fn plays_sealed_moves(db: State, code: Str, was: Race, now: Race) -> Bool {
   if now.history.size == was.history.size { return true }
   turns = now.history.last() else return false
   for seat, driver in was.drivers {

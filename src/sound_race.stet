@@ -26,3 +26,8 @@ pub fn nobody_jumps_the_start(race: Race) -> Bool {
       and driver.fibs_told == 0
   })
 }
+
+pub fn nobody_chooses_early(race: Race) -> Bool {
+  race.drivers.all(driver => not driver.has_chosen)
+    or race.drivers.all(driver => not driver.is_racing() or driver.signal is not none)
+}

@@ -6,7 +6,7 @@ import server/saved_state
 import server/store
 import ../share/roundabout { Exit, Move }
 import ./fair_play
-import ./race { Race }
+import ./race { Race, robot_owner }
 import ./roles { Role }
 import ./sealed_play
 import ./sound_race
@@ -103,6 +103,7 @@ pub State is saved_state.Stored {
 
     guard_drivers(before, after, edit tx)
     guard_rounds(before, after, edit tx)
+    guard_secrets(before, after, edit tx)
   }
 
   // These are also tested, as the server starts, on the races that an earlier release saved.
@@ -119,6 +120,10 @@ pub State is saved_state.Stored {
     checks.guard_rule(
       "nobody moves, signals, chooses or fibs before the start",
       all_saved(before, after, sound_race.nobody_jumps_the_start),
+    )
+    checks.guard_rule(
+      "nobody chooses until the last signal is in",
+      all_saved(before, after, sound_race.nobody_chooses_early),
     )
   }
 }
@@ -157,9 +162,17 @@ fn guard_drivers(before: State, after: State, edit tx: saved_state.Tx) {
 fn guard_rounds(before: State, after: State, edit tx: saved_state.Tx) {
   tx.guard_rule(
     "a round is played only when every driver has sealed a move, and with those moves",
-    after.races.all_changes(before.races, (code, was, now) => {
+    all_edits_by_code(before, after, (code, was, now) => {
       sealed_play.plays_sealed_moves(after, code, was, now)
     }),
+  )
+  tx.guard_rule(
+    "a driver who has chosen stays so until the round is played",
+    all_edits(before, after, fair_play.choices_stand),
+  )
+  tx.guard_rule(
+    "a round begins with no person's signal, and nobody's choice",
+    all_edits(before, after, fair_play.round_begins_afresh),
   )
   tx.guard_rule(
     "a move that differs from its signal costs a fib, and nothing else does",
@@ -177,11 +190,67 @@ fn guard_rounds(before: State, after: State, edit tx: saved_state.Tx) {
   )
 }
 
+// Whose a new secret is, and when it may be made.
+fn guard_secrets(before: State, after: State, edit tx: saved_state.Tx) {
+  caller = tx.user_id
+  tx.guard_rule(
+    "the start deals every car an exit",
+    all_edits_by_code(before, after, (code, was, now) => {
+      sealed_play.deals_every_car(after, code, was, now)
+    }),
+  )
+  tx.guard_rule(
+    "an exit belongs to the driver in its seat",
+    after.exits.all_changes(before.exits, ((code, seat), _, new_row) => {
+      dealt = new_row else return true
+      sealed_play.belongs_to_seat(after, code, seat, dealt.owner)
+    }),
+  )
+  tx.guard_rule(
+    "a move belongs to the driver in its seat, and nobody seals one for another person",
+    all_sealed(before, after, (code, _, seat, sealed) => {
+      sealed_play.belongs_to_seat(after, code, seat, sealed.owner)
+        and (sealed.owner == caller or sealed.owner == robot_owner)
+    }),
+  )
+  tx.guard_rule(
+    "a move is sealed exactly when its driver chooses",
+    all_sealed(before, after, (code, round, seat, _) => {
+      sealed_play.is_sealed_in_turn(before, after, code, round, seat)
+    })
+      and all_edits_by_code(before, after, (code, was, now) => {
+        sealed_play.choices_are_sealed(after, code, was, now)
+      }),
+  )
+  tx.guard_rule(
+    "no move is sealed that leaves the road, or is a third fib",
+    all_sealed(before, after, (code, _, seat, sealed) => {
+      sealed_play.can_be_played(before, code, seat, sealed)
+    }),
+  )
+}
+
 // Tests each race that a change has edited, and not those that it has added or removed.
 fn all_edits(before: State, after: State, is_fair: fn(Race, Race) -> Bool) -> Bool {
-  after.races.all_changes(before.races, (_, old_race, new_race) => match (old_race, new_race) {
-    (some(was), some(now)) => is_fair(was, now)
+  all_edits_by_code(before, after, (_, was, now) => is_fair(was, now))
+}
+
+fn all_edits_by_code(before: State, after: State, is_fair: fn(Str, Race, Race) -> Bool) -> Bool {
+  after.races.all_changes(before.races, (code, old_race, new_race) => match (old_race, new_race) {
+    (some(was), some(now)) => is_fair(code, was, now)
     else => true
+  })
+}
+
+// Tests each move that a change has sealed, with its code, round and seat.
+fn all_sealed(
+  before: State,
+  after: State,
+  is_fair: fn(Str, Int, Int, Private<Move>) -> Bool,
+) -> Bool {
+  after.moves.all_changes(before.moves, ((code, round, seat), _, new_row) => match new_row {
+    some(sealed) => is_fair(code, round, seat, sealed)
+    none => true
   })
 }
 

@@ -28,9 +28,8 @@ fn in_lobby() -> State {
   db
 }
 
-// The race has started. Ann is right behind Bo, who is beside the Harbor but wants the Zoo.
-fn on_the_road() -> State {
-  var db = in_lobby()
+// Ann starts right behind Bo, who is beside the Harbor but wants the Zoo.
+fn start(edit db: State) {
   _ = db.races.update("R", race => {
     race.has_started = true
     race.drivers[0].place = :on(:outer(1))
@@ -39,6 +38,11 @@ fn on_the_road() -> State {
 
   db.exits.insert(("R", 0), Private("ann", Exit.beach))
   db.exits.insert(("R", 1), Private("bo", Exit.zoo))
+}
+
+fn on_the_road() -> State {
+  var db = in_lobby()
+  start(edit db)
   db
 }
 
@@ -50,6 +54,12 @@ fn choosing() -> State {
   })
 
   db
+}
+
+// Marks the driver in this seat as having chosen, and seals their move under `owner`.
+fn seal(edit db: State, seat: Int, owner: Str, move: Move, round: Int = 1) {
+  _ = db.races.update("R", race => { race.drivers[seat].has_chosen = true })
+  db.moves.insert(("R", round, seat), Private(owner, move))
 }
 
 test "only staff can set someone else's name" {
@@ -125,8 +135,8 @@ test "nobody moves, signals, chooses or fibs before the start" {
 
 test "only the host starts the race, and not alone" {
   rule = "only the host starts"
-  expect broken_in_race("ann", in_lobby(), race => { race.has_started = true }) == ""
-  expect broken_in_race("bo", in_lobby(), race => { race.has_started = true }).contains(rule)
+  expect broken_by("ann", in_lobby(), start) == ""
+  expect broken_by("bo", in_lobby(), start).contains(rule)
   alone = broken_in_race("ann", in_lobby(), race => {
     race.drivers.truncate(1)
     race.has_started = true
@@ -148,6 +158,29 @@ test "an exit never changes" {
   expect broken_by("bo", on_the_road(), db => db.exits.put(("R", 1), nearer)).contains("an exit")
 }
 
+test "the start deals every car an exit, which belongs to its driver" {
+  undealt = broken_by("ann", in_lobby(), db => {
+    start(edit db)
+    db.exits.remove(("R", 1))
+  })
+
+  expect undealt.contains("deals every car")
+
+  rule = "an exit belongs to the driver"
+  owner = each("ann", robot_owner)
+  misdealt = broken_by("ann", in_lobby(), db => {
+    start(edit db)
+    db.exits.put(("R", 1), Private(owner, Exit.zoo))
+  })
+
+  expect misdealt.contains(rule)
+
+  spare = Private("bo", Exit.zoo)
+  expect broken_by("ann", in_lobby(), db => db.exits.insert(("R", 1), spare)).contains(rule)
+  expect broken_by("ann", on_the_road(), db => db.exits.insert(("R", 2), spare)).contains(rule)
+  expect broken_by("ann", on_the_road(), db => db.exits.insert(("Q", 1), spare)).contains(rule)
+}
+
 test "no signal changes once the choosing has begun" {
   signal = each(none, some(Move.move_in))
   expect broken_in_race("ann", choosing(), race => { race.drivers[0].signal = signal })
@@ -160,6 +193,69 @@ test "nobody signals or chooses for another person" {
     .contains("for another person")
   expect broken_in_race("ann", choosing(), race => { race.drivers[1].has_chosen = true })
     .contains("for another person")
+}
+
+test "a move belongs to the driver in its seat, and nobody seals one for another person" {
+  rule = "a move belongs to the driver"
+  expect broken_by("bo", choosing(), db => seal(edit db, 1, "bo", :stay)) == ""
+  for owner in ["ann", robot_owner] {
+    expect broken_by("bo", choosing(), db => seal(edit db, 1, owner, :stay)).contains(rule)
+  }
+
+  for owner in ["ann", "bo", robot_owner] {
+    planted = Private(owner, Move.stay)
+    expect broken_by("ann", choosing(), db => db.moves.insert(("R", 1, 1), planted)).contains(rule)
+  }
+}
+
+test "a move is sealed exactly when its driver chooses" {
+  rule = "sealed exactly when"
+  unmarked = Private("bo", Move.stay)
+  expect broken_by("bo", choosing(), db => db.moves.insert(("R", 1, 1), unmarked)).contains(rule)
+  expect broken_in_race("bo", choosing(), race => { race.drivers[1].has_chosen = true })
+    .contains(rule)
+  ahead = broken_by("bo", choosing(), db => {
+    for round in [1, 2] { seal(edit db, 1, "bo", :stay, round) }
+  })
+
+  expect ahead.contains(rule)
+}
+
+test "nobody chooses until the last signal is in" {
+  var before = on_the_road()
+  _ = before.races.update("R", race => { race.drivers[1].signal = :stay })
+  expect broken_by("bo", before, db => seal(edit db, 1, "bo", :stay)).contains("the last signal")
+}
+
+test "a driver who has chosen stays so until the round is played" {
+  var before = choosing()
+  seal(edit before, 1, "bo", :stay)
+  expect broken_in_race("bo", before, race => { race.drivers[1].has_chosen = false })
+    .contains("stays so")
+}
+
+test "the host can't start the race with a signal given for someone" {
+  broken = broken_by("ann", in_lobby(), db => {
+    start(edit db)
+    _ = db.races.update("R", race => { race.drivers[1].signal = :stay })
+  })
+
+  expect broken.contains("a round begins")
+}
+
+test "no move is sealed that leaves the road, or is a third fib" {
+  rule = "no move is sealed that"
+  expect broken_by("ann", choosing(), db => seal(edit db, 0, "ann", :move_out)).contains(rule)
+
+  var before = choosing()
+  _ = before.races.update("R", race => {
+    race.drivers[0].fibs_told = 1
+    race.drivers[1].fibs_told = 2
+  })
+
+  expect broken_by("ann", before, db => seal(edit db, 0, "ann", :move_in)) == ""
+  expect broken_by("bo", before, db => seal(edit db, 1, "bo", :move_in)).contains(rule)
+  expect broken_by("bo", before, db => seal(edit db, 1, "bo", :stay)) == ""
 }
 
 test "a sealed move never changes" {

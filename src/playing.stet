@@ -1,7 +1,8 @@
 // Playing a round, once its moves have been unsealed.
 import ../share/cars { Place }
-import ../share/roundabout { Move, Target }
+import ../share/roundabout { Move }
 import ../share/traffic { Outcome, Plan, Turn }
+import ./fair_moves
 import ./race { Driver, Race }
 
 pub data Choice { move: Move, takes_own_exit: Bool }
@@ -33,7 +34,7 @@ pub fn play_round(edit race: Race, choices: [Choice?]) {
   // A car stalls exactly when it aims for the same space as another, or for that of a stalled car.
   claim if all_are_ready(before, choices) {
     race.history.last() is some(told)
-      and every seat in 0..told.size { is_right_outcome(told, seat) }
+      and every seat in 0..told.size { fair_moves.is_right_outcome(told, seat) }
   }
 
   seats = race.drivers.size
@@ -67,27 +68,6 @@ spec fn is_true_account(before: Driver, choice: Choice?, told: Turn?, after: Dri
     and before.signal == played.signal
     and choice?.move == played.move
     and (played.outcome is :moved) == (after.place != before.place)
-}
-
-spec fn is_right_outcome(told: [Turn?], seat: Int) -> Bool {
-  mine = told[seat] else return true
-  has_rival = any other in 0..told.size { other != seat and aim(told[other]) == aim(mine) }
-  is_behind_stall = any other in 0..told.size {
-    told[other] is some(theirs)
-      and theirs.outcome is not :moved
-      and aim(mine) == some(:space(theirs.from))
-  }
-
-  match mine.outcome {
-    :clashed => has_rival
-    :blocked => is_behind_stall and not has_rival
-    :moved => not is_behind_stall and not has_rival
-  }
-}
-
-spec fn aim(told: Turn?) -> Target? {
-  played = try told
-  played.from.target(played.move)
 }
 
 // Whoever has a move has signaled, and there's a road that way.

@@ -5,6 +5,7 @@ import server/private_rows { Private }
 import server/saved_state
 import server/store
 import ../share/roundabout { Exit, Move }
+import ./fair_moves
 import ./fair_play
 import ./race { Race, robot_owner }
 import ./roles { Role }
@@ -187,6 +188,18 @@ fn guard_rounds(before: State, after: State, edit tx: saved_state.Tx) {
     after.races.all_changes(before.races, (code, _, now) => {
       sealed_play.exits_are_judged_right(after, code, now)
     }),
+  )
+  tx.guard_rule(
+    "the history is never rewritten, and grows by one round at a time",
+    all_edits(before, after, fair_moves.history_only_grows),
+  )
+  tx.guard_rule(
+    "a car moves only when a round is played, and just as the history tells",
+    all_edits(before, after, fair_moves.cars_follow_history),
+  )
+  tx.guard_rule(
+    "a car stalls exactly when it clashes or is blocked",
+    all_edits(before, after, fair_moves.stalls_are_right),
   )
 }
 

@@ -1,7 +1,8 @@
 // These tests break each rule in `State.rules` on purpose. The mutations never do, so nothing else
 // would notice if a rule were weakened or removed.
 import ../share/cars { Paint, Place }
-import ../share/roundabout { Move }
+import ../share/roundabout { Move, Space }
+import ../share/traffic { Outcome, Turn }
 import ./playing { Choice, play_round }
 import ./race { Driver }
 
@@ -289,10 +290,105 @@ test "two cars are never on the same space" {
 }
 
 test "a driver gets home only by their own exit" {
-  expect broken_in_race("bo", on_the_road(), race => { race.drivers[1].place = :home(:zoo) }) == ""
-  misjudged = each(Place.home(:harbor), Place.wrong_exit(:zoo))
-  expect broken_in_race("bo", on_the_road(), race => { race.drivers[1].place = misjudged })
-    .contains("their own exit")
+  (dealt, is_judged_home) = (each(Exit.harbor, Exit.zoo), each(true, false))
+  var before = both_sealed(:stay, :move_out)
+  before.exits.put(("R", 1), Private("bo", dealt))
+  choices = [
+    some(Choice { move: :stay, takes_own_exit: false }),
+    some(Choice { move: :move_out, takes_own_exit: is_judged_home }),
+  ]
+
+  broken = broken_in_race("bo", before, race => play_round(edit race, choices))
+  is_right = is_judged_home == (dealt is :harbor)
+  expect if is_right { broken == "" } else { broken.contains("their own exit") }
+}
+
+fn both_sealed(anns: Move, bos: Move) -> State {
+  var db = choosing()
+  seal(edit db, 0, "ann", anns)
+  seal(edit db, 1, "bo", bos)
+  db
+}
+
+// Plays the first round with these moves, and then tampers with the race.
+fn broken_in_round(anns: Move, bos: Move, tamper: fn(edit Race)) -> Text {
+  broken_in_race("ann", both_sealed(anns, bos), race => {
+    play_round(edit race, [anns, bos].map(move => some(Choice { move, takes_own_exit: false })))
+    tamper(edit race)
+  })
+}
+
+// Rewrites what the history says of this seat's first turn.
+fn retell(edit race: Race, seat: Int, rewrite: fn(edit Turn)) {
+  if edit race.history[0][seat] is some(turn) { rewrite(edit turn) }
+}
+
+test "the history is never rewritten, and grows by one round at a time" {
+  rule = "the history is never"
+  expect broken_in_round(:stay, :stay, race => race.history.push(race.history[0])).contains(rule)
+
+  var before = both_sealed(:stay, :stay)
+  both_stay = List.filled(2, some(Choice { move: :stay, takes_own_exit: false }))
+  _ = before.races.update("R", race => play_round(edit race, both_stay))
+  framed =
+    broken_in_race("ann", before, race => retell(edit race, 1, turn => { turn.signal = :move_in }))
+  expect framed.contains(rule)
+}
+
+test "a car moves only when a round is played" {
+  rule = "a car moves only"
+  place = each(Place.on(:outer(3)), Place.home(:zoo), Place.wrong_exit(:harbor), Place.parked)
+  expect broken_in_race("bo", on_the_road(), race => { race.drivers[1].place = place })
+    .contains(rule)
+
+  var before = on_the_road()
+  _ = before.races.update("R", race => { race.drivers[1].place = :retired })
+  expect broken_in_race("bo", before, race => { race.drivers[1].place = place }).contains(rule)
+}
+
+test "a car moves just as the history tells" {
+  rule = "just as the history tells"
+  expect broken_in_round(:stay, :stay, _ => {}) == ""
+  for space in [Space.outer(2), Space.outer(4), Space.inner(2)] {
+    expect broken_in_round(:move_in, :stay, race => { race.drivers[1].place = :on(space) })
+      .contains(rule)
+  }
+
+  // These two have clashed.
+  expect broken_in_round(:move_in, :move_in, race => { race.drivers[1].place = :on(:inner(1)) })
+    .contains(rule)
+
+  expect broken_in_round(:stay, :stay, race => retell(edit race, 1, turn => {
+    turn.signal = :move_in
+  })).contains(rule)
+
+  expect broken_in_round(:stay, :move_in, race => retell(edit race, 1, turn => {
+    turn.from = :outer(1)
+  })).contains(rule)
+}
+
+test "a car stalls exactly when it clashes or is blocked" {
+  rule = "a car stalls exactly"
+  expect broken_in_round(:move_in, :move_in, _ => {}) == ""
+  barged = broken_in_round(:move_in, :move_in, race => {
+    retell(edit race, 0, turn => { turn.outcome = :moved })
+    race.drivers[0].place = :on(:inner(1))
+  })
+
+  expect barged.contains(rule)
+
+  excuse = each(Outcome.clashed, Outcome.blocked)
+  held_back = broken_in_round(:stay, :stay, race => {
+    retell(edit race, 0, turn => { turn.outcome = excuse })
+    race.drivers[0].place = :on(:outer(1))
+  })
+
+  expect held_back.contains(rule)
+}
+
+test "whoever plays a round gets no head start on the next" {
+  expect broken_in_round(:stay, :stay, race => { race.drivers[0].signal = :stay })
+    .contains("a round begins")
 }
 
 test "a result never changes" {

@@ -22,7 +22,6 @@ test "each route keeps users apart" with scenarios {
     // A race's code is an invitation, which works for whoever has it.
     :shared_input("/_calls/watching/* /_calls/lobby/join /_calls/lobby/leave", "code"),
     :shared_input("/_calls/towing/may_tow", "code"),
-    :untested("/_calls/towing/tow"),  // It takes a wait of two minutes, so towing.tests tries it.
   ])
 }
 
@@ -131,7 +130,16 @@ fn set_up_races(user: TestClient, friend: TestClient) {
   for driver in [copy friend, copy user] { driver.send(Server.towing.retire(over)) }
   _ = user.send(Server.lobby.race_again(over))
 
-  running = started([copy user, copy friend])
+  // The test repeats its calls on new servers, so the same roads have to be open on each.
+  running = gathered([copy user, copy friend])
+  rig_deal([0, 0])
+  user.send(Server.starting.start(running))
   for driver in [copy friend, copy user] { driver.send(Server.driving.signal(running, 1, :stay)) }
   user.send(Server.driving.choose(running, 1, :move_in))
+
+  // The friend is towed from one race, and could still be towed from the one that's running.
+  abandoned = started([copy user, copy friend])
+  user.send(Server.driving.signal(abandoned, 1, :stay))
+  scenarios.wait(2m)
+  user.send(Server.towing.tow(abandoned, 1, :blue))
 }

@@ -2,6 +2,7 @@
 // was and as it's about to be saved, and none of them calls the code that it checks.
 import ../share/roundabout { Move }
 import ./race { Driver, Race }
+import ./sound_race { all_have_signaled, is_awaited, is_under_way }
 
 pub fn opens_with_host_alone(old_race: Race?, new_race: Race?) -> Bool {
   (none, some(now)) = (old_race, new_race) else return true
@@ -50,10 +51,6 @@ fn all_drivers(was: Race, now: Race, is_fair: fn(Driver, Driver) -> Bool) -> Boo
   true
 }
 
-fn all_have_signaled(race: Race) -> Bool {
-  race.drivers.all(driver => not driver.is_racing() or driver.signal is not none)
-}
-
 pub fn signals_stay_locked(was: Race, now: Race) -> Bool {
   if not was.has_started or not all_have_signaled(was) or now.round() > was.round() { return true }
   all_drivers(was, now, (before, after) => after.signal == before.signal)
@@ -83,11 +80,26 @@ pub fn drives_only_own_car(was: Race, now: Race, user_id: Str) -> Bool {
 
 pub fn removals_are_fair(was: Race, now: Race, user_id: Str, time: Moment) -> Bool {
   if not was.has_started { return true }
+  is_kept_waiting = time >= was.waiting_since + 2m
+    and was.drivers.any(caller => {
+      caller.user_id == user_id and caller.is_racing() and not is_awaited(was, caller)
+    })
+
   all_drivers(was, now, (before, after) => match after.place {
     :retired => before.place is :retired or before.user_id == user_id
-    :towed => before.place is :towed or (not before.has_chosen and time >= was.waiting_since + 2m)
+    :towed => before.place is :towed or (is_kept_waiting and is_awaited(was, before))
     else => true
   })
+}
+
+// Otherwise, a driver could get less than their two minutes, or put off a tow for ever.
+pub fn clock_is_fair(was: Race, now: Race, time: Moment) -> Bool {
+  if not is_under_way(now) { return true }
+  is_asked_anew = not was.has_started
+    or now.round() != was.round()
+    or all_have_signaled(now) != all_have_signaled(was)
+
+  now.waiting_since == if is_asked_anew { time } else { was.waiting_since }
 }
 
 pub fn fibs_add_up(was: Race, now: Race) -> Bool {

@@ -1,6 +1,5 @@
-// What's true of every saved race. `State.invariants` holds each one to these, and none of them
-// calls the code that it checks.
-import ./race { Race }
+// What's true of every saved race. `State.invariants` holds each one to these.
+import ./race { Driver, Race }
 
 pub fn has_at_most_six_cars(race: Race) -> Bool { race.drivers.size <= 6 }
 
@@ -28,6 +27,23 @@ pub fn nobody_jumps_the_start(race: Race) -> Bool {
 }
 
 pub fn nobody_chooses_early(race: Race) -> Bool {
-  race.drivers.all(driver => not driver.has_chosen)
-    or race.drivers.all(driver => not driver.is_racing() or driver.signal is not none)
+  all_have_signaled(race) or race.drivers.all(driver => not driver.has_chosen)
+}
+
+// A race that waited for nobody would be stuck, and a robot that went after a person could cheat.
+pub fn waits_only_for_people(race: Race) -> Bool {
+  if not is_under_way(race) { return true }
+  race.drivers.any(driver => is_awaited(race, driver))
+    and race.drivers.all(driver => not driver.is_robot() or not is_awaited(race, driver))
+}
+
+pub fn is_under_way(race: Race) -> Bool { race.stage() is :signaling | :choosing }
+
+pub fn all_have_signaled(race: Race) -> Bool {
+  race.drivers.all(driver => not driver.is_racing() or driver.signal is not none)
+}
+
+pub fn is_awaited(race: Race, driver: Driver) -> Bool {
+  if not driver.is_racing() { return false }
+  if all_have_signaled(race) { not driver.has_chosen } else { driver.signal is none }
 }

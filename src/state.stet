@@ -126,6 +126,10 @@ pub State is saved_state.Stored {
       "nobody chooses until the last signal is in",
       all_saved(before, after, sound_race.nobody_chooses_early),
     )
+    checks.guard_rule(
+      "a race that's under way waits for a person, and never for a robot",
+      all_saved(before, after, sound_race.waits_only_for_people),
+    )
   }
 }
 
@@ -154,8 +158,12 @@ fn guard_drivers(before: State, after: State, edit tx: saved_state.Tx) {
     all_edits(before, after, (was, now) => fair_play.drives_only_own_car(was, now, caller)),
   )
   tx.guard_rule(
-    "nobody is retired by someone else, or towed before two minutes are up",
+    "nobody is retired by someone else, or towed but by a driver they've held up for two minutes",
     all_edits(before, after, (was, now) => fair_play.removals_are_fair(was, now, caller, time)),
+  )
+  tx.guard_rule(
+    "the two minutes begin exactly when the drivers are asked to signal or to choose",
+    all_edits(before, after, (was, now) => fair_play.clock_is_fair(was, now, time)),
   )
 }
 

@@ -7,16 +7,29 @@ import ./playing { Choice, play_round }
 import ./race { Driver }
 
 // Returns the name of the rule that stops `user_id` from making this edit, or "" if none does.
-fn broken_by(user_id: Str, before: State, role: Int = 0, make_edit: fn(edit State)) -> Text {
-  var after = copy before, tx = saved_state.fake_tx(user_id, Moment.epoch(), role)
+fn broken_by(
+  user_id: Str,
+  before: State,
+  role: Int = 0,
+  later: Duration = 0s,
+  make_edit: fn(edit State),
+) -> Text {
+  var after = copy before, tx = saved_state.fake_tx(user_id, Moment.epoch() + later, role)
   make_edit(edit after)
   saved_state.run_rules(before, after, edit tx)
   if tx.broken_rule is some(rule) { "{rule.text()}" } else { "" }
 }
 
 // The same, for an edit of the race "R".
-fn broken_in_race(user_id: Str, before: State, make_edit: fn(edit Race)) -> Text {
-  broken_by(user_id, before, db => { _ = db.races.update("R", race => make_edit(edit race)) })
+fn broken_in_race(
+  user_id: Str,
+  before: State,
+  later: Duration = 0s,
+  make_edit: fn(edit Race),
+) -> Text {
+  broken_by(user_id, before, later: later, db => {
+    _ = db.races.update("R", race => make_edit(edit race))
+  })
 }
 
 // Ann is the host of the race "R", and Bo has joined it.
@@ -402,4 +415,84 @@ test "nobody is retired by someone else, or towed before two minutes are up" {
   gone = each(Place.retired, Place.towed)
   expect broken_in_race("ann", on_the_road(), race => { race.drivers[1].place = gone })
     .contains("nobody is retired")
+}
+
+// Ann and Bo have signaled. Cy and Di haven't, and Ed signaled and then retired.
+fn held_up() -> State {
+  var db = choosing()
+  _ = db.races.update("R", race => {
+    race.drivers += [
+      Driver { user_id: "cy", name: "Cy", paint: :white, place: :on(:outer(3)) },
+      Driver { user_id: "di", name: "Di", paint: :green, place: :on(:outer(4)) },
+      Driver { user_id: "ed", name: "Ed", paint: :pink, place: :retired, signal: :stay },
+    ]
+  })
+
+  db
+}
+
+fn broken_by_tow(user_id: Str, before: State, seat: Int, later: Duration) -> Text {
+  broken_in_race(user_id, before, later, race => { race.drivers[seat].place = :towed })
+}
+
+test "a driver is towed only by one whom they've held up for two minutes" {
+  rule = "or towed but by"
+  expect broken_by_tow("bo", held_up(), 2, 2m) == ""
+  expect broken_by_tow("bo", held_up(), 2, 2m - 1ms).contains(rule)
+  expect broken_by_tow("bo", held_up(), 0, 2m).contains(rule)
+  for caller in ["di", "ed", "a stranger", ""] {
+    expect broken_by_tow(caller, held_up(), 2, 2m).contains(rule)
+  }
+}
+
+test "once the signals are in, only a driver who has chosen can tow, and only one who hasn't" {
+  var before = held_up()
+  _ = before.races.update("R", race => {
+    for edit driver in race.drivers { driver.signal = :stay }
+  })
+
+  seal(edit before, 0, "ann", :stay)
+  seal(edit before, 1, "bo", :stay)
+  expect broken_by_tow("bo", before, 2, 2m) == ""
+  expect broken_by_tow("bo", before, 0, 2m).contains("or towed but by")
+  expect broken_by_tow("di", before, 2, 2m).contains("or towed but by")
+}
+
+test "the two minutes begin exactly when the drivers are asked to signal or to choose" {
+  (is_last_signal, restarts_clock) = (each(true, false), each(true, false))
+  var before = on_the_road()
+  if is_last_signal {
+    _ = before.races.update("R", race => { race.drivers[0].signal = :stay })
+  }
+
+  broken = broken_in_race("bo", before, 1m, race => {
+    race.drivers[1].signal = :stay
+    if restarts_clock { race.waiting_since += 1m }
+  })
+
+  expect if restarts_clock == is_last_signal {
+    broken == ""
+  } else {
+    broken.contains("minutes begin")
+  }
+}
+
+test "the time spent in the lobby doesn't count toward a tow" {
+  expect broken_by("ann", in_lobby(), later: 1m, start).contains("minutes begin")
+}
+
+test "a race that's under way waits for a person, and never for a robot" {
+  rule = "waits for a person"
+  var one_to_go = choosing()
+  seal(edit one_to_go, 0, "ann", :stay)
+  expect broken_by("bo", one_to_go, db => seal(edit db, 1, "bo", :stay)).contains(rule)
+
+  var with_robot = in_lobby()
+  _ = with_robot.races.update("R", race => { race.drivers[1].user_id = none })
+  unsignaled = broken_by("ann", with_robot, db => {
+    start(edit db)
+    db.exits.put(("R", 1), Private(robot_owner, Exit.zoo))
+  })
+
+  expect unsignaled.contains(rule)
 }

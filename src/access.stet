@@ -6,6 +6,7 @@ import server/private_rows { Private }
 import ../share/roundabout { Exit }
 import ./playing { Choice }
 import ./race { Race, robot_owner }
+import ./sealed_play { holds }
 import ./state { State }
 
 // The races that the user has a car in, each with its code.
@@ -89,10 +90,30 @@ pub fn unseal(db: State, code: Str) -> List<Choice?>? {
       and saved.stage() is :choosing
       and every driver in saved.drivers { driver.has_chosen or not driver.is_racing() })
 
+  claim if (result, db.races.row(code)) is (some(choices), some(saved)) {
+    choices.size == saved.drivers.size
+      and every seat in 0..choices.size { is_what_was_sealed(db, code, saved, seat, choices[seat]) }
+  }
+
   found = try db.races.get(code)
   if found.stage() is not :choosing { return none }
   if found.drivers.any(driver => driver.is_racing() and not driver.has_chosen) { return none }
   List.filled_by(found.drivers.size, seat => opened_choice(db, code, found, seat))
+}
+
+pub spec fn is_what_was_sealed(
+  db: State,
+  code: Str,
+  saved: Race,
+  seat: Int,
+  choice: Choice?,
+) -> Bool {
+  some(:on(space)) = saved.drivers.get(seat)?.place else return choice is none
+  made = choice else return false
+  holds(db.moves.row((code, saved.round(), seat)), made.move)
+    and made.takes_own_exit
+      == (space.target(made.move) is some(:exit(taken))
+        and holds(db.exits.row((code, seat)), taken))
 }
 
 // The driver's exit stays secret. This only says whether they're taking it.

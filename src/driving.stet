@@ -4,21 +4,41 @@ import server/backend { Now, User }
 import server/private_rows { Private }
 import ../share/roundabout { Move }
 import ./access
+import ./acts
 import ./referee
 import ./rounds
+import ./rulebook
+import ./sealed_play
 import ./state { State }
 
 export mutation signal(user: User, edit db: State, now: Now, code: Text, round: Int, move: Move) {
+  claim if succeeds { acts.is_fair_change(old db, db, user.id, now) }
+
   var race = access.race(db, code)
   seat = access.seat_in_round(race, user, round)
   rounds.signal(edit race, seat, move)
-  referee.carry_on(edit db, code, race, now)
+  referee.carry_on(user, edit db, code, race, now)
 }
 
 export mutation choose(user: User, edit db: State, now: Now, code: Text, round: Int, move: Move) {
+  claim if succeeds { acts.is_fair_change(old db, db, user.id, now) }
+
   var race = access.race(db, code)
   seat = access.seat_in_round(race, user, round)
   rounds.choose(edit race, seat, move)
   db.moves.insert((code, round, seat), Private(user.id, move))
-  referee.carry_on(edit db, code, race, now)
+  prove db.moves.row((code, round, seat)) is some(sealed)
+    and sealed.owner == user.id
+    and sealed_play.can_be_played(old db, code, seat, sealed)
+  referee.carry_on(user, edit db, code, race, now)
+  proof if old db.is_valid() {
+    prove sealed_play.belongs_to_seat(db, code, seat, user.id)
+    prove sealed_play.is_sealed_in_turn(old db, db, code, round, seat)
+    prove db.moves.row((code, round, seat)) is some(sealed)
+      and sealed.owner == user.id
+      and sealed_play.can_be_played(old db, code, seat, sealed)
+    prove rulebook.broken_for_drivers(old db, db, user.id, now) is none
+    prove rulebook.broken_for_rounds(old db, db) is none
+    prove rulebook.broken_for_secrets(old db, db, user.id) is none
+  }
 }

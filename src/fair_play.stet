@@ -43,12 +43,8 @@ pub fn keeps_its_drivers(old_race: Race?, new_race: Race?) -> Bool {
 
 // Tests each driver as they were and as they are now.
 fn all_drivers(was: Race, now: Race, is_fair: fn(Driver, Driver) -> Bool) -> Bool {
-  if now.drivers.size != was.drivers.size { return false }
-  for seat, before in was.drivers {
-    if not is_fair(before, now.drivers[seat]) { return false }
-  }
-
-  true
+  now.drivers.size == was.drivers.size
+    and every seat, before in was.drivers { is_fair(before, now.drivers[seat]) }
 }
 
 pub fn signals_stay_locked(was: Race, now: Race) -> Bool {
@@ -80,15 +76,17 @@ pub fn drives_only_own_car(was: Race, now: Race, user_id: Str) -> Bool {
 
 pub fn removals_are_fair(was: Race, now: Race, user_id: Str, time: Moment) -> Bool {
   if not was.has_started { return true }
-  is_kept_waiting = time >= was.waiting_since + 2m
-    and was.drivers.any(caller => {
-      caller.user_id == user_id and caller.is_racing() and not is_awaited(was, caller)
-    })
-
+  may_tow = is_kept_waiting(was, user_id, time)
   all_drivers(was, now, (before, after) => match after.place {
     :retired => before.place is :retired or before.user_id == user_id
-    :towed => before.place is :towed or (is_kept_waiting and is_awaited(was, before))
+    :towed => before.place is :towed or (may_tow and is_awaited(was, before))
     else => true
+  })
+}
+
+pub fn is_kept_waiting(race: Race, user_id: Str, time: Moment) -> Bool {
+  time >= race.waiting_since + 2m and race.drivers.any(driver => {
+    driver.user_id == user_id and driver.is_racing() and not is_awaited(race, driver)
   })
 }
 
@@ -116,11 +114,6 @@ pub fn fibs_add_up(was: Race, now: Race) -> Bool {
 fn move_played(race: Race, round: Int, seat: Int) -> Move? {
   turns = try race.history.get(round - 1)
   (try turns.get(seat))?.move
-}
-
-pub fn cars_are_apart(race: Race) -> Bool {
-  spaces = race.drivers.filter_map(driver => driver.place.space())
-  Set.of(spaces).size == spaces.size
 }
 
 pub fn result_stands(was: Race, now: Race) -> Bool {

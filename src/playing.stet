@@ -4,38 +4,14 @@ import ../share/roundabout { Move }
 import ../share/traffic { Outcome, Plan, Turn }
 import ./fair_moves
 import ./race { Driver, Race }
+import ./sound_race { all_have_signaled, cars_are_apart }
 
 pub data Choice { move: Move, takes_own_exit: Bool }
 
 // `choices` has an item for each seat, which is none for a car that's out of the race.
 pub fn play_round(edit race: Race, choices: [Choice?]) {
   require choices.size == race.drivers.size
-  spec before = old race.drivers
-  claim race.drivers.size == before.size and race.history.size == old race.history.size + 1
-  claim every seat in 0..before.size {
-    pays_for_fib(before[seat], choices[seat], race.drivers[seat])
-  }
-
-  claim every seat in 0..before.size {
-    stalls_or_advances(before[seat], choices[seat], race.drivers[seat])
-  }
-
-  // However they drive, no two cars end up on one space.
-  claim if are_apart(before) and all_have_choices(before, choices) { are_apart(race.drivers) }
-
-  // The history gains a true account of the round, and a car stays put only if it stalled there.
-  claim every round, earlier in old race.history { race.history[round] == earlier }
-  claim race.history.last() is some(told)
-    and told.size == before.size
-    and every seat in 0..before.size {
-      is_true_account(before[seat], choices[seat], told[seat], race.drivers[seat])
-    }
-
-  // A car stalls exactly when it aims for the same space as another, or for that of a stalled car.
-  claim if all_are_ready(before, choices) {
-    race.history.last() is some(told)
-      and every seat in 0..told.size { fair_moves.is_right_outcome(told, seat) }
-  }
+  claim is_played(old race, choices, race)
 
   seats = race.drivers.size
   plans = List.filled_by(seats, seat => plan(race.drivers[seat], choices[seat]))
@@ -44,6 +20,38 @@ pub fn play_round(edit race: Race, choices: [Choice?]) {
   race.drivers =
     List.filled_by(seats, seat => driven(race.drivers[seat], choices[seat], outcomes[seat]))
   race.history.push(turns)
+}
+
+// All that playing a round does to a race.
+pub spec fn is_played(was: Race, choices: [Choice?], now: Race) -> Bool {
+  (before, after) = (was.drivers, now.drivers)
+  told = now.history.last() else return false
+  now == Race { ..was, drivers: after, history: now.history }
+    and now.history.size == was.history.size + 1
+    and every round, earlier in was.history { now.history[round] == earlier }
+    and before.size == choices.size == told.size == after.size
+    and every seat in 0..before.size {
+      pays_for_fib(before[seat], choices[seat], after[seat])
+        and stalls_or_advances(before[seat], choices[seat], after[seat])
+        and is_true_account(before[seat], choices[seat], told[seat], after[seat])
+        and is_ready_for_next(before[seat], after[seat])
+    }
+    // However they drive, no two cars end up on one space.
+    and (if cars_are_apart(was) and all_have_choices(before, choices) { cars_are_apart(now) })
+    // A car stalls exactly when it aims for the same space as another, or for a stalled car's.
+    and if all_have_signaled(was) {
+      every seat in 0..told.size { fair_moves.is_right_outcome(told, seat) }
+    }
+}
+
+spec fn is_ready_for_next(before: Driver, after: Driver) -> Bool {
+  after == Driver {
+    ..before,
+    place: after.place,
+    fibs_told: after.fibs_told,
+    signal: none,
+    has_chosen: false,
+  }
 }
 
 spec fn pays_for_fib(before: Driver, choice: Choice?, after: Driver) -> Bool {
@@ -62,29 +70,13 @@ spec fn stalls_or_advances(before: Driver, choice: Choice?, after: Driver) -> Bo
   }
 }
 
+// The history tells what the car did, and the car stays put only if that says that it stalled.
 spec fn is_true_account(before: Driver, choice: Choice?, told: Turn?, after: Driver) -> Bool {
   played = told else return choice is none or not before.is_racing() or before.signal is none
   before.place == :on(played.from)
     and before.signal == played.signal
     and choice?.move == played.move
     and (played.outcome is :moved) == (after.place != before.place)
-}
-
-// Whoever has a move has signaled, and there's a road that way.
-spec fn all_are_ready(drivers: [Driver], choices: [Choice?]) -> Bool {
-  every seat in 0..drivers.size {
-    if choices[seat] is some(made) {
-      drivers[seat].signal is not none and drivers[seat].can_steer(made.move)
-    }
-  }
-}
-
-spec fn are_apart(drivers: [Driver]) -> Bool {
-  every a in 0..drivers.size {
-    every b in 0..drivers.size {
-      a == b or not drivers[a].is_racing() or drivers[a].place != drivers[b].place
-    }
-  }
 }
 
 spec fn all_have_choices(drivers: [Driver], choices: [Choice?]) -> Bool {

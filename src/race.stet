@@ -121,6 +121,15 @@ pub fn Race.host_name(self) -> Text {
 
 // The paint for the next car that's entered.
 pub fn Race.free_paint(self) -> Paint {
+  claim succeeds == (@drivers.size < 6)
+  claim if succeeds {
+    every driver in @drivers { driver.paint != result }
+  }
+
+  if @drivers.size >= max_cars {
+    fail calls.invalid("This race is full. It has room for {max_cars} cars.")
+  }
+
   Paint.all.first_where(paint => @drivers.all(driver => driver.paint != paint))
-    else fail calls.invalid("This race is full. It has room for {max_cars} cars.")
+    else panic("there's a paint for every car")
 }

@@ -1,20 +1,92 @@
 // Moves a race on, after a driver has done something.
+part proofs/referee
+
+import server/backend { User }
 import ./access
-import ./playing
-import ./race { Race }
+import ./acts
+import ./fair_play
+import ./playing { Choice }
+import ./race { Race, robot_owner }
 import ./robots
+import ./sealed_play
+import ./sound_race { is_sound }
 import ./state { State }
 
 // Has the robots take their turns, plays the round if nobody is left to choose, and saves the race.
-pub fn carry_on(edit db: State, code: Str, take race: Race, now: Moment) {
+// `user` is the caller, whom only the claims need.
+pub fn carry_on(user: User, edit db: State, code: Str, take race: Race, now: Moment) {
+  spec acted = old race
+  proved require if db.is_valid() and db.races.row(code) is some(was) {
+    acts.is_fair_act(was, race, user.id, now)
+      and sealed_play.choices_are_sealed(db, code, was, race)
+  }
+
+  claim db.races.differs_only_at(old db.races, code)
+  claim if succeeds and old db.is_valid() {
+    (old db.races.row(code), db.races.row(code)) is (some(was), some(saved))
+      and acts.keeps_the_rules(was, saved, user.id, now)
+      and sealed_play.plays_sealed_moves(db, code, was, saved)
+      and sealed_play.exits_are_judged_right(db, code, was, saved)
+      and sealed_play.choices_are_sealed(db, code, was, saved)
+      and fair_play.choices_stand(acted, saved)
+  }
+
+  claim if succeeds {
+    db.races.row(code) is some(saved)
+      and saved.host_id == acted.host_id
+      and fair_play.keeps_its_drivers(acted, saved)
+      and fair_play.signals_stay_locked(acted, saved)
+  }
+
+  claim robots.keeps_old_moves(old db, db)
+  claim if succeeds and old db.is_valid() { only_robots_have_sealed(old db, db) }
+
   earlier = access.race(db, code)
+  proof if old db.is_valid() { robots_can_follow(earlier, acted, user.id, now) }
   robots.take_turns(edit db, code, edit race)
   db.races.put(code, race)  // `unseal` goes only by what's saved.
   if access.unseal(db, code) is some(choices) {
+    proof if old db.is_valid() { robots_chose_earlier(earlier, acted, race, user.id, now) }
     playing.play_round(edit race, choices)
+    spec played = race
+    prove robots.robots_arent_last(played) and played.stage() is not :choosing
     robots.take_turns(edit db, code, edit race)
+    proof if old db.is_valid() {
+      playing_follows_the_secrets(db, code, earlier, acted, choices, played, race, user.id, now)
+      playing_keeps_the_rules(
+        earlier,
+        acted,
+        choices,
+        played,
+        race,
+        with_clock(earlier, race, now),
+        user.id,
+        now,
+      )
+    }
+  } else {
+    proof if old db.is_valid() {
+      prove sealed_play.exits_are_judged_right(db, code, earlier, race)
+      waiting_keeps_the_rules(earlier, acted, race, with_clock(earlier, race, now), user.id, now)
+    }
   }
 
   if race.stage() != earlier.stage() { race.waiting_since = now }
+  spec settled = race
   db.races.put(code, race)
+  proof if old db.is_valid() {
+    robots_seal_in_turn(old db, db, code, earlier, acted, settled, user.id, now)
+  }
+}
+
+// Each move that's new is a robot's own, sealed in its turn, and one that it may play.
+pub spec fn only_robots_have_sealed(before: State, after: State) -> Bool {
+  every key: (Text, Int, Int) {
+    if before.moves.row(key) is none and after.moves.row(key) is some(sealed) {
+      sealed.owner == robot_owner
+        and sealed_play.belongs_to_seat(after, key.0, key.2, robot_owner)
+        and sealed_play.is_sealed_in_turn(before, after, key.0, key.1, key.2)
+        and sealed_play.can_be_played(before, key.0, key.2, sealed)
+    }
+  }
 }

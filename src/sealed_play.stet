@@ -1,7 +1,7 @@
 // The rules that compare a race with its drivers' secrets. Only `State.rules` may call these.
 import server/private_rows { Private }
 import ../share/roundabout { Exit, Move }
-import ./race { Race, robot_owner }
+import ./race { Driver, Race, robot_owner }
 import ./state { State }
 
 // The proofs in secrecy.stet go by a row's owner, so they rest on this.
@@ -40,7 +40,10 @@ pub fn choices_are_sealed(db: State, code: Str, was: Race, now: Race) -> Bool {
 // A round couldn't be played with a move that leaves the road, or with a third fib.
 pub fn can_be_played(before: State, code: Str, seat: Int, sealed: Private<Move>) -> Bool {
   race = before.races.get(code) else return false
-  driver = race.drivers.get(seat) else return false
+  race.drivers.get(seat) is some(driver) and can_play(driver, sealed)
+}
+
+pub fn can_play(driver: Driver, sealed: Private<Move>) -> Bool {
   move = sealed.read(private_rows.read_as(sealed.owner)) else return false
   driver.can_steer(move) and (driver.signal == move or driver.fibs_told < 2)
 }
@@ -48,29 +51,26 @@ pub fn can_be_played(before: State, code: Str, seat: Int, sealed: Private<Move>)
 pub fn plays_sealed_moves(db: State, code: Str, was: Race, now: Race) -> Bool {
   if now.history.size == was.history.size { return true }
   turns = now.history.last() else return false
-  for seat, driver in was.drivers {
+  every seat, driver in was.drivers {
     // The last driver's leaving may be just what lets the round be played.
-    has_left = now.drivers.get(seat)?.place is some(:retired | :towed)
-    if has_left or not driver.is_racing() { continue }
-    some(some(turn)) = turns.get(seat) else return false
-    if not holds(db.moves.get((code, was.round(), seat)), turn.move) { return false }
+    not driver.is_racing()
+      or now.drivers.get(seat)?.place is some(:retired | :towed)
+      or (turns.get(seat) is some(some(turn))
+        and holds(db.moves.get((code, was.round(), seat)), turn.move))
   }
-
-  true
 }
 
-pub fn exits_are_judged_right(db: State, code: Str, new_race: Race?) -> Bool {
-  now = new_race else return true
-  for seat, driver in now.drivers {
-    dealt = db.exits.get((code, seat))
-    if driver.place is :home(taken) and not holds(dealt, taken) { return false }
-    if driver.place is :wrong_exit(taken) and holds(dealt, taken) { return false }
+pub fn exits_are_judged_right(db: State, code: Str, was: Race, now: Race) -> Bool {
+  every seat, driver in now.drivers {
+    was.drivers.get(seat)?.place == driver.place or match driver.place {
+      :home(taken) => holds(db.exits.get((code, seat)), taken)
+      :wrong_exit(taken) => not holds(db.exits.get((code, seat)), taken)
+      else => true
+    }
   }
-
-  true
 }
 
-fn holds<T: Equal>(row: Private<T>?, value: T) -> Bool {
+pub fn holds<T: Equal>(row: Private<T>?, value: T) -> Bool {
   row is some(stored)
     and stored.read(private_rows.read_as(stored.owner)) is some(secret)
     and secret == value

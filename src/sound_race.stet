@@ -47,3 +47,19 @@ pub fn is_awaited(race: Race, driver: Driver) -> Bool {
   if not driver.is_racing() { return false }
   if all_have_signaled(race) { not driver.has_chosen } else { driver.signal is none }
 }
+
+pub fn cars_are_apart(race: Race) -> Bool {
+  every a, one in race.drivers {
+    every b, other in race.drivers { a == b or not one.is_racing() or one.place != other.place }
+  }
+}
+
+pub spec fn is_sound(race: Race) -> Bool {
+  has_at_most_six_cars(race)
+    and host_drives(race)
+    and drivers_differ(race)
+    and nobody_jumps_the_start(race)
+    and nobody_chooses_early(race)
+    and waits_only_for_people(race)
+    and cars_are_apart(race)
+}

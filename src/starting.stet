@@ -5,11 +5,17 @@ import server/private_rows { Private }
 import ../share/cars { min_cars }
 import ../share/grid
 import ./access
+import ./acts
+import ./race { Race }
 import ./referee
+import ./rulebook
+import ./sealed_play
 import ./state { State }
 
 // Lines the cars up, with a random one at the back, and deals each its secret exit.
 export mutation start(user: User, edit db: State, now: Now, code: Text) {
+  claim if succeeds { acts.is_fair_change(old db, db, user.id, now) }
+
   var race = access.hosted_lobby(db, user, code)
   car_count = race.drivers.size
   if car_count < min_cars {
@@ -17,7 +23,18 @@ export mutation start(user: User, edit db: State, now: Now, code: Text) {
   }
 
   shift = Random.below(car_count)
+  spec parked = race
   for seat in 0..car_count {
+    invariant race == Race { ..parked, drivers: race.drivers } and race.drivers.size == car_count
+    invariant every other in seat..car_count { race.drivers[other] == parked.drivers[other] }
+    invariant every done in 0..seat {
+      acts.is_lined_up(parked.drivers[done], race.drivers[done])
+        and race.drivers[done].place is :on(:outer(number))
+        and number == (done + shift) % car_count + 1
+    }
+
+    invariant has_dealt(old db, db, code, parked, seat)
+
     space = grid.starting_space((seat + shift) % car_count)
     race.drivers[seat].place = :on(:outer(space))
 
@@ -28,5 +45,31 @@ export mutation start(user: User, edit db: State, now: Now, code: Text) {
   }
 
   race.has_started = true
-  referee.carry_on(edit db, code, race, now)
+  referee.carry_on(user, edit db, code, race, now)
+  proof if old db.is_valid() {
+    prove rulebook.broken_for_drivers(old db, db, user.id, now) is none
+    prove rulebook.broken_for_rounds(old db, db) is none
+    prove has_dealt(old db, db, code, parked, car_count)
+    prove every seat in 0..car_count { db.exits.row((code, seat)) is not none }
+    prove db.races.row(code) is some(saved) and sealed_play.deals_every_car(db, code, parked, saved)
+    prove every key: (Text, Int) {
+      identical(db.exits.row(key), (old db).exits.row(key))
+        or (db.exits.row(key) is some(dealt)
+          and sealed_play.belongs_to_seat(db, key.0, key.1, dealt.owner))
+    }
+
+    prove referee.only_robots_have_sealed(old db, db)
+    prove rulebook.broken_for_secrets(old db, db, user.id) is none
+  }
+}
+
+// Each seat before `end` has a new exit that's its driver's, and no other exit has changed.
+spec fn has_dealt(before: State, after: State, code: Str, race: Race, end: Int) -> Bool {
+  every key: (Text, Int) {
+    if key.0 == code and key.1 < end and race.drivers.get(key.1) is some(driver) {
+      before.exits.row(key) is none and after.exits.row(key)?.owner == driver.owner()
+    } else {
+      identical(after.exits.row(key), before.exits.row(key))
+    }
+  }
 }

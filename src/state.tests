@@ -4,7 +4,7 @@ import ../share/cars { Paint, Place }
 import ../share/roundabout { Move, Space }
 import ../share/traffic { Outcome, Turn }
 import ./playing { Choice, play_round }
-import ./race { Driver }
+import ./race { Driver, robot_owner }
 
 // Returns the name of the rule that stops `user_id` from making this edit, or "" if none does.
 fn broken_by(
@@ -299,7 +299,14 @@ test "a fib is neither charged for nothing, nor given back" {
 
 test "two cars are never on the same space" {
   expect broken_in_race("ann", on_the_road(), race => { race.drivers[0].place = :on(:outer(2)) })
-    .contains("same space")
+    .contains("a car moves only")
+
+  stacked = broken_by("ann", in_lobby(), db => {
+    start(edit db)
+    _ = db.races.update("R", race => { race.drivers[0].place = :on(:outer(2)) })
+  })
+
+  expect stacked.contains("same space")
 }
 
 test "a driver gets home only by their own exit" {

@@ -3,6 +3,7 @@ import calls
 import server/backend { Now, User }
 import ../share/cars { Paint }
 import ./access
+import ./acts
 import ./race { Race }
 import ./referee
 import ./state { State }
@@ -10,10 +11,12 @@ import ./state { State }
 const patience = 2m
 
 export mutation retire(user: User, edit db: State, now: Now, code: Text) {
+  claim if succeeds { acts.is_fair_change(old db, db, user.id, now) }
+
   var race = access.race(db, code)
   seat = access.seat_in_round(race, user, race.round())
   race.drivers[seat].place = :retired
-  referee.carry_on(edit db, code, race, now)
+  referee.carry_on(user, edit db, code, race, now)
 }
 
 // Returns why the driver in this seat may not call the tow truck, or none if they may.
@@ -30,6 +33,8 @@ export query may_tow(user: User, db: State, now: Now, code: Text) -> Bool {
 }
 
 export mutation tow(user: User, edit db: State, now: Now, code: Text, round: Int, paint: Paint) {
+  claim if succeeds { acts.is_fair_change(old db, db, user.id, now) }
+
   var race = access.race(db, code)
   seat = access.seat_in_round(race, user, round)
   slow = race.drivers.find_where(driver => driver.paint == paint and race.is_waiting_for(driver))
@@ -37,5 +42,5 @@ export mutation tow(user: User, edit db: State, now: Now, code: Text, round: Int
 
   if tow_refusal(race, seat, now) is some(reason) { fail calls.invalid(reason) }
   race.drivers[slow].place = :towed
-  referee.carry_on(edit db, code, race, now)
+  referee.carry_on(user, edit db, code, race, now)
 }

@@ -1,0 +1,69 @@
+// What a call may do to a race before it hands that to the referee, and what the referee promises
+// in return. These are only for proofs. A new kind of call needs a case in `is_fair_act`.
+import ./fair_moves
+import ./fair_play
+import ./race { Driver, Race }
+import ./rulebook
+import ./sound_race { all_have_signaled, is_awaited }
+import ./state { State }
+
+// What `State.rules` asks of every change. A mutation that calls the referee claims this itself,
+// which is far quicker than leaving it to be proved there.
+pub spec fn is_fair_change(before: State, after: State, user_id: Str, time: Moment) -> Bool {
+  rulebook.broken_lock(before, after, user_id) is none
+    and if before.is_valid() {
+      after.is_valid() and rulebook.broken_rule(before, after, user_id, time) is none
+    }
+}
+
+pub spec fn is_fair_act(was: Race, acted: Race, user_id: Str, time: Moment) -> Bool {
+  acted == Race { ..was, has_started: true, drivers: acted.drivers }
+    and acted.drivers.size == was.drivers.size
+    and if was.has_started {
+      sound_race.is_under_way(was) and every seat in 0..was.drivers.size {
+        is_fair_to_driver(was, was.drivers[seat], acted.drivers[seat], user_id, time)
+      }
+    } else {
+      sound_race.cars_are_apart(acted) and every seat in 0..was.drivers.size {
+        is_lined_up(was.drivers[seat], acted.drivers[seat])
+      }
+    }
+}
+
+pub spec fn is_lined_up(before: Driver, after: Driver) -> Bool {
+  after.place is :on(:outer(_)) and after == Driver { ..before, place: after.place }
+}
+
+spec fn is_fair_to_driver(
+  was: Race,
+  before: Driver,
+  after: Driver,
+  user_id: Str,
+  time: Moment,
+) -> Bool {
+  if after == before { return true }
+  if after == Driver { ..before, place: :towed } {
+    return is_awaited(was, before) and fair_play.is_kept_waiting(was, user_id, time)
+  }
+
+  if before.user_id != user_id or not before.is_racing() { return false }
+  if after == Driver { ..before, place: :retired } { return true }
+  if all_have_signaled(was) { return after == Driver { ..before, has_chosen: true } }
+  after.signal is not none and after == Driver { ..before, signal: after.signal }
+}
+
+// The rules that look only at the race, and not at its secrets.
+pub spec fn keeps_the_rules(was: Race, now: Race, user_id: Str, time: Moment) -> Bool {
+  sound_race.is_sound(now)
+    and fair_play.keeps_its_drivers(was, now)
+    and fair_play.entries_are_allowed(was, now, user_id)
+    and fair_play.drives_only_own_car(was, now, user_id)
+    and fair_play.removals_are_fair(was, now, user_id, time)
+    and fair_play.clock_is_fair(was, now, time)
+    and fair_play.choices_stand(was, now)
+    and fair_play.round_begins_afresh(was, now)
+    and fair_play.fibs_add_up(was, now)
+    and fair_moves.history_only_grows(was, now)
+    and fair_moves.cars_follow_history(was, now)
+    and fair_moves.stalls_are_right(was, now)
+}

@@ -63,6 +63,7 @@ pub spec fn keeps_the_rules(was: Race, now: Race, user_id: Str, time: Moment) ->
     and fair_play.choices_stand(was, now)
     and fair_play.round_begins_afresh(was, now)
     and fair_play.fibs_add_up(was, now)
+    and fair_moves.cars_start_level(was, now)
     and fair_moves.history_only_grows(was, now)
     and fair_moves.cars_follow_history(was, now)
     and fair_moves.stalls_are_right(was, now)

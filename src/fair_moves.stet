@@ -5,6 +5,11 @@ import ../share/roundabout { Target }
 import ../share/traffic { Turn }
 import ./race { Driver, Race }
 
+pub fn cars_start_level(was: Race, now: Race) -> Bool {
+  if was.has_started or not now.has_started { return true }
+  now.drivers.all(driver => driver.place is :on(:outer(_)) and driver.fibs_told == 0)
+}
+
 pub fn history_only_grows(was: Race, now: Race) -> Bool {
   most = if was.has_started { was.history.size + 1 } else { was.history.size }
   was.history.size <= now.history.size <= most

@@ -104,6 +104,10 @@ pub fn broken_for_rounds(before: State, after: State) -> Literal? {
 
   if not own_exits { return "a driver gets home only by their own exit" }
 
+  if not all_edits(before, after, fair_moves.cars_start_level) {
+    return "every car starts on the outer lane, with both of its fibs"
+  }
+
   if not all_edits(before, after, fair_moves.history_only_grows) {
     return "the history is never rewritten, and grows by one round at a time"
   }

@@ -159,6 +159,23 @@ test "only the host starts the race, and not alone" {
   expect alone.contains(rule)
 }
 
+test "every car starts on the outer lane, with both of its fibs" {
+  (place, fibs_told) = each(
+    (Place.on(:inner(6)), 0),
+    (Place.home(:zoo), 0),
+    (Place.towed, 0),
+    (Place.on(:outer(2)), 1),
+  )
+  broken = broken_by("ann", in_lobby(), db => {
+    start(edit db)
+    _ = db.races.update("R", race => {
+      race.drivers[1] = Driver { ..race.drivers[1], place, fibs_told }
+    })
+  })
+
+  expect broken.contains("every car starts")
+}
+
 test "a race that has started keeps its drivers" {
   rule = "keeps its drivers"
   cy = Driver { user_id: "cy", name: "Cy", paint: :white }

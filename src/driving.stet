@@ -5,6 +5,7 @@ import server/private_rows { Private }
 import ../share/roundabout { Move }
 import ./access
 import ./acts
+import ./race { Driver, Race }
 import ./referee
 import ./rounds
 import ./rulebook
@@ -22,6 +23,18 @@ export mutation signal(user: User, edit db: State, now: Now, code: Text, round: 
 
 export mutation choose(user: User, edit db: State, now: Now, code: Text, round: Int, move: Move) {
   claim if succeeds { acts.is_fair_change(old db, db, user.id, now) }
+
+  // What's sealed is the move that was asked for, in the caller's own seat.
+  spec my_seat = old db.races.row(code)?.seat_of(user.id)
+  claim if succeeds {
+    my_seat is some(mine) and sealed_play.holds(db.moves.row((code, round, mine)), move)
+  }
+
+  // Until the round is played, all that the saved race shows is that they've chosen.
+  claim if succeeds and old db.is_valid() {
+    (old db.races.row(code), db.races.row(code), my_seat) is (some(was), some(saved), some(mine))
+      and (saved.round() > round or shows_only_choice(was, saved, mine))
+  }
 
   var race = access.race(db, code)
   seat = access.seat_in_round(race, user, round)
@@ -41,4 +54,12 @@ export mutation choose(user: User, edit db: State, now: Now, code: Text, round: 
     prove rulebook.broken_for_rounds(old db, db) is none
     prove rulebook.broken_for_secrets(old db, db, user.id) is none
   }
+}
+
+spec fn shows_only_choice(was: Race, saved: Race, chooser: Int) -> Bool {
+  saved == Race { ..was, drivers: saved.drivers }
+    and saved.drivers.size == was.drivers.size
+    and every seat, driver in was.drivers {
+      saved.drivers[seat] == Driver { ..driver, has_chosen: driver.has_chosen or seat == chooser }
+    }
 }

@@ -38,6 +38,12 @@ pub fn carry_on(user: User, edit db: State, code: Str, take race: Race, now: Mom
       and fair_play.signals_stay_locked(acted, saved)
   }
 
+  // Unless a round is played, only the robots and the clock change.
+  claim if succeeds and old db.is_valid() and db.races.row(code) is some(saved) {
+    saved.round() > acted.round()
+      or robots.have_taken_turns(acted, Race { ..saved, waiting_since: acted.waiting_since })
+  }
+
   claim robots.keeps_old_moves(old db, db)
   claim if succeeds and old db.is_valid() { only_robots_have_sealed(old db, db) }
 

@@ -27,6 +27,8 @@ pub fn rounds_after(move: Move, exit: Exit, from: Space) -> Int? {
 
 // The moves that can still lead to the exit, with the quickest first.
 pub fn sensible_moves(exit: Exit, from: Space) -> List<Move> {
+  claim every move in result { from.allows(move) }
+
   Move.all
     .filter_map(move => some((move, try rounds_after(move, exit, from))))
     .sorted_by(((_, rounds)) => rounds)

@@ -9,6 +9,8 @@ pub type Roll = Int where 1 <= it <= 6
 
 // A robot mostly signals its quickest move. It sometimes bluffs, and may give way after a clash.
 pub fn pick_signal(race: Race, seat: Int, exit: Exit, roll: Roll) -> Move {
+  claim race.drivers.get(seat) is some(robot) and robot.can_steer(result)
+
   space = space_of(race, seat)
   moves = route.sensible_moves(exit, space)
   (quickest, other) = (moves[0], moves[1])
@@ -31,6 +33,13 @@ table detour_odds(has_clashed: Bool, is_near_exit: Bool, has_fibs: Bool) -> Int 
 
 // A robot fibs to cut off a rival who's making for an exit, to finish a bluff, or to miss a clash.
 pub fn pick_move(race: Race, seat: Int, exit: Exit, roll: Roll) -> Move {
+  // A move that was refused would take a person's call down with it.
+  claim if race.drivers.get(seat) is some(robot)
+      and robot.signal is some(shown)
+      and robot.can_steer(shown) {
+    robot.can_steer(result) and (result == shown or robot.fibs_told < 2)
+  }
+
   signal = race.drivers[seat].signal else panic("choosing follows the last signal")
   space = space_of(race, seat)
   if race.drivers[seat].fibs_told == max_fibs or is_last_chance(exit, space) { return signal }

@@ -22,6 +22,8 @@ The brief is silent on these. Each has the answer that the game uses today.
 9. A car advances one space, unless it aims for the same space as another, or for the space of a car that has stalled.
 10. Two cars are never on the same space.
 11. Only a driver who takes their own exit wins, and that ends the race. A result never changes.
+12. Nobody retires for me. I'm only towed by a driver whom I've kept waiting, two minutes or more after I was asked to signal or to choose.
+13. A car moves only when a round is played, and the history tells just what happened.
 
 ## Who may see and do what
 - **A visitor** can read how to play, create an account and sign in.
@@ -35,6 +37,7 @@ The brief is silent on these. Each has the answer that the game uses today.
 - The cars start in a queue on the outer lane, and a random one is at the back.
 - A driver can change their signal until the last one is in. A signal or a move has to follow the road.
 - A fib is spent when its round is played, even if the car stalls.
+- If a driver seals a move and then retires, that move is never played, charged or shown to anyone else.
 - Cars that are side by side can swap lanes without a clash.
 - A driver who is left alone still has to take their exit to win. If no person is left on the road, the race ends with no winner.
 - Robots signal and choose before any person does, and go only by what a person in their seat would know.

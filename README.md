@@ -12,25 +12,40 @@ A host shares a link or a code, and can fill the grid with robots. Races can be 
 Create an account on the first screen. That takes a code which is mailed to you, and with no mail settings the server prints it instead.
 
 ## What's proved, and what isn't
-**Proved for every change that the server can save** (src/state.stet):
-- Only the host starts a race, with at least two cars. From then on, no driver is added or replaced.
-- No signal changes between the last one being given and the round being played.
-- A sealed move, a dealt exit and a finished race's result never change.
+The numbers are those of the rules in NOTES.md. Every proof trusts Stet's libraries, such as the store and the sign-in, and says nothing about a call that panics, which saves nothing.
 
-**Proved of the function that does the job.** That the server calls it with the right values is only tested.
-- What you're sent about a race is the same whatever move someone else has sealed, and until the race is over, whatever exit they were dealt (src/secrecy.stet).
-- The moves are unsealed exactly when every driver who is still racing has chosen (src/access.stet). The compiler checks that only the five functions listed in src/main.stet can read a secret.
-- In a race that's under way, a move is accepted exactly when all the signals are in, the driver hasn't chosen yet, there's a road that way, and it isn't a third fib (src/rounds.stet).
-- Cars stall exactly when they aim for the same space, or for that of a stalled car (share/traffic.stet).
-- A round charges one fib for each broken signal and for nothing else, moves a car only where its move leads, and never puts two cars on one space (src/playing.stet).
+**Proved for every change that the server can save,** and also checked at each save. The rules are in src/rulebook.stet and the invariants of src/state.stet. Most of these proofs rest on the saved races being sound. That's proved of every change too, and checked at start-up for the races that an earlier release saved.
+- Only the host starts a race or calls it off. It starts with two to six cars, all on the outer lane, and from then on no driver is added or replaced (1, 2).
+- People enter only themselves, once each. Only the host adds a robot or removes someone else.
+- Every car is dealt an exit at the start. Each exit and each sealed move belongs to the driver in its seat, and never changes (3, 4, 7).
+- Nobody signals, chooses, seals a move or retires for another person (5).
+- Nobody chooses before the last signal is in. From then until the round is played, no signal changes and no choice is taken back (6, 7).
+- A round is played once everyone who is still racing has chosen and no sooner, with the moves that they sealed (7). A race that's under way is always waiting for a person, and never for a robot.
+- A fib is charged for each broken signal that's played, and for nothing else. No third fib is sealed, and no move that leaves the road (8).
+- A car moves only when a round is played. It then goes where its move leads, unless it stalls, which it does exactly when it aims for the same space as another or for that of a stalled car (9). Two cars are never on one space (10).
+- The history tells just what each car did, and is never rewritten.
+- A driver gets home exactly when the exit that they take is their own, and a result never changes (11).
+- A driver is towed only while the race is waiting for them, two minutes or more after they were asked, and only by a driver who is still racing and has taken their own turn.
 
-**Checked at every save, and tested:** nobody joins, signals, chooses or retires for someone else; nobody is towed early; a round is played with the moves that were sealed; and a driver gets home only by their own exit.
+**Proved of the function that does the job.**
+- Each move leads one space on, in the lane that it names, or out by the exit beside the car (share/roundabout.stet).
+- A race is over exactly when someone is home, no person is left on the road, or 30 rounds have been played. The winners are those who are home with the fewest fibs (src/race.stet). That the screens and the standings show this is only tested.
+- The five queries about races give you the same reply or refusal whatever move someone else has sealed, and until that race is over, whatever exit they were dealt (src/secrecy.stet). A new query isn't covered until it's listed there. This says nothing about timing, and takes it that no account has the id "robot".
+- Choosing seals the move that was asked for, in the caller's seat. Unless that plays the round, all that changes in the saved race is that they've chosen (src/driving.stet).
+- A signal passes its checks exactly when one is still missing and there's a road that way. A move passes exactly when all the signals are in, the driver hasn't chosen yet, there's a road that way, and it isn't a third fib (src/rounds.stet). A robot never picks a missing road or a third fib (src/tactics.stet).
 
-**Only tested:** which space each move leads to, that a car which hasn't stalled does advance, the deal, the limit of six cars, who wins and when, the robots, the standings, the accounts, that no other call gives a sealed move away, and everything that the page shows.
+**Checked by the compiler** (src/main.stet): only five listed functions can open a secret, and only the referee can reach the two that open a robot's exit or a round's moves. Any code could still compare a secret with a guess, which only the secrecy proofs and the tests would notice.
+
+**Only checked at each save, and tested:** only staff can set someone else's name.
+
+**Only tested:**
+- That the server accepts every fair call, saves the signal that was asked for, and tows the car that was named. src/plain_game.tests plays whole races against a plain version of the game, and compares what's refused and what's shown.
+- That no mutation, robot or other query gives away an exit or a sealed move, and that nobody finds a race without its code (src/access.tests).
+- The order on the grid, which exits are dealt, how well the robots drive, rematches, the standings, the accounts, and everything that the page shows.
 
 ## Finding your way
 - share/ has the roundabout and its traffic, which both the server and the page use.
-- src/ is the server. race.stet is what's saved of a race, access.stet says who may see and do what, and referee.stet moves a race on after each call.
+- src/ is the server. race.stet is what's saved of a race, access.stet says who may see and do what, referee.stet moves a race on after each call, and rulebook.stet judges every change.
 - site/src/ is the page. Start at race_screen.stet.
 
 The page uses Stet's look, icons, avatar, data table, dialogs, toasts, tooltips and shortcuts. It leaves out tabs, since a driver needs the signals and the controls in view together.

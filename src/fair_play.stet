@@ -1,4 +1,4 @@
-// How a race may change. `State.rules` holds every change to these. Each is given the race as it
+// How a race may change. rulebook.stet holds every change to these. Each is given the race as it
 // was and as it's about to be saved, and none of them calls the code that it checks.
 import ../share/roundabout { Move }
 import ./race { Driver, Race }

@@ -1,4 +1,5 @@
-// The rules that compare a race with its drivers' secrets. Only `State.rules` may call these.
+// The rules that compare a race with its drivers' secrets. Only `State.rules` and claims may use
+// those that open one.
 import server/private_rows { Private }
 import ../share/roundabout { Exit, Move }
 import ./race { Driver, Race, robot_owner }

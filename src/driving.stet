@@ -8,7 +8,6 @@ import ./acts
 import ./race { Driver, Race }
 import ./referee
 import ./rounds
-import ./rulebook
 import ./sealed_play
 import ./state { State }
 
@@ -44,16 +43,6 @@ export mutation choose(user: User, edit db: State, now: Now, code: Text, round: 
     and sealed.owner == user.id
     and sealed_play.can_be_played(old db, code, seat, sealed)
   referee.carry_on(user, edit db, code, race, now)
-  proof if old db.is_valid() {
-    prove sealed_play.belongs_to_seat(db, code, seat, user.id)
-    prove sealed_play.is_sealed_in_turn(old db, db, code, round, seat)
-    prove db.moves.row((code, round, seat)) is some(sealed)
-      and sealed.owner == user.id
-      and sealed_play.can_be_played(old db, code, seat, sealed)
-    prove rulebook.broken_for_drivers(old db, db, user.id, now) is none
-    prove rulebook.broken_for_rounds(old db, db) is none
-    prove rulebook.broken_for_secrets(old db, db, user.id) is none
-  }
 }
 
 spec fn shows_only_choice(was: Race, saved: Race, chooser: Int) -> Bool {

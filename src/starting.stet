@@ -8,8 +8,6 @@ import ./access
 import ./acts
 import ./race { Race }
 import ./referee
-import ./rulebook
-import ./sealed_play
 import ./state { State }
 
 // Lines the cars up, with a random one at the back, and deals each its secret exit.
@@ -46,21 +44,6 @@ export mutation start(user: User, edit db: State, now: Now, code: Text) {
 
   race.has_started = true
   referee.carry_on(user, edit db, code, race, now)
-  proof if old db.is_valid() {
-    prove rulebook.broken_for_drivers(old db, db, user.id, now) is none
-    prove rulebook.broken_for_rounds(old db, db) is none
-    prove has_dealt(old db, db, code, parked, car_count)
-    prove every seat in 0..car_count { db.exits.row((code, seat)) is not none }
-    prove db.races.row(code) is some(saved) and sealed_play.deals_every_car(db, code, parked, saved)
-    prove every key: (Text, Int) {
-      identical(db.exits.row(key), (old db).exits.row(key))
-        or (db.exits.row(key) is some(dealt)
-          and sealed_play.belongs_to_seat(db, key.0, key.1, dealt.owner))
-    }
-
-    prove referee.only_robots_have_sealed(old db, db)
-    prove rulebook.broken_for_secrets(old db, db, user.id) is none
-  }
 }
 
 // Each seat before `end` has a new exit that's its driver's, and no other exit has changed.

@@ -27,6 +27,27 @@ test "a race is opened once, even if that's asked again after a restart" {
   })
 }
 
+// How many codes there could be, going by the letters that were seen in each position.
+fn possibilities(codes: [Text]) -> F64 {
+  var count = 1.0
+  for position in 0..codes[0].size { count *= F64(Set.of(codes.map(code => code[position])).size) }
+  count
+}
+
+test "a stranger who guesses at codes for a year isn't likely to find a race" {
+  set_time_limit(2m)
+  play(() => {
+    ann = joined("ann")
+    codes = List.filled_by(200, _ => {
+      wait(1s)
+      ann.send(Server.lobby.host())
+    })
+
+    (saved_races, guesses_a_second) = (10_000.0, 60_000.0)
+    expect saved_races * guesses_a_second * 86_400.0 * 365.0 / possibilities(codes) < 0.5
+  })
+}
+
 test "a driver joins once, and can leave, but the host can't" {
   play(() => {
     (ann, bo) = (joined("ann"), joined("bo"))

@@ -125,6 +125,13 @@ pub fn broken_for_rounds(before: State, after: State) -> Literal? {
 
 // Whose a new secret is, and when it may be made.
 pub fn broken_for_secrets(before: State, after: State, caller: Str) -> Literal? {
+  // A race's code is all that keeps strangers out of it.
+  long_codes = after.races.all_changes(before.races, (code, was, now) => {
+    was is not none or now is none or code.size >= 12
+  })
+
+  if not long_codes { return "a new race's code is too long to guess" }
+
   all_dealt = all_edits_by_code(before, after, (code, was, now) => {
     sealed_play.deals_every_car(after, code, was, now)
   })

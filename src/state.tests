@@ -99,11 +99,20 @@ test "people enter themselves, and only the host removes others or adds robots" 
   expect broken_in_race(each("ann", "bo"), in_lobby(), race => race.drivers.truncate(1)) == ""
 }
 
+const new_code = "BCDFGHJKMNPQ"
+
+test "a new race's code is too long to guess" {
+  var race = in_lobby().races.get("R") else never
+  race.drivers.truncate(1)
+  expect broken_by("ann", State {}, db => db.races.insert(new_code.first_bytes(11), race))
+    .contains("too long to guess")
+}
+
 test "a race opens with nobody in it but its host, and only they call it off" {
   var race = in_lobby().races.get("R") else never
-  expect broken_by("ann", State {}, db => db.races.insert("R", race)).contains("but its host")
+  expect broken_by("ann", State {}, db => db.races.insert(new_code, race)).contains("but its host")
   race.drivers.truncate(1)
-  expect broken_by("ann", State {}, db => db.races.insert("R", race)) == ""
+  expect broken_by("ann", State {}, db => db.races.insert(new_code, race)) == ""
 
   expect broken_by("bo", in_lobby(), db => db.races.remove("R")).contains("calls a race off")
   expect broken_by("ann", in_lobby(), db => db.races.remove("R")) == ""

@@ -34,6 +34,7 @@ The brief is silent on these. Each has the answer that the game uses today.
 - **Staff and admins** manage accounts. In a race they have no more rights than anyone else.
 
 ## Other rules
+- A new race's code has twelve characters, which is too many to guess. It can be typed in either case, with or without spaces.
 - The cars start in a queue on the outer lane, and a random one is at the back.
 - A driver can change their signal until the last one is in. A signal or a move has to follow the road.
 - A fib is spent when its round is played, even if the car stalls.

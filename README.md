@@ -16,6 +16,7 @@ The numbers are those of the rules in NOTES.md. Every proof trusts Stet's librar
 
 **Proved for every change that the server can save,** and also checked at each save. The rules are in src/rulebook.stet and the invariants of src/state.stet. Most of these proofs rest on the saved races being sound. That's proved of every change too, and checked at start-up for the races that an earlier release saved.
 - Only the host starts a race or calls it off. It starts with two to six cars, all on the outer lane, and from then on no driver is added or replaced (1, 2).
+- A new race's code has at least twelve characters. That they're random is only tested.
 - People enter only themselves, once each. Only the host adds a robot or removes someone else.
 - Every car is dealt an exit at the start. Each exit and each sealed move belongs to the driver in its seat, and never changes (3, 4, 7).
 - Nobody signals, chooses, seals a move or retires for another person (5).

@@ -71,6 +71,17 @@ test "a code finds its race however it's typed, and a wrong one is explained" {
   })
 }
 
+test "the code that the host is shown finds their race" {
+  play(() => {
+    host_tab = joined("ann").open_tab("/")
+    host_tab.click("Host a race")
+    tab = joined("bo").open_tab("/")
+    tab.type("Race code", host_tab.texts(css(".plate"))[0])
+    tab.click("Find race")
+    expect tab.address() == host_tab.address()
+  })
+}
+
 test "the rules can be read before signing in, and after" {
   play(() => {
     expect open_tab("/").is_visible("Move in secret")

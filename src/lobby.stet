@@ -9,9 +9,11 @@ import ./state { State }
 
 // These are hard to mistake for one another, and without vowels they spell no words.
 const code_letters = "BCDFGHJKMNPQRSTVWXZ23456789"
-const code_length = 6
+const code_length = 12
 
 fn random_code() -> Text {
+  claim result.size == code_length
+
   var code = ""
   for _ in 0..code_length { code.push(code_letters[Random.below(code_letters.size)]) }
   code
@@ -22,7 +24,11 @@ export mutation host(user: User, edit db: State, now: Now) -> Text { open_race(u
 
 fn open_race(user: User, edit db: State, now: Moment) -> Text {
   var code = random_code()
-  while db.races.has(code) { code = random_code() }
+  while db.races.has(code) {
+    invariant code.size == code_length
+
+    code = random_code()
+  }
 
   driver = Driver { user_id: user.id, name: account.name_of(db, user.id), paint: :red }
   db.races.insert(code, Race {

@@ -1,11 +1,11 @@
 .plate {
-  padding: 0.1em 0.45em 0.1em 0.6em;
+  padding: 0.1em 0.5em;
   border: 3px solid #14171c;
   border-radius: 8px;
   background: #ffd43b;
   color: #14171c;
-  font: 800 1.7rem/1.3 ui-monospace, monospace;
-  letter-spacing: 0.15em;
+  font: 800 1.3rem/1.6 ui-monospace, monospace;
+  letter-spacing: 0.05em;
   user-select: all;
 }
 

@@ -41,11 +41,18 @@ view Invitation(code: Text) {
   <section class="card stack">
     <p class="muted">"Give your friends this code, or send them the link."</p>
     <div class="row">
-      <strong class="plate">{code}</strong>
+      <strong class="plate">{in_fours(code)}</strong>
       <button class="end" on.click={copy_link()}><Icon name={icons.link}/>"Copy link"</button>
     </div>
   </section>
 }
+
+// That's easier to read out, and `watching.find` ignores the spaces.
+fn in_fours(code: Str) -> Text {
+  code.bytes.chunks(4).map(group => group.utf8_lossy()).join(" ")
+}
+
+expect in_fours("BCDFGHJKMNPQ") == "BCDF GHJK MNPQ"
 
 view EntryRow(code: Text, car: Car, may_remove: Bool) {
   live decision = calls.deciding_on(Entrant { paint: car.paint, name: car.name })

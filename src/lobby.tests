@@ -48,6 +48,31 @@ test "a stranger who guesses at codes for a year isn't likely to find a race" {
   })
 }
 
+// The first 500 are a race a minute for over eight hours, which is more than anyone plays.
+test "one account can't fill the server with races" {
+  set_time_limit(5m)
+  play(() => {
+    (ann, bo) = (joined("ann"), joined("bo"))
+    over = started([copy ann, copy bo])
+    for driver in [copy ann, copy bo] { driver.send(Server.towing.retire(over)) }
+    for _ in 1..500 {
+      wait(1s)
+      _ = ann.send(Server.lobby.host())
+    }
+
+    for call in [Server.lobby.host(), Server.lobby.race_again(over)] {
+      expect ann.send(call) fails e and e.message.contains("500 races")
+    }
+
+    // Others can still host, and she can join them.
+    rematch = bo.send(Server.lobby.race_again(over))
+    expect ann.send(Server.lobby.race_again(over)) == rematch
+
+    wait(24h)
+    _ = ann.send(Server.lobby.host())
+  })
+}
+
 test "a driver joins once, and can leave, but the host can't" {
   play(() => {
     (ann, bo) = (joined("ann"), joined("bo"))

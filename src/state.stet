@@ -14,10 +14,11 @@ import ./sound_race
 pub type UserName = Text
   where not it.is_blank() and it.char_count() <= 100, "Enter a name of up to 100 characters."
 
-pub data RaceIndexes { driver: store.Index<Text> }
+pub data RaceIndexes { driver: store.Index<Text>, opened_by: store.Index<(Text, Moment)> }
 
 pub RaceIndexes is store.Indexes<Text, Race> {
   fn add_keys(edit self, _code: Text, race: Race) {
+    @opened_by.add((race.host_id, race.opened))
     for driver in race.drivers {
       if driver.user_id is some(id) { @driver.add(id) }
     }
@@ -37,6 +38,14 @@ pub type State {
 }
 
 pub State is store.Tables
+
+// Races are kept for good, so without this one account could fill the server.
+pub const max_races_a_day = 500
+
+// A race that was called off takes no room, and isn't counted.
+pub fn State.races_opened_in_last_day(self, host_id: Str, now: Moment) -> Int {
+  @races.all_by(it => it.opened_by).under(host_id).after((host_id, now - 24h)).count()
+}
 
 pub spec fn State.is_valid(self) -> Bool {
   every code: Text {
@@ -67,7 +76,7 @@ pub State is saved_state.Stored {
   // This runs after every change, whichever mutation, job or sign-up made it. If a rule is broken,
   // nothing is saved. state.tests breaks each of them on purpose.
   fn rules(before: State, after: State, edit tx: saved_state.Tx) {
-    State { names, races: _, exits: _, moves: _ } = after
+    State { names, races, exits: _, moves: _ } = after
 
     only_own_name = names.all_changes(before.names, (member_id, _, _) => member_id == tx.user_id)
     tx.guard_rule(
@@ -75,7 +84,17 @@ pub State is saved_state.Stored {
       only_own_name or tx.role >= Role.staff.rank(),
     )
 
-    // The other tables' rules are in rulebook.stet.
+    within_quota = races.all_new_values(
+      before.races,
+      race => race.opened,
+      opened => {
+        opened == tx.now and after.races_opened_in_last_day(tx.user_id, opened) <= max_races_a_day
+      },
+    )
+
+    tx.guard_rule("each new race counts toward its host's limit for the day", within_quota)
+
+    // The game's rules are in rulebook.stet.
     broken_lock = rulebook.broken_lock(before, after, tx.user_id)
     if broken_lock is some(rule) { tx.guard_rule(rule, false) }
     broken_rule = rulebook.broken_rule(before, after, tx.user_id, tx.now)

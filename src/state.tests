@@ -108,6 +108,21 @@ test "a new race's code is too long to guess" {
     .contains("too long to guess")
 }
 
+test "each new race counts toward its host's limit for the day" {
+  rule = "limit for the day"
+  var before = State {}, race = in_lobby().races.get("R") else never
+  race.drivers.truncate(1)
+  (count, later) = (each(499, 500), each(24h - 1ms, 24h))
+  for i in 0..count { before.races.insert("{i}", race) }
+
+  backdated = broken_by("ann", before, later: later, db => db.races.insert(new_code, race))
+  expect backdated.contains(rule)
+
+  race.opened += later
+  broken = broken_by("ann", before, later: later, db => db.races.insert(new_code, race))
+  expect if count == 500 and later < 24h { broken.contains(rule) } else { broken == "" }
+}
+
 test "a race opens with nobody in it but its host, and only they call it off" {
   var race = in_lobby().races.get("R") else never
   expect broken_by("ann", State {}, db => db.races.insert(new_code, race)).contains("but its host")

@@ -45,4 +45,4 @@ The brief is silent on these. Each has the answer that the game uses today.
 - The host can't leave the lobby, but can call the race off. Someone whom they remove can join again with the code.
 - The first driver to ask for a rematch hosts it, and the others can join until it starts. Robots aren't carried over.
 - The first screen lists a user's unfinished races and their latest six results. Its standings count every finished race that they drove in, and leave out robots.
-- A race that has started is kept for good.
+- A race that has started is kept for good. Nobody can open more than 500 races in 24 hours, not counting those that they've called off.

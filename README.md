@@ -37,7 +37,7 @@ The numbers are those of the rules in NOTES.md. Every proof trusts Stet's librar
 
 **Checked by the compiler** (src/main.stet): only five listed functions can open a secret, and only the referee can reach the two that open a robot's exit or a round's moves. Any code could still compare a secret with a guess, which only the secrecy proofs and the tests would notice.
 
-**Only checked at each save, and tested:** only staff can set someone else's name.
+**Only checked at each save, and tested:** only staff can set someone else's name, and nobody opens more than 500 races in a day.
 
 **Only tested:**
 - That the server accepts every fair call, saves the signal that was asked for, and tows the car that was named. src/plain_game.tests plays whole races against a plain version of the game, and compares what's refused and what's shown.

@@ -5,7 +5,7 @@ import ../share/cars { Paint }
 import ./access
 import ./account
 import ./race { Driver, Race }
-import ./state { State }
+import ./state { State, max_races_a_day }
 
 // These are hard to mistake for one another, and without vowels they spell no words.
 const code_letters = "BCDFGHJKMNPQRSTVWXZ23456789"
@@ -23,6 +23,12 @@ fn random_code() -> Text {
 export mutation host(user: User, edit db: State, now: Now) -> Text { open_race(user, edit db, now) }
 
 fn open_race(user: User, edit db: State, now: Moment) -> Text {
+  if db.races_opened_in_last_day(user.id, now) >= max_races_a_day {
+    fail calls.invalid(
+      "You’ve hosted {max_races_a_day} races in a day. Let a friend host this one."
+    )
+  }
+
   var code = random_code()
   while db.races.has(code) {
     invariant code.size == code_length

@@ -3,7 +3,10 @@ import server/scenarios
 import ./account { joined }  // so that stet eval has it
 
 // Starts the server and runs a scene. Put any settings that the server needs here, as in "LIMIT=5".
-pub fn play(scene: fn()) {
+// The limit on calls is lifted, or a search for leaks could get a 429 in place of the leak.
+pub fn play(scene: fn()) { play_with(["CALLS_PER_SECOND=1000000"], scene) }
+
+pub fn play_with(more_settings: [Str], scene: fn()) {
   settings: [Str] = [
     "ADMIN_EMAIL=admin@example.com",
     "ADMIN_PASSWORD=a-password",
@@ -12,5 +15,5 @@ pub fn play(scene: fn()) {
     "SITE_URL=https://app.example",
   ]
 
-  scenarios.run(main, settings: settings, scene)
+  scenarios.run(main, settings: settings + more_settings, scene)
 }

@@ -1,4 +1,5 @@
 // The server's routes.
+import settings
 import server/backend
 import server/http
 import ./account
@@ -13,9 +14,10 @@ import ./state { database }
 import ./towing
 import ./watching
 
-// To keep one user from filling the server, add `calls_per_tenant` (`stet doc OVERLOAD`).
 pub fn config() -> http.Config {
   http.Config {
+    // A tenant is one account.
+    calls_per_tenant_per_second: settings.int("CALLS_PER_SECOND", 1, max: 1_000_000) else 25,
     logged_params: ["id"],  // The log shows each mutation's id, so it mustn't be a secret.
   }
 }

@@ -1,11 +1,11 @@
 import server/scenarios { wait }
 import ./account { joined }
-import ./main { play }
+import ./main { play_with }
 import ./starting { started }
 
 test "a driver who floods the server is slowed down, and their rival isn't" with scenarios {
   set_time_limit(2m)
-  play(() => {
+  play_with([], () => {
     (ann, bo) = (joined("ann"), joined("bo"))
     code = started([copy ann, copy bo, joined("cy")])
     signal = Server.driving.signal(code, 1, :stay)

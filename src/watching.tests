@@ -119,6 +119,19 @@ test "a change of signal that arrives too late is refused, and isn't taken for a
   })
 }
 
+test "a signal can be changed while the first is still on its way" {
+  play(() => {
+    (code, back, _) = started_pair(joined("ann"), joined("bo"))
+    tab = back.open_tab("/races/{code}")
+    tab.set_network(:late_request(2s))
+    tab.click("Stay in lane")
+    wait(1s)
+    tab.click("Move in")
+    wait(10s)
+    expect my_car(back, code).signal == :move_in
+  })
+}
+
 test "a fib is sealed once, whatever the network does" {
   play(() => {
     (code, back, front) = started_pair(joined("ann"), joined("bo"))

@@ -132,6 +132,23 @@ test "a signal can be changed while the first is still on its way" {
   })
 }
 
+test "on a slow network, each press of a move counts or is said to be too late" {
+  set_time_limit(2m)
+  (first, second) = (each(Move.move_in, Move.stay), each(Move.move_in, Move.stay))
+  is_last_to_signal = each(true, false)
+  play(() => {
+    (code, back, front) = started_pair(joined("ann"), joined("bo"))
+    if is_last_to_signal { front.send(Server.driving.signal(code, 1, :stay)) }
+    tab = back.open_tab("/races/{code}")
+    tab.set_network(each(:late_request(2s), :late_reply(2s), :lost_request(2), :lost_reply(2)))
+    for move in [first, second] { tab.press("{Int(move) + 1}") }
+    wait(30s)
+    expect my_car(back, code).signal == if is_last_to_signal { first } else { second }
+    expect tab.screen().contains("locked") == (is_last_to_signal and second != first)
+    expect not my_car(back, code).has_chosen
+  })
+}
+
 test "a fib is sealed once, whatever the network does" {
   play(() => {
     (code, back, front) = started_pair(joined("ann"), joined("bo"))

@@ -22,10 +22,11 @@ pub helper wheel(race: RaceView) {
   // Picking a move doesn't seal it. Otherwise a change of signal that came a moment too late would
   // spend a fib.
   pub action steer(move: Move) {
-    skip if running
+    overlap if running  // The page sends its mutations in order.
 
     car = @my_car else return
-    if not advice.is_open(race, car, move) { return }
+    is_on_its_way = Server.driving.signal.pending_for(race.code)?.move == move
+    if is_on_its_way or not advice.is_open(race, car, move) { return }
     if race.stage is :choosing {
       @picked = (race.round, move)
     } else if car.fibs_left > 0 or await is_sure(car, move) {

@@ -1,5 +1,5 @@
 import test_tabs { css, open_tab }
-import server/scenarios { wait }
+import server/scenarios { TestClient, wait }
 import ./account { joined }
 import ./driving { drive, started_pair }
 import ./lobby
@@ -41,19 +41,32 @@ test "the first screen lists my races, and counts only the finished ones that I 
 test "only the latest six results are listed, but all of them count" {
   play(() => {
     ann = joined("ann")
-    for _ in 0..7 {
-      code = ann.send(Server.lobby.host())
-      for call in [
-        Server.lobby.add_robot(code),
-        Server.starting.start(code),
-        Server.towing.retire(code),
-      ] {
-        ann.send(call)
-      }
-    }
-
+    for _ in 0..7 { finish(ann, ann.send(Server.lobby.host())) }
     expect ann.send(Server.garage.my_races()).size == 6
     expect ann.send(Server.garage.standings()) == [Standing { number: 0, name: "ann", races: 7 }]
+  })
+}
+
+// Has the host race a robot, and retire.
+fn finish(host: TestClient, code: Str) {
+  for call in [
+    Server.lobby.add_robot(code),
+    Server.starting.start(code),
+    Server.towing.retire(code),
+  ] {
+    host.send(call)
+  }
+}
+
+test "a race that has just ended is the latest result, however long ago it was opened" {
+  play(() => {
+    ann = joined("ann")
+    planned = ann.send(Server.lobby.host())
+    for _ in 0..6 { finish(ann, ann.send(Server.lobby.host())) }
+    wait(3h)
+    finish(ann, planned)
+    expect ann.send(Server.garage.my_races()).find_where(race => race.code == planned) == 0
+    expect ann.open_tab("/").texts(css(".races small"))[0] == "2 cars · now"
   })
 }
 

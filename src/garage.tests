@@ -1,3 +1,4 @@
+import random
 import test_tabs { css, open_tab }
 import server/scenarios { TestClient, wait }
 import ./account { joined }
@@ -67,6 +68,26 @@ test "a race that has just ended is the latest result, however long ago it was o
     finish(ann, planned)
     expect ann.send(Server.garage.my_races()).find_where(race => race.code == planned) == 0
     expect ann.open_tab("/").texts(css(".races small"))[0] == "2 cars · now"
+  })
+}
+
+test "in whatever order races open and end, the list has the open ones and the last six to end" {
+  var dice = random.new(u64(each(0..8)))
+  play(() => {
+    ann = joined("ann")
+    var open = List<Text>(), ended = List<Text>()  // with the newest first
+    for _ in 0..30 {
+      wait(1s)
+      if open.is_empty() or dice.below(5) < 3 {
+        open.insert(0, ann.send(Server.lobby.host()))
+      } else {
+        ended.insert(0, open.remove(dice.below(open.size)))
+        ended.truncate(6)
+        finish(ann, ended[0])
+      }
+
+      expect ann.send(Server.garage.my_races()).map(race => race.code) == open + ended
+    }
   })
 }
 

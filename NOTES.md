@@ -44,5 +44,5 @@ The brief is silent on these. Each has the answer that the game uses today.
 - Robots signal and choose before any person does, and go only by what a person in their seat would know.
 - The host can't leave the lobby, but can call the race off. Someone whom they remove can join again with the code.
 - The first driver to ask for a rematch hosts it, and the others can join until it starts. Robots aren't carried over.
-- The first screen lists a user's unfinished races and their latest six results. Its standings count every finished race that they drove in, and leave out robots.
+- The first screen lists a user's unfinished races and the last six to end. Its standings count every finished race that they drove in, and leave out robots.
 - A race that has started is kept for good. Nobody can open more than 500 races in 24 hours, not counting those that they've called off.

@@ -10,7 +10,7 @@ import ./state { State }
 pub data ListedRace {
   key code: Text,
   host_name: Text,
-  opened: Moment,
+  time: Moment,  // when it ended, or until then, when it was opened
   stage: Stage,
   round: Int,
   car_count: Int,
@@ -25,7 +25,7 @@ const results_listed = 6
 export query my_races(user: User, db: State) -> List<ListedRace> {
   newest_first = access.races_of(db, user)
     .map(((code, race)) => listed(user, code, race))
-    .sorted_by(race => race.opened)
+    .sorted_by(race => race.time)
     .reversed()
 
   var results = newest_first.filter(race => race.stage is :finished)
@@ -38,7 +38,7 @@ fn listed(user: User, code: Str, race: Race) -> ListedRace {
   ListedRace {
     code,
     host_name: race.host_name(),
-    opened: race.opened,
+    time: race.ended() else race.opened,
     stage: race.stage(),
     round: race.round(),
     car_count: race.drivers.size,

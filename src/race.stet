@@ -35,7 +35,7 @@ pub data Race {
   drivers: List<Driver>,
   has_started: Bool = false,
   history: List<List<Turn?>> = [],  // by round, and then by seat
-  waiting_since: Moment,            // when the drivers were last asked to signal or to choose
+  waiting_since: Moment,            // when the current stage began
   rematch: Text? = none,            // the code of the race that follows this one
 }
 
@@ -70,6 +70,10 @@ pub fn Race.stage(self) -> Stage {
   if @is_over() { return :finished }
   if @drivers.any(driver => driver.is_racing() and driver.signal is none) { return :signaling }
   :choosing
+}
+
+pub fn Race.ended(self) -> Moment? {
+  if @stage() is :finished { @waiting_since } else { none }
 }
 
 pub fn Race.is_waiting_for(self, driver: Driver) -> Bool {

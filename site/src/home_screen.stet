@@ -64,7 +64,7 @@ view RaceRow(race: ListedRace) {
       <a href="/races/{race.code}">"{race.host_name}’s race"</a>
       <small>
         "{race.car_count.with_noun("car", "cars")} · "
-        <RelativeTime at={race.opened} is_past={true}/>
+        <RelativeTime at={race.time} is_past={true}/>
       </small>
     </div>
     <span class="badge" class.warning={race.is_my_turn}>{progress(race)}</span>

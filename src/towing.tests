@@ -2,6 +2,7 @@ import server/scenarios { wait }
 import ./account { joined }
 import ./driving { my_car }
 import ./main { play }
+import ./race { race_home }
 import ./starting { started }
 import ./watching
 
@@ -55,5 +56,15 @@ test "the round is played when the last to choose retires, and the race ends whe
     seen = ann.send(Server.watching.show(code))
     expect seen.stage is :finished and seen.cars.all(car => not car.is_winner)
     expect ann.send(Server.towing.retire(code)) fails e and e.message == "The race is over."
+  })
+}
+
+test "nobody is told that they may tow once the race is over" {
+  play(() => {
+    (ann, bo) = (joined("ann"), joined("bo"))
+    code = started([copy ann, copy bo])
+    race_home(code, bo, ann)
+    wait(2m)
+    expect not ann.send(Server.towing.may_tow(code))
   })
 }

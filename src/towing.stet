@@ -4,8 +4,10 @@ import server/backend { Now, User }
 import ../share/cars { Paint }
 import ./access
 import ./acts
+import ./fair_play
 import ./race { Race }
 import ./referee
+import ./sound_race
 import ./state { State }
 
 const patience = 2m
@@ -27,6 +29,14 @@ fn tow_refusal(race: Race, seat: Int, now: Moment) -> Str? {
 }
 
 export query may_tow(user: User, db: State, now: Now, code: Text) -> Bool {
+  // It says yes exactly when the rulebook would let this user tow someone.
+  claim if succeeds {
+    result
+      == (db.races.row(code) is some(saved)
+        and sound_race.is_under_way(saved)
+        and fair_play.is_kept_waiting(saved, user.id, now))
+  }
+
   race = access.race(db, code)
   seat = race.seat_of(user.id) else return false
   race.drivers[seat].is_racing() and tow_refusal(race, seat, now) is none

@@ -30,7 +30,7 @@ fn tow_refusal(race: Race, seat: Int, now: Moment) -> Str? {
 
 export query may_tow(user: User, db: State, now: Now, code: Text) -> Bool {
   // It says yes exactly when the rulebook would let this user tow someone.
-  claim if succeeds {
+  claim if succeeds and db.is_valid() {
     result
       == (db.races.row(code) is some(saved)
         and sound_race.is_under_way(saved)
@@ -39,7 +39,9 @@ export query may_tow(user: User, db: State, now: Now, code: Text) -> Bool {
 
   race = access.race(db, code)
   seat = race.seat_of(user.id) else return false
-  race.drivers[seat].is_racing() and tow_refusal(race, seat, now) is none
+  race.stage() is :signaling | :choosing
+    and race.drivers[seat].is_racing()
+    and tow_refusal(race, seat, now) is none
 }
 
 export mutation tow(user: User, edit db: State, now: Now, code: Text, round: Int, paint: Paint) {

@@ -5,7 +5,7 @@ import ./account { joined }
 import ./driving { drive, my_car, started_pair }
 import ./main { play }
 import ./race { race_home }
-import ./starting { started }
+import ./starting { gathered, started }
 
 with scenarios, test_tabs
 
@@ -241,4 +241,36 @@ test "a race with a robot is started from the lobby, and its signals go off when
     for label in ["Retire from the race", "Retire"] { tap(tab, label) }
     expect tab.count(css(".car")) == 1 and tab.count(css(".arrow, .option")) == 0
   })
+}
+
+test "a long name doesn't push any screen off a phone" {
+  set_time_limit(2m)
+  play(() => {
+    name = "w".repeat(60)
+    (host, ann) = (joined(name), joined("ann"))
+    code = gathered([copy host, copy ann])
+    tab = ann.open_tab("/races/{code}")
+    tab.resize(360, 800)
+    expect_no_overflow(tab)
+
+    host.send(Server.starting.start(code))
+    ann.send(Server.driving.signal(code, 1, :move_in))
+    wait(2m)
+    tap(tab, "Tow {name}")
+    expect_no_overflow(tab)
+    tap(tab, "Keep waiting")
+
+    host.send(Server.driving.signal(code, 1, :move_in))
+    expect_no_overflow(tab)
+    for driver in [copy host, copy ann] { driver.send(Server.driving.choose(code, 1, :move_in)) }
+    race_home(code, host, ann)
+    expect_no_overflow(tab)
+    tab.visit("/")
+    expect_no_overflow(tab)
+  })
+}
+
+fn expect_no_overflow(tab: BrowserTab) {
+  wait(2s)
+  expect not tab.overflows_horizontally(css("html, dialog"))
 }

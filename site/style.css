@@ -27,6 +27,10 @@
 }
 
 h1, h2 { font-weight: 750; letter-spacing: -0.02em }
+
+/* Any sentence may have a driver's name in it. */
+p, .alert > span, dialog h2 { overflow-wrap: anywhere }
+
 .brand { margin-inline: 0 auto; white-space: nowrap }
 .account { gap: 0; flex-wrap: nowrap }
 .account > :is(a, button) { padding-inline: 0.45rem }

@@ -35,7 +35,7 @@ The numbers are those of the rules in NOTES.md. Every proof trusts Stet's librar
 - Choosing seals the move that was asked for, in the caller's seat. Unless that plays the round, all that changes in the saved race is that they've chosen (src/driving.stet).
 - A signal passes its checks exactly when one is still missing and there's a road that way. A move passes exactly when all the signals are in, the driver hasn't chosen yet, there's a road that way, and it isn't a third fib (src/rounds.stet). A robot never picks a missing road or a third fib (src/tactics.stet).
 
-**Checked by the compiler** (src/main.stet): only five listed functions can open a secret, and only the referee can reach the two that open a robot's exit or a round's moves. Any code could still compare a secret with a guess, which only the secrecy proofs and the tests would notice.
+**Checked by the compiler** (src/main.stet): only five listed functions can open a secret, and only the referee can reach the two that open a robot's exit or a round's moves. No code can put a secret in an index, and only the three functions that deal or seal one can make a guess to compare with it. Any code could still ask whether two saved secrets are equal, such as a driver's last move and their next, which only the secrecy proofs and the tests would notice.
 
 **Only checked at each save, and tested:** only staff can set someone else's name, and nobody opens more than 500 races in a day.
 

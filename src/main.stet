@@ -13,11 +13,13 @@ import server/http
 import server/private_rows
 import server/saved_state
 import ./access
+import ./driving
 import ./people
 import ./referee
 import ./robots
 import ./routes
 import ./secrecy  // so that its proofs are part of the program
+import ./starting
 import ./state { database }
 
 // No other code can open a secret.
@@ -34,6 +36,10 @@ claim never uses private_rows.read_as except [
 claim never uses access.robots_exit except [robots.take_turns]
 claim never uses robots.take_turns except [referee.carry_on]
 claim never uses access.unseal except [referee.carry_on]
+
+// There are two ways to learn a secret without opening it: index it, or compare it with a guess.
+claim never uses private_rows.Private.read_for_index
+claim never uses private_rows.Private.new except [starting.start, driving.choose, robots.take_turns]
 
 fn main() {
   system.private_file_modes()  // so that this machine's other users can't read what it saves

@@ -32,7 +32,8 @@ The numbers are those of the rules in NOTES.md. Every proof trusts Stet's librar
 - Each move leads one space on, in the lane that it names, or out by the exit beside the car (share/roundabout.stet).
 - A race is over exactly when someone is home, no person is left on the road, or 30 rounds have been played. The winners are those who are home with the fewest fibs (src/race.stet). That the screens and the standings show this is only tested.
 - The five queries about races give you the same reply or refusal whatever move someone else has sealed, and until that race is over, whatever exit they were dealt (src/secrecy.stet). A new query isn't covered until it's listed there. This says nothing about timing, and takes it that no account has the id "robot".
-- Choosing seals the move that was asked for, in the caller's seat. Unless that plays the round, all that changes in the saved race is that they've chosen (src/driving.stet).
+- Towing takes out the car that was named and no other, and it's offered exactly to those who may do it (src/towing.stet).
+- Signaling puts the signal that was asked for on the caller's car. Choosing seals the move that was asked for, in the caller's seat. Unless that plays the round, all that changes in the saved race is that they've chosen (src/driving.stet).
 - A signal passes its checks exactly when one is still missing and there's a road that way. A move passes exactly when all the signals are in, the driver hasn't chosen yet, there's a road that way, and it isn't a third fib (src/rounds.stet). A robot never picks a missing road or a third fib (src/tactics.stet).
 
 **Checked by the compiler** (src/main.stet): only five listed functions can open a secret, and only the referee can reach the two that open a robot's exit or a round's moves. No code can put a secret in an index, and only the three functions that deal or seal one can make a guess to compare with it. Any code could still ask whether two saved secrets are equal, such as a driver's last move and their next, which only the secrecy proofs and the tests would notice.
@@ -40,7 +41,7 @@ The numbers are those of the rules in NOTES.md. Every proof trusts Stet's librar
 **Only checked at each save, and tested:** only staff can set someone else's name, and nobody opens more than 500 races in a day.
 
 **Only tested:**
-- That the server accepts every fair call, saves the signal that was asked for, and tows the car that was named. src/plain_game.tests plays whole races against a plain version of the game, and compares what's refused and what's shown.
+- That the server accepts every fair call. src/plain_game.tests plays whole races against a plain version of the game, and compares what's refused and what's shown.
 - That no mutation, robot or other query gives away an exit or a sealed move, and that nobody finds a race without its code (src/access.tests).
 - The order on the grid, which exits are dealt, how well the robots drive, rematches, the standings, the accounts, and everything that the page shows.
 

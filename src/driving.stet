@@ -14,6 +14,12 @@ import ./state { State }
 export mutation signal(user: User, edit db: State, now: Now, code: Text, round: Int, move: Move) {
   claim if succeeds { acts.is_fair_change(old db, db, user.id, now) }
 
+  // What's shown is the signal that was asked for, on the caller's own car.
+  claim if succeeds and old db.is_valid() {
+    (db.races.row(code), old db.races.row(code)?.seat_of(user.id)) is (some(saved), some(mine))
+      and saved.drivers.get(mine)?.signal == move
+  }
+
   var race = access.race(db, code)
   seat = access.seat_in_round(race, user, round)
   rounds.signal(edit race, seat, move)

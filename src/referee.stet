@@ -29,6 +29,8 @@ pub fn carry_on(user: User, edit db: State, code: Str, take race: Race, now: Mom
       and sealed_play.exits_are_judged_right(db, code, was, saved)
       and sealed_play.choices_are_sealed(db, code, was, saved)
       and fair_play.choices_stand(acted, saved)
+      and (saved.round() == was.round() or was.stage() is :choosing)
+      and tows_nobody(acted, saved)
   }
 
   claim if succeeds {
@@ -82,6 +84,12 @@ pub fn carry_on(user: User, edit db: State, code: Str, take race: Race, now: Mom
   db.races.put(code, race)
   proof if old db.is_valid() {
     robots_seal_in_turn(old db, db, code, earlier, acted, settled, user.id, now)
+  }
+}
+
+pub spec fn tows_nobody(acted: Race, saved: Race) -> Bool {
+  every seat, driver in acted.drivers {
+    (saved.drivers.get(seat)?.place == :towed) == (driver.place is :towed)
   }
 }
 

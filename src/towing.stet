@@ -47,12 +47,25 @@ export query may_tow(user: User, db: State, now: Now, code: Text) -> Bool {
 export mutation tow(user: User, edit db: State, now: Now, code: Text, round: Int, paint: Paint) {
   claim if succeeds { acts.is_fair_change(old db, db, user.id, now) }
 
+  // The car that was named is towed, and no other.
+  claim if succeeds and old db.is_valid() {
+    (old db.races.row(code), db.races.row(code)) is (some(was), some(saved))
+      and every at, driver in was.drivers {
+        (saved.drivers.get(at)?.place == :towed)
+          == (driver.place is :towed or driver.paint == paint)
+      }
+  }
+
   var race = access.race(db, code)
   seat = access.seat_in_round(race, user, round)
   slow = race.drivers.find_where(driver => driver.paint == paint and race.is_waiting_for(driver))
     else fail calls.invalid("The race isn’t waiting for that driver any more.")
 
   if tow_refusal(race, seat, now) is some(reason) { fail calls.invalid(reason) }
+  prove if db.is_valid() {
+    every at, driver in race.drivers { (driver.paint == paint) == (at == slow) }
+  }
+
   race.drivers[slow].place = :towed
   referee.carry_on(user, edit db, code, race, now)
 }

@@ -21,6 +21,7 @@ proof fn waiting_keeps_the_rules(
   require robots.have_taken_turns(acted, ready) and not all_have_chosen(ready)
   require now == with_clock(was, ready, time)
   claim acts.keeps_the_rules(was, now, user_id, time)
+  claim tows_nobody(acted, now)
 
   prove sound_race.host_drives(now)
   prove sound_race.drivers_differ(now)
@@ -75,6 +76,7 @@ proof fn playing_keeps_the_rules(
   require playing.is_played(acted, choices, played) and robots.have_taken_turns(played, ready)
   require now == with_clock(was, ready, time)
   claim acts.keeps_the_rules(was, now, user_id, time)
+  claim tows_nobody(acted, now)
 
   prove sound_race.cars_are_apart(acted)
   prove sound_race.cars_are_apart(played)

@@ -15,14 +15,14 @@ Create an account on the first screen. That takes a code which is mailed to you,
 The numbers are those of the rules in NOTES.md. Every proof trusts Stet's libraries, such as the store and the sign-in, and says nothing about a call that panics, which saves nothing.
 
 **Proved for every change that the server can save,** and also checked at each save. The rules are in src/rulebook.stet and the invariants of src/state.stet. Most of these proofs rest on the saved races being sound. That's proved of every change too, and checked at start-up for the races that an earlier release saved.
-- Only the host starts a race or calls it off. It starts with two to six cars, all on the outer lane, and from then on no driver is added or replaced (1, 2).
+- Only the host starts a race or calls it off. It starts with two to six cars, all on the outer lane, and from then on no driver is added, replaced, renamed or repainted (1, 2).
 - A new race's code has at least twelve characters. That they're random is only tested.
 - People enter only themselves, once each. Only the host adds a robot or removes someone else.
 - Every car is dealt an exit at the start. Each exit and each sealed move belongs to the driver in its seat, and never changes (3, 4, 7).
 - Nobody signals, chooses, seals a move or retires for another person (5).
 - Nobody chooses before the last signal is in. From then until the round is played, no signal changes and no choice is taken back (6, 7).
 - A round is played once everyone who is still racing has chosen and no sooner, with the moves that they sealed (7). A race that's under way is always waiting for a person, and never for a robot.
-- A fib is charged for each broken signal that's played, and for nothing else. No third fib is sealed, and no move that leaves the road (8).
+- A fib is charged for each broken signal that's played, and for nothing else. No third fib is sealed, and no signal or move leaves the road (8).
 - A car moves only when a round is played. It then goes where its move leads, unless it stalls, which it does exactly when it aims for the same space as another or for that of a stalled car (9). Two cars are never on one space (10).
 - The history tells just what each car did, and is never rewritten.
 - A driver gets home exactly when the exit that they take is their own, and a result never changes (11).

@@ -49,13 +49,14 @@ spec fn is_fair_to_driver(
   if before.user_id != user_id or not before.is_racing() { return false }
   if after == Driver { ..before, place: :retired } { return true }
   if all_have_signaled(was) { return after == Driver { ..before, has_chosen: true } }
-  after.signal is not none and after == Driver { ..before, signal: after.signal }
+  after.signal is some(move) and before.can_steer(move) and after == Driver { ..before, signal: move }
 }
 
 // The rules that look only at the race, and not at its secrets.
 pub spec fn keeps_the_rules(was: Race, now: Race, user_id: Str, time: Moment) -> Bool {
   sound_race.is_sound(now)
     and fair_play.keeps_its_drivers(was, now)
+    and fair_play.cars_keep_their_looks(was, now)
     and fair_play.entries_are_allowed(was, now, user_id)
     and fair_play.drives_only_own_car(was, now, user_id)
     and fair_play.removals_are_fair(was, now, user_id, time)

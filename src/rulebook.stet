@@ -63,6 +63,10 @@ pub fn broken_for_drivers(before: State, after: State, caller: Str, time: Moment
     return "nobody signals or chooses for another person"
   }
 
+  if not all_edits(before, after, fair_play.cars_keep_their_looks) {
+    return "from the start, a car keeps its name and its paint"
+  }
+
   fair_removals =
     all_edits(before, after, (was, now) => fair_play.removals_are_fair(was, now, caller, time))
   if not fair_removals {

@@ -26,6 +26,14 @@ pub fn nobody_jumps_the_start(race: Race) -> Bool {
   })
 }
 
+// Otherwise a driver with no fibs left would have no move that they could seal.
+pub fn signals_follow_the_road(race: Race) -> Bool {
+  race.drivers.all(driver => match (driver.place, driver.signal) {
+    (:on(space), some(move)) => space.allows(move)
+    else => true
+  })
+}
+
 pub fn nobody_chooses_early(race: Race) -> Bool {
   all_have_signaled(race) or race.drivers.all(driver => not driver.has_chosen)
 }
@@ -59,6 +67,7 @@ pub spec fn is_sound(race: Race) -> Bool {
     and host_drives(race)
     and drivers_differ(race)
     and nobody_jumps_the_start(race)
+    and signals_follow_the_road(race)
     and nobody_chooses_early(race)
     and waits_only_for_people(race)
     and cars_are_apart(race)

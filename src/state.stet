@@ -124,6 +124,10 @@ pub State is saved_state.Stored {
       all_saved(before, after, sound_race.nobody_jumps_the_start),
     )
     checks.guard_rule(
+      "every signal follows the road",
+      all_saved(before, after, sound_race.signals_follow_the_road),
+    )
+    checks.guard_rule(
       "nobody chooses until the last signal is in",
       all_saved(before, after, sound_race.nobody_chooses_early),
     )

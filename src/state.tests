@@ -208,6 +208,21 @@ test "a race that has started keeps its drivers" {
   expect broken_by("ann", on_the_road(), db => db.races.remove("R")).contains(rule)
 }
 
+test "a car keeps its name and its paint" {
+  rule = "keeps its name and its paint"
+  caller = each("ann", "bo", "a stranger")
+  expect broken_in_race(caller, on_the_road(), race => { race.drivers[1].name = "Ann" })
+    .contains(rule)
+  expect broken_in_race("bo", on_the_road(), race => { race.drivers[1].paint = :pink })
+    .contains(rule)
+}
+
+test "every signal follows the road" {
+  expect broken_in_race("bo", on_the_road(), race => { race.drivers[1].signal = :move_out }) == ""
+  expect broken_in_race("ann", on_the_road(), race => { race.drivers[0].signal = :move_out })
+    == "every signal follows the road"
+}
+
 test "an exit never changes" {
   nearer = Private("bo", Exit.harbor)
   expect broken_by("bo", on_the_road(), db => db.exits.put(("R", 1), nearer)).contains("an exit")

@@ -25,9 +25,11 @@ proof fn waiting_keeps_the_rules(
 
   prove sound_race.host_drives(now)
   prove sound_race.drivers_differ(now)
+  prove sound_race.signals_follow_the_road(now)
   prove sound_race.nobody_chooses_early(now)
   prove sound_race.waits_only_for_people(now)
   prove sound_race.cars_are_apart(now)
+  prove fair_play.cars_keep_their_looks(was, now)
   prove fair_play.entries_are_allowed(was, now, user_id)
   prove fair_play.drives_only_own_car(was, now, user_id)
   prove fair_play.removals_are_fair(was, now, user_id, time)
@@ -83,9 +85,11 @@ proof fn playing_keeps_the_rules(
   prove every seat in 0..now.drivers.size { now.drivers[seat].place == played.drivers[seat].place }
   prove sound_race.host_drives(now)
   prove sound_race.drivers_differ(now)
+  prove sound_race.signals_follow_the_road(now)
   prove sound_race.nobody_chooses_early(now)
   prove sound_race.waits_only_for_people(now)
   prove sound_race.cars_are_apart(now)
+  prove fair_play.cars_keep_their_looks(was, now)
   prove fair_play.entries_are_allowed(was, now, user_id)
   prove fair_play.drives_only_own_car(was, now, user_id)
   prove fair_play.removals_are_fair(was, now, user_id, time)

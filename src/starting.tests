@@ -1,4 +1,5 @@
 import server/scenarios { TestClient }
+import ../share/route
 import ./account { joined, signed_in }
 import ./lobby { Entrant }
 import ./main { play }
@@ -21,9 +22,9 @@ pub fn gathered(drivers: [TestClient]) -> Text {
 }
 
 // Has the next start put the host at the back, and deal each seat the nearest of its three exits
-// (0), the middle one (1) or the farthest (2).
-pub fn rig_deal(distances: [Int]) {
-  Random.below.answer_next(0)
+// (0), the middle one (1) or the farthest (2). `shift` moves the host that far up the queue.
+pub fn rig_deal(distances: [Int], shift: Int = 0) {
+  Random.below.answer_next(shift)
   for distance in distances { Random.below.answer_next(distance) }
 }
 
@@ -83,5 +84,26 @@ test "each exit is drawn by itself, from the last three of that car's first lap"
     drivers[0].send(Server.starting.start(code))
     dealt = List.filled_by(3, seat => cars_seen_by(drivers[seat], code)[seat].exit)
     expect dealt == [some(:zoo), some(:beach), some(:beach)]
+  })
+}
+
+test "whoever starts at the back, each car's exit is 7, 8 or 9 rounds from its own place" {
+  set_time_limit(2m)
+  car_count = each(2..=6)
+  play(() => {
+    drivers = List.filled_by(car_count, seat => joined("driver{seat}"))
+    var at_the_back = Set<Int>()
+    for shift in 0..car_count {
+      code = gathered(drivers)
+      rig_deal(List.filled_by(car_count, seat => seat % 3), shift)
+      drivers[0].send(Server.starting.start(code))
+      for seat, driver in drivers {
+        car = copy cars_seen_by(driver, code)[seat]
+        expect route.rounds_to(car.exit else never, car.place.space() else never) == 7 + seat % 3
+        if car.place == :on(:outer(1)) { _ = at_the_back.add(seat) }
+      }
+    }
+
+    expect at_the_back.size == car_count
   })
 }

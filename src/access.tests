@@ -3,6 +3,8 @@ import server/access_test { Customer }
 import server/request_search
 import server/scenarios { TestClient, anonymous }
 import server/two_worlds
+import ../share/cars { Paint }
+import ../share/roundabout { Move }
 import ./account { joined, signed_in }
 import ./driving
 import ./lobby { Entrant }
@@ -23,6 +25,28 @@ test "each route keeps users apart" with scenarios {
     :shared_input("/_calls/watching/* /_calls/lobby/join /_calls/lobby/leave", "code"),
     :shared_input("/_calls/towing/may_tow", "code"),
   ])
+}
+
+// The first test can't count on a car being beside an exit, or on a race having all six paints.
+test "an outsider can't make any move, or tow any car" with scenarios {
+  play(() => {
+    drivers = List.filled_by(6, seat => joined("driver{seat}"))
+    (code, outsiders) = (started(drivers), [joined("watcher"), signed_in("admin")])
+    if each(false, true) {
+      for driver in drivers { driver.send(Server.driving.signal(code, 1, :stay)) }
+    }
+
+    scenarios.wait(2m)
+    attempts = Move.all.map(move => Server.driving.signal(code, 1, move))
+      + Move.all.map(move => Server.driving.choose(code, 1, move))
+      + Paint.all.map(paint => Server.towing.tow(code, 1, paint))
+
+    for outsider in outsiders {
+      for attempt in attempts {
+        expect outsider.send(attempt) fails e and e.kind is :forbidden
+      }
+    }
+  })
 }
 
 test "no request breaks a rule, panics or gets a 500" (seed: request_search.Seed) with scenarios {
@@ -52,15 +76,17 @@ test "nobody else can tell whether a sealed move is a fib" with scenarios {
     drivers = [copy bo, copy ann, cy]
     code = started(drivers)
     for driver in drivers { driver.send(Server.driving.signal(code, 1, :stay)) }
+    outsiders = [copy bo, signed_in("admin")]
     _ = worlds.secretly_either(
       owner: ann,
-      outsiders: [copy bo, signed_in("admin")],
+      outsiders: outsiders,
       () => ann.post_call(Server.driving.choose(code, 1, :stay)),
       () => ann.post_call(Server.driving.choose(code, 1, :move_in)),
     )
 
     bo.send(Server.driving.choose(code, 1, :move_in))
     _ = bo.send(Server.watching.find(code))
+    for outsider in outsiders { remove_a_robot(outsider) }
   })
 }
 
@@ -122,9 +148,7 @@ fn set_up_races(user: TestClient, friend: TestClient) {
   user.send(Server.lobby.join(theirs))
   user.send(Server.lobby.leave(theirs))
 
-  waiting = user.send(Server.lobby.host())
-  for _ in 0..2 { user.send(Server.lobby.add_robot(waiting)) }
-  user.send(Server.lobby.remove(waiting, Seen.of(Entrant { paint: :blue, name: "Gasket" })))
+  remove_a_robot(user)
 
   over = started([copy user, copy friend])
   for driver in [copy friend, copy user] { driver.send(Server.towing.retire(over)) }
@@ -142,4 +166,10 @@ fn set_up_races(user: TestClient, friend: TestClient) {
   user.send(Server.driving.signal(abandoned, 1, :stay))
   scenarios.wait(2m)
   user.send(Server.towing.tow(abandoned, 1, :blue))
+}
+
+fn remove_a_robot(user: TestClient) {
+  waiting = user.send(Server.lobby.host())
+  for _ in 0..2 { user.send(Server.lobby.add_robot(waiting)) }
+  user.send(Server.lobby.remove(waiting, Seen.of(Entrant { paint: :blue, name: "Gasket" })))
 }

@@ -8,6 +8,12 @@ The brief is silent on these. Each has the answer that the game uses today.
 - **Who wins if several take their exits in the same round?** Whoever has told the fewest fibs. If that's level too, they share the win.
 - **What if nobody gives way?** After 30 rounds the race ends in gridlock, with no winner.
 - **What if a driver never answers?** Nobody ever moves for them. After two minutes, a driver who is waiting for them may have them towed out of the race.
+- **Should a tow come with a warning?** There's none. The two minutes run from when the drivers were asked, even while the server is down or everyone is away. So after an outage or a break, the first driver back can take their turn and tow all the others at once. The alternative is to show a countdown that starts when someone calls the tow truck.
+- **May a driver retire after sealing a move?** Yes, and that move is then never played, charged or shown to anyone else. It's the one way to take a sealed move back. The alternative is to play it, and retire them afterward.
+- **What if the last person on the road just leaves?** The race waits for them for good, since a driver who is out can't tow. It stays on every driver's list, and out of the standings. The alternative is to end it after a day.
+- **May two drivers have the same name?** Yes, and only their paint tells them apart. The log and the result use just the name.
+- **Should races with a six-character code be closed to strangers?** An earlier release made those, and they can be guessed. They're left open, so that their links still work.
+- **Should old races be deleted?** They never are, so a busy account can add some 4 MB a day, and its first screen reads all of its races. The alternative is to keep just the standings after a few months.
 - **Are the exits equally far?** No, since a driver could then work out everyone else's. Each is 7, 8 or 9 rounds away on a clear road, at random, and two drivers may have the same one.
 
 ## Rules that must always hold
@@ -17,7 +23,7 @@ The brief is silent on these. Each has the answer that the game uses today.
 4. Nobody learns my real move, or whether it's a fib, until every driver who is still racing has chosen.
 5. Nobody signals or chooses for me.
 6. No move is chosen until everyone has signaled, and from then on no signal changes.
-7. The move that I sealed can't be changed, and it's the one that's played.
+7. The move that I sealed can't be changed, and it's the one that's played, unless I retire first.
 8. A move that differs from my signal costs one fib, and nothing else does. A third is refused.
 9. A car advances one space, unless it aims for the same space as another, or for the space of a car that has stalled.
 10. Two cars are never on the same space.
@@ -38,7 +44,6 @@ The brief is silent on these. Each has the answer that the game uses today.
 - The cars start in a queue on the outer lane, and a random one is at the back.
 - A driver can change their signal until the last one is in. A signal or a move has to follow the road.
 - A fib is spent when its round is played, even if the car stalls.
-- If a driver seals a move and then retires, that move is never played, charged or shown to anyone else.
 - Cars that are side by side can swap lanes without a clash.
 - A driver who is left alone still has to take their exit to win. If no person is left on the road, the race ends with no winner.
 - Robots signal and choose before any person does, and go only by what a person in their seat would know.

@@ -26,7 +26,7 @@ The numbers are those of the rules in NOTES.md. Every proof trusts Stet's librar
 - A car moves only when a round is played. It then goes where its move leads, unless it stalls, which it does exactly when it aims for the same space as another or for that of a stalled car (9). Two cars are never on one space (10).
 - The history tells just what each car did, and is never rewritten.
 - A driver gets home exactly when the exit that they take is their own, and a result never changes (11).
-- A driver is towed only while the race is waiting for them, two minutes or more after they were asked, and only by a driver who is still racing and has taken their own turn.
+- A driver is towed only while the race is waiting for them, two minutes or more after they were asked, and only by a driver who is still racing and has taken their own turn. Time that the server was down counts too.
 
 **Proved of the function that does the job.**
 - Each move leads one space on, in the lane that it names, or out by the exit beside the car (share/roundabout.stet).
@@ -43,7 +43,7 @@ The numbers are those of the rules in NOTES.md. Every proof trusts Stet's librar
 **Only tested:**
 - That the server accepts every fair call. src/plain_game.tests plays whole races against a plain version of the game, and compares what's refused and what's shown.
 - That no mutation, robot or other query gives away an exit or a sealed move, and that nobody finds a race without its code (src/access.tests).
-- The order on the grid, which exits are dealt, how well the robots drive, rematches, the standings, the accounts, and everything that the page shows.
+- The order on the grid, which exits are dealt, how well the robots drive, rematches, the list of races, the standings, the accounts, the limit on calls, and everything that the page shows.
 
 ## Finding your way
 - share/ has the roundabout and its traffic, which both the server and the page use.

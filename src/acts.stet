@@ -49,7 +49,9 @@ spec fn is_fair_to_driver(
   if before.user_id != user_id or not before.is_racing() { return false }
   if after == Driver { ..before, place: :retired } { return true }
   if all_have_signaled(was) { return after == Driver { ..before, has_chosen: true } }
-  after.signal is some(move) and before.can_steer(move) and after == Driver { ..before, signal: move }
+  after.signal is some(move)
+    and before.can_steer(move)
+    and after == Driver { ..before, signal: move }
 }
 
 // The rules that look only at the race, and not at its secrets.

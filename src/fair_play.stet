@@ -44,7 +44,11 @@ pub fn keeps_its_drivers(old_race: Race?, new_race: Race?) -> Bool {
 // The other drivers know a car by these, and a tow picks one by its paint.
 pub fn cars_keep_their_looks(was: Race, now: Race) -> Bool {
   if not was.has_started { return true }
-  all_drivers(was, now, (before, after) => after.name == before.name and after.paint == before.paint)
+  all_drivers(
+    was,
+    now,
+    (before, after) => after.name == before.name and after.paint == before.paint,
+  )
 }
 
 // Tests each driver as they were and as they are now.

@@ -65,7 +65,9 @@ pub spec fn have_taken_turns(was: Race, now: Race) -> Bool {
 spec fn has_taken_turn(race: Race, before: Driver, after: Driver) -> Bool {
   if not before.is_robot() or not race.is_waiting_for(before) { return after == before }
   if race.stage() is :choosing { return after == Driver { ..before, has_chosen: true } }
-  after.signal is some(move) and before.can_steer(move) and after == Driver { ..before, signal: move }
+  after.signal is some(move)
+    and before.can_steer(move)
+    and after == Driver { ..before, signal: move }
 }
 
 // There's a new move for each robot that had to choose, in the seats before `end`, and no other.

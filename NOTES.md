@@ -3,18 +3,10 @@
 ## Open questions
 The brief is silent on these. Each has the answer that the game uses today.
 
-- **Why would anyone take the inner lane?** It's shorter: 8 spaces to the outer lane's 16. The exits are on the outer lane.
-- **How is an exit taken?** By moving out from the outer space beside it. Whoever takes an exit that isn't theirs is out of the race.
-- **Who wins if several take their exits in the same round?** Whoever has told the fewest fibs. If that's level too, they share the win.
-- **What if nobody gives way?** After 30 rounds the race ends in gridlock, with no winner.
 - **What if a driver never answers?** Nobody ever moves for them. After two minutes, a driver who is waiting for them may have them towed out of the race.
 - **Should a tow come with a warning?** There's none. The two minutes run from when the drivers were asked, even while the server is down or everyone is away. So after an outage or a break, the first driver back can take their turn and tow all the others at once. The alternative is to show a countdown that starts when someone calls the tow truck.
-- **May a driver retire after sealing a move?** Yes, and that move is then never played, charged or shown to anyone else. It's the one way to take a sealed move back. The alternative is to play it, and retire them afterward.
 - **What if the last person on the road just leaves?** The race waits for them for good, since a driver who is out can't tow. It stays on every driver's list, and out of the standings. The alternative is to end it after a day.
 - **May two drivers have the same name?** Yes, and only their paint tells them apart. The log and the result use just the name.
-- **Should races with a six-character code be closed to strangers?** An earlier release made those, and they can be guessed. They're left open, so that their links still work.
-- **Should old races be deleted?** They never are, so a busy account can add some 4 MB a day, and its first screen reads all of its races. The alternative is to keep just the standings after a few months.
-- **Are the exits equally far?** No, since a driver could then work out everyone else's. Each is 7, 8 or 9 rounds away on a clear road, at random, and two drivers may have the same one.
 
 ## Rules that must always hold
 1. Only the host starts the race, and it takes two to six cars.
@@ -40,14 +32,20 @@ The brief is silent on these. Each has the answer that the game uses today.
 - **Staff and admins** manage accounts. In a race they have no more rights than anyone else.
 
 ## Other rules
-- A new race's code has twelve characters, which is too many to guess. It can be typed in either case, with or without spaces.
+- A new race's code has twelve characters, which is too many to guess. It can be typed in either case, with or without spaces. Races that an earlier release gave a six-character code stay open to anyone who has it, though it can be guessed.
+- The inner lane has 8 spaces, and the outer lane has 16. The exits are on the outer lane.
+- An exit is taken by moving out from the outer space beside it. Whoever takes an exit that isn't theirs is out of the race.
 - The cars start in a queue on the outer lane, and a random one is at the back.
+- Each car is dealt an exit that's 7, 8 or 9 rounds away on a clear road, at random, and two drivers may have the same one.
 - A driver can change their signal until the last one is in. A signal or a move has to follow the road.
 - A fib is spent when its round is played, even if the car stalls.
+- A driver may retire after sealing a move. That move is then never played, charged or shown to anyone else.
 - Cars that are side by side can swap lanes without a clash.
+- If several take their own exits in the same round, whoever has told the fewest fibs wins. If that's level too, they share the win.
+- After 30 rounds the race ends in gridlock, with no winner.
 - A driver who is left alone still has to take their exit to win. If no person is left on the road, the race ends with no winner.
 - Robots signal and choose before any person does, and go only by what a person in their seat would know.
 - The host can't leave the lobby, but can call the race off. Someone whom they remove can join again with the code.
 - The first driver to ask for a rematch hosts it, and the others can join until it starts. Robots aren't carried over.
 - The first screen lists a user's unfinished races and the last six to end. Its standings count every finished race that they drove in, and leave out robots.
-- A race that has started is kept for good. Nobody can open more than 500 races in 24 hours, not counting those that they've called off.
+- A race that has started is kept for good, however old it is. Nobody can open more than 500 races in 24 hours, not counting those that they've called off.

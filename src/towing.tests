@@ -43,6 +43,19 @@ test "a driver who answers at last can't be towed, and gets two more minutes to 
   })
 }
 
+test "the first driver back after an outage can't tow the others at once" {
+  play(() => {
+    (ann, bo, cy) = (joined("ann"), joined("bo"), joined("cy"))
+    code = started([copy ann, copy bo, copy cy])
+    wait(10s)
+    scenarios.kill()
+    wait(590s)
+    scenarios.start([])
+    ann.send(Server.driving.signal(code, 1, :stay))
+    expect ann.send(Server.towing.tow(code, 1, :blue)) fails e and e.kind is :invalid
+  })
+}
+
 test "the round is played when the last to choose retires, and the race ends when all have" {
   play(() => {
     (ann, bo) = (joined("ann"), joined("bo"))

@@ -43,7 +43,9 @@ spec fn is_fair_to_driver(
 ) -> Bool {
   if after == before { return true }
   if after == Driver { ..before, place: :towed } {
-    return is_awaited(was, before) and fair_play.is_kept_waiting(was, user_id, time)
+    return is_awaited(was, before)
+      and fair_play.is_kept_waiting(was, user_id, time)
+      and fair_play.has_given_warning(was, time)
   }
 
   if before.user_id != user_id or not before.is_racing() { return false }
@@ -62,6 +64,7 @@ pub spec fn keeps_the_rules(was: Race, now: Race, user_id: Str, time: Moment) ->
     and fair_play.entries_are_allowed(was, now, user_id)
     and fair_play.drives_only_own_car(was, now, user_id)
     and fair_play.removals_are_fair(was, now, user_id, time)
+    and fair_play.tow_call_is_fair(was, now, user_id, time)
     and fair_play.clock_is_fair(was, now, time)
     and fair_play.choices_stand(was, now)
     and fair_play.round_begins_afresh(was, now)

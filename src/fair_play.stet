@@ -86,7 +86,7 @@ pub fn drives_only_own_car(was: Race, now: Race, user_id: Str) -> Bool {
 
 pub fn removals_are_fair(was: Race, now: Race, user_id: Str, time: Moment) -> Bool {
   if not was.has_started { return true }
-  may_tow = is_kept_waiting(was, user_id, time)
+  may_tow = is_kept_waiting(was, user_id, time) and has_given_warning(was, time)
   all_drivers(was, now, (before, after) => match after.place {
     :retired => before.place is :retired or before.user_id == user_id
     :towed => before.place is :towed or (may_tow and is_awaited(was, before))
@@ -94,20 +94,45 @@ pub fn removals_are_fair(was: Race, now: Race, user_id: Str, time: Moment) -> Bo
   })
 }
 
+// Whether this user may call the tow truck.
 pub fn is_kept_waiting(race: Race, user_id: Str, time: Moment) -> Bool {
-  time >= race.waiting_since + 2m and race.drivers.any(driver => {
+  time >= race.waiting_since + 1m and race.drivers.any(driver => {
     driver.user_id == user_id and driver.is_racing() and not is_awaited(race, driver)
   })
+}
+
+// The two minutes follow from the other rules, but they're what a driver is promised.
+pub fn has_given_warning(race: Race, time: Moment) -> Bool {
+  race.tow_call is some(call)
+    and call.made + 1m <= time < call.made + 3m
+    and time >= race.waiting_since + 2m
+}
+
+pub fn has_standing_call(race: Race, time: Moment) -> Bool {
+  race.tow_call is some(call) and time < call.made + 3m
+}
+
+// A warning is for one turn. Nobody backdates it, makes it in another's name, or puts it off.
+pub fn tow_call_is_fair(was: Race, now: Race, user_id: Str, time: Moment) -> Bool {
+  if not is_under_way(now) or is_asked_anew(was, now) { return now.tow_call is none }
+  if now.tow_call == was.tow_call { return true }
+  call = now.tow_call else return false
+  call.made == time
+    and was.drivers.any(driver => driver.paint == call.caller and driver.user_id == user_id)
+    and is_kept_waiting(was, user_id, time)
+    and not has_standing_call(was, time)
 }
 
 // Otherwise, a driver could get less than their two minutes, or put off a tow for ever.
 pub fn clock_is_fair(was: Race, now: Race, time: Moment) -> Bool {
   if not is_under_way(now) { return true }
-  is_asked_anew = not was.has_started
+  now.waiting_since == if is_asked_anew(was, now) { time } else { was.waiting_since }
+}
+
+fn is_asked_anew(was: Race, now: Race) -> Bool {
+  not was.has_started
     or now.round() != was.round()
     or all_have_signaled(now) != all_have_signaled(was)
-
-  now.waiting_since == if is_asked_anew { time } else { was.waiting_since }
 }
 
 pub fn fibs_add_up(was: Race, now: Race) -> Bool {

@@ -28,6 +28,9 @@ pub const robot_owner = "robot"
 // Whom this driver's secrets belong to.
 pub fn Driver.owner(self) -> Text { @user_id else robot_owner }
 
+// A call for the tow truck, which warns everyone whom the race is waiting for.
+pub data TowCall { caller: Paint, made: Moment }
+
 // A driver's position in `drivers` is called their seat.
 pub data Race {
   host_id: Text,
@@ -37,6 +40,7 @@ pub data Race {
   history: List<List<Turn?>> = [],  // by round, and then by seat
   waiting_since: Moment,            // when the current stage began
   rematch: Text? = none,            // the code of the race that follows this one
+  tow_call: TowCall? = none,        // the latest of the current stage, which may have lapsed
 }
 
 pub fn Race.round(self) -> Int { @history.size + 1 }

@@ -70,7 +70,11 @@ pub fn broken_for_drivers(before: State, after: State, caller: Str, time: Moment
   fair_removals =
     all_edits(before, after, (was, now) => fair_play.removals_are_fair(was, now, caller, time))
   if not fair_removals {
-    return "nobody is retired by someone else, or towed but by one they've held up for two minutes"
+    return "nobody is retired by someone else, or towed but by one they hold up, after a warning"
+  }
+
+  if not all_edits(before, after, (was, now) => fair_play.tow_call_is_fair(was, now, caller, time)) {
+    return "the tow truck is called by one who's kept waiting, and the call lasts for that turn"
   }
 
   if not all_edits(before, after, (was, now) => fair_play.clock_is_fair(was, now, time)) {

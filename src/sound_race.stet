@@ -45,6 +45,11 @@ pub fn waits_only_for_people(race: Race) -> Bool {
     and race.drivers.all(driver => not driver.is_robot() or not is_awaited(race, driver))
 }
 
+pub fn truck_is_not_called_early(race: Race) -> Bool {
+  call = race.tow_call else return true
+  is_under_way(race) and call.made >= race.waiting_since + 1m
+}
+
 pub fn is_under_way(race: Race) -> Bool { race.stage() is :signaling | :choosing }
 
 pub fn all_have_signaled(race: Race) -> Bool {
@@ -71,4 +76,5 @@ pub spec fn is_sound(race: Race) -> Bool {
     and nobody_chooses_early(race)
     and waits_only_for_people(race)
     and cars_are_apart(race)
+    and truck_is_not_called_early(race)
 }

@@ -139,6 +139,10 @@ pub State is saved_state.Stored {
       "two cars are never on the same space",
       all_saved(before, after, sound_race.cars_are_apart),
     )
+    checks.guard_rule(
+      "the tow truck is only called a minute or more into a turn",
+      all_saved(before, after, sound_race.truck_is_not_called_early),
+    )
     proved require if before.is_valid() and checks.have_passed() { after.is_valid() }
   }
 }

@@ -4,7 +4,7 @@ import ../share/cars { Paint, Place }
 import ../share/roundabout { Move, Space }
 import ../share/traffic { Outcome, Turn }
 import ./playing { Choice, play_round }
-import ./race { Driver, robot_owner }
+import ./race { Driver, TowCall, robot_owner }
 
 // Returns the name of the rule that stops `user_id` from making this edit, or "" if none does.
 fn broken_by(
@@ -494,22 +494,104 @@ fn held_up() -> State {
   db
 }
 
+// Ann called the tow truck this long after the drivers were asked.
+fn with_call(take db: State, later: Duration = 1m) -> State {
+  _ = db.races.update("R", race => call_truck(edit race, :red, later))
+  db
+}
+
+fn call_truck(edit race: Race, caller: Paint, later: Duration) {
+  race.tow_call = TowCall { caller, made: Moment.epoch() + later }
+}
+
 fn broken_by_tow(user_id: Str, before: State, seat: Int, later: Duration) -> Text {
   broken_in_race(user_id, before, later, race => { race.drivers[seat].place = :towed })
 }
 
 test "a driver is towed only by one whom they've held up for two minutes" {
-  rule = "or towed but by"
-  expect broken_by_tow("bo", held_up(), 2, 2m) == ""
-  expect broken_by_tow("bo", held_up(), 2, 2m - 1ms).contains(rule)
-  expect broken_by_tow("bo", held_up(), 0, 2m).contains(rule)
+  (rule, before) = ("or towed but by", with_call(held_up()))
+  expect broken_by_tow("bo", before, 2, 2m) == ""
+  expect broken_by_tow("bo", before, 2, 2m - 1ms).contains(rule)
+  expect broken_by_tow("bo", before, 0, 2m).contains(rule)
   for caller in ["di", "ed", "a stranger", ""] {
-    expect broken_by_tow(caller, held_up(), 2, 2m).contains(rule)
+    expect broken_by_tow(caller, before, 2, 2m).contains(rule)
   }
 }
 
+test "a driver is towed only from one minute after the truck was called, until three" {
+  (rule, before) = ("after a warning", with_call(held_up(), 10m))
+  expect broken_by_tow("bo", held_up(), 2, 11m).contains(rule)
+  for later in [11m - 1ms, 13m] { expect broken_by_tow("bo", before, 2, later).contains(rule) }
+  for later in [11m, 13m - 1ms] { expect broken_by_tow("bo", before, 2, later) == "" }
+}
+
+const call_rule = "the tow truck is called by"
+
+fn broken_by_call(user_id: Str, before: State, caller: Paint, later: Duration) -> Text {
+  broken_in_race(user_id, before, later, race => call_truck(edit race, caller, later))
+}
+
+test "the truck is called after a minute, by one who is kept waiting, in their own name" {
+  expect broken_by_call("bo", held_up(), :blue, 1m) == ""
+  expect broken_by_call("bo", held_up(), :blue, 1m - 1ms).contains(call_rule)
+  expect broken_by_call("bo", held_up(), :red, 1m).contains(call_rule)
+  expect broken_by_call("di", held_up(), :green, 1m).contains(call_rule)
+  expect broken_by_call("a stranger", held_up(), :purple, 1m).contains(call_rule)
+}
+
+test "a call isn't backdated, or withdrawn, or replaced until it has lapsed" {
+  before = with_call(held_up())
+  expect broken_in_race("bo", held_up(), 2m, race => call_truck(edit race, :blue, 1m))
+    .contains(call_rule)
+  expect broken_in_race(each("ann", "cy"), before, 90s, race => { race.tow_call = none })
+    .contains(call_rule)
+  expect broken_by_call("bo", before, :blue, 4m - 1ms).contains(call_rule)
+  expect broken_by_call("bo", before, :blue, 4m) == ""
+}
+
+type Ending = last_signal | round | race
+
+test "a call ends with the last signal, the round or the race" {
+  var one_to_go = on_the_road()
+  _ = one_to_go.races.update("R", race => { race.drivers[0].signal = :stay })
+  (ending, is_kept) = (each(Ending.last_signal, Ending.round, Ending.race), each(true, false))
+  before = match ending {
+    :last_signal => one_to_go
+    :round => both_sealed(:stay, :stay)
+    :race => with_place(one_to_go, 0, :retired)
+  }
+
+  broken = broken_in_race("bo", with_call(before), 90s, race => {
+    match ending {
+      :last_signal => race.drivers[1].signal = :stay
+      :round => {
+        play_round(edit race, List.filled(2, some(Choice { move: :stay, takes_own_exit: false })))
+      }
+      :race => race.drivers[1].place = :retired
+    }
+
+    race.waiting_since += 90s
+    if not is_kept { race.tow_call = none }
+  })
+
+  expect if is_kept { broken.contains(call_rule) } else { broken == "" }
+}
+
+fn with_place(take db: State, seat: Int, place: Place) -> State {
+  _ = db.races.update("R", race => { race.drivers[seat].place = place })
+  db
+}
+
+test "a race doesn't open with the truck already called" {
+  var race = in_lobby().races.get("R") else never
+  race.drivers.truncate(1)
+  call_truck(edit race, :red, 1m)
+  expect broken_by("ann", State {}, db => db.races.insert(new_code, race))
+    .contains("a minute or more into a turn")
+}
+
 test "once the signals are in, only a driver who has chosen can tow, and only one who hasn't" {
-  var before = held_up()
+  var before = with_call(held_up())
   _ = before.races.update("R", race => {
     for edit driver in race.drivers { driver.signal = :stay }
   })

@@ -3,8 +3,6 @@
 ## Open questions
 The brief is silent on these. Each has the answer that the game uses today.
 
-- **What if a driver never answers?** Nobody ever moves for them. After two minutes, a driver who is waiting for them may have them towed out of the race.
-- **Should a tow come with a warning?** There's none. The two minutes run from when the drivers were asked, even while the server is down or everyone is away. So after an outage or a break, the first driver back can take their turn and tow all the others at once. The alternative is to show a countdown that starts when someone calls the tow truck.
 - **What if the last person on the road just leaves?** The race waits for them for good, since a driver who is out can't tow. It stays on every driver's list, and out of the standings. The alternative is to end it after a day.
 - **May two drivers have the same name?** Yes, and only their paint tells them apart. The log and the result use just the name.
 
@@ -20,8 +18,9 @@ The brief is silent on these. Each has the answer that the game uses today.
 9. A car advances one space, unless it aims for the same space as another, or for the space of a car that has stalled.
 10. Two cars are never on the same space.
 11. Only a driver who takes their own exit wins, and that ends the race. A result never changes.
-12. Nobody retires for me. I'm only towed by a driver whom I've kept waiting, two minutes or more after I was asked to signal or to choose.
+12. Nobody retires for me. I'm towed only while the race is waiting for me, by a person who started in it, and only after a full minute's warning for that very turn. So I get two minutes at least.
 13. A car moves only when a round is played, and the history tells just what happened.
+14. Calling the tow truck moves no car, changes no signal or sealed move, and gives away no secret.
 
 ## Who may see and do what
 - **A visitor** can read how to play, create an account and sign in.
@@ -44,6 +43,9 @@ The brief is silent on these. Each has the answer that the game uses today.
 - If several take their own exits in the same round, whoever has told the fewest fibs wins. If that's level too, they share the win.
 - After 30 rounds the race ends in gridlock, with no winner.
 - A driver who is left alone still has to take their exit to win. If no person is left on the road, the race ends with no winner.
+- Nobody ever moves for a driver who doesn't answer, and nobody is towed automatically.
+- The tow truck can be called once a minute has passed since the drivers were asked to signal or to choose. The call covers everyone whom the race is waiting for. From one minute after it, anyone who may call the truck may tow any of them who still hasn't taken their turn.
+- A call ends when the last signal is in, the round is played or the race ends. Otherwise it lapses three minutes after it was made. Calling while one stands changes nothing.
 - Robots signal and choose before any person does, and go only by what a person in their seat would know.
 - The host can't leave the lobby, but can call the race off. Someone whom they remove can join again with the code.
 - The first driver to ask for a rematch hosts it, and the others can join until it starts. Robots aren't carried over.

@@ -4,6 +4,8 @@ A bluffing game for two to six drivers on a two-lane roundabout. Each has a secr
 
 A host shares a link or a code, and can fill the grid with robots. Races can be watched, replayed and run again, and the first screen keeps the score between friends. NOTES.md has the rules, and what was decided where SPEC.md is silent.
 
+A driver who holds a race up can be towed, a minute after someone has called the tow truck. A call survives a restart, and **time that the server was down counts.** So an outage just after a call can use up its minute of warning, and if the server is back within three minutes of the call, a driver may be towed without having seen it. After that the call has lapsed, and they get a new warning.
+
     stet run --watch    # serves it at http://127.0.0.1:8081, and needs Node 22.15 or later
     stet test           # runs the tests, some of them in Chromium
     stet prove          # proves the claims
@@ -26,13 +28,14 @@ The numbers are those of the rules in NOTES.md. Every proof trusts Stet's librar
 - A car moves only when a round is played. It then goes where its move leads, unless it stalls, which it does exactly when it aims for the same space as another or for that of a stalled car (9). Two cars are never on one space (10).
 - The history tells just what each car did, and is never rewritten.
 - A driver gets home exactly when the exit that they take is their own, and a result never changes (11).
-- A driver is towed only while the race is waiting for them, two minutes or more after they were asked, and only by a driver who is still racing and has taken their own turn. Time that the server was down counts too.
+- A driver is towed only while the race is waiting for them, and only by a driver who is still racing and has taken their own turn. That's between one and three minutes after the truck was called for that very turn, and two minutes or more after they were asked (12).
+- The truck is called only by someone who could tow, in their own name, a minute or more into a turn. Nobody backdates a call, withdraws it or replaces it while it stands, and it ends with its turn.
 
 **Proved of the function that does the job.**
 - Each move leads one space on, in the lane that it names, or out by the exit beside the car (share/roundabout.stet).
 - A race is over exactly when someone is home, no person is left on the road, or 30 rounds have been played. The winners are those who are home with the fewest fibs (src/race.stet). That the screens and the standings show this is only tested.
 - The five queries about races give you the same reply or refusal whatever move someone else has sealed, and until that race is over, whatever exit they were dealt (src/secrecy.stet). A new query isn't covered until it's listed there. This says nothing about timing, and takes it that no account has the id "robot".
-- Towing takes out the car that was named and no other, and it's offered exactly to those who may do it (src/towing.stet).
+- Towing takes out the car that was named and no other. Calling the truck changes nothing but that race's call (14). Each is offered exactly to those who may do it, and whoever asks is told of a call that stands, and who made it (src/towing.stet).
 - Signaling puts the signal that was asked for on the caller's car. Choosing seals the move that was asked for, in the caller's seat. Unless that plays the round, all that changes in the saved race is that they've chosen (src/driving.stet).
 - A signal passes its checks exactly when one is still missing and there's a road that way. A move passes exactly when all the signals are in, the driver hasn't chosen yet, there's a road that way, and it isn't a third fib (src/rounds.stet). A robot never picks a missing road or a third fib (src/tactics.stet).
 

@@ -11,7 +11,7 @@ import ./lobby { Entrant }
 import ./main { play }
 import ./people { invited }
 import ./starting { gathered, rig_deal, started }
-import ./towing
+import ./towing { fetch_truck }
 import ./watching
 
 // This fails if a user can see or change what's another's, or use what's only for staff. It finds
@@ -23,23 +23,27 @@ test "each route keeps users apart" with scenarios {
     :shared("/_calls/reset/*"),
     // A race's code is an invitation, which works for whoever has it.
     :shared_input("/_calls/watching/* /_calls/lobby/join /_calls/lobby/leave", "code"),
-    :shared_input("/_calls/towing/may_tow", "code"),
+    :shared_input("/_calls/towing/truck", "code"),
   ])
 }
 
 // The first test can't count on a car being beside an exit, or on a race having all six paints.
-test "an outsider can't make any move, or tow any car" with scenarios {
+test "an outsider can't make any move, call the truck or tow any car" with scenarios {
   play(() => {
     drivers = List.filled_by(6, seat => joined("driver{seat}"))
     (code, outsiders) = (started(drivers), [joined("watcher"), signed_in("admin")])
+    drivers[0].send(Server.driving.signal(code, 1, :stay))
     if each(false, true) {
-      for driver in drivers { driver.send(Server.driving.signal(code, 1, :stay)) }
+      for driver in drivers[1..] { driver.send(Server.driving.signal(code, 1, :stay)) }
+      drivers[0].send(Server.driving.choose(code, 1, :stay))
     }
 
-    scenarios.wait(2m)
+    scenarios.wait(1m)
+    fetch_truck(drivers[0], code)
     attempts = Move.all.map(move => Server.driving.signal(code, 1, move))
       + Move.all.map(move => Server.driving.choose(code, 1, move))
       + Paint.all.map(paint => Server.towing.tow(code, 1, paint))
+      + [Server.towing.call_truck(code, 1)]
 
     for outsider in outsiders {
       for attempt in attempts {
@@ -164,7 +168,9 @@ fn set_up_races(user: TestClient, friend: TestClient) {
   // The friend is towed from one race, and could still be towed from the one that's running.
   abandoned = started([copy user, copy friend])
   user.send(Server.driving.signal(abandoned, 1, :stay))
-  scenarios.wait(2m)
+  scenarios.wait(1m)
+  user.send(Server.towing.call_truck(running, 1))
+  fetch_truck(user, abandoned)
   user.send(Server.towing.tow(abandoned, 1, :blue))
 }
 

@@ -14,8 +14,15 @@ import ./towing
 import ./watching
 
 data Player { place: Place, exit: Exit, signal: Move? = none, move: Move? = none, fibs: Int = 0 }
-data Game { players: List<Player>, round: Int = 1, waited: Duration = 0s }
-type Act = signal(Move) | choose(Move) | retire | tow(seat: Int)
+
+data Game {
+  players: List<Player>,
+  round: Int = 1,
+  waited: Duration = 0s,
+  warned: Duration? = none,  // how long ago the truck was called, while that call stands
+}
+
+type Act = signal(Move) | choose(Move) | retire | call_truck | tow(seat: Int)
 
 fn Game.stage(self) -> Stage {
   racing = @players.filter(player => player.place is :on(_))
@@ -58,7 +65,8 @@ fn Game.allows(self, seat: Int, act: Act) -> Bool {
       @stage() is :choosing and @awaits(seat) and me.destination(move) is not none and is_affordable
     }
     :retire => true
-    :tow(slow) => @awaits(slow) and not @awaits(seat) and @waited >= 2m
+    :call_truck => not @awaits(seat) and @waited >= 1m
+    :tow(slow) => @awaits(slow) and not @awaits(seat) and @warned is some(time) and time >= 1m
   }
 }
 
@@ -68,12 +76,21 @@ fn Game.apply(edit self, seat: Int, act: Act) {
     :signal(move) => @players[seat].signal = move
     :choose(move) => @players[seat].move = move
     :retire => @players[seat].place = :retired
+    :call_truck => @warned = @warned else 0s
     :tow(slow) => @players[slow].place = :towed
   }
 
   all_have_chosen = @players.all(player => player.place is not :on(_) or player.move is not none)
   if @stage() is :choosing and all_have_chosen { @play_round() }
-  if @stage() != earlier { @waited = 0s }
+  if @stage() != earlier {
+    @waited = 0s
+    @warned = none
+  }
+}
+
+fn Game.pass(edit self, time: Duration) {
+  @waited += time
+  @warned = if @warned is some(so_far) and so_far + time < 3m { so_far + time } else { none }
 }
 
 // Moves every car, and then sends back any that share a space, until none do.
@@ -104,6 +121,11 @@ fn Game.expect_shown(self, viewer: TestClient, code: Str, my_seat: Int) {
     expect car.exit
       == if seat == my_seat or @stage() is :finished { some(player.exit) } else { none }
   }
+
+  truck = viewer.send(Server.towing.truck(code))
+  expect (truck.countdown is none) == (@warned is none)
+  expect truck.may_call == (@warned is none and @allows(my_seat, :call_truck))
+  expect truck.may_tow == any slow in 0..@players.size { @allows(my_seat, :tow(slow)) }
 }
 
 // Mostly the quickest way home, so that races are won as well as abandoned.
@@ -112,7 +134,8 @@ fn Player.pick_act(self, roll: Int, any_move: Move, any_seat: Int) -> Act {
   match roll {
     0 => :retire
     1..=12 => :tow(any_seat)
-    13..=40 => :signal(any_move)
+    13..=24 => :call_truck
+    25..=40 => :signal(any_move)
     41..=60 => :choose(any_move)
     61..=130 => :signal(quickest)
     131..=170 => :choose(quickest)
@@ -145,6 +168,7 @@ test "the server accepts, refuses and shows just what the plain game does" with 
         :signal(move) => Server.driving.signal(code, game.round, move)
         :choose(move) => Server.driving.choose(code, game.round, move)
         :retire => Server.towing.retire(code)
+        :call_truck => Server.towing.call_truck(code, game.round)
         :tow(slow) => Server.towing.tow(code, game.round, Paint.all[slow])
       }
 
@@ -156,10 +180,11 @@ test "the server accepts, refuses and shows just what the plain game does" with 
       game.expect_shown(people[viewer], code, viewer)
       if game.stage() is :finished { calls_after_finish += 1 }
 
-      // Calls take a little time too, so two of these waits fall well short of two minutes.
+      // Calls take a little time too, so these waits fall well short of each limit, or else reach
+      // it.
       if dice.below(3 * player_count) == 0 {
         wait(45s)
-        game.waited += 45s
+        game.pass(45s)
       }
     }
   })

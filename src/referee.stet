@@ -40,10 +40,9 @@ pub fn carry_on(user: User, edit db: State, code: Str, take race: Race, now: Mom
       and fair_play.signals_stay_locked(acted, saved)
   }
 
-  // Unless a round is played, only the robots and the clock change.
+  // Unless a round is played, only the robots, the clock and the call for the truck change.
   claim if succeeds and old db.is_valid() and db.races.row(code) is some(saved) {
-    saved.round() > acted.round()
-      or robots.have_taken_turns(acted, Race { ..saved, waiting_since: acted.waiting_since })
+    saved.round() > acted.round() or robots.have_taken_turns(acted, with_clock_of(acted, saved))
   }
 
   claim robots.keeps_old_moves(old db, db)
@@ -79,12 +78,20 @@ pub fn carry_on(user: User, edit db: State, code: Str, take race: Race, now: Mom
     }
   }
 
-  if race.stage() != earlier.stage() { race.waiting_since = now }
+  if race.stage() != earlier.stage() {
+    race.waiting_since = now
+    race.tow_call = none
+  }
+
   spec settled = race
   db.races.put(code, race)
   proof if old db.is_valid() {
     robots_seal_in_turn(old db, db, code, earlier, acted, settled, user.id, now)
   }
+}
+
+pub spec fn with_clock_of(other: Race, race: Race) -> Race {
+  Race { ..race, waiting_since: other.waiting_since, tow_call: other.tow_call }
 }
 
 pub spec fn tows_nobody(acted: Race, saved: Race) -> Bool {

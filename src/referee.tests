@@ -39,7 +39,8 @@ test "whatever three people press, the race keeps its rules and never gets stuck
       call = match dice.below(200) {
         0 => Server.towing.retire(code)
         1..=9 => Server.towing.tow(code, seen.round, Paint.all[dice.below(6)])
-        10..=99 => Server.driving.signal(code, seen.round, move)
+        10..=19 => Server.towing.call_truck(code, seen.round)
+        20..=99 => Server.driving.signal(code, seen.round, move)
         else => Server.driving.choose(code, seen.round, move)
       }
 

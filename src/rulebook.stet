@@ -73,7 +73,11 @@ pub fn broken_for_drivers(before: State, after: State, caller: Str, time: Moment
     return "nobody is retired by someone else, or towed but by one they hold up, after a warning"
   }
 
-  if not all_edits(before, after, (was, now) => fair_play.tow_call_is_fair(was, now, caller, time)) {
+  if not all_edits(
+    before,
+    after,
+    (was, now) => fair_play.tow_call_is_fair(was, now, caller, time),
+  ) {
     return "the tow truck is called by one who's kept waiting, and the call lasts for that turn"
   }
 

@@ -5,21 +5,21 @@ import server/private_rows { Private }
 import ../share/roundabout { Exit, Move }
 import ./garage { ListedRace, Standing }
 import ./state { State }
-import ./towing
+import ./towing { Truck }
 import ./watching { RaceView }
 
 // Every query that reads a race, with its arguments. Add a case for each new one.
 pub type Query =
   | show(code: Text)
   | find(code: Text)
-  | may_tow(now: Now, code: Text)
+  | truck(now: Now, code: Text)
   | my_races
   | standings
 
 type Reply =
   | race(RaceView)
   | code(Text)
-  | may_tow(Bool)
+  | truck(Truck)
   | races(List<ListedRace>)
   | standings(List<Standing>)
 
@@ -33,7 +33,7 @@ fn reply(user: User, db: State, asked: Query) -> Reply {
   match asked {
     :show(code) => :race(watching.show(user, db, code))
     :find(code) => :code(watching.find(user, db, code))
-    :may_tow(now, code) => :may_tow(towing.may_tow(user, db, now, code))
+    :truck(now, code) => :truck(towing.truck(user, db, now, code))
     :my_races => :races(garage.my_races(user, db))
     :standings => :standings(garage.standings(user, db))
   }

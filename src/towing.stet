@@ -5,12 +5,14 @@ import ../share/cars { Paint }
 import ./access
 import ./acts
 import ./fair_play
-import ./race { Race }
+import ./race { Race, TowCall }
 import ./referee
 import ./sound_race
 import ./state { State }
 
-const patience = 2m
+const time_to_decide = 1m  // from being asked, until the truck can be called
+const time_to_arrive = 1m  // from the call, until it can tow
+const time_to_lapse = 3m   // from the call, until it has to be made again
 
 export mutation retire(user: User, edit db: State, now: Now, code: Text) {
   claim if succeeds { acts.is_fair_change(old db, db, user.id, now) }
@@ -21,27 +23,82 @@ export mutation retire(user: User, edit db: State, now: Now, code: Text) {
   referee.carry_on(user, edit db, code, race, now)
 }
 
+fn standing_call(race: Race, now: Moment) -> TowCall? {
+  call = try race.tow_call
+  if now < call.made + time_to_lapse { call } else { none }
+}
+
 // Returns why the driver in this seat may not call the tow truck, or none if they may.
-fn tow_refusal(race: Race, seat: Int, now: Moment) -> Str? {
+fn call_refusal(race: Race, seat: Int, now: Moment) -> Str? {
   if race.is_waiting_for(race.drivers[seat]) { return "Take your own turn first." }
-  if now < race.waiting_since + patience { return "Every driver gets two minutes to decide." }
+  if now < race.waiting_since + time_to_decide { return "Every driver gets a minute to decide." }
   none
 }
 
-export query may_tow(user: User, db: State, now: Now, code: Text) -> Bool {
-  // It says yes exactly when the rulebook would let this user tow someone.
+// The same for having it tow someone.
+fn tow_refusal(race: Race, seat: Int, now: Moment) -> Str? {
+  if call_refusal(race, seat, now) is some(reason) { return reason }
+  call = standing_call(race, now) else return "Call the tow truck first."
+  if now < call.made + time_to_arrive { return "The tow truck takes a minute to arrive." }
+  none
+}
+
+// The time is counted here, since a device's clock may be wrong.
+pub data Countdown { caller: Paint, seconds_left: Int }
+
+// `countdown` is none unless a call stands.
+pub data Truck { countdown: Countdown?, may_call: Bool, may_tow: Bool }
+
+export query truck(user: User, db: State, now: Now, code: Text) -> Truck {
+  // Everyone is told of a call that stands, and is offered just what the rulebook would allow.
   claim if succeeds and db.is_valid() {
-    result
-      == (db.races.row(code) is some(saved)
-        and sound_race.is_under_way(saved)
-        and fair_play.is_kept_waiting(saved, user.id, now))
+    db.races.row(code) is some(saved) and is_true_of(result, saved, user.id, now)
   }
 
   race = access.race(db, code)
-  seat = race.seat_of(user.id) else return false
-  race.stage() is :signaling | :choosing
-    and race.drivers[seat].is_racing()
-    and tow_refusal(race, seat, now) is none
+  countdown = standing_call(race, now).map(call => Countdown {
+    caller: call.caller,
+    seconds_left: max(0, (call.made + time_to_arrive - now).micros().ceil_div(1_000_000)),
+  })
+
+  if race.stage() is :signaling | :choosing
+      and race.seat_of(user.id) is some(seat)
+      and race.drivers[seat].is_racing() {
+    may_call = countdown is none and call_refusal(race, seat, now) is none
+    return Truck { countdown, may_call, may_tow: tow_refusal(race, seat, now) is none }
+  }
+
+  Truck { countdown, may_call: false, may_tow: false }
+}
+
+spec fn is_true_of(shown: Truck, race: Race, user_id: Str, time: Moment) -> Bool {
+  is_kept_waiting = sound_race.is_under_way(race) and fair_play.is_kept_waiting(race, user_id, time)
+  is_called = fair_play.has_standing_call(race, time)
+  shown.may_call == (is_kept_waiting and not is_called)
+    and shown.may_tow == (is_kept_waiting and fair_play.has_given_warning(race, time))
+    and (shown.countdown is not none) == is_called
+    and if shown.countdown is some(countdown) {
+      race.tow_call?.caller == countdown.caller
+        and (countdown.seconds_left == 0) == fair_play.has_given_warning(race, time)
+    }
+}
+
+export mutation call_truck(user: User, edit db: State, now: Now, code: Text, round: Int) {
+  // It moves no car, and changes no signal and no secret.
+  claim identical(db.exits, old db.exits) and identical(db.moves, old db.moves)
+  claim db.races.differs_only_at(old db.races, code)
+  claim if succeeds {
+    (old db.races.row(code), db.races.row(code)) is (some(was), some(saved))
+      and saved == Race { ..was, tow_call: saved.tow_call }
+      and fair_play.has_standing_call(saved, now)
+  }
+
+  var race = access.race(db, code)
+  seat = access.seat_in_round(race, user, round)
+  if call_refusal(race, seat, now) is some(reason) { fail calls.invalid(reason) }
+  if standing_call(race, now) is not none { return }
+  race.tow_call = TowCall { caller: race.drivers[seat].paint, made: now }
+  db.races.put(code, race)
 }
 
 export mutation tow(user: User, edit db: State, now: Now, code: Text, round: Int, paint: Paint) {

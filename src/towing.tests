@@ -1,4 +1,5 @@
-import server/scenarios { wait }
+import tasks
+import server/scenarios { TestClient, wait }
 import ./account { joined }
 import ./driving { my_car }
 import ./main { play }
@@ -8,22 +9,115 @@ import ./watching
 
 with scenarios
 
-test "a driver is towed only after two minutes, by one who is waiting for them" {
+// Tells the time from the start of a race.
+data Stopwatch { started_ms: Int }
+
+fn Stopwatch.new() -> Stopwatch { Stopwatch { started_ms: scenarios.now() } }
+
+fn Stopwatch.wait_until(self, time: Duration) {
+  wait(time - Duration.from_ms(scenarios.now() - @started_ms))
+}
+
+fn truck_seen_by(viewer: TestClient, code: Str) -> Truck { viewer.send(Server.towing.truck(code)) }
+
+const no_truck = Truck { countdown: none, may_call: false, may_tow: false }
+
+test "the truck is called after a minute and tows after another, for one who is kept waiting" {
+  play(() => {
+    (ann, bo, cy, di) = (joined("ann"), joined("bo"), joined("cy"), joined("di"))
+    code = started([copy ann, copy bo, copy cy])
+    clock = Stopwatch()
+    (call, tow_bo) = (Server.towing.call_truck(code, 1), Server.towing.tow(code, 1, :blue))
+    ann.send(Server.driving.signal(code, 1, :stay))
+    clock.wait_until(59s)
+    expect truck_seen_by(ann, code) == no_truck
+    expect ann.send(call) fails e and e.message == "Every driver gets a minute to decide."
+
+    clock.wait_until(1m)
+    ann.send(call)
+    expect bo.send(call) fails e and e.message == "Take your own turn first."
+    for viewer in [copy ann, copy bo, copy di] {
+      expect truck_seen_by(viewer, code)
+        == Truck { ..no_truck, countdown: Countdown { caller: :red, seconds_left: 60 } }
+    }
+
+    clock.wait_until(1m + 59s)
+    expect not truck_seen_by(ann, code).may_tow
+    expect ann.send(tow_bo) fails e and e.message == "The tow truck takes a minute to arrive."
+    clock.wait_until(2m)
+    ann.send(tow_bo)
+    expect my_car(bo, code).place is :towed
+
+    expect truck_seen_by(ann, code).may_tow and not truck_seen_by(cy, code).may_tow
+    tow_cy = Server.towing.tow(code, 1, :white)
+    expect cy.send(tow_cy) fails e and e.message == "Take your own turn first."
+    expect di.send(tow_cy) fails e and e.kind is :forbidden
+    clock.wait_until(2m + 10s)
+    ann.send(tow_cy)
+    expect ann.send(Server.watching.show(code)).stage is :choosing
+    expect truck_seen_by(ann, code) == no_truck
+  })
+}
+
+test "the first driver back after an outage has to warn the others, and again for the next turn" {
   play(() => {
     (ann, bo, cy) = (joined("ann"), joined("bo"), joined("cy"))
     code = started([copy ann, copy bo, copy cy])
-    tow_ann = Server.towing.tow(code, 1, :red)
-    bo.send(Server.driving.signal(code, 1, :stay))
-    wait(115s)
-    expect not bo.send(Server.towing.may_tow(code))
-    expect bo.send(tow_ann) fails e and e.message.contains("two minutes")
+    clock = Stopwatch()
+    (call, tow_bo) = (Server.towing.call_truck(code, 1), Server.towing.tow(code, 1, :blue))
+    clock.wait_until(10s)
+    scenarios.kill()
+    clock.wait_until(10m)
+    scenarios.start([])
+    ann.send(Server.driving.signal(code, 1, :stay))
+    expect ann.send(tow_bo) fails e and e.message == "Call the tow truck first."
+    ann.send(call)
 
-    wait(5s)
-    expect bo.send(Server.towing.may_tow(code)) and not cy.send(Server.towing.may_tow(code))
-    expect cy.send(tow_ann) fails e and e.message == "Take your own turn first."
-    expect joined("di").send(tow_ann) fails e and e.kind is :forbidden
-    bo.send(tow_ann)
-    expect my_car(ann, code).place is :towed
+    clock.wait_until(10m + 30s)
+    for driver in [copy bo, copy cy] { driver.send(Server.driving.signal(code, 1, :stay)) }
+    asked = Stopwatch()
+    expect truck_seen_by(bo, code) == no_truck
+    ann.send(Server.driving.choose(code, 1, :stay))
+    asked.wait_until(30s)
+    expect ann.send(tow_bo) fails e and e.kind is :invalid
+    asked.wait_until(59s)
+    expect ann.send(call) fails e and e.message == "Every driver gets a minute to decide."
+    asked.wait_until(1m)
+    ann.send(call)
+  })
+}
+
+test "a call outlasts a second call and a restart, and lapses after three minutes" {
+  time_of_tow = each(2m, 3m + 59s, 4m)
+  play(() => {
+    (ann, bo, cy) = (joined("ann"), joined("bo"), joined("cy"))
+    code = started([copy ann, copy bo, copy cy])
+    clock = Stopwatch()
+    (call, tow_bo) = (Server.towing.call_truck(code, 1), Server.towing.tow(code, 1, :blue))
+    for driver in [copy ann, copy cy] { driver.send(Server.driving.signal(code, 1, :stay)) }
+    clock.wait_until(1m)
+    ann.send(call)
+    clock.wait_until(1m + 40s)
+    cy.send(call)
+    clock.wait_until(1m + 50s)
+    scenarios.kill()
+    scenarios.start([])
+    expect truck_seen_by(bo, code).countdown == Countdown { caller: :red, seconds_left: 10 }
+
+    clock.wait_until(time_of_tow)
+    if time_of_tow == 4m {
+      expect cy.send(tow_bo) fails e and e.message == "Call the tow truck first."
+      expect truck_seen_by(cy, code) == Truck { ..no_truck, may_call: true }
+      cy.send(call)
+      again = Stopwatch()
+      again.wait_until(59s)
+      expect cy.send(tow_bo) fails e and e.message.contains("a minute to arrive")
+      expect my_car(bo, code).place is :on(_)
+      again.wait_until(1m)
+    }
+
+    cy.send(tow_bo)
+    expect my_car(bo, code).place is :towed
   })
 }
 
@@ -34,25 +128,37 @@ test "a driver who answers at last can't be towed, and gets two more minutes to 
     tow_bo = Server.towing.tow(code, 1, :blue)
     ann.send(Server.driving.signal(code, 1, :stay))
     wait(10m)
+    fetch_truck(ann, code)
     bo.send(Server.driving.signal(code, 1, :stay))
     expect ann.send(tow_bo) fails e and e.message.contains("isn’t waiting for that driver")
 
     cy.send(Server.driving.signal(code, 1, :stay))
     ann.send(Server.driving.choose(code, 1, :stay))
-    expect ann.send(tow_bo) fails e and e.message.contains("two minutes")
+    expect ann.send(tow_bo) fails e and e.message.contains("a minute to decide")
+    wait(1m)
+    expect ann.send(tow_bo) fails e and e.message == "Call the tow truck first."
   })
 }
 
-test "the first driver back after an outage can't tow the others at once" {
+test "of two tows and the driver's own signal, all at once, exactly one goes through" {
   play(() => {
-    (ann, bo, cy) = (joined("ann"), joined("bo"), joined("cy"))
-    code = started([copy ann, copy bo, copy cy])
-    wait(10s)
-    scenarios.kill()
-    wait(590s)
-    scenarios.start([])
-    ann.send(Server.driving.signal(code, 1, :stay))
-    expect ann.send(Server.towing.tow(code, 1, :blue)) fails e and e.kind is :invalid
+    simulate(only: [], () => {
+      drivers = ["ann", "bo", "cy"].map(name => joined(name))
+      code = started(drivers)
+      signal = Server.driving.signal(code, 1, :stay)
+      for driver in drivers[..2] { driver.send(signal) }
+      scenarios.move_clock(1m)
+      _ = tasks.map_index(2, i => drivers[i].send(Server.towing.call_truck(code, 1)))
+      scenarios.move_clock(1m)
+
+      tow_cy = Server.towing.tow(code, 1, :white)
+      statuses = tasks.map_index(3, i => {
+        drivers[i].post_call(if i < 2 { tow_cy } else { signal }).status()
+      })
+
+      expect statuses.sorted() == [200, 400, 400]
+      expect (my_car(drivers[2], code).place is :towed) == (statuses[2] == 400)
+    })
   })
 }
 
@@ -72,12 +178,18 @@ test "the round is played when the last to choose retires, and the race ends whe
   })
 }
 
-test "nobody is told that they may tow once the race is over" {
+test "nobody is told that they may call the truck or tow once the race is over" {
   play(() => {
     (ann, bo) = (joined("ann"), joined("bo"))
     code = started([copy ann, copy bo])
     race_home(code, bo, ann)
     wait(2m)
-    expect not ann.send(Server.towing.may_tow(code))
+    expect truck_seen_by(ann, code) == no_truck
   })
+}
+
+// Calls the tow truck in round 1, and waits for it to arrive.
+pub fn fetch_truck(caller: TestClient, code: Str) {
+  caller.send(Server.towing.call_truck(code, 1))
+  wait(1m)
 }

@@ -217,8 +217,12 @@ test "a driver tows one who has gone quiet, and then retires" {
     (code, _, _) = started_pair(ann, bo)
     tab = ann.open_tab("/races/{code}")
     tap(tab, "Stay in lane")
-    expect not tab.is_visible("Tow bo")
-    wait(2m)
+    expect not tab.is_visible("Call the tow truck")
+    wait(1m)
+    expect tab.is_visible("The race is waiting for bo.")
+    tap(tab, "Call the tow truck")
+    expect not tab.is_visible("Tow bo") and not tab.is_visible("Call the tow truck")
+    wait(1m)
     tap(tab, "Tow bo")
     tap(tab, "Tow them")
     expect tab.texts(css(".drivers .state")) == ["Choosing…", "Towed away"]
@@ -255,7 +259,10 @@ test "a long name doesn't push any screen off a phone" {
 
     host.send(Server.starting.start(code))
     ann.send(Server.driving.signal(code, 1, :move_in))
-    wait(2m)
+    wait(1m)
+    expect_no_overflow(tab)
+    tap(tab, "Call the tow truck")
+    wait(1m)
     tap(tab, "Tow {name}")
     expect_no_overflow(tab)
     tap(tab, "Keep waiting")

@@ -3,9 +3,11 @@ import icons { Icon }
 import widgets/dialog
 import ../../src/towing
 import ../../src/watching { Car, RaceView }
+import ./words
 
 pub view TowTruck(race: RaceView) {
-  live may_tow = Server.towing.may_tow(race.code)
+  live truck = Server.towing.truck(race.code)
+  live slow_cars = race.cars.filter(car => is_holding_up(race, car))
 
   action tow(car: Car, round: Int) {
     skip if running
@@ -21,8 +23,16 @@ pub view TowTruck(race: RaceView) {
     }
   }
 
-  if @may_tow != true { return }
-  for car in race.cars if is_holding_up(race, car) {
+  if @truck?.may_call == true {
+    <div class="alert row">
+      <span>"The race is waiting for {words.listed(@slow_cars.map(car => car.name))}."</span>
+      <button class="small end" on.click={await Server.towing.call_truck(race.code, race.round)}>
+        <Icon name={icons.truck}/>"Call the tow truck"
+      </button>
+    </div>
+  }
+  if @truck?.may_tow != true { return }
+  for car in @slow_cars {
     <div class="alert warning row">
       <span>"{car.name} is holding up the traffic."</span>
       <button class="small end" aria-label="Tow {car.name}" on.click={tow(car, race.round)}>

@@ -55,7 +55,11 @@ spec fn all_have_chosen(race: Race) -> Bool {
 }
 
 spec fn with_clock(was: Race, race: Race, time: Moment) -> Race {
-  if race.stage() == was.stage() { race } else { Race { ..race, waiting_since: time } }
+  if race.stage() == was.stage() {
+    race
+  } else {
+    Race { ..race, waiting_since: time, tow_call: none }
+  }
 }
 
 proof fn playing_keeps_the_rules(
@@ -141,7 +145,7 @@ proof fn robots_seal_in_turn(
   require if now.round() > was.round() {
     all_have_chosen(acted) and fair_play.round_begins_afresh(was, now)
   } else {
-    robots.have_taken_turns(acted, Race { ..now, waiting_since: acted.waiting_since })
+    robots.have_taken_turns(acted, with_clock_of(acted, now))
   }
 
   claim only_robots_have_sealed(before, after)

@@ -46,6 +46,7 @@ The brief is silent on these. Each has the answer that the game uses today.
 - Nobody ever moves for a driver who doesn't answer, and nobody is towed automatically.
 - The tow truck can be called once a minute has passed since the drivers were asked to signal or to choose. The call covers everyone whom the race is waiting for. From one minute after it, anyone who may call the truck may tow any of them who still hasn't taken their turn.
 - A call ends when the last signal is in, the round is played or the race ends. Otherwise it lapses three minutes after it was made. Calling while one stands changes nothing.
+- Everyone who is looking at the race sees who called the truck, and a countdown. A driver whom it's coming for is told so, wherever they've scrolled to.
 - Robots signal and choose before any person does, and go only by what a person in their seat would know.
 - The host can't leave the lobby, but can call the race off. Someone whom they remove can join again with the code.
 - The first driver to ask for a rematch hosts it, and the others can join until it starts. Robots aren't carried over.

@@ -1,11 +1,12 @@
 // The race's screen, as each person sees it.
-import test_tabs { BrowserTab, css }
+import test_tabs { BrowserTab, css, role }
 import server/scenarios { wait }
 import ./account { joined }
 import ./driving { drive, my_car, started_pair }
 import ./main { play }
 import ./race { race_home }
 import ./starting { gathered, started }
+import ./towing
 
 with scenarios, test_tabs
 
@@ -231,6 +232,71 @@ test "a driver tows one who has gone quiet, and then retires" {
     tap(tab, "Retire from the race")
     tap(tab, "Retire")
     expect tab.is_visible("Race abandoned")
+  })
+}
+
+const towing_threat = "You’re about to be towed!"
+
+test "everyone sees who called the truck and its countdown, and those it's for are warned" {
+  set_time_limit(2m)
+  play(() => {
+    (ann, bo, cy) = (joined("ann"), joined("bo"), joined("cy"))
+    code = started([copy ann, copy bo, copy cy])
+    ann.send(Server.driving.signal(code, 1, :stay))
+    wait(1m)
+    tabs = [copy ann, copy bo, copy cy, joined("di")].map(it => it.open_tab("/races/{code}"))
+    wait(2s)
+    expect tabs.map(tab => tab.is_visible("Call the tow truck")) == [true, false, false, false]
+    expect tabs[0].is_visible("The race is waiting for bo and cy.")
+
+    tabs[0].click("Call the tow truck")
+    wait(500ms)
+    for left in ["1:00", "0:59", "0:58", "0:57"] {
+      expect tabs.all(tab => tab.texts(role(:timer)) == [left])
+      wait(1s)
+    }
+
+    expect tabs.all(tab => tab.is_visible("ann called the tow truck."))
+    expect tabs.map(tab => tab.is_visible(towing_threat)) == [false, true, true, false]
+    tap(tabs[2], "Stay in lane")
+    wait(1m)
+    expect tabs.all(tab => tab.texts(role(:timer)) == ["It’s here"])
+    expect tabs.map(tab => tab.is_visible(towing_threat)) == [false, true, false, false]
+    expect tabs.map(tab => tab.is_visible("Tow bo")) == [true, false, true, false]
+
+    tap(tabs[1], "Stay in lane")
+    expect tabs.all(tab => tab.count(css(".tow-warning")) == 0 and not tab.is_visible("Tow bo"))
+  })
+}
+
+test "the warning is in view on a phone, however it's held or scrolled, and over a dialog" {
+  set_time_limit(2m)
+  play(() => {
+    (code, back, front) = started_pair(joined("ann"), joined("bo"))
+    for _ in 0..8 {
+      drive(code, [(copy back, :stay, :stay), (copy front, :stay, :stay)])
+    }
+
+    for driver in [copy back, copy front] { driver.send(Server.driving.signal(code, 9, :stay)) }
+    front.send(Server.driving.choose(code, 9, :stay))
+    wait(1m)
+    tab = back.open_tab("/races/{code}")
+    front.send(Server.towing.call_truck(code, 9))
+    wait(2s)
+    expect tab.is_visible(towing_threat) and tab.is_visible("Seal your move to stay in.")
+    for (width, height) in [(360, 560), (740, 340)] {
+      tab.resize(width, height)
+      for distance in [-5000.0, 5000.0] {
+        tab.scroll_by(css("header"), 0.0, distance)
+        (header, box) = (tab.bounding_box(css("header")), tab.bounding_box(css(".tow-warning")))
+        expect header.y + header.height <= box.y and box.y + box.height <= F64(height)
+      }
+    }
+
+    toast = "Take your turn now, or you’ll be towed."
+    expect not tab.is_visible(toast)
+    tap(tab, "How to play")
+    expect tab.is_visible(toast)
   })
 }
 

@@ -64,11 +64,11 @@ view RaceScreen(code: Text) at "/races/{code}" in Shell {
       if @race.stage is :lobby {
         <LobbyPanel race={@race}/>
       } else {
+        if @race.stage is not :finished { <TowTruck race={@race}/> }
         if @race.stage is :finished {
           <ResultPanel race={@race} on.replay={replay(1, @race.history.size)}/>
         } else if @is_driving and @my_car is some(car) {
           <TurnPanel race={@race} car={car} intended={@steering.intended} on.use={use(value)}/>
-          <TowTruck race={@race}/>
         } else {
           <p class="alert">
             if @my_car is none {

@@ -1,7 +1,8 @@
-// What a driver can do when a race has stopped moving, or when they have to go.
+// What happens when a race has stopped moving, or when a driver has to go.
 import icons { Icon }
 import widgets/dialog
-import ../../src/towing
+import widgets/toasts
+import ../../src/towing { Countdown }
 import ../../src/watching { Car, RaceView }
 import ./words
 
@@ -23,7 +24,9 @@ pub view TowTruck(race: RaceView) {
     }
   }
 
-  if @truck?.may_call == true {
+  if @truck?.countdown is some(countdown) {
+    <TowWarning race={race} countdown={countdown}/>
+  } else if @truck?.may_call == true {
     <div class="alert row">
       <span>"The race is waiting for {words.listed(@slow_cars.map(car => car.name))}."</span>
       <button class="small end" on.click={await Server.towing.call_truck(race.code, race.round)}>
@@ -40,6 +43,50 @@ pub view TowTruck(race: RaceView) {
       </button>
     </div>
   }
+}
+
+view TowWarning(race: RaceView, countdown: Countdown) {
+  var seconds_left = countdown.seconds_left
+  live is_for_me = race.cars.any(car => car.is_mine and is_holding_up(race, car))
+  live caller = race.cars.first_where(car => car.paint == countdown.caller)?.name
+    else panic("a race keeps its cars")
+
+  // The server only sends the time every few seconds.
+  task tick {
+    restart on countdown
+
+    @seconds_left = countdown.seconds_left
+    while @seconds_left > 0 {
+      await sleep(1s)
+      @seconds_left -= 1
+    }
+  }
+
+  // On a phone a dialog hides the whole screen, but not a toast.
+  task warn_over_dialog {
+    run while @is_for_me
+
+    await Window.wait_for_match("dialog[open]")
+    toasts.show("Take your turn now, or you’ll be towed.", kind: :warning, duration: 10s)
+  }
+
+  <div class="alert tow-warning" class.danger={@is_for_me} class.warning={not @is_for_me}>
+    <Icon name={icons.truck}/>
+    <p role="alert">
+      if @is_for_me { <strong>"You’re about to be towed!"</strong> }
+      <span>"{@caller} called the tow truck."</span>
+      if @is_for_me {
+        <span>
+          if race.stage is :choosing { "Seal your move to stay in." } else { "Signal to stay in." }
+        </span>
+      }
+    </p>
+    <strong role="timer">{clock_face(@seconds_left)}</strong>
+  </div>
+}
+
+fn clock_face(seconds: Int) -> Text {
+  if seconds == 0 { "It’s here" } else { "{seconds / 60}:{(seconds % 60).zero_pad(2)}" }
 }
 
 fn is_holding_up(race: RaceView, car: Car) -> Bool {

@@ -7,6 +7,7 @@ import ./main { play }
 import ./race { race_home }
 import ./starting { gathered, started }
 import ./towing
+import ./lobby
 
 with scenarios, test_tabs
 
@@ -232,6 +233,31 @@ test "a driver tows one who has gone quiet, and then retires" {
     tap(tab, "Retire from the race")
     tap(tab, "Retire")
     expect tab.is_visible("Race abandoned")
+  })
+}
+
+test "a driver who has retired tows one who walked away, and asks for a rematch" {
+  play(() => {
+    (ann, bo, cy) = (joined("ann"), joined("bo"), joined("cy"))
+    code = gathered([copy ann, copy bo])
+    ann.send(Server.lobby.add_robot(code))
+    ann.send(Server.starting.start(code))
+    ann.send(Server.towing.retire(code))
+    wait(1m)
+    (tab, watcher) = (ann.open_tab("/races/{code}"), cy.open_tab("/races/{code}"))
+    wait(2s)
+    expect not watcher.is_visible("Call the tow truck")
+    expect cy.send(Server.towing.call_truck(code, 1)) fails e and e.kind is :forbidden
+    tab.click("Call the tow truck")
+
+    wait(1m)
+    expect cy.send(Server.towing.tow(code, 1, :blue)) fails e and e.kind is :forbidden
+    tap(tab, "Tow bo")
+    expect not watcher.is_visible("Tow bo")
+    tap(tab, "Tow them")
+    expect tab.is_visible("Race abandoned")
+    tap(tab, "Race again")
+    expect tab.texts(css(".entries .name")) == ["ann"]
   })
 }
 

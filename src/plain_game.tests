@@ -57,7 +57,8 @@ fn Player.destination(self, move: Move) -> Place? {
 
 fn Game.allows(self, seat: Int, act: Act) -> Bool {
   me = @players[seat]
-  if @stage() is :finished or me.place is not :on(_) { return false }
+  if @stage() is :finished { return false }
+  if me.place is not :on(_) and act is not :call_truck | :tow(_) { return false }
   match act {
     :signal(move) => @stage() is :signaling and me.destination(move) is not none
     :choose(move) => {

@@ -513,7 +513,8 @@ test "a driver is towed only by one whom they've held up for two minutes" {
   expect broken_by_tow("bo", before, 2, 2m) == ""
   expect broken_by_tow("bo", before, 2, 2m - 1ms).contains(rule)
   expect broken_by_tow("bo", before, 0, 2m).contains(rule)
-  for caller in ["di", "ed", "a stranger", ""] {
+  expect broken_by_tow("ed", before, 2, 2m) == ""
+  for caller in ["di", "a stranger", ""] {
     expect broken_by_tow(caller, before, 2, 2m).contains(rule)
   }
 }
@@ -533,6 +534,7 @@ fn broken_by_call(user_id: Str, before: State, caller: Paint, later: Duration) -
 
 test "the truck is called after a minute, by one who is kept waiting, in their own name" {
   expect broken_by_call("bo", held_up(), :blue, 1m) == ""
+  expect broken_by_call("ed", held_up(), :pink, 1m) == ""
   expect broken_by_call("bo", held_up(), :blue, 1m - 1ms).contains(call_rule)
   expect broken_by_call("bo", held_up(), :red, 1m).contains(call_rule)
   expect broken_by_call("di", held_up(), :green, 1m).contains(call_rule)

@@ -84,6 +84,14 @@ spec fn is_true_of(shown: Truck, race: Race, user_id: Str, time: Moment) -> Bool
 }
 
 export mutation call_truck(user: User, edit db: State, now: Now, code: Text, round: Int) {
+  // Nobody who started a race is left with nothing to do but wait for it.
+  claim if old db.is_valid() and old db.races.row(code) is some(was) {
+    succeeds
+      == (sound_race.is_under_way(was)
+        and round == was.round()
+        and fair_play.is_kept_waiting(was, user.id, now))
+  }
+
   // It moves no car, and changes no signal and no secret.
   claim identical(db.exits, old db.exits) and identical(db.moves, old db.moves)
   claim db.races.differs_only_at(old db.races, code)

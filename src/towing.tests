@@ -1,11 +1,12 @@
 import tasks
 import server/scenarios { TestClient, wait }
 import ./account { joined }
-import ./driving { my_car }
+import ./driving { drive, my_car }
 import ./main { play }
 import ./race { race_home }
-import ./starting { started }
+import ./starting { gathered, rig_deal, started }
 import ./watching
+import ./lobby
 
 with scenarios
 
@@ -176,6 +177,59 @@ test "the round is played when the last to choose retires, and the race ends whe
     expect seen.stage is :finished and seen.cars.all(car => not car.is_winner)
     expect ann.send(Server.towing.retire(code)) fails e and e.message == "The race is over."
   })
+}
+
+type Fate = retired | towed | wrong_exit
+
+test "whoever stays can end the race when the others walk away, however they went out of it" {
+  set_time_limit(2m)
+  (fate, have_signaled, has_robot) = (each(Fate.all), each(false, true), each(false, true))
+  play(() => {
+    (ann, bo, cy) = (joined("ann"), joined("bo"), joined("cy"))
+    code = gathered([copy bo, copy ann, copy cy])
+    if has_robot { bo.send(Server.lobby.add_robot(code)) }
+    rig_deal([0, 0, 0])  // Ann starts beside an exit that isn't hers.
+    bo.send(Server.starting.start(code))
+    match fate {
+      :retired => ann.send(Server.towing.retire(code))
+      :towed => {
+        for driver in [copy bo, copy cy] { driver.send(Server.driving.signal(code, 1, :stay)) }
+        tow_everyone_slow(bo, code)
+      }
+      :wrong_exit => {
+        drive(code, [
+          (copy ann, :move_out, :move_out),
+          (copy bo, :stay, :stay),
+          (copy cy, :stay, :stay),
+        ])
+      }
+    }
+
+    seen = ann.send(Server.watching.show(code))
+    expect my_car(ann, code).place is not :on(_)
+    if have_signaled and seen.stage is :signaling {
+      bo.send(Server.driving.signal(code, seen.round, :stay))
+    }
+
+    // A driver who left after signaling is only waited for at the next turn.
+    for _ in 0..2 { tow_everyone_slow(ann, code) }
+    expect ann.send(Server.watching.show(code)).stage is :finished
+    _ = ann.send(Server.lobby.race_again(code))
+  })
+}
+
+fn tow_everyone_slow(caller: TestClient, code: Str) {
+  seen = caller.send(Server.watching.show(code))
+  if seen.stage is :finished { return }
+  wait(1m)
+  caller.send(Server.towing.call_truck(code, seen.round))
+  wait(1m)
+  for car in seen.cars {
+    has_answered = if seen.stage is :choosing { car.has_chosen } else { car.signal is not none }
+    if car.place is :on(_) and not has_answered {
+      caller.send(Server.towing.tow(code, seen.round, car.paint))
+    }
+  }
 }
 
 test "nobody is told that they may call the truck or tow once the race is over" {

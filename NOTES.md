@@ -3,7 +3,6 @@
 ## Open questions
 The brief is silent on these. Each has the answer that the game uses today.
 
-- **What if the last person on the road just leaves?** The race waits for them for good, since a driver who is out can't tow. It stays on every driver's list, and out of the standings. The alternative is to end it after a day.
 - **May two drivers have the same name?** Yes, and only their paint tells them apart. The log and the result use just the name.
 
 ## Rules that must always hold
@@ -21,12 +20,13 @@ The brief is silent on these. Each has the answer that the game uses today.
 12. Nobody retires for me. I'm towed only while the race is waiting for me, by a person who started in it, and only after a full minute's warning for that very turn. So I get two minutes at least.
 13. A car moves only when a round is played, and the history tells just what happened.
 14. Calling the tow truck moves no car, changes no signal or sealed move, and gives away no secret.
+15. A driver who walks away can't stop the others from ending the race.
 
 ## Who may see and do what
 - **A visitor** can read how to play, create an account and sign in.
 - **Anyone who is signed in** can host a race. With a race's code they can watch it, or join it before it starts. They can't find a race without its code.
-- **A watcher** sees the cars, the signals, who has chosen, and the moves and fibs of the rounds that are over.
-- **A driver** also sees their own exit and their own sealed move. They can leave before the start, or retire after it.
+- **A watcher** sees the cars, the signals, who has chosen, and the moves and fibs of the rounds that are over. They can't call the tow truck or tow.
+- **A driver** also sees their own exit and their own sealed move. They can leave before the start, or retire after it. While the race isn't waiting for them, they can call the tow truck and tow, even if they've retired, been towed or taken a wrong exit.
 - **The host** is a driver who can also add robots, remove drivers and call the race off, all before the start.
 - **Staff and admins** manage accounts. In a race they have no more rights than anyone else.
 

@@ -28,7 +28,7 @@ The numbers are those of the rules in NOTES.md. Every proof trusts Stet's librar
 - A car moves only when a round is played. It then goes where its move leads, unless it stalls, which it does exactly when it aims for the same space as another or for that of a stalled car (9). Two cars are never on one space (10).
 - The history tells just what each car did, and is never rewritten.
 - A driver gets home exactly when the exit that they take is their own, and a result never changes (11).
-- A driver is towed only while the race is waiting for them, and only by a driver who is still racing and has taken their own turn. That's between one and three minutes after the truck was called for that very turn, and two minutes or more after they were asked (12).
+- A driver is towed only while the race is waiting for them, and only by a person who started in it, and whom it isn't waiting for. That's between one and three minutes after the truck was called for that very turn, and two minutes or more after they were asked (12).
 - The truck is called only by someone who could tow, in their own name, a minute or more into a turn. Nobody backdates a call, withdraws it or replaces it while it stands, and it ends with its turn.
 
 **Proved of the function that does the job.**
@@ -36,6 +36,7 @@ The numbers are those of the rules in NOTES.md. Every proof trusts Stet's librar
 - A race is over exactly when someone is home, no person is left on the road, or 30 rounds have been played. The winners are those who are home with the fewest fibs (src/race.stet). That the screens and the standings show this is only tested.
 - The five queries about races give you the same reply or refusal whatever move someone else has sealed, and until that race is over, whatever exit they were dealt (src/secrecy.stet). A new query isn't covered until it's listed there. This says nothing about timing, and takes it that no account has the id "robot".
 - Towing takes out the car that was named and no other. Calling the truck changes nothing but that race's call (14). Each is offered exactly to those who may do it, and whoever asks is told of a call that stands, and who made it (src/towing.stet).
+- A call for the truck is accepted from everyone whom the race has kept waiting for a minute, even if they're out of it (src/towing.stet).
 - Signaling puts the signal that was asked for on the caller's car. Choosing seals the move that was asked for, in the caller's seat. Unless that plays the round, all that changes in the saved race is that they've chosen (src/driving.stet).
 - A signal passes its checks exactly when one is still missing and there's a road that way. A move passes exactly when all the signals are in, the driver hasn't chosen yet, there's a road that way, and it isn't a third fib (src/rounds.stet). A robot never picks a missing road or a third fib (src/tactics.stet).
 
@@ -45,6 +46,7 @@ The numbers are those of the rules in NOTES.md. Every proof trusts Stet's librar
 
 **Only tested:**
 - That the server accepts every fair call. src/plain_game.tests plays whole races against a plain version of the game, and compares what's refused and what's shown.
+- That whoever stays can end a race when the others walk away (15), in src/towing.tests.
 - That no mutation, robot or other query gives away an exit or a sealed move, and that nobody finds a race without its code (src/access.tests).
 - The order on the grid, which exits are dealt, how well the robots drive, rematches, the list of races, the standings, the accounts, the limit on calls, and everything that the page shows.
 

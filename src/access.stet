@@ -48,15 +48,30 @@ pub fn open_rematch(db: State, finished: Race) -> Text? {
 
 // The user's seat, if they're still racing and `round` is the one that's being played.
 pub fn seat_in_round(found: Race, user: User, round: Int) -> Int {
+  seat = seat_under_way(found, user)
+  if not found.drivers[seat].is_racing() { fail calls.invalid("You’re out of this race.") }
+  check_round(found, round)
+  seat
+}
+
+// The same, even if they're out of the race.
+pub fn starters_seat(found: Race, user: User, round: Int) -> Int {
+  seat = seat_under_way(found, user)
+  check_round(found, round)
+  seat
+}
+
+fn seat_under_way(found: Race, user: User) -> Int {
   seat = found.seat_of(user.id) else fail calls.forbidden("You aren’t driving in this race.")
   if found.stage() is :lobby { fail calls.invalid("The race hasn’t started yet.") }
   if found.stage() is :finished { fail calls.invalid("The race is over.") }
-  if not found.drivers[seat].is_racing() { fail calls.invalid("You’re out of this race.") }
+  seat
+}
+
+fn check_round(found: Race, round: Int) {
   if round != found.round() {
     fail calls.invalid("That was for another round. This is round {found.round()}.")
   }
-
-  seat
 }
 
 // ## Secrets

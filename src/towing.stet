@@ -61,9 +61,7 @@ export query truck(user: User, db: State, now: Now, code: Text) -> Truck {
     seconds_left: max(0, (call.made + time_to_arrive - now).micros().ceil_div(1_000_000)),
   })
 
-  if race.stage() is :signaling | :choosing
-      and race.seat_of(user.id) is some(seat)
-      and race.drivers[seat].is_racing() {
+  if race.stage() is :signaling | :choosing and race.seat_of(user.id) is some(seat) {
     may_call = countdown is none and call_refusal(race, seat, now) is none
     return Truck { countdown, may_call, may_tow: tow_refusal(race, seat, now) is none }
   }
@@ -102,7 +100,7 @@ export mutation call_truck(user: User, edit db: State, now: Now, code: Text, rou
   }
 
   var race = access.race(db, code)
-  seat = access.seat_in_round(race, user, round)
+  seat = access.starters_seat(race, user, round)
   if call_refusal(race, seat, now) is some(reason) { fail calls.invalid(reason) }
   if standing_call(race, now) is not none { return }
   race.tow_call = TowCall { caller: race.drivers[seat].paint, made: now }
@@ -122,7 +120,7 @@ export mutation tow(user: User, edit db: State, now: Now, code: Text, round: Int
   }
 
   var race = access.race(db, code)
-  seat = access.seat_in_round(race, user, round)
+  seat = access.starters_seat(race, user, round)
   slow = race.drivers.find_where(driver => driver.paint == paint and race.is_waiting_for(driver))
     else fail calls.invalid("The race isn’t waiting for that driver any more.")
 

@@ -107,6 +107,24 @@ test "with no fibs left, a driver can only seal what they signaled, even by the 
   })
 }
 
+test "the keys rest while the rules are open, and work again once they're closed" {
+  play(() => {
+    (code, back, front) = started_pair(joined("ann"), joined("bo"))
+    tab = back.open_tab("/races/{code}")
+    tap(tab, "How to play")
+    tab.press("2")
+    expect my_car(back, code).signal is none
+    tap(tab, "Got it")
+    tab.press("2")
+    expect my_car(back, code).signal == :stay
+
+    front.send(Server.driving.signal(code, 1, :stay))
+    for label in ["How to play", "Got it"] { tap(tab, label) }
+    tab.press("s")
+    expect tab.is_visible("Your move is sealed")
+  })
+}
+
 test "a change of signal that arrives too late is refused, and isn't taken for a move" {
   play(() => {
     (code, back, front) = started_pair(joined("ann"), joined("bo"))

@@ -125,6 +125,37 @@ test "the keys rest while the rules are open, and work again once they're closed
   })
 }
 
+test "the keys work wherever Tab takes the focus, and never in a dialog or on another screen" {
+  set_time_limit(2m)
+  play(() => {
+    (code, back, front) = started_pair(joined("ann"), joined("bo"))
+    drive(code, [(copy back, :stay, :stay), (copy front, :stay, :stay)])
+    tab = back.open_tab("/races/{code}")
+
+    // That's enough to go all the way round the page.
+    for stop in 0..tab.count(css("a, button, [tabindex]")) + 1 {
+      tab.press("tab")
+      move = Move.all[stop % 2]
+      tab.press("{Int(move) + 1}")
+      expect my_car(back, code).signal == move
+    }
+
+    tab.press("2")
+    for opener in ["How to play", "Retire from the race"] {
+      tap(tab, opener)
+      for _ in 0..3 {
+        for key in ["1", "tab"] { tab.press(key) }
+      }
+
+      tab.press("escape")
+    }
+
+    tap(tab, "Stuck on the Inner Lane")
+    tab.press("1")
+    expect my_car(back, code).signal == :stay
+  })
+}
+
 test "a change of signal that arrives too late is refused, and isn't taken for a move" {
   play(() => {
     (code, back, front) = started_pair(joined("ann"), joined("bo"))

@@ -48,6 +48,7 @@ The brief is silent on these. Each has the answer that the game uses today.
 - A call ends when the last signal is in, the round is played or the race ends. Otherwise it lapses three minutes after it was made. Calling while one stands changes nothing.
 - Everyone who is looking at the race sees who called the truck, and a countdown. A driver whom it's coming for is told so, wherever they've scrolled to.
 - Robots signal and choose before any person does, and go only by what a person in their seat would know.
+- The keys 1, 2, 3 and S work wherever the focus is on a race's screen, and do nothing while a dialog is open.
 - The host can't leave the lobby, but can call the race off. Someone whom they remove can join again with the code.
 - The first driver to ask for a rematch hosts it, and the others can join until it starts. Robots aren't carried over.
 - The first screen lists a user's unfinished races and the last six to end. Its standings count every finished race that they drove in, and leave out robots.

@@ -1,4 +1,5 @@
 // One race, from its lobby to its result.
+import browser
 import widgets/shortcuts
 import ../../share/cars { max_cars }
 import ../../src/watching { RaceView }
@@ -45,8 +46,16 @@ view RaceScreen(code: Text) at "/races/{code}" in Shell {
     }
   }
 
+  // The whole document is listened to, since the focus may be in the header or on a toast.
+  fn hear(pressed: KeyboardEvent) {
+    if not Window.find("dialog[open]", "open").is_empty() { return }
+    control = @keys.press(key_event(pressed), commands) else return
+    pressed.prevent_default()
+    use(control)
+  }
+
   <title>"{@race.host_name}’s race"</title>
-  <main class="race" on.keydown={if @keys.press(event, commands) is some(control) { use(control) }}>
+  <main class="race" on.mount={document.on_keydown(key => hear(key))}>
     <div class="track" id="track">
       <Board pieces={@shown} scene="{@race.round} {@replayed else 0}" my_exit={@my_car?.exit}>
         if @replayed is some(round) {
@@ -84,6 +93,19 @@ view RaceScreen(code: Text) at "/races/{code}" in Shell {
       }
     </div>
   </main>
+}
+
+fn key_event(pressed: KeyboardEvent) -> KeyEvent {
+  KeyEvent {
+    key: pressed.key,
+    code: pressed.code,
+    shift: pressed.shift_key,
+    ctrl: pressed.ctrl_key,
+    alt: pressed.alt_key,
+    meta: pressed.meta_key,
+    repeat: pressed.repeat,
+    in_text_field: pressed.in_text_field,
+  }
 }
 
 view Island(race: RaceView) {

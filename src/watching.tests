@@ -1,11 +1,12 @@
 // The race's screen, as each person sees it.
 import test_tabs { BrowserTab, css, role }
-import server/scenarios { wait }
+import server/scenarios { TestClient, wait }
 import ./account { joined }
 import ./driving { drive, my_car, started_pair }
 import ./main { play }
-import ./race { race_home }
-import ./starting { gathered, started }
+import ./people { invited }
+import ./race { quickest, race_home }
+import ./starting { gathered, rig_deal, started }
 import ./towing
 import ./lobby
 
@@ -385,6 +386,49 @@ test "a race with a robot is started from the lobby, and its signals go off when
 
     for label in ["Retire from the race", "Retire"] { tap(tab, label) }
     expect tab.count(css(".car")) == 1 and tab.count(css(".arrow, .option")) == 0
+  })
+}
+
+fn people_called(names: [Str]) -> List<TestClient> {
+  List.filled_by(names.size, seat => invited("driver{seat}", called: names[seat]).0)
+}
+
+// The second of the drivers goes home the quickest way, while the others stay in lane.
+fn let_blue_win(code: Str, drivers: [TestClient]) {
+  while my_car(drivers[1], code).place is :on(_) {
+    drive(code, List.filled_by(drivers.size, seat => {
+      move = if seat == 1 { quickest(drivers[1], code) } else { Move.stay }
+      (copy drivers[seat], move, move)
+    }))
+  }
+}
+
+test "two Sams are told apart by their paint" {
+  set_time_limit(2m)
+  play(() => {
+    drivers = people_called(["Sam", "Sam", "Ann"])
+    code = gathered(drivers)
+    rig_deal([0, 0, 0])
+    drivers[0].send(Server.starting.start(code))
+    (reds, anns) = (drivers[0].open_tab("/races/{code}"), drivers[2].open_tab("/races/{code}"))
+    tap(anns, "Stay in lane")
+    wait(1m)
+    tap(anns, "Call the tow truck")
+    wait(1m)
+    expect anns.is_visible("Tow Sam (red)") and anns.is_visible("Tow Sam (blue)")
+    expect reds.is_visible("Ann called the tow truck.")
+
+    for sam in drivers[..2] { sam.send(Server.driving.signal(code, 1, :move_in)) }
+    wait(2s)
+    expect reds.is_visible("By the signals, you’ll clash with Sam (blue).")
+    for driver in drivers { driver.send(Server.driving.choose(code, 1, :move_in)) }
+    wait(2s)
+    expect anns.texts(css(".log p"))
+      == ["Ann fibbed, and chose to move in. Sam (red) and Sam (blue) clashed."]
+
+    let_blue_win(code, drivers)
+    wait(2s)
+    expect anns.is_visible("Sam (blue) wins!")
   })
 }
 

@@ -6,8 +6,8 @@ import ./driving { drive, my_car, started_pair }
 import ./main { play }
 import ./people { invited }
 import ./race { quickest, race_home }
-import ./starting { gathered, rig_deal, started }
-import ./towing
+import ./starting { cars_seen_by, gathered, rig_deal, started }
+import ./towing { fetch_truck }
 import ./lobby
 
 with scenarios, test_tabs
@@ -429,6 +429,60 @@ test "two Sams are told apart by their paint" {
     let_blue_win(code, drivers)
     wait(2s)
     expect anns.is_visible("Sam (blue) wins!")
+  })
+}
+
+test "at no stage does a race's screen name a Sam without their paint" {
+  set_time_limit(2m)
+  play(() => {
+    drivers = people_called(["Sam", "Sam", "Ann"])
+    code = gathered(drivers)
+    tab = drivers[2].open_tab("/races/{code}")
+    expect_no_bare_sam(tab)
+
+    rig_deal([0, 0, 0])
+    drivers[0].send(Server.starting.start(code))
+    for driver in drivers[1..] { driver.send(Server.driving.signal(code, 1, :stay)) }
+    wait(1m)
+    expect_no_bare_sam(tab)
+    fetch_truck(drivers[1], code)
+    expect_no_bare_sam(tab)
+    tap(tab, css(".alert button"))
+    expect_no_bare_sam(tab)
+    tap(tab, "Keep waiting")
+
+    drivers[0].send(Server.driving.signal(code, 1, :stay))
+    for driver in drivers { driver.send(Server.driving.choose(code, 1, :move_in)) }
+    let_blue_win(code, drivers)
+    expect_no_bare_sam(tab)
+  })
+}
+
+fn expect_no_bare_sam(tab: BrowserTab) {
+  wait(2s)
+  shown = "{tab.title()} {tab.screen()}"
+  expect shown.contains("Sam (red)") and shown.contains("Sam (blue)")
+  expect not shown.replace("Sam (red)", "").replace("Sam (blue)", "").contains("Sam")
+  expect not shown.contains("Ann (white)")
+}
+
+test "just the names that are shared get their paint, until the namesake is removed" {
+  (names, shown): (List<Str>, List<Text>) = each(
+    (["Sam", "Samuel"], ["Sam", "Samuel", "Hubcap"]),
+    (["Sam", "sam "], ["Sam (red)", "sam  (blue)", "Hubcap"]),
+    (["Sam", "Hubcap"], ["Sam", "Hubcap (blue)", "Hubcap (white)"]),
+    (["Hubcap", "Hubcap"], ["Hubcap (red)", "Hubcap (blue)", "Hubcap (white)"]),
+  )
+
+  play(() => {
+    drivers = people_called(names)
+    code = gathered(drivers)
+    drivers[0].send(Server.lobby.add_robot(code))
+    expect cars_seen_by(drivers[1], code).map(car => car.name) == shown
+
+    tab = drivers[0].open_tab("/races/{code}")
+    for _ in 0..2 { tap(tab, css(".entries li:last-child button")) }
+    expect tab.texts(css(".entries .name")) == [names[0]]
   })
 }
 

@@ -1,9 +1,9 @@
 # Notes
 
 ## Open questions
-The brief is silent on these. Each has the answer that the game uses today.
+The brief and the ticket are silent on this. It has the answer that the game uses today.
 
-- **May two drivers have the same name?** Yes, and only their paint tells them apart. The log and the result use just the name.
+- **What if someone's own name is "Sam (blue)", in a race with two Sams?** It stays as it is, like any name that isn't shared, so only the cars' pictures tell them from the blue Sam.
 
 ## Rules that must always hold
 1. Only the host starts the race, and it takes two to six cars.
@@ -34,6 +34,7 @@ The brief is silent on these. Each has the answer that the game uses today.
 - A new race's code has twelve characters, which is too many to guess. It can be typed in either case, with or without spaces. Races that an earlier release gave a six-character code stay open to anyone who has it, though it can be guessed.
 - The inner lane has 8 spaces, and the outer lane has 16. The exits are on the outer lane.
 - An exit is taken by moving out from the outer space beside it. Whoever takes an exit that isn't theirs is out of the race.
+- When cars in a race share a name, that race's screen follows it with the paint, as in "Sam (blue)", and in its title too. That includes robots, and names that differ only in case or in the spaces around them. The first screen uses the plain names.
 - The cars start in a queue on the outer lane, and a random one is at the back.
 - Each car is dealt an exit that's 7, 8 or 9 rounds away on a clear road, at random, and two drivers may have the same one.
 - A driver can change their signal until the last one is in. A signal or a move has to follow the road.

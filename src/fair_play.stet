@@ -96,9 +96,8 @@ pub fn removals_are_fair(was: Race, now: Race, user_id: Str, time: Moment) -> Bo
 
 // Whether this user may call the tow truck, which they may even if they're out of the race.
 pub fn is_kept_waiting(race: Race, user_id: Str, time: Moment) -> Bool {
-  time >= race.waiting_since + 1m and race.drivers.any(driver => {
-    driver.user_id == user_id and not is_awaited(race, driver)
-  })
+  time >= race.waiting_since + 1m
+    and race.drivers.any(driver => { driver.user_id == user_id and not is_awaited(race, driver) })
 }
 
 // The two minutes follow from the other rules, but they're what a driver is promised.

@@ -37,7 +37,7 @@ fn listed(user: User, code: Str, race: Race) -> ListedRace {
   me = race.drivers[race.seat_of(user.id) else panic("the index has only their races")]
   ListedRace {
     code,
-    host_name: race.host_name(),
+    host_name: race.drivers[race.host_seat()].name,
     time: race.ended() else race.opened,
     stage: race.stage(),
     round: race.round(),

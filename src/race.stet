@@ -1,5 +1,6 @@
 // A race as it's saved. Anyone who has its code may know all of this.
 import calls
+import unicode
 import ../share/cars { FibCount, Paint, Place, max_cars }
 import ../share/roundabout { Move }
 import ../share/stages { Stage, max_rounds }
@@ -122,9 +123,16 @@ pub fn Race.seat_of(self, user_id: Str) -> Int? {
   @drivers.find_where(driver => driver.user_id == user_id)
 }
 
-pub fn Race.host_name(self) -> Text {
-  @drivers.first_where(driver => driver.user_id == @host_id)?.name
-    else panic("the host can't leave")
+pub fn Race.host_seat(self) -> Int { @seat_of(@host_id) else panic("the host can't leave") }
+
+// What the race's screen calls each car, by seat. A name that's shared is followed by the paint.
+pub fn Race.shown_names(self) -> List<Text> {
+  keys = @drivers.map(driver => unicode.name_key(driver.name))
+  List.filled_by(@drivers.size, seat => {
+    driver = @drivers[seat]
+    is_shared = keys.count(key => key == keys[seat]) > 1
+    if is_shared { "{driver.name} ({driver.paint.name})" } else { driver.name }
+  })
 }
 
 // The paint for the next car that's entered.

@@ -12,7 +12,8 @@ import ./state { State }
 // `exit` is none unless this user may know it.
 pub data Car {
   key paint: Paint,
-  name: Text,
+  name: Text,        // to show, with the paint if another car shares it
+  plain_name: Text,  // to know the driver by, which doesn't change when a namesake comes or goes
   is_robot: Bool,
   is_host: Bool,
   is_mine: Bool,
@@ -47,13 +48,14 @@ export query find(_user: User, db: State, code: Text) -> Text {
 
 export query show(user: User, db: State, code: Text) -> RaceView {
   race = access.race(db, code)
+  names = race.shown_names()
   cars = List.filled_by(race.drivers.size, seat => {
-    shown_car(user, race, race.drivers[seat], known_exit(user, db, code, seat))
+    shown_car(user, race, race.drivers[seat], names[seat], known_exit(user, db, code, seat))
   })
 
   RaceView {
     code,
-    host_name: race.host_name(),
+    host_name: names[race.host_seat()],
     stage: race.stage(),
     round: race.round(),
     cars,
@@ -71,10 +73,11 @@ fn known_exit(user: User, db: State, code: Str, seat: Int) -> Exit? {
   access.own(user, try db.exits.get((code, seat))) else access.exit_after_finish(db, code, seat)
 }
 
-fn shown_car(user: User, race: Race, driver: Driver, exit: Exit?) -> Car {
+fn shown_car(user: User, race: Race, driver: Driver, name: Str, exit: Exit?) -> Car {
   Car {
     paint: driver.paint,
-    name: driver.name,
+    name,
+    plain_name: driver.name,
     is_robot: driver.is_robot(),
     is_host: driver.user_id == race.host_id,
     is_mine: driver.user_id == user.id,

@@ -55,7 +55,7 @@ fn in_fours(code: Str) -> Text {
 expect in_fours("BCDFGHJKMNPQ") == "BCDF GHJK MNPQ"
 
 view EntryRow(code: Text, car: Car, may_remove: Bool) {
-  live decision = calls.deciding_on(Entrant { paint: car.paint, name: car.name })
+  live decision = calls.deciding_on(Entrant { paint: car.paint, name: car.plain_name })
 
   <li>
     <CarIcon paint={car.paint}/>

@@ -5,6 +5,7 @@ fn car(name: Str, place: Place, is_winner: Bool) -> Car {
   Car {
     paint: :red,
     name,
+    plain_name: name,
     is_robot: false,
     is_host: false,
     is_mine: false,

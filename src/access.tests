@@ -6,7 +6,7 @@ import server/two_worlds
 import ../share/cars { Paint }
 import ../share/roundabout { Move }
 import ./account { joined, signed_in }
-import ./driving
+import ./driving { drive }
 import ./lobby { Entrant }
 import ./main { play }
 import ./people { invited }
@@ -94,11 +94,84 @@ test "nobody else can tell whether a sealed move is a fib" with scenarios {
   })
 }
 
+// Any code can ask whether two saved secrets are equal, without opening either. So in the next two
+// tests, each of Ann's earlier moves is the same as her new one in one world, and not in the other.
+test "nobody else can tell whether a sealed move is the same as the last" with scenarios {
+  set_time_limit(5m)
+  two_worlds.run(play, worlds => {
+    (ann, bo, watcher) = (joined("ann"), joined("bo"), joined("watcher"))
+    code = stay_in_lane_until(2, [copy ann, copy bo])
+    outsiders = [bo, watcher]
+    seal_either(edit worlds, ann, outsiders, code, 2)
+    for outsider in outsiders { look_around(outsider, code) }
+  })
+}
+
+test "nobody else can tell whether it's like any earlier move, even once the truck has come"
+    with scenarios {
+  set_time_limit(5m)
+  two_worlds.run(play, worlds => {
+    (ann, bo, cy, di) = (joined("ann"), joined("bo"), joined("cy"), joined("di"))
+    _ = stay_in_lane_until(4, [copy ann, copy bo])
+    code = stay_in_lane_until(3, [copy ann, copy bo, copy cy, di, joined("ed")])
+    outsiders = [copy bo, copy cy]
+    seal_either(edit worlds, ann, outsiders, code, 3)
+
+    cy.send(Server.driving.choose(code, 3, :stay))
+    scenarios.wait(1m)
+    cy.send(Server.towing.call_truck(code, 3))
+    scenarios.wait(1m)
+    for outsider in outsiders {
+      _ = outsider.post_call(Server.towing.tow(code, 3, :purple))
+      look_around(outsider, code)
+    }
+  })
+}
+
+// Starts a race in which everyone stays in lane, until they've all signaled that for this round.
+fn stay_in_lane_until(round: Int, drivers: [TestClient]) -> Text {
+  code = started(drivers)
+  for _ in 1..round {
+    drive(code, drivers.map(driver => (copy driver, Move.stay, Move.stay)))
+  }
+
+  for driver in drivers { driver.send(Server.driving.signal(code, round, :stay)) }
+  code
+}
+
+fn seal_either(
+  edit worlds: two_worlds.Worlds,
+  owner: TestClient,
+  outsiders: [TestClient],
+  code: Str,
+  round: Int,
+) {
+  _ = worlds.secretly_either(
+    owner: owner,
+    outsiders: outsiders,
+    () => owner.post_call(Server.driving.choose(code, round, :stay)),
+    () => owner.post_call(Server.driving.choose(code, round, :move_in)),
+  )
+}
+
+// Shows two_worlds the calls whose arguments it can't guess.
+fn look_around(outsider: TestClient, code: Str) {
+  _ = outsider.send(Server.watching.find(code))
+  remove_a_robot(outsider)
+}
+
 // The robot's signals and moves are compared too, so it can't be going by Ann's exit.
 test "nobody else can tell which exit a driver was dealt" with scenarios {
   set_time_limit(5m)
   two_worlds.run(play, worlds => {
     (ann, bo, cy) = (joined("ann"), joined("bo"), joined("cy"))
+
+    // In one world she gets the exit that she had in this race, which everyone has been shown.
+    over = gathered([copy ann, copy bo])
+    rig_deal([0, 1])
+    ann.send(Server.starting.start(over))
+    for driver in [copy ann, copy bo] { driver.send(Server.towing.retire(over)) }
+
     drivers = [copy ann, copy bo, cy]
     code = gathered(drivers)
     ann.send(Server.lobby.add_robot(code))

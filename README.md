@@ -40,14 +40,14 @@ The numbers are those of the rules in NOTES.md. Every proof trusts Stet's librar
 - Signaling puts the signal that was asked for on the caller's car. Choosing seals the move that was asked for, in the caller's seat. Unless that plays the round, all that changes in the saved race is that they've chosen (src/driving.stet).
 - A signal passes its checks exactly when one is still missing and there's a road that way. A move passes exactly when all the signals are in, the driver hasn't chosen yet, there's a road that way, and it isn't a third fib (src/rounds.stet). A robot never picks a missing road or a third fib (src/tactics.stet).
 
-**Checked by the compiler** (src/main.stet): only five listed functions can open a secret, and only the referee can reach the two that open a robot's exit or a round's moves. No code can put a secret in an index, and only the three functions that deal or seal one can make a guess to compare with it. Any code could still ask whether two saved secrets are equal, such as a driver's last move and their next, which only the secrecy proofs and the tests would notice.
+**Checked by the compiler** (src/main.stet): only five listed functions can open a secret, and only the referee can reach the two that open a robot's exit or a round's moves. No code can put a secret in an index, and only the three functions that deal or seal one can make a guess to compare with it. Only the listed functions can read the tables of secrets at all, so no other code can ask whether two are equal, such as a driver's last move and their next.
 
 **Only checked at each save, and tested:** only staff can set someone else's name, and nobody opens more than 500 races in a day.
 
 **Only tested:**
 - That the server accepts every fair call. src/plain_game.tests plays whole races against a plain version of the game, and compares what's refused and what's shown.
 - That whoever stays can end a race when the others walk away (15), in src/towing.tests.
-- That no mutation, robot or other query gives away an exit or a sealed move, and that nobody finds a race without its code (src/access.tests).
+- That no mutation, robot or other query gives away an exit or a sealed move, or whether it's the same as an earlier one, and that nobody finds a race without its code. src/access.tests finds each route by itself.
 - The order on the grid, which exits are dealt, how well the robots drive, rematches, the list of races, the standings, the accounts, the limit on calls, and everything that the page shows.
 
 ## Finding your way

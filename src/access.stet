@@ -3,7 +3,7 @@
 import calls
 import server/backend { User }
 import server/private_rows { Private }
-import ../share/roundabout { Exit }
+import ../share/roundabout { Exit, Move }
 import ./playing { Choice }
 import ./race { Race, robot_owner }
 import ./sealed_play { holds }
@@ -77,6 +77,14 @@ fn check_round(found: Race, round: Int) {
 // ## Secrets
 // Only these functions can look inside a private row. main.stet lists them.
 
+pub fn own_exit(db: State, user: User, code: Str, seat: Int) -> Exit? {
+  own(user, try db.exit_rows().get((code, seat)))
+}
+
+pub fn own_move(db: State, user: User, code: Str, round: Int, seat: Int) -> Move? {
+  own(user, try db.move_rows().get((code, round, seat)))
+}
+
 pub fn own<T: Copy>(user: User, stored: Private<T>) -> T? {
   claim (result is not none) == (stored.owner == user.id)
 
@@ -85,9 +93,9 @@ pub fn own<T: Copy>(user: User, stored: Private<T>) -> T? {
 
 // Returns none for a person's seat.
 pub fn robots_exit(db: State, code: Str, seat: Int) -> Exit? {
-  claim if result is not none { db.exits.row((code, seat))?.owner == robot_owner }
+  claim if result is not none { db.exit_rows().row((code, seat))?.owner == robot_owner }
 
-  stored = try db.exits.get((code, seat))
+  stored = try db.exit_rows().get((code, seat))
   copy try stored.read(private_rows.read_as(robot_owner))
 }
 
@@ -95,7 +103,7 @@ pub fn exit_after_finish(db: State, code: Str, seat: Int) -> Exit? {
   claim (result is not none) == (db.races.row(code) is some(saved) and saved.stage() is :finished)
 
   found = try db.races.get(code)
-  if found.stage() is :finished { opened(db.exits.get((code, seat))) } else { none }
+  if found.stage() is :finished { opened(db.exit_rows().get((code, seat))) } else { none }
 }
 
 // Opens this round's moves, by seat. It returns none while anyone has yet to choose.
@@ -125,17 +133,17 @@ pub spec fn is_what_was_sealed(
 ) -> Bool {
   some(:on(space)) = saved.drivers.get(seat)?.place else return choice is none
   made = choice else return false
-  holds(db.moves.row((code, saved.round(), seat)), made.move)
+  holds(db.move_rows().row((code, saved.round(), seat)), made.move)
     and made.takes_own_exit
       == (space.target(made.move) is some(:exit(taken))
-        and holds(db.exits.row((code, seat)), taken))
+        and holds(db.exit_rows().row((code, seat)), taken))
 }
 
 // The driver's exit stays secret. This only says whether they're taking it.
 fn opened_choice(db: State, code: Str, found: Race, seat: Int) -> Choice? {
   space = try found.drivers[seat].place.space()
-  move = opened(db.moves.get((code, found.round(), seat)))
-  exit = opened(db.exits.get((code, seat)))
+  move = opened(db.move_rows().get((code, found.round(), seat)))
+  exit = opened(db.exit_rows().get((code, seat)))
   Choice { move, takes_own_exit: space.target(move) == some(:exit(exit)) }
 }
 

@@ -32,7 +32,7 @@ export mutation choose(user: User, edit db: State, now: Now, code: Text, round: 
   // What's sealed is the move that was asked for, in the caller's own seat.
   spec my_seat = old db.races.row(code)?.seat_of(user.id)
   claim if succeeds {
-    my_seat is some(mine) and sealed_play.holds(db.moves.row((code, round, mine)), move)
+    my_seat is some(mine) and sealed_play.holds(db.move_rows().row((code, round, mine)), move)
   }
 
   // Until the round is played, all that the saved race shows is that they've chosen.
@@ -44,8 +44,8 @@ export mutation choose(user: User, edit db: State, now: Now, code: Text, round: 
   var race = access.race(db, code)
   seat = access.seat_in_round(race, user, round)
   rounds.choose(edit race, seat, move)
-  db.moves.insert((code, round, seat), Private(user.id, move))
-  prove db.moves.row((code, round, seat)) is some(sealed)
+  db.seal(code, round, seat, Private(user.id, move))
+  prove db.move_rows().row((code, round, seat)) is some(sealed)
     and sealed.owner == user.id
     and sealed_play.can_be_played(old db, code, seat, sealed)
   referee.carry_on(user, edit db, code, race, now)

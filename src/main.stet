@@ -37,7 +37,18 @@ claim never uses access.robots_exit except [robots.take_turns]
 claim never uses robots.take_turns except [referee.carry_on]
 claim never uses access.unseal except [referee.carry_on]
 
-// There are two ways to learn a secret without opening it: index it, or compare it with a guess.
+// There are three ways to learn a secret without opening it: compare it with another, index it, or
+// compare it with a guess.
+claim never uses state.State.move_rows except [access.own_move, access.unseal, state.State.rules]
+
+claim never uses state.State.exit_rows except [
+  access.own_exit,
+  access.robots_exit,
+  access.exit_after_finish,
+  access.unseal,
+  state.State.rules,
+]
+
 claim never uses private_rows.Private.read_for_index
 claim never uses private_rows.Private.new except [starting.start, driving.choose, robots.take_turns]
 

@@ -45,6 +45,11 @@ pub fn carry_on(user: User, edit db: State, code: Str, take race: Race, now: Mom
     saved.round() > acted.round() or robots.have_taken_turns(acted, with_clock_of(acted, saved))
   }
 
+  // Those two change only with the stage.
+  claim if succeeds and (old db.races.row(code), db.races.row(code)) is (some(was), some(saved)) {
+    saved.stage() != was.stage() or saved == with_clock_of(acted, saved)
+  }
+
   claim robots.keeps_old_moves(old db, db)
   claim if succeeds and old db.is_valid() { only_robots_have_sealed(old db, db) }
 
@@ -103,7 +108,7 @@ pub spec fn tows_nobody(acted: Race, saved: Race) -> Bool {
 // Each move that's new is a robot's own, sealed in its turn, and one that it may play.
 pub spec fn only_robots_have_sealed(before: State, after: State) -> Bool {
   every key: (Text, Int, Int) {
-    if before.moves.row(key) is none and after.moves.row(key) is some(sealed) {
+    if before.move_rows().row(key) is none and after.move_rows().row(key) is some(sealed) {
       sealed.owner == robot_owner
         and sealed_play.belongs_to_seat(after, key.0, key.2, robot_owner)
         and sealed_play.is_sealed_in_turn(before, after, key.0, key.1, key.2)

@@ -40,7 +40,7 @@ pub fn take_turns(edit db: State, code: Str, edit race: Race) {
     } else {
       move = tactics.pick_move(race, seat, exit, roll())
       rounds.choose(edit race, seat, move)
-      db.moves.insert((code, race.round(), seat), Private(race.drivers[seat].owner(), move))
+      db.seal(code, race.round(), seat, Private(race.drivers[seat].owner(), move))
     }
   }
 }
@@ -80,17 +80,18 @@ pub spec fn has_sealed(before: State, after: State, code: Str, race: Race, end: 
         and race.drivers.get(key.2) is some(driver)
         and driver.is_robot()
         and race.is_waiting_for(driver) {
-      after.moves.row(key) is some(sealed)
+      after.move_rows().row(key) is some(sealed)
         and sealed.owner == robot_owner
         and sealed_play.can_play(driver, sealed)
     } else {
-      identical(after.moves.row(key), before.moves.row(key))
+      identical(after.move_rows().row(key), before.move_rows().row(key))
     }
   }
 }
 
 pub spec fn keeps_old_moves(before: State, after: State) -> Bool {
   every key: (Text, Int, Int) {
-    before.moves.row(key) is none or identical(after.moves.row(key), before.moves.row(key))
+    before.move_rows().row(key) is none
+      or identical(after.move_rows().row(key), before.move_rows().row(key))
   }
 }

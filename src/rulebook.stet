@@ -24,8 +24,14 @@ pub fn broken_lock(before: State, after: State, caller: Str) -> Literal? {
     after.races.all_changes(before.races, (_, was, now) => fair_play.keeps_its_drivers(was, now))
   if not same_drivers { return "a race that has started keeps its drivers" }
 
-  if not after.exits.all_old_rows(before.exits, _ => false) { return "an exit never changes" }
-  if not after.moves.all_old_rows(before.moves, _ => false) { return "a sealed move never changes" }
+  if not after.exit_rows().all_old_rows(before.exit_rows(), _ => false) {
+    return "an exit never changes"
+  }
+
+  if not after.move_rows().all_old_rows(before.move_rows(), _ => false) {
+    return "a sealed move never changes"
+  }
+
   if not all_edits(before, after, fair_play.signals_stay_locked) {
     return "no signal changes once the choosing has begun"
   }
@@ -150,7 +156,7 @@ pub fn broken_for_secrets(before: State, after: State, caller: Str) -> Literal? 
 
   if not all_dealt { return "the start deals every car an exit" }
 
-  exits_owned = after.exits.all_changes(before.exits, ((code, seat), _, new_row) => {
+  exits_owned = after.exit_rows().all_changes(before.exit_rows(), ((code, seat), _, new_row) => {
     dealt = new_row else return true
     sealed_play.belongs_to_seat(after, code, seat, dealt.owner)
   })
@@ -205,8 +211,9 @@ fn all_sealed(
   after: State,
   is_fair: fn(Str, Int, Int, Private<Move>) -> Bool,
 ) -> Bool {
-  after.moves.all_changes(before.moves, ((code, round, seat), _, new_row) => match new_row {
-    some(sealed) => is_fair(code, round, seat, sealed)
-    none => true
-  })
+  after.move_rows()
+    .all_changes(before.move_rows(), ((code, round, seat), _, new_row) => match new_row {
+      some(sealed) => is_fair(code, round, seat, sealed)
+      none => true
+    })
 }

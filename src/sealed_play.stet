@@ -16,7 +16,7 @@ pub fn belongs_to_seat(db: State, code: Str, seat: Int, owner: Str) -> Bool {
 
 pub fn deals_every_car(db: State, code: Str, was: Race, now: Race) -> Bool {
   if was.has_started or not now.has_started { return true }
-  every seat in 0..now.drivers.size { db.exits.has((code, seat)) }
+  every seat in 0..now.drivers.size { db.exit_rows().has((code, seat)) }
 }
 
 // Whether this change is the one in which the seat's driver chooses their move for that round.
@@ -34,7 +34,7 @@ pub fn choices_are_sealed(db: State, code: Str, was: Race, now: Race) -> Bool {
   every seat, driver in now.drivers {
     not driver.has_chosen
       or was.drivers.get(seat)?.has_chosen == true
-      or db.moves.has((code, now.round(), seat))
+      or db.move_rows().has((code, now.round(), seat))
   }
 }
 
@@ -57,15 +57,15 @@ pub fn plays_sealed_moves(db: State, code: Str, was: Race, now: Race) -> Bool {
     not driver.is_racing()
       or now.drivers.get(seat)?.place is some(:retired | :towed)
       or (turns.get(seat) is some(some(turn))
-        and holds(db.moves.get((code, was.round(), seat)), turn.move))
+        and holds(db.move_rows().get((code, was.round(), seat)), turn.move))
   }
 }
 
 pub fn exits_are_judged_right(db: State, code: Str, was: Race, now: Race) -> Bool {
   every seat, driver in now.drivers {
     was.drivers.get(seat)?.place == driver.place or match driver.place {
-      :home(taken) => holds(db.exits.get((code, seat)), taken)
-      :wrong_exit(taken) => not holds(db.exits.get((code, seat)), taken)
+      :home(taken) => holds(db.exit_rows().get((code, seat)), taken)
+      :wrong_exit(taken) => not holds(db.exit_rows().get((code, seat)), taken)
       else => true
     }
   }

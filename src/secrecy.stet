@@ -48,10 +48,10 @@ pub fn hides_sealed_move(
 ) -> ProofOnly<Bool> fails nothing {
   claim result
 
-  owner = db.moves.get(key)?.owner else return proof_only(true)
+  owner = db.move_rows().get(key)?.owner else return proof_only(true)
   if owner == user.id { return proof_only(true) }
   before = outcome(() => reply(user, db, asked))
-  db.moves.put(key, Private(owner, other))
+  db.swap_move(key, Private(owner, other))
   after = outcome(() => reply(user, db, asked))
   proof_only(identical(before, after))
 }
@@ -66,10 +66,10 @@ pub fn hides_exit(
 ) -> ProofOnly<Bool> fails nothing {
   claim result
 
-  owner = db.exits.get(key)?.owner else return proof_only(true)
+  owner = db.exit_rows().get(key)?.owner else return proof_only(true)
   if owner == user.id or db.races.get(key.0)?.stage() == :finished { return proof_only(true) }
   before = outcome(() => reply(user, db, asked))
-  db.exits.put(key, Private(owner, other))
+  db.swap_exit(key, Private(owner, other))
   after = outcome(() => reply(user, db, asked))
   proof_only(identical(before, after))
 }

@@ -39,7 +39,7 @@ export mutation start(user: User, edit db: State, now: Now, code: Text) {
     // Each exit is drawn by itself, so that a driver's own says nothing about the others'.
     exits = grid.possible_exits(space)
     dealt = Private(race.drivers[seat].owner(), exits[Random.below(exits.size)])
-    db.exits.insert((code, seat), dealt)
+    db.deal(code, seat, dealt)
   }
 
   race.has_started = true
@@ -50,9 +50,9 @@ export mutation start(user: User, edit db: State, now: Now, code: Text) {
 spec fn has_dealt(before: State, after: State, code: Str, race: Race, end: Int) -> Bool {
   every key: (Text, Int) {
     if key.0 == code and key.1 < end and race.drivers.get(key.1) is some(driver) {
-      before.exits.row(key) is none and after.exits.row(key)?.owner == driver.owner()
+      before.exit_rows().row(key) is none and after.exit_rows().row(key)?.owner == driver.owner()
     } else {
-      identical(after.exits.row(key), before.exits.row(key))
+      identical(after.exit_rows().row(key), before.exit_rows().row(key))
     }
   }
 }

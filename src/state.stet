@@ -31,13 +31,35 @@ pub type State {
   pub races: store.Table<Text, Race, store.InMemory, RaceIndexes> = store.Table(),  // by code
 
   // By the race's code and the driver's seat.
-  pub exits: store.Table<(Text, Int), Private<Exit>> = store.Table(),
+  exits: store.Table<(Text, Int), Private<Exit>> = store.Table(),
 
   // By the race's code, the round and the driver's seat.
-  pub moves: store.Table<(Text, Int, Int), Private<Move>> = store.Table(),
+  moves: store.Table<(Text, Int, Int), Private<Move>> = store.Table(),
 }
 
 pub State is store.Tables
+
+// Code that has two secret rows can tell whether they're equal, without opening either. So these
+// tables are private, and main.stet lists who may read them.
+pub fn State.exit_rows(self) -> read store.Table<(Text, Int), Private<Exit>> { @exits }
+pub fn State.move_rows(self) -> read store.Table<(Text, Int, Int), Private<Move>> { @moves }
+
+pub fn State.deal(edit self, code: Str, seat: Int, take exit: Private<Exit>) {
+  @exits.insert((code, seat), exit)
+}
+
+pub fn State.seal(edit self, code: Str, round: Int, seat: Int, take move: Private<Move>) {
+  @moves.insert((code, round, seat), move)
+}
+
+// These are for the proofs in secrecy.stet. The rules would refuse to save such a change.
+pub fn State.swap_exit(edit self, key: (Text, Int), take exit: Private<Exit>) {
+  @exits.put(key, exit)
+}
+
+pub fn State.swap_move(edit self, key: (Text, Int, Int), take move: Private<Move>) {
+  @moves.put(key, move)
+}
 
 // Races are kept for good, so without this one account could fill the server.
 pub const max_races_a_day = 500

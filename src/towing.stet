@@ -91,7 +91,8 @@ export mutation call_truck(user: User, edit db: State, now: Now, code: Text, rou
   }
 
   // It moves no car, and changes no signal and no secret.
-  claim identical(db.exits, old db.exits) and identical(db.moves, old db.moves)
+  claim identical(db.exit_rows(), old db.exit_rows())
+    and identical(db.move_rows(), old db.move_rows())
   claim db.races.differs_only_at(old db.races, code)
   claim if succeeds {
     (old db.races.row(code), db.races.row(code)) is (some(was), some(saved))

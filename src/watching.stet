@@ -66,11 +66,11 @@ export query show(user: User, db: State, code: Text) -> RaceView {
 }
 
 fn sealed_move(user: User, db: State, code: Str, race: Race) -> Move? {
-  access.own(user, try db.moves.get((code, race.round(), try race.seat_of(user.id))))
+  access.own_move(db, user, code, race.round(), try race.seat_of(user.id))
 }
 
 fn known_exit(user: User, db: State, code: Str, seat: Int) -> Exit? {
-  access.own(user, try db.exits.get((code, seat))) else access.exit_after_finish(db, code, seat)
+  access.own_exit(db, user, code, seat) else access.exit_after_finish(db, code, seat)
 }
 
 fn shown_car(user: User, race: Race, driver: Driver, name: Str, exit: Exit?) -> Car {

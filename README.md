@@ -29,14 +29,14 @@ The numbers are those of the rules in NOTES.md. Every proof trusts Stet's librar
 - The history tells just what each car did, and is never rewritten.
 - A driver gets home exactly when the exit that they take is their own, and a result never changes (11).
 - A driver is towed only while the race is waiting for them, and only by a person who started in it, and whom it isn't waiting for. That's between one and three minutes after the truck was called for that very turn, and two minutes or more after they were asked (12).
-- The truck is called only by someone who could tow, in their own name, a minute or more into a turn. Nobody backdates a call, withdraws it or replaces it while it stands, and it ends with its turn.
+- The truck is called only by such a person, in their own name, a minute or more into a turn. Nobody backdates a call, withdraws it or replaces it while it stands, and it ends with its turn.
 
 **Proved of the function that does the job.**
 - Each move leads one space on, in the lane that it names, or out by the exit beside the car (share/roundabout.stet).
 - A race is over exactly when someone is home, no person is left on the road, or 30 rounds have been played. The winners are those who are home with the fewest fibs (src/race.stet). That the screens and the standings show this is only tested.
 - The five queries about races give you the same reply or refusal whatever move someone else has sealed, and until that race is over, whatever exit they were dealt (src/secrecy.stet). A new query isn't covered until it's listed there. This says nothing about timing, and takes it that no account has the id "robot".
-- Towing takes out the car that was named and no other. Calling the truck changes nothing but that race's call (14). Each is offered exactly to those who may do it, and whoever asks is told of a call that stands, and who made it (src/towing.stet).
-- A call for the truck is accepted from everyone whom the race has kept waiting for a minute, even if they're out of it (src/towing.stet).
+- Towing takes out the car that was named and no other. Calling the truck moves no car, and changes no signal, exit or sealed move (14). Each is offered exactly to those who may do it, and whoever asks is told of a call that stands, and who made it (src/towing.stet). The seconds on its countdown are only tested.
+- A call for the truck is accepted from every person in the race whom it isn't waiting for, once the turn is a minute old, even if they're out (src/towing.stet).
 - Signaling puts the signal that was asked for on the caller's car. Choosing seals the move that was asked for, in the caller's seat. Unless that plays the round, all that changes in the saved race is that they've chosen (src/driving.stet).
 - A signal passes its checks exactly when one is still missing and there's a road that way. A move passes exactly when all the signals are in, the driver hasn't chosen yet, there's a road that way, and it isn't a third fib (src/rounds.stet). A robot never picks a missing road or a third fib (src/tactics.stet).
 
@@ -48,14 +48,14 @@ The numbers are those of the rules in NOTES.md. Every proof trusts Stet's librar
 - That the server accepts every fair call. src/plain_game.tests plays whole races against a plain version of the game, and compares what's refused and what's shown.
 - That whoever stays can end a race when the others walk away (15), in src/towing.tests.
 - That no mutation, robot or other query gives away an exit or a sealed move, or whether it's the same as an earlier one, and that nobody finds a race without its code. src/access.tests finds each route by itself.
-- The order on the grid, which exits are dealt, how well the robots drive, rematches, the list of races, the standings, the accounts, the limit on calls, and everything that the page shows.
+- The order on the grid, which exits are dealt, how well the robots drive, rematches, the list of races, the standings, the paint after a shared name, the accounts, the limit on calls, and everything that the page shows.
 
 ## Finding your way
 - share/ has the roundabout and its traffic, which both the server and the page use.
 - src/ is the server. race.stet is what's saved of a race, access.stet says who may see and do what, referee.stet moves a race on after each call, and rulebook.stet judges every change.
 - site/src/ is the page. Start at race_screen.stet.
 
-The page uses Stet's look, icons, avatar, data table, dialogs, toasts, tooltips and shortcuts. It leaves out tabs, since a driver needs the signals and the controls in view together.
+The page uses Stet's look, icons, avatar, data table, dialogs, toasts, tooltips and shortcuts. It leaves out tabs, since a driver needs the signals and the controls in view together. It leaves out relative_time for the tow truck's countdown, since that goes by the device's clock. The keys are heard by a listener on the document, which passes them to the shortcuts.
 
 Accounts are managed at /people. Staff can invite members and disable them. Admins give roles, and can demote or disable each other.
 

@@ -54,10 +54,14 @@ pub fn State.seal(edit self, code: Str, round: Int, seat: Int, take move: Privat
 
 // These are for the proofs in secrecy.stet. The rules would refuse to save such a change.
 pub fn State.swap_exit(edit self, key: (Text, Int), take exit: Private<Exit>) {
+  claim identical(@exits.row(key), some(old exit))
+
   @exits.put(key, exit)
 }
 
 pub fn State.swap_move(edit self, key: (Text, Int, Int), take move: Private<Move>) {
+  claim identical(@moves.row(key), some(old move))
+
   @moves.put(key, move)
 }
 

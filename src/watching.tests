@@ -508,7 +508,11 @@ test "a long name doesn't push any screen off a phone" {
 
     host.send(Server.driving.signal(code, 1, :move_in))
     expect_no_overflow(tab)
-    for driver in [copy host, copy ann] { driver.send(Server.driving.choose(code, 1, :move_in)) }
+    host.send(Server.driving.choose(code, 1, :move_in))
+    wait(1m)
+    host.send(Server.towing.call_truck(code, 1))
+    expect_no_overflow(tab)
+    ann.send(Server.driving.choose(code, 1, :move_in))
     race_home(code, host, ann)
     expect_no_overflow(tab)
     tab.visit("/")

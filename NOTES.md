@@ -1,13 +1,13 @@
 # Notes
 
 ## Open questions
-The brief and the ticket are silent on this. It has the answer that the game uses today.
+Each has the answer that the game uses today.
 
-- **What if someone's own name is "Sam (blue)", in a race with two Sams?** It stays as it is, like any name that isn't shared, so only the cars' pictures tell them from the blue Sam.
+- **May someone who is sitting out a cup's race tow its drivers?** No. Rule 12 lets only those who started in a race tow, and the ticket says that someone who sits out can only watch. But then, if *everyone* who started that race walks away, it waits until one of them is back, and so does the cup. That's the one exception to rule 18. Letting the whole field call the truck and tow would close it, and would change rule 12.
 
 ## Rules that must always hold
-1. Only the host starts the race, and it takes two to six cars.
-2. Nobody joins a race that has started.
+1. Only the host starts a single race, or a cup's first. Every race takes two to six cars.
+2. Nobody joins a race or a cup that has started.
 3. Nobody learns my exit until the race is over, and it never changes.
 4. Nobody learns my real move, or whether it's a fib, until every driver who is still racing has chosen.
 5. Nobody signals or chooses for me.
@@ -21,21 +21,25 @@ The brief and the ticket are silent on this. It has the answer that the game use
 13. A car moves only when a round is played, and the history tells just what happened.
 14. Calling the tow truck moves no car, changes no signal or sealed move, and gives away no secret.
 15. A driver who walks away can't stop the others from ending the race.
+16. My total is exactly what the cup's finished races gave me, each counted once, and points never change.
+17. Nobody says "Ready" for me, and I'm left out only if I'm not ready after a full minute's countdown for that race.
+18. Nobody who walks away, even the host, can stop the others from finishing the cup. The open question has the one exception.
 
 ## Who may see and do what
 - **A visitor** can read how to play, create an account and sign in.
-- **Anyone who is signed in** can host a race. With a race's code they can watch it, or join it before it starts. They can't find a race without its code.
+- **Anyone who is signed in** can host a race. With a race's code they can watch it, or join it before it starts. The code of any of a cup's races leads to the others. They can't find a race without a code.
 - **A watcher** sees the cars, the signals, who has chosen, and the moves and fibs of the rounds that are over. They can't call the tow truck or tow.
 - **A driver** also sees their own exit and their own sealed move. They can leave before the start, or retire after it. While the race isn't waiting for them, they can call the tow truck and tow, even if they've retired, been towed or taken a wrong exit.
-- **The host** is a driver who can also add robots, remove drivers and call the race off, all before the start.
+- **The host** is a driver who can also pick a single race or a cup, add robots, remove drivers and call the race off, all before the start.
+- **A person in a cup's field** can say "Ready" between its races, and ask for a rematch once it's over. In a race that they sit out, they're a watcher.
 - **Staff and admins** manage accounts. In a race they have no more rights than anyone else.
 
 ## Other rules
 - A new race's code has twelve characters, which is too many to guess. It can be typed in either case, with or without spaces. Races that an earlier release gave a six-character code stay open to anyone who has it, though it can be guessed.
 - The inner lane has 8 spaces, and the outer lane has 16. The exits are on the outer lane.
 - An exit is taken by moving out from the outer space beside it. Whoever takes an exit that isn't theirs is out of the race.
-- When cars in a race share a name, that race's screen follows it with the paint, as in "Sam (blue)", and in its title too. That includes robots, and names that differ only in case or in the spaces around them. The first screen uses the plain names.
-- The cars start in a queue on the outer lane, and a random one is at the back.
+- When cars in a race share a name, that race's screen follows it with the paint, as in "Sam (blue)", and in its title too. That includes robots, and names that differ only in case or in the spaces around them. Someone whose own name is "Sam (blue)" keeps it as it is. In a cup it goes by the whole field, whoever sits out. The first screen uses the plain names.
+- The cars start in a queue on the outer lane. In a single race, or a cup's first, a random one is at the back.
 - Each car is dealt an exit that's 7, 8 or 9 rounds away on a clear road, at random, and two drivers may have the same one.
 - A driver can change their signal until the last one is in. A signal or a move has to follow the road.
 - A fib is spent when its round is played, even if the car stalls.
@@ -50,7 +54,21 @@ The brief and the ticket are silent on this. It has the answer that the game use
 - Everyone who is looking at the race sees who called the truck, and a countdown. A driver whom it's coming for is told so, wherever they've scrolled to.
 - Robots signal and choose before any person does, and go only by what a person in their seat would know.
 - The keys 1, 2, 3 and S work wherever the focus is on a race's screen, and do nothing while a dialog is open.
+- On a phone, a driver sees the roundabout, their three moves and their rivals' fibs without scrolling. On a wider screen each move shows its key, even once it's picked.
 - The host can't leave the lobby, but can call the race off. Someone whom they remove can join again with the code.
 - The first driver to ask for a rematch hosts it, and the others can join until it starts. Robots aren't carried over.
 - The first screen lists a user's unfinished races and the last six to end. Its standings count every finished race that they drove in, and leave out robots.
-- A race that has started is kept for good, however old it is. Nobody can open more than 500 races in 24 hours, not counting those that they've called off.
+- A race that has started is kept for good, however old it is. Nobody can open more than 500 races in 24 hours, not counting those that they've called off. A cup counts as one, for its host.
+
+## Cups
+- In the lobby the host picks a single race, which is the default, or a cup of three or five. Everyone sees which, and it's fixed at the start. The cars that start, robots included, are the cup's field, and keep their names and paints. Single races have no points.
+- When a cup's race ends, its cars are placed, even if nobody won. First come those who got home, by fewest fibs. Then come those still on the road, by fewest rounds to their own exit on a clear road, and then by fewest fibs. Those who retired, were towed or took a wrong exit are last, and level.
+- A car scores a point for each car placed strictly behind it, and each winner scores two more. A car that sits a race out isn't placed in it, and scores nothing.
+- After each race but the last, "Ready" replaces the rematch. It can't be taken back, saying it again changes nothing, and it counts only for the race that comes next. Robots are always ready. Everyone sees who is missing, and once nobody is, the next race starts.
+- The first "Ready" starts a countdown of one minute, which everyone sees. It survives a restart, downtime counts, and it never lapses. After it, any person who is ready may start without the rest, who keep their points and are waited for again before the next race. If only one car would start, its driver may end the cup instead, as it stands. Neither happens automatically.
+- Each later race deals the exits afresh and gives everyone two fibs. Its grid goes by points alone, with the leader at the back and level cars in random order.
+- When a race starts, everyone who is looking at the result before it is taken there. Someone who is looking at an earlier race is taken there only if they're driving in it.
+- The champion has the most points. A tie goes to the most races won, then to the most points in the last race run, and is otherwise shared. A robot can be champion.
+- Each race says which it is, and shows the table as it stands now, in the order that would decide the champion. Its result says why each car placed where it did, and the last one celebrates the champion.
+- A cup's rematch is a lobby set to the same length. Anyone in the field can ask for it, even if they sat out the last race.
+- The first screen lists a cup once, leading to its latest race, for everyone in its field. It's unfinished until it has a champion, and between races it's my turn until I'm ready. The standings count its races like any others, and count the cups won among the finished cups that I was in. A shared cup counts for each champion.

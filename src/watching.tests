@@ -50,8 +50,8 @@ test "two drivers signal for one space, and one of them fibs to miss the clash" 
     expect other.is_visible("Move sealed") and other.count(css(".token.spent")) == 0
 
     tap(other, "Seal my move")
-    expect other.count(css(".token.spent")) == 1 and other.count(css(".arrow")) == 0
-    expect other.count(css("[aria-label='{fibbers_car.name} has 1 fib left']")) == 1
+    expect other.count(css(".drivers .token.spent")) == 1 and other.count(css(".arrow")) == 0
+    expect other.count(css(".drivers [aria-label='{fibbers_car.name} has 1 fib left']")) == 1
     expect is_drawn_at(other, fibbers_car, "-45", "201")
     expect is_drawn_at(other, others_car, "-56.25", "139")
   })
@@ -211,7 +211,7 @@ test "a fib is sealed once, whatever the network does" {
     tab.set_network(each(:lost_request(1), :lost_reply(1), :repeat(5s)))
     tab.click("Seal it, and spend a fib")
     wait(45s)
-    expect tab.is_visible("Show your signal") and tab.count(css(".token.spent")) == 1
+    expect tab.is_visible("Show your signal") and tab.count(css(".drivers .token.spent")) == 1
     expect not tab.screen().contains("another round")
   })
 }
@@ -374,6 +374,45 @@ test "the warning is in view on a phone, however it's held or scrolled, and over
     tap(tab, "How to play")
     expect tab.is_visible(toast)
   })
+}
+
+test "on a phone, a driver in a race of six sees the board, their moves and each rival's fibs" {
+  set_time_limit(2m)
+  play(() => {
+    drivers = people_called(["Ann", "Bo", "Cy", "Di", "Ed", "w".repeat(100)])
+    code = started(drivers)
+    for fibbers in [[1, 2], [2, 4]] {
+      drive(code, List.filled_by(6, seat => {
+        (copy drivers[seat], if fibbers.has(seat) { Move.move_in } else { Move.stay }, Move.stay)
+      }))
+    }
+
+    for driver in drivers { driver.send(Server.driving.signal(code, 3, :stay)) }
+    tab = drivers[0].open_tab("/races/{code}")
+    tab.resize(390, 800)
+    expect tab.texts(css(".rivals small"))[..4] == ["Bo", "Cy", "Di", "Ed"]
+    left = [1, 2, 3, 4, 5].map(n => tab.count(css(".rivals li:nth-child({n}) .token:not(.spent)")))
+    expect left == [1, 0, 2, 1, 2]
+    expect_on_phone(tab, ".board, .move, .rivals .token, .seal", 15)
+
+    // The truck's warning takes some room too.
+    drivers[1].send(Server.driving.choose(code, 3, :stay))
+    wait(1m)
+    drivers[1].send(Server.towing.call_truck(code, 3))
+    wait(2s)
+    expect tab.is_visible(towing_threat)
+    expect_on_phone(tab, ".board, .move, .rivals .token", 14)
+  })
+}
+
+// There are this many, and all of each is on a screen of 390 by 800.
+pub fn expect_on_phone(tab: BrowserTab, selector: Str, count: Int) {
+  boxes = tab.bounding_boxes(css(selector))
+  expect boxes.size == count
+  for box in boxes {
+    expect box.x >= 0.0 and box.x + box.width <= 390.0
+    expect box.y >= 0.0 and box.y + box.height <= 800.0
+  }
 }
 
 test "a race with a robot is started from the lobby, and its signals go off when it's over" {

@@ -28,19 +28,32 @@ view DriverRow(car: Car, stage: Stage) {
     if car.place is :on(_) and stage is not :finished and car.signal is some(signal) {
       <span class="signal"><Icon name={move_icon(signal)}/>{signal.title}</span>
     }
-    <span
-      class="fibs"
-      role="img"
-      aria-label="{car.name} has {car.fibs_left.with_noun("fib", "fibs")} left"
-      data-tip="Fibs left"
-    >
-      for i in 0..max_fibs {
-        <span class="token" class.spent={i >= car.fibs_left}>
-          <Icon name={icons.venetian_mask}/>
-        </span>
-      }
-    </span>
+    <Fibs car={car}/>
   </li>
+}
+
+// On a phone the list of drivers is out of sight, so this goes beside the moves.
+pub view RivalsFibs(race: RaceView) {
+  <ul class="rivals narrow-only" aria-label="Your rivals’ fibs">
+    for car in race.cars if not car.is_mine {
+      <li><small>{car.name}</small><CarIcon paint={car.paint}/><Fibs car={car}/></li>
+    }
+  </ul>
+}
+
+view Fibs(car: Car) {
+  <span
+    class="fibs"
+    role="img"
+    aria-label="{car.name} has {car.fibs_left.with_noun("fib", "fibs")} left"
+    data-tip="Fibs left"
+  >
+    for i in 0..max_fibs {
+      <span class="token" class.spent={i >= car.fibs_left}>
+        <Icon name={icons.venetian_mask}/>
+      </span>
+    }
+  </span>
 }
 
 fn state_of(car: Car, stage: Stage) -> Text {

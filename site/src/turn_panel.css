@@ -21,3 +21,11 @@ h2 { font-size: 1.2rem }
 .cost { font-weight: 700 }
 
 .seal { width: 100%; min-height: 3rem; font-size: 1.05rem }
+
+/* A phone has to fit the board and all of this panel. */
+@media (max-width: 30rem) {
+  .turn { --gap: 0.45rem; padding-block: 0.7rem }
+  .sat-nav { padding-block: 0.25rem }
+  .move { padding-block: 0.4rem }
+  .pointer { width: 1.6rem; height: 1.6rem }
+}

@@ -4,6 +4,7 @@ import widgets/shortcuts { Command, KeyCaps }
 import ../../share/roundabout { Move }
 import ../../src/watching { Car, RaceView }
 import ./advice
+import ./drivers_panel { RivalsFibs }
 import ./symbols { exit_icon, move_icon }
 
 pub type Control = steer(Move) | seal
@@ -19,6 +20,7 @@ pub view TurnPanel(race: RaceView, car: Car, intended: Move?, on.use: Control) {
   <section class="card stack turn">
     <SatNav car={car}/>
     <hgroup aria-live="polite"><Prompt race={race} car={car}/></hgroup>
+    <RivalsFibs race={race}/>
     <div class="moves" role="group" aria-label="Your moves">
       for move in Move.all key move {
         <MoveButton

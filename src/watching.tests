@@ -108,6 +108,16 @@ test "with no fibs left, a driver can only seal what they signaled, even by the 
   })
 }
 
+test "the move that's picked still shows its key" {
+  play(() => {
+    (code, back, _) = started_pair(joined("ann"), joined("bo"))
+    tab = back.open_tab("/races/{code}")
+    tap(tab, "Stay in lane")
+    expect tab.texts(css(".move[aria-pressed=true] .key")) == ["2"]
+    expect tab.bounding_boxes(css(".move .key")).size == 3
+  })
+}
+
 test "the keys rest while the rules are open, and work again once they're closed" {
   play(() => {
     (code, back, front) = started_pair(joined("ann"), joined("bo"))

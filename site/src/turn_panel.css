@@ -14,7 +14,7 @@ h2 { font-size: 1.2rem }
 .move[aria-pressed=true] { background: var(--amber); color: #14171c; opacity: 1 }
 .move.fib[aria-pressed=true] { background: var(--fib); color: white }
 .move .key { position: absolute; top: 0.3rem; left: 0.4rem }
-.move[aria-pressed=true] .key { display: none }
+.move[aria-pressed=true] .key :global(kbd) { border-color: currentColor; background: none; color: inherit }
 .pointer { width: 2rem; height: 2rem; color: inherit }
 .move[aria-pressed=true] .pointer { fill: currentColor }
 .about { display: grid; font-size: 0.78rem; font-weight: 400 }

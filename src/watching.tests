@@ -399,6 +399,7 @@ test "on a phone, a driver in a race of six sees the board, their moves and each
 
     for driver in drivers { driver.send(Server.driving.signal(code, 3, :stay)) }
     tab = drivers[0].open_tab("/races/{code}")
+    expect not tab.is_visible(css(".rivals"))
     tab.resize(390, 800)
     expect tab.texts(css(".rivals small"))[..4] == ["Bo", "Cy", "Di", "Ed"]
     left = [1, 2, 3, 4, 5].map(n => tab.count(css(".rivals li:nth-child({n}) .token:not(.spent)")))

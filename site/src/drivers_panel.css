@@ -18,3 +18,8 @@
 .rivals small { grid-column: span 2; overflow: hidden; font-size: 0.75rem; font-weight: 600; line-height: 1.25; text-overflow: ellipsis; white-space: nowrap }
 .rivals .fibs { gap: 0.1rem }
 .rivals .token { width: 0.95rem; height: 0.95rem }
+
+/* Beside the board, the list of drivers is in sight. */
+@media (min-width: 56rem) {
+  .rivals { display: none }
+}

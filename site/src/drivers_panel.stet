@@ -34,7 +34,7 @@ view DriverRow(car: Car, stage: Stage) {
 
 // On a phone the list of drivers is out of sight, so this goes beside the moves.
 pub view RivalsFibs(race: RaceView) {
-  <ul class="rivals narrow-only" aria-label="Your rivals’ fibs">
+  <ul class="rivals" aria-label="Your rivals’ fibs">
     for car in race.cars if not car.is_mine {
       <li><small>{car.name}</small><CarIcon paint={car.paint}/><Fibs car={car}/></li>
     }

@@ -3,6 +3,7 @@
 import calls
 import server/backend { User }
 import server/private_rows { Private }
+import ../share/lengths { Length }
 import ../share/roundabout { Exit, Move }
 import ./playing { Choice }
 import ./race { Race, robot_owner }
@@ -19,6 +20,8 @@ pub fn race(db: State, code: Str) -> Race {
   db.races.get(code)
     else fail calls.not_found("There’s no race with that code. It may have been called off.")
 }
+
+pub fn length_of(db: State, code: Str) -> Length { db.cups.get(code)?.length else :single }
 
 // A race that hasn't started.
 pub fn lobby(db: State, code: Str) -> Race {

@@ -2,8 +2,10 @@
 import calls { Seen }
 import server/backend { Now, User }
 import ../share/cars { Paint }
+import ../share/lengths { Length }
 import ./access
 import ./account
+import ./cup { Cup }
 import ./race { Driver, Race }
 import ./state { State, max_races_a_day }
 
@@ -45,6 +47,19 @@ fn open_race(user: User, edit db: State, now: Moment) -> Text {
   })
 
   code
+}
+
+export mutation set_length(user: User, edit db: State, code: Text, length: Length) {
+  _ = access.hosted_lobby(db, user, code)
+  save_length(edit db, code, length)
+}
+
+fn save_length(edit db: State, code: Str, length: Length) {
+  if length is :single {
+    db.cups.remove(code)
+  } else if db.cups.get(code)?.length != length {
+    db.cups.put(code, Cup { length, races: [code] })
+  }
 }
 
 // Joining a race that you're already in does nothing.
@@ -118,4 +133,5 @@ fn give_up_seat(edit race: Race, seat: Int) {
 export mutation call_off(user: User, edit db: State, code: Text) {
   _ = access.hosted_lobby(db, user, code)
   db.races.remove(code)
+  db.cups.remove(code)
 }

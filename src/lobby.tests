@@ -4,7 +4,7 @@ import server/scenarios { TestClient, anonymous, becomes_true, kill, wait }
 import ./account { join_by_form, joined }
 import ./garage
 import ./main { play }
-import ./starting { started }
+import ./starting { gathered, started }
 import ./towing
 import ./watching
 
@@ -155,7 +155,41 @@ test "if a rematch is called off, asking again opens another" {
   })
 }
 
+test "only the host picks a cup, and only until the start" {
+  play(() => {
+    (ann, bo) = (joined("ann"), joined("bo"))
+    code = gathered([copy ann, copy bo])
+    expect bo.send(Server.watching.show(code)).length is :single
+    for length in [Length.five, :five, :single, :three] {
+      ann.send(Server.lobby.set_length(code, length))
+      expect bo.send(Server.watching.show(code)).length == length
+    }
+
+    change = Server.lobby.set_length(code, each(Length.single, Length.five))
+    expect bo.send(change) fails e and e.message == "Only the host can do that."
+    ann.send(Server.starting.start(code))
+    expect ann.send(change) fails e and e.message == "That race has already started."
+    expect bo.send(Server.watching.show(code)).length is :three
+  })
+}
+
 // ## Through the page
+
+test "the host picks a cup, which a guest sees and can't change" with test_tabs {
+  play(() => {
+    (ann, bo) = (joined("ann"), joined("bo"))
+    code = gathered([copy ann, copy bo])
+    (host_tab, guest) = (ann.open_tab("/races/{code}"), bo.open_tab("/races/{code}"))
+    expect host_tab.texts(css("[aria-pressed=true]")) == ["Single race"]
+    host_tab.click("Cup of three")
+    expect becomes_true(2s, () => guest.texts(css(".length")) == ["Cup of three"])
+    expect host_tab.texts(css("[aria-pressed=true]")) == ["Cup of three"]
+    expect not guest.is_visible("Cup of five")
+
+    for label in ["Call off", "Call it off"] { host_tab.click(label) }
+    expect host_tab.address() == "/"
+  })
+}
 
 test "a newcomer hosts a race, and a sign-out clears every tab" with test_tabs {
   play(() => {

@@ -2,6 +2,7 @@
 // has each route prove that it passes.
 import server/private_rows { Private }
 import ../share/roundabout { Move }
+import ./fair_cup
 import ./fair_moves
 import ./fair_play
 import ./race { Race, robot_owner }
@@ -45,6 +46,7 @@ pub fn broken_rule(before: State, after: State, caller: Str, time: Moment) -> Li
   broken_for_drivers(before, after, caller, time)
     else broken_for_rounds(before, after)
     else broken_for_secrets(before, after, caller)
+    else broken_for_cups(before, after, caller)
 }
 
 // What one person may do to another's car.
@@ -190,6 +192,17 @@ pub fn broken_for_secrets(before: State, after: State, caller: Str) -> Literal? 
     return "no move is sealed that leaves the road, or is a third fib"
   }
 
+  none
+}
+
+// How a cup is set up, and goes from race to race.
+pub fn broken_for_cups(before: State, after: State, caller: Str) -> Literal? {
+  host_picks = after.cups.all_changes(before.cups, (code, was, now) => {
+    lobby = if before.races.has(code) { before.races.get(code) } else { after.races.get(code) }
+    fair_cup.length_is_fair(code, was, now, lobby, caller)
+  })
+
+  if not host_picks { return "only the host picks a cup, and it's fixed at the start" }
   none
 }
 

@@ -5,6 +5,7 @@ import server/private_rows { Private }
 import server/saved_state
 import server/store
 import ../share/roundabout { Exit, Move }
+import ./cup { Cup }
 import ./race { Race }
 import ./roles { Role }
 import ./rulebook
@@ -29,6 +30,7 @@ pub type State {
   // By user id. Show these to others, and not email addresses.
   pub names: store.Table<Text, UserName> = store.Table(),
   pub races: store.Table<Text, Race, store.InMemory, RaceIndexes> = store.Table(),  // by code
+  pub cups: store.Table<Text, Cup> = store.Table(),  // by the first race's code
 
   // By the race's code and the driver's seat.
   exits: store.Table<(Text, Int), Private<Exit>> = store.Table(),
@@ -102,7 +104,7 @@ pub State is saved_state.Stored {
   // This runs after every change, whichever mutation, job or sign-up made it. If a rule is broken,
   // nothing is saved. state.tests breaks each of them on purpose.
   fn rules(before: State, after: State, edit tx: saved_state.Tx) {
-    State { names, races, exits: _, moves: _ } = after
+    State { names, races, cups: _, exits: _, moves: _ } = after
 
     only_own_name = names.all_changes(before.names, (member_id, _, _) => member_id == tx.user_id)
     tx.guard_rule(

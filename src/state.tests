@@ -1,6 +1,7 @@
 // These tests break each rule in `State.rules` on purpose. The mutations never do, so nothing else
 // would notice if a rule were weakened or removed.
 import ../share/cars { Paint, Place }
+import ../share/lengths { Length }
 import ../share/roundabout { Move, Space }
 import ../share/traffic { Outcome, Turn }
 import ./playing { Choice, play_round }
@@ -642,4 +643,23 @@ test "a race that's under way waits for a person, and never for a robot" {
   })
 
   expect unsignaled.contains(rule)
+}
+
+// ## Cups
+
+fn pick(edit db: State, length: Length) { db.cups.put("R", Cup { length, races: ["R"] }) }
+
+test "only the host picks a cup, and it's fixed at the start" {
+  rule = "only the host picks a cup"
+  expect broken_by("ann", in_lobby(), db => pick(edit db, :three)) == ""
+  expect broken_by("bo", in_lobby(), db => pick(edit db, :three)).contains(rule)
+  expect broken_by("ann", on_the_road(), db => pick(edit db, :three)).contains(rule)
+  expect broken_by("ann", State {}, db => pick(edit db, :three)).contains(rule)
+  head_start = Cup { length: :three, races: ["Q", "R"] }
+  expect broken_by("ann", in_lobby(), db => db.cups.put("R", head_start)).contains(rule)
+
+  var before = on_the_road()
+  pick(edit before, :three)
+  expect broken_by("ann", before, db => pick(edit db, :five)).contains(rule)
+  expect broken_by("ann", before, db => db.cups.remove("R")).contains(rule)
 }

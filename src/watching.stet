@@ -2,6 +2,7 @@
 import calls
 import server/backend { User }
 import ../share/cars { FibCount, Paint, Place, max_fibs }
+import ../share/lengths { Length }
 import ../share/roundabout { Exit, Move }
 import ../share/stages { Stage }
 import ../share/traffic { Turn }
@@ -28,6 +29,7 @@ pub data Car {
 pub data RaceView {
   code: Text,
   host_name: Text,
+  length: Length,
   stage: Stage,
   round: Int,
   cars: List<Car>,
@@ -56,6 +58,7 @@ export query show(user: User, db: State, code: Text) -> RaceView {
   RaceView {
     code,
     host_name: names[race.host_seat()],
+    length: access.length_of(db, code),
     stage: race.stage(),
     round: race.round(),
     cars,

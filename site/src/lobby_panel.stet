@@ -7,6 +7,7 @@ import router
 import widgets/dialog
 import widgets/toasts
 import ../../share/cars { max_cars, min_cars }
+import ../../share/lengths { Length }
 import ../../src/lobby { Entrant }
 import ../../src/starting
 import ../../src/watching { Car, RaceView }
@@ -23,7 +24,13 @@ pub view LobbyPanel(race: RaceView) {
         <EntryRow code={race.code} car={car} may_remove={@is_host and not car.is_host}/>
       }
     </ul>
-    if @is_host { <HostButtons race={race}/> } else { <GuestButtons race={race}/> }
+    if @is_host {
+      <LengthPicker race={race}/>
+      <HostButtons race={race}/>
+    } else {
+      <p class="length" role="status"><Icon name={icons.trophy}/>{race.length.title}</p>
+      <GuestButtons race={race}/>
+    }
   </section>
 }
 
@@ -73,6 +80,19 @@ view EntryRow(code: Text, car: Car, may_remove: Bool) {
       </button>
     }
   </li>
+}
+
+view LengthPicker(race: RaceView) {
+  <div class="segmented" role="group" aria-label="How many races">
+    for length in Length.all key length {
+      <button
+        aria-pressed={length == race.length}
+        on.click={await Server.lobby.set_length(race.code, length)}
+      >
+        {length.title}
+      </button>
+    }
+  </div>
 }
 
 view HostButtons(race: RaceView) {

@@ -22,6 +22,7 @@ fn told(rounds: Int, cars: List<Car>) -> Text {
   race = RaceView {
     code: "R",
     host_name: "Ann",
+    length: :single,
     stage: :finished,
     round: rounds + 1,
     cars,

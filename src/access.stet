@@ -5,6 +5,7 @@ import server/backend { User }
 import server/private_rows { Private }
 import ../share/lengths { Length }
 import ../share/roundabout { Exit, Move }
+import ./cup { Series }
 import ./playing { Choice }
 import ./race { Race, robot_owner }
 import ./sealed_play { holds }
@@ -22,6 +23,13 @@ pub fn race(db: State, code: Str) -> Race {
 }
 
 pub fn length_of(db: State, code: Str) -> Length { db.cups.get(code)?.length else :single }
+
+// The cup that this race belongs to, once that has started.
+pub fn series(db: State, code: Str) -> Series? {
+  cup = try db.cups.get(code)
+  first = race(db, code)
+  if first.has_started { Series { code, cup, first } } else { none }
+}
 
 // A race that hasn't started.
 pub fn lobby(db: State, code: Str) -> Race {

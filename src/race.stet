@@ -125,6 +125,10 @@ pub fn Race.seat_of(self, user_id: Str) -> Int? {
 
 pub fn Race.host_seat(self) -> Int { @seat_of(@host_id) else panic("the host can't leave") }
 
+pub fn Race.seat_with(self, paint: Paint) -> Int {
+  @drivers.find_where(driver => driver.paint == paint) else panic("a car keeps its paint")
+}
+
 // What the race's screen calls each car, by seat. A name that's shared is followed by the paint.
 pub fn Race.shown_names(self) -> List<Text> {
   keys = @drivers.map(driver => unicode.name_key(driver.name))

@@ -7,6 +7,7 @@ import ../share/roundabout { Exit, Move }
 import ../share/stages { Stage }
 import ../share/traffic { Turn }
 import ./access
+import ./cup_view { CupView }
 import ./race { Driver, Race }
 import ./state { State }
 
@@ -36,6 +37,7 @@ pub data RaceView {
   history: List<List<Turn?>>,  // by round, and then in the order of `cars`
   my_sealed_move: Move?,
   has_rematch: Bool,
+  cup: CupView?,  // none in the lobby, and for a single race
 }
 
 // Returns the code as it's properly written.
@@ -65,6 +67,7 @@ export query show(user: User, db: State, code: Text) -> RaceView {
     history: race.history,
     my_sealed_move: sealed_move(user, db, code, race),
     has_rematch: access.open_rematch(db, race) is not none,
+    cup: access.series(db, code).map(series => cup_view.shown_cup(user, db, code, series)),
   }
 }
 

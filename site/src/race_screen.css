@@ -3,6 +3,9 @@
 .panels { display: contents }
 h1 { overflow-wrap: anywhere }
 
+.track { position: relative }
+.race-number { position: absolute; top: 0.5rem; left: 0.5rem; margin: 0; padding: 0.1rem 0.7rem; border-radius: 1rem; background: #ffd43b; color: #14171c; font-size: 0.9rem; font-weight: 750 }
+
 /* On a wide screen the board fills the window's height, and stays put while the panels scroll. */
 @media (min-width: 56rem) {
   .race { display: grid; grid-template-columns: minmax(20rem, calc(100dvh - var(--look-bars) - 2rem)) 27rem; align-items: start; align-content: start; gap: 1.25rem; justify-content: center; max-width: none; padding: 1rem }

@@ -4,6 +4,7 @@ import widgets/shortcuts
 import ../../share/cars { max_cars }
 import ../../src/watching { RaceView }
 import ./board { Board, IslandText, Options }
+import ./cup_panel { CupPanel, race_title }
 import ./drivers_panel { DriversPanel }
 import ./layout { Shell }
 import ./lobby_panel { LobbyPanel }
@@ -13,9 +14,11 @@ import ./result_panel { ResultPanel }
 import ./roadside { RetireButton, TowTruck }
 import ./turn_panel { Control, TurnPanel, commands }
 import ./wheel { wheel }
+import ./words
 
 view RaceScreen(code: Text) at "/races/{code}" in Shell {
   live race = await Server.watching.show(code)
+  live title = words.title(@race.host_name, @race.length)
   live my_car = @race.cars.first_where(car => car.is_mine)
   live is_driving = @race.stage is not :finished and @my_car?.place is some(:on(_))
   live steering = wheel(@race)
@@ -54,7 +57,7 @@ view RaceScreen(code: Text) at "/races/{code}" in Shell {
     use(control)
   }
 
-  <title>"{@race.host_name}’s race"</title>
+  <title>{@title}</title>
   <main class="race" on.mount={document.on_keydown(key => hear(key))}>
     <div class="track" id="track">
       <Board pieces={@shown} scene="{@race.round} {@replayed else 0}" my_exit={@my_car?.exit}>
@@ -67,9 +70,10 @@ view RaceScreen(code: Text) at "/races/{code}" in Shell {
           }
         }
       </Board>
+      if @race.cup is some(cup) { <p class="race-number">{race_title(@race, cup)}</p> }
     </div>
     <div class="panels">
-      <h1 class.sr-only={@race.stage is not :lobby}>"{@race.host_name}’s race"</h1>
+      <h1 class.sr-only={@race.stage is not :lobby}>{@title}</h1>
       if @race.stage is :lobby {
         <LobbyPanel race={@race}/>
       } else {
@@ -87,7 +91,10 @@ view RaceScreen(code: Text) at "/races/{code}" in Shell {
             }
           </p>
         }
-        <DriversPanel race={@race}/>
+        // The table matters most once the race is over, and the signals until then.
+        if @race.stage is not :finished { <DriversPanel race={@race}/> }
+        if @race.cup is some(cup) { <CupPanel race={@race} cup={cup}/> }
+        if @race.stage is :finished { <DriversPanel race={@race}/> }
         <LogPanel race={@race} on.replay={replay(value, value)}/>
         if @is_driving { <RetireButton code={code}/> }
       }

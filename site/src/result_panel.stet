@@ -4,6 +4,7 @@ import router
 import ../../share/stages { max_rounds }
 import ../../src/lobby
 import ../../src/watching { RaceView }
+import ./placings { Placings }
 import ./words
 
 pub view ResultPanel(race: RaceView, on.replay) {
@@ -28,6 +29,7 @@ pub view ResultPanel(race: RaceView, on.replay) {
         <button on.click={on.replay()}><Icon name={icons.play}/>"Watch the replay"</button>
       }
     </div>
+    if race.cup is some(cup) { <Placings race={race} scores={cup.scores}/> }
   </section>
 }
 

@@ -29,6 +29,7 @@ fn told(rounds: Int, cars: List<Car>) -> Text {
     history: List.filled(rounds, []),
     my_sealed_move: none,
     has_rematch: false,
+    cup: none,
   }
 
   "{headline(race)} {explanation(race)}"

@@ -1,4 +1,9 @@
 // Small pieces of English.
+import ../../share/lengths { Length }
+
+pub fn title(host_name: Str, length: Length) -> Text {
+  if length is :single { "{host_name}’s race" } else { "{host_name}’s cup" }
+}
 
 // As in "Ann, Bo and Cy".
 pub fn listed(names: [Text]) -> Text {

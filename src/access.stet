@@ -22,13 +22,30 @@ pub fn race(db: State, code: Str) -> Race {
     else fail calls.not_found("There’s no race with that code. It may have been called off.")
 }
 
-pub fn length_of(db: State, code: Str) -> Length { db.cups.get(code)?.length else :single }
+// The code of the first race in this one's cup. A single race is its own first.
+fn first_code(db: State, code: Str) -> Text { race(db, code).first_of_cup else Text(code) }
+
+pub fn length_of(db: State, code: Str) -> Length {
+  db.cups.get(first_code(db, code))?.length else :single
+}
 
 // The cup that this race belongs to, once that has started.
 pub fn series(db: State, code: Str) -> Series? {
-  cup = try db.cups.get(code)
-  first = race(db, code)
-  if first.has_started { Series { code, cup, first } } else { none }
+  key = first_code(db, code)
+  cup = try db.cups.get(key)
+  first = race(db, key)
+  if not first.has_started { return none }
+  Series { code: key, cup, first, latest: race(db, cup.latest_code()) }
+}
+
+// A cup that the user is in, and that's waiting to go on from this race.
+pub fn between_races(db: State, user: User, code: Str) -> Series {
+  found = series(db, code) else fail calls.invalid("There’s no cup under way here.")
+  if found.first.seat_of(user.id) is none { fail calls.forbidden("You aren’t in this cup.") }
+  if found.is_over() { fail calls.invalid("The cup is over.") }
+  if code != found.cup.latest_code() { fail calls.invalid("The next race has already started.") }
+  if found.latest.stage() is not :finished { fail calls.invalid("This race isn’t over yet.") }
+  found
 }
 
 // A race that hasn't started.

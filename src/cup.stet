@@ -1,13 +1,31 @@
 // A cup as it's saved, under the code of its first race. Anyone who has a code may know all of this.
 import ../share/lengths { Length }
-import ./race { Race }
+import ./race { Driver, Race }
+
+// Who has said "Ready" for the next race, by user id. It begins when the first of them does.
+pub data RollCall { began: Moment, ready: List<Text> }
 
 // A single race has none.
 pub data Cup {
   length: Length,
   races: List<Text>,  // the codes of those so far, from the first
+  roll_call: RollCall? = none,
 }
+
+pub fn Cup.latest_code(self) -> Text { @races.last() else panic("a cup lists its first race") }
 
 // A cup that has started, with the code that it's saved under. The drivers of its first race are
 // its field.
-pub data Series { code: Text, cup: Cup, first: Race }
+pub data Series { code: Text, cup: Cup, first: Race, latest: Race }
+
+pub fn Series.is_over(self) -> Bool {
+  @latest.stage() is :finished and @cup.races.size >= @cup.length.races
+}
+
+pub fn Series.is_ready(self, driver: Driver) -> Bool {
+  id = driver.user_id else return true
+  @cup.roll_call is some(roll_call) and roll_call.ready.has(id)
+}
+
+pub fn Series.starters(self) -> List<Driver> { @first.drivers.filter(driver => @is_ready(driver)) }
+pub fn Series.missing(self) -> List<Driver> { @first.drivers.filter(driver => not @is_ready(driver)) }

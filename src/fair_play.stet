@@ -4,9 +4,10 @@ import ../share/roundabout { Move }
 import ./race { Driver, Race }
 import ./sound_race { all_have_signaled, is_awaited, is_under_way }
 
+// fair_cup.stet says who is in a cup's later races, and who may start one.
 pub fn opens_with_host_alone(old_race: Race?, new_race: Race?) -> Bool {
   (none, some(now)) = (old_race, new_race) else return true
-  now.drivers.size == 1
+  now.drivers.size == 1 or now.first_of_cup is not none
 }
 
 pub fn call_off_is_allowed(old_race: Race?, new_race: Race?, user_id: Str) -> Bool {
@@ -31,7 +32,8 @@ pub fn entries_are_allowed(was: Race, now: Race, user_id: Str) -> Bool {
 
 pub fn start_is_allowed(old_race: Race?, new_race: Race?, user_id: Str) -> Bool {
   if old_race?.has_started == true or new_race?.has_started != true { return true }
-  old_race?.host_id == user_id and (new_race?.drivers.size else 0) >= 2
+  is_later_race = old_race is none and new_race?.first_of_cup is not none
+  (is_later_race or old_race?.host_id == user_id) and (new_race?.drivers.size else 0) >= 2
 }
 
 pub fn keeps_its_drivers(old_race: Race?, new_race: Race?) -> Bool {

@@ -21,6 +21,19 @@ fn random_code() -> Text {
   code
 }
 
+pub fn unused_code(db: State) -> Text {
+  claim result.size == code_length and db.races.row(result) is none
+
+  var code = random_code()
+  while db.races.has(code) {
+    invariant code.size == code_length
+
+    code = random_code()
+  }
+
+  code
+}
+
 // Opens a race with the user as its host and first driver, and returns its code.
 export mutation host(user: User, edit db: State, now: Now) -> Text { open_race(user, edit db, now) }
 
@@ -31,13 +44,7 @@ fn open_race(user: User, edit db: State, now: Moment) -> Text {
     )
   }
 
-  var code = random_code()
-  while db.races.has(code) {
-    invariant code.size == code_length
-
-    code = random_code()
-  }
-
+  code = unused_code(db)
   driver = Driver { user_id: user.id, name: account.name_of(db, user.id), paint: :red }
   db.races.insert(code, Race {
     host_id: user.id,

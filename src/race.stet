@@ -42,9 +42,15 @@ pub data Race {
   waiting_since: Moment,            // when the current stage began
   rematch: Text? = none,            // the code of the race that follows this one
   tow_call: TowCall? = none,        // the latest of the current stage, which may have lapsed
+
+  // In a cup's later races, the code of its first. Their host is the cup's, who may be sitting out.
+  first_of_cup: Text? = none,
 }
 
 pub fn Race.round(self) -> Int { @history.size + 1 }
+
+// A cup's later races are started as they're opened, and have no lobby.
+pub fn Race.is_later_race(self) -> Bool { @first_of_cup is not none }
 
 // The stage isn't saved, so it can't disagree with the drivers.
 pub fn Race.stage(self) -> Stage {

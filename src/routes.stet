@@ -7,6 +7,7 @@ import ./account_mail
 import ./driving
 import ./garage
 import ./lobby
+import ./next_race
 import ./people
 import ./reset
 import ./starting
@@ -28,6 +29,7 @@ pub fn add(edit router: backend.Router) {
   driving.add_routes(edit router)
   garage.add_routes(edit router)
   lobby.add_routes(edit router)
+  next_race.add_routes(edit router)
   people.add_routes(edit router)
   reset.add_routes(edit router)
   starting.add_routes(edit router)

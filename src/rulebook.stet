@@ -2,6 +2,7 @@
 // has each route prove that it passes.
 import server/private_rows { Private }
 import ../share/roundabout { Move }
+import ./cup { Cup }
 import ./fair_cup
 import ./fair_moves
 import ./fair_play
@@ -11,9 +12,13 @@ import ./state { State }
 
 // Who may settle something, and that it then stays settled. Returns the first rule that's broken.
 pub fn broken_lock(before: State, after: State, caller: Str) -> Literal? {
-  hosts_own = after.races.all_new_values(before.races, race => race.host_id, id => id == caller)
-    and all_edits(before, after, (was, now) => now.host_id == was.host_id)
-  if not hosts_own { return "a race's host is whoever opened it" }
+  hosts_own = after.races.all_changes(before.races, (_, old_race, new_race) => {
+    now = new_race else return true
+    was = old_race else return now.host_id == caller or now.first_of_cup is not none
+    now.host_id == was.host_id and now.first_of_cup == was.first_of_cup
+  })
+
+  if not hosts_own { return "a race's host is whoever opened it or its cup, and neither changes" }
 
   host_starts = after.races.all_changes(before.races, (_, was, now) => {
     fair_play.start_is_allowed(was, now, caller)
@@ -46,7 +51,7 @@ pub fn broken_rule(before: State, after: State, caller: Str, time: Moment) -> Li
   broken_for_drivers(before, after, caller, time)
     else broken_for_rounds(before, after)
     else broken_for_secrets(before, after, caller)
-    else broken_for_cups(before, after, caller)
+    else broken_for_cups(before, after, caller, time)
 }
 
 // What one person may do to another's car.
@@ -196,14 +201,53 @@ pub fn broken_for_secrets(before: State, after: State, caller: Str) -> Literal? 
 }
 
 // How a cup is set up, and goes from race to race.
-pub fn broken_for_cups(before: State, after: State, caller: Str) -> Literal? {
+pub fn broken_for_cups(before: State, after: State, caller: Str, time: Moment) -> Literal? {
   host_picks = after.cups.all_changes(before.cups, (code, was, now) => {
     lobby = if before.races.has(code) { before.races.get(code) } else { after.races.get(code) }
     fair_cup.length_is_fair(code, was, now, lobby, caller)
   })
 
   if not host_picks { return "only the host picks a cup, and it's fixed at the start" }
+
+  between_races = all_cup_edits(before, after, (code, was, now) => {
+    now == was or fair_cup.is_open_to(before, code, was, caller)
+  })
+
+  if not between_races { return "a cup moves on only between its races, and only by its field" }
+
+  if not all_cup_edits(before, after, (_, was, now) => fair_cup.roll_call_is_fair(was, now, caller, time)) {
+    return "people say Ready for themselves, for good, and the first of them starts the countdown"
+  }
+
+  one_by_one = all_cup_edits(before, after, (code, was, now) => {
+    fair_cup.races_only_grow(before, after, code, was, now)
+  })
+
+  if not one_by_one { return "a cup keeps its races, and gains one new race at a time" }
+
+  fair_entries = all_cup_edits(before, after, (code, was, now) => {
+    fair_cup.entries_are_fair(before, after, code, was, now, caller, time)
+  })
+
+  if not fair_entries {
+    return "a later race has those who are ready, and leaves nobody out until the countdown is over"
+  }
+
+  afresh = after.races.all_changes(before.races, (code, old_race, new_race) => {
+    (none, some(now)) = (old_race, new_race) else return true
+    fair_cup.later_race_is_fair(before, after, code, now, time)
+  })
+
+  if not afresh { return "a later race is its cup's next, and starts as any race does" }
   none
+}
+
+// Tests each cup that a change has edited, unless that was to pick another length.
+fn all_cup_edits(before: State, after: State, is_fair: fn(Str, Cup, Cup) -> Bool) -> Bool {
+  after.cups.all_changes(before.cups, (code, old_cup, new_cup) => match (old_cup, new_cup) {
+    (some(was), some(now)) if now.length == was.length => is_fair(code, was, now)
+    else => true
+  })
 }
 
 // Tests each race that a change has edited, and not those that it has added or removed.

@@ -3,8 +3,9 @@ import ./race { Driver, Race }
 
 pub fn has_at_most_six_cars(race: Race) -> Bool { race.drivers.size <= 6 }
 
+// A cup's host may sit out its later races.
 pub fn host_drives(race: Race) -> Bool {
-  race.drivers.any(driver => driver.user_id == race.host_id)
+  race.first_of_cup is not none or race.drivers.any(driver => driver.user_id == race.host_id)
 }
 
 // A call finds its seat by the user or by the paint, so a second match would be out of reach.

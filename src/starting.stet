@@ -21,19 +21,28 @@ export mutation start(user: User, edit db: State, now: Now, code: Text) {
   }
 
   shift = Random.below(car_count)
-  spec parked = race
-  for seat in 0..car_count {
-    invariant race == Race { ..parked, drivers: race.drivers } and race.drivers.size == car_count
-    invariant every other in seat..car_count { race.drivers[other] == parked.drivers[other] }
+  line_up(edit db, code, edit race, List.filled_by(car_count, seat => (seat + shift) % car_count))
+  referee.carry_on(user, edit db, code, race, now)
+}
+
+// Puts each seat's car in its place on the grid, and deals it an exit. The referee saves the race.
+pub fn line_up(edit db: State, code: Str, edit race: Race, places: [Int]) {
+  require places.size == race.drivers.size
+
+  spec parked = old race
+
+  for seat in 0..places.size {
+    invariant race == Race { ..parked, drivers: race.drivers } and race.drivers.size == places.size
+    invariant every other in seat..places.size { race.drivers[other] == parked.drivers[other] }
     invariant every done in 0..seat {
       acts.is_lined_up(parked.drivers[done], race.drivers[done])
         and race.drivers[done].place is :on(:outer(number))
-        and number == (done + shift) % car_count + 1
+        and number == places[done] + 1
     }
 
     invariant has_dealt(old db, db, code, parked, seat)
 
-    space = grid.starting_space((seat + shift) % car_count)
+    space = grid.starting_space(places[seat])
     race.drivers[seat].place = :on(:outer(space))
 
     // Each exit is drawn by itself, so that a driver's own says nothing about the others'.
@@ -43,7 +52,6 @@ export mutation start(user: User, edit db: State, now: Now, code: Text) {
   }
 
   race.has_started = true
-  referee.carry_on(user, edit db, code, race, now)
 }
 
 // Each seat before `end` has a new exit that's its driver's, and no other exit has changed.

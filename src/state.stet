@@ -19,7 +19,7 @@ pub data RaceIndexes { driver: store.Index<Text>, opened_by: store.Index<(Text, 
 
 pub RaceIndexes is store.Indexes<Text, Race> {
   fn add_keys(edit self, _code: Text, race: Race) {
-    @opened_by.add((race.host_id, race.opened))
+    if not race.is_later_race() { @opened_by.add((race.host_id, race.opened)) }
     for driver in race.drivers {
       if driver.user_id is some(id) { @driver.add(id) }
     }
@@ -70,7 +70,7 @@ pub fn State.swap_move(edit self, key: (Text, Int, Int), take move: Private<Move
 // Races are kept for good, so without this one account could fill the server.
 pub const max_races_a_day = 500
 
-// A race that was called off takes no room, and isn't counted.
+// A race that was called off takes no room, and isn't counted. Nor are a cup's later races.
 pub fn State.races_opened_in_last_day(self, host_id: Str, now: Moment) -> Int {
   @races.all_by(it => it.opened_by).under(host_id).after((host_id, now - 24h)).count()
 }
@@ -114,9 +114,11 @@ pub State is saved_state.Stored {
 
     within_quota = races.all_new_values(
       before.races,
-      race => race.opened,
-      opened => {
-        opened == tx.now and after.races_opened_in_last_day(tx.user_id, opened) <= max_races_a_day
+      race => (race.opened, race.is_later_race()),
+      ((opened, is_later_race)) => {
+        opened == tx.now
+          and (is_later_race
+            or after.races_opened_in_last_day(tx.user_id, opened) <= max_races_a_day)
       },
     )
 

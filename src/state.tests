@@ -4,6 +4,7 @@ import ../share/cars { Paint, Place }
 import ../share/lengths { Length }
 import ../share/roundabout { Move, Space }
 import ../share/traffic { Outcome, Turn }
+import ./cup { RollCall }
 import ./playing { Choice, play_round }
 import ./race { Driver, TowCall, robot_owner }
 
@@ -662,4 +663,112 @@ test "only the host picks a cup, and it's fixed at the start" {
   pick(edit before, :three)
   expect broken_by("ann", before, db => pick(edit db, :five)).contains(rule)
   expect broken_by("ann", before, db => db.cups.remove("R")).contains(rule)
+}
+
+const cy_driver = Driver { user_id: "cy", name: "Cy", paint: :white }
+
+// Ann, Bo and Cy have all retired from "R", the first of three races. These of them are ready.
+fn between_races(ready: List<Text>) -> State {
+  var db = on_the_road()
+  _ = db.races.update("R", race => {
+    race.drivers.push(cy_driver)
+    for edit driver in race.drivers { driver.place = :retired }
+  })
+
+  roll_call = if ready.is_empty() { none } else { some(RollCall { began: Moment.epoch(), ready }) }
+  db.cups.put("R", Cup { length: :three, races: ["R"], roll_call })
+  db
+}
+
+fn broken_by_roll_call(user_id: Str, before: State, began: Duration, ready: List<Text>) -> Text {
+  broken_by(user_id, before, later: 20s, db => {
+    _ = db.cups.update("R", cup => {
+      cup.roll_call = RollCall { began: Moment.epoch() + began, ready }
+    })
+  })
+}
+
+test "a cup moves on only between its races, and only by its field" {
+  rule = "only between its races"
+  expect broken_by_roll_call("di", between_races([]), 20s, ["di"]).contains(rule)
+
+  var under_way = on_the_road(), over = between_races([])
+  pick(edit under_way, :three)
+  expect broken_by_roll_call("bo", under_way, 20s, ["bo"]).contains(rule)
+  _ = over.cups.update("R", cup => { cup.races = ["P", "Q", "R"] })
+  expect broken_by_roll_call("bo", over, 20s, ["bo"]).contains(rule)
+}
+
+test "people say Ready for themselves, for good, and the first of them starts the countdown" {
+  (rule, nobody, bo) = ("say Ready for themselves", between_races([]), between_races(["bo"]))
+  expect broken_by_roll_call("bo", nobody, 20s, ["bo"]) == ""
+  expect broken_by_roll_call("bo", nobody, 0s, ["bo"]).contains(rule)
+  expect broken_by_roll_call("bo", nobody, 20s, []).contains(rule)
+  expect broken_by_roll_call("ann", nobody, 20s, ["ann", "bo"]).contains(rule)
+  expect broken_by_roll_call("cy", bo, 0s, ["bo", "cy"]) == ""
+  expect broken_by_roll_call("cy", bo, 20s, ["bo", "cy"]).contains(rule)
+  expect broken_by_roll_call("cy", bo, 0s, ["cy"]).contains(rule)
+  expect broken_by("bo", bo, db => pick(edit db, :three)).contains(rule)
+}
+
+// Starts the cup's second race, with those in these seats of the first.
+fn start_second(edit db: State, seats: [Int], later: Duration) {
+  first = db.races.get("R") else never
+  var race = Race { ..first, drivers: [], first_of_cup: "R" }
+  (race.opened, race.waiting_since) = (Moment.epoch() + later, Moment.epoch() + later)
+  for place, seat in seats {
+    race.drivers.push(Driver { ..first.drivers[seat], place: :on(:outer(place + 1)) })
+    db.exits.insert((new_code, place), Private(first.drivers[seat].owner(), Exit.zoo))
+  }
+
+  db.races.insert(new_code, race)
+  db.cups.put("R", Cup { length: :three, races: ["R", new_code] })
+}
+
+// Cy, who is the last to be ready, starts the second race and tampers with the tables.
+fn broken_in_second(tamper: fn(edit State)) -> Text {
+  broken_by("cy", between_races(["ann", "bo"]), later: 20s, db => {
+    start_second(edit db, [0, 1, 2], 20s)
+    tamper(edit db)
+  })
+}
+
+fn broken_in_second_race(tamper: fn(edit Race)) -> Text {
+  broken_in_second(db => { _ = db.races.update(new_code, race => tamper(edit race)) })
+}
+
+test "a cup keeps its races, and gains one new race at a time" {
+  expect broken_in_second(_ => {}) == ""
+  races: List<Text> = each([new_code], ["R", "R"], ["R", "Q"], ["R", "R", new_code])
+  expect broken_in_second(db => db.cups.put("R", Cup { length: :three, races }))
+    .contains("keeps its races")
+}
+
+test "a Ready doesn't carry over to the race after" {
+  stale = RollCall { began: Moment.epoch(), ready: ["cy"] }
+  expect broken_in_second(db => {
+    _ = db.cups.update("R", cup => { cup.roll_call = stale })
+  }).contains("say Ready for themselves")
+}
+
+test "a later race has just the field, with their own names and paints, once they're ready" {
+  rule = "has those who are ready"
+  expect broken_by("cy", between_races(["ann"]), db => start_second(edit db, [0, 1, 2], 0s))
+    .contains(rule)
+  expect broken_in_second_race(race => { race.drivers[1].name = "Ann" }).contains(rule)
+  expect broken_in_second_race(race => { race.drivers[1].paint = :pink }).contains(rule)
+  expect broken_in_second_race(race => add_robots(edit race, [:pink])).contains(rule)
+  expect broken_in_second_race(race => { race.host_id = "cy" }).contains(rule)
+}
+
+test "a later race is its cup's next, and starts as any race does" {
+  rule = "starts as any race does"
+  expect broken_in_second(db => { db.cups = between_races(["ann", "bo"]).cups }).contains(rule)
+  expect broken_in_second(db => db.exits.remove((new_code, 1))).contains(rule)
+  expect broken_in_second_race(race => { race.drivers[1].fibs_told = 1 }).contains(rule)
+  expect broken_in_second_race(race => { race.drivers[1].signal = :stay }).contains(rule)
+  expect broken_in_second_race(race => { race.drivers[2].place = :on(:inner(5)) }).contains(rule)
+  expect broken_in_second_race(race => { race.waiting_since = Moment.epoch() }).contains(rule)
+  expect broken_in_race("ann", in_lobby(), race => { race.first_of_cup = "Q" })
+    .contains("neither changes")
 }

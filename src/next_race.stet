@@ -1,0 +1,61 @@
+// What happens between a cup's races. Each call names the race that has just ended, so that one
+// from a screen that's behind isn't taken to be about a later one.
+import calls
+import server/backend { Now, User }
+import ../share/cars { min_cars }
+import ./access
+import ./cup { Cup, RollCall, Series }
+import ./cup_view
+import ./lobby
+import ./race { Driver, Race }
+import ./referee
+import ./starting
+import ./state { State }
+
+// Saying it again changes nothing. The last person to say it starts the next race.
+export mutation ready(user: User, edit db: State, now: Now, code: Text) {
+  var series = access.between_races(db, user, code)
+  var roll_call = series.cup.roll_call else RollCall { began: now, ready: [] }
+  if roll_call.ready.has(user.id) { return }
+  roll_call.ready.push(user.id)
+  series.cup.roll_call = roll_call
+  if series.missing().is_empty() {
+    start_next(user, edit db, series, now)
+  } else {
+    db.cups.put(series.code, series.cup)
+  }
+}
+
+fn start_next(user: User, edit db: State, series: Series, now: Moment) {
+  drivers =
+    series.starters().map(car => Driver { user_id: car.user_id, name: car.name, paint: car.paint })
+  if drivers.size < min_cars { fail calls.invalid("A race takes at least {min_cars} cars.") }
+
+  tallies = cup_view.table_of(db, series)
+  places = grid_places(drivers.map(driver => {
+    tallies.first_where(tally => tally.paint == driver.paint)?.total
+      else panic("the table has the whole field")
+  }))
+
+  code = lobby.unused_code(db)
+  var race = Race {
+    host_id: series.first.host_id,
+    opened: now,
+    drivers,
+    waiting_since: now,
+    first_of_cup: series.code,
+  }
+
+  db.races.insert(code, race)
+  db.cups.put(series.code, Cup { ..series.cup, races: series.cup.races + [code], roll_call: none })
+  starting.line_up(edit db, code, edit race, places)
+  referee.carry_on(user, edit db, code, race, now)
+}
+
+// Each seat's place on the grid, with the most points at the back and level cars in random order.
+fn grid_places(totals: [Int]) -> List<Int> {
+  var queue = List<Int>()
+  for seat in 0..totals.size { queue.insert(Random.below(seat + 1), seat) }
+  queue.sort_by(seat => -totals[seat])
+  List.filled_by(totals.size, seat => queue.find(seat) else panic("every seat is in the queue"))
+}

@@ -41,11 +41,15 @@ pub fn series(db: State, code: Str) -> Series? {
 // A cup that the user is in, and that's waiting to go on from this race.
 pub fn between_races(db: State, user: User, code: Str) -> Series {
   found = series(db, code) else fail calls.invalid("There’s no cup under way here.")
-  if found.first.seat_of(user.id) is none { fail calls.forbidden("You aren’t in this cup.") }
+  check_in_field(found, user)
   if found.is_over() { fail calls.invalid("The cup is over.") }
   if code != found.cup.latest_code() { fail calls.invalid("The next race has already started.") }
   if found.latest.stage() is not :finished { fail calls.invalid("This race isn’t over yet.") }
   found
+}
+
+fn check_in_field(found: Series, user: User) {
+  if found.first.seat_of(user.id) is none { fail calls.forbidden("You aren’t in this cup.") }
 }
 
 // A race that hasn't started.
@@ -60,12 +64,19 @@ pub fn hosted_lobby(db: State, user: User, code: Str) -> Race {
   lobby(db, code)
 }
 
-// A race that the user drove in, and that's over.
-pub fn finished_race(db: State, user: User, code: Str) -> Race {
+// A single race that the user drove in, or the last of a cup that they were in, once that's over.
+// It comes with its own code.
+pub fn finished_race(db: State, user: User, code: Str) -> (Text, Race) {
+  if series(db, code) is some(played) {
+    check_in_field(played, user)
+    if not played.is_over() { fail calls.invalid("The cup isn’t over yet.") }
+    return (played.cup.latest_code(), played.latest)
+  }
+
   found = race(db, code)
   if found.seat_of(user.id) is none { fail calls.forbidden("You didn’t drive in this race.") }
   if found.stage() is not :finished { fail calls.invalid("This race isn’t over yet.") }
-  found
+  (code, found)
 }
 
 // The code of the race that follows this one, for as long as it's taking entries.

@@ -13,6 +13,8 @@ pub data CupLine {
   is_mine: Bool,
   points: List<Int?>,  // by finished race, and none where it sat out
   total: Int,
+  wins: Int,
+  is_champion: Bool,
 }
 
 pub CupLine is fields.Fields
@@ -23,15 +25,17 @@ pub data CupView {
   number: Int,           // which of them this is, from 1
   scores: List<Score>,   // what this one gave each of its cars, once it's over
   lines: List<CupLine>,  // with the leader first
+  is_over: Bool,
 }
 
 pub fn shown_cup(user: User, db: State, code: Str, series: Series) -> CupView {
   names = series.first.shown_names()
+  tallies = table_of(db, series)
   CupView {
     races: series.cup.races,
     number: (series.cup.races.find(code) else panic("a cup lists its races")) + 1,
     scores: result_of(db, code) else [],
-    lines: table_of(db, series).map(tally => {
+    lines: tallies.map(tally => {
       seat = series.first.seat_with(tally.paint)
       CupLine {
         paint: tally.paint,
@@ -39,8 +43,11 @@ pub fn shown_cup(user: User, db: State, code: Str, series: Series) -> CupView {
         is_mine: series.first.drivers[seat].user_id == user.id,
         points: tally.points,
         total: tally.total,
+        wins: tally.wins,
+        is_champion: series.is_over() and scoring.is_on_top(tally, tallies),
       }
     }),
+    is_over: series.is_over(),
   }
 }
 

@@ -6,10 +6,11 @@ import ./account { joined }
 import ./driving { drive, my_car }
 import ./lobby
 import ./main { play }
-import ./race { quickest }
+import ./next_race { all_ready, all_retire }
+import ./race { quickest, race_home }
 import ./starting { gathered, rig_deal }
 import ./towing
-import ./watching
+import ./watching { tap }
 
 with scenarios, test_tabs
 
@@ -66,5 +67,46 @@ test "a cup's race shows the table, and its result says why each car placed wher
       "Retired.",
       "Took a wrong exit.",
     ]
+  })
+}
+
+test "the last result celebrates the champion, and any race's code leads to the others" {
+  set_time_limit(2m)
+  play(() => {
+    (ann, bo) = (joined("ann"), joined("bo"))
+    drivers = [copy ann, copy bo]
+    first = started_cup(drivers, :three)
+    race_home(first, bo, ann)
+    tab = ann.open_tab("/races/{first}")
+    expect tab.is_visible("bo wins!") and not tab.is_visible("Race again")
+    expect tab.count(css(".champion")) == 0
+    tab.close()
+
+    var last = copy first
+    for _ in 0..2 {
+      expect ann.send(Server.lobby.race_again(last)) fails e
+        and e.message == "The cup isn’t over yet."
+      last = all_ready(drivers, last)
+      expect ann.send(Server.lobby.race_again(first)) fails e and e.kind is :invalid
+      all_retire(drivers, last)
+    }
+
+    watcher = joined("di").open_tab("/races/{last}")
+    expect watcher.is_visible("bo wins the cup!") and not watcher.is_visible("Race again")
+    expect table_on(watcher) == ["bo 3 0 0 3", "ann 0 0 0 0"]
+    tap(watcher, "Race 1")
+    expect watcher.is_visible("Race 1 of 3") and watcher.count(css(".champion")) == 0
+    watcher.click("Watch the replay")
+    expect watcher.texts(css(".island-text text")) == ["Round", "1", "Replay"]
+    tap(watcher, "Race 2")
+    expect watcher.is_visible("Race 2 of 3")
+
+    champion = bo.open_tab("/races/{last}")
+    expect champion.is_visible("You win the cup!")
+    tap(champion, "Race again")
+    expect champion.texts(css("[aria-pressed=true]")) == ["Cup of three"]
+
+    // Whichever of its races is named, a cup has one rematch.
+    expect "/races/{ann.send(Server.lobby.race_again(first))}" == champion.address()
   })
 }

@@ -82,15 +82,15 @@ fn enter(user: User, edit db: State, code: Str) {
 
 // The first driver to ask hosts the next race, and the others join it. Returns its code.
 export mutation race_again(user: User, edit db: State, now: Now, code: Text) -> Text {
-  var race = access.finished_race(db, user, code)
+  (last_code, race) = access.finished_race(db, user, code)
   if access.open_rematch(db, race) is some(next) {
     enter(user, edit db, next)
     return next
   }
 
   next = open_race(user, edit db, now)
-  race.rematch = next
-  db.races.put(code, race)
+  save_length(edit db, next, access.length_of(db, code))
+  db.races.put(last_code, Race { ..race, rematch: next })
   next
 }
 

@@ -7,3 +7,7 @@ h2 { font-size: 1.2rem }
 .driver { display: flex; align-items: center; gap: 0.4rem; overflow-wrap: anywhere }
 .driver :global(.car-icon) { width: 1.8em }
 .mine { font-weight: 700 }
+
+nav { --gap: 0.3rem }
+nav a { padding-inline: 0.5rem }
+nav a[aria-current] { background: #ffd43b; color: #14171c }

@@ -31,6 +31,19 @@ pub view CupPanel(race: RaceView, cup: CupView) {
         }
       }
     </data_table.Table>
+    if cup.races.size > 1 {
+      <nav class="row" aria-label="The cup’s races">
+        for i, code in cup.races key i {
+          <a
+            class="button small"
+            href="/races/{code}"
+            aria-current={if code == race.code { "page" }}
+          >
+            "Race {i + 1}"
+          </a>
+        }
+      </nav>
+    }
   </section>
 }
 

@@ -6,3 +6,8 @@
 .emblem { width: 4rem; height: 4rem; margin-inline: auto; padding: 0.9rem; border-radius: 50%; background: #ffd43b; color: #14171c; overflow: visible }
 h2 { font-size: 1.8rem; overflow-wrap: anywhere }
 .row { justify-content: center }
+
+/* A cup's result has much more to show. */
+.in-cup { --gap: 0.75rem; padding-inline: 1rem }
+.in-cup h2 { font-size: 1.4rem }
+.in-cup .emblem { width: 3rem; height: 3rem; padding: 0.7rem }

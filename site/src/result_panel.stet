@@ -4,17 +4,29 @@ import router
 import ../../share/stages { max_rounds }
 import ../../src/lobby
 import ../../src/watching { RaceView }
+import ./champion { Champion }
 import ./placings { Placings }
 import ./words
 
 pub view ResultPanel(race: RaceView, on.replay) {
   live has_winner = race.cars.any(car => car.is_winner)
+  live is_the_end = if race.cup is some(cup) {
+    cup.is_over and cup.number == cup.races.size
+  } else {
+    true
+  }
+  live took_part = race.cars.any(car => car.is_mine)
+    or (race.cup is some(cup) and cup.lines.any(line => line.is_mine))
 
-  <section class="card stack result">
-    <Icon name={if @has_winner { icons.trophy } else { icons.traffic_cone }} class="emblem"/>
+  <section class="card stack result" class.in-cup={race.cup is not none}>
+    if race.cup is some(cup) and @is_the_end {
+      <Champion cup={cup}/>
+    } else {
+      <Icon name={if @has_winner { icons.trophy } else { icons.traffic_cone }} class="emblem"/>
+    }
     <hgroup role="status"><h2>{headline(race)}</h2><p>{explanation(race)}</p></hgroup>
     <div class="row">
-      if race.cars.any(car => car.is_mine) {
+      if @is_the_end and @took_part {
         <button
           class="primary"
           on.click={

@@ -18,9 +18,11 @@ pub fn Cup.latest_code(self) -> Text { @races.last() else panic("a cup lists its
 // its field.
 pub data Series { code: Text, cup: Cup, first: Race, latest: Race }
 
-pub fn Series.is_over(self) -> Bool {
-  @latest.stage() is :finished and @cup.races.size >= @cup.length.races
+pub fn Series.ended(self) -> Moment? {
+  if @cup.races.size >= @cup.length.races { @latest.ended() } else { none }
 }
+
+pub fn Series.is_over(self) -> Bool { @ended() is not none }
 
 pub fn Series.is_ready(self, driver: Driver) -> Bool {
   id = driver.user_id else return true

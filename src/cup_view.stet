@@ -4,6 +4,7 @@ import server/backend { User }
 import ../share/cars { Paint }
 import ./access
 import ./cup { Series }
+import ./race { Driver }
 import ./scoring { Score, Tally }
 import ./state { State }
 
@@ -49,6 +50,15 @@ pub fn shown_cup(user: User, db: State, code: Str, series: Series) -> CupView {
     }),
     is_over: series.is_over(),
   }
+}
+
+// There are none until the cup is over.
+pub fn champions(db: State, series: Series) -> List<Driver> {
+  if not series.is_over() { return [] }
+  tallies = table_of(db, series)
+  series.first.drivers.filter(driver => tallies.any(tally => {
+    tally.paint == driver.paint and scoring.is_on_top(tally, tallies)
+  }))
 }
 
 pub fn table_of(db: State, series: Series) -> List<Tally> {

@@ -2,15 +2,23 @@
 import fields
 import server/backend { User }
 import ../share/cars { Paint }
+import ../share/lengths { Length }
 import ../share/stages { Stage }
 import ./access
+import ./cup { Series }
+import ./cup_view
 import ./race { Race }
 import ./state { State }
 
+// A cup is listed once. Its `code`, `stage` and `round` are then those of its latest race, and its
+// `winners` are its champions.
 pub data ListedRace {
   key code: Text,
   host_name: Text,
   time: Moment,  // when it ended, or until then, when it was opened
+  length: Length,
+  number: Int = 1,  // which of a cup's races is the latest
+  is_over: Bool,
   stage: Stage,
   round: Int,
   car_count: Int,
@@ -24,21 +32,27 @@ const results_listed = 6
 // Every race that isn't over, and then the latest results. The newest of each come first.
 export query my_races(user: User, db: State) -> List<ListedRace> {
   newest_first = access.races_of(db, user)
-    .map(((code, race)) => listed(user, code, race))
+    .filter(((_, race)) => not race.is_later_race())  // A cup's whole field is in its first race.
+    .map(((code, race)) => match access.series(db, code) {
+      some(series) => listed_cup(user, db, series)
+      none => listed(user, code, race, access.length_of(db, code))
+    })
     .sorted_by(race => race.time)
     .reversed()
 
-  var results = newest_first.filter(race => race.stage is :finished)
+  var results = newest_first.filter(race => race.is_over)
   results.truncate(results_listed)
-  newest_first.filter(race => race.stage is not :finished) + results
+  newest_first.filter(race => not race.is_over) + results
 }
 
-fn listed(user: User, code: Str, race: Race) -> ListedRace {
+fn listed(user: User, code: Str, race: Race, length: Length) -> ListedRace {
   me = race.drivers[race.seat_of(user.id) else panic("the index has only their races")]
   ListedRace {
     code,
     host_name: race.drivers[race.host_seat()].name,
     time: race.ended() else race.opened,
+    length,
+    is_over: race.stage() is :finished,
     stage: race.stage(),
     round: race.round(),
     car_count: race.drivers.size,
@@ -48,15 +62,49 @@ fn listed(user: User, code: Str, race: Race) -> ListedRace {
   }
 }
 
+fn listed_cup(user: User, db: State, series: Series) -> ListedRace {
+  (first, latest) = (series.first, series.latest)
+  me = first.drivers[first.seat_of(user.id) else panic("the index has only their races")]
+  is_my_turn = if latest.stage() is :finished {
+    not series.is_over() and not series.is_ready(me)
+  } else {
+    latest.seat_of(user.id) is some(seat) and latest.is_waiting_for(latest.drivers[seat])
+  }
+
+  ListedRace {
+    code: series.cup.latest_code(),
+    host_name: first.drivers[first.host_seat()].name,
+    time: series.ended() else first.opened,
+    length: series.cup.length,
+    number: series.cup.races.size,
+    is_over: series.is_over(),
+    stage: latest.stage(),
+    round: latest.round(),
+    car_count: first.drivers.size,
+    my_paint: me.paint,
+    is_my_turn,
+    winners: cup_view.champions(db, series).map(driver => driver.name),
+  }
+}
+
 // `number` only tells apart two people who have the same name.
-pub data Standing { number: Int, name: Text, races: Int = 0, wins: Int = 0, fibs: Int = 0 }
+pub data Standing {
+  number: Int,
+  name: Text,
+  races: Int = 0,
+  wins: Int = 0,
+  cups: Int = 0,
+  fibs: Int = 0,
+}
 
 pub Standing is fields.Fields
 
-// How each person has done in the finished races that the user drove in.
+// How each person has done in the finished races that the user drove in, and the finished cups
+// that they were in.
 export query standings(user: User, db: State) -> List<Standing> {
   var by_user = Map<Text, Standing>()
-  for (_, race) in access.races_of(db, user) {
+  races = access.races_of(db, user)
+  for (_, race) in races {
     if race.stage() is not :finished { continue }
     for driver in race.drivers {
       id = driver.user_id else continue
@@ -68,5 +116,17 @@ export query standings(user: User, db: State) -> List<Standing> {
     }
   }
 
+  for id in races.flat_map(((code, race)) => champions_ids(db, code, race)) {
+    edit standing = by_user.get(id) else panic("a champion drove in the cup's first race")
+    standing.cups += 1
+  }
+
   by_user.values()
+}
+
+// The people who won the cup that began with this race.
+fn champions_ids(db: State, code: Str, race: Race) -> List<Text> {
+  if race.is_later_race() { return [] }
+  series = access.series(db, code) else return []
+  cup_view.champions(db, series).filter_map(driver => driver.user_id)
 }

@@ -2,9 +2,11 @@ import random
 import test_tabs { css, open_tab }
 import server/scenarios { TestClient, wait }
 import ./account { joined }
+import ./cup_view { started_cup }
 import ./driving { drive, started_pair }
 import ./lobby
 import ./main { play }
+import ./next_race { all_ready, all_retire }
 import ./race { race_home }
 import ./starting { started }
 import ./towing
@@ -29,7 +31,7 @@ test "the first screen lists my races, and counts only the finished ones that I 
     tab = ann.open_tab("/")
     expect tab.texts(css(".races .badge")) == ["On the grid", "Your turn", "Won by bo", "Won by bo"]
     expect tab.texts(css("tbody td")).filter(text => text != "")
-      == ["bo", "2", "2", "0", "ann", "0", "2", "2"]
+      == ["bo", "2", "0", "2", "0", "ann", "0", "0", "2", "2"]
     expect tab.texts(css(".races small"))[..2] == ["1 car · now", "2 cars · 2 minutes ago"]
     expect tab.texts(css(".races small"))[2].starts_with("2 cars")
 
@@ -88,6 +90,39 @@ test "in whatever order races open and end, the list has the open ones and the l
 
       expect ann.send(Server.garage.my_races()).map(race => race.code) == open + ended
     }
+  })
+}
+
+test "a cup is listed once, by its latest race, and is only counted as won once it's over" {
+  set_time_limit(2m)
+  play(() => {
+    (ann, bo) = (joined("ann"), joined("bo"))
+    drivers = [copy ann, copy bo]
+    first = started_cup(drivers, :three)
+    race_home(first, bo, ann)
+    for _ in 0..6 { finish(ann, ann.send(Server.lobby.host())) }
+    tab = ann.open_tab("/")
+    expect tab.texts(css(".races a")) == ["ann’s cup"] + List<Text>.filled(6, "ann’s race")
+    expect tab.texts(css(".races .badge"))[0] == "Your turn"
+    ann.send(Server.next_race.ready(first))
+    wait(2s)
+    expect tab.texts(css(".races .badge"))[0] == "Between races"
+    expect bo.send(Server.garage.my_races()).map(race => race.is_my_turn) == [true]
+
+    second = all_ready([copy bo], first)
+    wait(2s)
+    expect tab.attribute(css(".races a", text: "ann’s cup"), "href") == "/races/{second}"
+    expect tab.texts(css(".races small"))[0].starts_with("Race 2 of 3 · 2 cars")
+    expect tab.texts(css(".races .badge"))[0] == "Your turn"
+    all_retire(drivers, second)
+    third = all_ready(drivers, second)
+    expect bo.send(Server.garage.standings()).all(standing => standing.cups == 0)
+
+    all_retire(drivers, third)
+    wait(2s)
+    expect tab.texts(css(".races .badge")) == ["Won by bo"] + List<Text>.filled(5, "No winner")
+    expect tab.texts(css("tbody td")).filter(text => text != "")
+      == ["bo", "1", "1", "3", "0", "ann", "0", "0", "9", "0"]
   })
 }
 

@@ -61,8 +61,11 @@ view RaceRow(race: ListedRace) {
   <li>
     <CarIcon paint={race.my_paint}/>
     <div class="title">
-      <a href="/races/{race.code}">"{race.host_name}’s race"</a>
+      <a href="/races/{race.code}">{words.title(race.host_name, race.length)}</a>
       <small>
+        if race.length is not :single and race.stage is not :lobby and not race.is_over {
+          "Race {race.number} of {race.length.races} · "
+        }
         "{race.car_count.with_noun("car", "cars")} · "
         <RelativeTime at={race.time} is_past={true}/>
       </small>
@@ -74,9 +77,10 @@ view RaceRow(race: ListedRace) {
 fn progress(race: ListedRace) -> Text {
   match race.stage {
     :lobby => "On the grid"
+    _ if race.is_my_turn => "Your turn"
+    :finished if not race.is_over => "Between races"
     :finished if race.winners.is_empty() => "No winner"
     :finished => "Won by {words.listed(race.winners)}"
-    _ if race.is_my_turn => "Your turn"
     else => "Round {race.round}"
   }
 }
@@ -85,6 +89,7 @@ view Standings(standings: List<Standing>) {
   live columns = [
     data_table.column("name", "Driver", cell_class: "wrap"),
     data_table.column("wins", "Wins", width: 80),
+    data_table.column("cups", "Cups", width: 80),
     data_table.column("races", "Races", width: 80),
     data_table.column("fibs", "Fibs", width: 80),
   ]

@@ -10,6 +10,7 @@ pub data Cup {
   length: Length,
   races: List<Text>,  // the codes of those so far, from the first
   roll_call: RollCall? = none,
+  ended_early: Moment? = none,  // when it was ended for want of a second car
 }
 
 pub fn Cup.latest_code(self) -> Text { @races.last() else panic("a cup lists its first race") }
@@ -19,10 +20,12 @@ pub fn Cup.latest_code(self) -> Text { @races.last() else panic("a cup lists its
 pub data Series { code: Text, cup: Cup, first: Race, latest: Race }
 
 pub fn Series.ended(self) -> Moment? {
-  if @cup.races.size >= @cup.length.races { @latest.ended() } else { none }
+  if @cup.races.size >= @cup.length.races { @latest.ended() } else { @cup.ended_early }
 }
 
 pub fn Series.is_over(self) -> Bool { @ended() is not none }
+
+pub fn Series.is_between_races(self) -> Bool { @latest.stage() is :finished and not @is_over() }
 
 pub fn Series.is_ready(self, driver: Driver) -> Bool {
   id = driver.user_id else return true

@@ -19,6 +19,7 @@ pub fn is_open_to(db: State, code: Str, cup: Cup, user_id: Str) -> Bool {
     and first.drivers.any(driver => driver.user_id == user_id)
     and db.races.get(latest_code)?.stage() == :finished
     and cup.races.size < cup.length.races
+    and cup.ended_early is none
 }
 
 // A roll call is for one race. Nobody answers it for another, takes an answer back, or backdates it.
@@ -59,7 +60,26 @@ pub fn entries_are_fair(
     and next.drivers.all(driver => first.drivers.any(car => {
       is_same_car(car, driver) and is_ready(was, car, user_id)
     }))
-    and first.drivers.all(car => next.drivers.any(driver => is_same_car(car, driver)))
+    and first.drivers.all(car => {
+      next.drivers.any(driver => is_same_car(car, driver)) or may_leave_out(was, car, user_id, time)
+    })
+}
+
+pub fn ending_is_fair(db: State, code: Str, was: Cup, now: Cup, user_id: Str, time: Moment) -> Bool {
+  if now.ended_early == was.ended_early { return true }
+  first = db.races.get(code) else return false
+  now == Cup { ..was, ended_early: time }
+    and has_waited(was, user_id, time)
+    and first.drivers.all(car => car.user_id == user_id or may_leave_out(was, car, user_id, time))
+}
+
+fn may_leave_out(cup: Cup, car: Driver, caller: Str, time: Moment) -> Bool {
+  not is_ready(cup, car, caller) and has_waited(cup, caller, time)
+}
+
+// Whether this user is ready, and the countdown is over.
+pub fn has_waited(cup: Cup, user_id: Str, time: Moment) -> Bool {
+  has_said_ready(cup, user_id) and cup.roll_call is some(roll_call) and time >= roll_call.began + 1m
 }
 
 fn is_same_car(one: Driver, other: Driver) -> Bool {

@@ -2,7 +2,7 @@
 // from a screen that's behind isn't taken to be about a later one.
 import calls
 import server/backend { Now, User }
-import ../share/cars { min_cars }
+import ../share/cars { Paint, min_cars }
 import ./access
 import ./cup { Cup, RollCall, Series }
 import ./cup_view
@@ -11,6 +11,8 @@ import ./race { Driver, Race }
 import ./referee
 import ./starting
 import ./state { State }
+
+const time_to_answer = 1m  // from the first "Ready", until the rest can be left out
 
 // Saying it again changes nothing. The last person to say it starts the next race.
 export mutation ready(user: User, edit db: State, now: Now, code: Text) {
@@ -24,6 +26,56 @@ export mutation ready(user: User, edit db: State, now: Now, code: Text) {
   } else {
     db.cups.put(series.code, series.cup)
   }
+}
+
+// Returns why this user may not go on without those who are missing, or none if they may.
+fn refusal(series: Series, user: User, now: Moment) -> Str? {
+  roll_call = series.cup.roll_call else return "Say that you’re ready first."
+  if not roll_call.ready.has(user.id) { return "Say that you’re ready first." }
+  if now < roll_call.began + time_to_answer { return "Everyone gets a minute to be ready." }
+  none
+}
+
+export mutation start_without_rest(user: User, edit db: State, now: Now, code: Text) {
+  series = access.between_races(db, user, code)
+  if refusal(series, user, now) is some(reason) { fail calls.invalid(reason) }
+  start_next(user, edit db, series, now)
+}
+
+export mutation end_cup(user: User, edit db: State, now: Now, code: Text) {
+  series = access.between_races(db, user, code)
+  if refusal(series, user, now) is some(reason) { fail calls.invalid(reason) }
+  if series.starters().size >= min_cars {
+    fail calls.invalid("Another car is ready, so the cup goes on.")
+  }
+
+  db.cups.put(series.code, Cup { ..series.cup, ended_early: now })
+}
+
+// What the user can do about the next race, right now.
+pub type Offer = nothing | ready | start_without_rest | end_cup
+
+// The time is counted here, since a device's clock may be wrong. It's none until someone is ready.
+pub data Waiting { missing: List<Paint>, seconds_left: Int?, offer: Offer }
+
+// Returns none unless a cup is waiting to go on from this race.
+export query waiting(user: User, db: State, now: Now, code: Text) -> Waiting? {
+  series = try access.series(db, code)
+  if not series.is_between_races() or code != series.cup.latest_code() { return none }
+  Waiting {
+    missing: series.missing().map(driver => driver.paint),
+    seconds_left: series.cup.roll_call.map(roll_call => {
+      max(0, (roll_call.began + time_to_answer - now).micros().ceil_div(1_000_000))
+    }),
+    offer: offer(series, user, now),
+  }
+}
+
+fn offer(series: Series, user: User, now: Moment) -> Offer {
+  seat = series.first.seat_of(user.id) else return :nothing
+  if not series.is_ready(series.first.drivers[seat]) { return :ready }
+  if refusal(series, user, now) is not none { return :nothing }
+  if series.starters().size >= min_cars { :start_without_rest } else { :end_cup }
 }
 
 fn start_next(user: User, edit db: State, series: Series, now: Moment) {

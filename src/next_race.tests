@@ -3,9 +3,11 @@ import server/scenarios { TestClient, wait }
 import ../share/lengths { Length }
 import ./account { joined }
 import ./cup_view { cup_seen_by, started_cup }
+import ./driving
+import ./garage
 import ./main { play }
 import ./starting { cars_seen_by }
-import ./towing
+import ./towing { Stopwatch, tow_everyone_slow }
 import ./watching
 
 with scenarios
@@ -112,5 +114,129 @@ test "a cup counts as one race toward its host's limit, and goes on once that's 
     expect ann.send(Server.lobby.host()) fails e and e.message.contains("500 races")
     ann.send(Server.towing.retire(code))
     expect cup_seen_by(ann, all_ready([copy ann], code)).number == 3
+  })
+}
+
+pub fn waiting_seen_by(viewer: TestClient, code: Str) -> Waiting {
+  viewer.send(Server.next_race.waiting(code)) else panic("not between races")
+}
+
+test "the countdown begins with the first Ready, downtime counts, and nothing happens by itself" {
+  play(() => {
+    (ann, bo, cy) = (joined("ann"), joined("bo"), joined("cy"))
+    code = started_cup([copy ann, copy bo, copy cy], :three)
+    expect bo.send(Server.next_race.waiting(code)) is none
+    all_retire([copy ann, copy bo, copy cy], code)
+    wait(1h)
+    (start, end) = (Server.next_race.start_without_rest(code), Server.next_race.end_cup(code))
+    expect waiting_seen_by(bo, code)
+      == Waiting { missing: [:red, :blue, :white], seconds_left: none, offer: :ready }
+    for call in [copy start, copy end] {
+      expect bo.send(call) fails e and e.message == "Say that you’re ready first."
+    }
+
+    bo.send(Server.next_race.ready(code))
+    clock = Stopwatch()
+    scenarios.kill()
+    clock.wait_until(50s)
+    scenarios.start([])
+    bo.send(Server.next_race.ready(code))
+    expect waiting_seen_by(bo, code)
+      == Waiting { missing: [:red, :white], seconds_left: 10, offer: :nothing }
+    clock.wait_until(59s)
+    expect bo.send(end) fails e and e.message == "Everyone gets a minute to be ready."
+
+    wait(24h)
+    expect waiting_seen_by(bo, code).offer is :end_cup
+    expect bo.send(start) fails e and e.message == "A race takes at least 2 cars."
+    expect cy.send(start) fails e and e.message == "Say that you’re ready first."
+    cy.send(Server.next_race.ready(code))
+    expect bo.send(end) fails e and e.message == "Another car is ready, so the cup goes on."
+    expect [copy ann, copy bo, copy cy].map(it => waiting_seen_by(it, code).offer)
+      == [:ready, :start_without_rest, :start_without_rest]
+  })
+}
+
+test "of two who start without her and her own Ready, all at once, exactly one starts the race" {
+  play(() => {
+    simulate(only: [], () => {
+      drivers = ["ann", "bo", "cy"].map(name => joined(name))
+      code = started_cup(drivers, :five)
+      all_retire(drivers, code)
+      _ = all_ready(drivers[1..], code)
+      scenarios.move_clock(1m)
+      (ready, start) = (Server.next_race.ready(code), Server.next_race.start_without_rest(code))
+      statuses = tasks.map_index(3, i => {
+        drivers[i].post_call(if i == 0 { ready } else { start }).status()
+      })
+
+      expect statuses.sorted() == [200, 400, 400]
+      races = cup_seen_by(drivers[0], code).races
+      expect races.size == 2
+      expect cars_seen_by(drivers[0], races[1]).any(car => car.is_mine) == (statuses[0] == 200)
+    })
+  })
+}
+
+test "whoever stays can finish the cup, whenever the host and the rest walk away" {
+  set_time_limit(2m)
+  (races_together, robots, leave_in_race) = (each(0, 1), each(0, 1), each(true, false))
+  play(() => {
+    drivers = ["ann", "bo", "cy"].map(name => joined(name))
+    cy = drivers[2]
+    var code = started_cup(drivers, :three, robots)
+    for _ in 0..races_together {
+      all_retire(drivers, code)
+      code = all_ready(drivers, code)
+    }
+
+    if not leave_in_race { all_retire(drivers[..2], code) }
+    for _ in 0..3 {
+      cy.send(Server.towing.retire(code))
+      tow_everyone_slow(cy, code)
+      if cup_seen_by(cy, code).is_over { break }
+      cy.send(Server.next_race.ready(code))
+      wait(1m)
+      if robots == 0 {
+        cy.send(Server.next_race.end_cup(code))
+        break
+      }
+
+      expect cy.send(Server.next_race.end_cup(code)) fails e and e.message.contains("goes on")
+      cy.send(Server.next_race.start_without_rest(code))
+      code = latest_race(cy, code)
+    }
+
+    expect cup_seen_by(cy, code).is_over
+    expect drivers.all(driver => driver.send(Server.garage.my_races())[0].is_over)
+
+    // That includes those who sat out the last race.
+    expect Set.of(drivers.map(driver => driver.send(Server.lobby.race_again(code)))).size == 1
+  })
+}
+
+// NOTES.md has an open question about this.
+test "someone who is sitting a race out can only watch it, even if its drivers have gone" {
+  play(() => {
+    (ann, bo) = (joined("ann"), joined("bo"))
+    first = started_cup([copy ann, copy bo], :three, robots: 1)
+    all_retire([copy ann, copy bo], first)
+    bo.send(Server.next_race.ready(first))
+    wait(1m)
+    bo.send(Server.next_race.start_without_rest(first))
+    code = latest_race(ann, first)
+    wait(1m)
+    for call in [
+      Server.driving.signal(code, 1, :stay),
+      Server.towing.retire(code),
+      Server.towing.call_truck(code, 1),
+      Server.towing.tow(code, 1, :blue),
+    ] {
+      expect ann.send(call) fails e and e.kind is :forbidden
+    }
+
+    expect cars_seen_by(ann, code).all(car => car.exit is none)
+    expect ann.send(Server.garage.my_races()).map(race => (race.code, race.is_my_turn))
+      == [(code, false)]
   })
 }

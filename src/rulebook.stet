@@ -233,6 +233,12 @@ pub fn broken_for_cups(before: State, after: State, caller: Str, time: Moment) -
     return "a later race has those who are ready, and leaves nobody out until the countdown is over"
   }
 
+  fair_ending = all_cup_edits(before, after, (code, was, now) => {
+    fair_cup.ending_is_fair(before, code, was, now, caller, time)
+  })
+
+  if not fair_ending { return "a cup is ended early only by its one ready car, after the countdown" }
+
   afresh = after.races.all_changes(before.races, (code, old_race, new_race) => {
     (none, some(now)) = (old_race, new_race) else return true
     fair_cup.later_race_is_fair(before, after, code, now, time)

@@ -4,6 +4,7 @@ import server/backend { Now, User }
 import server/private_rows { Private }
 import ../share/roundabout { Exit, Move }
 import ./garage { ListedRace, Standing }
+import ./next_race { Waiting }
 import ./state { State }
 import ./towing { Truck }
 import ./watching { RaceView }
@@ -13,6 +14,7 @@ pub type Query =
   | show(code: Text)
   | find(code: Text)
   | truck(now: Now, code: Text)
+  | waiting(now: Now, code: Text)
   | my_races
   | standings
 
@@ -20,6 +22,7 @@ type Reply =
   | race(RaceView)
   | code(Text)
   | truck(Truck)
+  | waiting(Waiting?)
   | races(List<ListedRace>)
   | standings(List<Standing>)
 
@@ -34,6 +37,7 @@ fn reply(user: User, db: State, asked: Query) -> Reply {
     :show(code) => :race(watching.show(user, db, code))
     :find(code) => :code(watching.find(user, db, code))
     :truck(now, code) => :truck(towing.truck(user, db, now, code))
+    :waiting(now, code) => :waiting(next_race.waiting(user, db, now, code))
     :my_races => :races(garage.my_races(user, db))
     :standings => :standings(garage.standings(user, db))
   }

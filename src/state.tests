@@ -772,3 +772,38 @@ test "a later race is its cup's next, and starts as any race does" {
   expect broken_in_race("ann", in_lobby(), race => { race.first_of_cup = "Q" })
     .contains("neither changes")
 }
+
+fn broken_by_start(user_id: Str, ready: List<Text>, seats: [Int], later: Duration) -> Text {
+  broken_by(user_id, between_races(ready), later: later, db => start_second(edit db, seats, later))
+}
+
+test "only someone who isn't ready is left out, by one who is, and only after the countdown" {
+  rule = "leaves nobody out until"
+  expect broken_by_start("cy", ["bo", "cy"], [1, 2], 1m) == ""
+  expect broken_by_start("cy", ["bo", "cy"], [1, 2], 1m - 1ms).contains(rule)
+  expect broken_by_start("cy", ["bo"], [1, 2], 1m).contains(rule)
+  expect broken_by_start("cy", ["ann", "bo", "cy"], [1, 2], 1m).contains(rule)
+  expect broken_by_start("cy", ["cy"], [2], 1m).contains("not alone")
+}
+
+fn broken_by_ending(user_id: Str, before: State, later: Duration) -> Text {
+  broken_by(user_id, before, later: later, db => {
+    _ = db.cups.update("R", cup => { cup.ended_early = Moment.epoch() + later })
+  })
+}
+
+test "a cup is ended early only by its one ready car, after the countdown, and stays ended" {
+  rule = "ended early only"
+  var before = between_races(["bo"])
+  expect broken_by_ending("bo", before, 1m) == ""
+  expect broken_by_ending("bo", before, 1m - 1ms).contains(rule)
+  expect broken_by_ending("ann", before, 1m).contains(rule)
+  expect broken_by_ending("bo", between_races(["bo", "cy"]), 1m).contains(rule)
+
+  var with_robot = copy before
+  _ = with_robot.races.update("R", race => { race.drivers[2].user_id = none })
+  expect broken_by_ending("bo", with_robot, 1m).contains(rule)
+
+  _ = before.cups.update("R", cup => { cup.ended_early = Moment.epoch() })
+  expect broken_by_roll_call("cy", before, 0s, ["bo", "cy"]).contains("only between its races")
+}

@@ -11,11 +11,11 @@ import ./lobby
 with scenarios
 
 // Tells the time from the start of a race.
-data Stopwatch { started_ms: Int }
+pub data Stopwatch { started_ms: Int }
 
-fn Stopwatch.new() -> Stopwatch { Stopwatch { started_ms: scenarios.now() } }
+pub fn Stopwatch.new() -> Stopwatch { Stopwatch { started_ms: scenarios.now() } }
 
-fn Stopwatch.wait_until(self, time: Duration) {
+pub fn Stopwatch.wait_until(self, time: Duration) {
   wait(time - Duration.from_ms(scenarios.now() - @started_ms))
 }
 
@@ -218,7 +218,7 @@ test "whoever stays can end the race when the others walk away, however they wen
   })
 }
 
-fn tow_everyone_slow(caller: TestClient, code: Str) {
+pub fn tow_everyone_slow(caller: TestClient, code: Str) {
   seen = caller.send(Server.watching.show(code))
   if seen.stage is :finished { return }
   wait(1m)

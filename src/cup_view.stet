@@ -27,6 +27,7 @@ pub data CupView {
   scores: List<Score>,   // what this one gave each of its cars, once it's over
   lines: List<CupLine>,  // with the leader first
   is_over: Bool,
+  is_in_latest: Bool,  // whether the user has a car in the latest race
 }
 
 pub fn shown_cup(user: User, db: State, code: Str, series: Series) -> CupView {
@@ -49,6 +50,7 @@ pub fn shown_cup(user: User, db: State, code: Str, series: Series) -> CupView {
       }
     }),
     is_over: series.is_over(),
+    is_in_latest: series.latest.seat_of(user.id) is not none,
   }
 }
 

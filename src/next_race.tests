@@ -1,4 +1,5 @@
 import tasks
+import test_tabs { css, role }
 import server/scenarios { TestClient, wait }
 import ../share/lengths { Length }
 import ./account { joined }
@@ -8,7 +9,7 @@ import ./garage
 import ./main { play }
 import ./starting { cars_seen_by }
 import ./towing { Stopwatch, tow_everyone_slow }
-import ./watching
+import ./watching { tap }
 
 with scenarios
 
@@ -238,5 +239,67 @@ test "someone who is sitting a race out can only watch it, even if its drivers h
     expect cars_seen_by(ann, code).all(car => car.exit is none)
     expect ann.send(Server.garage.my_races()).map(race => (race.code, race.is_my_turn))
       == [(code, false)]
+  })
+}
+
+// ## Through the page
+
+test "everyone sees who is missing and the countdown, and is taken to the next race"
+    with test_tabs {
+  set_time_limit(2m)
+  play(() => {
+    drivers = ["ann", "bo", "cy"].map(name => joined(name))
+    first = started_cup(drivers, :three)
+    all_retire(drivers, first)
+    tabs = (drivers + [joined("di")]).map(person => person.open_tab("/races/{first}"))
+    wait(2s)
+    expect tabs.map(tab => tab.is_visible("Ready")) == [true, true, true, false]
+    expect tabs.all(tab => tab.is_visible("Race 2 is waiting for ann, bo and cy."))
+    expect tabs.all(tab => tab.count(role(:timer)) == 0)
+
+    tabs[1].click("Ready")
+    wait(500ms)
+    for left in ["1:00", "0:59", "0:58"] {
+      expect tabs.all(tab => tab.texts(role(:timer)) == [left])
+      wait(1s)
+    }
+
+    tap(tabs[2], "Ready")
+    expect tabs.all(tab => tab.is_visible("Race 2 is waiting for ann."))
+    expect tabs.map(tab => tab.is_visible("You’re ready.")) == [false, true, true, false]
+    expect tabs.all(tab => not tab.is_visible("Start without them"))
+    wait(1m)
+    expect tabs.map(tab => tab.is_visible("Start without them")) == [false, true, true, false]
+
+    tap(tabs[2], "Start without them")
+    second = latest_race(drivers[0], first)
+    expect second != first and tabs.all(tab => tab.address() == "/races/{second}")
+    expect tabs[0].is_visible("You’re sitting this race out. You keep your points.")
+    expect tabs[3].is_visible("You’re watching this race.")
+
+    // Going back isn't undone, and then only those who have to drive are fetched.
+    for tab in tabs { tab.back() }
+    all_retire(drivers[1..], second)
+    wait(2s)
+    expect tabs.all(tab => tab.address() == "/races/{first}")
+    for tab in tabs[..3] { tap(tab, "Ready") }
+    third = latest_race(drivers[0], first)
+    expect tabs.map(tab => tab.address() == "/races/{third}") == [true, true, true, false]
+  })
+}
+
+test "the one driver who is left is asked before they end the cup" with test_tabs {
+  set_time_limit(2m)
+  play(() => {
+    drivers = [joined("ann"), joined("bo")]
+    code = started_cup(drivers, :five)
+    all_retire(drivers, code)
+    tab = drivers[1].open_tab("/races/{code}")
+    tap(tab, "Ready")
+    wait(1m)
+    expect not tab.is_visible("Start without them")
+    for label in ["End the cup", "End it"] { tap(tab, label) }
+    expect tab.is_visible("ann and bo share the cup!") and tab.count(css(".roll-call")) == 0
+    expect drivers[0].send(Server.next_race.ready(code)) fails e and e.message == "The cup is over."
   })
 }

@@ -1,5 +1,6 @@
 // One race, from its lobby to its result.
 import browser
+import router
 import widgets/shortcuts
 import ../../share/cars { max_cars }
 import ../../src/watching { RaceView }
@@ -28,6 +29,19 @@ view RaceScreen(code: Text) at "/races/{code}" in Shell {
     pieces.after_round(@race, round)
   } else {
     pieces.current(@race)
+  }
+
+  live latest_code = @race.cup?.races.last() else code
+  var latest_on_arrival = @latest_code
+
+  // Someone who has gone back to an earlier race is left to watch it, unless they have to drive.
+  task follow_cup {
+    restart on @latest_code
+
+    if @latest_code == @latest_on_arrival { return }
+    if code == @latest_on_arrival or @race.cup?.is_in_latest == true {
+      router.push("/races/{@latest_code}")
+    }
   }
 
   action replay(first: Int, last: Int) {
@@ -84,7 +98,9 @@ view RaceScreen(code: Text) at "/races/{code}" in Shell {
           <TurnPanel race={@race} car={car} intended={@steering.intended} on.use={use(value)}/>
         } else {
           <p class="alert">
-            if @my_car is none {
+            if @my_car is none and @race.cup is some(cup) and cup.lines.any(line => line.is_mine) {
+              "You’re sitting this race out. You keep your points."
+            } else if @my_car is none {
               "You’re watching this race."
             } else {
               "You’re out, but you can watch the rest."

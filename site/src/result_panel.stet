@@ -6,6 +6,7 @@ import ../../src/lobby
 import ../../src/watching { RaceView }
 import ./champion { Champion }
 import ./placings { Placings }
+import ./roll_call { RollCall }
 import ./words
 
 pub view ResultPanel(race: RaceView, on.replay) {
@@ -25,6 +26,9 @@ pub view ResultPanel(race: RaceView, on.replay) {
       <Icon name={if @has_winner { icons.trophy } else { icons.traffic_cone }} class="emblem"/>
     }
     <hgroup role="status"><h2>{headline(race)}</h2><p>{explanation(race)}</p></hgroup>
+    if race.cup is some(cup) and not cup.is_over and cup.races.last() is some(latest) {
+      <RollCall code={latest} cup={cup}/>
+    }
     <div class="row">
       if @is_the_end and @took_part {
         <button

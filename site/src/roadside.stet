@@ -4,6 +4,7 @@ import widgets/dialog
 import widgets/toasts
 import ../../src/towing { Countdown }
 import ../../src/watching { Car, RaceView }
+import ./timer { Timer }
 import ./words
 
 pub view TowTruck(race: RaceView) {
@@ -46,21 +47,9 @@ pub view TowTruck(race: RaceView) {
 }
 
 view TowWarning(race: RaceView, countdown: Countdown) {
-  var seconds_left = countdown.seconds_left
   live is_for_me = race.cars.any(car => car.is_mine and is_holding_up(race, car))
   live caller = race.cars.first_where(car => car.paint == countdown.caller)?.name
     else panic("a race keeps its cars")
-
-  // The server only sends the time every few seconds.
-  task tick {
-    restart on countdown
-
-    @seconds_left = countdown.seconds_left
-    while @seconds_left > 0 {
-      await sleep(1s)
-      @seconds_left -= 1
-    }
-  }
 
   // On a phone a dialog hides the whole screen, but not a toast.
   task warn_over_dialog {
@@ -81,12 +70,8 @@ view TowWarning(race: RaceView, countdown: Countdown) {
         </span>
       }
     </p>
-    <strong role="timer">{clock_face(@seconds_left)}</strong>
+    <Timer seconds={countdown.seconds_left} when_over="It’s here"/>
   </div>
-}
-
-fn clock_face(seconds: Int) -> Text {
-  if seconds == 0 { "It’s here" } else { "{seconds / 60}:{(seconds % 60).zero_pad(2)}" }
 }
 
 fn is_holding_up(race: RaceView, car: Car) -> Bool {

@@ -156,7 +156,7 @@ test "the rules can be read before signing in, and after" {
     expect open_tab("/").is_visible("Move in secret")
     tab = joined("ann").open_tab("/")
     tab.click("How to play")
-    expect tab.is_visible("Move in secret")
+    expect tab.is_visible("Move in secret") and tab.is_visible("Race for a cup")
     tab.click("Got it")
     expect not tab.is_visible("Move in secret")
   })

@@ -23,6 +23,15 @@ pub view Rules() {
     <Rule icon={icons.trophy} title="Honesty breaks a tie">
       "In a photo finish, the fewest fibs win. If nobody is home after {max_rounds} rounds, it’s gridlock."
     </Rule>
+    <Rule icon={icons.crown} title="Race for a cup">
+      "The host can pick a cup of three or five races. The most points win it. A tie goes to the most races won, and then to the most points in the last race."
+    </Rule>
+    <Rule icon={icons.list_ordered} title="In a cup, every place counts">
+      "You score a point for each car behind you, and two more for a win. Cars that are home come first, then those nearest their exits, and fewer fibs break a tie. Cars that are out come last."
+    </Rule>
+    <Rule icon={icons.timer} title="Be ready for the next race">
+      "It starts when everyone is ready, with the leader at the back and two fibs each. A minute after the first “Ready”, it can start without you, but you keep your points. A driver who is left alone can end the cup."
+    </Rule>
   </ol>
 }
 

@@ -6,11 +6,11 @@ import ./account { joined }
 import ./driving { drive, my_car }
 import ./lobby
 import ./main { play }
-import ./next_race { all_ready, all_retire }
+import ./next_race { all_ready, all_retire, latest_race }
 import ./race { quickest, race_home }
 import ./starting { gathered, rig_deal }
 import ./towing
-import ./watching { tap }
+import ./watching { expect_no_bare_sam, expect_no_overflow, people_called, tap }
 
 with scenarios, test_tabs
 
@@ -108,5 +108,47 @@ test "the last result celebrates the champion, and any race's code leads to the 
 
     // Whichever of its races is named, a cup has one rematch.
     expect "/races/{ann.send(Server.lobby.race_again(first))}" == champion.address()
+  })
+}
+
+test "a cup of five with long names fits on a phone, and so do the standings" {
+  set_time_limit(2m)
+  play(() => {
+    drivers = people_called(["w".repeat(100), "m".repeat(100)])
+    var code = started_cup(drivers, :five, robots: 4)
+    tab = drivers[1].open_tab("/races/{code}")
+    tab.resize(360, 800)
+    for _ in 0..4 {
+      all_retire(drivers, code)
+      expect_no_overflow(tab)
+      code = all_ready(drivers, code)
+    }
+
+    all_retire(drivers, code)
+    expect_no_overflow(tab)
+    expect tab.is_visible("Race 5 of 5")
+    expect not tab.overflows_horizontally(css(".points, .placings small"))
+    tab.visit("/")
+    expect_no_overflow(tab)
+    expect not tab.overflows_horizontally(css(".standings"))
+  })
+}
+
+test "a Sam keeps their paint while the other Sam, who is the host, sits out" {
+  set_time_limit(2m)
+  play(() => {
+    drivers = people_called(["Sam", "Sam", "Ann"])
+    first = started_cup(drivers, :three)
+    tab = drivers[2].open_tab("/races/{first}")
+    all_retire(drivers, first)
+    _ = all_ready(drivers[1..], first)
+    expect_no_bare_sam(tab)
+    wait(1m)
+    drivers[1].send(Server.next_race.start_without_rest(first))
+    expect_no_bare_sam(tab)
+    expect tab.title().starts_with("Sam (red)’s cup")
+    all_retire(drivers[1..], latest_race(drivers[0], first))
+    expect table_on(tab) == ["Sam (red) 0 – 0", "Sam (blue) 0 0 0", "Ann 0 0 0"]
+    expect_no_bare_sam(tab)
   })
 }

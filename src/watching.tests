@@ -439,7 +439,7 @@ test "a race with a robot is started from the lobby, and its signals go off when
   })
 }
 
-fn people_called(names: [Str]) -> List<TestClient> {
+pub fn people_called(names: [Str]) -> List<TestClient> {
   List.filled_by(names.size, seat => invited("driver{seat}", called: names[seat]).0)
 }
 
@@ -508,7 +508,7 @@ test "at no stage does a race's screen name a Sam without their paint" {
   })
 }
 
-fn expect_no_bare_sam(tab: BrowserTab) {
+pub fn expect_no_bare_sam(tab: BrowserTab) {
   wait(2s)
   shown = "{tab.title()} {tab.screen()}"
   expect shown.contains("Sam (red)") and shown.contains("Sam (blue)")
@@ -570,7 +570,7 @@ test "a long name doesn't push any screen off a phone" {
   })
 }
 
-fn expect_no_overflow(tab: BrowserTab) {
+pub fn expect_no_overflow(tab: BrowserTab) {
   wait(2s)
   expect not tab.overflows_horizontally(css("html, dialog"))
 }

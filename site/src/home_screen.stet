@@ -88,10 +88,10 @@ fn progress(race: ListedRace) -> Text {
 view Standings(standings: List<Standing>) {
   live columns = [
     data_table.column("name", "Driver", cell_class: "wrap"),
-    data_table.column("wins", "Wins", width: 80),
-    data_table.column("cups", "Cups", width: 80),
-    data_table.column("races", "Races", width: 80),
-    data_table.column("fibs", "Fibs", width: 80),
+    data_table.column("wins", "Wins"),
+    data_table.column("cups", "Cups"),
+    data_table.column("races", "Races"),
+    data_table.column("fibs", "Fibs"),
   ]
   live table = data_table.table(
     standings,
@@ -104,6 +104,6 @@ view Standings(standings: List<Standing>) {
   if standings.is_empty() {
     <p class="empty">"Finish a race to see who wins most, and who fibs most."</p>
   } else {
-    <data_table.Table table={@table} label="Standings" cards={false} style.max-height="26rem"/>
+    <data_table.Table table={@table} label="Standings" cards={false} class="standings" style.max-height="26rem"/>
   }
 }

@@ -1,4 +1,5 @@
-// A cup as it's saved, under the code of its first race. Anyone who has a code may know all of this.
+// A cup as it's saved, under the code of its first race. Anyone who has a code may know all of
+// this.
 import ../share/lengths { Length }
 import ./race { Driver, Race }
 
@@ -33,4 +34,7 @@ pub fn Series.is_ready(self, driver: Driver) -> Bool {
 }
 
 pub fn Series.starters(self) -> List<Driver> { @first.drivers.filter(driver => @is_ready(driver)) }
-pub fn Series.missing(self) -> List<Driver> { @first.drivers.filter(driver => not @is_ready(driver)) }
+
+pub fn Series.missing(self) -> List<Driver> {
+  @first.drivers.filter(driver => not @is_ready(driver))
+}

@@ -417,7 +417,7 @@ test "on a phone, a driver in a race of six sees the board, their moves and each
 }
 
 // There are this many, and all of each is on a screen of 390 by 800.
-pub fn expect_on_phone(tab: BrowserTab, selector: Str, count: Int) {
+fn expect_on_phone(tab: BrowserTab, selector: Str, count: Int) {
   boxes = tab.bounding_boxes(css(selector))
   expect boxes.size == count
   for box in boxes {

@@ -6,9 +6,12 @@ import server/two_worlds
 import ../share/cars { Paint }
 import ../share/roundabout { Move }
 import ./account { joined, signed_in }
+import ./cup { rig_next_deal }
+import ./cup_view { started_cup }
 import ./driving { drive }
 import ./lobby { Entrant }
 import ./main { play }
+import ./next_race { all_retire }
 import ./people { invited }
 import ./starting { gathered, rig_deal, started }
 import ./towing { fetch_truck }
@@ -23,7 +26,7 @@ test "each route keeps users apart" with scenarios {
     :shared("/_calls/reset/*"),
     // A race's code is an invitation, which works for whoever has it.
     :shared_input("/_calls/watching/* /_calls/lobby/join /_calls/lobby/leave", "code"),
-    :shared_input("/_calls/towing/truck", "code"),
+    :shared_input("/_calls/towing/truck /_calls/next_race/waiting", "code"),
   ])
 }
 
@@ -191,6 +194,30 @@ test "nobody else can tell which exit a driver was dealt" with scenarios {
   })
 }
 
+// The cup's table is worked out from exits, so it could give away those of the race under way.
+test "nobody else can tell which exit a driver was dealt in a cup's later race" with scenarios {
+  set_time_limit(5m)
+  two_worlds.run(play, worlds => {
+    (ann, bo) = (joined("ann"), joined("bo"))
+    first = started_cup([copy ann, copy bo], :three)
+    all_retire([copy ann, copy bo], first)
+    bo.send(Server.next_race.ready(first))
+    _ = worlds.secretly_either(
+      owner: ann,
+      outsiders: [copy bo],
+      () => ready_with_exit(ann, first, 0),
+      () => ready_with_exit(ann, first, 2),
+    )
+
+    look_around(bo, first)
+  })
+}
+
+fn ready_with_exit(driver: TestClient, code: Str, distance: Int) -> scenarios.Reply {
+  rig_next_deal(2, [distance, 1])
+  driver.post_call(Server.next_race.ready(code))
+}
+
 fn start_with_exit(host: TestClient, code: Str, distance: Int) -> scenarios.Reply {
   rig_deal([distance, 1, 1, 1])
   host.post_call(Server.starting.start(code))
@@ -209,6 +236,7 @@ fn set_up_users(name: Str) -> Customer {
   expect signed_out.post("/_calls/sign_out", "").status() == 204
   ((clerk, _), (leaver, leaver_id)) =
     (invited("clerk-{name}", :staff), invited("left-{name}", :staff))
+  set_up_cups(user, clerk)
   set_up_races(user, clerk)
   Customer {
     people: [user],
@@ -245,6 +273,20 @@ fn set_up_races(user: TestClient, friend: TestClient) {
   user.send(Server.towing.call_truck(running, 1))
   fetch_truck(user, abandoned)
   user.send(Server.towing.tow(abandoned, 1, :blue))
+}
+
+// The user goes on from one cup without the friend and ends another, and could still do each again.
+fn set_up_cups(user: TestClient, friend: TestClient) {
+  drivers = [copy user, copy friend]
+  codes = [1, 0, 1, 0].map(robots => started_cup(drivers, :three, robots))
+  for code in codes {
+    all_retire(drivers, code)
+    user.send(Server.next_race.ready(code))
+  }
+
+  scenarios.wait(1m)
+  user.send(Server.next_race.start_without_rest(codes[0]))
+  user.send(Server.next_race.end_cup(codes[1]))
 }
 
 fn remove_a_robot(user: TestClient) {

@@ -45,7 +45,7 @@ fn standings_of(viewer: TestClient) -> List<Text> {
 
 // Has the cup's race with this number deal these exits, as `rig_deal` does for a first. Its grid
 // and its code are drawn before them.
-fn rig_next_deal(number: Int, distances: [Int]) {
+pub fn rig_next_deal(number: Int, distances: [Int]) {
   for _ in distances { Random.below.answer_next(0) }
   for _ in 0..12 { Random.below.answer_next(number) }
   for distance in distances { Random.below.answer_next(distance) }

@@ -1,7 +1,6 @@
 import test_tabs { BrowserTab, css }
 import server/scenarios { TestClient, wait }
 import ../share/lengths { Length }
-import ../share/roundabout { Move }
 import ./account { joined }
 import ./driving { drive, my_car }
 import ./lobby

@@ -22,7 +22,8 @@ pub fn is_open_to(db: State, code: Str, cup: Cup, user_id: Str) -> Bool {
     and cup.ended_early is none
 }
 
-// A roll call is for one race. Nobody answers it for another, takes an answer back, or backdates it.
+// A roll call is for one race. Nobody answers it for another, takes an answer back, or backdates
+// it.
 pub fn roll_call_is_fair(was: Cup, now: Cup, user_id: Str, time: Moment) -> Bool {
   if now.races != was.races { return now.roll_call is none }
   if now.roll_call == was.roll_call { return true }
@@ -34,12 +35,12 @@ pub fn roll_call_is_fair(was: Cup, now: Cup, user_id: Str, time: Moment) -> Bool
     and after.ready.all(id => id == user_id or before.ready.has(id))
 }
 
-// So no race is dropped from the table, and none is in it twice.
+// No race is dropped from the table. Nor is one in it twice, since a race that has started is kept.
 pub fn races_only_grow(before: State, after: State, code: Str, was: Cup, now: Cup) -> Bool {
   if now.races == was.races { return true }
   next = now.races.last() else return false
   now.races.size == was.races.size + 1
-    and every at, earlier in was.races { now.races[at] == earlier and earlier != next }
+    and every at, earlier in was.races { now.races[at] == earlier }
     and not before.races.has(next)
     and after.races.get(next)?.first_of_cup == code
 }
@@ -65,7 +66,14 @@ pub fn entries_are_fair(
     })
 }
 
-pub fn ending_is_fair(db: State, code: Str, was: Cup, now: Cup, user_id: Str, time: Moment) -> Bool {
+pub fn ending_is_fair(
+  db: State,
+  code: Str,
+  was: Cup,
+  now: Cup,
+  user_id: Str,
+  time: Moment,
+) -> Bool {
   if now.ended_early == was.ended_early { return true }
   first = db.races.get(code) else return false
   now == Cup { ..was, ended_early: time }
@@ -82,12 +90,12 @@ pub fn has_waited(cup: Cup, user_id: Str, time: Moment) -> Bool {
   has_said_ready(cup, user_id) and cup.roll_call is some(roll_call) and time >= roll_call.began + 1m
 }
 
-fn is_same_car(one: Driver, other: Driver) -> Bool {
+pub fn is_same_car(one: Driver, other: Driver) -> Bool {
   one.user_id == other.user_id and one.name == other.name and one.paint == other.paint
 }
 
 // The caller's own "Ready" may be just what starts the race.
-fn is_ready(cup: Cup, driver: Driver, caller: Str) -> Bool {
+pub fn is_ready(cup: Cup, driver: Driver, caller: Str) -> Bool {
   id = driver.user_id else return true
   id == caller or has_said_ready(cup, id)
 }
@@ -97,7 +105,13 @@ pub fn has_said_ready(cup: Cup, user_id: Str) -> Bool {
 }
 
 // A later race has no lobby, so the rules for leaving one never see it. This stands in for them.
-pub fn later_race_is_fair(before: State, after: State, code: Str, race: Race, time: Moment) -> Bool {
+pub fn later_race_is_fair(
+  before: State,
+  after: State,
+  code: Str,
+  race: Race,
+  time: Moment,
+) -> Bool {
   key = race.first_of_cup else return true
   (some(was), some(now)) = (before.cups.get(key), after.cups.get(key)) else return false
   now.races != was.races

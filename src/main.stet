@@ -50,7 +50,12 @@ claim never uses state.State.exit_rows except [
 ]
 
 claim never uses private_rows.Private.read_for_index
-claim never uses private_rows.Private.new except [starting.line_up, driving.choose, robots.take_turns]
+
+claim never uses private_rows.Private.new except [
+  starting.line_up,
+  driving.choose,
+  robots.take_turns,
+]
 
 fn main() {
   system.private_file_modes()  // so that this machine's other users can't read what it saves

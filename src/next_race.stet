@@ -1,14 +1,18 @@
 // What happens between a cup's races. Each call names the race that has just ended, so that one
 // from a screen that's behind isn't taken to be about a later one.
+part proofs/next_race
+
 import calls
 import server/backend { Now, User }
 import ../share/cars { Paint, min_cars }
 import ./access
+import ./acts
 import ./cup { Cup, RollCall, Series }
 import ./cup_view
 import ./lobby
 import ./race { Driver, Race }
 import ./referee
+import ./sound_race
 import ./starting
 import ./state { State }
 
@@ -16,6 +20,8 @@ const time_to_answer = 1m  // from the first "Ready", until the rest can be left
 
 // Saying it again changes nothing. The last person to say it starts the next race.
 export mutation ready(user: User, edit db: State, now: Now, code: Text) {
+  claim if succeeds { acts.is_fair_change(old db, db, user.id, now) }
+
   var series = access.between_races(db, user, code)
   var roll_call = series.cup.roll_call else RollCall { began: now, ready: [] }
   if roll_call.ready.has(user.id) { return }
@@ -37,6 +43,8 @@ fn refusal(series: Series, user: User, now: Moment) -> Str? {
 }
 
 export mutation start_without_rest(user: User, edit db: State, now: Now, code: Text) {
+  claim if succeeds { acts.is_fair_change(old db, db, user.id, now) }
+
   series = access.between_races(db, user, code)
   if refusal(series, user, now) is some(reason) { fail calls.invalid(reason) }
   start_next(user, edit db, series, now)
@@ -78,9 +86,13 @@ fn offer(series: Series, user: User, now: Moment) -> Offer {
   if series.starters().size >= min_cars { :start_without_rest } else { :end_cup }
 }
 
+// `series` may have the caller's own "Ready", which hasn't been saved.
 fn start_next(user: User, edit db: State, series: Series, now: Moment) {
-  drivers =
-    series.starters().map(car => Driver { user_id: car.user_id, name: car.name, paint: car.paint })
+  proved require db.cups.row(series.code) is some(saved)
+    and may_start(db, saved, series, user.id, now)
+  claim if succeeds { acts.is_fair_change(old db, db, user.id, now) }
+
+  drivers = entrants(series)
   if drivers.size < min_cars { fail calls.invalid("A race takes at least {min_cars} cars.") }
 
   tallies = cup_view.table_of(db, series)
@@ -90,7 +102,7 @@ fn start_next(user: User, edit db: State, series: Series, now: Moment) {
   }))
 
   code = lobby.unused_code(db)
-  var race = Race {
+  race = Race {
     host_id: series.first.host_id,
     opened: now,
     drivers,
@@ -98,14 +110,50 @@ fn start_next(user: User, edit db: State, series: Series, now: Moment) {
     first_of_cup: series.code,
   }
 
-  db.races.insert(code, race)
   db.cups.put(series.code, Cup { ..series.cup, races: series.cup.races + [code], roll_call: none })
+  open_and_start(user, edit db, code, race, places, now)
+  proof later_race_keeps_the_rules(old db, db, series, code, race, user.id, now)
+}
+
+// A fresh car for each who is ready.
+fn entrants(series: Series) -> List<Driver> {
+  claim are_entrants(result, series)
+  claim if sound_race.is_sound(series.first) { result.size <= 6 and all_differ(result) }
+
+  series.starters().map(car => Driver { user_id: car.user_id, name: car.name, paint: car.paint })
+}
+
+fn open_and_start(user: User, edit db: State, code: Str, parked: Race, places: [Int], now: Moment) {
+  proved require db.races.row(code) is none
+    and not parked.has_started
+    and parked.waiting_since == now
+  proved require if db.is_valid() { sound_race.is_sound(parked) }
+  proved require any driver in parked.drivers { not driver.is_robot() }
+  proved require every seat, place in places {
+    every other in 0..places.size { other == seat or places[other] != place }
+  }
+
+  claim if succeeds { has_started_race(old db, db, code, parked, now) }
+
+  db.races.insert(code, parked)
+  var race = parked
   starting.line_up(edit db, code, edit race, places)
   referee.carry_on(user, edit db, code, race, now)
+  prove if old db.is_valid() {
+    db.races.row(code) is some(saved) and sound_race.is_under_way(saved)
+  }
 }
 
 // Each seat's place on the grid, with the most points at the back and level cars in random order.
 fn grid_places(totals: [Int]) -> List<Int> {
+  claim result.size == totals.size
+  claim every seat, place in result {
+    0 <= place < totals.size and every other in 0..totals.size {
+      (other == seat or result[other] != place)
+        and if totals[seat] > totals[other] { place < result[other] }
+    }
+  }
+
   var queue = List<Int>()
   for seat in 0..totals.size { queue.insert(Random.below(seat + 1), seat) }
   queue.sort_by(seat => -totals[seat])

@@ -1,7 +1,6 @@
 import tasks
 import test_tabs { css, role }
 import server/scenarios { TestClient, wait }
-import ../share/lengths { Length }
 import ./account { joined }
 import ./cup_view { cup_seen_by, started_cup }
 import ./driving

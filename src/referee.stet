@@ -36,6 +36,7 @@ pub fn carry_on(user: User, edit db: State, code: Str, take race: Race, now: Mom
   claim if succeeds {
     db.races.row(code) is some(saved)
       and saved.host_id == acted.host_id
+      and saved.first_of_cup == acted.first_of_cup
       and fair_play.keeps_its_drivers(acted, saved)
       and fair_play.signals_stay_locked(acted, saved)
   }

@@ -18,7 +18,9 @@ pub fn broken_lock(before: State, after: State, caller: Str) -> Literal? {
     now.host_id == was.host_id and now.first_of_cup == was.first_of_cup
   })
 
-  if not hosts_own { return "a race's host is whoever opened it or its cup, and neither changes" }
+  if not hosts_own {
+    return "a race's host is whoever opened it or its cup, and neither changes"
+  }
 
   host_starts = after.races.all_changes(before.races, (_, was, now) => {
     fair_play.start_is_allowed(was, now, caller)
@@ -207,15 +209,23 @@ pub fn broken_for_cups(before: State, after: State, caller: Str, time: Moment) -
     fair_cup.length_is_fair(code, was, now, lobby, caller)
   })
 
-  if not host_picks { return "only the host picks a cup, and it's fixed at the start" }
+  if not host_picks {
+    return "only the host picks a cup, and it's fixed at the start"
+  }
 
   between_races = all_cup_edits(before, after, (code, was, now) => {
     now == was or fair_cup.is_open_to(before, code, was, caller)
   })
 
-  if not between_races { return "a cup moves on only between its races, and only by its field" }
+  if not between_races {
+    return "a cup moves on only between its races, and only by its field"
+  }
 
-  if not all_cup_edits(before, after, (_, was, now) => fair_cup.roll_call_is_fair(was, now, caller, time)) {
+  if not all_cup_edits(
+    before,
+    after,
+    (_, was, now) => fair_cup.roll_call_is_fair(was, now, caller, time),
+  ) {
     return "people say Ready for themselves, for good, and the first of them starts the countdown"
   }
 
@@ -223,7 +233,9 @@ pub fn broken_for_cups(before: State, after: State, caller: Str, time: Moment) -
     fair_cup.races_only_grow(before, after, code, was, now)
   })
 
-  if not one_by_one { return "a cup keeps its races, and gains one new race at a time" }
+  if not one_by_one {
+    return "a cup keeps its races, and gains one new race at a time"
+  }
 
   fair_entries = all_cup_edits(before, after, (code, was, now) => {
     fair_cup.entries_are_fair(before, after, code, was, now, caller, time)
@@ -237,14 +249,19 @@ pub fn broken_for_cups(before: State, after: State, caller: Str, time: Moment) -
     fair_cup.ending_is_fair(before, code, was, now, caller, time)
   })
 
-  if not fair_ending { return "a cup is ended early only by its one ready car, after the countdown" }
+  if not fair_ending {
+    return "a cup is ended early only by its one ready car, after the countdown"
+  }
 
   afresh = after.races.all_changes(before.races, (code, old_race, new_race) => {
     (none, some(now)) = (old_race, new_race) else return true
     fair_cup.later_race_is_fair(before, after, code, now, time)
   })
 
-  if not afresh { return "a later race is its cup's next, and starts as any race does" }
+  if not afresh {
+    return "a later race is its cup's next, and starts as any race does"
+  }
+
   none
 }
 

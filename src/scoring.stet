@@ -32,6 +32,19 @@ pub data Score { paint: Paint, finish: Finish, position: Int, is_winner: Bool, p
 // What a finished race gave each car. `exits` and the result are by seat.
 pub fn scores(race: Race, exits: [Exit]) -> List<Score> {
   require exits.size == race.drivers.size
+  claim result.size == exits.size
+  claim every seat, score in result {
+    score.paint == race.drivers[seat].paint
+      and score.is_winner == race.is_winner(race.drivers[seat])
+      and score.points == points_for(race, exits, seat)
+  }
+
+  // No car scores as much as one that's placed ahead of it.
+  claim every one in 0..exits.size {
+    every other in 0..exits.size {
+      if is_ahead(race, exits, one, other) { result[one].points > result[other].points }
+    }
+  }
 
   finishes = List.filled_by(exits.size, seat => finish_of(race.drivers[seat], exits[seat]))
   List.filled_by(exits.size, seat => {
@@ -46,6 +59,28 @@ pub fn scores(race: Race, exits: [Exit]) -> List<Score> {
       points: behind + (if is_winner { winners_bonus } else { 0 }),
     }
   })
+}
+
+pub spec fn points_for(race: Race, exits: [Exit], seat: Int) -> Int {
+  range_list(0, exits.size).count(other => is_ahead(race, exits, seat, other))
+    + (if race.is_winner(race.drivers[seat]) { 2 } else { 0 })
+}
+
+spec fn is_ahead(race: Race, exits: [Exit], seat: Int, other_seat: Int) -> Bool {
+  (one, other) = (race.drivers[seat], race.drivers[other_seat])
+  has_fewer_fibs = one.fibs_told < other.fibs_told
+  match (one.place, other.place) {
+    (:home(_), :home(_)) => has_fewer_fibs
+    (:home(_), _) => true
+    (:on(_), :home(_)) => false
+    (:on(here), :on(there)) => {
+      (mine, theirs) =
+        (route.rounds_to(exits[seat], here), route.rounds_to(exits[other_seat], there))
+      mine < theirs or (mine == theirs and has_fewer_fibs)
+    }
+    (:on(_), _) => true
+    else => false
+  }
 }
 
 // One car's line in a cup's table.
@@ -64,6 +99,14 @@ fn Tally.merit(self) -> (Int, Int, Int) {
 
 // The table, with the leader first. `results` has the scores of each finished race, from the first.
 pub fn tallies(field: [Paint], results: [List<Score>]) -> List<Tally> {
+  claim result.size == field.size
+  claim every paint in field {
+    any line in result { line.paint == paint }
+  }
+
+  claim every line in result { is_true_tally(line, results) }
+  claim every i in 1..result.size { not outranks(result[i], result[i - 1]) }
+
   field.map(paint => tally(paint, results)).sorted_by(line => {
     (total, wins, latest) = line.merit()
     (-total, -wins, -latest)
@@ -71,6 +114,8 @@ pub fn tallies(field: [Paint], results: [List<Score>]) -> List<Tally> {
 }
 
 fn tally(paint: Paint, results: [List<Score>]) -> Tally {
+  claim result.paint == paint and is_true_tally(result, results)
+
   own = results.map(race => copy race.first_where(score => score.paint == paint))
   Tally {
     paint,
@@ -80,7 +125,31 @@ fn tally(paint: Paint, results: [List<Score>]) -> Tally {
   }
 }
 
+// Each race is counted once, and one that the car sat out gives it nothing.
+pub spec fn is_true_tally(line: Tally, results: [List<Score>]) -> Bool {
+  line.points.size == results.size
+    and every at, race in results { line.points[at] == score_in(race, line.paint)?.points }
+    and line.total == results.sum(race => score_in(race, line.paint)?.points else 0)
+    and line.wins == results.count(race => score_in(race, line.paint)?.is_winner == true)
+}
+
+spec fn score_in(race: [Score], paint: Paint) -> Score? {
+  race.first_where(score => score.paint == paint)
+}
+
 // Whether this car would be champion, if the cup ended now.
 pub fn is_on_top(line: Tally, lines: [Tally]) -> Bool {
+  claim result == not any other in lines { outranks(other, line) }
+
   lines.all(other => other.merit() <= line.merit())
+}
+
+spec fn outranks(one: Tally, other: Tally) -> Bool {
+  if one.total != other.total { return one.total > other.total }
+  if one.wins != other.wins { return one.wins > other.wins }
+  last_points(one) > last_points(other)
+}
+
+spec fn last_points(line: Tally) -> Int {
+  if line.points.is_empty() { 0 } else { line.points[line.points.size - 1] else 0 }
 }

@@ -30,6 +30,14 @@ pub fn line_up(edit db: State, code: Str, edit race: Race, places: [Int]) {
   require places.size == race.drivers.size
 
   spec parked = old race
+  claim race == Race { ..parked, has_started: true, drivers: race.drivers }
+  claim race.drivers.size == places.size and every seat in 0..places.size {
+    acts.is_lined_up(parked.drivers[seat], race.drivers[seat])
+      and race.drivers[seat].place is :on(:outer(number))
+      and number == places[seat] + 1
+  }
+
+  claim has_dealt(old db, db, code, parked, places.size)
 
   for seat in 0..places.size {
     invariant race == Race { ..parked, drivers: race.drivers } and race.drivers.size == places.size
@@ -55,7 +63,7 @@ pub fn line_up(edit db: State, code: Str, edit race: Race, places: [Int]) {
 }
 
 // Each seat before `end` has a new exit that's its driver's, and no other exit has changed.
-spec fn has_dealt(before: State, after: State, code: Str, race: Race, end: Int) -> Bool {
+pub spec fn has_dealt(before: State, after: State, code: Str, race: Race, end: Int) -> Bool {
   every key: (Text, Int) {
     if key.0 == code and key.1 < end and race.drivers.get(key.1) is some(driver) {
       before.exit_rows().row(key) is none and after.exit_rows().row(key)?.owner == driver.owner()

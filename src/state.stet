@@ -173,6 +173,12 @@ pub State is saved_state.Stored {
       "the tow truck is only called a minute or more into a turn",
       all_saved(before, after, sound_race.truck_is_not_called_early),
     )
+    prove if before.is_valid() and checks.have_passed() {
+      every code: Text {
+        if after.races.row(code) is some(race) { sound_race.drivers_differ(race) }
+      }
+    }
+
     proved require if before.is_valid() and checks.have_passed() { after.is_valid() }
   }
 }

@@ -104,6 +104,12 @@ view Standings(standings: List<Standing>) {
   if standings.is_empty() {
     <p class="empty">"Finish a race to see who wins most, and who fibs most."</p>
   } else {
-    <data_table.Table table={@table} label="Standings" cards={false} class="standings" style.max-height="26rem"/>
+    <data_table.Table
+      table={@table}
+      label="Standings"
+      cards={false}
+      class="standings"
+      style.max-height="26rem"
+    />
   }
 }

@@ -9,7 +9,9 @@ pub view Placings(race: RaceView, scores: List<Score>) {
       car = race.cars.first_where(it => it.paint == score.paint) else continue
       is_level = scores.count(other => other.position == score.position) > 1
       <li>
-        <span class="position">if is_level { "=" } "{score.position}"</span>
+        <span class="position">
+          if is_level { "=" } "{score.position}"
+        </span>
         <CarIcon paint={car.paint}/>
         <div class="who"><strong>{car.name}</strong><small>{reason(car, score)}</small></div>
         <strong class="gain">"+{score.points}"</strong>

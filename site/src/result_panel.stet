@@ -16,6 +16,7 @@ pub view ResultPanel(race: RaceView, on.replay) {
   } else {
     true
   }
+
   live took_part = race.cars.any(car => car.is_mine)
     or (race.cup is some(cup) and cup.lines.any(line => line.is_mine))
 

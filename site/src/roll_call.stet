@@ -27,6 +27,7 @@ pub view RollCall(code: Text, cup: CupView) {
   some(some(waiting)) = @answer else return
   missing = cup.lines.filter(line => waiting.missing.has(line.paint))
   names = words.listed(missing.map(line => line.name))
+
   <div class="stack roll-call">
     <div class="alert" class.warning={waiting.offer is :ready and waiting.seconds_left is not none}>
       <p role="status">

@@ -1,0 +1,93 @@
+// Why starting a cup's next race keeps the rulebook's rules.
+part of next_race
+
+import ../fair_cup
+import ../robots
+import ../rulebook
+
+// `series` is the saved cup, and the caller may start its next race with those who are ready in it.
+spec fn may_start(db: State, saved: Cup, series: Series, user_id: Str, time: Moment) -> Bool {
+  series.cup == Cup { ..saved, roll_call: series.cup.roll_call }
+    and db.races.row(series.code) == series.first
+    and fair_cup.is_open_to(db, series.code, saved, user_id)
+    and every car in series.first.drivers {
+      series.is_ready(car) == fair_cup.is_ready(saved, car, user_id)
+        and (series.is_ready(car) or fair_cup.has_waited(saved, user_id, time))
+    }
+}
+
+spec fn are_entrants(drivers: [Driver], series: Series) -> Bool {
+  (every driver in drivers {
+    driver == Driver { user_id: driver.user_id, name: driver.name, paint: driver.paint }
+      and any car in series.first.drivers {
+        fair_cup.is_same_car(car, driver) and series.is_ready(car)
+      }
+  })
+    and every car in series.first.drivers {
+      not series.is_ready(car) or any driver in drivers { fair_cup.is_same_car(car, driver) }
+    }
+}
+
+spec fn all_differ(drivers: [Driver]) -> Bool {
+  every a, one in drivers {
+    every b, other in drivers {
+      a == b or (one.paint != other.paint and (one.is_robot() or one.user_id != other.user_id))
+    }
+  }
+}
+
+// The only new race is `parked`, which is now under way, and the only new secrets are its exits.
+spec fn has_started_race(
+  before: State,
+  after: State,
+  code: Str,
+  parked: Race,
+  time: Moment,
+) -> Bool {
+  saved = after.races.row(code) else return false
+  before.races.row(code) is none
+    and after.races.differs_only_at(before.races, code)
+    and saved.host_id == parked.host_id
+    and saved.first_of_cup == parked.first_of_cup
+    and saved.drivers.size == parked.drivers.size
+    and starting.has_dealt(before, after, code, parked, parked.drivers.size)
+    and robots.keeps_old_moves(before, after)
+    and if before.is_valid() {
+      sound_race.is_sound(saved)
+        and fair_cup.starts_afresh(saved, time)
+        and (every seat, car in parked.drivers { fair_cup.is_same_car(car, saved.drivers[seat]) })
+        and robots.keeps_old_moves(after, before)
+    }
+}
+
+proof fn later_race_keeps_the_rules(
+  before: State,
+  after: State,
+  series: Series,
+  code: Str,
+  parked: Race,
+  user_id: Str,
+  time: Moment,
+) {
+  require before.cups.row(series.code) is some(saved)
+    and may_start(before, saved, series, user_id, time)
+  require code.size >= 12
+  require parked.host_id == series.first.host_id and parked.first_of_cup == series.code
+  require parked.drivers.size >= 2 and are_entrants(parked.drivers, series)
+  require has_started_race(before, after, code, parked, time)
+  require after.cups.differs_only_at(before.cups, series.code)
+  require after.cups.row(series.code) is some(now)
+    and now == Cup { ..series.cup, races: now.races, roll_call: none }
+    and now.races == series.cup.races + [code]
+  claim acts.is_fair_change(before, after, user_id, time)
+
+  prove rulebook.broken_lock(before, after, user_id) is none
+
+  if before.is_valid() {
+    prove after.is_valid()
+    prove rulebook.broken_for_drivers(before, after, user_id, time) is none
+    prove rulebook.broken_for_rounds(before, after) is none
+    prove rulebook.broken_for_secrets(before, after, user_id) is none
+    prove rulebook.broken_for_cups(before, after, user_id, time) is none
+  }
+}

@@ -25,6 +25,8 @@ pub fn race(db: State, code: Str) -> Race {
 // The code of the first race in this one's cup. A single race is its own first.
 fn first_code(db: State, code: Str) -> Text { race(db, code).first_of_cup else Text(code) }
 
+pub fn is_in_cup(db: State, code: Str) -> Bool { db.cups.has(first_code(db, code)) }
+
 pub fn length_of(db: State, code: Str) -> Length {
   db.cups.get(first_code(db, code))?.length else :single
 }

@@ -19,7 +19,7 @@ with scenarios, test_tabs
 
 // What each car scored in this race, by seat.
 fn points_in(viewer: TestClient, code: Str) -> List<Int> {
-  cup_seen_by(viewer, code).scores.map(score => score.points)
+  cup_seen_by(viewer, code).placings.map(placing => placing.points)
 }
 
 fn totals(viewer: TestClient, code: Str) -> Text {

@@ -5,7 +5,7 @@ import ../share/cars { Paint }
 import ./access
 import ./cup { Series }
 import ./race { Driver }
-import ./scoring { Score, Tally }
+import ./scoring { Finish, Score, Tally }
 import ./state { State }
 
 pub data CupLine {
@@ -20,12 +20,15 @@ pub data CupLine {
 
 pub CupLine is fields.Fields
 
+// Cars that are level have the same `position`, which counts from 1.
+pub data Placing { key paint: Paint, finish: Finish, position: Int, points: Int }
+
 // The cup as it stands now, seen from one of its races.
 pub data CupView {
-  races: List<Text>,     // the codes of those so far
-  number: Int,           // which of them this is, from 1
-  scores: List<Score>,   // what this one gave each of its cars, once it's over
-  lines: List<CupLine>,  // with the leader first
+  races: List<Text>,        // the codes of those so far
+  number: Int,              // which of them this is, from 1
+  placings: List<Placing>,  // what this one gave each of its cars, once it's over
+  lines: List<CupLine>,     // with the leader first
   is_over: Bool,
   is_in_latest: Bool,  // whether the user has a car in the latest race
 }
@@ -36,7 +39,7 @@ pub fn shown_cup(user: User, db: State, code: Str, series: Series) -> CupView {
   CupView {
     races: series.cup.races,
     number: (series.cup.races.find(code) else panic("a cup lists its races")) + 1,
-    scores: result_of(db, code) else [],
+    placings: (db.scores.get(code) else []).map(placing),
     lines: tallies.map(tally => {
       seat = series.first.seat_with(tally.paint)
       CupLine {
@@ -54,6 +57,15 @@ pub fn shown_cup(user: User, db: State, code: Str, series: Series) -> CupView {
   }
 }
 
+fn placing(score: Score) -> Placing {
+  Placing {
+    paint: score.paint,
+    finish: score.finish,
+    position: score.position,
+    points: score.points,
+  }
+}
+
 // There are none until the cup is over.
 pub fn champions(db: State, series: Series) -> List<Driver> {
   if not series.is_over() { return [] }
@@ -64,17 +76,6 @@ pub fn champions(db: State, series: Series) -> List<Driver> {
 }
 
 pub fn table_of(db: State, series: Series) -> List<Tally> {
-  results = series.cup.races.filter_map(code => result_of(db, code))
+  results = series.cup.races.filter_map(code => db.scores.get(code))
   scoring.tallies(series.first.drivers.map(driver => driver.paint), results)
-}
-
-// Returns none until the race is over, since the points would give its exits away.
-fn result_of(db: State, code: Str) -> List<Score>? {
-  race = try db.races.get(code)
-  if race.stage() is not :finished { return none }
-  exits = List.filled_by(race.drivers.size, seat => {
-    access.exit_after_finish(db, code, seat) else panic("the race is over")
-  })
-
-  scoring.scores(race, exits)
 }

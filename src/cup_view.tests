@@ -51,7 +51,7 @@ test "a cup's race shows the table, and its result says why each car placed wher
       (copy drivers[3], :move_out, :move_out),
     ])
 
-    expect cup_seen_by(drivers[0], code).scores.is_empty() and table_on(tab)[0] == "ann 0"
+    expect cup_seen_by(drivers[0], code).placings.is_empty() and table_on(tab)[0] == "ann 0"
     while my_car(drivers[2], code).place is :on(_) {
       move = quickest(drivers[2], code)
       drive(code, [(copy drivers[1], :stay, :stay), (copy drivers[2], move, move)])

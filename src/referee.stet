@@ -5,15 +5,17 @@ import server/backend { User }
 import ./access
 import ./acts
 import ./fair_play
+import ./fair_points
 import ./playing { Choice }
 import ./race { Race, robot_owner }
 import ./robots
+import ./scoring
 import ./sealed_play
 import ./sound_race { is_sound }
 import ./state { State }
 
-// Has the robots take their turns, plays the round if nobody is left to choose, and saves the race.
-// `user` is the caller, whom only the claims need.
+// Has the robots take their turns, plays the round if nobody is left to choose, and saves the race,
+// with its points if that ends it. `user` is the caller, whom only the claims need.
 pub fn carry_on(user: User, edit db: State, code: Str, take race: Race, now: Moment) {
   spec acted = old race
   proved require if db.is_valid() and db.races.row(code) is some(was) {
@@ -51,6 +53,7 @@ pub fn carry_on(user: User, edit db: State, code: Str, take race: Race, now: Mom
     saved.stage() != was.stage() or saved == with_clock_of(acted, saved)
   }
 
+  claim if succeeds { is_scored(old db, db, code) }
   claim robots.keeps_old_moves(old db, db)
   claim if succeeds and old db.is_valid() { only_robots_have_sealed(old db, db) }
 
@@ -94,6 +97,31 @@ pub fn carry_on(user: User, edit db: State, code: Str, take race: Race, now: Mom
   proof if old db.is_valid() {
     robots_seal_in_turn(old db, db, code, earlier, acted, settled, user.id, now)
   }
+
+  save_scores(edit db, code)
+}
+
+// Does nothing unless this is a cup's race, and it's over.
+fn save_scores(edit db: State, code: Str) {
+  claim if succeeds { is_scored(old db, db, code) }
+
+  race = access.race(db, code)
+  if race.stage() is not :finished or not access.is_in_cup(db, code) { return }
+  exits = List.filled_by(race.drivers.size, seat => {
+    access.exit_after_finish(db, code, seat) else panic("the race is over")
+  })
+
+  db.scores.insert(code, scoring.scores(race, exits))
+}
+
+// This race has been given its points if they're due, and no other points have changed.
+pub spec fn is_scored(before: State, after: State, code: Str) -> Bool {
+  race = after.races.row(code) else return false
+  if not fair_points.is_due(after, code, race) { return identical(after.scores, before.scores) }
+  after.scores.differs_only_at(before.scores, code)
+    and before.scores.row(code) is none
+    and after.scores.row(code) is some(scores)
+    and fair_points.are_right(after, code, race, scores)
 }
 
 pub spec fn with_clock_of(other: Race, race: Race) -> Race {

@@ -6,6 +6,7 @@ import ./cup { Cup }
 import ./fair_cup
 import ./fair_moves
 import ./fair_play
+import ./fair_points
 import ./race { Race, robot_owner }
 import ./sealed_play
 import ./state { State }
@@ -45,6 +46,7 @@ pub fn broken_lock(before: State, after: State, caller: Str) -> Literal? {
   }
 
   if not all_edits(before, after, fair_play.result_stands) { return "a result never changes" }
+  if not after.scores.all_old_rows(before.scores, _ => false) { return "points never change" }
   none
 }
 
@@ -54,6 +56,7 @@ pub fn broken_rule(before: State, after: State, caller: Str, time: Moment) -> Li
     else broken_for_rounds(before, after)
     else broken_for_secrets(before, after, caller)
     else broken_for_cups(before, after, caller, time)
+    else broken_for_points(before, after)
 }
 
 // What one person may do to another's car.
@@ -262,6 +265,26 @@ pub fn broken_for_cups(before: State, after: State, caller: Str, time: Moment) -
     return "a later race is its cup's next, and starts as any race does"
   }
 
+  none
+}
+
+// When a race's points are saved, and what they are.
+pub fn broken_for_points(before: State, after: State) -> Literal? {
+  earned = after.scores.all_changes(before.scores, (code, _, new_row) => {
+    scores = new_row else return true
+    race = after.races.get(code) else return false
+    fair_points.is_due(after, code, race) and fair_points.are_right(after, code, race, scores)
+  })
+
+  if not earned {
+    return "a car scores just what a cup's finished race gives it"
+  }
+
+  none_missing = all_edits_by_code(before, after, (code, was, now) => {
+    was.stage() is :finished or not fair_points.is_due(after, code, now) or after.scores.has(code)
+  })
+
+  if not none_missing { return "a cup's race is scored as it ends" }
   none
 }
 

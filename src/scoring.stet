@@ -1,7 +1,9 @@
-// A cup's points. They aren't saved, so they can't disagree with the races, or be counted twice.
+// A cup's points. Each race's are saved as it ends. The totals aren't, so they can't disagree with
+// those.
 import ../share/cars { FibCount, Paint }
 import ../share/roundabout { Exit }
 import ../share/route
+import ./fair_points
 import ./race { Driver, Race }
 
 const winners_bonus = 2
@@ -32,17 +34,15 @@ pub data Score { paint: Paint, finish: Finish, position: Int, is_winner: Bool, p
 // What a finished race gave each car. `exits` and the result are by seat.
 pub fn scores(race: Race, exits: [Exit]) -> List<Score> {
   require exits.size == race.drivers.size
-  claim result.size == exits.size
+  claim fair_points.add_up(race, result)
   claim every seat, score in result {
-    score.paint == race.drivers[seat].paint
-      and score.is_winner == race.is_winner(race.drivers[seat])
-      and score.points == points_for(race, exits, seat)
+    fair_points.is_true_finish(race.drivers[seat], exits[seat], score.finish)
   }
 
   // No car scores as much as one that's placed ahead of it.
-  claim every one in 0..exits.size {
-    every other in 0..exits.size {
-      if is_ahead(race, exits, one, other) { result[one].points > result[other].points }
+  claim every one in result {
+    every other in result {
+      if fair_points.is_ahead(one.finish, other.finish) { one.points > other.points }
     }
   }
 
@@ -59,28 +59,6 @@ pub fn scores(race: Race, exits: [Exit]) -> List<Score> {
       points: behind + (if is_winner { winners_bonus } else { 0 }),
     }
   })
-}
-
-pub spec fn points_for(race: Race, exits: [Exit], seat: Int) -> Int {
-  range_list(0, exits.size).count(other => is_ahead(race, exits, seat, other))
-    + (if race.is_winner(race.drivers[seat]) { 2 } else { 0 })
-}
-
-spec fn is_ahead(race: Race, exits: [Exit], seat: Int, other_seat: Int) -> Bool {
-  (one, other) = (race.drivers[seat], race.drivers[other_seat])
-  has_fewer_fibs = one.fibs_told < other.fibs_told
-  match (one.place, other.place) {
-    (:home(_), :home(_)) => has_fewer_fibs
-    (:home(_), _) => true
-    (:on(_), :home(_)) => false
-    (:on(here), :on(there)) => {
-      (mine, theirs) =
-        (route.rounds_to(exits[seat], here), route.rounds_to(exits[other_seat], there))
-      mine < theirs or (mine == theirs and has_fewer_fibs)
-    }
-    (:on(_), _) => true
-    else => false
-  }
 }
 
 // One car's line in a cup's table.

@@ -9,6 +9,7 @@ import ./cup { Cup }
 import ./race { Race }
 import ./roles { Role }
 import ./rulebook
+import ./scoring { Score }
 import ./sound_race
 
 // A form shows the message that follows each `where`.
@@ -31,6 +32,9 @@ pub type State {
   pub names: store.Table<Text, UserName> = store.Table(),
   pub races: store.Table<Text, Race, store.InMemory, RaceIndexes> = store.Table(),  // by code
   pub cups: store.Table<Text, Cup> = store.Table(),  // by the first race's code
+
+  // What each of a cup's finished races gave its cars, by its code and then by seat.
+  pub scores: store.Table<Text, List<Score>> = store.Table(),
 
   // By the race's code and the driver's seat.
   exits: store.Table<(Text, Int), Private<Exit>> = store.Table(),
@@ -104,7 +108,7 @@ pub State is saved_state.Stored {
   // This runs after every change, whichever mutation, job or sign-up made it. If a rule is broken,
   // nothing is saved. state.tests breaks each of them on purpose.
   fn rules(before: State, after: State, edit tx: saved_state.Tx) {
-    State { names, races, cups: _, exits: _, moves: _ } = after
+    State { names, races, cups: _, scores: _, exits: _, moves: _ } = after
 
     only_own_name = names.all_changes(before.names, (member_id, _, _) => member_id == tx.user_id)
     tx.guard_rule(

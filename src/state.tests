@@ -807,3 +807,67 @@ test "a cup is ended early only by its one ready car, after the countdown, and s
   _ = before.cups.update("R", cup => { cup.ended_early = Moment.epoch() })
   expect broken_by_roll_call("cy", before, 0s, ["bo", "cy"]).contains("only between its races")
 }
+
+// Ann, who is the last person on the road, retires and saves these points. Bo's car is a robot.
+fn broken_by_scores(is_cup: Bool, is_over: Bool, scores: List<Score>?) -> Text {
+  var before = on_the_road()
+  _ = before.races.update("R", race => {
+    race.drivers[1] = Driver { ..race.drivers[1], user_id: none, signal: :stay }
+  })
+
+  if is_cup { pick(edit before, :three) }
+  broken_by("ann", before, db => {
+    if is_over {
+      _ = db.races.update("R", race => { race.drivers[0].place = :retired })
+    }
+
+    if scores is some(saved) { db.scores.insert("R", saved) }
+  })
+}
+
+const anns_score = Score { paint: :red, finish: :out, position: 2, is_winner: false, points: 0 }
+
+const bos_score = Score {
+  ..anns_score,
+  paint: :blue,
+  finish: :on_road(7, 0),
+  position: 1,
+  points: 1,
+}
+
+test "a cup's race is scored as it ends, and no other race is" {
+  (rule, scores) = ("scores just what", [anns_score, bos_score])
+  expect broken_by_scores(true, true, scores) == ""
+  expect broken_by_scores(true, true, none).contains("scored as it ends")
+  expect broken_by_scores(false, true, none) == ""
+  expect broken_by_scores(false, true, scores).contains(rule)
+
+  so_far = [
+    Score { ..bos_score, paint: :red, finish: :on_road(9, 0), position: 2, points: 0 },
+    bos_score,
+  ]
+  expect broken_by_scores(true, false, so_far).contains(rule)
+}
+
+test "a car scores just what its race gave it" {
+  wrong = each(
+    Score { ..bos_score, points: 2 },
+    Score { ..bos_score, is_winner: true, points: 3 },
+    Score { ..bos_score, position: 2 },
+    Score { ..bos_score, paint: :red },
+    Score { ..bos_score, finish: :on_road(6, 0) },
+    Score { ..bos_score, finish: :on_road(7, 1) },
+    Score { ..bos_score, finish: :home(0) },
+  )
+
+  expect broken_by_scores(true, true, [anns_score, wrong]).contains("scores just what")
+  expect broken_by_scores(true, true, [Score { ..anns_score, position: 1 }])
+    .contains("scores just what")
+}
+
+test "points never change" {
+  var before = between_races([])
+  before.scores.insert("R", [anns_score])
+  expect broken_by("ann", before, db => db.scores.put("R", [bos_score])) == "points never change"
+  expect broken_by("ann", before, db => db.scores.remove("R")) == "points never change"
+}

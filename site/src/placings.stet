@@ -1,28 +1,28 @@
 // Why each car placed where it did in a cup's race, and what that scored.
-import ../../src/scoring { Score }
+import ../../src/cup_view { Placing }
 import ../../src/watching { Car, RaceView }
 import ./car_art { CarIcon }
 
-pub view Placings(race: RaceView, scores: List<Score>) {
+pub view Placings(race: RaceView, placings: List<Placing>) {
   <ol class="list placings" aria-label="Placings">
-    for score in scores.sorted_by(it => it.position) key score.paint {
-      car = race.cars.first_where(it => it.paint == score.paint) else continue
-      is_level = scores.count(other => other.position == score.position) > 1
+    for placing in placings.sorted_by(it => it.position) {
+      car = race.cars.first_where(it => it.paint == placing.paint) else continue
+      is_level = placings.count(other => other.position == placing.position) > 1
       <li>
         <span class="position">
-          if is_level { "=" } "{score.position}"
+          if is_level { "=" } "{placing.position}"
         </span>
         <CarIcon paint={car.paint}/>
-        <div class="who"><strong>{car.name}</strong><small>{reason(car, score)}</small></div>
-        <strong class="gain">"+{score.points}"</strong>
+        <div class="who"><strong>{car.name}</strong><small>{reason(car, placing)}</small></div>
+        <strong class="gain">"+{placing.points}"</strong>
       </li>
     }
   </ol>
 }
 
-fn reason(car: Car, score: Score) -> Text {
-  match score.finish {
-    :home(fibs) if score.is_winner => "Home, with {told(fibs)}. Two extra for the win."
+fn reason(car: Car, placing: Placing) -> Text {
+  match placing.finish {
+    :home(fibs) if car.is_winner => "Home, with {told(fibs)}. Two extra for the win."
     :home(fibs) => "Home, with {told(fibs)}."
     :on_road(rounds, fibs) => {
       "{rounds.with_noun("round", "rounds")} from the exit, with {told(fibs)}."

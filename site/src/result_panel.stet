@@ -46,7 +46,7 @@ pub view ResultPanel(race: RaceView, on.replay) {
         <button on.click={on.replay()}><Icon name={icons.play}/>"Watch the replay"</button>
       }
     </div>
-    if race.cup is some(cup) { <Placings race={race} scores={cup.scores}/> }
+    if race.cup is some(cup) { <Placings race={race} placings={cup.placings}/> }
   </section>
 }
 

@@ -52,6 +52,7 @@ spec fn has_started_race(
     and saved.drivers.size == parked.drivers.size
     and starting.has_dealt(before, after, code, parked, parked.drivers.size)
     and robots.keeps_old_moves(before, after)
+    and referee.is_scored(before, after, code)
     and if before.is_valid() {
       sound_race.is_sound(saved)
         and fair_cup.starts_afresh(saved, time)

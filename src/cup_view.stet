@@ -34,6 +34,13 @@ pub data CupView {
 }
 
 pub fn shown_cup(user: User, db: State, code: Str, series: Series) -> CupView {
+  // Each car's points and total are what the cup's finished races gave it.
+  claim result.lines.size == series.first.drivers.size
+  claim every line in result.lines {
+    tally = Tally { paint: line.paint, points: line.points, total: line.total, wins: line.wins }
+    scoring.is_true_tally(tally, saved_results(db, series))
+  }
+
   names = series.first.shown_names()
   tallies = table_of(db, series)
   CupView {
@@ -76,6 +83,10 @@ pub fn champions(db: State, series: Series) -> List<Driver> {
 }
 
 pub fn table_of(db: State, series: Series) -> List<Tally> {
-  results = series.cup.races.filter_map(code => db.scores.get(code))
-  scoring.tallies(series.first.drivers.map(driver => driver.paint), results)
+  scoring.tallies(series.first.drivers.map(driver => driver.paint), saved_results(db, series))
+}
+
+// Only a race that's over has any.
+fn saved_results(db: State, series: Series) -> List<List<Score>> {
+  series.cup.races.filter_map(code => db.scores.get(code))
 }

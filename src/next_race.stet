@@ -9,6 +9,7 @@ import ./access
 import ./acts
 import ./cup { Cup, RollCall, Series }
 import ./cup_view
+import ./fair_cup
 import ./lobby
 import ./race { Driver, Race }
 import ./referee
@@ -68,6 +69,15 @@ pub data Waiting { missing: List<Paint>, seconds_left: Int?, offer: Offer }
 
 // Returns none unless a cup is waiting to go on from this race.
 export query waiting(user: User, db: State, now: Now, code: Text) -> Waiting? {
+  // Between races, each person in the field is offered a way on, whatever the others do: "Ready",
+  // and then, after the countdown, the next race or the end of the cup.
+  claim if succeeds and db.is_valid() and cup_after(db, code) is some((key, cup)) {
+    is_open = fair_cup.is_open_to(db, key, cup, user.id)
+    (result?.offer == :ready) == (is_open and not fair_cup.has_said_ready(cup, user.id))
+      and (result?.offer is some(:start_without_rest | :end_cup))
+        == (is_open and fair_cup.has_waited(cup, user.id, now))
+  }
+
   series = try access.series(db, code)
   if not series.is_between_races() or code != series.cup.latest_code() { return none }
   Waiting {
@@ -77,6 +87,13 @@ export query waiting(user: User, db: State, now: Now, code: Text) -> Waiting? {
     }),
     offer: offer(series, user, now),
   }
+}
+
+// The cup whose latest race this is, with the code that it's saved under.
+spec fn cup_after(db: State, code: Str) -> (Text, Cup)? {
+  key = (try db.races.row(code)).first_of_cup else Text(code)
+  cup = try db.cups.row(key)
+  if cup.races.last() == code { (key, cup) } else { none }
 }
 
 fn offer(series: Series, user: User, now: Moment) -> Offer {

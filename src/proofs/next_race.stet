@@ -1,7 +1,6 @@
 // Why starting a cup's next race keeps the rulebook's rules.
 part of next_race
 
-import ../fair_cup
 import ../robots
 import ../rulebook
 

@@ -27,13 +27,15 @@ fn first_code(db: State, code: Str) -> Text { race(db, code).first_of_cup else T
 
 pub fn is_in_cup(db: State, code: Str) -> Bool { db.cups.has(first_code(db, code)) }
 
-pub fn length_of(db: State, code: Str) -> Length {
-  db.cups.get(first_code(db, code))?.length else :single
-}
+pub fn length_of(db: State, code: Str) -> Length { length_from(db, first_code(db, code)) }
+
+// This and `series_from` take a first race's code, which saves looking that race up.
+pub fn length_from(db: State, key: Str) -> Length { db.cups.get(key)?.length else :single }
 
 // The cup that this race belongs to, once that has started.
-pub fn series(db: State, code: Str) -> Series? {
-  key = first_code(db, code)
+pub fn series(db: State, code: Str) -> Series? { series_from(db, first_code(db, code)) }
+
+pub fn series_from(db: State, key: Str) -> Series? {
   cup = try db.cups.get(key)
   first = race(db, key)
   if not first.has_started { return none }

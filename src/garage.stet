@@ -33,9 +33,9 @@ const results_listed = 6
 export query my_races(user: User, db: State) -> List<ListedRace> {
   newest_first = access.races_of(db, user)
     .filter(((_, race)) => not race.is_later_race())  // A cup's whole field is in its first race.
-    .map(((code, race)) => match access.series(db, code) {
+    .map(((code, race)) => match access.series_from(db, code) {
       some(series) => listed_cup(user, db, series)
-      none => listed(user, code, race, access.length_of(db, code))
+      none => listed(user, code, race, access.length_from(db, code))
     })
     .sorted_by(race => race.time)
     .reversed()
@@ -116,7 +116,7 @@ export query standings(user: User, db: State) -> List<Standing> {
     }
   }
 
-  for id in races.flat_map(((code, race)) => champions_ids(db, code, race)) {
+  for id in races.flat_map(((code, _)) => champions_ids(db, code)) {
     edit standing = by_user.get(id) else panic("a champion drove in the cup's first race")
     standing.cups += 1
   }
@@ -125,8 +125,7 @@ export query standings(user: User, db: State) -> List<Standing> {
 }
 
 // The people who won the cup that began with this race.
-fn champions_ids(db: State, code: Str, race: Race) -> List<Text> {
-  if race.is_later_race() { return [] }
-  series = access.series(db, code) else return []
+fn champions_ids(db: State, code: Str) -> List<Text> {
+  series = access.series_from(db, code) else return []
   cup_view.champions(db, series).filter_map(driver => driver.user_id)
 }

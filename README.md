@@ -4,6 +4,8 @@ A bluffing game for two to six drivers on a two-lane roundabout. Each has a secr
 
 A host shares a link or a code, and can fill the grid with robots. Races can be watched, replayed and run again, and the first screen keeps the score between friends. NOTES.md has the rules, and what was decided where SPEC.md is silent.
 
+The host can also pick a cup of three or five races. Every place scores, the leader starts the next race at the back, and that race starts once everyone is ready. A minute after the first "Ready", the others can go on without whoever is missing. That countdown survives a restart, and downtime counts. Someone who is sitting a race out can't tow, so **if everyone who started it walks away, the cup waits until one of them is back.**
+
 A driver who holds a race up can be towed, a minute after someone has called the tow truck. A call survives a restart, and **time that the server was down counts.** So an outage just after a call can use up its minute of warning, and if the server is back within three minutes of the call, a driver may be towed without having seen it. After that the call has lapsed, and they get a new warning.
 
     stet run --watch    # serves it at http://127.0.0.1:8081, and needs Node 22.15 or later
@@ -17,9 +19,9 @@ Create an account on the first screen. That takes a code which is mailed to you,
 The numbers are those of the rules in NOTES.md. Every proof trusts Stet's libraries, such as the store and the sign-in, and says nothing about a call that panics, which saves nothing.
 
 **Proved for every change that the server can save,** and also checked at each save. The rules are in src/rulebook.stet and the invariants of src/state.stet. Most of these proofs rest on the saved races being sound. That's proved of every change too, and checked at start-up for the races that an earlier release saved.
-- Only the host starts a race or calls it off. It starts with two to six cars, all on the outer lane, and from then on no driver is added, replaced, renamed or repainted (1, 2).
+- Only the host starts a single race or a cup's first, or calls it off. Every race starts with two to six cars, all on the outer lane, and from then on no driver is added, replaced, renamed or repainted (1, 2).
 - A new race's code has at least twelve characters. That they're random is only tested.
-- People enter only themselves, once each. Only the host adds a robot or removes someone else.
+- In a lobby, people enter only themselves, once each. Only the host adds a robot or removes someone else.
 - Every car is dealt an exit at the start. Each exit and each sealed move belongs to the driver in its seat, and never changes (3, 4, 7).
 - Nobody signals, chooses, seals a move or retires for another person (5).
 - Nobody chooses before the last signal is in. From then until the round is played, no signal changes and no choice is taken back (6, 7).
@@ -30,32 +32,40 @@ The numbers are those of the rules in NOTES.md. Every proof trusts Stet's librar
 - A driver gets home exactly when the exit that they take is their own, and a result never changes (11).
 - A driver is towed only while the race is waiting for them, and only by a person who started in it, and whom it isn't waiting for. That's between one and three minutes after the truck was called for that very turn, and two minutes or more after they were asked (12).
 - The truck is called only by such a person, in their own name, a minute or more into a turn. Nobody backdates a call, withdraws it or replaces it while it stands, and it ends with its turn.
+- Only the host picks a cup, and only before the start. It moves on only between its races, by a person in its field, and never past its length.
+- A cup never drops a race, and only gains one that's new. That race has only cars of the field, with their own names and paints, and each starts on the outer lane with two fibs and a new exit (2).
+- A cup's race is scored as it ends and no sooner, and no other race is. Each car gets a point for each car placed strictly behind it, and a winner two more. Points never change (16). That the count of rounds to an exit is the fewest possible is only tested, from every space.
+- Nobody says "Ready" for another person, or takes one back, and it counts for one race. The countdown begins with the first, and isn't moved. A race has everyone who is ready and every robot, and nobody else. It starts without someone only after the full minute, by a person who is ready (17).
+- A cup is ended early only after that minute, by the driver of the one car that's ready, and then stays ended.
 
 **Proved of the function that does the job.**
 - Each move leads one space on, in the lane that it names, or out by the exit beside the car (share/roundabout.stet).
 - A race is over exactly when someone is home, no person is left on the road, or 30 rounds have been played. The winners are those who are home with the fewest fibs (src/race.stet). That the screens and the standings show this is only tested.
-- The five queries about races give you the same reply or refusal whatever move someone else has sealed, and until that race is over, whatever exit they were dealt (src/secrecy.stet). A new query isn't covered until it's listed there. This says nothing about timing, and takes it that no account has the id "robot".
+- The six queries about races give you the same reply or refusal whatever move someone else has sealed, and until that race is over, whatever exit they were dealt (src/secrecy.stet). A new query isn't covered until it's listed there. This says nothing about timing, and takes it that no account has the id "robot".
 - Towing takes out the car that was named and no other. Calling the truck moves no car, and changes no signal, exit or sealed move (14). Each is offered exactly to those who may do it, and whoever asks is told of a call that stands, and who made it (src/towing.stet). The seconds on its countdown are only tested.
 - A call for the truck is accepted from every person in the race whom it isn't waiting for, once the turn is a minute old, even if they're out (src/towing.stet).
 - Signaling puts the signal that was asked for on the caller's car. Choosing seals the move that was asked for, in the caller's seat. Unless that plays the round, all that changes in the saved race is that they've chosen (src/driving.stet).
 - A signal passes its checks exactly when one is still missing and there's a road that way. A move passes exactly when all the signals are in, the driver hasn't chosen yet, there's a road that way, and it isn't a third fib (src/rounds.stet). A robot never picks a missing road or a third fib (src/tactics.stet).
+- In the table that's sent for a cup, each car's points by race are those that were saved, and its total is their sum (src/cup_view.stet, 16). No car scores as much in a race as one that's placed ahead of it. The table is ordered, and topped, by points, then races won, and then the last race's points (src/scoring.stet). That the champion is named only once the cup is over, and is whoever tops it, is only tested.
+- Between races, each person in the field is offered "Ready" until they've said it, and from the end of the countdown a way to go on, whatever the others do (src/next_race.stet). Which way that is, who is shown as missing, and the seconds on the countdown are only tested.
+- Given the cars' totals, the grid puts one with more points behind one with fewer (src/next_race.stet). That it's given the right totals, and that level cars are in random order, is only tested.
 
 **Checked by the compiler** (src/main.stet): only five listed functions can open a secret, and only the referee can reach the two that open a robot's exit or a round's moves. No code can put a secret in an index, and only the three functions that deal or seal one can make a guess to compare with it. Only the listed functions can read the tables of secrets at all, so no other code can ask whether two are equal, such as a driver's last move and their next.
 
-**Only checked at each save, and tested:** only staff can set someone else's name, and nobody opens more than 500 races in a day.
+**Only checked at each save, and tested:** only staff can set someone else's name, and nobody opens more than 500 races in a day, with a cup counted as one.
 
 **Only tested:**
-- That the server accepts every fair call. src/plain_game.tests plays whole races against a plain version of the game, and compares what's refused and what's shown.
-- That whoever stays can end a race when the others walk away (15), in src/towing.tests.
+- That the server accepts every fair call. src/plain_game.tests plays whole races against a plain version of the game, and compares what's refused and what's shown. src/plain_cup.tests does the same for whole cups.
+- That whoever stays can end a race when the others walk away (15), in src/towing.tests, and can finish a cup unless they're sitting out a race whose drivers have all gone (18), in src/next_race.tests.
 - That no mutation, robot or other query gives away an exit or a sealed move, or whether it's the same as an earlier one, and that nobody finds a race without its code. src/access.tests finds each route by itself.
-- The order on the grid, which exits are dealt, how well the robots drive, rematches, the list of races, the standings, the paint after a shared name, the accounts, the limit on calls, and everything that the page shows.
+- The order on a first race's grid, which exits are dealt, how well the robots drive, rematches, the list of races, the standings, the paint after a shared name, the accounts, the limit on calls, and everything that the page shows.
 
 ## Finding your way
 - share/ has the roundabout and its traffic, which both the server and the page use.
-- src/ is the server. race.stet is what's saved of a race, access.stet says who may see and do what, referee.stet moves a race on after each call, and rulebook.stet judges every change.
+- src/ is the server. race.stet is what's saved of a race, access.stet says who may see and do what, referee.stet moves a race on after each call, and rulebook.stet judges every change. cup.stet is what's saved of a cup, scoring.stet works out its points, and next_race.stet takes it from race to race.
 - site/src/ is the page. Start at race_screen.stet.
 
-The page uses Stet's look, icons, avatar, data table, dialogs, toasts, tooltips and shortcuts. It leaves out tabs, since a driver needs the signals and the controls in view together. It leaves out relative_time for the tow truck's countdown, since that goes by the device's clock. The keys are heard by a listener on the document, which passes them to the shortcuts.
+The page uses Stet's look, icons, avatar, data table, dialogs, toasts, tooltips and shortcuts. It leaves out tabs, since a driver needs the signals and the controls in view together, and each of a cup's races has its own address. It leaves out relative_time for the countdowns, since that goes by the device's clock. The keys are heard by a listener on the document, which passes them to the shortcuts.
 
 Accounts are managed at /people. Staff can invite members and disable them. Admins give roles, and can demote or disable each other.
 

@@ -3,7 +3,7 @@
 ## Open questions
 Each has the answer that the game uses today.
 
-- **May someone who is sitting out a cup's race tow its drivers?** No. Rule 12 lets only those who started in a race tow, and the ticket says that someone who sits out can only watch. But then, if *everyone* who started that race walks away, it waits until one of them is back, and so does the cup. That's the one exception to rule 18. Letting the whole field call the truck and tow would close it, and would change rule 12.
+- **Is the running order shown while a race is still going?** No, only once it's over. The ticket doesn't say when, but a car's rounds to go name its exit, and its position alone narrows that down. Rule 3 keeps an exit secret until the race is over, even once its car is out. Until then the log says that the order is to come.
 
 ## Rules that must always hold
 1. Only the host starts a single race, or a cup's first. Every race takes two to six cars.
@@ -17,21 +17,22 @@ Each has the answer that the game uses today.
 9. A car advances one space, unless it aims for the same space as another, or for the space of a car that has stalled.
 10. Two cars are never on the same space.
 11. Only a driver who takes their own exit wins, and that ends the race. A result never changes.
-12. Nobody retires for me. I'm towed only while the race is waiting for me, by a person who started in it, and only after a full minute's warning for that very turn. So I get two minutes at least.
+12. Nobody retires for me. I'm towed only while the race is waiting for me, by a person who started in it or is in its cup's field, and only after a full minute's warning for that very turn. So I get two minutes at least.
 13. A car moves only when a round is played, and the history tells just what happened.
 14. Calling the tow truck moves no car, changes no signal or sealed move, and gives away no secret.
 15. A driver who walks away can't stop the others from ending the race.
 16. My total is exactly what the cup's finished races gave me, each counted once, and points never change.
 17. Nobody says "Ready" for me, and I'm left out only if I'm not ready after a full minute's countdown for that race.
-18. Nobody who walks away, even the host, can stop the others from finishing the cup. The open question has the one exception.
+18. Nobody who walks away, even the host, can stop anyone in the field from finishing the cup, even someone who is sitting out.
+19. A round's running order tells just how the cars stood after it, and changes no result and no points.
 
 ## Who may see and do what
 - **A visitor** can read how to play, create an account and sign in.
 - **Anyone who is signed in** can host a race. With a race's code they can watch it, or join it before it starts. The code of any of a cup's races leads to the others. They can't find a race without a code.
-- **A watcher** sees the cars, the signals, who has chosen, and the moves and fibs of the rounds that are over. They can't call the tow truck or tow.
+- **A watcher** sees the cars, the signals, who has chosen, and the moves and fibs of the rounds that are over. Once the race is over they see the exits and the running orders. Unless they're in its cup's field, they can't call the tow truck or tow.
 - **A driver** also sees their own exit and their own sealed move. They can leave before the start, or retire after it. While the race isn't waiting for them, they can call the tow truck and tow, even if they've retired, been towed or taken a wrong exit.
 - **The host** is a driver who can also pick a single race or a cup, add robots, remove drivers and call the race off, all before the start.
-- **A person in a cup's field** can say "Ready" between its races, and ask for a rematch once it's over. In a race that they sit out, they're a watcher.
+- **A person in a cup's field** can say "Ready" between its races, and ask for a rematch once it's over. In a race that they sit out, they can call the tow truck and tow, just as a driver who has retired can. In all else they're a watcher.
 - **Staff and admins** manage accounts. In a race they have no more rights than anyone else.
 
 ## Other rules
@@ -59,6 +60,13 @@ Each has the answer that the game uses today.
 - The first driver to ask for a rematch hosts it, and the others can join until it starts. Robots aren't carried over.
 - The first screen lists a user's unfinished races and the last six to end. Its standings count every finished race that they drove in, and leave out robots.
 - A race that has started is kept for good, however old it is. Nobody can open more than 500 races in 24 hours, not counting those that they've called off. A cup counts as one, for its host.
+
+## The running order
+- Once a race is over, each round in its log has a running order, for everyone who can see the race. That includes single races, and those that an earlier release saved. It gives no points.
+- It's how a cup would place the cars as they stood just after that round, counting the fibs told up to then. Level cars share a position, as in "=1", and are listed in the order that they joined.
+- It gives each car's position, its paint and name, and its rounds to go on a clear road, or "home" or "out".
+- A car that takes a wrong exit is out from that round. One that retires or is towed is out from the first round that it didn't drive, so the last round's order can differ from the result.
+- While a round is replayed, its order is shown with the roundabout, and both are in view together, on a phone too.
 
 ## Cups
 - In the lobby the host picks a single race, which is the default, or a cup of three or five. Everyone sees which, and it's fixed at the start. The cars that start, robots included, are the cup's field, and keep their names and paints. Single races have no points.

@@ -7,7 +7,7 @@ import ../share/lengths { Length }
 import ../share/roundabout { Exit, Move }
 import ./cup { Series }
 import ./playing { Choice }
-import ./race { Race, robot_owner }
+import ./race { Driver, Race, robot_owner }
 import ./sealed_play { holds }
 import ./state { State }
 
@@ -89,26 +89,36 @@ pub fn open_rematch(db: State, finished: Race) -> Text? {
   if db.races.get(code)?.has_started == false { code } else { none }
 }
 
+const not_driving = "You aren’t driving in this race."
+
 // The user's seat, if they're still racing and `round` is the one that's being played.
 pub fn seat_in_round(found: Race, user: User, round: Int) -> Int {
-  seat = seat_under_way(found, user)
+  seat = found.seat_of(user.id) else fail calls.forbidden(not_driving)
+  check_under_way(found)
   if not found.drivers[seat].is_racing() { fail calls.invalid("You’re out of this race.") }
   check_round(found, round)
   seat
 }
 
-// The same, even if they're out of the race.
-pub fn starters_seat(found: Race, user: User, round: Int) -> Int {
-  seat = seat_under_way(found, user)
-  check_round(found, round)
-  seat
+// The user's car, even if it's out of the race. If they're sitting the race out, it's parked.
+pub fn own_car(db: State, user: User, found: Race) -> Driver? {
+  if found.seat_of(user.id) is some(seat) { return found.drivers[seat] }
+  first = try db.races.get(try found.first_of_cup)
+  car = first.drivers[try first.seat_of(user.id)]
+  Driver { user_id: car.user_id, name: car.name, paint: car.paint }
 }
 
-fn seat_under_way(found: Race, user: User) -> Int {
-  seat = found.seat_of(user.id) else fail calls.forbidden("You aren’t driving in this race.")
+// The same, if `round` is the one that's being played.
+pub fn car_in_round(db: State, user: User, found: Race, round: Int) -> Driver {
+  car = own_car(db, user, found) else fail calls.forbidden(not_driving)
+  check_under_way(found)
+  check_round(found, round)
+  car
+}
+
+fn check_under_way(found: Race) {
   if found.stage() is :lobby { fail calls.invalid("The race hasn’t started yet.") }
   if found.stage() is :finished { fail calls.invalid("The race is over.") }
-  seat
 }
 
 fn check_round(found: Race, round: Int) {

@@ -16,12 +16,18 @@ pub spec fn is_fair_change(before: State, after: State, user_id: Str, time: Mome
     }
 }
 
-pub spec fn is_fair_act(was: Race, acted: Race, user_id: Str, time: Moment) -> Bool {
+pub spec fn is_fair_act(
+  was: Race,
+  acted: Race,
+  field: [Driver],
+  user_id: Str,
+  time: Moment,
+) -> Bool {
   acted == Race { ..was, has_started: true, drivers: acted.drivers }
     and acted.drivers.size == was.drivers.size
     and if was.has_started {
       sound_race.is_under_way(was) and every seat in 0..was.drivers.size {
-        is_fair_to_driver(was, was.drivers[seat], acted.drivers[seat], user_id, time)
+        is_fair_to_driver(was, was.drivers[seat], acted.drivers[seat], field, user_id, time)
       }
     } else {
       sound_race.cars_are_apart(acted) and every seat in 0..was.drivers.size {
@@ -38,13 +44,14 @@ spec fn is_fair_to_driver(
   was: Race,
   before: Driver,
   after: Driver,
+  field: [Driver],
   user_id: Str,
   time: Moment,
 ) -> Bool {
   if after == before { return true }
   if after == Driver { ..before, place: :towed } {
     return is_awaited(was, before)
-      and fair_play.is_kept_waiting(was, user_id, time)
+      and fair_play.is_kept_waiting(was, field, user_id, time)
       and fair_play.has_given_warning(was, time)
   }
 
@@ -57,14 +64,20 @@ spec fn is_fair_to_driver(
 }
 
 // The rules that look only at the race, and not at its secrets.
-pub spec fn keeps_the_rules(was: Race, now: Race, user_id: Str, time: Moment) -> Bool {
+pub spec fn keeps_the_rules(
+  was: Race,
+  now: Race,
+  field: [Driver],
+  user_id: Str,
+  time: Moment,
+) -> Bool {
   sound_race.is_sound(now)
     and fair_play.keeps_its_drivers(was, now)
     and fair_play.cars_keep_their_looks(was, now)
     and fair_play.entries_are_allowed(was, now, user_id)
     and fair_play.drives_only_own_car(was, now, user_id)
-    and fair_play.removals_are_fair(was, now, user_id, time)
-    and fair_play.tow_call_is_fair(was, now, user_id, time)
+    and fair_play.removals_are_fair(was, now, field, user_id, time)
+    and fair_play.tow_call_is_fair(was, now, field, user_id, time)
     and fair_play.clock_is_fair(was, now, time)
     and fair_play.choices_stand(was, now)
     and fair_play.round_begins_afresh(was, now)

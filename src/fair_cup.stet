@@ -12,6 +12,12 @@ pub fn length_is_fair(code: Str, was: Cup?, now: Cup?, lobby: Race?, user_id: St
   picked.length is not :single and picked == Cup { length: picked.length, races: [code] }
 }
 
+// The field of a cup's later race. It's empty for any other, since nobody can be sitting that out.
+pub fn field_of(db: State, race: Race) -> List<Driver> {
+  key = race.first_of_cup else return []
+  db.races.get(key)?.drivers else []
+}
+
 // Whether the cup is between two races, and this user is in its field.
 pub fn is_open_to(db: State, code: Str, cup: Cup, user_id: Str) -> Bool {
   (some(first), some(latest_code)) = (db.races.get(code), cup.races.last()) else return false

@@ -1,5 +1,6 @@
 // How a race may change. rulebook.stet holds every change to these. Each is given the race as it
 // was and as it's about to be saved, and none of them calls the code that it checks.
+import ../share/cars { Paint }
 import ../share/roundabout { Move }
 import ./race { Driver, Race }
 import ./sound_race { all_have_signaled, is_awaited, is_under_way }
@@ -86,9 +87,15 @@ pub fn drives_only_own_car(was: Race, now: Race, user_id: Str) -> Bool {
   })
 }
 
-pub fn removals_are_fair(was: Race, now: Race, user_id: Str, time: Moment) -> Bool {
+pub fn removals_are_fair(
+  was: Race,
+  now: Race,
+  field: [Driver],
+  user_id: Str,
+  time: Moment,
+) -> Bool {
   if not was.has_started { return true }
-  may_tow = is_kept_waiting(was, user_id, time) and has_given_warning(was, time)
+  may_tow = is_kept_waiting(was, field, user_id, time) and has_given_warning(was, time)
   all_drivers(was, now, (before, after) => match after.place {
     :retired => before.place is :retired or before.user_id == user_id
     :towed => before.place is :towed or (may_tow and is_awaited(was, before))
@@ -96,10 +103,13 @@ pub fn removals_are_fair(was: Race, now: Race, user_id: Str, time: Moment) -> Bo
   })
 }
 
-// Whether this user may call the tow truck, which they may even if they're out of the race.
-pub fn is_kept_waiting(race: Race, user_id: Str, time: Moment) -> Bool {
+// Whether this user may call the tow truck, which they may even if they're out of the race, or are
+// sitting it out. `field` comes from `fair_cup.field_of`.
+pub fn is_kept_waiting(race: Race, field: [Driver], user_id: Str, time: Moment) -> Bool {
   time >= race.waiting_since + 1m
-    and race.drivers.any(driver => { driver.user_id == user_id and not is_awaited(race, driver) })
+    and (race.drivers.any(car => car.user_id == user_id)
+      or field.any(car => car.user_id == user_id))
+    and not race.drivers.any(driver => driver.user_id == user_id and is_awaited(race, driver))
 }
 
 // The two minutes follow from the other rules, but they're what a driver is promised.
@@ -114,14 +124,18 @@ pub fn has_standing_call(race: Race, time: Moment) -> Bool {
 }
 
 // A warning is for one turn. Nobody backdates it, makes it in another's name, or puts it off.
-pub fn tow_call_is_fair(was: Race, now: Race, user_id: Str, time: Moment) -> Bool {
+pub fn tow_call_is_fair(was: Race, now: Race, field: [Driver], user_id: Str, time: Moment) -> Bool {
   if not is_under_way(now) or is_asked_anew(was, now) { return now.tow_call is none }
   if now.tow_call == was.tow_call { return true }
   call = now.tow_call else return false
   call.made == time
-    and was.drivers.any(driver => driver.paint == call.caller and driver.user_id == user_id)
-    and is_kept_waiting(was, user_id, time)
+    and (has_car(was.drivers, user_id, call.caller) or has_car(field, user_id, call.caller))
+    and is_kept_waiting(was, field, user_id, time)
     and not has_standing_call(was, time)
+}
+
+fn has_car(cars: [Driver], user_id: Str, paint: Paint) -> Bool {
+  cars.any(car => car.paint == paint and car.user_id == user_id)
 }
 
 // Otherwise, a driver could get less than their two minutes, or put off a tow for ever.

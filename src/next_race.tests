@@ -6,9 +6,10 @@ import ./cup_view { cup_seen_by, started_cup }
 import ./driving
 import ./garage
 import ./main { play }
+import ./race { race_home }
 import ./starting { cars_seen_by }
 import ./towing { Stopwatch, tow_everyone_slow }
-import ./watching { tap }
+import ./watching { people_called, tap }
 
 with scenarios
 
@@ -215,22 +216,25 @@ test "whoever stays can finish the cup, whenever the host and the rest walk away
   })
 }
 
-// NOTES.md has an open question about this.
-test "someone who is sitting a race out can only watch it, even if its drivers have gone" {
+// Has the others go on without whoever isn't among them, and returns the new race's code.
+pub fn start_with_just(drivers: [TestClient], code: Str) -> Text {
+  _ = all_ready(drivers, code)
+  wait(1m)
+  drivers[0].send(Server.next_race.start_without_rest(code))
+  latest_race(drivers[0], code)
+}
+
+test "but for the tow truck, someone who is sitting a race out can only watch it" {
   play(() => {
     (ann, bo) = (joined("ann"), joined("bo"))
     first = started_cup([copy ann, copy bo], :three, robots: 1)
     all_retire([copy ann, copy bo], first)
-    bo.send(Server.next_race.ready(first))
-    wait(1m)
-    bo.send(Server.next_race.start_without_rest(first))
-    code = latest_race(ann, first)
+    code = start_with_just([copy bo], first)
     wait(1m)
     for call in [
       Server.driving.signal(code, 1, :stay),
+      Server.driving.choose(code, 1, :stay),
       Server.towing.retire(code),
-      Server.towing.call_truck(code, 1),
-      Server.towing.tow(code, 1, :blue),
     ] {
       expect ann.send(call) fails e and e.kind is :forbidden
     }
@@ -238,6 +242,104 @@ test "someone who is sitting a race out can only watch it, even if its drivers h
     expect cars_seen_by(ann, code).all(car => car.exit is none)
     expect ann.send(Server.garage.my_races()).map(race => (race.code, race.is_my_turn))
       == [(code, false)]
+  })
+}
+
+test "someone who is sitting out tows the drivers who walked away, and then ends the cup" {
+  set_time_limit(2m)
+  play(() => {
+    (ann, bo, cy, di) = (joined("ann"), joined("bo"), joined("cy"), joined("di"))
+    first = started_cup([copy ann, copy bo, copy cy], :three)
+
+    // That leaves Ann's car on the road in the first race, with no signal on.
+    cy.send(Server.towing.retire(first))
+    race_home(first, bo, ann)
+    _ = started_cup([copy di], :three, robots: 1)  // Being in another cup is no help to Di.
+    code = start_with_just([copy bo, copy cy], first)
+    clock = Stopwatch()
+    (call, tow_bo) = (Server.towing.call_truck(code, 1), Server.towing.tow(code, 1, :blue))
+    for time in [59s, 1m, 1m + 59s, 2m] {
+      clock.wait_until(time)
+      if time == 59s {
+        expect ann.send(call) fails e and e.message == "Every driver gets a minute to decide."
+      } else if time == 1m {
+        ann.send(call)
+        expect bo.send(Server.towing.truck(code)).countdown?.caller == :red
+      } else if time < 2m {
+        expect ann.send(tow_bo) fails e and e.message == "The tow truck takes a minute to arrive."
+      }
+
+      for attempt in [copy call, copy tow_bo] {
+        expect di.send(attempt) fails e and e.kind is :forbidden
+      }
+    }
+
+    for paint in [Paint.blue, Paint.white] { ann.send(Server.towing.tow(code, 1, paint)) }
+    seen = ann.send(Server.watching.show(code))
+    expect seen.stage is :finished
+      and seen.cars.all(car => car.place is :towed and not car.is_winner)
+    expect cup_seen_by(ann, code).placings.map(placing => placing.points) == [0, 0]
+
+    ann.send(Server.next_race.ready(code))
+    wait(1m)
+    ann.send(Server.next_race.end_cup(code))
+    expect cup_seen_by(ann, code).is_over
+  })
+}
+
+test "someone who is sitting out can finish the cup, at whatever point its drivers walk away" {
+  set_time_limit(2m)
+  (sits_out, robots, steps) = (each(2, 3), each(0, 1), each(0..4))
+  play(() => {
+    drivers = ["ann", "bo", "cy"].map(name => joined(name))
+    cy = drivers[2]
+    var code = started_cup(drivers, :three, robots)
+    all_retire(drivers, code)
+    if sits_out == 3 {
+      code = all_ready(drivers, code)
+      all_retire(drivers, code)
+    }
+
+    code = start_with_just(drivers[..2], code)
+    for driver in drivers[..min(steps, 2)] { driver.send(Server.driving.signal(code, 1, :stay)) }
+    if steps == 3 { drivers[0].send(Server.driving.choose(code, 1, :stay)) }
+
+    // A driver who took their turn before leaving is only waited for at the next one.
+    for _ in 0..2 { tow_everyone_slow(cy, code) }
+    if sits_out == 2 and robots == 0 {
+      cy.send(Server.next_race.ready(code))
+      wait(1m)
+      cy.send(Server.next_race.end_cup(code))
+    } else if sits_out == 2 {
+      cy.send(Server.towing.retire(start_with_just([copy cy], code)))
+    }
+
+    expect cup_seen_by(cy, code).is_over
+  })
+}
+
+test "of two tows by those who sit out and the driver's own signal, exactly one goes through" {
+  play(() => {
+    simulate(only: [], () => {
+      people = ["ann", "bo", "cy"].map(name => joined(name))
+      first = started_cup(people, :three, robots: 1)
+      all_retire(people, first)
+      people[2].send(Server.next_race.ready(first))
+      scenarios.move_clock(1m)
+      people[2].send(Server.next_race.start_without_rest(first))
+      code = latest_race(people[2], first)
+      scenarios.move_clock(1m)
+      _ = tasks.map_index(2, i => people[i].send(Server.towing.call_truck(code, 1)))
+      scenarios.move_clock(1m)
+
+      (tow, signal) = (Server.towing.tow(code, 1, :white), Server.driving.signal(code, 1, :stay))
+      statuses = tasks.map_index(3, i => {
+        people[i].post_call(if i < 2 { tow } else { signal }).status()
+      })
+
+      expect statuses.sorted() == [200, 400, 400]
+      expect (cars_seen_by(people[0], code)[0].place is :towed) == (statuses[2] == 400)
+    })
   })
 }
 
@@ -300,5 +402,28 @@ test "the one driver who is left is asked before they end the cup" with test_tab
     for label in ["End the cup", "End it"] { tap(tab, label) }
     expect tab.is_visible("ann and bo share the cup!") and tab.count(css(".roll-call")) == 0
     expect drivers[0].send(Server.next_race.ready(code)) fails e and e.message == "The cup is over."
+  })
+}
+
+test "someone who is sitting out is offered the truck, and everyone sees that they called it"
+    with test_tabs {
+  set_time_limit(2m)
+  play(() => {
+    drivers = people_called(["Sam", "Sam", "Cy"])
+    first = started_cup(drivers, :three)
+    all_retire(drivers, first)
+    code = start_with_just(drivers[1..], first)
+    tabs = (drivers + [joined("di")]).map(person => person.open_tab("/races/{code}"))
+    wait(1m + 2s)
+    expect tabs.map(tab => tab.is_visible("Call the tow truck")) == [true, false, false, false]
+    tap(tabs[0], "Call the tow truck")
+    expect tabs.all(tab => tab.is_visible("Sam (red) called the tow truck."))
+    expect tabs.map(tab => tab.is_visible("You’re about to be towed!"))
+      == [false, true, true, false]
+
+    wait(1m)
+    expect tabs.map(tab => tab.is_visible("Tow Cy")) == [true, false, false, false]
+    for label in ["Tow Sam (blue)", "Tow them", "Tow Cy", "Tow them"] { tap(tabs[0], label) }
+    expect tabs[0].is_visible("Race abandoned") and tabs[0].is_visible("Ready")
   })
 }

@@ -7,12 +7,15 @@ import ../share/roundabout { Exit, Move, Space }
 import ../share/route
 import ../share/stages { Stage }
 import ./account { joined }
+import ./cup_view { started_cup }
 import ./driving { my_car }
 import ./main { play }
+import ./next_race { all_retire, start_with_just }
 import ./starting { started }
 import ./towing
 import ./watching
 
+// One who is sitting out a cup's race stays parked, and comes after those who drive.
 data Player { place: Place, exit: Exit, signal: Move? = none, move: Move? = none, fibs: Int = 0 }
 
 data Game {
@@ -116,6 +119,7 @@ fn Game.expect_shown(self, viewer: TestClient, code: Str, my_seat: Int) {
   seen = viewer.send(Server.watching.show(code))
   expect (seen.stage, seen.round, seen.my_sealed_move) == (@stage(), @round, @players[my_seat].move)
   for seat, player in @players {
+    if player.place is :parked { continue }
     car = seen.cars[seat]
     expect (car.place, car.signal, car.fibs_left) == (player.place, player.signal, 2 - player.fibs)
     expect (car.has_chosen, car.is_winner) == (player.move is not none, @has_won(player))
@@ -144,17 +148,25 @@ fn Player.pick_act(self, roll: Int, any_move: Move, any_seat: Int) -> Act {
   }
 }
 
+// A cup's second race, which only the first few of its field start.
+fn later_race(people: [TestClient], starters: Int) -> Text {
+  first = started_cup(people, :three)
+  all_retire(people, first)
+  start_with_just(people[..starters], first)
+}
+
 test "the server accepts, refuses and shows just what the plain game does" with scenarios {
   set_time_limit(2m)
-  (player_count, seed) = (each(2, 3, 6), each(0..8))
+  (player_count, starters) = each((2, 2), (3, 3), (6, 6), (4, 2))
+  seed = each(0..8)
   play(() => {
     people = List.filled_by(player_count, seat => joined("driver{seat}"))
-    code = started(people)
+    code = if starters == player_count { started(people) } else { later_race(people, starters) }
     var game = Game {
-      players: people.map(person => {
+      players: people[..starters].map(person => {
         car = my_car(person, code)
         Player { place: car.place, exit: car.exit else never }
-      }),
+      }) + List.filled(player_count - starters, Player { place: :parked, exit: :zoo }),
     }
 
     var dice = random.new(u64(seed * 10 + player_count)), calls_after_finish = 0
@@ -174,7 +186,8 @@ test "the server accepts, refuses and shows just what the plain game does" with 
       }
 
       is_allowed = game.allows(seat, act)
-      expect people[seat].post_call(call).status() == if is_allowed { 200 } else { 400 }
+      refusal = if seat < starters or act is :call_truck | :tow(_) { 400 } else { 403 }
+      expect people[seat].post_call(call).status() == if is_allowed { 200 } else { refusal }
       if is_allowed { game.apply(seat, act) }
 
       viewer = dice.below(player_count)

@@ -4,6 +4,7 @@ part proofs/referee
 import server/backend { User }
 import ./access
 import ./acts
+import ./fair_cup
 import ./fair_play
 import ./fair_points
 import ./playing { Choice }
@@ -19,14 +20,14 @@ import ./state { State }
 pub fn carry_on(user: User, edit db: State, code: Str, take race: Race, now: Moment) {
   spec acted = old race
   proved require if db.is_valid() and db.races.row(code) is some(was) {
-    acts.is_fair_act(was, race, user.id, now)
+    acts.is_fair_act(was, race, fair_cup.field_of(db, was), user.id, now)
       and sealed_play.choices_are_sealed(db, code, was, race)
   }
 
   claim db.races.differs_only_at(old db.races, code)
   claim if succeeds and old db.is_valid() {
     (old db.races.row(code), db.races.row(code)) is (some(was), some(saved))
-      and acts.keeps_the_rules(was, saved, user.id, now)
+      and acts.keeps_the_rules(was, saved, fair_cup.field_of(old db, was), user.id, now)
       and sealed_play.plays_sealed_moves(db, code, was, saved)
       and sealed_play.exits_are_judged_right(db, code, was, saved)
       and sealed_play.choices_are_sealed(db, code, was, saved)
@@ -58,17 +59,23 @@ pub fn carry_on(user: User, edit db: State, code: Str, take race: Race, now: Mom
   claim if succeeds and old db.is_valid() { only_robots_have_sealed(old db, db) }
 
   earlier = access.race(db, code)
-  proof if old db.is_valid() { robots_can_follow(earlier, acted, user.id, now) }
+  spec field = fair_cup.field_of(db, earlier)
+  proof if old db.is_valid() { robots_can_follow(earlier, acted, field, user.id, now) }
   robots.take_turns(edit db, code, edit race)
   db.races.put(code, race)  // `unseal` goes only by what's saved.
   if access.unseal(db, code) is some(choices) {
-    proof if old db.is_valid() { robots_chose_earlier(earlier, acted, race, user.id, now) }
+    proof if old db.is_valid() {
+      robots_chose_earlier(earlier, acted, race, field, user.id, now)
+    }
+
     playing.play_round(edit race, choices)
     spec played = race
     prove robots.robots_arent_last(played) and played.stage() is not :choosing
     robots.take_turns(edit db, code, edit race)
     proof if old db.is_valid() {
-      playing_follows_the_secrets(db, code, earlier, acted, choices, played, race, user.id, now)
+      playing_follows_the_secrets(
+        db, code, earlier, acted, choices, played, race, field, user.id, now,
+      )
       playing_keeps_the_rules(
         earlier,
         acted,
@@ -76,6 +83,7 @@ pub fn carry_on(user: User, edit db: State, code: Str, take race: Race, now: Mom
         played,
         race,
         with_clock(earlier, race, now),
+        field,
         user.id,
         now,
       )
@@ -83,7 +91,15 @@ pub fn carry_on(user: User, edit db: State, code: Str, take race: Race, now: Mom
   } else {
     proof if old db.is_valid() {
       prove sealed_play.exits_are_judged_right(db, code, earlier, race)
-      waiting_keeps_the_rules(earlier, acted, race, with_clock(earlier, race, now), user.id, now)
+      waiting_keeps_the_rules(
+        earlier,
+        acted,
+        race,
+        with_clock(earlier, race, now),
+        field,
+        user.id,
+        now,
+      )
     }
   }
 
@@ -95,7 +111,7 @@ pub fn carry_on(user: User, edit db: State, code: Str, take race: Race, now: Mom
   spec settled = race
   db.races.put(code, race)
   proof if old db.is_valid() {
-    robots_seal_in_turn(old db, db, code, earlier, acted, settled, user.id, now)
+    robots_seal_in_turn(old db, db, code, earlier, acted, settled, field, user.id, now)
   }
 
   save_scores(edit db, code)

@@ -85,17 +85,19 @@ pub fn broken_for_drivers(before: State, after: State, caller: Str, time: Moment
     return "from the start, a car keeps its name and its paint"
   }
 
-  fair_removals =
-    all_edits(before, after, (was, now) => fair_play.removals_are_fair(was, now, caller, time))
+  fair_removals = all_edits(before, after, (was, now) => {
+    fair_play.removals_are_fair(was, now, fair_cup.field_of(before, was), caller, time)
+  })
+
   if not fair_removals {
     return "nobody is retired by someone else, or towed but by one they hold up, after a warning"
   }
 
-  if not all_edits(
-    before,
-    after,
-    (was, now) => fair_play.tow_call_is_fair(was, now, caller, time),
-  ) {
+  fair_calls = all_edits(before, after, (was, now) => {
+    fair_play.tow_call_is_fair(was, now, fair_cup.field_of(before, was), caller, time)
+  })
+
+  if not fair_calls {
     return "the tow truck is called by one who's kept waiting, and the call lasts for that turn"
   }
 

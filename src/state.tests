@@ -737,6 +737,35 @@ fn broken_in_second_race(tamper: fn(edit Race)) -> Text {
   broken_in_second(db => { _ = db.races.update(new_code, race => tamper(edit race)) })
 }
 
+test "someone who is sitting out may call the truck and tow, on the same terms as a driver" {
+  var sitting_out = between_races(["bo", "cy"])
+  start_second(edit sitting_out, [1, 2], 0s)
+  (caller, paint, later, is_fair) = each(
+    ("ann", Paint.red, 1m, true),
+    ("ann", Paint.red, 1m - 1ms, false),
+    ("ann", Paint.blue, 1m, false),
+    ("bo", Paint.blue, 1m, false),  // The race is waiting for him.
+    ("di", Paint.red, 1m, false),
+  )
+
+  called = broken_by(caller, sitting_out, later: later, db => {
+    _ = db.races.update(new_code, race => call_truck(edit race, paint, later))
+  })
+
+  expect if is_fair { called == "" } else { called.contains(call_rule) }
+
+  _ = sitting_out.races.update(new_code, race => call_truck(edit race, :red, 1m))
+  towed = broken_by(caller, sitting_out, later: later + 1m, db => {
+    _ = db.races.update(new_code, race => { race.drivers[1].place = :towed })
+  })
+
+  expect if caller == "ann" and later == 1m {
+    towed == ""
+  } else {
+    towed.contains("or towed but by")
+  }
+}
+
 test "a cup keeps its races, and gains one new race at a time" {
   expect broken_in_second(_ => {}) == ""
   races: List<Text> = each([new_code], ["R", "R"], ["R", "Q"], ["R", "R", new_code])

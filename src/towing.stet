@@ -4,8 +4,9 @@ import server/backend { Now, User }
 import ../share/cars { Paint }
 import ./access
 import ./acts
+import ./fair_cup
 import ./fair_play
-import ./race { Race, TowCall }
+import ./race { Driver, Race, TowCall }
 import ./referee
 import ./sound_race
 import ./state { State }
@@ -28,16 +29,16 @@ fn standing_call(race: Race, now: Moment) -> TowCall? {
   if now < call.made + time_to_lapse { call } else { none }
 }
 
-// Returns why the driver in this seat may not call the tow truck, or none if they may.
-fn call_refusal(race: Race, seat: Int, now: Moment) -> Str? {
-  if race.is_waiting_for(race.drivers[seat]) { return "Take your own turn first." }
+// Returns why this car's driver may not call the tow truck, or none if they may.
+fn call_refusal(race: Race, car: Driver, now: Moment) -> Str? {
+  if race.is_waiting_for(car) { return "Take your own turn first." }
   if now < race.waiting_since + time_to_decide { return "Every driver gets a minute to decide." }
   none
 }
 
 // The same for having it tow someone.
-fn tow_refusal(race: Race, seat: Int, now: Moment) -> Str? {
-  if call_refusal(race, seat, now) is some(reason) { return reason }
+fn tow_refusal(race: Race, car: Driver, now: Moment) -> Str? {
+  if call_refusal(race, car, now) is some(reason) { return reason }
   call = standing_call(race, now) else return "Call the tow truck first."
   if now < call.made + time_to_arrive { return "The tow truck takes a minute to arrive." }
   none
@@ -52,7 +53,8 @@ pub data Truck { countdown: Countdown?, may_call: Bool, may_tow: Bool }
 export query truck(user: User, db: State, now: Now, code: Text) -> Truck {
   // Everyone is told of a call that stands, and is offered just what the rulebook would allow.
   claim if succeeds and db.is_valid() {
-    db.races.row(code) is some(saved) and is_true_of(result, saved, user.id, now)
+    db.races.row(code) is some(saved)
+      and is_true_of(result, saved, fair_cup.field_of(db, saved), user.id, now)
   }
 
   race = access.race(db, code)
@@ -61,16 +63,17 @@ export query truck(user: User, db: State, now: Now, code: Text) -> Truck {
     seconds_left: max(0, (call.made + time_to_arrive - now).micros().ceil_div(1_000_000)),
   })
 
-  if race.stage() is :signaling | :choosing and race.seat_of(user.id) is some(seat) {
-    may_call = countdown is none and call_refusal(race, seat, now) is none
-    return Truck { countdown, may_call, may_tow: tow_refusal(race, seat, now) is none }
+  if race.stage() is :signaling | :choosing and access.own_car(db, user, race) is some(car) {
+    may_call = countdown is none and call_refusal(race, car, now) is none
+    return Truck { countdown, may_call, may_tow: tow_refusal(race, car, now) is none }
   }
 
   Truck { countdown, may_call: false, may_tow: false }
 }
 
-spec fn is_true_of(shown: Truck, race: Race, user_id: Str, time: Moment) -> Bool {
-  is_kept_waiting = sound_race.is_under_way(race) and fair_play.is_kept_waiting(race, user_id, time)
+spec fn is_true_of(shown: Truck, race: Race, field: [Driver], user_id: Str, time: Moment) -> Bool {
+  is_kept_waiting =
+    sound_race.is_under_way(race) and fair_play.is_kept_waiting(race, field, user_id, time)
   is_called = fair_play.has_standing_call(race, time)
   shown.may_call == (is_kept_waiting and not is_called)
     and shown.may_tow == (is_kept_waiting and fair_play.has_given_warning(race, time))
@@ -82,12 +85,12 @@ spec fn is_true_of(shown: Truck, race: Race, user_id: Str, time: Moment) -> Bool
 }
 
 export mutation call_truck(user: User, edit db: State, now: Now, code: Text, round: Int) {
-  // Nobody who started a race is left with nothing to do but wait for it.
+  // Nobody in a race or its cup is left with nothing to do but wait for it.
   claim if old db.is_valid() and old db.races.row(code) is some(was) {
     succeeds
       == (sound_race.is_under_way(was)
         and round == was.round()
-        and fair_play.is_kept_waiting(was, user.id, now))
+        and fair_play.is_kept_waiting(was, fair_cup.field_of(old db, was), user.id, now))
   }
 
   // It moves no car, and changes no signal and no secret.
@@ -101,10 +104,10 @@ export mutation call_truck(user: User, edit db: State, now: Now, code: Text, rou
   }
 
   var race = access.race(db, code)
-  seat = access.starters_seat(race, user, round)
-  if call_refusal(race, seat, now) is some(reason) { fail calls.invalid(reason) }
+  car = access.car_in_round(db, user, race, round)
+  if call_refusal(race, car, now) is some(reason) { fail calls.invalid(reason) }
   if standing_call(race, now) is not none { return }
-  race.tow_call = TowCall { caller: race.drivers[seat].paint, made: now }
+  race.tow_call = TowCall { caller: car.paint, made: now }
   db.races.put(code, race)
 }
 
@@ -121,11 +124,11 @@ export mutation tow(user: User, edit db: State, now: Now, code: Text, round: Int
   }
 
   var race = access.race(db, code)
-  seat = access.starters_seat(race, user, round)
+  car = access.car_in_round(db, user, race, round)
   slow = race.drivers.find_where(driver => driver.paint == paint and race.is_waiting_for(driver))
     else fail calls.invalid("The race isn’t waiting for that driver any more.")
 
-  if tow_refusal(race, seat, now) is some(reason) { fail calls.invalid(reason) }
+  if tow_refusal(race, car, now) is some(reason) { fail calls.invalid(reason) }
   prove if db.is_valid() {
     every at, driver in race.drivers { (driver.paint == paint) == (at == slow) }
   }

@@ -48,8 +48,11 @@ pub view TowTruck(race: RaceView) {
 
 view TowWarning(race: RaceView, countdown: Countdown) {
   live is_for_me = race.cars.any(car => car.is_mine and is_holding_up(race, car))
+
+  // Someone who is sitting the race out is only in the cup's table.
   live caller = race.cars.first_where(car => car.paint == countdown.caller)?.name
-    else panic("a race keeps its cars")
+    else race.cup?.lines.first_where(line => line.paint == countdown.caller)?.name
+    else panic("the caller is in the race or its cup")
 
   // On a phone a dialog hides the whole screen, but not a toast.
   task warn_over_dialog {

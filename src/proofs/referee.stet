@@ -3,9 +3,10 @@
 part of referee
 
 import ../fair_moves
+import ../race { Driver }
 
-proof fn robots_can_follow(was: Race, acted: Race, user_id: Str, time: Moment) {
-  require is_sound(was) and acts.is_fair_act(was, acted, user_id, time)
+proof fn robots_can_follow(was: Race, acted: Race, field: [Driver], user_id: Str, time: Moment) {
+  require is_sound(was) and acts.is_fair_act(was, acted, field, user_id, time)
   claim robots.robots_arent_last(acted)
 }
 
@@ -14,13 +15,14 @@ proof fn waiting_keeps_the_rules(
   acted: Race,
   ready: Race,
   now: Race,
+  field: [Driver],
   user_id: Str,
   time: Moment,
 ) {
-  require is_sound(was) and acts.is_fair_act(was, acted, user_id, time)
+  require is_sound(was) and acts.is_fair_act(was, acted, field, user_id, time)
   require robots.have_taken_turns(acted, ready) and not all_have_chosen(ready)
   require now == with_clock(was, ready, time)
-  claim acts.keeps_the_rules(was, now, user_id, time)
+  claim acts.keeps_the_rules(was, now, field, user_id, time)
   claim tows_nobody(acted, now)
 
   prove sound_race.host_drives(now)
@@ -32,7 +34,7 @@ proof fn waiting_keeps_the_rules(
   prove fair_play.cars_keep_their_looks(was, now)
   prove fair_play.entries_are_allowed(was, now, user_id)
   prove fair_play.drives_only_own_car(was, now, user_id)
-  prove fair_play.removals_are_fair(was, now, user_id, time)
+  prove fair_play.removals_are_fair(was, now, field, user_id, time)
   prove fair_play.clock_is_fair(was, now, time)
   prove fair_play.choices_stand(was, now)
   prove fair_play.round_begins_afresh(was, now)
@@ -43,8 +45,15 @@ proof fn waiting_keeps_the_rules(
 }
 
 // A round is never played in the change that brings its last signal.
-proof fn robots_chose_earlier(was: Race, acted: Race, ready: Race, user_id: Str, time: Moment) {
-  require is_sound(was) and acts.is_fair_act(was, acted, user_id, time)
+proof fn robots_chose_earlier(
+  was: Race,
+  acted: Race,
+  ready: Race,
+  field: [Driver],
+  user_id: Str,
+  time: Moment,
+) {
+  require is_sound(was) and acts.is_fair_act(was, acted, field, user_id, time)
   require robots.have_taken_turns(acted, ready) and all_have_chosen(ready)
   claim was.stage() is :choosing and ready == acted
 }
@@ -69,10 +78,11 @@ proof fn playing_keeps_the_rules(
   played: Race,
   ready: Race,
   now: Race,
+  field: [Driver],
   user_id: Str,
   time: Moment,
 ) {
-  require is_sound(was) and acts.is_fair_act(was, acted, user_id, time)
+  require is_sound(was) and acts.is_fair_act(was, acted, field, user_id, time)
   require was.stage() is :choosing and all_have_chosen(acted)
   require choices.size == acted.drivers.size
   require every seat in 0..choices.size {
@@ -81,7 +91,7 @@ proof fn playing_keeps_the_rules(
 
   require playing.is_played(acted, choices, played) and robots.have_taken_turns(played, ready)
   require now == with_clock(was, ready, time)
-  claim acts.keeps_the_rules(was, now, user_id, time)
+  claim acts.keeps_the_rules(was, now, field, user_id, time)
   claim tows_nobody(acted, now)
 
   prove sound_race.cars_are_apart(acted)
@@ -96,7 +106,7 @@ proof fn playing_keeps_the_rules(
   prove fair_play.cars_keep_their_looks(was, now)
   prove fair_play.entries_are_allowed(was, now, user_id)
   prove fair_play.drives_only_own_car(was, now, user_id)
-  prove fair_play.removals_are_fair(was, now, user_id, time)
+  prove fair_play.removals_are_fair(was, now, field, user_id, time)
   prove fair_play.clock_is_fair(was, now, time)
   prove fair_play.choices_stand(was, now)
   prove fair_play.round_begins_afresh(was, now)
@@ -114,10 +124,13 @@ proof fn playing_follows_the_secrets(
   choices: [Choice?],
   played: Race,
   ready: Race,
+  field: [Driver],
   user_id: Str,
   time: Moment,
 ) {
-  require acts.is_fair_act(was, acted, user_id, time) and was.has_started and all_have_chosen(acted)
+  require acts.is_fair_act(was, acted, field, user_id, time)
+    and was.has_started
+    and all_have_chosen(acted)
   require playing.is_played(acted, choices, played) and robots.have_taken_turns(played, ready)
   require every seat in 0..choices.size {
     access.is_what_was_sealed(db, code, acted, seat, choices[seat])
@@ -134,11 +147,12 @@ proof fn robots_seal_in_turn(
   was: Race,
   acted: Race,
   now: Race,
+  field: [Driver],
   user_id: Str,
   time: Moment,
 ) {
   require before.races.row(code) == was and is_sound(was)
-  require acts.is_fair_act(was, acted, user_id, time)
+  require acts.is_fair_act(was, acted, field, user_id, time)
   require robots.has_sealed(before, after, code, acted, acted.drivers.size)
   require sealed_play.choices_are_sealed(before, code, was, acted)
   require after.races.row(code) == now

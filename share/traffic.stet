@@ -12,6 +12,12 @@ pub type Outcome = moved | clashed | blocked
 // What one car did in a round that has been played.
 pub data Turn { from: Space, signal: Move, move: Move, outcome: Outcome }
 
+// Where the turn left the car.
+pub fn Turn.end(self) -> Target {
+  reached = if @outcome is :moved { @from.target(@move) } else { none }
+  reached else Target.space(@from)
+}
+
 // `plans` has an item for each seat, which is none if that car is off the road.
 pub fn outcomes(plans: [Plan?]) -> List<Outcome> {
   claim result.size == plans.size

@@ -2,10 +2,11 @@
 import fields
 import server/backend { User }
 import ../share/cars { Paint }
+import ../share/finish { Finish }
 import ./access
 import ./cup { Series }
 import ./race { Driver }
-import ./scoring { Finish, Score, Tally }
+import ./scoring { Score, Tally }
 import ./state { State }
 
 pub data CupLine {

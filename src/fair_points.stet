@@ -2,10 +2,11 @@
 // them calls the code that it checks. Only `State.rules` and claims may use those that open an
 // exit.
 import server/private_rows
+import ../share/finish { Finish }
 import ../share/roundabout { Exit }
 import ../share/route
 import ./race { Driver, Race }
-import ./scoring { Finish, Score }
+import ./scoring { Score }
 import ./state { State }
 
 // Points that were saved any sooner would give the race's exits away.

@@ -5,6 +5,7 @@ import server/scenarios { TestClient, wait }
 import ../share/cars { Paint, Place }
 import ../share/roundabout { Exit, Move, Space }
 import ../share/route
+import ../share/running_order
 import ../share/stages { Stage }
 import ./account { joined }
 import ./cup_view { started_cup }
@@ -22,7 +23,8 @@ data Game {
   players: List<Player>,
   round: Int = 1,
   waited: Duration = 0s,
-  warned: Duration? = none,  // how long ago the truck was called, while that call stands
+  warned: Duration? = none,       // how long ago the truck was called, while that call stands
+  past: List<List<Player>> = [],  // the drivers, just after each round
 }
 
 type Act = signal(Move) | choose(Move) | retire | call_truck | tow(seat: Int)
@@ -112,6 +114,7 @@ fn Game.play_round(edit self) {
     player = Player { place: ends[seat], exit: player.exit, fibs: player.fibs }
   }
 
+  @past.push(@players.filter(player => player.place is not :parked))
   @round += 1
 }
 
@@ -127,10 +130,42 @@ fn Game.expect_shown(self, viewer: TestClient, code: Str, my_seat: Int) {
       == if seat == my_seat or @stage() is :finished { some(player.exit) } else { none }
   }
 
+  if @stage() is :finished { @expect_orders(seen) }
+
   truck = viewer.send(Server.towing.truck(code))
   expect (truck.countdown is none) == (@warned is none)
   expect truck.may_call == (@warned is none and @allows(my_seat, :call_truck))
   expect truck.may_tow == any slow in 0..@players.size { @allows(my_seat, :tow(slow)) }
+}
+
+fn Player.to_go(self) -> Int {
+  match @place {
+    :home(_) => 0
+    :on(space) => route.rounds_to(@exit, space)
+    else => 99
+  }
+}
+
+fn Player.is_ahead_of(self, other: Player) -> Bool {
+  if @place is not :home(_) | :on(_) { return false }
+  @to_go() < other.to_go() or (@to_go() == other.to_go() and @fibs < other.fibs)
+}
+
+// The orders that the page works out from what it's sent are those that the players stood in.
+fn Game.expect_orders(self, seen: watching.RaceView) {
+  for i, players in @past {
+    order = running_order.after(seen.history[..i + 1], seen.cars.map(car => car.exit else never))
+    expect order.size == players.size
+    for runner in order {
+      player = players[runner.seat]
+      expect runner.position == 1 + players.count(other => other.is_ahead_of(player))
+      expect player.to_go() == match runner.finish {
+        :home(_) => 0
+        :on_road(rounds, _) => rounds
+        :out => 99
+      }
+    }
+  }
 }
 
 // Mostly the quickest way home, so that races are won as well as abandoned.

@@ -1,6 +1,7 @@
 // A cup's points. Each race's are saved as it ends. The totals aren't, so they can't disagree with
 // those.
-import ../share/cars { FibCount, Paint }
+import ../share/cars { Paint }
+import ../share/finish { Finish }
 import ../share/roundabout { Exit }
 import ../share/route
 import ./fair_points
@@ -8,23 +9,11 @@ import ./race { Driver, Race }
 
 const winners_bonus = 2
 
-// How a car stood when its race ended.
-pub type Finish = home(fibs: FibCount) | on_road(rounds: Int, fibs: FibCount) | out
-
 fn finish_of(driver: Driver, exit: Exit) -> Finish {
   match driver.place {
     :home(_) => :home(driver.fibs_told)
     :on(space) => :on_road(route.rounds_to(exit, space), driver.fibs_told)
     else => :out
-  }
-}
-
-// A lower one is placed ahead.
-fn Finish.order(self) -> (Int, Int, Int) {
-  match self {
-    :home(fibs) => (1, 0, fibs)
-    :on_road(rounds, fibs) => (2, rounds, fibs)
-    :out => (3, 0, 0)
   }
 }
 
@@ -54,7 +43,7 @@ pub fn scores(race: Race, exits: [Exit]) -> List<Score> {
     Score {
       paint: driver.paint,
       finish,
-      position: finishes.count(other => other.order() < finish.order()) + 1,
+      position: finish.position_among(finishes),
       is_winner,
       points: behind + (if is_winner { winners_bonus } else { 0 }),
     }

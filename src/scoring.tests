@@ -1,4 +1,4 @@
-import ../share/cars { Place }
+import ../share/cars { FibCount, Place }
 import ./race { race_with }
 
 // Every car in these tests is heading for the Zoo.

@@ -49,8 +49,7 @@ pub fn after_round(race: RaceView, round: Int) -> List<Piece> {
   var pieces = List<Piece>()
   for seat, car in race.cars {
     turn = race.history[round - 1][seat] else continue
-    reached = if turn.outcome is :moved { turn.from.target(turn.move) } else { none }
-    pieces.push(piece(car, reached else Target.space(turn.from), turn))
+    pieces.push(piece(car, turn.end(), turn))
   }
 
   pieces

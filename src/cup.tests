@@ -61,7 +61,7 @@ fn rig_robot(rounds: Int, bluffs: [Int]) {
 
 // Each driver has a letter for each round: i moves in, o moves out and s stays in lane. S stays in
 // lane too, but as a fib.
-fn drive_by_script(code: Str, scripts: [(TestClient, Str)]) {
+pub fn drive_by_script(code: Str, scripts: [(TestClient, Str)]) {
   for round in 0..scripts[0].1.size {
     drive(code, scripts.map(((driver, script)) => match script[round] {
       'i' => (copy driver, Move.move_in, Move.move_in)

@@ -2,6 +2,7 @@
 import icons { Icon }
 import ../../src/watching { RaceView }
 import ./commentary
+import ./order_list { OrderList }
 
 pub view LogPanel(race: RaceView, on.replay: Int) {
   live names = race.cars.map(car => car.name)
@@ -21,8 +22,12 @@ pub view LogPanel(race: RaceView, on.replay: Int) {
           >
             <Icon name={icons.play}/>
           </button>
+          <OrderList race={race} round={i + 1}/>
         </li>
       }
     </ol>
+    if race.stage is not :finished {
+      <small class="muted">"Each round’s running order is shown once the race is over."</small>
+    }
   </section>
 }

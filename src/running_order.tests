@@ -10,7 +10,7 @@ import ./lobby
 import ./main { play }
 import ./starting { gathered, rig_deal }
 import ./towing { tow_everyone_slow }
-import ./watching
+import ./watching { expect_no_overflow, people_called }
 
 with scenarios, test_tabs
 
@@ -136,6 +136,74 @@ test "nobody is shown an order until the race is over, since it would give the e
     wait(2s)
     for tab in tabs {
       expect logged(tab, 1) == "1 Ann 6 to go, 2 Bo 7 to go" and not tab.is_visible(promise)
+    }
+  })
+}
+
+// The first five stay in lane, but for Ed, who fibs in round 2. The last wins in round 7.
+fn finished_race_of_six(drivers: [TestClient], length: Length = :single) -> Text {
+  code = dealt(drivers, List.filled(6, 0), length)
+  scripts = ["sssssss", "sssssss", "sssssss", "sssssss", "sSsssss", "issssoo"]
+  drive_by_script(code, List.filled_by(6, seat => (copy drivers[seat], scripts[seat])))
+  code
+}
+
+fn replayed(tab: BrowserTab, round: Int) -> Text { order_in(tab, ".track", round) }
+
+// All of the board and of each car's line is in the window, below the header.
+fn expect_replay_in_view(tab: BrowserTab, width: Int, height: Int) {
+  header = tab.bounding_box(css("header"))
+  boxes = tab.bounding_boxes(css(".board, .track .order li"))
+  expect boxes.size == 7 and min(boxes[0].width, boxes[0].height) >= 180.0
+  for box in boxes {
+    expect box.x >= 0.0 and box.x + box.width <= F64(width)
+    expect box.y >= header.y + header.height and box.y + box.height <= F64(height)
+  }
+}
+
+test "a watcher on a phone sees a saved race's replay, with each round's order under the board" {
+  set_time_limit(2m)
+  play(() => {
+    drivers = people_called(["Ann", "Bo", "Cy", "Gus", "Ed", "Flo"])
+    code = finished_race_of_six(drivers)
+    scenarios.kill()
+    scenarios.start([])
+    drivers_tab = drivers[0].open_tab("/races/{code}")
+    orders = List.filled_by(7, i => logged(drivers_tab, i + 1))
+    expect orders[1]
+      == "1 Flo 5 to go, =2 Ann 6 to go, =2 Bo 6 to go, =2 Cy 6 to go, =2 Gus 6 to go, 6 Ed 6 to go"
+    expect orders.all(order => order.split(',').list().size == 6)
+
+    tab = joined("Di").open_tab("/races/{code}")
+    tab.resize(390, 800)
+    tab.click("Watch the replay")
+    wait(800ms)
+    for i, order in orders {
+      expect tab.texts(css(".island-text .main")) == ["{i + 1}"]
+      expect replayed(tab, i + 1) == order and logged(tab, i + 1) == order
+      expect_replay_in_view(tab, 390, 800)
+      wait(1.6s)
+    }
+
+    wait(2s)
+    expect tab.count(css(".track .order")) == 0
+  })
+}
+
+test "a round that's replayed from the foot of the log is in view with its order, on any screen" {
+  set_time_limit(2m)
+  play(() => {
+    drivers = people_called(["Ann", "Sam", "Sam", "w".repeat(100), "Ed", "Florentina"])
+    tab = drivers[0].open_tab("/races/{finished_race_of_six(drivers, :three)}")
+    for (width, height) in [
+      (390, 800), (360, 560), (740, 340), (932, 430), (800, 600), (1280, 800),
+    ] {
+      tab.resize(width, height)
+      tab.scroll_by(css("header"), 0.0, 5000.0)
+      tab.click("Replay round 1")
+      expect_no_overflow(tab)
+      expect_replay_in_view(tab, width, height)
+      wait(2s)
     }
   })
 }

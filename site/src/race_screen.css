@@ -3,7 +3,20 @@
 .panels { display: contents }
 h1 { overflow-wrap: anywhere }
 
-.track { position: relative }
+.track { position: relative; scroll-margin-top: calc(var(--look-bars) + 0.5rem) }
+
+/* In a replay the board gives up what room it must, so that the order is in the window with it. */
+.track:has(> :global(.order)) { display: flex; flex-direction: column; gap: 0.5rem; max-height: calc(100dvh - var(--look-bars) - 2rem) }
+.track > :global(.board) { min-height: 0 }
+.track > :global(.order) { flex: none; font-size: 1rem }
+
+/* On a phone that's on its side, there's more room beside the board than below it. */
+@media (max-height: 30rem) and (width < 56rem) {
+  .track:has(> :global(.order)) { flex-direction: row }
+  .track > :global(.board) { min-width: 0 }
+  .track > :global(.order) { align-self: center; width: 50% }
+}
+
 .race-number { position: absolute; top: 0.5rem; left: 0.5rem; margin: 0; padding: 0.1rem 0.7rem; border-radius: 1rem; background: #ffd43b; color: #14171c; font-size: 0.9rem; font-weight: 750 }
 
 /* On a wide screen the board fills the window's height, and stays put while the panels scroll. */

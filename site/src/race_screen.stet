@@ -10,6 +10,7 @@ import ./drivers_panel { DriversPanel }
 import ./layout { Shell }
 import ./lobby_panel { LobbyPanel }
 import ./log_panel { LogPanel }
+import ./order_list { OrderList }
 import ./pieces
 import ./result_panel { ResultPanel }
 import ./roadside { RetireButton, TowTruck }
@@ -47,6 +48,7 @@ view RaceScreen(code: Text) at "/races/{code}" in Shell {
   action replay(first: Int, last: Int) {
     restart if running
 
+    @replayed = first  // so that the order is there to be scrolled to
     Window.scroll_into_view("track")
     for round in first..=last {
       @replayed = round
@@ -84,6 +86,7 @@ view RaceScreen(code: Text) at "/races/{code}" in Shell {
           }
         }
       </Board>
+      if @replayed is some(round) { <OrderList race={@race} round={round}/> }
       if @race.cup is some(cup) { <p class="race-number">{race_title(@race, cup)}</p> }
     </div>
     <div class="panels">

@@ -12,6 +12,19 @@ pub data Runner { key seat: Int, finish: Finish, position: Int }
 pub fn after(rounds: [List<Turn?>], exits: [Exit]) -> List<Runner> {
   require not rounds.is_empty()
 
+  // Every car is listed once, one position below the number that are ahead of it.
+  claim result.size == exits.size and every seat in 0..exits.size {
+    any runner in result { runner.seat == seat }
+  }
+
+  claim every runner in result {
+    0 <= runner.seat < exits.size
+      and runner.finish == finish_after(rounds, runner.seat, exits[runner.seat])
+      and runner.position == result.count(other => other.finish.order() < runner.finish.order()) + 1
+  }
+
+  claim every i in 1..result.size { result[i - 1].position <= result[i].position }
+
   finishes = List.filled_by(exits.size, seat => finish_after(rounds, seat, exits[seat]))
   runners = List.filled_by(exits.size, seat => {
     Runner { seat, finish: finishes[seat], position: finishes[seat].position_among(finishes) }

@@ -21,6 +21,7 @@ import ./routes
 import ./secrecy  // so that its proofs are part of the program
 import ./starting
 import ./state { database }
+import ./true_order  // for its proofs too
 
 // No other code can open a secret.
 claim never uses private_rows.read_as except [

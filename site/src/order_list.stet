@@ -7,6 +7,7 @@ import ./car_art { CarIcon }
 // It draws nothing until the race is over, since the exits are secret until then.
 pub view OrderList(race: RaceView, round: Int) {
   if race.stage is not :finished { return }
+
   exits = race.cars.map(car => car.exit else panic("a finished race shows every exit"))
   order = running_order.after(race.history[..round], exits)
 

@@ -207,3 +207,19 @@ test "a round that's replayed from the foot of the log is in view with its order
     }
   })
 }
+
+test "the longest race of six has an order for each of its thirty rounds" {
+  set_time_limit(2m)
+  play(() => {
+    names: List<Str> = ["Ann", "Bo", "Cy", "Di", "Ed", "Flo"]
+    drivers = people_called(names)
+    code = dealt(drivers, List.filled(6, 0))
+    for _ in 0..30 {
+      drive_by_script(code, drivers.map(driver => (copy driver, "s")))
+    }
+
+    tab = drivers[0].open_tab("/races/{code}")
+    expect tab.is_visible("Gridlock!") and tab.count(css(".log .order li")) == 180
+    expect logged(tab, 30) == names.map(name => "=1 {name} 8 to go").join(", ")
+  })
+}

@@ -2,9 +2,9 @@
 
 A bluffing game for two to six drivers on a two-lane roundabout. Each has a secret exit. In every round they all signal in public and then move in secret, and each may break that promise twice. Cars that aim for the same space stall, and the first to take their own exit wins.
 
-A host shares a link or a code, and can fill the grid with robots. Races can be watched, replayed and run again, and the first screen keeps the score between friends. NOTES.md has the rules, and what was decided where SPEC.md is silent.
+A host shares a link or a code, and can fill the grid with robots. Races can be watched, replayed and run again, and the first screen keeps the score between friends. Once a race is over, its log and its replay show who was really ahead after each round. NOTES.md has the rules, and what was decided where SPEC.md is silent.
 
-The host can also pick a cup of three or five races. Every place scores, the leader starts the next race at the back, and that race starts once everyone is ready. A minute after the first "Ready", the others can go on without whoever is missing. That countdown survives a restart, and downtime counts. Someone who is sitting a race out can't tow, so **if everyone who started it walks away, the cup waits until one of them is back.**
+The host can also pick a cup of three or five races. Every place scores, the leader starts the next race at the back, and that race starts once everyone is ready. A minute after the first "Ready", the others can go on without whoever is missing. That countdown survives a restart, and downtime counts. Someone who is sitting a race out can still call the tow truck and tow, so the cup goes on even if everyone who started that race walks away.
 
 A driver who holds a race up can be towed, a minute after someone has called the tow truck. A call survives a restart, and **time that the server was down counts.** So an outage just after a call can use up its minute of warning, and if the server is back within three minutes of the call, a driver may be towed without having seen it. After that the call has lapsed, and they get a new warning.
 
@@ -30,7 +30,7 @@ The numbers are those of the rules in NOTES.md. Every proof trusts Stet's librar
 - A car moves only when a round is played. It then goes where its move leads, unless it stalls, which it does exactly when it aims for the same space as another or for that of a stalled car (9). Two cars are never on one space (10).
 - The history tells just what each car did, and is never rewritten.
 - A driver gets home exactly when the exit that they take is their own, and a result never changes (11).
-- A driver is towed only while the race is waiting for them, and only by a person who started in it, and whom it isn't waiting for. That's between one and three minutes after the truck was called for that very turn, and two minutes or more after they were asked (12).
+- A driver is towed only while the race is waiting for them, and only by a person who started in it or is in its cup's field, and whom it isn't waiting for. That's between one and three minutes after the truck was called for that very turn, and two minutes or more after they were asked (12).
 - The truck is called only by such a person, in their own name, a minute or more into a turn. Nobody backdates a call, withdraws it or replaces it while it stands, and it ends with its turn.
 - Only the host picks a cup, and only before the start. It moves on only between its races, by a person in its field, and never past its length.
 - A cup never drops a race, and only gains one that's new. That race has only cars of the field, with their own names and paints, and each starts on the outer lane with two fibs and a new exit (2).
@@ -43,29 +43,30 @@ The numbers are those of the rules in NOTES.md. Every proof trusts Stet's librar
 - A race is over exactly when someone is home, no person is left on the road, or 30 rounds have been played. The winners are those who are home with the fewest fibs (src/race.stet). That the screens and the standings show this is only tested.
 - The six queries about races give you the same reply or refusal whatever move someone else has sealed, and until that race is over, whatever exit they were dealt (src/secrecy.stet). A new query isn't covered until it's listed there. This says nothing about timing, and takes it that no account has the id "robot".
 - Towing takes out the car that was named and no other. Calling the truck moves no car, and changes no signal, exit or sealed move (14). Each is offered exactly to those who may do it, and whoever asks is told of a call that stands, and who made it (src/towing.stet). The seconds on its countdown are only tested.
-- A call for the truck is accepted from every person in the race whom it isn't waiting for, once the turn is a minute old, even if they're out (src/towing.stet).
+- A call for the truck is accepted from every person in the race or its cup's field whom it isn't waiting for, once the turn is a minute old, even if they're out or sitting out (src/towing.stet).
 - Signaling puts the signal that was asked for on the caller's car. Choosing seals the move that was asked for, in the caller's seat. Unless that plays the round, all that changes in the saved race is that they've chosen (src/driving.stet).
 - A signal passes its checks exactly when one is still missing and there's a road that way. A move passes exactly when all the signals are in, the driver hasn't chosen yet, there's a road that way, and it isn't a third fib (src/rounds.stet). A robot never picks a missing road or a third fib (src/tactics.stet).
 - In the table that's sent for a cup, each car's points by race are those that were saved, and its total is their sum (src/cup_view.stet, 16). No car scores as much in a race as one that's placed ahead of it. The table is ordered, and topped, by points, then races won, and then the last race's points (src/scoring.stet). That the champion is named only once the cup is over, and is whoever tops it, is only tested.
 - Between races, each person in the field is offered "Ready" until they've said it, and from the end of the countdown a way to go on, whatever the others do (src/next_race.stet). Which way that is, who is shown as missing, and the seconds on the countdown are only tested.
 - Given the cars' totals, the grid puts one with more points behind one with fewer (src/next_race.stet). That it's given the right totals, and that level cars are in random order, is only tested.
+- A running order lists every car once, with the leader first, in the position that a cup would give it (share/running_order.stet, 19). For any round that the rulebook allows, what it reads from the history is how that car then stood: home, out or so many rounds to go, with the fibs told so far (src/true_order.stet). That's proved one change at a time, given that the history's fibs added up before it. The page works the order out, so the server sends and saves nothing for it. That the page gives it the right rounds and exits, and shows the answer, is only tested.
 
 **Checked by the compiler** (src/main.stet): only five listed functions can open a secret, and only the referee can reach the two that open a robot's exit or a round's moves. No code can put a secret in an index, and only the three functions that deal or seal one can make a guess to compare with it. Only the listed functions can read the tables of secrets at all, so no other code can ask whether two are equal, such as a driver's last move and their next.
 
 **Only checked at each save, and tested:** only staff can set someone else's name, and nobody opens more than 500 races in a day, with a cup counted as one.
 
 **Only tested:**
-- That the server accepts every fair call. src/plain_game.tests plays whole races against a plain version of the game, and compares what's refused and what's shown. src/plain_cup.tests does the same for whole cups.
-- That whoever stays can end a race when the others walk away (15), in src/towing.tests, and can finish a cup unless they're sitting out a race whose drivers have all gone (18), in src/next_race.tests.
+- That the server accepts every fair call. src/plain_game.tests plays whole races against a plain version of the game, some with people sitting out, and compares what's refused, what's shown and each round's running order. src/plain_cup.tests does the same for whole cups.
+- That whoever stays can end a race when the others walk away (15), in src/towing.tests, and can finish a cup, even if they're sitting out (18), in src/next_race.tests.
 - That no mutation, robot or other query gives away an exit or a sealed move, or whether it's the same as an earlier one, and that nobody finds a race without its code. src/access.tests finds each route by itself.
 - The order on a first race's grid, which exits are dealt, how well the robots drive, rematches, the list of races, the standings, the paint after a shared name, the accounts, the limit on calls, and everything that the page shows.
 
 ## Finding your way
-- share/ has the roundabout and its traffic, which both the server and the page use.
+- share/ has the roundabout, its traffic and how cars are placed, which both the server and the page use.
 - src/ is the server. race.stet is what's saved of a race, access.stet says who may see and do what, referee.stet moves a race on after each call, and rulebook.stet judges every change. cup.stet is what's saved of a cup, scoring.stet works out its points, and next_race.stet takes it from race to race.
 - site/src/ is the page. Start at race_screen.stet.
 
-The page uses Stet's look, icons, avatar, data table, dialogs, toasts, tooltips and shortcuts. It leaves out tabs, since a driver needs the signals and the controls in view together, and each of a cup's races has its own address. It leaves out relative_time for the countdowns, since that goes by the device's clock. The keys are heard by a listener on the document, which passes them to the shortcuts.
+The page uses Stet's look, icons, avatar, data table, dialogs, toasts, tooltips and shortcuts. It leaves out tabs, since a driver needs the signals and the controls in view together, and each of a cup's races has its own address. A running order is a plain list, like a cup's placings, and not a data table: a log has up to thirty, and each has to run in columns with no header to fit by the board. The page leaves out relative_time for the countdowns, since that goes by the device's clock. The keys are heard by a listener on the document, which passes them to the shortcuts.
 
 Accounts are managed at /people. Staff can invite members and disable them. Admins give roles, and can demote or disable each other.
 

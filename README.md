@@ -16,40 +16,46 @@ A driver who holds a race up can be towed, a minute after someone has called the
 Create an account on the first screen. That takes a code which is mailed to you, and with no mail settings the server prints it instead.
 
 ## What's proved, and what isn't
-The numbers are those of the rules in NOTES.md. Every proof trusts Stet's libraries, such as the store and the sign-in, and says nothing about a call that panics, which saves nothing.
+The numbers are those of the rules in NOTES.md. Every proof trusts Stet's libraries, such as the store and the sign-in, and says nothing about a call that panics, which saves nothing. Three things that many of these rules rely on are only tested:
+- **That the server accepts every fair request.** Most proofs say what can't be saved or sent, and not that the server will do what you ask.
+- **That the page shows what it's given.** The proofs stop at the server's reply, or at the running order that the page works out.
+- **That a car's "rounds to go" is the fewest possible.** A cup's points and the running order both go by that count, which is tested from every space to every exit.
 
-**Proved for every change that the server can save,** and also checked at each save. The rules are in src/rulebook.stet and the invariants of src/state.stet. Most of these proofs rest on the saved races being sound. That's proved of every change too, and checked at start-up for the races that an earlier release saved.
+**Proved for every change that the server can save,** and also checked at each save (src/rulebook.stet and src/state.stet). Most of these proofs assume that the saved races make sense, with no two cars on one space, for example. Every change is proved to keep them so, and an earlier release's races are checked at start-up.
 - Only the host starts a single race or a cup's first, or calls it off. Every race starts with two to six cars, all on the outer lane, and from then on no driver is added, replaced, renamed or repainted (1, 2).
 - A new race's code has at least twelve characters. That they're random is only tested.
 - In a lobby, people enter only themselves, once each. Only the host adds a robot or removes someone else.
-- Every car is dealt an exit at the start. Each exit and each sealed move belongs to the driver in its seat, and never changes (3, 4, 7).
+- Every car is dealt an exit at the start. Each exit and each sealed move belongs to that car's driver, and never changes (3, 4, 7).
 - Nobody signals, chooses, seals a move or retires for another person (5).
 - Nobody chooses before the last signal is in. From then until the round is played, no signal changes and no choice is taken back (6, 7).
 - A round is played once everyone who is still racing has chosen and no sooner, with the moves that they sealed (7). A race that's under way is always waiting for a person, and never for a robot.
 - A fib is charged for each broken signal that's played, and for nothing else. No third fib is sealed, and no signal or move leaves the road (8).
-- A car moves only when a round is played. It then goes where its move leads, unless it stalls, which it does exactly when it aims for the same space as another or for that of a stalled car (9). Two cars are never on one space (10).
-- The history tells just what each car did, and is never rewritten.
+- A car moves only when a round is played, and then goes where its move leads, unless it stalls. It stalls exactly when it aims for the same space as another car, or for the space of one that has stalled (9). Two cars are never on one space (10).
+- The history tells just what each car did, and is never rewritten (13).
 - A driver gets home exactly when the exit that they take is their own, and a result never changes (11).
-- A driver is towed only while the race is waiting for them, and only by a person who started in it or is in its cup's field, and whom it isn't waiting for. That's between one and three minutes after the truck was called for that very turn, and two minutes or more after they were asked (12).
-- The truck is called only by such a person, in their own name, a minute or more into a turn. Nobody backdates a call, withdraws it or replaces it while it stands, and it ends with its turn.
-- Only the host picks a cup, and only before the start. It moves on only between its races, by a person in its field, and never past its length.
-- A cup never drops a race, and only gains one that's new. That race has only cars of the field, with their own names and paints, and each starts on the outer lane with two fibs and a new exit (2).
-- A cup's race is scored as it ends and no sooner, and no other race is. Each car gets a point for each car placed strictly behind it, and a winner two more. Points never change (16). That the count of rounds to an exit is the fewest possible is only tested, from every space.
-- Nobody says "Ready" for another person, or takes one back, and it counts for one race. The countdown begins with the first, and isn't moved. A race has everyone who is ready and every robot, and nobody else. It starts without someone only after the full minute, by a person who is ready (17).
+- Only a person in the race, or in its cup's field, can call the tow truck or tow, and not while the race is waiting for them (12).
+- The truck is called a minute or more into a turn, in the caller's own name. The call ends with that turn, and while it stands, nobody can backdate, withdraw or replace it.
+- A driver is towed only while the race is waiting for them, one to three minutes after the truck was called for that very turn. So they get two minutes at least, counting any time that the server was down (12).
+- Only the host picks a cup, and only before the start. Only a person in its field can move it on, between its races, and it never has more races than were picked.
+- A cup never drops a race, or lists one twice. Each later race has only cars of the field, with their own names and paints, and each car starts on the outer lane with two fibs and a newly dealt exit (2).
+- A cup's race is scored as it ends and no sooner, and no other race is. Each car gets a point for each car placed strictly behind it, and a winner two more. Points never change (16).
+- Nobody says "Ready" for another person, or takes it back, and it counts for one race. The first "Ready" starts the countdown, which nobody can move (17).
+- A cup's next race has everyone who is ready and every robot, and nobody else. Only a person who is ready can start it without someone, and only after the full minute (17).
 - A cup is ended early only after that minute, by the driver of the one car that's ready, and then stays ended.
 
 **Proved of the function that does the job.**
 - Each move leads one space on, in the lane that it names, or out by the exit beside the car (share/roundabout.stet).
-- A race is over exactly when someone is home, no person is left on the road, or 30 rounds have been played. The winners are those who are home with the fewest fibs (src/race.stet). That the screens and the standings show this is only tested.
-- The six queries about races give you the same reply or refusal whatever move someone else has sealed, and until that race is over, whatever exit they were dealt (src/secrecy.stet). A new query isn't covered until it's listed there. This says nothing about timing, and takes it that no account has the id "robot".
-- Towing takes out the car that was named and no other. Calling the truck moves no car, and changes no signal, exit or sealed move (14). Each is offered exactly to those who may do it, and whoever asks is told of a call that stands, and who made it (src/towing.stet). The seconds on its countdown are only tested.
-- A call for the truck is accepted from every person in the race or its cup's field whom it isn't waiting for, once the turn is a minute old, even if they're out or sitting out (src/towing.stet).
-- Signaling puts the signal that was asked for on the caller's car. Choosing seals the move that was asked for, in the caller's seat. Unless that plays the round, all that changes in the saved race is that they've chosen (src/driving.stet).
-- A signal passes its checks exactly when one is still missing and there's a road that way. A move passes exactly when all the signals are in, the driver hasn't chosen yet, there's a road that way, and it isn't a third fib (src/rounds.stet). A robot never picks a missing road or a third fib (src/tactics.stet).
-- In the table that's sent for a cup, each car's points by race are those that were saved, and its total is their sum (src/cup_view.stet, 16). No car scores as much in a race as one that's placed ahead of it. The table is ordered, and topped, by points, then races won, and then the last race's points (src/scoring.stet). That the champion is named only once the cup is over, and is whoever tops it, is only tested.
-- Between races, each person in the field is offered "Ready" until they've said it, and from the end of the countdown a way to go on, whatever the others do (src/next_race.stet). Which way that is, who is shown as missing, and the seconds on the countdown are only tested.
+- A race is over exactly when someone is home, no person is left on the road, or 30 rounds have been played. The winners are those who are home with the fewest fibs (src/race.stet).
+- What the six queries about races tell you never depends on someone else's sealed move, nor on their exit until that race is over (src/secrecy.stet, 3, 4). That includes their refusals, but not how long they take. It assumes that no account has the id "robot", and a new query isn't covered until it's listed there.
+- Towing takes out the car that was named and no other. Calling the truck moves no car, and changes no signal, exit or sealed move (src/towing.stet, 14).
+- Calling the truck and towing are offered exactly to those who may do them. A fair call for the truck is always accepted, even from someone who is out or sitting out. Everyone who asks about the truck is told of a call that stands, and who made it (src/towing.stet).
+- Signaling puts the signal that was asked for on the caller's car, and choosing seals the move that was asked for. Until the round is played, the saved race shows only that they've chosen (src/driving.stet).
+- A signal passes its checks exactly when someone has yet to signal and there's a road that way. A move passes exactly when all the signals are in, the driver hasn't chosen yet, there's a road that way, and it isn't a third fib (src/rounds.stet). A robot never picks a missing road or a third fib (src/tactics.stet).
+- In a cup's race, a car scores less than any that's placed ahead of it. Given each race's points, the table adds up every car's total, and ranks the cars by points, then races won, and then the last race's points (src/scoring.stet and src/cup_view.stet, 16). That it's given every finished race just once is only tested. So are the name on each line, and that the champion is whoever tops it once the cup is over.
+- Between races, each person in the field is offered "Ready" until they've said it. Once they have and the countdown is over, they're offered a way to go on, whatever the others do (src/next_race.stet). Whether that's the next race or the end of the cup, and who is shown as missing, are only tested.
 - Given the cars' totals, the grid puts one with more points behind one with fewer (src/next_race.stet). That it's given the right totals, and that level cars are in random order, is only tested.
-- A running order lists every car once, with the leader first, in the position that a cup would give it (share/running_order.stet, 19). For any round that the rulebook allows, what it reads from the history is how that car then stood: home, out or so many rounds to go, with the fibs told so far (src/true_order.stet). That's proved one change at a time, given that the history's fibs added up before it. The page works the order out, so the server sends and saves nothing for it. That the page gives it the right rounds and exits, and shows the answer, is only tested.
+- Given a race's rounds and exits, a running order lists every car once, with the leader first, in the position that a cup would give it (share/running_order.stet, 19). That the page gives it the right rounds and exits is only tested.
+- After each round that this release plays, the order has each car as it really stood: home, out or so many rounds to go, with the fibs told so far (src/true_order.stet, 19). That assumes that the race's earlier rounds recorded its fibs correctly, which nothing checks for a race that an earlier release saved.
 
 **Checked by the compiler** (src/main.stet): only five listed functions can open a secret, and only the referee can reach the two that open a robot's exit or a round's moves. No code can put a secret in an index, and only the three functions that deal or seal one can make a guess to compare with it. Only the listed functions can read the tables of secrets at all, so no other code can ask whether two are equal, such as a driver's last move and their next.
 
@@ -59,7 +65,7 @@ The numbers are those of the rules in NOTES.md. Every proof trusts Stet's librar
 - That the server accepts every fair call. src/plain_game.tests plays whole races against a plain version of the game, some with people sitting out, and compares what's refused, what's shown and each round's running order. src/plain_cup.tests does the same for whole cups.
 - That whoever stays can end a race when the others walk away (15), in src/towing.tests, and can finish a cup, even if they're sitting out (18), in src/next_race.tests.
 - That no mutation, robot or other query gives away an exit or a sealed move, or whether it's the same as an earlier one, and that nobody finds a race without its code. src/access.tests finds each route by itself.
-- The order on a first race's grid, which exits are dealt, how well the robots drive, rematches, the list of races, the standings, the paint after a shared name, the accounts, the limit on calls, and everything that the page shows.
+- The order on a first race's grid, which exits are dealt, how well the robots drive, rematches, the list of races, the standings, the seconds on each countdown, the paint after a shared name, the accounts, the limit on calls, and everything that the page shows.
 
 ## Finding your way
 - share/ has the roundabout, its traffic and how cars are placed, which both the server and the page use.

@@ -36,3 +36,30 @@ I saw each of these. The rules allow them or don't say, but they could hurt a pl
 - **Two cars can still look as if they have the same name.** Two Sams and a "Sam (blue)" give two cars called "Sam (blue)", as NOTES.md allows. Nor is the paint added for "Sam Lee" with one space and with two, or for "Sam" with and without a zero-width space.
 - **Old six-character codes still work,** as NOTES.md says. A stranger who had one could read a finished race, and join an old lobby.
 - **On a short phone, the board and "Seal my move" don't fit together.** At 375 by 667, with the page at its top, the moves are cut off at the bottom and the button is below them. NOTES.md doesn't say how small a phone may be.
+
+## 2027-01-08, at a08de15
+A second look at the same code, where the review above didn't go. I found no wrong result, no leak and no lost data. There are two more small bugs, both in what the page shows.
+
+**What I tried,** on the built server, with the page in Chromium:
+- Accounts: joining from a race's link, joining while invited, using a link twice, staff acting above their rank, and a call from another site. In the middle of a turn: a changed password, a disabled account, someone else signing in, and Back after signing out.
+- Saved data: 12 kills while six races were being played, which lost no answered move, and a data folder reached through a link. A journal that's cut short, damaged or missing is refused at start-up, and a second server on the same folder waits.
+- Four friends who each host a day's limit of cups of five, which is 10,000 races for each. Their list of races and their standings took 50 ms or less, and others' play stayed quick.
+- One driver on two devices with a question left open, "End the cup" left open as the next race starts, a full rematch, double clicks, fast changes of signal, other keyboards, tablets, phones on their side, dark mode, high contrast and reduced motion.
+- Not backups: `stet deploy docker`, which adds out/backup, doesn't run with this copy of Stet. `stet release` passes.
+
+### Bugs, worst first
+1. **On a phone that's on its side, a driver can't see the whole roundabout, or see it with their moves.**
+   - Input: open round 1 of a race of three, as a driver, at 844 by 390. It's the same at 800 by 360 and 667 by 375.
+   - Right: both are in view, as they are at 932 by 430. NOTES.md says "On a phone, a driver sees the roundabout, their three moves and their rivals' fibs without scrolling."
+   - Seen: the board is 552 pixels high, so it never fits. The page opens on its top half, with at most a part of one car in view. The moves start 814 pixels down, so each turn means scrolling between the cars and the buttons.
+2. **In high contrast, spent fibs look unspent.**
+   - Input: turn on a high-contrast theme (`forced-colors: active`), and open a race in which Di has told both of her fibs and Ed has told one.
+   - Right: no mask beside Di and one beside Ed, as in light and dark mode. A bluff depends on that count.
+   - Seen: each has two masks. The spent ones differ only by a dashed ring, which makes them stand out more than the one that's left.
+
+### For the owner to decide
+I saw each of these. The rules allow them or don't say, but they could hurt a player.
+- **Someone who is reading the log misses the countdown to the next race.** After race 1 of a cup of five, Ed scrolled down to its nine running orders. Di said "Ready", and ended the cup a minute later. The countdown was above the top of his window throughout, at 1280 by 800 and at 390 by 800. NOTES.md says that "everyone sees" it, but promises that wherever they've scrolled only for the tow truck.
+- **A press just after a page first loads is lost, with no notice.** On a link of 400 kbit/s with 400 ms of delay, the buttons show two to three seconds before they work. "Host a race", "Join this race", a signal, "Seal my move" and "Watch the replay" all did nothing then. At 1.6 Mbit/s it's under a second. `stet doc WEB.rendering` says that such a press may be dropped.
+- **The keys depend on the keyboard's layout.** With a Russian one, the key that seals does nothing. With a French or a Czech one, the top row's 1, 2 and 3 need Shift. And after Enter on "Seal my move" ends a round, Tab goes to the log, past the next round's moves.
+- **A full rematch is still offered.** Ann asked for one and added five robots. Bo, who drove in the last race, was shown "Join the rematch", which only said that it was full. It didn't take him there to watch, and he couldn't open another from that result until hers had started.

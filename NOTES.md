@@ -1,9 +1,7 @@
 # Notes
 
 ## Open questions
-Each has the answer that the game uses today.
-
-- **Is the running order shown while a race is still going?** No, only once it's over. The ticket doesn't say when, but a car's rounds to go name its exit, and its position alone narrows that down. Rule 3 keeps an exit secret until the race is over, even once its car is out. Until then the log says that the order is to come.
+There are none.
 
 ## Rules that must always hold
 1. Only the host starts a single race, or a cup's first. Every race takes two to six cars.
@@ -25,6 +23,7 @@ Each has the answer that the game uses today.
 17. Nobody says "Ready" for me, and I'm left out only if I'm not ready after a full minute's countdown for that race.
 18. Nobody who walks away, even the host, can stop anyone in the field from finishing the cup, even someone who is sitting out.
 19. A round's running order tells just how the cars stood after it, and changes no result and no points.
+20. There's no running order until the race is over, since a car's rounds to go would name its exit.
 
 ## Who may see and do what
 - **A visitor** can read how to play, create an account and sign in.
@@ -62,7 +61,7 @@ Each has the answer that the game uses today.
 - A race that has started is kept for good, however old it is. Nobody can open more than 500 races in 24 hours, not counting those that they've called off. A cup counts as one, for its host.
 
 ## The running order
-- Once a race is over, each round in its log has a running order, for everyone who can see the race. That includes single races, and those that an earlier release saved. It gives no points.
+- Once a race is over, each round in its log has a running order, for everyone who can see the race. That includes single races, and those that an earlier release saved. It gives no points. Until then the log says that the order is to come.
 - It's how a cup would place the cars as they stood just after that round, counting the fibs told up to then. Level cars share a position, as in "=1", and are listed in the order that they joined.
 - It gives each car's position, its paint and name, and its rounds to go on a clear road, or "home" or "out".
 - A car that takes a wrong exit is out from that round. One that retires or is towed is out from the first round that it didn't drive, so the last round's order can differ from the result.

@@ -1,10 +1,12 @@
 // What's in the window, on a phone of any size.
-import test_tabs { BoundingBox, BrowserTab, css }
+import test_tabs { BoundingBox, BrowserTab, css, open_blank_tab }
 import server/scenarios { wait }
-import ./driving
+import ./cup_view { started_cup }
+import ./driving { drive }
 import ./main { play }
 import ./starting { started }
 import ./watching { people_called, tap }
+import ../share/roundabout { Move }
 
 with scenarios, test_tabs
 
@@ -48,5 +50,61 @@ test "the first turn in a race of six fits on common phones, upright or on their
     tap(tab, "Move in")
     expect tab.is_visible("Seal it, and spend a fib")
     for screen in screens { expect_whole_turn(tab, screen, true) }
+  })
+}
+
+// Phones from the smallest up, both upright and on their side.
+fn every_phone() -> List<Screen> {
+  var screens = List<Screen>()
+  for width in [360, 412, 480, 540] {
+    for height in [640, 740, 896, 1000] { screens.extend([(width, height), (height, width)]) }
+  }
+
+  screens
+}
+
+fn expect_turn_on_every_phone(tab: BrowserTab, may_seal: Bool) {
+  wait(2s)
+  for screen in every_phone() {
+    expect_whole_turn(tab, screen, may_seal)
+
+    // Each sign has letters of 9 pixels or so, and isn't hidden by the race's number.
+    expect tab.bounding_boxes(css(".sign text")).all(box => box.height >= 10.0)
+    expect_in_sight(tab, screen, ".sign text, .race-number", 9)
+    if may_seal {
+      expect tab.texts(css(".cost")).sorted() == ["A fib", "A fib", "As signaled"]
+    }
+  }
+}
+
+test "every step of a turn fits on any phone, with the longest names and hints" {
+  set_time_limit(5m)
+  has_touch = each(true, false)
+  play(() => {
+    drivers = people_called(List.filled(6, "w".repeat(100)[..]))
+    code = started_cup(drivers, :three)
+    drivers[1].open_tab("/").close()  // which signs their browser in
+    tab = open_blank_tab("driver1")
+    if has_touch { tab.add_touch_screen() }
+    tab.visit("/races/{code}")
+    expect_turn_on_every_phone(tab, false)
+
+    // This driver is beside an exit, and will clash with the car in front.
+    for driver in drivers[1..] { driver.send(Server.driving.signal(code, 1, :move_in)) }
+    expect_turn_on_every_phone(tab, false)
+    drivers[0].send(Server.driving.signal(code, 1, :move_in))
+    expect_turn_on_every_phone(tab, true)
+    expect tab.has_text(css(".forecast"), "you’ll clash with www")
+    tap(tab, "Stay in lane")
+    expect_turn_on_every_phone(tab, true)
+    tap(tab, "Seal it, and spend a fib")
+    expect_turn_on_every_phone(tab, false)
+
+    // They spend their other fib in round 2, and have none left for round 3.
+    for seat in [0, 2, 3, 4, 5] { drivers[seat].send(Server.driving.choose(code, 1, :stay)) }
+    drive(code, drivers.map(driver => (copy driver, Move.move_in, Move.stay)))
+    for driver in drivers { driver.send(Server.driving.signal(code, 3, :stay)) }
+    expect_turn_on_every_phone(tab, true)
+    expect tab.is_visible("You’re out of fibs, so you have to keep your word.")
   })
 }

@@ -8,6 +8,8 @@ The host can also pick a cup of three or five races. Every place scores, the lea
 
 A driver who holds a race up can be towed, a minute after someone has called the tow truck. A call survives a restart, and **time that the server was down counts.** So an outage just after a call can use up its minute of warning, and if the server is back within three minutes of the call, a driver may be towed without having seen it. After that the call has lapsed, and they get a new warning.
 
+A driver sees the roundabout, their exit, their moves, their rivals' fibs and the button that seals all together, on any phone whose window is **at least 360 by 640,** upright or on its side. On a smaller one, or while a notice about the truck shows, they may have to scroll.
+
     stet run --watch    # serves it at http://127.0.0.1:8081, and needs Node 22.15 or later
     stet test           # runs the tests, some of them in Chromium
     stet prove          # proves the claims

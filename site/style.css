@@ -34,6 +34,12 @@ p, .alert > span, dialog h2 { overflow-wrap: anywhere }
 .brand { margin-inline: 0 auto; white-space: nowrap }
 .account { gap: 0; flex-wrap: nowrap }
 .account > :is(a, button) { padding-inline: 0.45rem }
+.account .wide-only { max-width: 16rem; overflow: hidden; text-overflow: ellipsis }
+
+/* A touch screen's larger text would make the header wider than a narrow phone. */
+@media (width < 24rem) {
+  .brand { font-size: 0.9rem }
+}
 
 .sign-in { width: 100%; max-width: 26rem }
 .sign-in button { width: 100% }

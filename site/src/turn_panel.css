@@ -22,10 +22,22 @@ h2 { font-size: 1.2rem }
 
 .seal { width: 100%; min-height: 3rem; font-size: 1.05rem }
 
-/* A phone has to fit the board and all of this panel. */
-@media (max-width: 30rem) {
-  .turn { --gap: 0.45rem; padding-block: 0.7rem }
-  .sat-nav { padding-block: 0.25rem }
-  .move { padding-block: 0.4rem }
-  .pointer { width: 1.6rem; height: 1.6rem }
+/* A phone has to fit the board and all of this panel, which race_screen.css leaves 17rem for. */
+@media (width < 56rem) or (height < 36rem) {
+  .turn { --gap: 0.3rem; padding: 0.4rem 0.5rem }
+
+  .sat-nav { gap: 0.4rem; padding: 0.1rem 0.6rem }
+  .sat-nav p { line-height: 1.1 }
+  .sat-nav small { font-size: 0.7rem }
+  .sat-nav strong { font-size: 1rem }
+  .emblem { width: 1.5rem; height: 1.5rem }
+
+  h2 { font-size: 1rem; line-height: 1.2 }
+  hgroup p, .forecast { margin: 0; font-size: 0.8rem; line-height: 1.2 }
+  .forecast { overflow: hidden; text-overflow: ellipsis; white-space: nowrap }
+
+  .moves { gap: 0.3rem }
+  .move { gap: 0; padding-block: 0.2rem; font-size: 0.875rem; line-height: 1.15 }
+  .pointer { width: 1.2rem; height: 1.2rem }
+  .seal { min-height: 2.75rem }
 }

@@ -63,9 +63,12 @@ fn every_phone() -> List<Screen> {
   screens
 }
 
-fn expect_turn_on_every_phone(tab: BrowserTab, may_seal: Bool) {
+// These have the least room, the last because its header is taller.
+const tightest: List<Screen> = [(360, 640), (640, 360), (896, 360)]
+
+fn expect_turn_on(tab: BrowserTab, screens: [Screen], may_seal: Bool) {
   wait(2s)
-  for screen in every_phone() {
+  for screen in screens {
     expect_whole_turn(tab, screen, may_seal)
 
     // Each sign has letters of 9 pixels or so, and isn't hidden by the race's number.
@@ -87,24 +90,24 @@ test "every step of a turn fits on any phone, with the longest names and hints" 
     tab = open_blank_tab("driver1")
     if has_touch { tab.add_touch_screen() }
     tab.visit("/races/{code}")
-    expect_turn_on_every_phone(tab, false)
+    expect_turn_on(tab, tightest, false)
 
     // This driver is beside an exit, and will clash with the car in front.
     for driver in drivers[1..] { driver.send(Server.driving.signal(code, 1, :move_in)) }
-    expect_turn_on_every_phone(tab, false)
+    expect_turn_on(tab, tightest, false)
     drivers[0].send(Server.driving.signal(code, 1, :move_in))
-    expect_turn_on_every_phone(tab, true)
+    expect_turn_on(tab, every_phone(), true)
     expect tab.has_text(css(".forecast"), "you’ll clash with www")
     tap(tab, "Stay in lane")
-    expect_turn_on_every_phone(tab, true)
+    expect_turn_on(tab, tightest, true)
     tap(tab, "Seal it, and spend a fib")
-    expect_turn_on_every_phone(tab, false)
+    expect_turn_on(tab, tightest, false)
 
     // They spend their other fib in round 2, and have none left for round 3.
     for seat in [0, 2, 3, 4, 5] { drivers[seat].send(Server.driving.choose(code, 1, :stay)) }
     drive(code, drivers.map(driver => (copy driver, Move.move_in, Move.stay)))
     for driver in drivers { driver.send(Server.driving.signal(code, 3, :stay)) }
-    expect_turn_on_every_phone(tab, true)
+    expect_turn_on(tab, tightest, true)
     expect tab.is_visible("You’re out of fibs, so you have to keep your word.")
   })
 }

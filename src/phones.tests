@@ -1,8 +1,10 @@
 // What's in the window, on a phone of any size.
 import test_tabs { BoundingBox, BrowserTab, css, open_blank_tab }
 import server/scenarios { wait }
+import ./account { joined }
 import ./cup_view { started_cup }
 import ./driving { drive }
+import ./lobby
 import ./main { play }
 import ./starting { started }
 import ./watching { people_called, tap }
@@ -109,5 +111,44 @@ test "every step of a turn fits on any phone, with the longest names and hints" 
     for driver in drivers { driver.send(Server.driving.signal(code, 3, :stay)) }
     expect_turn_on(tab, tightest, true)
     expect tab.is_visible("You’re out of fibs, so you have to keep your word.")
+  })
+}
+
+pub fn scroll_to_foot(tab: BrowserTab) { tab.scroll_by(css("header"), 0.0, 9000.0) }
+
+// Scrolls the first match to just below the header, or as near to it as the page goes.
+pub fn scroll_to(tab: BrowserTab, selector: Str) {
+  tab.scroll_by(css("header"), 0.0, tab.bounding_boxes(css(selector))[0].y - 70.0)
+}
+
+test "a race starts with the roundabout in view, and nothing scrolls the page after that" {
+  set_time_limit(2m)
+  screen = each((390, 800), (375, 667), (844, 390))
+  play(() => {
+    people = [joined("Ann"), joined("Bo"), joined("Di")]
+    code = people[0].send(Server.lobby.host())
+    for _ in 0..4 { people[0].send(Server.lobby.add_robot(code)) }
+    tabs = people.map(person => person.open_tab("/races/{code}"))
+    for tab in tabs {
+      tab.resize(screen.0, screen.1)
+      scroll_to_foot(tab)
+    }
+
+    tap(tabs[1], "Join this race")
+    tap(tabs[0], "Start the race")
+    for tab in tabs[..2] { expect_in_sight(tab, screen, ".board, .move", 4) }
+    expect_in_sight(tabs[2], screen, ".board", 1)
+
+    scroll_to(tabs[2], ".drivers")
+    list_top = tabs[2].bounding_box(css(".drivers")).y
+    for label in ["Stay in lane", "Seal my move"] {
+      for tab in tabs[..2] {
+        tap(tab, label)
+        expect_in_sight(tab, screen, ".board, .move", 4)
+        expect tabs[2].bounding_box(css(".drivers")).y == list_top
+      }
+    }
+
+    expect tabs[2].texts(css(".island-text .main")) == ["2"]
   })
 }

@@ -6,7 +6,8 @@ import ./cup_view { started_cup }
 import ./driving { drive }
 import ./lobby
 import ./main { play }
-import ./starting { started }
+import ./next_race { all_ready, all_retire, start_with_just }
+import ./starting { gathered, started }
 import ./watching { people_called, tap }
 import ../share/roundabout { Move }
 
@@ -150,5 +151,48 @@ test "a race starts with the roundabout in view, and nothing scrolls the page af
     }
 
     expect tabs[2].texts(css(".island-text .main")) == ["2"]
+  })
+}
+
+type Start = from_lobby | everyone_ready | without_rest
+
+test "however a race starts, everyone sees the whole roundabout, wherever they had scrolled" {
+  set_time_limit(2m)
+  start = each(Start.all)
+  play(() => {
+    people = [joined("Ann"), joined("Bo"), joined("Di")]
+    drivers = people[..2]
+    code = gathered(drivers)
+    for _ in 0..4 { drivers[0].send(Server.lobby.add_robot(code)) }
+    if start is not :from_lobby {
+      drivers[0].send(Server.lobby.set_length(code, :three))
+      drivers[0].send(Server.starting.start(code))
+      all_retire(drivers, code)
+    }
+
+    screens = tightest + [(800, 600), (1280, 600), (390, 800)]
+    tabs = List.filled_by(screens.size, i => {
+      tab = people[i % 3].open_tab("/races/{code}", browser: "device{i}")
+      tab.resize(screens[i].0, screens[i].1)
+      scroll_to_foot(tab)
+      tab
+    })
+
+    // One is reading the rules, and one has switched to another app.
+    tabs[1].click("How to play")
+    tabs[5].hide()
+    match start {
+      :from_lobby => drivers[0].send(Server.starting.start(code))
+      :everyone_ready => _ = all_ready(drivers, code)
+      :without_rest => _ = start_with_just(drivers[..1], code)
+    }
+
+    tap(tabs[1], "Got it")
+    tabs[5].show()
+    wait(2s)
+    for i, tab in tabs {
+      expect tab.texts(css(".island-text text")) == ["Round", "1", "Signal!"]
+      expect_in_sight(tab, screens[i], ".board", 1)
+    }
   })
 }

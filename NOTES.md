@@ -24,7 +24,7 @@ There are none.
 18. Nobody who walks away, even the host, can stop anyone in the field from finishing the cup, even someone who is sitting out.
 19. A round's running order tells just how the cars stood after it, and changes no result and no points.
 20. There's no running order until the race is over, since a car's rounds to go would name its exit.
-21. On a phone of 360 by 640 or more, I can take my whole turn without scrolling, unless a notice about the truck is showing.
+21. On a phone of 360 by 640 or more, I can take my whole turn without scrolling, from the moment that the race starts, unless a notice about the truck is showing.
 
 ## Who may see and do what
 - **A visitor** can read how to play, create an account and sign in.
@@ -55,6 +55,7 @@ There are none.
 - Everyone who is looking at the race sees who called the truck, and a countdown. A driver whom it's coming for is told so, wherever they've scrolled to.
 - Robots signal and choose before any person does, and go only by what a person in their seat would know.
 - The keys 1, 2, 3 and S work wherever the focus is on a race's screen, and do nothing while a dialog is open.
+- When a race starts, everyone who is looking at its lobby is scrolled to the top, where the whole roundabout is in view. Later signals and rounds don't scroll the page.
 - On a phone that's on its side, the roundabout stays put beside the panels. On any small screen its signs are larger, and a forecast that's too long for one line is cut short. On a wider screen each move shows its key, even once it's picked.
 - The host can't leave the lobby, but can call the race off. Someone whom they remove can join again with the code.
 - The first driver to ask for a rematch hosts it, and the others can join until it starts. Robots aren't carried over.

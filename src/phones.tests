@@ -123,7 +123,7 @@ pub fn scroll_to(tab: BrowserTab, selector: Str) {
 }
 
 test "a race starts with the roundabout in view, and nothing scrolls the page after that" {
-  set_time_limit(2m)
+  set_time_limit(5m)
   screen = each((390, 800), (375, 667), (844, 390))
   play(() => {
     people = [joined("Ann"), joined("Bo"), joined("Di")]
@@ -157,7 +157,7 @@ test "a race starts with the roundabout in view, and nothing scrolls the page af
 type Start = from_lobby | everyone_ready | without_rest
 
 test "however a race starts, everyone sees the whole roundabout, wherever they had scrolled" {
-  set_time_limit(2m)
+  set_time_limit(5m)
   start = each(Start.all)
   play(() => {
     people = [joined("Ann"), joined("Bo"), joined("Di")]

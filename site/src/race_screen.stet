@@ -45,6 +45,13 @@ view RaceScreen(code: Text) at "/races/{code}" in Shell {
     }
   }
 
+  // The lobby's buttons may be far below the board.
+  task show_start {
+    if @race.stage is not :lobby { return }
+    await until @race.stage is not :lobby
+    Window.scroll("html", 0, 0)
+  }
+
   action replay(first: Int, last: Int) {
     restart if running
 

@@ -1,0 +1,92 @@
+// The countdowns to being left out of a cup's race, and to being towed.
+import test_tabs { BrowserTab, css, role }
+import server/scenarios { TestClient, wait }
+import ./account { joined }
+import ./cup { drive_by_script }
+import ./cup_view { started_cup }
+import ./main { play }
+import ./next_race { all_ready, all_retire, latest_race }
+import ./phones { Screen, expect_in_sight, scroll_to_foot }
+import ./starting { cars_seen_by }
+import ./towing { Stopwatch }
+import ./watching { tap }
+
+with scenarios, test_tabs
+
+const get_ready = "Get ready, or the others can go on without you."
+const ready_reminder = "Say that you’re ready, or the others can go on without you."
+
+// A warning's words, its countdown and the way to answer it.
+const warning_parts = ".alert:has([role=timer]) :is(p, [role=timer], button, a)"
+
+const round_one = ".log > li:last-child"
+
+// Plays a race that has a long log, and that nobody wins.
+fn drive_and_retire(drivers: [TestClient], code: Str) {
+  drive_by_script(code, drivers.map(driver => (copy driver, "sssss")))
+  all_retire(drivers, code)
+}
+
+fn opened_on(screen: Screen, person: TestClient, code: Str) -> BrowserTab {
+  tab = person.open_tab("/races/{code}")
+  tab.resize(screen.0, screen.1)
+  tab
+}
+
+test "someone at the foot of the log sees the countdown, and says Ready from there" {
+  set_time_limit(5m)
+  screen = each((1280, 800), (390, 800))
+  play(() => {
+    (ann, bo) = (joined("Ann"), joined("Bo"))
+    first = started_cup([copy ann, copy bo], :five, robots: 2)
+    drive_and_retire([copy ann, copy bo], first)
+    tab = opened_on(screen, bo, first)
+    scroll_to_foot(tab)
+    reading_at = tab.bounding_box(css(round_one)).y
+
+    ann.send(Server.next_race.ready(first))
+    clock = Stopwatch()
+    wait(2.5s)
+    expect tab.is_visible(get_ready) and tab.texts(role(:timer)) == ["0:58"]
+    expect (tab.bounding_box(css(round_one)).y - reading_at).abs() < 1.0
+    expect_in_sight(tab, screen, "{round_one}, {warning_parts}", 4)
+
+    clock.wait_until(40s)
+    tap(tab, "Ready")
+    second = latest_race(bo, first)
+    expect second != first and tab.address() == "/races/{second}"
+    expect cars_seen_by(bo, second).any(car => car.is_mine)
+    expect_in_sight(tab, screen, ".board", 1)
+  })
+}
+
+test "the countdown shows with an earlier race's replay and over a dialog, and stays once it's up" {
+  set_time_limit(5m)
+  phone = (390, 800)
+  play(() => {
+    drivers = [joined("Ann"), joined("Bo"), joined("Cy")]
+    first = started_cup(drivers, :three)
+    drive_and_retire(drivers, first)
+    second = all_ready(drivers, first)
+    all_retire(drivers, second)
+    (tab, watcher) = (opened_on(phone, drivers[1], second), opened_on(phone, joined("Di"), first))
+    for label in ["Race 1", "Watch the replay"] { tap(tab, label) }
+
+    drivers[0].send(Server.next_race.ready(second))
+    clock = Stopwatch()
+    wait(2s)
+    expect tab.is_visible(get_ready) and tab.has_text(css(".alert.warning"), "Race 3")
+    expect_in_sight(tab, phone, ".board, .track .order li, {warning_parts}", 7)
+    for reader in [tab, watcher] { reader.click("How to play") }
+    expect tab.is_visible(ready_reminder)
+    expect not watcher.is_visible(ready_reminder) and not watcher.is_visible(get_ready)
+    tab.click("Got it")
+
+    clock.wait_until(1m + 10s)
+    expect tab.is_visible(get_ready) and tab.texts(role(:timer)) == ["Time’s up"]
+    expect_in_sight(tab, phone, warning_parts, 3)
+    tap(tab, "Ready")
+    expect tab.is_visible("Race 3 is waiting for Cy.") and not tab.is_visible(get_ready)
+    expect not watcher.is_visible(get_ready) and not watcher.is_visible("Ready")
+  })
+}

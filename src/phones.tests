@@ -1,6 +1,6 @@
 // What's in the window, on a phone of any size.
 import test_tabs { BoundingBox, BrowserTab, css, open_blank_tab }
-import server/scenarios { wait }
+import server/scenarios { TestClient, wait }
 import ./account { joined }
 import ./cup_view { started_cup }
 import ./driving { drive }
@@ -67,7 +67,7 @@ fn every_phone() -> List<Screen> {
 }
 
 // These have the least room, the last because its header is taller.
-const tightest: List<Screen> = [(360, 640), (640, 360), (896, 360)]
+pub const tightest: List<Screen> = [(360, 640), (640, 360), (896, 360)]
 
 fn expect_turn_on(tab: BrowserTab, screens: [Screen], may_seal: Bool) {
   wait(2s)
@@ -83,16 +83,22 @@ fn expect_turn_on(tab: BrowserTab, screens: [Screen], may_seal: Bool) {
   }
 }
 
+// A touch screen has larger text and buttons.
+pub fn opened_by(person: TestClient, code: Str, has_touch: Bool) -> BrowserTab {
+  person.open_tab("/", browser: "device").close()  // which signs that browser in
+  tab = open_blank_tab("device")
+  if has_touch { tab.add_touch_screen() }
+  tab.visit("/races/{code}")
+  tab
+}
+
 test "every step of a turn fits on any phone, with the longest names and hints" {
   set_time_limit(5m)
   has_touch = each(true, false)
   play(() => {
     drivers = people_called(List.filled(6, "w".repeat(100)[..]))
     code = started_cup(drivers, :three)
-    drivers[1].open_tab("/").close()  // which signs their browser in
-    tab = open_blank_tab("driver1")
-    if has_touch { tab.add_touch_screen() }
-    tab.visit("/races/{code}")
+    tab = opened_by(drivers[1], code, has_touch)
     expect_turn_on(tab, tightest, false)
 
     // This driver is beside an exit, and will clash with the car in front.

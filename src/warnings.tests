@@ -6,10 +6,10 @@ import ./cup { drive_by_script }
 import ./cup_view { started_cup }
 import ./main { play }
 import ./next_race { all_ready, all_retire, latest_race }
-import ./phones { Screen, expect_in_sight, scroll_to_foot }
+import ./phones { Screen, expect_in_sight, opened_by, scroll_to_foot, tightest }
 import ./starting { cars_seen_by }
 import ./towing { Stopwatch }
-import ./watching { tap }
+import ./watching { people_called, tap }
 
 with scenarios, test_tabs
 
@@ -88,5 +88,60 @@ test "the countdown shows with an earlier race's replay and over a dialog, and s
     tap(tab, "Ready")
     expect tab.is_visible("Race 3 is waiting for Cy.") and not tab.is_visible(get_ready)
     expect not watcher.is_visible(get_ready) and not watcher.is_visible("Ready")
+  })
+}
+
+// Goes down the page on each kind of screen. The warning has this many parts.
+fn expect_warned_wherever_scrolled(tab: BrowserTab, parts: Int) {
+  for screen in tightest + [(1280, 800)] {
+    tab.resize(screen.0, screen.1)
+    for distance in [-9000.0, 300.0, 300.0, 9000.0] {
+      tab.scroll_by(css("header"), 0.0, distance)
+      expect_in_sight(tab, screen, warning_parts, parts)
+    }
+
+    expect not tab.overflows_horizontally(css("html"))
+  }
+}
+
+// It's a race of six that's over.
+fn expect_warned_beside_replay(tab: BrowserTab) {
+  for screen in tightest + [(1280, 800)] {
+    tab.resize(screen.0, screen.1)
+    tab.click("Replay round 1")
+    expect_in_sight(tab, screen, ".board, .track .order li, .alert:has([role=timer])", 8)
+    expect tab.bounding_boxes(css(".sign text")).all(box => box.height >= 10.0)
+  }
+}
+
+// A dialog is open already. They're told in that one, and in the next.
+fn expect_told_in_each_dialog(tab: BrowserTab, reminder: Str) {
+  for _ in 0..2 {
+    wait(2s)
+    expect tab.is_visible(reminder)
+    tab.press("escape")
+    wait(11s)
+    expect not tab.is_visible(reminder)
+    tab.click("How to play")
+  }
+
+  tab.press("escape")
+}
+
+test "whoever isn't ready is warned on each of the cup's races, on any screen, wherever they are" {
+  set_time_limit(5m)
+  race = each(0, 1)
+  play(() => {
+    drivers = people_called(["Ann", "w".repeat(100), "m".repeat(100)])
+    first = started_cup(drivers, :three, robots: 3)
+    drive_and_retire(drivers, first)
+    second = all_ready(drivers, first)
+    drive_and_retire(drivers, second)
+    tab = opened_by(drivers[1], if race == 0 { first } else { second }, true)
+    tab.click("How to play")
+    drivers[0].send(Server.next_race.ready(second))
+    expect_told_in_each_dialog(tab, ready_reminder)
+    expect_warned_wherever_scrolled(tab, 3)
+    expect_warned_beside_replay(tab)
   })
 }

@@ -53,6 +53,7 @@ There are none.
 - The tow truck can be called once a minute has passed since the drivers were asked to signal or to choose. The call covers everyone whom the race is waiting for. From one minute after it, anyone who may call the truck may tow any of them who still hasn't taken their turn.
 - A call ends when the last signal is in, the round is played or the race ends. Otherwise it lapses three minutes after it was made. Calling while one stands changes nothing.
 - Everyone who is looking at the race sees who called the truck, and a countdown. A driver whom it's coming for is told so, wherever they've scrolled to.
+- A dialog can hide a warning, so someone who is about to be towed or left out is also told by a toast, for ten seconds, over each dialog that's open or that they open.
 - Robots signal and choose before any person does, and go only by what a person in their seat would know.
 - The keys 1, 2, 3 and S work wherever the focus is on a race's screen, and do nothing while a dialog is open.
 - When a race starts, everyone who is looking at its lobby is scrolled to the top, where the whole roundabout is in view. Later signals and rounds don't scroll the page.
@@ -75,6 +76,7 @@ There are none.
 - A car scores a point for each car placed strictly behind it, and each winner scores two more. A car that sits a race out isn't placed in it, and scores nothing.
 - After each race but the last, "Ready" replaces the rematch. It can't be taken back, saying it again changes nothing, and it counts only for the race that comes next. Robots are always ready. Everyone sees who is missing, and once nobody is, the next race starts.
 - The first "Ready" starts a countdown of one minute, which everyone sees. It survives a restart, downtime counts, and it never lapses. After it, any person who is ready may start without the rest, who keep their points and are waited for again before the next race. If only one car would start, its driver may end the cup instead, as it stands. Neither happens automatically.
+- Once that countdown has begun, a person in the field who isn't ready has it, its warning and "Ready" in view on any of the cup's races, wherever they've scrolled to, until they say it. The page doesn't scroll for them, and a replay stays readable beside it.
 - Each later race deals the exits afresh and gives everyone two fibs. Its grid goes by points alone, with the leader at the back and level cars in random order.
 - When a race starts, everyone who is looking at the result before it is taken there. Someone who is looking at an earlier race is taken there only if they're driving in it.
 - The champion has the most points. A tie goes to the most races won, then to the most points in the last race run, and is otherwise shared. A robot can be champion.

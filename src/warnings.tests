@@ -79,8 +79,9 @@ test "the countdown shows with an earlier race's replay and over a dialog, and s
     expect_in_sight(tab, phone, ".board, .track .order li, {warning_parts}", 7)
     for reader in [tab, watcher] { reader.click("How to play") }
     expect tab.is_visible(ready_reminder)
-    expect not watcher.is_visible(ready_reminder) and not watcher.is_visible(get_ready)
-    tab.click("Got it")
+    expect not watcher.is_visible(ready_reminder)
+    for reader in [tab, watcher] { reader.click("Got it") }
+    expect not watcher.is_visible(get_ready)
 
     clock.wait_until(1m + 10s)
     expect tab.is_visible(get_ready) and tab.texts(role(:timer)) == ["Time’s up"]

@@ -19,18 +19,13 @@ h1 { overflow-wrap: anywhere }
 .track:has(> :global(.order)) { display: flex; flex-direction: column; gap: 0.5rem; max-height: var(--room) }
 .track > :global(.order) { flex: none; font-size: 1rem }
 
-/* On a phone that's on its side, there's more room beside the board than below it. */
-@media (max-height: 30rem) and (width < 56rem) {
-  .track:has(> :global(.order)) { flex-direction: row }
-  .track > :global(.board) { min-width: 0 }
-  .track > :global(.order) { align-self: center; width: 50% }
-}
-
 .race-number { position: absolute; top: 0.5rem; left: 0.5rem; margin: 0; padding: 0.1rem 0.7rem; border-radius: 1rem; background: #ffd43b; color: #14171c; font-size: 0.9rem; font-weight: 750 }
 
-/* Upright, the board leaves room for the tallest turn, so it keeps one size from step to step. */
+/* Upright, the board leaves room for the tallest turn, so it keeps one size from step to step. A
+   replay leaves room for a warning. */
 @media (orientation: portrait) and (width < 56rem) {
   .race:has(:global(.turn)) .track > :global(.board) { max-height: max(15rem, var(--room) - 17rem) }
+  .race:has(:global(.pinned)) .track:has(> :global(.order)) { max-height: calc(var(--room) - 7rem) }
 }
 
 /* On a wide screen the board fills the window's height, and stays put while the panels scroll. */
@@ -40,21 +35,16 @@ h1 { overflow-wrap: anywhere }
   .track { position: sticky; top: calc(var(--header) + 1rem) }
 }
 
-/* So it does on a phone that's on its side, unless a replay needs the width for its order. */
+/* So it does on a phone that's on its side. */
 @media (orientation: landscape) and ((width < 56rem) or (height < 36rem)) {
-  .race:not(:has(.track > :global(.order))) {
-    --room: calc(100dvh - var(--header) - 1rem);
-    display: grid;
-    grid-template-columns: min(var(--room), 47%) minmax(0, 27rem);
-    place-content: start center;
-    align-items: start;
-    gap: 0.5rem;
-    max-width: none;
-    padding: 0.5rem;
+  .race { --room: calc(100dvh - var(--header) - 1rem) }
+  .race { display: grid; grid-template-columns: min(var(--room), 47%) minmax(0, 27rem); place-content: start center; align-items: start; gap: 0.5rem; max-width: none; padding: 0.5rem }
+  .panels { display: flex; flex-direction: column; gap: 0.75rem }
+  .track { position: sticky; top: calc(var(--header) + 0.5rem) }
 
-    .panels { display: flex; flex-direction: column; gap: 0.75rem }
-    .track { position: sticky; top: calc(var(--header) + 0.5rem) }
-  }
+  /* There's no room for a replay's order below the board, so it goes above the panels. */
+  .track:has(> :global(.order)) { position: relative; top: 0; grid-area: 1 / 1 / 2 / 3; display: grid; grid-template-columns: subgrid; align-items: start }
+  .track:has(> :global(.order)) + .panels { position: relative; grid-area: 1 / 2; margin-top: 9.5rem }
 }
 
 @media (width < 56rem) or (height < 36rem) {

@@ -14,6 +14,7 @@ import ./order_list { OrderList }
 import ./pieces
 import ./result_panel { ResultPanel }
 import ./roadside { RetireButton, TowTruck }
+import ./roll_call { ReadyWarning }
 import ./turn_panel { Control, TurnPanel, commands }
 import ./wheel { wheel }
 import ./words
@@ -102,6 +103,9 @@ view RaceScreen(code: Text) at "/races/{code}" in Shell {
         <LobbyPanel race={@race}/>
       } else {
         if @race.stage is not :finished { <TowTruck race={@race}/> }
+        if @race.stage is :finished and @race.cup is some(cup) and not cup.is_over {
+          <ReadyWarning code={@latest_code} cup={cup}/>
+        }
         if @race.stage is :finished {
           <ResultPanel race={@race} on.replay={replay(1, @race.history.size)}/>
         } else if @is_driving and @my_car is some(car) {

@@ -1,10 +1,9 @@
 // What happens when a race has stopped moving, or when a driver has to go.
 import icons { Icon }
 import widgets/dialog
-import widgets/toasts
 import ../../src/towing { Countdown }
 import ../../src/watching { Car, RaceView }
-import ./timer { Timer }
+import ./warning { Warning }
 import ./words
 
 pub view TowTruck(race: RaceView) {
@@ -54,15 +53,14 @@ view TowWarning(race: RaceView, countdown: Countdown) {
     else race.cup?.lines.first_where(line => line.paint == countdown.caller)?.name
     else panic("the caller is in the race or its cup")
 
-  // On a phone a dialog hides the whole screen, but not a toast.
-  task warn_over_dialog {
-    run while @is_for_me
-
-    await Window.wait_for_match("dialog[open]")
-    toasts.show("Take your turn now, or you’ll be towed.", kind: :warning, duration: 10s)
-  }
-
-  <div class="alert tow-warning" class.danger={@is_for_me} class.warning={not @is_for_me}>
+  <Warning
+    seconds={countdown.seconds_left}
+    when_over="It’s here"
+    reminder={if @is_for_me { "Take your turn now, or you’ll be towed." } else { none }}
+    class="tow-warning"
+    class.danger={@is_for_me}
+    class.warning={not @is_for_me}
+  >
     <Icon name={icons.truck}/>
     <p role="alert">
       if @is_for_me { <strong>"You’re about to be towed!"</strong> }
@@ -73,8 +71,8 @@ view TowWarning(race: RaceView, countdown: Countdown) {
         </span>
       }
     </p>
-    <Timer seconds={countdown.seconds_left} when_over="It’s here"/>
-  </div>
+    view answer() {}
+  </Warning>
 }
 
 fn is_holding_up(race: RaceView, car: Car) -> Bool {

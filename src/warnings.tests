@@ -4,6 +4,7 @@ import server/scenarios { TestClient, wait }
 import ./account { joined }
 import ./cup { drive_by_script }
 import ./cup_view { started_cup }
+import ./driving
 import ./main { play }
 import ./next_race { all_ready, all_retire, latest_race }
 import ./phones { Screen, expect_in_sight, opened_by, scroll_to_foot, tightest }
@@ -15,10 +16,12 @@ with scenarios, test_tabs
 
 const get_ready = "Get ready, or the others can go on without you."
 const ready_reminder = "Say that you’re ready, or the others can go on without you."
+const towing_threat = "You’re about to be towed!"
 
 // A warning's words, its countdown and the way to answer it.
 const warning_parts = ".alert:has([role=timer]) :is(p, [role=timer], button, a)"
 
+const phone: Screen = (390, 800)
 const round_one = ".log > li:last-child"
 
 // Plays a race that has a long log, and that nobody wins.
@@ -62,7 +65,6 @@ test "someone at the foot of the log sees the countdown, and says Ready from the
 
 test "the countdown shows with an earlier race's replay and over a dialog, and stays once it's up" {
   set_time_limit(5m)
-  phone = (390, 800)
   play(() => {
     drivers = [joined("Ann"), joined("Bo"), joined("Cy")]
     first = started_cup(drivers, :three)
@@ -144,5 +146,60 @@ test "whoever isn't ready is warned on each of the cup's races, on any screen, w
     expect_told_in_each_dialog(tab, ready_reminder)
     expect_warned_wherever_scrolled(tab, 3)
     expect_warned_beside_replay(tab)
+  })
+}
+
+type Ending = signals | is_towed | call_lapses
+
+test "a driver who is reading an earlier race is warned of the truck, for as long as it's coming" {
+  set_time_limit(5m)
+  ending = each(Ending.all)
+  play(() => {
+    (ann, bo, cy) = (joined("Ann"), joined("Bo"), joined("Cy"))
+    drivers = [copy ann, copy bo, copy cy]
+    first = started_cup(drivers, :three)
+    drive_and_retire(drivers, first)
+    second = all_ready(drivers, first)
+    clock = Stopwatch()
+    for driver in drivers[1..] { driver.send(Server.driving.signal(second, 1, :stay)) }
+    (anns, cys) = (opened_on(phone, ann, second), opened_on(phone, cy, second))
+    for tab in [anns, cys] {
+      tap(tab, "Race 1")
+      scroll_to_foot(tab)
+    }
+
+    clock.wait_until(1m)
+    bo.send(Server.towing.call_truck(second, 1))
+    wait(2.5s)
+    expect anns.is_visible(towing_threat) and anns.is_visible("Bo called the tow truck.")
+    expect anns.texts(role(:timer)) == ["0:58"] and anns.address() == "/races/{first}"
+    expect_in_sight(anns, phone, "{round_one}, {warning_parts}", 4)
+    expect not cys.is_visible(towing_threat) and cys.count(role(:timer)) == 0
+    cys.close()
+
+    tow_ann = Server.towing.tow(second, 1, :red)
+    match ending {
+      :signals => {
+        clock.wait_until(1m + 30s)
+        tap(anns, "Go to race 2")
+        expect anns.address() == "/races/{second}" and anns.is_visible(towing_threat)
+        anns.click("Stay in lane")
+      }
+      :is_towed => {
+        clock.wait_until(1m + 59s)
+        expect bo.send(tow_ann) fails e and e.message == "The tow truck takes a minute to arrive."
+        clock.wait_until(2m)
+        bo.send(tow_ann)
+      }
+      :call_lapses => {
+        clock.wait_until(3m + 59s)
+        expect anns.is_visible(towing_threat) and anns.texts(role(:timer)) == ["It’s here"]
+        clock.wait_until(4m)
+      }
+    }
+
+    wait(3s)
+    expect not anns.is_visible(towing_threat) and anns.count(role(:timer)) == 0
+    expect anns.address() == "/races/{if ending is :signals { second } else { first }}"
   })
 }

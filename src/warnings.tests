@@ -6,7 +6,7 @@ import ./cup { drive_by_script }
 import ./cup_view { started_cup }
 import ./driving
 import ./main { play }
-import ./next_race { all_ready, all_retire, latest_race }
+import ./next_race { all_ready, all_retire, latest_race, start_with_just }
 import ./phones { Screen, expect_in_sight, opened_by, scroll_to_foot, tightest }
 import ./starting { cars_seen_by }
 import ./towing { Stopwatch }
@@ -17,6 +17,7 @@ with scenarios, test_tabs
 const get_ready = "Get ready, or the others can go on without you."
 const ready_reminder = "Say that you’re ready, or the others can go on without you."
 const towing_threat = "You’re about to be towed!"
+const towing_reminder = "Take your turn now, or you’ll be towed."
 
 // A warning's words, its countdown and the way to answer it.
 const warning_parts = ".alert:has([role=timer]) :is(p, [role=timer], button, a)"
@@ -201,5 +202,67 @@ test "a driver who is reading an earlier race is warned of the truck, for as lon
     wait(3s)
     expect not anns.is_visible(towing_threat) and anns.count(role(:timer)) == 0
     expect anns.address() == "/races/{if ending is :signals { second } else { first }}"
+  })
+}
+
+test "on each of a cup's races, just those who could be towed are warned, at each step of a turn" {
+  set_time_limit(5m)
+  (race, is_choosing) = (each(0..3), each(false, true))
+  play(() => {
+    // Ann is slow and Bo calls. Cy has taken his turn, Di has retired, and Ed is sitting out.
+    people = people_called(["Ann", "Bo", "Cy", "Di", "Ed"])
+    first = started_cup(people, :three)
+    all_retire(people, first)
+    second = all_ready(people, first)
+    all_retire(people, second)
+    third = start_with_just(people[..4], second)
+    people[3].send(Server.towing.retire(third))
+    for driver in people[1..3] { driver.send(Server.driving.signal(third, 1, :stay)) }
+    if is_choosing {
+      people[0].send(Server.driving.signal(third, 1, :stay))
+      for driver in people[1..3] { driver.send(Server.driving.choose(third, 1, :stay)) }
+    }
+
+    wait(1m)
+    address = "/races/{[first, second, copy third][race]}"
+    tabs = (people + [joined("watcher")]).map(person => person.open_tab(address))
+    people[1].send(Server.towing.call_truck(third, 1))
+    wait(2s)
+    expect tabs.map(tab => tab.is_visible(towing_threat))
+      == [true, false, false, false, false, false]
+    advice = if is_choosing { "Seal your move to stay in." } else { "Signal to stay in." }
+    expect tabs[0].is_visible(advice) and tabs[0].is_visible("Bo called the tow truck.")
+    expect tabs[0].is_visible("Go to race 3") == (race < 2)
+
+    // She takes her turn on another device.
+    people[0].send(
+      if is_choosing {
+        Server.driving.choose(third, 1, :stay)
+      } else {
+        Server.driving.signal(third, 1, :stay)
+      }
+    )
+
+    wait(2s)
+    expect tabs.all(tab => tab.count(role(:timer)) == 0 and tab.address() == address)
+  })
+}
+
+test "a driver is warned of the truck on each of the cup's races, on any screen, wherever they are" {
+  set_time_limit(5m)
+  is_on_latest = each(false, true)
+  play(() => {
+    drivers = people_called(["Ann", "w".repeat(100)])
+    first = started_cup(drivers, :three, robots: 4)
+    drive_and_retire(drivers, first)
+    second = all_ready(drivers, first)
+    drivers[1].send(Server.driving.signal(second, 1, :stay))
+    wait(1m)
+    tab = opened_by(drivers[0], if is_on_latest { second } else { first }, true)
+    tab.click("How to play")
+    drivers[1].send(Server.towing.call_truck(second, 1))
+    expect_told_in_each_dialog(tab, towing_reminder)
+    expect_warned_wherever_scrolled(tab, if is_on_latest { 2 } else { 3 })
+    if not is_on_latest { expect_warned_beside_replay(tab) }
   })
 }

@@ -25,6 +25,7 @@ There are none.
 19. A round's running order tells just how the cars stood after it, and changes no result and no points.
 20. There's no running order until the race is over, since a car's rounds to go would name its exit.
 21. On a phone of 360 by 640 or more, I can take my whole turn without scrolling, from the moment that the race starts, unless a notice about the truck is showing.
+22. While I'm looking at any race of my cup, I see any countdown to my being towed or left out, wherever I've scrolled. No warning gives away a secret.
 
 ## Who may see and do what
 - **A visitor** can read how to play, create an account and sign in.
@@ -52,7 +53,7 @@ There are none.
 - Nobody ever moves for a driver who doesn't answer, and nobody is towed automatically.
 - The tow truck can be called once a minute has passed since the drivers were asked to signal or to choose. The call covers everyone whom the race is waiting for. From one minute after it, anyone who may call the truck may tow any of them who still hasn't taken their turn.
 - A call ends when the last signal is in, the round is played or the race ends. Otherwise it lapses three minutes after it was made. Calling while one stands changes nothing.
-- Everyone who is looking at the race sees who called the truck, and a countdown. A driver whom it's coming for is told so, wherever they've scrolled to.
+- Everyone who is looking at the race sees who called the truck, and a countdown. A driver whom it's coming for is told so, wherever they've scrolled to. On an earlier race of their cup they get the same warning, with a link to the race that's waiting, and aren't taken there automatically. Nobody else is told of the truck there.
 - A dialog can hide a warning, so someone who is about to be towed or left out is also told by a toast, for ten seconds, over each dialog that's open or that they open.
 - Robots signal and choose before any person does, and go only by what a person in their seat would know.
 - The keys 1, 2, 3 and S work wherever the focus is on a race's screen, and do nothing while a dialog is open.

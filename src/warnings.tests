@@ -171,6 +171,7 @@ test "a driver who is reading an earlier race is warned of the truck, for as lon
 
     clock.wait_until(1m)
     bo.send(Server.towing.call_truck(second, 1))
+    since_call = Stopwatch()
     wait(2.5s)
     expect anns.is_visible(towing_threat) and anns.is_visible("Bo called the tow truck.")
     expect anns.texts(role(:timer)) == ["0:58"] and anns.address() == "/races/{first}"
@@ -181,21 +182,21 @@ test "a driver who is reading an earlier race is warned of the truck, for as lon
     tow_ann = Server.towing.tow(second, 1, :red)
     match ending {
       :signals => {
-        clock.wait_until(1m + 30s)
+        since_call.wait_until(30s)
         tap(anns, "Go to race 2")
         expect anns.address() == "/races/{second}" and anns.is_visible(towing_threat)
         anns.click("Stay in lane")
       }
       :is_towed => {
-        clock.wait_until(1m + 59s)
+        since_call.wait_until(59s)
         expect bo.send(tow_ann) fails e and e.message == "The tow truck takes a minute to arrive."
-        clock.wait_until(2m)
+        since_call.wait_until(1m)
         bo.send(tow_ann)
       }
       :call_lapses => {
-        clock.wait_until(3m + 59s)
+        since_call.wait_until(2m + 59s)
         expect anns.is_visible(towing_threat) and anns.texts(role(:timer)) == ["It’s here"]
-        clock.wait_until(4m)
+        since_call.wait_until(3m)
       }
     }
 

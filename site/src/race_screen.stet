@@ -13,7 +13,7 @@ import ./log_panel { LogPanel }
 import ./order_list { OrderList }
 import ./pieces
 import ./result_panel { ResultPanel }
-import ./roadside { RetireButton, TowTruck }
+import ./roadside { DistantTruck, RetireButton, TowTruck }
 import ./roll_call { ReadyWarning }
 import ./turn_panel { Control, TurnPanel, commands }
 import ./wheel { wheel }
@@ -105,6 +105,7 @@ view RaceScreen(code: Text) at "/races/{code}" in Shell {
         if @race.stage is not :finished { <TowTruck race={@race}/> }
         if @race.stage is :finished and @race.cup is some(cup) and not cup.is_over {
           <ReadyWarning code={@latest_code} cup={cup}/>
+          if code != @latest_code and cup.is_in_latest { <DistantTruck code={@latest_code}/> }
         }
         if @race.stage is :finished {
           <ResultPanel race={@race} on.replay={replay(1, @race.history.size)}/>

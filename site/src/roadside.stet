@@ -45,8 +45,17 @@ pub view TowTruck(race: RaceView) {
   }
 }
 
-view TowWarning(race: RaceView, countdown: Countdown) {
-  live is_for_me = race.cars.any(car => car.is_mine and is_holding_up(race, car))
+// For a driver who is looking at an earlier race of their cup. `code` is its latest.
+pub view DistantTruck(code: Text) {
+  live truck = Server.towing.truck(code)
+  live latest = Server.watching.show(code)
+
+  (some(countdown), some(race)) = (@truck?.countdown, @latest) else return
+  if is_waiting_for_me(race) { <TowWarning race={race} countdown={countdown} has_link/> }
+}
+
+view TowWarning(race: RaceView, countdown: Countdown, has_link: Bool = false) {
+  live is_for_me = is_waiting_for_me(race)
 
   // Someone who is sitting the race out is only in the cup's table.
   live caller = race.cars.first_where(car => car.paint == countdown.caller)?.name
@@ -64,15 +73,23 @@ view TowWarning(race: RaceView, countdown: Countdown) {
     <Icon name={icons.truck}/>
     <p role="alert">
       if @is_for_me { <strong>"You’re about to be towed!"</strong> }
-      <span>"{@caller} called the tow truck."</span>
+      <span class="caller">"{@caller} called the tow truck."</span>
       if @is_for_me {
         <span>
           if race.stage is :choosing { "Seal your move to stay in." } else { "Signal to stay in." }
         </span>
       }
     </p>
-    view answer() {}
+    view answer() {
+      if has_link and race.cup is some(cup) {
+        <a class="button small" href="/races/{race.code}">"Go to race {cup.number}"</a>
+      }
+    }
   </Warning>
+}
+
+fn is_waiting_for_me(race: RaceView) -> Bool {
+  race.cars.any(car => car.is_mine and is_holding_up(race, car))
 }
 
 fn is_holding_up(race: RaceView, car: Car) -> Bool {

@@ -426,6 +426,26 @@ fn expect_on_phone(tab: BrowserTab, selector: Str, count: Int) {
   }
 }
 
+// A high-contrast theme replaces every color, so this counts the masks whatever theirs is.
+fn masks_in(tab: BrowserTab, list: Str) -> List<Int> {
+  List.filled_by(tab.count(css("{list} li")), i => {
+    tab.count(css("{list} li:nth-child({i + 1}) .fibs svg"))
+  })
+}
+
+test "a spent fib has no mask for a high-contrast theme to show" {
+  play(() => {
+    (ann, bo, cy) = (joined("Ann"), joined("Bo"), joined("Cy"))
+    code = started([copy ann, copy bo, copy cy])
+    drive(code, [(copy ann, :stay, :stay), (copy bo, :move_in, :stay), (copy cy, :move_in, :stay)])
+    drive(code, [(copy ann, :stay, :stay), (copy bo, :move_in, :stay), (copy cy, :stay, :stay)])
+    tab = ann.open_tab("/races/{code}")
+    expect masks_in(tab, ".drivers") == [2, 0, 1]
+    tab.resize(390, 800)
+    expect masks_in(tab, ".rivals") == [0, 1]
+  })
+}
+
 test "a race with a robot is started from the lobby, and its signals go off when it's over" {
   play(() => {
     tab = joined("ann").open_tab("/")

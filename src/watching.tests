@@ -446,6 +446,30 @@ test "a spent fib has no mask for a high-contrast theme to show" {
   })
 }
 
+test "every mask on a race's screen is a fib that's left, for everyone and at every stage" {
+  set_time_limit(2m)
+  (anns_fibs, bos_fibs) = (each(0..=2), each(0..=2))
+  play(() => {
+    (ann, bo) = (joined("Ann"), joined("Bo"))
+    code = started([copy ann, copy bo])
+    (driver, watcher) = (ann.open_tab("/races/{code}"), joined("Di").open_tab("/races/{code}"))
+    for round in 1..=2 {
+      drive(code, [(copy ann, anns_fibs), (copy bo, bos_fibs)].map(((person, fibs)) => {
+        (copy person, if round <= fibs { Move.move_in } else { Move.stay }, Move.stay)
+      }))
+
+      wait(2s)
+      left = [anns_fibs, bos_fibs].map(fibs => 2 - min(fibs, round))
+      expect masks_in(driver, ".drivers") == left and masks_in(watcher, ".drivers") == left
+      expect masks_in(driver, ".rivals") == [left[1]]
+    }
+
+    for person in [copy ann, copy bo] { person.send(Server.towing.retire(code)) }
+    wait(2s)
+    expect masks_in(watcher, ".drivers") == [2 - anns_fibs, 2 - bos_fibs]
+  })
+}
+
 test "a race with a robot is started from the lobby, and its signals go off when it's over" {
   play(() => {
     tab = joined("ann").open_tab("/")

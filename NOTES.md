@@ -45,6 +45,7 @@ There are none.
 - Each car is dealt an exit that's 7, 8 or 9 rounds away on a clear road, at random, and two drivers may have the same one.
 - A driver can change their signal until the last one is in. A signal or a move has to follow the road.
 - A fib is spent when its round is played, even if the car stalls.
+- A mask shows only for a fib that's left, in high contrast too. A spent one is an empty ring.
 - A driver may retire after sealing a move. That move is then never played, charged or shown to anyone else.
 - Cars that are side by side can swap lanes without a clash.
 - If several take their own exits in the same round, whoever has told the fewest fibs wins. If that's level too, they share the win.

@@ -11,7 +11,7 @@
 
 .fibs { display: flex; gap: 0.2rem }
 .token { display: grid; place-items: center; width: 1.6rem; height: 1.6rem; border-radius: 50%; background: var(--fib); color: white }
-.token.spent { border: 1px dashed var(--muted-foreground); background: none; color: transparent }
+.token.spent { border: 1px dashed var(--muted-foreground); background: none }
 
 .rivals { display: flex; gap: 0.2rem; margin: 0; padding: 0; list-style: none; font-size: 0.65rem }
 .rivals li { display: grid; flex: 1 1 0; grid-template-columns: auto 1fr; align-items: center; gap: 0 0.15rem; min-width: 0; margin: 0 }

@@ -50,7 +50,7 @@ view Fibs(car: Car) {
   >
     for i in 0..max_fibs {
       <span class="token" class.spent={i >= car.fibs_left}>
-        <Icon name={icons.venetian_mask}/>
+        if i < car.fibs_left { <Icon name={icons.venetian_mask}/> }
       </span>
     }
   </span>

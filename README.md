@@ -8,6 +8,8 @@ The host can also pick a cup of three or five races. Every place scores, the lea
 
 A driver who holds a race up can be towed, a minute after someone has called the tow truck. A call survives a restart, and **time that the server was down counts.** So an outage just after a call can use up its minute of warning, and if the server is back within three minutes of the call, a driver may be towed without having seen it. After that the call has lapsed, and they get a new warning.
 
+Someone who is about to be towed or left out sees the countdown on any race of their cup, wherever they've scrolled to.
+
 A driver sees the roundabout, their exit, their moves, their rivals' fibs and the button that seals all together, on any phone whose window is **at least 360 by 640,** upright or on its side. On a smaller one, or while a notice about the truck shows, they may have to scroll.
 
     stet run --watch    # serves it at http://127.0.0.1:8081, and needs Node 22.15 or later
@@ -67,12 +69,15 @@ The numbers are those of the rules in NOTES.md. Every proof trusts Stet's librar
 - That the server accepts every fair call. src/plain_game.tests plays whole races against a plain version of the game, some with people sitting out, and compares what's refused, what's shown and each round's running order. src/plain_cup.tests does the same for whole cups.
 - That whoever stays can end a race when the others walk away (15), in src/towing.tests, and can finish a cup, even if they're sitting out (18), in src/next_race.tests.
 - That no mutation, robot or other query gives away an exit or a sealed move, or whether it's the same as an earlier one, and that nobody finds a race without its code. src/access.tests finds each route by itself.
+- That no running order is shown until the race is over (20), in src/running_order.tests.
+- That a turn fits on a phone, from the start of the race (21), in src/phones.tests, and that the countdowns stay in view (22), in src/warnings.tests. Both measure the page in Chromium alone, at the usual text size. The warnings are drawn from three of the six queries that are proved to keep the secrets.
+- That a spent fib has no mask. The tests can't turn on high contrast, so they check that none is drawn at all.
 - The order on a first race's grid, which exits are dealt, how well the robots drive, rematches, the list of races, the standings, the seconds on each countdown, the paint after a shared name, the accounts, the limit on calls, and everything that the page shows.
 
 ## Finding your way
 - share/ has the roundabout, its traffic and how cars are placed, which both the server and the page use.
 - src/ is the server. race.stet is what's saved of a race, access.stet says who may see and do what, referee.stet moves a race on after each call, and rulebook.stet judges every change. cup.stet is what's saved of a cup, scoring.stet works out its points, and next_race.stet takes it from race to race.
-- site/src/ is the page. Start at race_screen.stet.
+- site/src/ is the page. Start at race_screen.stet. race_screen.css fits it to each kind of screen, and warning.stet keeps a countdown in view.
 
 The page uses Stet's look, icons, avatar, data table, dialogs, toasts, tooltips and shortcuts. It leaves out tabs, since a driver needs the signals and the controls in view together, and each of a cup's races has its own address. A running order is a plain list, like a cup's placings, and not a data table: a log has up to thirty, and each has to run in columns with no header to fit by the board. The page leaves out relative_time for the countdowns, since that goes by the device's clock. The keys are heard by a listener on the document, which passes them to the shortcuts.
 

@@ -37,7 +37,7 @@ p, .alert > span, dialog h2 { overflow-wrap: anywhere }
 .account .wide-only { max-width: 16rem; overflow: hidden; text-overflow: ellipsis }
 
 /* A touch screen's larger text would make the header wider than a narrow phone. */
-@media (width < 24.25rem) {
+@media (pointer: coarse) and (width < 24.25rem) {
   .brand { font-size: 0.9rem }
 }
 

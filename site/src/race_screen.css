@@ -50,6 +50,10 @@ h1 { overflow-wrap: anywhere }
   .track:has(> :global(.order)) + .panels { position: relative; grid-area: 1 / 2; margin-top: 9.5rem }
 }
 
+/* A small board needs larger signs, which are drawn a little nearer its center so that they fit. */
 @media (width < 56rem) or (height < 36rem) {
+  .track :global(.sign) { scale: 0.98 }
+  .track :global(.sign > rect) { scale: 1.24 1 }
+  .track :global(.sign > text) { font-size: 24.5px; letter-spacing: -0.03em }
   .race-number { top: 0.25rem; left: 0.25rem; padding: 0 0.5rem; font-size: 0.75rem }
 }

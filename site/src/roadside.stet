@@ -51,6 +51,7 @@ pub view DistantTruck(code: Text) {
   live latest = Server.watching.show(code)
 
   (some(countdown), some(race)) = (@truck?.countdown, @latest) else return
+
   if is_waiting_for_me(race) { <TowWarning race={race} countdown={countdown} has_link/> }
 }
 

@@ -14,9 +14,3 @@
 .sign text { fill: currentColor; font-size: 16px; font-weight: 700; text-anchor: middle }
 .sign.mine { color: #14171c }
 .sign.mine rect { fill: #ffd43b; filter: drop-shadow(0 0 12px #ffe98a) }
-
-/* A small board needs larger signs. */
-@media (width < 56rem) or (height < 36rem) {
-  .sign rect { scale: 1.24 1 }
-  .sign text { font-size: 24px; letter-spacing: -0.03em }
-}

@@ -48,7 +48,7 @@ view Trees(angle: F64) {
 
 view ExitSign(exit: Exit, is_mine: Bool) {
   // The corners of the drawing have more room than its sides.
-  live radius = if Int(exit) % 2 == 0 { 306.0 } else { 335.0 }
+  live radius = if Int(exit) % 2 == 0 { 312.0 } else { 335.0 }
 
   <g class="sign" class.mine={is_mine} transform="translate({point(exit_angle(exit), @radius)})">
     <rect x="-42" y="-33" width="84" height="66" rx="10"/>

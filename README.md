@@ -67,10 +67,10 @@ The numbers are those of the rules in NOTES.md. Every proof trusts Stet's librar
 
 **Only tested:**
 - That the server accepts every fair call. src/plain_game.tests plays whole races against a plain version of the game, some with people sitting out, and compares what's refused, what's shown and each round's running order. src/plain_cup.tests does the same for whole cups.
-- That whoever stays can end a race when the others walk away (15), in src/towing.tests, and can finish a cup, even if they're sitting out (18), in src/next_race.tests.
+- That whoever stays can end a race when the others walk away (15), in src/towing.tests, and can finish a cup, even if they're sitting out (15), in src/next_race.tests.
 - That no mutation, robot or other query gives away an exit or a sealed move, or whether it's the same as an earlier one, and that nobody finds a race without its code. src/access.tests finds each route by itself.
-- That no running order is shown until the race is over (20), in src/running_order.tests.
-- That a turn fits on a phone, from the start of the race (21), in src/phones.tests, and that the countdowns stay in view (22), in src/warnings.tests. Both measure the page in Chromium alone, at the usual text size. The warnings are drawn from three of the six queries that are proved to keep the secrets.
+- That no running order is shown until the race is over (3), in src/running_order.tests.
+- That a turn fits on a phone, from the start of the race (20), in src/phones.tests, and that the countdowns stay in view (18), in src/warnings.tests. Both measure the page in Chromium alone, at the usual text size. The warnings are drawn from three of the six queries that are proved to keep the secrets.
 - That a spent fib has no mask. The tests can't turn on high contrast, so they check that none is drawn at all.
 - The order on a first race's grid, which exits are dealt, how well the robots drive, rematches, the list of races, the standings, the seconds on each countdown, the paint after a shared name, the accounts, the limit on calls, and everything that the page shows.
 

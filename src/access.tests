@@ -6,15 +6,15 @@ import server/two_worlds
 import ../share/cars { Paint }
 import ../share/roundabout { Move }
 import ./account { joined, signed_in }
-import ./cup { rig_next_deal }
-import ./cup_view { started_cup }
-import ./driving { drive }
+import ./driving
+import ./helpers/cups { rig_next_deal }
+import ./helpers/races { all_retire, drive, fetch_truck, gathered, rig_deal, started }
 import ./lobby { Entrant }
 import ./main { play }
-import ./next_race { all_retire }
+import ./next_race
 import ./people { invited }
-import ./starting { gathered, rig_deal, started }
-import ./towing { fetch_truck }
+import ./starting
+import ./towing
 import ./watching
 
 // This fails if a user can see or change what's another's, or use what's only for staff. It finds
@@ -170,14 +170,11 @@ test "nobody else can tell which exit a driver was dealt" with scenarios {
     (ann, bo, cy) = (joined("ann"), joined("bo"), joined("cy"))
 
     // In one world she gets the exit that she had in this race, which everyone has been shown.
-    over = gathered([copy ann, copy bo])
-    rig_deal([0, 1])
-    ann.send(Server.starting.start(over))
-    for driver in [copy ann, copy bo] { driver.send(Server.towing.retire(over)) }
+    over = started([copy ann, copy bo], deal: :exits([0, 1]))
+    all_retire([copy ann, copy bo], over)
 
     drivers = [copy ann, copy bo, cy]
-    code = gathered(drivers)
-    ann.send(Server.lobby.add_robot(code))
+    code = gathered(drivers, robots: 1)
     _ = worlds.secretly_either(
       owner: ann,
       outsiders: [copy bo, signed_in("admin")],
@@ -199,7 +196,7 @@ test "nobody else can tell which exit a driver was dealt in a cup's later race" 
   set_time_limit(5m)
   two_worlds.run(play, worlds => {
     (ann, bo) = (joined("ann"), joined("bo"))
-    first = started_cup([copy ann, copy bo], :three)
+    first = started([copy ann, copy bo], :three, deal: :nearest)
     all_retire([copy ann, copy bo], first)
     bo.send(Server.next_race.ready(first))
     _ = worlds.secretly_either(
@@ -256,13 +253,11 @@ fn set_up_races(user: TestClient, friend: TestClient) {
   remove_a_robot(user)
 
   over = started([copy user, copy friend])
-  for driver in [copy friend, copy user] { driver.send(Server.towing.retire(over)) }
+  all_retire([copy friend, copy user], over)
   _ = user.send(Server.lobby.race_again(over))
 
   // The test repeats its calls on new servers, so the same roads have to be open on each.
-  running = gathered([copy user, copy friend])
-  rig_deal([0, 0])
-  user.send(Server.starting.start(running))
+  running = started([copy user, copy friend], deal: :nearest)
   for driver in [copy friend, copy user] { driver.send(Server.driving.signal(running, 1, :stay)) }
   user.send(Server.driving.choose(running, 1, :move_in))
 
@@ -278,7 +273,7 @@ fn set_up_races(user: TestClient, friend: TestClient) {
 // The user goes on from one cup without the friend and ends another, and could still do each again.
 fn set_up_cups(user: TestClient, friend: TestClient) {
   drivers = [copy user, copy friend]
-  codes = [1, 0, 1, 0].map(robots => started_cup(drivers, :three, robots))
+  codes = [1, 0, 1, 0].map(robots => started(drivers, :three, robots, deal: :nearest))
   for code in codes {
     all_retire(drivers, code)
     user.send(Server.next_race.ready(code))

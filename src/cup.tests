@@ -2,17 +2,20 @@
 import tasks
 import test_tabs { css }
 import server/scenarios { TestClient, wait }
-import ../share/roundabout { Move }
 import ./account { joined }
-import ./cup_view { cup_seen_by, started_cup, table_on }
-import ./driving { drive }
+import ./cup_view { table_on }
+import ./driving
 import ./garage
+import ./helpers/cups { all_ready, cup_seen_by, latest_race, rig_next_deal, waiting_seen_by }
+import ./helpers/races {
+  all_retire, cars_seen_by, drive, drive_by_script, gathered, race_home, rig_deal, started,
+}
+import ./helpers/stopwatch { Stopwatch }
 import ./lobby
 import ./main { play }
-import ./next_race { all_ready, all_retire, latest_race, waiting_seen_by }
-import ./race { race_home }
-import ./starting { cars_seen_by, gathered, rig_deal }
-import ./towing { Stopwatch }
+import ./next_race
+import ./starting
+import ./towing
 import ./watching { tap }
 
 with scenarios, test_tabs
@@ -43,14 +46,6 @@ fn standings_of(viewer: TestClient) -> List<Text> {
   viewer.send(Server.garage.standings()).map(it => "{it.name} {it.races} {it.wins} {it.cups}")
 }
 
-// Has the cup's race with this number deal these exits, as `rig_deal` does for a first. Its grid
-// and its code are drawn before them.
-pub fn rig_next_deal(number: Int, distances: [Int]) {
-  for _ in distances { Random.below.answer_next(0) }
-  for _ in 0..12 { Random.below.answer_next(number) }
-  for distance in distances { Random.below.answer_next(distance) }
-}
-
 // Has the race's one robot take its quickest move in each round, and signal another in `bluffs`.
 fn rig_robot(rounds: Int, bluffs: [Int]) {
   for round in 1..=rounds {
@@ -59,31 +54,16 @@ fn rig_robot(rounds: Int, bluffs: [Int]) {
   }
 }
 
-// Each driver has a letter for each round: i moves in, o moves out and s stays in lane. S stays in
-// lane too, but as a fib.
-pub fn drive_by_script(code: Str, scripts: [(TestClient, Str)]) {
-  for round in 0..scripts[0].1.size {
-    drive(code, scripts.map(((driver, script)) => match script[round] {
-      'i' => (copy driver, Move.move_in, Move.move_in)
-      'o' => (copy driver, Move.move_out, Move.move_out)
-      'S' => (copy driver, Move.move_out, Move.stay)
-      else => (copy driver, Move.stay, Move.stay)
-    }))
-  }
-}
-
 fn finish_in_order(code: Str, first: TestClient, second: TestClient, third: TestClient) {
   third.send(Server.towing.retire(code))
-  race_home(code, first, second)
+  race_home(code, first, [copy second])
 }
 
 test "a cup of three with a robot, whose host walks away before the last race" {
   set_time_limit(5m)
   play(() => {
     (ann, bo, cy, di) = (joined("Ann"), joined("Bo"), joined("Cy"), joined("Di"))
-    first = gathered([copy ann, copy bo, copy cy])
-    ann.send(Server.lobby.add_robot(first))
-    ann.send(Server.lobby.set_length(first, :three))
+    first = gathered([copy ann, copy bo, copy cy], :three, robots: 1)
     tabs = [copy ann, copy bo, copy cy, copy di].map(person => person.open_tab("/races/{first}"))
     expect tabs[1].is_visible("Cup of three")
     expect bo.send(Server.lobby.set_length(first, :five)) fails e and e.kind is :forbidden
@@ -168,13 +148,13 @@ test "two who are level on points and on wins are parted by the last race" {
   play(() => {
     (ann, bo) = (joined("Ann"), joined("Bo"))
     drivers = [copy ann, copy bo]
-    first = started_cup(drivers, :three)
-    race_home(first, ann, bo)
+    first = started(drivers, :three, deal: :nearest)
+    race_home(first, ann, [copy bo])
     rig_next_deal(2, [1, 0])
     second = all_ready(drivers, first)
     drive_by_script(second, [(copy ann, "isssssoo"), (copy bo, "ssisssoo")])
     third = all_ready(drivers, second)
-    race_home(third, bo, ann)
+    race_home(third, bo, [copy ann])
 
     expect [first, second, copy third].map(code => points_in(ann, code)) == [[3, 0], [2, 2], [0, 3]]
     expect totals(ann, third) == "Bo 5, Ann 5" and champions_of(ann, third) == ["Bo"]
@@ -187,7 +167,7 @@ test "two who are level in every way share the cup, ahead of one who won no race
   play(() => {
     (ann, bo, cy) = (joined("Ann"), joined("Bo"), joined("Cy"))
     drivers = [copy ann, copy bo, copy cy]
-    first = started_cup(drivers, :three)
+    first = started(drivers, :three, deal: :nearest)
     finish_in_order(first, ann, bo, cy)
     second = all_ready(drivers, first)
     finish_in_order(second, cy, bo, ann)
@@ -205,13 +185,13 @@ test "one who sat out is waited for again, and the last one left ends a cup of f
   set_time_limit(2m)
   play(() => {
     (ann, bo, cy) = (joined("Ann"), joined("Bo"), joined("Cy"))
-    first = started_cup([copy ann, copy bo, copy cy], :five)
+    first = started([copy ann, copy bo, copy cy], :five, deal: :nearest)
     finish_in_order(first, cy, ann, bo)
     _ = all_ready([copy ann, copy bo], first)
     wait(1m)
     bo.send(Server.next_race.start_without_rest(first))
     second = latest_race(cy, first)
-    race_home(second, ann, bo)
+    race_home(second, ann, [copy bo])
     expect points_in(cy, first) == [1, 0, 4] and points_in(cy, second) == [3, 0]
 
     expect all_ready([copy ann, copy bo], second) == second
@@ -243,7 +223,7 @@ test "a lobby with no cup saved for it is a single race, which has no points" {
     tab = drivers[1].open_tab("/races/{code}")
     expect tab.is_visible("Single race")
     drivers[0].send(Server.starting.start(code))
-    race_home(code, drivers[0], drivers[1])
+    race_home(code, drivers[0], [copy drivers[1]])
     wait(2s)
     expect tab.is_visible("Ann wins!") and tab.count(css(".cup, .placings, .race-number")) == 0
     tap(tab, "Race again")

@@ -1,32 +1,16 @@
 import test_tabs { BrowserTab, css }
-import server/scenarios { TestClient, wait }
-import ../share/lengths { Length }
+import server/scenarios { wait }
 import ./account { joined }
-import ./driving { drive, my_car }
+import ./helpers/cups { all_ready, cup_seen_by, latest_race }
+import ./helpers/races { all_retire, drive, race_home, started }
 import ./lobby
 import ./main { play }
-import ./next_race { all_ready, all_retire, latest_race }
-import ./race { quickest, race_home }
-import ./starting { gathered, rig_deal }
+import ./next_race
+import ./people { people_called }
 import ./towing
-import ./watching { expect_no_bare_sam, expect_no_overflow, people_called, tap }
+import ./watching { expect_no_bare_sam, expect_no_overflow, tap }
 
 with scenarios, test_tabs
-
-// Starts a cup that the first of the drivers hosts, from the back of the grid. Each has the nearest
-// exit, and any robots come after them.
-pub fn started_cup(drivers: [TestClient], length: Length, robots: Int = 0) -> Text {
-  code = gathered(drivers)
-  for _ in 0..robots { drivers[0].send(Server.lobby.add_robot(code)) }
-  drivers[0].send(Server.lobby.set_length(code, length))
-  rig_deal(List.filled(drivers.size + robots, 0))
-  drivers[0].send(Server.starting.start(code))
-  code
-}
-
-pub fn cup_seen_by(viewer: TestClient, code: Str) -> CupView {
-  copy (viewer.send(Server.watching.show(code)).cup else panic("not a cup"))
-}
 
 // Each row of the cup's table, without its blanks.
 pub fn table_on(tab: BrowserTab) -> List<Text> {
@@ -40,7 +24,7 @@ test "a cup's race shows the table, and its result says why each car placed wher
   set_time_limit(2m)
   play(() => {
     drivers = ["ann", "bo", "cy", "di"].map(name => joined(name))
-    code = started_cup(drivers, :three)
+    code = started(drivers, :three, deal: :nearest)
     tab = joined("watcher").open_tab("/races/{code}")
     expect tab.is_visible("Race 1 of 3") and table_on(tab) == ["ann 0", "bo 0", "cy 0", "di 0"]
 
@@ -52,11 +36,7 @@ test "a cup's race shows the table, and its result says why each car placed wher
     ])
 
     expect cup_seen_by(drivers[0], code).placings.is_empty() and table_on(tab)[0] == "ann 0"
-    while my_car(drivers[2], code).place is :on(_) {
-      move = quickest(drivers[2], code)
-      drive(code, [(copy drivers[1], :stay, :stay), (copy drivers[2], move, move)])
-    }
-
+    race_home(code, drivers[2], [copy drivers[1]])
     expect table_on(tab) == ["cy 5 5", "bo 2 2", "ann 0 0", "di 0 0"]
     expect tab.texts(css(".placings strong")) == ["cy", "+5", "bo", "+2", "ann", "+0", "di", "+0"]
     expect tab.texts(css(".placings .position")) == ["1", "2", "=3", "=3"]
@@ -74,8 +54,8 @@ test "the last result celebrates the champion, and any race's code leads to the 
   play(() => {
     (ann, bo) = (joined("ann"), joined("bo"))
     drivers = [copy ann, copy bo]
-    first = started_cup(drivers, :three)
-    race_home(first, bo, ann)
+    first = started(drivers, :three, deal: :nearest)
+    race_home(first, bo, [copy ann])
     tab = ann.open_tab("/races/{first}")
     expect tab.is_visible("bo wins!") and not tab.is_visible("Race again")
     expect tab.count(css(".champion")) == 0
@@ -114,7 +94,7 @@ test "a cup of five with long names fits on a phone, and so do the standings" {
   set_time_limit(2m)
   play(() => {
     drivers = people_called(["w".repeat(100), "m".repeat(100)])
-    var code = started_cup(drivers, :five, robots: 4)
+    var code = started(drivers, :five, robots: 4, deal: :nearest)
     tab = drivers[1].open_tab("/races/{code}")
     tab.resize(360, 800)
     for _ in 0..4 {
@@ -137,7 +117,7 @@ test "a Sam keeps their paint while the other Sam, who is the host, sits out" {
   set_time_limit(2m)
   play(() => {
     drivers = people_called(["Sam", "Sam", "Ann"])
-    first = started_cup(drivers, :three)
+    first = started(drivers, :three, deal: :nearest)
     tab = drivers[2].open_tab("/races/{first}")
     all_retire(drivers, first)
     _ = all_ready(drivers[1..], first)

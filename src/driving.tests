@@ -1,11 +1,11 @@
 import tasks
-import server/scenarios { TestClient }
+import server/scenarios
 import ./account { joined }
+import ./helpers/races { cars_seen_by, drive, my_car, started, started_pair }
 import ./lobby
 import ./main { play }
-import ./starting { cars_seen_by, started }
-import ./watching { Car }
 import ./towing
+import ./watching
 
 with scenarios
 
@@ -136,24 +136,4 @@ test "a fib is played and counted once, even if the server crashes or its disk f
     same_call.send(fib)
     expect my_car(back, code).place == :on(:inner(1)) and my_car(back, code).fibs_left == 1
   })
-}
-
-// ## Helpers
-
-pub fn my_car(driver: TestClient, code: Str) -> Car {
-  copy (cars_seen_by(driver, code).first_where(car => car.is_mine) else panic("not driving"))
-}
-
-// Plays one round, in which each driver gives a signal and then a move.
-pub fn drive(code: Str, orders: [(TestClient, Move, Move)]) {
-  round = orders[0].0.send(Server.watching.show(code)).round
-  for (driver, shown, _) in orders { driver.send(Server.driving.signal(code, round, shown)) }
-  for (driver, _, move) in orders { driver.send(Server.driving.choose(code, round, move)) }
-}
-
-// Returns the code, then the driver who starts on outer space 1, and then the one who is on 2.
-pub fn started_pair(host: TestClient, guest: TestClient) -> (Text, TestClient, TestClient) {
-  code = started([copy host, copy guest])
-  is_host_behind = cars_seen_by(host, code)[0].place == :on(:outer(1))
-  if is_host_behind { (code, host, guest) } else { (code, guest, host) }
 }

@@ -2,13 +2,13 @@ import random
 import test_tabs { css, open_tab }
 import server/scenarios { TestClient, wait }
 import ./account { joined }
-import ./cup_view { started_cup }
-import ./driving { drive, started_pair }
+import ./driving
+import ./helpers/cups { all_ready }
+import ./helpers/races { all_retire, drive, race_home, started }
 import ./lobby
 import ./main { play }
-import ./next_race { all_ready, all_retire }
-import ./race { race_home }
-import ./starting { started }
+import ./next_race
+import ./starting
 import ./towing
 
 with scenarios, test_tabs
@@ -22,10 +22,10 @@ test "the first screen lists my races, and counts only the finished ones that I 
       wait(1m)
       code = started([copy ann, copy bo])
       drive(code, [(copy ann, :move_in, :stay), (copy bo, :stay, :stay)])
-      race_home(code, bo, ann)
+      race_home(code, bo, [copy ann])
     }
 
-    race_home(started([copy bo, copy cy]), bo, cy)
+    race_home(started([copy bo, copy cy]), bo, [copy cy])
     _ = ann.send(Server.lobby.host())
 
     tab = ann.open_tab("/")
@@ -98,8 +98,8 @@ test "a cup is listed once, by its latest race, and is only counted as won once 
   play(() => {
     (ann, bo) = (joined("ann"), joined("bo"))
     drivers = [copy ann, copy bo]
-    first = started_cup(drivers, :three)
-    race_home(first, bo, ann)
+    first = started(drivers, :three, deal: :nearest)
+    race_home(first, bo, [copy ann])
     for _ in 0..6 { finish(ann, ann.send(Server.lobby.host())) }
     tab = ann.open_tab("/")
     expect tab.texts(css(".races a")) == ["ann’s cup"] + List<Text>.filled(6, "ann’s race")

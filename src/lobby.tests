@@ -3,9 +3,9 @@ import test_tabs { css, open_tab }
 import server/scenarios { TestClient, anonymous, becomes_true, kill, wait }
 import ./account { join_by_form, joined }
 import ./garage
+import ./helpers/races { all_retire, gathered, started }
 import ./main { play }
-import ./starting { gathered, started }
-import ./towing
+import ./starting
 import ./watching
 
 with scenarios
@@ -54,7 +54,7 @@ test "one account can't fill the server with races" {
   play(() => {
     (ann, bo) = (joined("ann"), joined("bo"))
     over = started([copy ann, copy bo])
-    for driver in [copy ann, copy bo] { driver.send(Server.towing.retire(over)) }
+    all_retire([copy ann, copy bo], over)
     for _ in 1..500 {
       wait(1s)
       _ = ann.send(Server.lobby.host())
@@ -135,7 +135,7 @@ test "drivers who ask to race again at the same time end up in one race" {
       code = started(drivers)
       again = Server.lobby.race_again(code)
       expect drivers[0].send(again) fails e and e.message == "This race isn’t over yet."
-      for driver in drivers { driver.send(Server.towing.retire(code)) }
+      all_retire(drivers, code)
       expect joined("cy").send(again) fails e and e.kind is :forbidden
 
       codes = tasks.map_index(2, i => drivers[i].send(again))
@@ -148,7 +148,7 @@ test "if a rematch is called off, asking again opens another" {
   play(() => {
     (ann, bo) = (joined("ann"), joined("bo"))
     code = started([copy ann, copy bo])
-    for driver in [copy ann, copy bo] { driver.send(Server.towing.retire(code)) }
+    all_retire([copy ann, copy bo], code)
     ann.send(Server.lobby.call_off(ann.send(Server.lobby.race_again(code))))
     expect not bo.send(Server.watching.show(code)).has_rematch
     expect names_in(bo.send(Server.lobby.race_again(code)), bo) == ["bo"]

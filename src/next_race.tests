@@ -1,37 +1,24 @@
 import tasks
 import test_tabs { css, role }
-import server/scenarios { TestClient, wait }
+import server/scenarios { wait }
 import ./account { joined }
-import ./cup_view { cup_seen_by, started_cup }
 import ./driving
 import ./garage
+import ./helpers/cups { all_ready, cup_seen_by, latest_race, start_with_just, waiting_seen_by }
+import ./helpers/races { all_retire, cars_seen_by, race_home, started, tow_everyone_slow }
+import ./helpers/stopwatch { Stopwatch }
 import ./main { play }
-import ./race { race_home }
-import ./starting { cars_seen_by }
-import ./towing { Stopwatch, tow_everyone_slow }
-import ./watching { people_called, tap }
+import ./people { people_called }
+import ./towing
+import ./watching { tap }
 
 with scenarios
-
-pub fn latest_race(viewer: TestClient, code: Str) -> Text {
-  cup_seen_by(viewer, code).races.last() else never
-}
-
-pub fn all_retire(drivers: [TestClient], code: Str) {
-  for driver in drivers { driver.send(Server.towing.retire(code)) }
-}
-
-// Returns the code of the race that this starts.
-pub fn all_ready(drivers: [TestClient], code: Str) -> Text {
-  for driver in drivers { driver.send(Server.next_race.ready(code)) }
-  latest_race(drivers[0], code)
-}
 
 test "only the field can say Ready, only between races, and only for the race that's next" {
   play(() => {
     (ann, bo, di) = (joined("ann"), joined("bo"), joined("di"))
     drivers = [copy ann, copy bo]
-    first = started_cup(drivers, :three)
+    first = started(drivers, :three, deal: :nearest)
     ready = Server.next_race.ready(first)
     expect bo.send(ready) fails e and e.message == "This race isn’t over yet."
     all_retire(drivers, first)
@@ -59,7 +46,7 @@ test "only the field can say Ready, only between races, and only for the race th
 test "there's no Ready after a single race" {
   play(() => {
     drivers = [joined("ann"), joined("bo")]
-    code = started_cup(drivers, :single)
+    code = started(drivers, :single, deal: :nearest)
     all_retire(drivers, code)
     expect drivers[0].send(Server.next_race.ready(code)) fails e and e.kind is :invalid
   })
@@ -69,7 +56,7 @@ test "when everyone says Ready at the same time, exactly one race starts" {
   play(() => {
     simulate(only: [], () => {
       drivers = ["ann", "bo", "cy"].map(name => joined(name))
-      code = started_cup(drivers, :five, robots: 1)
+      code = started(drivers, :five, robots: 1, deal: :nearest)
       all_retire(drivers, code)
       _ = tasks.map_index(3, i => drivers[i].send(Server.next_race.ready(code)))
       races = cup_seen_by(drivers[0], code).races
@@ -83,7 +70,7 @@ test "when everyone says Ready at the same time, exactly one race starts" {
 test "the last Ready starts one race, even if the server crashes or its disk fails" {
   play(() => {
     ann = joined("ann")
-    code = started_cup([copy ann], :three, robots: 1)
+    code = started([copy ann], :three, robots: 1, deal: :nearest)
     ann.send(Server.towing.retire(code))
     (same_call, ready) = (ann.with_header("idempotency-key", "k1"), Server.next_race.ready(code))
     _ = simulate(() => same_call.post_call(ready))
@@ -108,7 +95,7 @@ test "a cup counts as one race toward its host's limit, and goes on once that's 
   set_time_limit(5m)
   play(() => {
     ann = joined("ann")
-    var code = started_cup([copy ann], :three, robots: 1)
+    var code = started([copy ann], :three, robots: 1, deal: :nearest)
     ann.send(Server.towing.retire(code))
     code = all_ready([copy ann], code)
     for _ in 1..500 { _ = ann.send(Server.lobby.host()) }
@@ -118,14 +105,10 @@ test "a cup counts as one race toward its host's limit, and goes on once that's 
   })
 }
 
-pub fn waiting_seen_by(viewer: TestClient, code: Str) -> Waiting {
-  viewer.send(Server.next_race.waiting(code)) else panic("not between races")
-}
-
 test "the countdown begins with the first Ready, downtime counts, and nothing happens by itself" {
   play(() => {
     (ann, bo, cy) = (joined("ann"), joined("bo"), joined("cy"))
-    code = started_cup([copy ann, copy bo, copy cy], :three)
+    code = started([copy ann, copy bo, copy cy], :three, deal: :nearest)
     expect bo.send(Server.next_race.waiting(code)) is none
     all_retire([copy ann, copy bo, copy cy], code)
     wait(1h)
@@ -162,7 +145,7 @@ test "of two who start without her and her own Ready, all at once, exactly one s
   play(() => {
     simulate(only: [], () => {
       drivers = ["ann", "bo", "cy"].map(name => joined(name))
-      code = started_cup(drivers, :five)
+      code = started(drivers, :five, deal: :nearest)
       all_retire(drivers, code)
       _ = all_ready(drivers[1..], code)
       scenarios.move_clock(1m)
@@ -185,7 +168,7 @@ test "whoever stays can finish the cup, whenever the host and the rest walk away
   play(() => {
     drivers = ["ann", "bo", "cy"].map(name => joined(name))
     cy = drivers[2]
-    var code = started_cup(drivers, :three, robots)
+    var code = started(drivers, :three, robots, deal: :nearest)
     for _ in 0..races_together {
       all_retire(drivers, code)
       code = all_ready(drivers, code)
@@ -216,18 +199,10 @@ test "whoever stays can finish the cup, whenever the host and the rest walk away
   })
 }
 
-// Has the others go on without whoever isn't among them, and returns the new race's code.
-pub fn start_with_just(drivers: [TestClient], code: Str) -> Text {
-  _ = all_ready(drivers, code)
-  wait(1m)
-  drivers[0].send(Server.next_race.start_without_rest(code))
-  latest_race(drivers[0], code)
-}
-
 test "but for the tow truck, someone who is sitting a race out can only watch it" {
   play(() => {
     (ann, bo) = (joined("ann"), joined("bo"))
-    first = started_cup([copy ann, copy bo], :three, robots: 1)
+    first = started([copy ann, copy bo], :three, robots: 1, deal: :nearest)
     all_retire([copy ann, copy bo], first)
     code = start_with_just([copy bo], first)
     wait(1m)
@@ -249,12 +224,14 @@ test "someone who is sitting out tows the drivers who walked away, and then ends
   set_time_limit(2m)
   play(() => {
     (ann, bo, cy, di) = (joined("ann"), joined("bo"), joined("cy"), joined("di"))
-    first = started_cup([copy ann, copy bo, copy cy], :three)
+    first = started([copy ann, copy bo, copy cy], :three, deal: :nearest)
 
     // That leaves Ann's car on the road in the first race, with no signal on.
     cy.send(Server.towing.retire(first))
-    race_home(first, bo, ann)
-    _ = started_cup([copy di], :three, robots: 1)  // Being in another cup is no help to Di.
+    race_home(first, bo, [copy ann])
+
+    // Being in another cup is no help to Di.
+    _ = started([copy di], :three, robots: 1, deal: :nearest)
     code = start_with_just([copy bo, copy cy], first)
     clock = Stopwatch()
     (call, tow_bo) = (Server.towing.call_truck(code, 1), Server.towing.tow(code, 1, :blue))
@@ -293,7 +270,7 @@ test "someone who is sitting out can finish the cup, at whatever point its drive
   play(() => {
     drivers = ["ann", "bo", "cy"].map(name => joined(name))
     cy = drivers[2]
-    var code = started_cup(drivers, :three, robots)
+    var code = started(drivers, :three, robots, deal: :nearest)
     all_retire(drivers, code)
     if sits_out == 3 {
       code = all_ready(drivers, code)
@@ -322,7 +299,7 @@ test "of two tows by those who sit out and the driver's own signal, exactly one 
   play(() => {
     simulate(only: [], () => {
       people = ["ann", "bo", "cy"].map(name => joined(name))
-      first = started_cup(people, :three, robots: 1)
+      first = started(people, :three, robots: 1, deal: :nearest)
       all_retire(people, first)
       people[2].send(Server.next_race.ready(first))
       scenarios.move_clock(1m)
@@ -350,7 +327,7 @@ test "everyone sees who is missing and the countdown, and is taken to the next r
   set_time_limit(2m)
   play(() => {
     drivers = ["ann", "bo", "cy"].map(name => joined(name))
-    first = started_cup(drivers, :three)
+    first = started(drivers, :three, deal: :nearest)
     all_retire(drivers, first)
     tabs = (drivers + [joined("di")]).map(person => person.open_tab("/races/{first}"))
     wait(2s)
@@ -393,7 +370,7 @@ test "the one driver who is left is asked before they end the cup" with test_tab
   set_time_limit(2m)
   play(() => {
     drivers = [joined("ann"), joined("bo")]
-    code = started_cup(drivers, :five)
+    code = started(drivers, :five, deal: :nearest)
     all_retire(drivers, code)
     tab = drivers[1].open_tab("/races/{code}")
     tap(tab, "Ready")
@@ -410,7 +387,7 @@ test "someone who is sitting out is offered the truck, and everyone sees that th
   set_time_limit(2m)
   play(() => {
     drivers = people_called(["Sam", "Sam", "Cy"])
-    first = started_cup(drivers, :three)
+    first = started(drivers, :three, deal: :nearest)
     all_retire(drivers, first)
     code = start_with_just(drivers[1..], first)
     tabs = (drivers + [joined("di")]).map(person => person.open_tab("/races/{code}"))

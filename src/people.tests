@@ -59,3 +59,8 @@ test "an admin can disable another, even the first, but not themselves" with sce
     expect ann.send(Server.people.set_disabled(ann_id, true)) fails e and e.kind is :forbidden
   })
 }
+
+// Several people with these names, which may be the same, or be unfit for an email address.
+pub fn people_called(names: [Str]) -> List<TestClient> {
+  List.filled_by(names.size, seat => invited("driver{seat}", called: names[seat]).0)
+}

@@ -1,15 +1,16 @@
 // What's in the window, on a phone of any size.
-import test_tabs { BoundingBox, BrowserTab, css, open_blank_tab }
+import test_tabs { BrowserTab, css, open_blank_tab }
 import server/scenarios { TestClient, wait }
+import ../share/roundabout { Move }
 import ./account { joined }
-import ./cup_view { started_cup }
-import ./driving { drive }
+import ./driving
+import ./helpers/cups { all_ready, start_with_just }
+import ./helpers/races { all_retire, drive, gathered, started }
 import ./lobby
 import ./main { play }
-import ./next_race { all_ready, all_retire, start_with_just }
-import ./starting { gathered, started }
-import ./watching { people_called, tap }
-import ../share/roundabout { Move }
+import ./people { people_called }
+import ./starting
+import ./watching { tap }
 
 with scenarios, test_tabs
 
@@ -97,7 +98,7 @@ test "every step of a turn fits on any phone, with the longest names and hints" 
   has_touch = each(true, false)
   play(() => {
     drivers = people_called(List.filled(6, "w".repeat(100)[..]))
-    code = started_cup(drivers, :three)
+    code = started(drivers, :three, deal: :nearest)
     tab = opened_by(drivers[1], code, has_touch)
     expect_turn_on(tab, tightest, false)
 
@@ -168,8 +169,7 @@ test "however a race starts, everyone sees the whole roundabout, wherever they h
   play(() => {
     people = [joined("Ann"), joined("Bo"), joined("Di")]
     drivers = people[..2]
-    code = gathered(drivers)
-    for _ in 0..4 { drivers[0].send(Server.lobby.add_robot(code)) }
+    code = gathered(drivers, robots: 4)
     if start is not :from_lobby {
       drivers[0].send(Server.lobby.set_length(code, :three))
       drivers[0].send(Server.starting.start(code))

@@ -7,13 +7,12 @@ import ../share/lengths { Length }
 import ../share/roundabout { Move }
 import ../share/route
 import ./account { joined }
-import ./cup_view { cup_seen_by, started_cup }
 import ./driving
 import ./garage
+import ./helpers/cups { cup_seen_by, latest_race }
+import ./helpers/races { cars_seen_by, quickest, started }
 import ./main { play }
-import ./next_race { latest_race }
-import ./race { quickest }
-import ./starting { cars_seen_by }
+import ./next_race
 import ./towing
 import ./watching { Car }
 
@@ -158,7 +157,8 @@ test "the server scores, accepts, refuses and shows just what the plain cup does
   seed = each(0..4)
   play(() => {
     people = List.filled_by(count, i => joined("driver{i}"))
-    var code = started_cup(people, length, robots), dice = random.new(u64(seed * 10 + count))
+    var code = started(people, length, robots, deal: :nearest)
+    var dice = random.new(u64(seed * 10 + count))
     var cup = PlainCup {
       field: List.filled(count + robots, Entry { is_ready: true }),
       people: count,

@@ -3,16 +3,15 @@
 import random
 import server/scenarios { TestClient, wait }
 import ../share/cars { Paint, Place }
-import ../share/roundabout { Exit, Move, Space }
+import ../share/roundabout { Exit, Move }
 import ../share/route
 import ../share/running_order
 import ../share/stages { Stage }
 import ./account { joined }
-import ./cup_view { started_cup }
-import ./driving { my_car }
+import ./driving
+import ./helpers/cups { start_with_just }
+import ./helpers/races { all_retire, my_car, started }
 import ./main { play }
-import ./next_race { all_retire, start_with_just }
-import ./starting { started }
 import ./towing
 import ./watching
 
@@ -185,7 +184,7 @@ fn Player.pick_act(self, roll: Int, any_move: Move, any_seat: Int) -> Act {
 
 // A cup's second race, which only the first few of its field start.
 fn later_race(people: [TestClient], starters: Int) -> Text {
-  first = started_cup(people, :three)
+  first = started(people, :three, deal: :nearest)
   all_retire(people, first)
   start_with_just(people[..starters], first)
 }

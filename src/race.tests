@@ -1,7 +1,7 @@
-import server/scenarios { TestClient }
-import ../share/route
+import server/scenarios
 import ./account { joined }
-import ./driving { drive, my_car, started_pair }
+import ./driving
+import ./helpers/races { drive, my_car, race_home, started_pair }
 import ./main { play }
 import ./watching
 
@@ -31,24 +31,11 @@ test "in a photo finish the fewest fibs win, and equals share the win" {
     == [false, true, true]
 }
 
-pub fn quickest(driver: TestClient, code: Str) -> Move {
-  car = my_car(driver, code)
-  route.sensible_moves(car.exit else never, car.place.space() else never)[0]
-}
-
-// Has `winner` take the quickest way home while `loser` dawdles in the outer lane.
-pub fn race_home(code: Str, winner: TestClient, loser: TestClient) {
-  while my_car(winner, code).place is :on(_) {
-    move = quickest(winner, code)
-    drive(code, [(copy winner, move, move), (copy loser, :stay, :stay)])
-  }
-}
-
 test "the first to take their exit wins, which ends the race and shows every exit" with scenarios {
   play(() => {
     (ann, bo) = (joined("ann"), joined("bo"))
     (code, _, _) = started_pair(ann, bo)
-    race_home(code, bo, ann)
+    race_home(code, bo, [copy ann])
     seen = joined("cy").send(Server.watching.show(code))
     expect seen.stage is :finished and seen.cars.map(car => car.is_winner) == [false, true]
     expect seen.cars.all(car => car.exit is not none)

@@ -1,10 +1,7 @@
 import server/scenarios
 import ./account { joined }
-import ./driving { drive }
-import ./lobby
+import ./helpers/races { drive, quickest, started }
 import ./main { play }
-import ./race { quickest }
-import ./starting
 import ./watching
 
 test "robots never keep a person waiting, and someone gets home" with scenarios {
@@ -12,9 +9,7 @@ test "robots never keep a person waiting, and someone gets home" with scenarios 
   play(() => {
     ann = joined("ann")
     for _ in 0..5 {
-      code = ann.send(Server.lobby.host())
-      for _ in 0..robot_count { ann.send(Server.lobby.add_robot(code)) }
-      ann.send(Server.starting.start(code))
+      code = started([copy ann], robots: robot_count)
       while ann.send(Server.watching.show(code)).stage is not :finished {
         move = quickest(ann, code)
         drive(code, [(copy ann, move, move)])

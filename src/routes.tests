@@ -2,8 +2,8 @@ import test_tabs
 import server/scenarios { becomes_true, wait }
 import ../share/roundabout { Move }
 import ./account { joined }
+import ./helpers/races { started }
 import ./main { play_with }
-import ./starting { started }
 
 test "a driver who floods the server is slowed down, and their rival isn't" with scenarios {
   set_time_limit(2m)

@@ -3,30 +3,20 @@ import test_tabs { BrowserTab, css }
 import server/scenarios { TestClient, wait }
 import ../share/lengths { Length }
 import ./account { joined }
-import ./cup { drive_by_script }
-import ./cup_view { cup_seen_by }
 import ./driving
-import ./lobby
+import ./helpers/cups { cup_seen_by }
+import ./helpers/races { drive_by_script, started, tow_everyone_slow }
 import ./main { play }
-import ./starting { gathered, rig_deal }
-import ./towing { tow_everyone_slow }
-import ./watching { expect_no_overflow, people_called }
+import ./people { people_called }
+import ./towing
+import ./watching { expect_no_overflow }
 
 with scenarios, test_tabs
-
-// The first of the drivers is at the back, and `distances` says which exits they get.
-fn dealt(drivers: [TestClient], distances: [Int], length: Length = :single) -> Text {
-  code = gathered(drivers)
-  drivers[0].send(Server.lobby.set_length(code, length))
-  rig_deal(distances)
-  drivers[0].send(Server.starting.start(code))
-  code
-}
 
 // Ann is at the back and wants the Zoo. Bo is just in front of her, and wants the Funfair.
 fn ann_and_bo(length: Length = :single) -> (Text, TestClient, TestClient) {
   (ann, bo) = (joined("Ann"), joined("Bo"))
-  (dealt([copy ann, copy bo], [0, 1], length), ann, bo)
+  (started([copy ann, copy bo], length, deal: :exits([0, 1])), ann, bo)
 }
 
 fn order_in(tab: BrowserTab, part: Str, round: Int) -> Text {
@@ -93,7 +83,7 @@ test "a car that retires or is towed is out from the first round that it didn't 
   leaving = each(Leaving.all)
   play(() => {
     (ann, bo, cy) = (joined("Ann"), joined("Bo"), joined("Cy"))
-    code = dealt([copy ann, copy bo, copy cy], [0, 2, 1])
+    code = started([copy ann, copy bo, copy cy], deal: :exits([0, 2, 1]))
     drive_by_script(code, [(copy ann, "iss"), (copy bo, "sii"), (copy cy, "iss")])
     for driver in [copy ann, copy cy] { driver.send(Server.driving.signal(code, 4, :stay)) }
     if leaving is :retires_after_sealing {
@@ -142,7 +132,7 @@ test "nobody is shown an order until the race is over, since it would give the e
 
 // The first five stay in lane, but for Ed, who fibs in round 2. The last wins in round 7.
 fn finished_race_of_six(drivers: [TestClient], length: Length = :single) -> Text {
-  code = dealt(drivers, List.filled(6, 0), length)
+  code = started(drivers, length, deal: :nearest)
   scripts = ["sssssss", "sssssss", "sssssss", "sssssss", "sSsssss", "issssoo"]
   drive_by_script(code, List.filled_by(6, seat => (copy drivers[seat], scripts[seat])))
   code
@@ -213,7 +203,7 @@ test "the longest race of six has an order for each of its thirty rounds" {
   play(() => {
     names: List<Str> = ["Ann", "Bo", "Cy", "Di", "Ed", "Flo"]
     drivers = people_called(names)
-    code = dealt(drivers, List.filled(6, 0))
+    code = started(drivers, deal: :nearest)
     for _ in 0..30 {
       drive_by_script(code, drivers.map(driver => (copy driver, "s")))
     }

@@ -1,36 +1,11 @@
-import server/scenarios { TestClient }
+import server/scenarios
 import ../share/route
 import ./account { joined, signed_in }
+import ./helpers/races { cars_seen_by, gathered, rig_deal, started }
 import ./lobby { Entrant }
 import ./main { play }
-import ./watching { Car }
 
 with scenarios
-
-// Starts a race that the first of the drivers hosts, and returns its code.
-pub fn started(drivers: [TestClient]) -> Text {
-  code = gathered(drivers)
-  drivers[0].send(Server.starting.start(code))
-  code
-}
-
-// The same, but the race is left in its lobby.
-pub fn gathered(drivers: [TestClient]) -> Text {
-  code = drivers[0].send(Server.lobby.host())
-  for driver in drivers[1..] { driver.send(Server.lobby.join(code)) }
-  code
-}
-
-// Has the next start put the host at the back, and deal each seat the nearest of its three exits
-// (0), the middle one (1) or the farthest (2). `shift` moves the host that far up the queue.
-pub fn rig_deal(distances: [Int], shift: Int = 0) {
-  Random.below.answer_next(shift)
-  for distance in distances { Random.below.answer_next(distance) }
-}
-
-pub fn cars_seen_by(viewer: TestClient, code: Str) -> List<Car> {
-  copy viewer.send(Server.watching.show(code)).cars
-}
 
 test "only the host starts a race, and not alone" {
   play(() => {
@@ -79,9 +54,7 @@ test "each driver is shown their own exit, and a watcher is shown none" {
 test "each exit is drawn by itself, from the last three of that car's first lap" {
   play(() => {
     drivers = ["ann", "bo", "cy"].map(name => joined(name))
-    code = gathered(drivers)
-    rig_deal([0, 2, 1])
-    drivers[0].send(Server.starting.start(code))
+    code = started(drivers, deal: :exits([0, 2, 1]))
     dealt = List.filled_by(3, seat => cars_seen_by(drivers[seat], code)[seat].exit)
     expect dealt == [some(:zoo), some(:beach), some(:beach)]
   })

@@ -1,23 +1,14 @@
 import tasks
 import server/scenarios { TestClient, wait }
 import ./account { joined }
-import ./driving { drive, my_car }
-import ./main { play }
-import ./race { race_home }
-import ./starting { gathered, rig_deal, started }
-import ./watching
+import ./driving
+import ./helpers/races { drive, fetch_truck, my_car, race_home, started, tow_everyone_slow }
+import ./helpers/stopwatch { Stopwatch }
 import ./lobby
+import ./main { play }
+import ./watching
 
 with scenarios
-
-// Tells the time from the start of a race.
-pub data Stopwatch { started_ms: Int }
-
-pub fn Stopwatch.new() -> Stopwatch { Stopwatch { started_ms: scenarios.now() } }
-
-pub fn Stopwatch.wait_until(self, time: Duration) {
-  wait(time - Duration.from_ms(scenarios.now() - @started_ms))
-}
 
 fn truck_seen_by(viewer: TestClient, code: Str) -> Truck { viewer.send(Server.towing.truck(code)) }
 
@@ -183,13 +174,12 @@ type Fate = retired | towed | wrong_exit
 
 test "whoever stays can end the race when the others walk away, however they went out of it" {
   set_time_limit(2m)
-  (fate, have_signaled, has_robot) = (each(Fate.all), each(false, true), each(false, true))
+  (fate, have_signaled, robots) = (each(Fate.all), each(false, true), each(0, 1))
   play(() => {
     (ann, bo, cy) = (joined("ann"), joined("bo"), joined("cy"))
-    code = gathered([copy bo, copy ann, copy cy])
-    if has_robot { bo.send(Server.lobby.add_robot(code)) }
-    rig_deal([0, 0, 0])  // Ann starts beside an exit that isn't hers.
-    bo.send(Server.starting.start(code))
+
+    // Ann starts beside an exit that isn't hers.
+    code = started([copy bo, copy ann, copy cy], robots: robots, deal: :exits([0, 0, 0]))
     match fate {
       :retired => ann.send(Server.towing.retire(code))
       :towed => {
@@ -218,32 +208,12 @@ test "whoever stays can end the race when the others walk away, however they wen
   })
 }
 
-pub fn tow_everyone_slow(caller: TestClient, code: Str) {
-  seen = caller.send(Server.watching.show(code))
-  if seen.stage is :finished { return }
-  wait(1m)
-  caller.send(Server.towing.call_truck(code, seen.round))
-  wait(1m)
-  for car in seen.cars {
-    has_answered = if seen.stage is :choosing { car.has_chosen } else { car.signal is not none }
-    if car.place is :on(_) and not has_answered {
-      caller.send(Server.towing.tow(code, seen.round, car.paint))
-    }
-  }
-}
-
 test "nobody is told that they may call the truck or tow once the race is over" {
   play(() => {
     (ann, bo) = (joined("ann"), joined("bo"))
     code = started([copy ann, copy bo])
-    race_home(code, bo, ann)
+    race_home(code, bo, [copy ann])
     wait(2m)
     expect truck_seen_by(ann, code) == no_truck
   })
-}
-
-// Calls the tow truck in round 1, and waits for it to arrive.
-pub fn fetch_truck(caller: TestClient, code: Str) {
-  caller.send(Server.towing.call_truck(code, 1))
-  wait(1m)
 }

@@ -2,15 +2,16 @@
 import test_tabs { BrowserTab, css, role }
 import server/scenarios { TestClient, wait }
 import ./account { joined }
-import ./cup { drive_by_script }
-import ./cup_view { started_cup }
 import ./driving
+import ./helpers/cups { all_ready, latest_race, start_with_just }
+import ./helpers/races { all_retire, cars_seen_by, drive_by_script, started }
+import ./helpers/stopwatch { Stopwatch }
 import ./main { play }
-import ./next_race { all_ready, all_retire, latest_race, start_with_just }
+import ./next_race
+import ./people { people_called }
 import ./phones { Screen, expect_in_sight, opened_by, scroll_to_foot, tightest }
-import ./starting { cars_seen_by }
-import ./towing { Stopwatch }
-import ./watching { people_called, tap }
+import ./towing
+import ./watching { tap }
 
 with scenarios, test_tabs
 
@@ -42,7 +43,7 @@ test "someone at the foot of the log sees the countdown, and says Ready from the
   screen = each((1280, 800), (390, 800))
   play(() => {
     (ann, bo) = (joined("Ann"), joined("Bo"))
-    first = started_cup([copy ann, copy bo], :five, robots: 2)
+    first = started([copy ann, copy bo], :five, robots: 2, deal: :nearest)
     drive_and_retire([copy ann, copy bo], first)
     tab = opened_on(screen, bo, first)
     scroll_to_foot(tab)
@@ -68,7 +69,7 @@ test "the countdown shows with an earlier race's replay and over a dialog, and s
   set_time_limit(5m)
   play(() => {
     drivers = [joined("Ann"), joined("Bo"), joined("Cy")]
-    first = started_cup(drivers, :three)
+    first = started(drivers, :three, deal: :nearest)
     drive_and_retire(drivers, first)
     second = all_ready(drivers, first)
     all_retire(drivers, second)
@@ -137,7 +138,7 @@ test "whoever isn't ready is warned on each of the cup's races, on any screen, w
   race = each(0, 1)
   play(() => {
     drivers = people_called(["Ann", "w".repeat(100), "m".repeat(100)])
-    first = started_cup(drivers, :three, robots: 3)
+    first = started(drivers, :three, robots: 3, deal: :nearest)
     drive_and_retire(drivers, first)
     second = all_ready(drivers, first)
     drive_and_retire(drivers, second)
@@ -158,7 +159,7 @@ test "a driver who is reading an earlier race is warned of the truck, for as lon
   play(() => {
     (ann, bo, cy) = (joined("Ann"), joined("Bo"), joined("Cy"))
     drivers = [copy ann, copy bo, copy cy]
-    first = started_cup(drivers, :three)
+    first = started(drivers, :three, deal: :nearest)
     drive_and_retire(drivers, first)
     second = all_ready(drivers, first)
     clock = Stopwatch()
@@ -212,7 +213,7 @@ test "on each of a cup's races, just those who could be towed are warned, at eac
   play(() => {
     // Ann is slow and Bo calls. Cy has taken his turn, Di has retired, and Ed is sitting out.
     people = people_called(["Ann", "Bo", "Cy", "Di", "Ed"])
-    first = started_cup(people, :three)
+    first = started(people, :three, deal: :nearest)
     all_retire(people, first)
     second = all_ready(people, first)
     all_retire(people, second)
@@ -254,7 +255,7 @@ test "a driver is warned of the truck on each of the cup's races, on any screen,
   is_on_latest = each(false, true)
   play(() => {
     drivers = people_called(["Ann", "w".repeat(100)])
-    first = started_cup(drivers, :three, robots: 4)
+    first = started(drivers, :three, robots: 4, deal: :nearest)
     drive_and_retire(drivers, first)
     second = all_ready(drivers, first)
     drivers[1].send(Server.driving.signal(second, 1, :stay))

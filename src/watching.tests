@@ -1,14 +1,16 @@
 // The race's screen, as each person sees it.
 import test_tabs { BrowserTab, css, role }
-import server/scenarios { TestClient, wait }
+import server/scenarios { wait }
 import ./account { joined }
-import ./driving { drive, my_car, started_pair }
+import ./driving
+import ./helpers/races {
+  all_retire, cars_seen_by, drive, fetch_truck, gathered, my_car, race_home, rig_deal, started,
+  started_pair,
+}
 import ./main { play }
-import ./people { invited }
-import ./race { quickest, race_home }
-import ./starting { cars_seen_by, gathered, rig_deal, started }
-import ./towing { fetch_truck }
-import ./lobby
+import ./people { people_called }
+import ./starting
+import ./towing
 
 with scenarios, test_tabs
 
@@ -261,7 +263,7 @@ test "the result names the winner and every exit, and leads to a rematch" {
     (ann, bo) = (joined("ann"), joined("bo"))
     (code, _, _) = started_pair(ann, bo)
     (anns_exit, bos_exit) = (my_car(ann, code).exit else never, my_car(bo, code).exit else never)
-    race_home(code, bo, ann)
+    race_home(code, bo, [copy ann])
     (loser, winner) = (ann.open_tab("/races/{code}"), bo.open_tab("/races/{code}"))
     expect winner.is_visible("You win!") and loser.is_visible("bo wins!")
     expect winner.texts(css(".drivers .state"))
@@ -299,9 +301,7 @@ test "a driver tows one who has gone quiet, and then retires" {
 test "a driver who has retired tows one who walked away, and asks for a rematch" {
   play(() => {
     (ann, bo, cy) = (joined("ann"), joined("bo"), joined("cy"))
-    code = gathered([copy ann, copy bo])
-    ann.send(Server.lobby.add_robot(code))
-    ann.send(Server.starting.start(code))
+    code = started([copy ann, copy bo], robots: 1)
     ann.send(Server.towing.retire(code))
     wait(1m)
     (tab, watcher) = (ann.open_tab("/races/{code}"), cy.open_tab("/races/{code}"))
@@ -464,7 +464,7 @@ test "every mask on a race's screen is a fib that's left, for everyone and at ev
       expect masks_in(driver, ".rivals") == [left[1]]
     }
 
-    for person in [copy ann, copy bo] { person.send(Server.towing.retire(code)) }
+    all_retire([copy ann, copy bo], code)
     wait(2s)
     expect masks_in(watcher, ".drivers") == [2 - anns_fibs, 2 - bos_fibs]
   })
@@ -483,27 +483,11 @@ test "a race with a robot is started from the lobby, and its signals go off when
   })
 }
 
-pub fn people_called(names: [Str]) -> List<TestClient> {
-  List.filled_by(names.size, seat => invited("driver{seat}", called: names[seat]).0)
-}
-
-// The second of the drivers goes home the quickest way, while the others stay in lane.
-fn let_blue_win(code: Str, drivers: [TestClient]) {
-  while my_car(drivers[1], code).place is :on(_) {
-    drive(code, List.filled_by(drivers.size, seat => {
-      move = if seat == 1 { quickest(drivers[1], code) } else { Move.stay }
-      (copy drivers[seat], move, move)
-    }))
-  }
-}
-
 test "two Sams are told apart by their paint" {
   set_time_limit(2m)
   play(() => {
     drivers = people_called(["Sam", "Sam", "Ann"])
-    code = gathered(drivers)
-    rig_deal([0, 0, 0])
-    drivers[0].send(Server.starting.start(code))
+    code = started(drivers, deal: :nearest)
     (reds, anns) = (drivers[0].open_tab("/races/{code}"), drivers[2].open_tab("/races/{code}"))
     tap(anns, "Stay in lane")
     wait(1m)
@@ -520,7 +504,7 @@ test "two Sams are told apart by their paint" {
     expect anns.texts(css(".log p"))
       == ["Ann fibbed, and chose to move in. Sam (red) and Sam (blue) clashed."]
 
-    let_blue_win(code, drivers)
+    race_home(code, drivers[1], [copy drivers[0], copy drivers[2]])
     wait(2s)
     expect anns.is_visible("Sam (blue) wins!")
   })
@@ -547,7 +531,7 @@ test "at no stage does a race's screen name a Sam without their paint" {
 
     drivers[0].send(Server.driving.signal(code, 1, :stay))
     for driver in drivers { driver.send(Server.driving.choose(code, 1, :move_in)) }
-    let_blue_win(code, drivers)
+    race_home(code, drivers[1], [copy drivers[0], copy drivers[2]])
     expect_no_bare_sam(tab)
   })
 }
@@ -570,8 +554,7 @@ test "just the names that are shared get their paint, until the namesake is remo
 
   play(() => {
     drivers = people_called(names)
-    code = gathered(drivers)
-    drivers[0].send(Server.lobby.add_robot(code))
+    code = gathered(drivers, robots: 1)
     expect cars_seen_by(drivers[1], code).map(car => car.name) == shown
 
     tab = drivers[0].open_tab("/races/{code}")
@@ -607,7 +590,7 @@ test "a long name doesn't push any screen off a phone" {
     host.send(Server.towing.call_truck(code, 1))
     expect_no_overflow(tab)
     ann.send(Server.driving.choose(code, 1, :move_in))
-    race_home(code, host, ann)
+    race_home(code, host, [copy ann])
     expect_no_overflow(tab)
     tab.visit("/")
     expect_no_overflow(tab)

@@ -3,20 +3,17 @@ import tasks
 import test_tabs { css }
 import server/scenarios { TestClient, wait }
 import ./account { joined }
-import ./cup_view { table_on }
 import ./driving
 import ./garage
 import ./helpers/cups { all_ready, cup_seen_by, latest_race, rig_next_deal, waiting_seen_by }
-import ./helpers/races {
-  all_retire, cars_seen_by, drive, drive_by_script, gathered, race_home, rig_deal, started,
-}
+import ./helpers/races { all_retire, cars_seen_by, drive, drive_by_script, gathered, race_home, rig_deal, started }
 import ./helpers/stopwatch { Stopwatch }
+import ./helpers/tabs { table_on, tap }
 import ./lobby
 import ./main { play }
 import ./next_race
 import ./starting
 import ./towing
-import ./watching { tap }
 
 with scenarios, test_tabs
 

@@ -1,24 +1,17 @@
-import test_tabs { BrowserTab, css }
+import test_tabs { css }
 import server/scenarios { wait }
 import ./account { joined }
 import ./helpers/cups { all_ready, cup_seen_by, latest_race }
 import ./helpers/races { all_retire, drive, race_home, started }
+import ./helpers/tabs { expect_no_overflow, opened_on, table_on, tap }
 import ./lobby
 import ./main { play }
 import ./next_race
 import ./people { people_called }
 import ./towing
-import ./watching { expect_no_bare_sam, expect_no_overflow, tap }
+import ./watching { expect_no_bare_sam }
 
 with scenarios, test_tabs
-
-// Each row of the cup's table, without its blanks.
-pub fn table_on(tab: BrowserTab) -> List<Text> {
-  wait(2s)
-  List.filled_by(tab.count(css(".cup .driver")), i => {
-    tab.texts(css(".cup tbody tr:nth-child({i + 1}) td")).filter(text => text != "").join(" ")
-  })
-}
 
 test "a cup's race shows the table, and its result says why each car placed where it did" {
   set_time_limit(2m)
@@ -95,8 +88,7 @@ test "a cup of five with long names fits on a phone, and so do the standings" {
   play(() => {
     drivers = people_called(["w".repeat(100), "m".repeat(100)])
     var code = started(drivers, :five, robots: 4, deal: :nearest)
-    tab = drivers[1].open_tab("/races/{code}")
-    tab.resize(360, 800)
+    tab = opened_on((360, 800), drivers[1], code)
     for _ in 0..4 {
       all_retire(drivers, code)
       expect_no_overflow(tab)

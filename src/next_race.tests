@@ -7,10 +7,11 @@ import ./garage
 import ./helpers/cups { all_ready, cup_seen_by, latest_race, start_with_just, waiting_seen_by }
 import ./helpers/races { all_retire, cars_seen_by, race_home, started, tow_everyone_slow }
 import ./helpers/stopwatch { Stopwatch }
+import ./helpers/tabs { tap }
 import ./main { play }
 import ./people { people_called }
 import ./towing
-import ./watching { tap }
+import ./watching
 
 with scenarios
 

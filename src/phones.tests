@@ -1,33 +1,20 @@
 // What's in the window, on a phone of any size.
-import test_tabs { BrowserTab, css, open_blank_tab }
-import server/scenarios { TestClient, wait }
+import test_tabs { BrowserTab, css }
+import server/scenarios { wait }
 import ../share/roundabout { Move }
 import ./account { joined }
 import ./driving
 import ./helpers/cups { all_ready, start_with_just }
 import ./helpers/races { all_retire, drive, gathered, started }
+import ./helpers/tabs {
+  Screen, expect_in_sight, laptop, opened_on, scroll_to, scroll_to_foot, tap, tightest,
+}
 import ./lobby
 import ./main { play }
 import ./people { people_called }
 import ./starting
-import ./watching { tap }
 
 with scenarios, test_tabs
-
-// The width and height of a window.
-pub type Screen = (Int, Int)
-
-// There are this many, and all of each is in the window, below the header. None covers another.
-pub fn expect_in_sight(tab: BrowserTab, screen: Screen, selector: Str, count: Int) {
-  header = tab.bounding_box(css("header"))
-  boxes = tab.bounding_boxes(css(selector))
-  expect boxes.size == count
-  for i, box in boxes {
-    expect box.x >= 0.0 and box.x + box.width <= F64(screen.0)
-    expect box.y >= header.y + header.height and box.y + box.height <= F64(screen.1)
-    expect not boxes[..i].any(other => other.overlaps(box))
-  }
-}
 
 // The roundabout, the exit, three moves, the fibs of five rivals, and any button that seals.
 fn expect_whole_turn(tab: BrowserTab, screen: Screen, may_seal: Bool) {
@@ -67,9 +54,6 @@ fn every_phone() -> List<Screen> {
   screens
 }
 
-// These have the least room, the last because its header is taller.
-pub const tightest: List<Screen> = [(360, 640), (640, 360), (896, 360)]
-
 fn expect_turn_on(tab: BrowserTab, screens: [Screen], may_seal: Bool) {
   wait(2s)
   for screen in screens {
@@ -84,22 +68,13 @@ fn expect_turn_on(tab: BrowserTab, screens: [Screen], may_seal: Bool) {
   }
 }
 
-// A touch screen has larger text and buttons.
-pub fn opened_by(person: TestClient, code: Str, has_touch: Bool) -> BrowserTab {
-  person.open_tab("/", browser: "device").close()  // which signs that browser in
-  tab = open_blank_tab("device")
-  if has_touch { tab.add_touch_screen() }
-  tab.visit("/races/{code}")
-  tab
-}
-
 test "every step of a turn fits on any phone, with the longest names and hints" {
   set_time_limit(5m)
   has_touch = each(true, false)
   play(() => {
     drivers = people_called(List.filled(6, "w".repeat(100)[..]))
     code = started(drivers, :three, deal: :nearest)
-    tab = opened_by(drivers[1], code, has_touch)
+    tab = opened_on(laptop, drivers[1], code, has_touch)
     expect_turn_on(tab, tightest, false)
 
     // This driver is beside an exit, and will clash with the car in front.
@@ -122,25 +97,14 @@ test "every step of a turn fits on any phone, with the longest names and hints" 
   })
 }
 
-pub fn scroll_to_foot(tab: BrowserTab) { tab.scroll_by(css("header"), 0.0, 9000.0) }
-
-// Scrolls the first match to just below the header, or as near to it as the page goes.
-pub fn scroll_to(tab: BrowserTab, selector: Str) {
-  tab.scroll_by(css("header"), 0.0, tab.bounding_boxes(css(selector))[0].y - 70.0)
-}
-
 test "a race starts with the roundabout in view, and nothing scrolls the page after that" {
   set_time_limit(5m)
   screen = each((390, 800), (375, 667), (844, 390))
   play(() => {
     people = [joined("Ann"), joined("Bo"), joined("Di")]
-    code = people[0].send(Server.lobby.host())
-    for _ in 0..4 { people[0].send(Server.lobby.add_robot(code)) }
-    tabs = people.map(person => person.open_tab("/races/{code}"))
-    for tab in tabs {
-      tab.resize(screen.0, screen.1)
-      scroll_to_foot(tab)
-    }
+    code = gathered(people[..1], robots: 4)
+    tabs = people.map(person => opened_on(screen, person, code))
+    for tab in tabs { scroll_to_foot(tab) }
 
     tap(tabs[1], "Join this race")
     tap(tabs[0], "Start the race")

@@ -6,10 +6,11 @@ import ./account { joined }
 import ./driving
 import ./helpers/cups { cup_seen_by }
 import ./helpers/races { drive_by_script, started, tow_everyone_slow }
+import ./helpers/tabs { expect_in_sight, expect_no_overflow, opened_on, phone, scroll_to_foot }
 import ./main { play }
 import ./people { people_called }
 import ./towing
-import ./watching { expect_no_overflow }
+import ./watching
 
 with scenarios, test_tabs
 
@@ -140,15 +141,12 @@ fn finished_race_of_six(drivers: [TestClient], length: Length = :single) -> Text
 
 fn replayed(tab: BrowserTab, round: Int) -> Text { order_in(tab, ".track", round) }
 
-// All of the board and of each car's line is in the window, below the header.
-fn expect_replay_in_view(tab: BrowserTab, width: Int, height: Int) {
-  header = tab.bounding_box(css("header"))
-  boxes = tab.bounding_boxes(css(".board, .track .order li"))
-  expect boxes.size == 7 and min(boxes[0].width, boxes[0].height) >= 180.0
-  for box in boxes {
-    expect box.x >= 0.0 and box.x + box.width <= F64(width)
-    expect box.y >= header.y + header.height and box.y + box.height <= F64(height)
-  }
+// The board, and a line for each of six cars.
+const replay_parts = ".board, .track .order li"
+
+fn board_size(tab: BrowserTab) -> F64 {
+  board = tab.bounding_box(css(".board"))
+  min(board.width, board.height)
 }
 
 test "a watcher on a phone sees a saved race's replay, with each round's order under the board" {
@@ -164,14 +162,14 @@ test "a watcher on a phone sees a saved race's replay, with each round's order u
       == "1 Flo 5 to go, =2 Ann 6 to go, =2 Bo 6 to go, =2 Cy 6 to go, =2 Gus 6 to go, 6 Ed 6 to go"
     expect orders.all(order => order.split(',').list().size == 6)
 
-    tab = joined("Di").open_tab("/races/{code}")
-    tab.resize(390, 800)
+    tab = opened_on(phone, joined("Di"), code)
     tab.click("Watch the replay")
     wait(800ms)
     for i, order in orders {
       expect tab.texts(css(".island-text .main")) == ["{i + 1}"]
       expect replayed(tab, i + 1) == order and logged(tab, i + 1) == order
-      expect_replay_in_view(tab, 390, 800)
+      expect_in_sight(tab, phone, replay_parts, 7)
+      expect board_size(tab) >= 180.0
       wait(1.6s)
     }
 
@@ -189,10 +187,11 @@ test "a round that's replayed from the foot of the log is in view with its order
       (390, 800), (360, 560), (740, 340), (932, 430), (800, 600), (1280, 800),
     ] {
       tab.resize(width, height)
-      tab.scroll_by(css("header"), 0.0, 5000.0)
+      scroll_to_foot(tab)
       tab.click("Replay round 1")
       expect_no_overflow(tab)
-      expect_replay_in_view(tab, width, height)
+      expect_in_sight(tab, (width, height), replay_parts, 7)
+      expect board_size(tab) >= 180.0
       wait(2s)
     }
   })

@@ -6,12 +6,11 @@ import ./driving
 import ./helpers/cups { all_ready, latest_race, start_with_just }
 import ./helpers/races { all_retire, cars_seen_by, drive_by_script, started }
 import ./helpers/stopwatch { Stopwatch }
+import ./helpers/tabs { expect_in_sight, laptop, opened_on, phone, scroll_to_foot, tap, tightest }
 import ./main { play }
 import ./next_race
 import ./people { people_called }
-import ./phones { Screen, expect_in_sight, opened_by, scroll_to_foot, tightest }
 import ./towing
-import ./watching { tap }
 
 with scenarios, test_tabs
 
@@ -23,7 +22,6 @@ const towing_reminder = "Take your turn now, or you’ll be towed."
 // A warning's words, its countdown and the way to answer it.
 const warning_parts = ".alert:has([role=timer]) :is(p, [role=timer], button, a)"
 
-const phone: Screen = (390, 800)
 const round_one = ".log > li:last-child"
 
 // Plays a race that has a long log, and that nobody wins.
@@ -32,15 +30,9 @@ fn drive_and_retire(drivers: [TestClient], code: Str) {
   all_retire(drivers, code)
 }
 
-fn opened_on(screen: Screen, person: TestClient, code: Str) -> BrowserTab {
-  tab = person.open_tab("/races/{code}")
-  tab.resize(screen.0, screen.1)
-  tab
-}
-
 test "someone at the foot of the log sees the countdown, and says Ready from there" {
   set_time_limit(5m)
-  screen = each((1280, 800), (390, 800))
+  screen = each(laptop, phone)
   play(() => {
     (ann, bo) = (joined("Ann"), joined("Bo"))
     first = started([copy ann, copy bo], :five, robots: 2, deal: :nearest)
@@ -98,7 +90,7 @@ test "the countdown shows with an earlier race's replay and over a dialog, and s
 
 // Goes down the page on each kind of screen. The warning has this many parts.
 fn expect_warned_wherever_scrolled(tab: BrowserTab, parts: Int) {
-  for screen in tightest + [(1280, 800)] {
+  for screen in tightest + [laptop] {
     tab.resize(screen.0, screen.1)
     for distance in [-9000.0, 300.0, 300.0, 9000.0] {
       tab.scroll_by(css("header"), 0.0, distance)
@@ -111,7 +103,7 @@ fn expect_warned_wherever_scrolled(tab: BrowserTab, parts: Int) {
 
 // It's a race of six that's over.
 fn expect_warned_beside_replay(tab: BrowserTab) {
-  for screen in tightest + [(1280, 800)] {
+  for screen in tightest + [laptop] {
     tab.resize(screen.0, screen.1)
     tab.click("Replay round 1")
     expect_in_sight(tab, screen, ".board, .track .order li, .alert:has([role=timer])", 8)
@@ -142,7 +134,7 @@ test "whoever isn't ready is warned on each of the cup's races, on any screen, w
     drive_and_retire(drivers, first)
     second = all_ready(drivers, first)
     drive_and_retire(drivers, second)
-    tab = opened_by(drivers[1], if race == 0 { first } else { second }, true)
+    tab = opened_on(laptop, drivers[1], if race == 0 { first } else { second }, has_touch: true)
     tab.click("How to play")
     drivers[0].send(Server.next_race.ready(second))
     expect_told_in_each_dialog(tab, ready_reminder)
@@ -260,7 +252,7 @@ test "a driver is warned of the truck on each of the cup's races, on any screen,
     second = all_ready(drivers, first)
     drivers[1].send(Server.driving.signal(second, 1, :stay))
     wait(1m)
-    tab = opened_by(drivers[0], if is_on_latest { second } else { first }, true)
+    tab = opened_on(laptop, drivers[0], if is_on_latest { second } else { first }, has_touch: true)
     tab.click("How to play")
     drivers[1].send(Server.towing.call_truck(second, 1))
     expect_told_in_each_dialog(tab, towing_reminder)

@@ -7,19 +7,13 @@ import ./helpers/races {
   all_retire, cars_seen_by, drive, fetch_truck, gathered, my_car, race_home, rig_deal, started,
   started_pair,
 }
+import ./helpers/tabs { expect_in_sight, expect_no_overflow, opened_on, phone, tap }
 import ./main { play }
 import ./people { people_called }
 import ./starting
 import ./towing
 
 with scenarios, test_tabs
-
-// Clicks, once the other drivers' changes have had time to show.
-pub fn tap(tab: BrowserTab, label: Str) {
-  wait(2s)
-  tab.click(label)
-  wait(2s)
-}
 
 fn is_drawn_at(tab: BrowserTab, car: Car, angle: Str, radius: Str) -> Bool {
   style = (tab.attribute(css(".car.{car.paint.name}"), "style") else "").replace(" ", "")
@@ -374,8 +368,7 @@ test "the warning is in view on a phone, however it's held or scrolled, and over
       tab.resize(width, height)
       for distance in [-5000.0, 5000.0] {
         tab.scroll_by(css("header"), 0.0, distance)
-        (header, box) = (tab.bounding_box(css("header")), tab.bounding_box(css(".tow-warning")))
-        expect header.y + header.height <= box.y and box.y + box.height <= F64(height)
+        expect_in_sight(tab, (width, height), ".tow-warning", 1)
       }
     }
 
@@ -404,7 +397,7 @@ test "on a phone, a driver in a race of six sees the board, their moves and each
     expect tab.texts(css(".rivals small"))[..4] == ["Bo", "Cy", "Di", "Ed"]
     left = [1, 2, 3, 4, 5].map(n => tab.count(css(".rivals li:nth-child({n}) .token:not(.spent)")))
     expect left == [1, 0, 2, 1, 2]
-    expect_on_phone(tab, ".board, .move, .rivals .token, .seal", 15)
+    expect_in_sight(tab, phone, ".board, .move, .rivals .token, .seal", 15)
 
     // The truck's warning takes some room too.
     drivers[1].send(Server.driving.choose(code, 3, :stay))
@@ -412,18 +405,8 @@ test "on a phone, a driver in a race of six sees the board, their moves and each
     drivers[1].send(Server.towing.call_truck(code, 3))
     wait(2s)
     expect tab.is_visible(towing_threat)
-    expect_on_phone(tab, ".board, .move, .rivals .token", 14)
+    expect_in_sight(tab, phone, ".board, .move, .rivals .token", 14)
   })
-}
-
-// There are this many, and all of each is on a screen of 390 by 800.
-fn expect_on_phone(tab: BrowserTab, selector: Str, count: Int) {
-  boxes = tab.bounding_boxes(css(selector))
-  expect boxes.size == count
-  for box in boxes {
-    expect box.x >= 0.0 and box.x + box.width <= 390.0
-    expect box.y >= 0.0 and box.y + box.height <= 800.0
-  }
 }
 
 // A high-contrast theme replaces every color, so this counts the masks whatever theirs is.
@@ -569,8 +552,7 @@ test "a long name doesn't push any screen off a phone" {
     name = "w".repeat(60)
     (host, ann) = (joined(name), joined("ann"))
     code = gathered([copy host, copy ann])
-    tab = ann.open_tab("/races/{code}")
-    tab.resize(360, 800)
+    tab = opened_on((360, 800), ann, code)
     expect_no_overflow(tab)
 
     host.send(Server.starting.start(code))
@@ -595,9 +577,4 @@ test "a long name doesn't push any screen off a phone" {
     tab.visit("/")
     expect_no_overflow(tab)
   })
-}
-
-pub fn expect_no_overflow(tab: BrowserTab) {
-  wait(2s)
-  expect not tab.overflows_horizontally(css("html, dialog"))
 }

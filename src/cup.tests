@@ -6,7 +6,9 @@ import ./account { joined }
 import ./driving
 import ./garage
 import ./helpers/cups { all_ready, cup_seen_by, latest_race, rig_next_deal, waiting_seen_by }
-import ./helpers/races { all_retire, cars_seen_by, drive, drive_by_script, gathered, race_home, rig_deal, started }
+import ./helpers/races {
+  all_retire, cars_seen_by, drive, drive_by_script, gathered, race_home, rig_deal, started,
+}
 import ./helpers/stopwatch { Stopwatch }
 import ./helpers/tabs { table_on, tap }
 import ./lobby

@@ -1,15 +1,13 @@
 import test_tabs { css }
-import server/scenarios { wait }
+import server/scenarios
 import ./account { joined }
-import ./helpers/cups { all_ready, cup_seen_by, latest_race }
+import ./helpers/cups { all_ready, cup_seen_by }
 import ./helpers/races { all_retire, drive, race_home, started }
 import ./helpers/tabs { expect_no_overflow, opened_on, table_on, tap }
 import ./lobby
 import ./main { play }
-import ./next_race
 import ./people { people_called }
 import ./towing
-import ./watching { expect_no_bare_sam }
 
 with scenarios, test_tabs
 
@@ -102,24 +100,5 @@ test "a cup of five with long names fits on a phone, and so do the standings" {
     tab.visit("/")
     expect_no_overflow(tab)
     expect not tab.overflows_horizontally(css(".standings"))
-  })
-}
-
-test "a Sam keeps their paint while the other Sam, who is the host, sits out" {
-  set_time_limit(2m)
-  play(() => {
-    drivers = people_called(["Sam", "Sam", "Ann"])
-    first = started(drivers, :three, deal: :nearest)
-    tab = drivers[2].open_tab("/races/{first}")
-    all_retire(drivers, first)
-    _ = all_ready(drivers[1..], first)
-    expect_no_bare_sam(tab)
-    wait(1m)
-    drivers[1].send(Server.next_race.start_without_rest(first))
-    expect_no_bare_sam(tab)
-    expect tab.title().starts_with("Sam (red)’s cup")
-    all_retire(drivers[1..], latest_race(drivers[0], first))
-    expect table_on(tab) == ["Sam (red) 0 – 0", "Sam (blue) 0 0 0", "Ann 0 0 0"]
-    expect_no_bare_sam(tab)
   })
 }

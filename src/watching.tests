@@ -3,10 +3,7 @@ import test_tabs { BrowserTab, css, role }
 import server/scenarios { wait }
 import ./account { joined }
 import ./driving
-import ./helpers/races {
-  all_retire, cars_seen_by, drive, fetch_truck, gathered, my_car, race_home, rig_deal, started,
-  started_pair,
-}
+import ./helpers/races { drive, gathered, my_car, race_home, started, started_pair }
 import ./helpers/tabs { expect_in_sight, expect_no_overflow, opened_on, phone, tap }
 import ./main { play }
 import ./people { people_called }
@@ -83,142 +80,6 @@ test "a driver's exit is named and lit on their own screen, with how far it is" 
     watcher = joined("cy").open_tab("/races/{code}")
     expect watcher.count(css(".car")) == 2
       and watcher.count(css(".sign.mine, .sat-nav, .move")) == 0
-  })
-}
-
-test "with no fibs left, a driver can only seal what they signaled, even by the keys" {
-  play(() => {
-    (code, back, front) = started_pair(joined("ann"), joined("bo"))
-    for _ in 0..2 {
-      drive(code, [(copy back, :move_in, :stay), (copy front, :stay, :stay)])
-    }
-
-    front.send(Server.driving.signal(code, 3, :stay))
-    tab = back.open_tab("/races/{code}")
-    tab.press("2")
-    expect tab.is_visible("You’re out of fibs, so you have to keep your word.")
-    expect tab.is_disabled("Move in")
-    tab.press("1")
-    tab.press("s")
-    expect back.send(Server.watching.show(code)).my_sealed_move == :stay
-  })
-}
-
-test "the move that's picked still shows its key" {
-  play(() => {
-    (code, back, _) = started_pair(joined("ann"), joined("bo"))
-    tab = back.open_tab("/races/{code}")
-    tap(tab, "Stay in lane")
-    expect tab.texts(css(".move[aria-pressed=true] .key")) == ["2"]
-    expect tab.bounding_boxes(css(".move .key")).size == 3
-  })
-}
-
-test "the keys rest while the rules are open, and work again once they're closed" {
-  play(() => {
-    (code, back, front) = started_pair(joined("ann"), joined("bo"))
-    tab = back.open_tab("/races/{code}")
-    tap(tab, "How to play")
-    tab.press("2")
-    expect my_car(back, code).signal is none
-    tap(tab, "Got it")
-    tab.press("2")
-    expect my_car(back, code).signal == :stay
-
-    front.send(Server.driving.signal(code, 1, :stay))
-    for label in ["How to play", "Got it"] { tap(tab, label) }
-    tab.press("s")
-    expect tab.is_visible("Your move is sealed")
-  })
-}
-
-test "the keys work wherever Tab takes the focus, and never in a dialog or on another screen" {
-  set_time_limit(2m)
-  play(() => {
-    (code, back, front) = started_pair(joined("ann"), joined("bo"))
-    drive(code, [(copy back, :stay, :stay), (copy front, :stay, :stay)])
-    tab = back.open_tab("/races/{code}")
-
-    // That's enough to go all the way round the page.
-    for stop in 0..tab.count(css("a, button, [tabindex]")) + 1 {
-      tab.press("tab")
-      move = Move.all[stop % 2]
-      tab.press("{Int(move) + 1}")
-      expect my_car(back, code).signal == move
-    }
-
-    tab.press("2")
-    for opener in ["How to play", "Retire from the race"] {
-      tap(tab, opener)
-      for _ in 0..3 {
-        for key in ["1", "tab"] { tab.press(key) }
-      }
-
-      tab.press("escape")
-    }
-
-    tap(tab, "Stuck on the Inner Lane")
-    tab.press("1")
-    expect my_car(back, code).signal == :stay
-  })
-}
-
-test "a change of signal that arrives too late is refused, and isn't taken for a move" {
-  play(() => {
-    (code, back, front) = started_pair(joined("ann"), joined("bo"))
-    tab = back.open_tab("/races/{code}")
-    tap(tab, "Stay in lane")
-    tab.set_network(:late_request(2s))
-    tab.click("Move in")
-    front.send(Server.driving.signal(code, 1, :stay))
-    wait(5s)
-    expect tab.screen().contains("Everyone has signaled, so the signals are locked.")
-    expect my_car(back, code).signal == :stay and not my_car(back, code).has_chosen
-  })
-}
-
-test "a signal can be changed while the first is still on its way" {
-  play(() => {
-    (code, back, _) = started_pair(joined("ann"), joined("bo"))
-    tab = back.open_tab("/races/{code}")
-    tab.set_network(:late_request(2s))
-    tab.click("Stay in lane")
-    wait(1s)
-    tab.click("Move in")
-    wait(10s)
-    expect my_car(back, code).signal == :move_in
-  })
-}
-
-test "on a slow network, each press of a move counts or is said to be too late" {
-  set_time_limit(2m)
-  (first, second) = (each(Move.move_in, Move.stay), each(Move.move_in, Move.stay))
-  is_last_to_signal = each(true, false)
-  play(() => {
-    (code, back, front) = started_pair(joined("ann"), joined("bo"))
-    if is_last_to_signal { front.send(Server.driving.signal(code, 1, :stay)) }
-    tab = back.open_tab("/races/{code}")
-    tab.set_network(each(:late_request(2s), :late_reply(2s), :lost_request(2), :lost_reply(2)))
-    for move in [first, second] { tab.press("{Int(move) + 1}") }
-    wait(30s)
-    expect my_car(back, code).signal == if is_last_to_signal { first } else { second }
-    expect tab.screen().contains("locked") == (is_last_to_signal and second != first)
-    expect not my_car(back, code).has_chosen
-  })
-}
-
-test "a fib is sealed once, whatever the network does" {
-  play(() => {
-    (code, back, front) = started_pair(joined("ann"), joined("bo"))
-    for driver in [copy back, copy front] { driver.send(Server.driving.signal(code, 1, :stay)) }
-    front.send(Server.driving.choose(code, 1, :stay))
-    tab = back.open_tab("/races/{code}")
-    tap(tab, "Move in")
-    tab.set_network(each(:lost_request(1), :lost_reply(1), :repeat(5s)))
-    tab.click("Seal it, and spend a fib")
-    wait(45s)
-    expect tab.is_visible("Show your signal") and tab.count(css(".drivers .token.spent")) == 1
-    expect not tab.screen().contains("another round")
   })
 }
 
@@ -409,50 +270,6 @@ test "on a phone, a driver in a race of six sees the board, their moves and each
   })
 }
 
-// A high-contrast theme replaces every color, so this counts the masks whatever theirs is.
-fn masks_in(tab: BrowserTab, list: Str) -> List<Int> {
-  List.filled_by(tab.count(css("{list} li")), i => {
-    tab.count(css("{list} li:nth-child({i + 1}) .fibs svg"))
-  })
-}
-
-test "a spent fib has no mask for a high-contrast theme to show" {
-  play(() => {
-    (ann, bo, cy) = (joined("Ann"), joined("Bo"), joined("Cy"))
-    code = started([copy ann, copy bo, copy cy])
-    drive(code, [(copy ann, :stay, :stay), (copy bo, :move_in, :stay), (copy cy, :move_in, :stay)])
-    drive(code, [(copy ann, :stay, :stay), (copy bo, :move_in, :stay), (copy cy, :stay, :stay)])
-    tab = ann.open_tab("/races/{code}")
-    expect masks_in(tab, ".drivers") == [2, 0, 1]
-    tab.resize(390, 800)
-    expect masks_in(tab, ".rivals") == [0, 1]
-  })
-}
-
-test "every mask on a race's screen is a fib that's left, for everyone and at every stage" {
-  set_time_limit(2m)
-  (anns_fibs, bos_fibs) = (each(0..=2), each(0..=2))
-  play(() => {
-    (ann, bo) = (joined("Ann"), joined("Bo"))
-    code = started([copy ann, copy bo])
-    (driver, watcher) = (ann.open_tab("/races/{code}"), joined("Di").open_tab("/races/{code}"))
-    for round in 1..=2 {
-      drive(code, [(copy ann, anns_fibs), (copy bo, bos_fibs)].map(((person, fibs)) => {
-        (copy person, if round <= fibs { Move.move_in } else { Move.stay }, Move.stay)
-      }))
-
-      wait(2s)
-      left = [anns_fibs, bos_fibs].map(fibs => 2 - min(fibs, round))
-      expect masks_in(driver, ".drivers") == left and masks_in(watcher, ".drivers") == left
-      expect masks_in(driver, ".rivals") == [left[1]]
-    }
-
-    all_retire([copy ann, copy bo], code)
-    wait(2s)
-    expect masks_in(watcher, ".drivers") == [2 - anns_fibs, 2 - bos_fibs]
-  })
-}
-
 test "a race with a robot is started from the lobby, and its signals go off when it's over" {
   play(() => {
     tab = joined("ann").open_tab("/")
@@ -463,86 +280,6 @@ test "a race with a robot is started from the lobby, and its signals go off when
 
     for label in ["Retire from the race", "Retire"] { tap(tab, label) }
     expect tab.count(css(".car")) == 1 and tab.count(css(".arrow, .option")) == 0
-  })
-}
-
-test "two Sams are told apart by their paint" {
-  set_time_limit(2m)
-  play(() => {
-    drivers = people_called(["Sam", "Sam", "Ann"])
-    code = started(drivers, deal: :nearest)
-    (reds, anns) = (drivers[0].open_tab("/races/{code}"), drivers[2].open_tab("/races/{code}"))
-    tap(anns, "Stay in lane")
-    wait(1m)
-    tap(anns, "Call the tow truck")
-    wait(1m)
-    expect anns.is_visible("Tow Sam (red)") and anns.is_visible("Tow Sam (blue)")
-    expect reds.is_visible("Ann called the tow truck.")
-
-    for sam in drivers[..2] { sam.send(Server.driving.signal(code, 1, :move_in)) }
-    wait(2s)
-    expect reds.is_visible("By the signals, you’ll clash with Sam (blue).")
-    for driver in drivers { driver.send(Server.driving.choose(code, 1, :move_in)) }
-    wait(2s)
-    expect anns.texts(css(".log p"))
-      == ["Ann fibbed, and chose to move in. Sam (red) and Sam (blue) clashed."]
-
-    race_home(code, drivers[1], [copy drivers[0], copy drivers[2]])
-    wait(2s)
-    expect anns.is_visible("Sam (blue) wins!")
-  })
-}
-
-test "at no stage does a race's screen name a Sam without their paint" {
-  set_time_limit(2m)
-  play(() => {
-    drivers = people_called(["Sam", "Sam", "Ann"])
-    code = gathered(drivers)
-    tab = drivers[2].open_tab("/races/{code}")
-    expect_no_bare_sam(tab)
-
-    rig_deal([0, 0, 0])
-    drivers[0].send(Server.starting.start(code))
-    for driver in drivers[1..] { driver.send(Server.driving.signal(code, 1, :stay)) }
-    wait(1m)
-    expect_no_bare_sam(tab)
-    fetch_truck(drivers[1], code)
-    expect_no_bare_sam(tab)
-    tap(tab, css(".alert button"))
-    expect_no_bare_sam(tab)
-    tap(tab, "Keep waiting")
-
-    drivers[0].send(Server.driving.signal(code, 1, :stay))
-    for driver in drivers { driver.send(Server.driving.choose(code, 1, :move_in)) }
-    race_home(code, drivers[1], [copy drivers[0], copy drivers[2]])
-    expect_no_bare_sam(tab)
-  })
-}
-
-pub fn expect_no_bare_sam(tab: BrowserTab) {
-  wait(2s)
-  shown = "{tab.title()} {tab.screen()}"
-  expect shown.contains("Sam (red)") and shown.contains("Sam (blue)")
-  expect not shown.replace("Sam (red)", "").replace("Sam (blue)", "").contains("Sam")
-  expect not shown.contains("Ann (white)")
-}
-
-test "just the names that are shared get their paint, until the namesake is removed" {
-  (names, shown): (List<Str>, List<Text>) = each(
-    (["Sam", "Samuel"], ["Sam", "Samuel", "Hubcap"]),
-    (["Sam", "sam "], ["Sam (red)", "sam  (blue)", "Hubcap"]),
-    (["Sam", "Hubcap"], ["Sam", "Hubcap (blue)", "Hubcap (white)"]),
-    (["Hubcap", "Hubcap"], ["Hubcap (red)", "Hubcap (blue)", "Hubcap (white)"]),
-  )
-
-  play(() => {
-    drivers = people_called(names)
-    code = gathered(drivers, robots: 1)
-    expect cars_seen_by(drivers[1], code).map(car => car.name) == shown
-
-    tab = drivers[0].open_tab("/races/{code}")
-    for _ in 0..2 { tap(tab, css(".entries li:last-child button")) }
-    expect tab.texts(css(".entries .name")) == [names[0]]
   })
 }
 

@@ -3,10 +3,9 @@ import server/scenarios
 import ./account { joined }
 import ./helpers/cups { all_ready, cup_seen_by }
 import ./helpers/races { all_retire, drive, race_home, started }
-import ./helpers/tabs { expect_no_overflow, opened_on, table_on, tap }
+import ./helpers/tabs { table_on, tap }
 import ./lobby
 import ./main { play }
-import ./people { people_called }
 import ./towing
 
 with scenarios, test_tabs
@@ -78,27 +77,5 @@ test "the last result celebrates the champion, and any race's code leads to the 
 
     // Whichever of its races is named, a cup has one rematch.
     expect "/races/{ann.send(Server.lobby.race_again(first))}" == champion.address()
-  })
-}
-
-test "a cup of five with long names fits on a phone, and so do the standings" {
-  set_time_limit(2m)
-  play(() => {
-    drivers = people_called(["w".repeat(100), "m".repeat(100)])
-    var code = started(drivers, :five, robots: 4, deal: :nearest)
-    tab = opened_on((360, 800), drivers[1], code)
-    for _ in 0..4 {
-      all_retire(drivers, code)
-      expect_no_overflow(tab)
-      code = all_ready(drivers, code)
-    }
-
-    all_retire(drivers, code)
-    expect_no_overflow(tab)
-    expect tab.is_visible("Race 5 of 5")
-    expect not tab.overflows_horizontally(css(".points, .placings small"))
-    tab.visit("/")
-    expect_no_overflow(tab)
-    expect not tab.overflows_horizontally(css(".standings"))
   })
 }

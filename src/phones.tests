@@ -5,14 +5,16 @@ import ../share/roundabout { Move }
 import ./account { joined }
 import ./driving
 import ./helpers/cups { all_ready, start_with_just }
-import ./helpers/races { all_retire, drive, gathered, started }
+import ./helpers/races { all_retire, drive, gathered, race_home, started }
 import ./helpers/tabs {
-  Screen, expect_in_sight, laptop, opened_on, scroll_to, scroll_to_foot, tap, tightest,
+  Screen, expect_in_sight, expect_no_overflow, laptop, opened_on, phone, scroll_to, scroll_to_foot,
+  tap, tightest,
 }
 import ./lobby
 import ./main { play }
 import ./people { people_called }
 import ./starting
+import ./towing
 
 with scenarios, test_tabs
 
@@ -41,6 +43,36 @@ test "the first turn in a race of six fits on common phones, upright or on their
     tap(tab, "Move in")
     expect tab.is_visible("Seal it, and spend a fib")
     for screen in screens { expect_whole_turn(tab, screen, true) }
+  })
+}
+
+test "on a phone, a driver in a race of six sees the board, their moves and each rival's fibs" {
+  set_time_limit(2m)
+  play(() => {
+    drivers = people_called(["Ann", "Bo", "Cy", "Di", "Ed", "w".repeat(100)])
+    code = started(drivers)
+    for fibbers in [[1, 2], [2, 4]] {
+      drive(code, List.filled_by(6, seat => {
+        (copy drivers[seat], if fibbers.has(seat) { Move.move_in } else { Move.stay }, Move.stay)
+      }))
+    }
+
+    for driver in drivers { driver.send(Server.driving.signal(code, 3, :stay)) }
+    tab = drivers[0].open_tab("/races/{code}")
+    expect not tab.is_visible(css(".rivals"))
+    tab.resize(390, 800)
+    expect tab.texts(css(".rivals small"))[..4] == ["Bo", "Cy", "Di", "Ed"]
+    left = [1, 2, 3, 4, 5].map(n => tab.count(css(".rivals li:nth-child({n}) .token:not(.spent)")))
+    expect left == [1, 0, 2, 1, 2]
+    expect_in_sight(tab, phone, ".board, .move, .rivals .token, .seal", 15)
+
+    // The truck's warning takes some room too.
+    drivers[1].send(Server.driving.choose(code, 3, :stay))
+    wait(1m)
+    drivers[1].send(Server.towing.call_truck(code, 3))
+    wait(2s)
+    expect tab.is_visible("You’re about to be towed!")
+    expect_in_sight(tab, phone, ".board, .move, .rivals .token", 14)
   })
 }
 
@@ -164,5 +196,60 @@ test "however a race starts, everyone sees the whole roundabout, wherever they h
       expect tab.texts(css(".island-text text")) == ["Round", "1", "Signal!"]
       expect_in_sight(tab, screens[i], ".board", 1)
     }
+  })
+}
+
+test "a long name doesn't push any screen off a phone" {
+  set_time_limit(2m)
+  play(() => {
+    name = "w".repeat(60)
+    (host, ann) = (joined(name), joined("ann"))
+    code = gathered([copy host, copy ann])
+    tab = opened_on((360, 800), ann, code)
+    expect_no_overflow(tab)
+
+    host.send(Server.starting.start(code))
+    ann.send(Server.driving.signal(code, 1, :move_in))
+    wait(1m)
+    expect_no_overflow(tab)
+    tap(tab, "Call the tow truck")
+    wait(1m)
+    tap(tab, "Tow {name}")
+    expect_no_overflow(tab)
+    tap(tab, "Keep waiting")
+
+    host.send(Server.driving.signal(code, 1, :move_in))
+    expect_no_overflow(tab)
+    host.send(Server.driving.choose(code, 1, :move_in))
+    wait(1m)
+    host.send(Server.towing.call_truck(code, 1))
+    expect_no_overflow(tab)
+    ann.send(Server.driving.choose(code, 1, :move_in))
+    race_home(code, host, [copy ann])
+    expect_no_overflow(tab)
+    tab.visit("/")
+    expect_no_overflow(tab)
+  })
+}
+
+test "a cup of five with long names fits on a phone, and so do the standings" {
+  set_time_limit(2m)
+  play(() => {
+    drivers = people_called(["w".repeat(100), "m".repeat(100)])
+    var code = started(drivers, :five, robots: 4, deal: :nearest)
+    tab = opened_on((360, 800), drivers[1], code)
+    for _ in 0..4 {
+      all_retire(drivers, code)
+      expect_no_overflow(tab)
+      code = all_ready(drivers, code)
+    }
+
+    all_retire(drivers, code)
+    expect_no_overflow(tab)
+    expect tab.is_visible("Race 5 of 5")
+    expect not tab.overflows_horizontally(css(".points, .placings small"))
+    tab.visit("/")
+    expect_no_overflow(tab)
+    expect not tab.overflows_horizontally(css(".standings"))
   })
 }

@@ -1,9 +1,13 @@
 import tasks
+import test_tabs { css }
 import server/scenarios { TestClient, wait }
 import ./account { joined }
 import ./driving
-import ./helpers/races { drive, fetch_truck, my_car, race_home, started, tow_everyone_slow }
+import ./helpers/races {
+  drive, fetch_truck, my_car, race_home, started, started_pair, tow_everyone_slow,
+}
 import ./helpers/stopwatch { Stopwatch }
+import ./helpers/tabs { tap }
 import ./lobby
 import ./main { play }
 import ./watching
@@ -215,5 +219,53 @@ test "nobody is told that they may call the truck or tow once the race is over" 
     race_home(code, bo, [copy ann])
     wait(2m)
     expect truck_seen_by(ann, code) == no_truck
+  })
+}
+
+// ## Through the page
+
+test "a driver tows one who has gone quiet, and then retires" with test_tabs {
+  play(() => {
+    (ann, bo) = (joined("ann"), joined("bo"))
+    (code, _, _) = started_pair(ann, bo)
+    tab = ann.open_tab("/races/{code}")
+    tap(tab, "Stay in lane")
+    expect not tab.is_visible("Call the tow truck")
+    wait(1m)
+    expect tab.is_visible("The race is waiting for bo.")
+    tap(tab, "Call the tow truck")
+    expect not tab.is_visible("Tow bo") and not tab.is_visible("Call the tow truck")
+    wait(1m)
+    tap(tab, "Tow bo")
+    tap(tab, "Tow them")
+    expect tab.texts(css(".drivers .state")) == ["Choosing…", "Towed away"]
+    expect bo.open_tab("/races/{code}").is_visible("You’re out, but you can watch the rest.")
+
+    tap(tab, "Retire from the race")
+    tap(tab, "Retire")
+    expect tab.is_visible("Race abandoned")
+  })
+}
+
+test "a driver who has retired tows one who walked away, and asks for a rematch" with test_tabs {
+  play(() => {
+    (ann, bo, cy) = (joined("ann"), joined("bo"), joined("cy"))
+    code = started([copy ann, copy bo], robots: 1)
+    ann.send(Server.towing.retire(code))
+    wait(1m)
+    (tab, watcher) = (ann.open_tab("/races/{code}"), cy.open_tab("/races/{code}"))
+    wait(2s)
+    expect not watcher.is_visible("Call the tow truck")
+    expect cy.send(Server.towing.call_truck(code, 1)) fails e and e.kind is :forbidden
+    tab.click("Call the tow truck")
+
+    wait(1m)
+    expect cy.send(Server.towing.tow(code, 1, :blue)) fails e and e.kind is :forbidden
+    tap(tab, "Tow bo")
+    expect not watcher.is_visible("Tow bo")
+    tap(tab, "Tow them")
+    expect tab.is_visible("Race abandoned")
+    tap(tab, "Race again")
+    expect tab.texts(css(".entries .name")) == ["ann"]
   })
 }

@@ -4,7 +4,7 @@ import server/scenarios { TestClient, wait }
 import ./account { joined }
 import ./driving
 import ./helpers/cups { all_ready, latest_race, start_with_just }
-import ./helpers/races { all_retire, cars_seen_by, drive_by_script, started }
+import ./helpers/races { all_retire, cars_seen_by, drive, drive_by_script, started, started_pair }
 import ./helpers/stopwatch { Stopwatch }
 import ./helpers/tabs { expect_in_sight, laptop, opened_on, phone, scroll_to_foot, tap, tightest }
 import ./main { play }
@@ -140,6 +140,67 @@ test "whoever isn't ready is warned on each of the cup's races, on any screen, w
     expect_told_in_each_dialog(tab, ready_reminder)
     expect_warned_wherever_scrolled(tab, 3)
     expect_warned_beside_replay(tab)
+  })
+}
+
+test "everyone sees who called the truck and its countdown, and those it's for are warned" {
+  set_time_limit(2m)
+  play(() => {
+    (ann, bo, cy) = (joined("ann"), joined("bo"), joined("cy"))
+    code = started([copy ann, copy bo, copy cy])
+    ann.send(Server.driving.signal(code, 1, :stay))
+    wait(1m)
+    tabs = [copy ann, copy bo, copy cy, joined("di")].map(it => it.open_tab("/races/{code}"))
+    wait(2s)
+    expect tabs.map(tab => tab.is_visible("Call the tow truck")) == [true, false, false, false]
+    expect tabs[0].is_visible("The race is waiting for bo and cy.")
+
+    tabs[0].click("Call the tow truck")
+    wait(500ms)
+    for left in ["1:00", "0:59", "0:58", "0:57"] {
+      expect tabs.all(tab => tab.texts(role(:timer)) == [left])
+      wait(1s)
+    }
+
+    expect tabs.all(tab => tab.is_visible("ann called the tow truck."))
+    expect tabs.map(tab => tab.is_visible(towing_threat)) == [false, true, true, false]
+    tap(tabs[2], "Stay in lane")
+    wait(1m)
+    expect tabs.all(tab => tab.texts(role(:timer)) == ["It’s here"])
+    expect tabs.map(tab => tab.is_visible(towing_threat)) == [false, true, false, false]
+    expect tabs.map(tab => tab.is_visible("Tow bo")) == [true, false, true, false]
+
+    tap(tabs[1], "Stay in lane")
+    expect tabs.all(tab => tab.count(css(".tow-warning")) == 0 and not tab.is_visible("Tow bo"))
+  })
+}
+
+test "the warning is in view on a phone, however it's held or scrolled, and over a dialog" {
+  set_time_limit(2m)
+  play(() => {
+    (code, back, front) = started_pair(joined("ann"), joined("bo"))
+    for _ in 0..8 {
+      drive(code, [(copy back, :stay, :stay), (copy front, :stay, :stay)])
+    }
+
+    for driver in [copy back, copy front] { driver.send(Server.driving.signal(code, 9, :stay)) }
+    front.send(Server.driving.choose(code, 9, :stay))
+    wait(1m)
+    tab = back.open_tab("/races/{code}")
+    front.send(Server.towing.call_truck(code, 9))
+    wait(2s)
+    expect tab.is_visible(towing_threat) and tab.is_visible("Seal your move to stay in.")
+    for (width, height) in [(360, 560), (740, 340)] {
+      tab.resize(width, height)
+      for distance in [-5000.0, 5000.0] {
+        tab.scroll_by(css("header"), 0.0, distance)
+        expect_in_sight(tab, (width, height), ".tow-warning", 1)
+      }
+    }
+
+    expect not tab.is_visible(towing_reminder)
+    tap(tab, "How to play")
+    expect tab.is_visible(towing_reminder)
   })
 }
 

@@ -106,7 +106,7 @@ pub State is saved_state.Stored {
   staff_role = Role.staff.rank()  // The lowest rank for an export that takes `Staff`.
 
   // This runs after every change, whichever mutation, job or sign-up made it. If a rule is broken,
-  // nothing is saved. state.tests breaks each of them on purpose.
+  // nothing is saved. state.tests and the rulebook's tests break each of them on purpose.
   fn rules(before: State, after: State, edit tx: saved_state.Tx) {
     State { names, races, cups: _, scores: _, exits: _, moves: _ } = after
 

@@ -1,10 +1,11 @@
 import random
-import test_tabs { css, open_tab }
+import test_tabs { BrowserTab, css, open_tab }
 import server/scenarios { TestClient, wait }
 import ./account { joined }
 import ./driving
-import ./helpers/cups { all_ready }
-import ./helpers/races { all_retire, drive, race_home, started }
+import ./helpers/cups { all_ready, start_with_just }
+import ./helpers/races { all_retire, drive, gathered, race_home, started }
+import ./helpers/tabs { standings_on, tap }
 import ./lobby
 import ./main { play }
 import ./next_race
@@ -30,8 +31,7 @@ test "the first screen lists my races, and counts only the finished ones that I 
 
     tab = ann.open_tab("/")
     expect tab.texts(css(".races .badge")) == ["On the grid", "Your turn", "Won by bo", "Won by bo"]
-    expect tab.texts(css("tbody td")).filter(text => text != "")
-      == ["bo", "2", "0", "2", "0", "ann", "0", "0", "2", "2"]
+    expect standings_on(tab) == ["bo", "2", "0", "2", "0", "ann", "0", "0", "2", "2"]
     expect tab.texts(css(".races small"))[..2] == ["1 car · now", "2 cars · 2 minutes ago"]
     expect tab.texts(css(".races small"))[2].starts_with("2 cars")
 
@@ -121,8 +121,59 @@ test "a cup is listed once, by its latest race, and is only counted as won once 
     all_retire(drivers, third)
     wait(2s)
     expect tab.texts(css(".races .badge")) == ["Won by bo"] + List<Text>.filled(5, "No winner")
-    expect tab.texts(css("tbody td")).filter(text => text != "")
-      == ["bo", "1", "1", "3", "0", "ann", "0", "0", "9", "0"]
+    expect standings_on(tab) == ["bo", "1", "1", "3", "0", "ann", "0", "0", "9", "0"]
+  })
+}
+
+// The first race in the list: its title, its details without the time, and its badge.
+fn first_listed(tab: BrowserTab) -> List<Text> {
+  wait(2s)
+  details = tab.texts(css(".races small"))[0].split_text(" · ").list().map(part => Text(part))
+  [tab.texts(css(".races a"))[0]]
+    + details[..details.size - 1]
+    + [tab.texts(css(".races .badge"))[0]]
+}
+
+test "a lobby is listed as whatever its host has picked, until it's called off" {
+  set_time_limit(2m)
+  play(() => {
+    (ann, bo) = (joined("Ann"), joined("Bo"))
+    code = gathered([copy ann, copy bo], robots: 1)
+    (anns, bos) = (ann.open_tab("/races/{code}"), bo.open_tab("/"))
+    tap(anns, "Cup of five")
+    expect first_listed(bos) == ["Ann’s cup", "3 cars", "On the grid"]
+    tap(anns, "Single race")
+    expect first_listed(bos) == ["Ann’s race", "3 cars", "On the grid"]
+    for label in ["Cup of three", "Call off", "Call it off"] { tap(anns, label) }
+    expect [anns, bos].all(tab => tab.is_visible("The races that you host or join will be here."))
+  })
+}
+
+test "a cup is listed for a host who sits out, all the way to a robot's win" {
+  set_time_limit(2m)
+  play(() => {
+    (ann, bo) = (joined("Ann"), joined("Bo"))
+    first = started([copy ann, copy bo], :three, robots: 1)
+    all_retire([copy ann, copy bo], first)
+    second = start_with_just([copy bo], first)
+    (anns, bos) = (ann.open_tab("/"), bo.open_tab("/"))
+    cup: List<Text> = ["Ann’s cup", "Race 2 of 3", "3 cars"]
+    expect first_listed(anns) == cup + ["Round 1"] and first_listed(bos) == cup + ["Your turn"]
+
+    bo.send(Server.towing.retire(second))
+    bo.send(Server.next_race.ready(second))
+    expect first_listed(anns) == cup + ["Your turn"]
+    expect first_listed(bos) == cup + ["Between races"]
+
+    third = start_with_just([copy bo], second)
+    bo.send(Server.towing.retire(third))
+    result = ann.open_tab("/races/{third}")
+    for text in ["Hubcap wins the cup!", "Champion, with 4 points.", "Race again"] {
+      expect result.is_visible(text)
+    }
+
+    expect first_listed(anns) == ["Ann’s cup", "3 cars", "Won by Hubcap"]
+    expect standings_on(anns) == ["Ann", "0", "0", "1", "0", "Bo", "0", "0", "1", "0"]
   })
 }
 

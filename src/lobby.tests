@@ -3,7 +3,8 @@ import test_tabs { css, open_tab }
 import server/scenarios { TestClient, anonymous, becomes_true, kill, wait }
 import ./account { join_by_form, joined }
 import ./garage
-import ./helpers/races { all_retire, gathered, started }
+import ./helpers/races { all_retire, cars_seen_by, gathered, started }
+import ./helpers/tabs { tap }
 import ./main { play }
 import ./starting
 import ./watching
@@ -227,5 +228,24 @@ test "a friend follows the link and joins, and both see the grid fill" with test
     host_tab.click("Call it off")
     expect host_tab.address() == "/"
     expect becomes_true(2s, () => friend.screen().contains("may have been called off"))
+  })
+}
+
+test "someone who misses the rematch can open another" with test_tabs {
+  set_time_limit(2m)
+  play(() => {
+    (ann, bo) = (joined("Ann"), joined("Bo"))
+    code = started([copy ann, copy bo], robots: 1)
+    all_retire([copy ann, copy bo], code)
+    anns = ann.open_tab("/races/{code}")
+    rematch = bo.send(Server.lobby.race_again(code))
+    expect cars_seen_by(bo, rematch).map(car => "{car.name} {car.paint.name}") == ["Bo red"]
+    wait(2s)
+    expect anns.is_visible("Join the rematch")
+
+    bo.send(Server.lobby.add_robot(rematch))
+    bo.send(Server.starting.start(rematch))
+    tap(anns, "Race again")
+    expect anns.is_visible("Ann’s race") and anns.texts(css(".entries .name")) == ["Ann"]
   })
 }

@@ -6,7 +6,7 @@ import ./helpers/cups { all_ready, latest_race }
 import ./helpers/races {
   all_retire, cars_seen_by, fetch_truck, gathered, race_home, rig_deal, started,
 }
-import ./helpers/tabs { table_on, tap }
+import ./helpers/tabs { standings_on, table_on, tap }
 import ./main { play }
 import ./next_race
 import ./people { people_called }
@@ -110,5 +110,24 @@ test "a Sam keeps their paint while the other Sam, who is the host, sits out" {
     all_retire(drivers[1..], latest_race(drivers[0], first))
     expect table_on(tab) == ["Sam (red) 0 – 0", "Sam (blue) 0 0 0", "Ann 0 0 0"]
     expect_no_bare_sam(tab)
+  })
+}
+
+test "two Sams who share a cup have their paint in its result, but not on the first screen" {
+  set_time_limit(2m)
+  play(() => {
+    sams = people_called(["Sam", "Sam"])
+    var code = started(sams, :three)
+    all_retire(sams, code)
+    for _ in 0..2 {
+      code = all_ready(sams, code)
+      all_retire(sams, code)
+    }
+
+    expect sams[0].open_tab("/races/{code}").is_visible("Sam (red) and Sam (blue) share the cup!")
+    tab = sams[0].open_tab("/")
+    expect tab.texts(css(".races a, .races .badge")) == ["Sam’s cup", "Won by Sam and Sam"]
+    expect tab.texts(css(".races small"))[0].starts_with("2 cars")
+    expect standings_on(tab) == ["Sam", "0", "1", "3", "0", "Sam", "0", "1", "3", "0"]
   })
 }

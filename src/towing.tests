@@ -4,12 +4,14 @@ import server/scenarios { TestClient, wait }
 import ./account { joined }
 import ./driving
 import ./helpers/races {
-  drive, fetch_truck, my_car, race_home, started, started_pair, tow_everyone_slow,
+  cars_seen_by, drive, fetch_truck, gathered, my_car, race_home, started, started_pair,
+  tow_everyone_slow,
 }
 import ./helpers/stopwatch { Stopwatch }
 import ./helpers/tabs { tap }
 import ./lobby
 import ./main { play }
+import ./starting
 import ./watching
 
 with scenarios
@@ -267,5 +269,33 @@ test "a driver who has retired tows one who walked away, and asks for a rematch"
     expect tab.is_visible("Race abandoned")
     tap(tab, "Race again")
     expect tab.texts(css(".entries .name")) == ["ann"]
+  })
+}
+
+test "a driver who was removed and joined again is warned and towed in their new paint"
+    with test_tabs {
+  set_time_limit(2m)
+  play(() => {
+    (ann, bo, cy) = (joined("Ann"), joined("Bo"), joined("Cy"))
+    code = gathered([copy ann, copy bo, copy cy])
+    (anns, bos) = (ann.open_tab("/races/{code}"), bo.open_tab("/races/{code}"))
+    for label in ["Remove Bo", "Add a robot"] { tap(anns, label) }
+    tap(bos, "Join this race")
+    expect cars_seen_by(ann, code).map(car => "{car.name} {car.paint.name}")
+      == ["Ann red", "Cy white", "Gasket blue", "Bo green"]
+
+    ann.send(Server.starting.start(code))
+    clock = Stopwatch()
+    for driver in [copy ann, copy cy] { driver.send(Server.driving.signal(code, 1, :stay)) }
+    clock.wait_until(1m)
+    cy.send(Server.towing.call_truck(code, 1))
+    wait(2s)
+    expect [anns, bos].all(tab => tab.is_visible("Cy called the tow truck."))
+    expect [anns, bos].map(tab => tab.is_visible("You’re about to be towed!")) == [false, true]
+
+    clock.wait_until(2m)
+    for label in ["Tow Bo", "Tow them"] { tap(anns, label) }
+    expect anns.texts(css(".drivers .state"))
+      == ["Choosing…", "Choosing…", "Move sealed", "Towed away"]
   })
 }

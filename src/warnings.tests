@@ -88,6 +88,32 @@ test "the countdown shows with an earlier race's replay and over a dialog, and s
   })
 }
 
+test "the countdown goes from an earlier race when the cup is ended, and its reader stays there" {
+  set_time_limit(2m)
+  play(() => {
+    drivers = [joined("Ann"), joined("Bo")]
+    first = started(drivers, :five)
+    all_retire(drivers, first)
+    second = all_ready(drivers, first)
+    all_retire(drivers, second)
+    tab = drivers[1].open_tab("/races/{second}")
+    tap(tab, "Race 1")
+
+    drivers[0].send(Server.next_race.ready(second))
+    clock = Stopwatch()
+    wait(2s)
+    expect tab.is_visible("Race 3 is next.") and tab.is_visible(get_ready)
+    clock.wait_until(1m)
+    drivers[0].send(Server.next_race.end_cup(second))
+    wait(2s)
+    expect tab.address() == "/races/{first}" and tab.count(css(".champion")) == 0
+    for text in [get_ready, "Ready", "Race again"] { expect not tab.is_visible(text) }
+
+    tap(tab, "Race 2")
+    expect tab.is_visible("Ann and Bo share the cup!") and tab.is_visible("Race again")
+  })
+}
+
 // Goes down the page on each kind of screen. The warning has this many parts.
 fn expect_warned_wherever_scrolled(tab: BrowserTab, parts: Int) {
   for screen in tightest + [laptop] {

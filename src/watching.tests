@@ -3,7 +3,8 @@ import test_tabs { BrowserTab, css }
 import server/scenarios { wait }
 import ./account { joined }
 import ./driving
-import ./helpers/races { drive, my_car, race_home, started, started_pair }
+import ./helpers/cups { all_ready }
+import ./helpers/races { all_retire, drive, my_car, race_home, started, started_pair }
 import ./helpers/tabs { tap }
 import ./main { play }
 
@@ -137,5 +138,22 @@ test "a race with a robot is started from the lobby, and its signals go off when
 
     for label in ["Retire from the race", "Retire"] { tap(tab, label) }
     expect tab.count(css(".car")) == 1 and tab.count(css(".arrow, .option")) == 0
+  })
+}
+
+// If they were drawn afresh, a screen reader wouldn't read out the last round either.
+test "the log and the cup's table keep the focus when the race ends" {
+  target = each("Replay round 1", "Race 1")
+  play(() => {
+    drivers = [joined("ann"), joined("bo")]
+    first = started(drivers, :three)
+    all_retire(drivers, first)
+    code = all_ready(drivers, first)
+    drive(code, drivers.map(driver => (copy driver, Move.stay, Move.stay)))
+    tab = drivers[0].open_tab("/races/{code}")
+    tab.focus(target)
+    all_retire(drivers, code)
+    wait(2s)
+    expect tab.is_visible("Race abandoned") and tab.is_focused(target)
   })
 }

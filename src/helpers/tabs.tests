@@ -69,3 +69,8 @@ pub fn table_on(tab: BrowserTab) -> List<Text> {
     tab.texts(css(".cup tbody tr:nth-child({i + 1}) td")).filter(text => text != "").join(" ")
   })
 }
+
+// The cells of the first screen's standings: each name, and then its wins, cups, races and fibs.
+pub fn standings_on(tab: BrowserTab) -> List<Text> {
+  tab.texts(css("tbody td")).filter(text => text != "")
+}

@@ -104,8 +104,7 @@ pub fn seat_in_round(found: Race, user: User, round: Int) -> Int {
 pub fn own_car(db: State, user: User, found: Race) -> Driver? {
   if found.seat_of(user.id) is some(seat) { return found.drivers[seat] }
   first = try db.races.get(try found.first_of_cup)
-  car = first.drivers[try first.seat_of(user.id)]
-  Driver { user_id: car.user_id, name: car.name, paint: car.paint }
+  first.drivers[try first.seat_of(user.id)].in_fresh_car()
 }
 
 // The same, if `round` is the one that's being played.

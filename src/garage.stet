@@ -33,10 +33,7 @@ const results_listed = 6
 export query my_races(user: User, db: State) -> List<ListedRace> {
   newest_first = access.races_of(db, user)
     .filter(((_, race)) => not race.is_later_race())  // A cup's whole field is in its first race.
-    .map(((code, race)) => match access.series_from(db, code) {
-      some(series) => listed_cup(user, db, series)
-      none => listed(user, code, race, access.length_from(db, code))
-    })
+    .map(((code, first)) => listed(user, db, code, first))
     .sorted_by(race => race.time)
     .reversed()
 
@@ -45,45 +42,35 @@ export query my_races(user: User, db: State) -> List<ListedRace> {
   newest_first.filter(race => not race.is_over) + results
 }
 
-fn listed(user: User, code: Str, race: Race, length: Length) -> ListedRace {
-  me = race.drivers[race.seat_of(user.id) else panic("the index has only their races")]
-  ListedRace {
-    code,
-    host_name: race.drivers[race.host_seat()].name,
-    time: race.ended() else race.opened,
-    length,
-    is_over: race.stage() is :finished,
-    stage: race.stage(),
-    round: race.round(),
-    car_count: race.drivers.size,
-    my_paint: me.paint,
-    is_my_turn: race.is_waiting_for(me),
-    winners: race.drivers.filter(driver => race.is_winner(driver)).map(driver => driver.name),
-  }
-}
-
-fn listed_cup(user: User, db: State, series: Series) -> ListedRace {
-  (first, latest) = (series.first, series.latest)
+// Unless it began a cup that has started, `first` is the latest race too.
+fn listed(user: User, db: State, code: Str, first: Race) -> ListedRace {
+  series = access.series_from(db, code)
+  latest = series?.latest else first
   me = first.drivers[first.seat_of(user.id) else panic("the index has only their races")]
-  is_my_turn = if latest.stage() is :finished {
-    not series.is_over() and not series.is_ready(me)
+  (ended, winners) = match series {
+    some(found) => (found.ended(), cup_view.champions(db, found))
+    none => (first.ended(), first.drivers.filter(driver => first.is_winner(driver)))
+  }
+
+  is_my_turn = if series is some(found) and found.is_between_races() {
+    not found.is_ready(me)
   } else {
     latest.seat_of(user.id) is some(seat) and latest.is_waiting_for(latest.drivers[seat])
   }
 
   ListedRace {
-    code: series.cup.latest_code(),
+    code: series?.cup.latest_code() else Text(code),
     host_name: first.drivers[first.host_seat()].name,
-    time: series.ended() else first.opened,
-    length: series.cup.length,
-    number: series.cup.races.size,
-    is_over: series.is_over(),
+    time: ended else first.opened,
+    length: series?.cup.length else access.length_from(db, code),  // A lobby may be set to a cup.
+    number: series?.cup.races.size else 1,
+    is_over: ended is not none,
     stage: latest.stage(),
     round: latest.round(),
     car_count: first.drivers.size,
     my_paint: me.paint,
     is_my_turn,
-    winners: cup_view.champions(db, series).map(driver => driver.name),
+    winners: winners.map(driver => driver.name),
   }
 }
 

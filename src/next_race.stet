@@ -7,6 +7,7 @@ import server/backend { Now, User }
 import ../share/cars { Paint, min_cars }
 import ./access
 import ./acts
+import ./countdown { seconds_until }
 import ./cup { Cup, RollCall, Series }
 import ./cup_view
 import ./fair_cup
@@ -64,7 +65,7 @@ export mutation end_cup(user: User, edit db: State, now: Now, code: Text) {
 // What the user can do about the next race, right now.
 pub type Offer = nothing | ready | start_without_rest | end_cup
 
-// The time is counted here, since a device's clock may be wrong. It's none until someone is ready.
+// `seconds_left` is none until someone is ready.
 pub data Waiting { missing: List<Paint>, seconds_left: Int?, offer: Offer }
 
 // Returns none unless a cup is waiting to go on from this race.
@@ -83,7 +84,7 @@ export query waiting(user: User, db: State, now: Now, code: Text) -> Waiting? {
   Waiting {
     missing: series.missing().map(driver => driver.paint),
     seconds_left: series.cup.roll_call.map(roll_call => {
-      max(0, (roll_call.began + time_to_answer - now).micros().ceil_div(1_000_000))
+      seconds_until(roll_call.began + time_to_answer, now)
     }),
     offer: offer(series, user, now),
   }
@@ -137,7 +138,7 @@ fn entrants(series: Series) -> List<Driver> {
   claim are_entrants(result, series)
   claim if sound_race.is_sound(series.first) { result.size <= 6 and all_differ(result) }
 
-  series.starters().map(car => Driver { user_id: car.user_id, name: car.name, paint: car.paint })
+  series.starters().map(driver => driver.in_fresh_car())
 }
 
 fn open_and_start(user: User, edit db: State, code: Str, parked: Race, places: [Int], now: Moment) {

@@ -23,6 +23,11 @@ pub fn Driver.is_racing(self) -> Bool { @place is :on(_) }
 
 pub fn Driver.can_steer(self, move: Move) -> Bool { @place is :on(space) and space.allows(move) }
 
+// One of a cup's field, as they come to another of its races: parked, and with both fibs.
+pub fn Driver.in_fresh_car(self) -> Driver {
+  Driver { user_id: @user_id, name: @name, paint: @paint }
+}
+
 // No account has this id.
 pub const robot_owner = "robot"
 

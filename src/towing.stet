@@ -4,6 +4,7 @@ import server/backend { Now, User }
 import ../share/cars { Paint }
 import ./access
 import ./acts
+import ./countdown { seconds_until }
 import ./fair_cup
 import ./fair_play
 import ./race { Driver, Race, TowCall }
@@ -44,7 +45,6 @@ fn tow_refusal(race: Race, car: Driver, now: Moment) -> Str? {
   none
 }
 
-// The time is counted here, since a device's clock may be wrong.
 pub data Countdown { caller: Paint, seconds_left: Int }
 
 // `countdown` is none unless a call stands.
@@ -60,7 +60,7 @@ export query truck(user: User, db: State, now: Now, code: Text) -> Truck {
   race = access.race(db, code)
   countdown = standing_call(race, now).map(call => Countdown {
     caller: call.caller,
-    seconds_left: max(0, (call.made + time_to_arrive - now).micros().ceil_div(1_000_000)),
+    seconds_left: seconds_until(call.made + time_to_arrive, now),
   })
 
   if race.stage() is :signaling | :choosing and access.own_car(db, user, race) is some(car) {

@@ -5,7 +5,7 @@ import server/backend { User }
 import server/private_rows { Private }
 import ../share/lengths { Length }
 import ../share/roundabout { Exit, Move }
-import ./cup { Series }
+import ./cup { CupWithRaces }
 import ./playing { Choice }
 import ./race { Driver, Race, robot_owner }
 import ./sealed_play { holds }
@@ -29,30 +29,32 @@ pub fn is_in_cup(db: State, code: Str) -> Bool { db.cups.has(first_code(db, code
 
 pub fn length_of(db: State, code: Str) -> Length { length_from(db, first_code(db, code)) }
 
-// This and `series_from` take a first race's code, which saves looking that race up.
+// This and `cup_with_races_from` take a first race's code, which saves looking that race up.
 pub fn length_from(db: State, key: Str) -> Length { db.cups.get(key)?.length else :single }
 
 // The cup that this race belongs to, once that has started.
-pub fn series(db: State, code: Str) -> Series? { series_from(db, first_code(db, code)) }
+pub fn cup_with_races(db: State, code: Str) -> CupWithRaces? {
+  cup_with_races_from(db, first_code(db, code))
+}
 
-pub fn series_from(db: State, key: Str) -> Series? {
+pub fn cup_with_races_from(db: State, key: Str) -> CupWithRaces? {
   cup = try db.cups.get(key)
   first = race(db, key)
   if not first.has_started { return none }
-  Series { code: key, cup, first, latest: race(db, cup.latest_code()) }
+  CupWithRaces { code: key, row: cup, first, latest: race(db, cup.latest_code()) }
 }
 
 // A cup that the user is in, and that's waiting to go on from this race.
-pub fn between_races(db: State, user: User, code: Str) -> Series {
-  found = series(db, code) else fail calls.invalid("There’s no cup under way here.")
+pub fn between_races(db: State, user: User, code: Str) -> CupWithRaces {
+  found = cup_with_races(db, code) else fail calls.invalid("There’s no cup under way here.")
   check_in_field(found, user)
   if found.is_over() { fail calls.invalid("The cup is over.") }
-  if code != found.cup.latest_code() { fail calls.invalid("The next race has already started.") }
+  if code != found.row.latest_code() { fail calls.invalid("The next race has already started.") }
   if found.latest.stage() is not :finished { fail calls.invalid("This race isn’t over yet.") }
   found
 }
 
-fn check_in_field(found: Series, user: User) {
+fn check_in_field(found: CupWithRaces, user: User) {
   if found.first.seat_of(user.id) is none { fail calls.forbidden("You aren’t in this cup.") }
 }
 
@@ -71,10 +73,10 @@ pub fn hosted_lobby(db: State, user: User, code: Str) -> Race {
 // A single race that the user drove in, or the last of a cup that they were in, once that's over.
 // It comes with its own code.
 pub fn finished_race(db: State, user: User, code: Str) -> (Text, Race) {
-  if series(db, code) is some(played) {
+  if cup_with_races(db, code) is some(played) {
     check_in_field(played, user)
     if not played.is_over() { fail calls.invalid("The cup isn’t over yet.") }
-    return (played.cup.latest_code(), played.latest)
+    return (played.row.latest_code(), played.latest)
   }
 
   found = race(db, code)

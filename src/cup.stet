@@ -16,25 +16,29 @@ pub data Cup {
 
 pub fn Cup.latest_code(self) -> Text { @races.last() else panic("a cup lists its first race") }
 
-// A cup that has started, with the code that it's saved under. The drivers of its first race are
-// its field.
-pub data Series { code: Text, cup: Cup, first: Race, latest: Race }
+// A cup that has started: the code that it's saved under, its row, and two of its races, looked up.
+// The drivers of its first race are its field.
+pub data CupWithRaces { code: Text, row: Cup, first: Race, latest: Race }
 
-pub fn Series.ended(self) -> Moment? {
-  if @cup.races.size >= @cup.length.races { @latest.ended() } else { @cup.ended_early }
+pub fn CupWithRaces.ended(self) -> Moment? {
+  if @row.races.size >= @row.length.races { @latest.ended() } else { @row.ended_early }
 }
 
-pub fn Series.is_over(self) -> Bool { @ended() is not none }
+pub fn CupWithRaces.is_over(self) -> Bool { @ended() is not none }
 
-pub fn Series.is_between_races(self) -> Bool { @latest.stage() is :finished and not @is_over() }
+pub fn CupWithRaces.is_between_races(self) -> Bool {
+  @latest.stage() is :finished and not @is_over()
+}
 
-pub fn Series.is_ready(self, driver: Driver) -> Bool {
+pub fn CupWithRaces.is_ready(self, driver: Driver) -> Bool {
   id = driver.user_id else return true
-  @cup.roll_call is some(roll_call) and roll_call.ready.has(id)
+  @row.roll_call is some(roll_call) and roll_call.ready.has(id)
 }
 
-pub fn Series.starters(self) -> List<Driver> { @first.drivers.filter(driver => @is_ready(driver)) }
+pub fn CupWithRaces.starters(self) -> List<Driver> {
+  @first.drivers.filter(driver => @is_ready(driver))
+}
 
-pub fn Series.missing(self) -> List<Driver> {
+pub fn CupWithRaces.missing(self) -> List<Driver> {
   @first.drivers.filter(driver => not @is_ready(driver))
 }

@@ -4,7 +4,7 @@ import server/backend { User }
 import ../share/cars { Paint }
 import ../share/finish { Finish }
 import ./access
-import ./cup { Series }
+import ./cup { CupWithRaces }
 import ./race { Driver }
 import ./scoring { Score, Tally }
 import ./state { State }
@@ -34,34 +34,34 @@ pub data CupView {
   is_in_latest: Bool,  // whether the user has a car in the latest race
 }
 
-pub fn shown_cup(user: User, db: State, code: Str, series: Series) -> CupView {
+pub fn shown_cup(user: User, db: State, code: Str, cup: CupWithRaces) -> CupView {
   // Each car's points and total are what the cup's finished races gave it.
-  claim result.lines.size == series.first.drivers.size
+  claim result.lines.size == cup.first.drivers.size
   claim every line in result.lines {
     tally = Tally { paint: line.paint, points: line.points, total: line.total, wins: line.wins }
-    scoring.is_true_tally(tally, saved_results(db, series))
+    scoring.is_true_tally(tally, saved_results(db, cup))
   }
 
-  names = series.first.shown_names()
-  tallies = table_of(db, series)
+  names = cup.first.shown_names()
+  tallies = table_of(db, cup)
   CupView {
-    races: series.cup.races,
-    number: (series.cup.races.find(code) else panic("a cup lists its races")) + 1,
+    races: cup.row.races,
+    number: (cup.row.races.find(code) else panic("a cup lists its races")) + 1,
     placings: (db.scores.get(code) else []).map(placing),
     lines: tallies.map(tally => {
-      seat = series.first.seat_with(tally.paint)
+      seat = cup.first.seat_with(tally.paint)
       CupLine {
         paint: tally.paint,
         name: names[seat],
-        is_mine: series.first.drivers[seat].user_id == user.id,
+        is_mine: cup.first.drivers[seat].user_id == user.id,
         points: tally.points,
         total: tally.total,
         wins: tally.wins,
-        is_champion: series.is_over() and scoring.is_on_top(tally, tallies),
+        is_champion: cup.is_over() and scoring.is_on_top(tally, tallies),
       }
     }),
-    is_over: series.is_over(),
-    is_in_latest: series.latest.seat_of(user.id) is not none,
+    is_over: cup.is_over(),
+    is_in_latest: cup.latest.seat_of(user.id) is not none,
   }
 }
 
@@ -75,19 +75,19 @@ fn placing(score: Score) -> Placing {
 }
 
 // There are none until the cup is over.
-pub fn champions(db: State, series: Series) -> List<Driver> {
-  if not series.is_over() { return [] }
-  tallies = table_of(db, series)
-  series.first.drivers.filter(driver => tallies.any(tally => {
+pub fn champions(db: State, cup: CupWithRaces) -> List<Driver> {
+  if not cup.is_over() { return [] }
+  tallies = table_of(db, cup)
+  cup.first.drivers.filter(driver => tallies.any(tally => {
     tally.paint == driver.paint and scoring.is_on_top(tally, tallies)
   }))
 }
 
-pub fn table_of(db: State, series: Series) -> List<Tally> {
-  scoring.tallies(series.first.drivers.map(driver => driver.paint), saved_results(db, series))
+pub fn table_of(db: State, cup: CupWithRaces) -> List<Tally> {
+  scoring.tallies(cup.first.drivers.map(driver => driver.paint), saved_results(db, cup))
 }
 
 // Only a race that's over has any.
-fn saved_results(db: State, series: Series) -> List<List<Score>> {
-  series.cup.races.filter_map(code => db.scores.get(code))
+fn saved_results(db: State, cup: CupWithRaces) -> List<List<Score>> {
+  cup.row.races.filter_map(code => db.scores.get(code))
 }

@@ -5,7 +5,7 @@ import ../share/cars { Paint }
 import ../share/lengths { Length }
 import ../share/stages { Stage }
 import ./access
-import ./cup { Series }
+import ./cup { CupWithRaces }
 import ./cup_view
 import ./race { Race }
 import ./state { State }
@@ -44,26 +44,26 @@ export query my_races(user: User, db: State) -> List<ListedRace> {
 
 // Unless it began a cup that has started, `first` is the latest race too.
 fn listed(user: User, db: State, code: Str, first: Race) -> ListedRace {
-  series = access.series_from(db, code)
-  latest = series?.latest else first
+  cup = access.cup_with_races_from(db, code)
+  latest = cup?.latest else first
   me = first.drivers[first.seat_of(user.id) else panic("the index has only their races")]
-  (ended, winners) = match series {
+  (ended, winners) = match cup {
     some(found) => (found.ended(), cup_view.champions(db, found))
     none => (first.ended(), first.drivers.filter(driver => first.is_winner(driver)))
   }
 
-  is_my_turn = if series is some(found) and found.is_between_races() {
+  is_my_turn = if cup is some(found) and found.is_between_races() {
     not found.is_ready(me)
   } else {
     latest.seat_of(user.id) is some(seat) and latest.is_waiting_for(latest.drivers[seat])
   }
 
   ListedRace {
-    code: series?.cup.latest_code() else Text(code),
+    code: cup?.row.latest_code() else Text(code),
     host_name: first.drivers[first.host_seat()].name,
     time: ended else first.opened,
-    length: series?.cup.length else access.length_from(db, code),  // A lobby may be set to a cup.
-    number: series?.cup.races.size else 1,
+    length: cup?.row.length else access.length_from(db, code),  // A lobby may be set to a cup.
+    number: cup?.row.races.size else 1,
     is_over: ended is not none,
     stage: latest.stage(),
     round: latest.round(),
@@ -113,6 +113,6 @@ export query standings(user: User, db: State) -> List<Standing> {
 
 // The people who won the cup that began with this race.
 fn champions_ids(db: State, code: Str) -> List<Text> {
-  series = access.series_from(db, code) else return []
-  cup_view.champions(db, series).filter_map(driver => driver.user_id)
+  cup = access.cup_with_races_from(db, code) else return []
+  cup_view.champions(db, cup).filter_map(driver => driver.user_id)
 }

@@ -8,7 +8,7 @@ import ../share/cars { Paint, min_cars }
 import ./access
 import ./acts
 import ./countdown { seconds_until }
-import ./cup { Cup, RollCall, Series }
+import ./cup { Cup, RollCall, CupWithRaces }
 import ./cup_view
 import ./fair_cup
 import ./lobby
@@ -24,21 +24,21 @@ const time_to_answer = 1m  // from the first "Ready", until the rest can be left
 export mutation ready(user: User, edit db: State, now: Now, code: Text) {
   claim if succeeds { acts.is_fair_change(old db, db, user.id, now) }
 
-  var series = access.between_races(db, user, code)
-  var roll_call = series.cup.roll_call else RollCall { began: now, ready: [] }
+  var cup = access.between_races(db, user, code)
+  var roll_call = cup.row.roll_call else RollCall { began: now, ready: [] }
   if roll_call.ready.has(user.id) { return }
   roll_call.ready.push(user.id)
-  series.cup.roll_call = roll_call
-  if series.missing().is_empty() {
-    start_next(user, edit db, series, now)
+  cup.row.roll_call = roll_call
+  if cup.missing().is_empty() {
+    start_next(user, edit db, cup, now)
   } else {
-    db.cups.put(series.code, series.cup)
+    db.cups.put(cup.code, cup.row)
   }
 }
 
 // Returns why this user may not go on without those who are missing, or none if they may.
-fn refusal(series: Series, user: User, now: Moment) -> Str? {
-  roll_call = series.cup.roll_call else return "Say that you’re ready first."
+fn refusal(cup: CupWithRaces, user: User, now: Moment) -> Str? {
+  roll_call = cup.row.roll_call else return "Say that you’re ready first."
   if not roll_call.ready.has(user.id) { return "Say that you’re ready first." }
   if now < roll_call.began + time_to_answer { return "Everyone gets a minute to be ready." }
   none
@@ -47,19 +47,19 @@ fn refusal(series: Series, user: User, now: Moment) -> Str? {
 export mutation start_without_rest(user: User, edit db: State, now: Now, code: Text) {
   claim if succeeds { acts.is_fair_change(old db, db, user.id, now) }
 
-  series = access.between_races(db, user, code)
-  if refusal(series, user, now) is some(reason) { fail calls.invalid(reason) }
-  start_next(user, edit db, series, now)
+  cup = access.between_races(db, user, code)
+  if refusal(cup, user, now) is some(reason) { fail calls.invalid(reason) }
+  start_next(user, edit db, cup, now)
 }
 
 export mutation end_cup(user: User, edit db: State, now: Now, code: Text) {
-  series = access.between_races(db, user, code)
-  if refusal(series, user, now) is some(reason) { fail calls.invalid(reason) }
-  if series.starters().size >= min_cars {
+  cup = access.between_races(db, user, code)
+  if refusal(cup, user, now) is some(reason) { fail calls.invalid(reason) }
+  if cup.starters().size >= min_cars {
     fail calls.invalid("Another car is ready, so the cup goes on.")
   }
 
-  db.cups.put(series.code, Cup { ..series.cup, ended_early: now })
+  db.cups.put(cup.code, Cup { ..cup.row, ended_early: now })
 }
 
 // What the user can do about the next race, right now.
@@ -79,14 +79,14 @@ export query waiting(user: User, db: State, now: Now, code: Text) -> Waiting? {
         == (is_open and fair_cup.has_waited(cup, user.id, now))
   }
 
-  series = try access.series(db, code)
-  if not series.is_between_races() or code != series.cup.latest_code() { return none }
+  cup = try access.cup_with_races(db, code)
+  if not cup.is_between_races() or code != cup.row.latest_code() { return none }
   Waiting {
-    missing: series.missing().map(driver => driver.paint),
-    seconds_left: series.cup.roll_call.map(roll_call => {
+    missing: cup.missing().map(driver => driver.paint),
+    seconds_left: cup.row.roll_call.map(roll_call => {
       seconds_until(roll_call.began + time_to_answer, now)
     }),
-    offer: offer(series, user, now),
+    offer: offer(cup, user, now),
   }
 }
 
@@ -97,23 +97,22 @@ spec fn cup_after(db: State, code: Str) -> (Text, Cup)? {
   if cup.races.last() == code { (key, cup) } else { none }
 }
 
-fn offer(series: Series, user: User, now: Moment) -> Offer {
-  seat = series.first.seat_of(user.id) else return :nothing
-  if not series.is_ready(series.first.drivers[seat]) { return :ready }
-  if refusal(series, user, now) is not none { return :nothing }
-  if series.starters().size >= min_cars { :start_without_rest } else { :end_cup }
+fn offer(cup: CupWithRaces, user: User, now: Moment) -> Offer {
+  seat = cup.first.seat_of(user.id) else return :nothing
+  if not cup.is_ready(cup.first.drivers[seat]) { return :ready }
+  if refusal(cup, user, now) is not none { return :nothing }
+  if cup.starters().size >= min_cars { :start_without_rest } else { :end_cup }
 }
 
-// `series` may have the caller's own "Ready", which hasn't been saved.
-fn start_next(user: User, edit db: State, series: Series, now: Moment) {
-  proved require db.cups.row(series.code) is some(saved)
-    and may_start(db, saved, series, user.id, now)
+// `cup` may have the caller's own "Ready", which hasn't been saved.
+fn start_next(user: User, edit db: State, cup: CupWithRaces, now: Moment) {
+  proved require db.cups.row(cup.code) is some(saved) and may_start(db, saved, cup, user.id, now)
   claim if succeeds { acts.is_fair_change(old db, db, user.id, now) }
 
-  drivers = entrants(series)
+  drivers = entrants(cup)
   if drivers.size < min_cars { fail calls.invalid("A race takes at least {min_cars} cars.") }
 
-  tallies = cup_view.table_of(db, series)
+  tallies = cup_view.table_of(db, cup)
   places = grid_places(drivers.map(driver => {
     tallies.first_where(tally => tally.paint == driver.paint)?.total
       else panic("the table has the whole field")
@@ -121,24 +120,24 @@ fn start_next(user: User, edit db: State, series: Series, now: Moment) {
 
   code = lobby.unused_code(db)
   race = Race {
-    host_id: series.first.host_id,
+    host_id: cup.first.host_id,
     opened: now,
     drivers,
     waiting_since: now,
-    first_of_cup: series.code,
+    first_of_cup: cup.code,
   }
 
-  db.cups.put(series.code, Cup { ..series.cup, races: series.cup.races + [code], roll_call: none })
+  db.cups.put(cup.code, Cup { ..cup.row, races: cup.row.races + [code], roll_call: none })
   open_and_start(user, edit db, code, race, places, now)
-  proof later_race_keeps_the_rules(old db, db, series, code, race, user.id, now)
+  proof later_race_keeps_the_rules(old db, db, cup, code, race, user.id, now)
 }
 
 // A fresh car for each who is ready.
-fn entrants(series: Series) -> List<Driver> {
-  claim are_entrants(result, series)
-  claim if sound_race.is_sound(series.first) { result.size <= 6 and all_differ(result) }
+fn entrants(cup: CupWithRaces) -> List<Driver> {
+  claim are_entrants(result, cup)
+  claim if sound_race.is_sound(cup.first) { result.size <= 6 and all_differ(result) }
 
-  series.starters().map(driver => driver.in_fresh_car())
+  cup.starters().map(driver => driver.in_fresh_car())
 }
 
 fn open_and_start(user: User, edit db: State, code: Str, parked: Race, places: [Int], now: Moment) {

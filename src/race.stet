@@ -134,7 +134,12 @@ pub fn Race.seat_of(self, user_id: Str) -> Int? {
   @drivers.find_where(driver => driver.user_id == user_id)
 }
 
-pub fn Race.host_seat(self) -> Int { @seat_of(@host_id) else panic("the host can't leave") }
+// This is only for a single race or a cup's first, since the host may sit out a later one.
+pub fn Race.host_seat(self) -> Int {
+  require not @is_later_race()
+
+  @seat_of(@host_id) else panic("the host drives in a first race")
+}
 
 pub fn Race.seat_with(self, paint: Paint) -> Int {
   @drivers.find_where(driver => driver.paint == paint) else panic("a car keeps its paint")

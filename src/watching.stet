@@ -52,20 +52,20 @@ export query find(_user: User, db: State, code: Text) -> Text {
 
 export query show(user: User, db: State, code: Text) -> RaceView {
   race = access.race(db, code)
-  series = access.series(db, code)
+  cup = access.cup_with_races(db, code)
 
-  // A cup's table has the whole field, so a namesake who is sitting out still counts.
-  field = series?.first else race
-  names = field.shown_names()
+  // A cup's first race has its whole field, so a host or a namesake who is sitting out is there.
+  first = cup?.first else race
+  names = first.shown_names()
   cars = List.filled_by(race.drivers.size, seat => {
     driver = race.drivers[seat]
-    name = names[field.seat_with(driver.paint)]
+    name = names[first.seat_with(driver.paint)]
     shown_car(user, race, driver, name, known_exit(user, db, code, seat))
   })
 
   RaceView {
     code,
-    host_name: names[field.host_seat()],
+    host_name: names[first.host_seat()],
     length: access.length_of(db, code),
     stage: race.stage(),
     round: race.round(),
@@ -73,7 +73,7 @@ export query show(user: User, db: State, code: Text) -> RaceView {
     history: race.history,
     my_sealed_move: sealed_move(user, db, code, race),
     has_rematch: access.open_rematch(db, race) is not none,
-    cup: series.map(found => cup_view.shown_cup(user, db, code, found)),
+    cup: cup.map(found => cup_view.shown_cup(user, db, code, found)),
   }
 }
 

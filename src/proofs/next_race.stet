@@ -4,26 +4,24 @@ part of next_race
 import ../robots
 import ../rulebook
 
-// `series` is the saved cup, and the caller may start its next race with those who are ready in it.
-spec fn may_start(db: State, saved: Cup, series: Series, user_id: Str, time: Moment) -> Bool {
-  series.cup == Cup { ..saved, roll_call: series.cup.roll_call }
-    and db.races.row(series.code) == series.first
-    and fair_cup.is_open_to(db, series.code, saved, user_id)
-    and every car in series.first.drivers {
-      series.is_ready(car) == fair_cup.is_ready(saved, car, user_id)
-        and (series.is_ready(car) or fair_cup.has_waited(saved, user_id, time))
+// `cup` is the saved cup, and the caller may start its next race with those who are ready in it.
+spec fn may_start(db: State, saved: Cup, cup: CupWithRaces, user_id: Str, time: Moment) -> Bool {
+  cup.row == Cup { ..saved, roll_call: cup.row.roll_call }
+    and db.races.row(cup.code) == cup.first
+    and fair_cup.is_open_to(db, cup.code, saved, user_id)
+    and every car in cup.first.drivers {
+      cup.is_ready(car) == fair_cup.is_ready(saved, car, user_id)
+        and (cup.is_ready(car) or fair_cup.has_waited(saved, user_id, time))
     }
 }
 
-spec fn are_entrants(drivers: [Driver], series: Series) -> Bool {
+spec fn are_entrants(drivers: [Driver], cup: CupWithRaces) -> Bool {
   (every driver in drivers {
     driver == Driver { user_id: driver.user_id, name: driver.name, paint: driver.paint }
-      and any car in series.first.drivers {
-        fair_cup.is_same_car(car, driver) and series.is_ready(car)
-      }
+      and any car in cup.first.drivers { fair_cup.is_same_car(car, driver) and cup.is_ready(car) }
   })
-    and every car in series.first.drivers {
-      not series.is_ready(car) or any driver in drivers { fair_cup.is_same_car(car, driver) }
+    and every car in cup.first.drivers {
+      not cup.is_ready(car) or any driver in drivers { fair_cup.is_same_car(car, driver) }
     }
 }
 
@@ -63,22 +61,21 @@ spec fn has_started_race(
 proof fn later_race_keeps_the_rules(
   before: State,
   after: State,
-  series: Series,
+  cup: CupWithRaces,
   code: Str,
   parked: Race,
   user_id: Str,
   time: Moment,
 ) {
-  require before.cups.row(series.code) is some(saved)
-    and may_start(before, saved, series, user_id, time)
+  require before.cups.row(cup.code) is some(saved) and may_start(before, saved, cup, user_id, time)
   require code.size >= 12
-  require parked.host_id == series.first.host_id and parked.first_of_cup == series.code
-  require parked.drivers.size >= 2 and are_entrants(parked.drivers, series)
+  require parked.host_id == cup.first.host_id and parked.first_of_cup == cup.code
+  require parked.drivers.size >= 2 and are_entrants(parked.drivers, cup)
   require has_started_race(before, after, code, parked, time)
-  require after.cups.differs_only_at(before.cups, series.code)
-  require after.cups.row(series.code) is some(now)
-    and now == Cup { ..series.cup, races: now.races, roll_call: none }
-    and now.races == series.cup.races + [code]
+  require after.cups.differs_only_at(before.cups, cup.code)
+  require after.cups.row(cup.code) is some(now)
+    and now == Cup { ..cup.row, races: now.races, roll_call: none }
+    and now.races == cup.row.races + [code]
   claim acts.is_fair_change(before, after, user_id, time)
 
   prove rulebook.broken_lock(before, after, user_id) is none

@@ -129,7 +129,7 @@ pub fn later_race_is_fair(
 pub fn starts_afresh(race: Race, time: Moment) -> Bool {
   race.has_started
     and race.history.is_empty()
-    and race.waiting_since == time
+    and race.stage_began == time
     and race.tow_call is none
     and race.drivers.all(driver => {
       driver.place is :on(:outer(_))

@@ -106,7 +106,7 @@ pub fn removals_are_fair(
 // Whether this user may call the tow truck, which they may even if they're out of the race, or are
 // sitting it out. `field` comes from `fair_cup.field_of`.
 pub fn is_kept_waiting(race: Race, field: [Driver], user_id: Str, time: Moment) -> Bool {
-  time >= race.waiting_since + 1m
+  time >= race.stage_began + 1m
     and (race.drivers.any(car => car.user_id == user_id)
       or field.any(car => car.user_id == user_id))
     and not race.drivers.any(driver => driver.user_id == user_id and is_awaited(race, driver))
@@ -116,7 +116,7 @@ pub fn is_kept_waiting(race: Race, field: [Driver], user_id: Str, time: Moment) 
 pub fn has_given_warning(race: Race, time: Moment) -> Bool {
   race.tow_call is some(call)
     and call.made + 1m <= time < call.made + 3m
-    and time >= race.waiting_since + 2m
+    and time >= race.stage_began + 2m
 }
 
 pub fn has_standing_call(race: Race, time: Moment) -> Bool {
@@ -141,7 +141,7 @@ fn has_car(cars: [Driver], user_id: Str, paint: Paint) -> Bool {
 // Otherwise, a driver could get less than their two minutes, or put off a tow for ever.
 pub fn clock_is_fair(was: Race, now: Race, time: Moment) -> Bool {
   if not is_under_way(now) { return true }
-  now.waiting_since == if is_asked_anew(was, now) { time } else { was.waiting_since }
+  now.stage_began == if is_asked_anew(was, now) { time } else { was.stage_began }
 }
 
 fn is_asked_anew(was: Race, now: Race) -> Bool {

@@ -46,12 +46,7 @@ fn open_race(user: User, edit db: State, now: Moment) -> Text {
 
   code = unused_code(db)
   driver = Driver { user_id: user.id, name: account.name_of(db, user.id), paint: :red }
-  db.races.insert(code, Race {
-    host_id: user.id,
-    opened: now,
-    drivers: [driver],
-    waiting_since: now,
-  })
+  db.races.insert(code, Race { host_id: user.id, opened: now, drivers: [driver], stage_began: now })
 
   code
 }

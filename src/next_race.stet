@@ -123,7 +123,7 @@ fn start_next(user: User, edit db: State, cup: CupWithRaces, now: Moment) {
     host_id: cup.first.host_id,
     opened: now,
     drivers,
-    waiting_since: now,
+    stage_began: now,
     first_of_cup: cup.code,
   }
 
@@ -141,9 +141,7 @@ fn entrants(cup: CupWithRaces) -> List<Driver> {
 }
 
 fn open_and_start(user: User, edit db: State, code: Str, parked: Race, places: [Int], now: Moment) {
-  proved require db.races.row(code) is none
-    and not parked.has_started
-    and parked.waiting_since == now
+  proved require db.races.row(code) is none and not parked.has_started and parked.stage_began == now
   proved require if db.is_valid() { sound_race.is_sound(parked) }
   proved require any driver in parked.drivers { not driver.is_robot() }
   proved require every seat, place in places {

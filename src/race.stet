@@ -1,6 +1,7 @@
 // A race as it's saved. Anyone who has its code may know all of this.
 import calls
 import unicode
+import server/store
 import ../share/cars { FibCount, Paint, Place, max_cars }
 import ../share/roundabout { Move }
 import ../share/stages { Stage, max_rounds }
@@ -44,13 +45,16 @@ pub data Race {
   drivers: List<Driver>,
   has_started: Bool = false,
   history: List<List<Turn?>> = [],  // by round, and then by seat
-  waiting_since: Moment,            // when the current stage began
+  stage_began: Moment,              // for a race that's over, when it ended
   rematch: Text? = none,            // the code of the race that follows this one
   tow_call: TowCall? = none,        // the latest of the current stage, which may have lapsed
 
   // In a cup's later races, the code of its first. Their host is the cup's, who may be sitting out.
   first_of_cup: Text? = none,
 }
+
+// Saved races have this field under its old name.
+pub Race is store.Row { stage_began as "waiting_since" }
 
 pub fn Race.round(self) -> Int { @history.size + 1 }
 
@@ -89,7 +93,7 @@ pub fn Race.stage(self) -> Stage {
 }
 
 pub fn Race.ended(self) -> Moment? {
-  if @stage() is :finished { @waiting_since } else { none }
+  if @stage() is :finished { @stage_began } else { none }
 }
 
 pub fn Race.is_waiting_for(self, driver: Driver) -> Bool {

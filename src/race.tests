@@ -13,7 +13,7 @@ pub fn race_with(cars: [(Place, FibCount)]) -> Race {
   })
 
   opened = Moment.epoch()
-  Race { host_id: "0", opened, drivers, has_started: true, waiting_since: opened }
+  Race { host_id: "0", opened, drivers, has_started: true, stage_began: opened }
 }
 
 fn who_wins(cars: [(Place, FibCount)]) -> List<Bool> {

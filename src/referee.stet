@@ -104,7 +104,7 @@ pub fn carry_on(user: User, edit db: State, code: Str, take race: Race, now: Mom
   }
 
   if race.stage() != earlier.stage() {
-    race.waiting_since = now
+    race.stage_began = now
     race.tow_call = none
   }
 
@@ -141,7 +141,7 @@ pub spec fn is_scored(before: State, after: State, code: Str) -> Bool {
 }
 
 pub spec fn with_clock_of(other: Race, race: Race) -> Race {
-  Race { ..race, waiting_since: other.waiting_since, tow_call: other.tow_call }
+  Race { ..race, stage_began: other.stage_began, tow_call: other.tow_call }
 }
 
 pub spec fn tows_nobody(acted: Race, saved: Race) -> Bool {

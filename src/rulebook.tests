@@ -426,7 +426,7 @@ test "a call ends with the last signal, the round or the race" {
       :race => race.drivers[1].place = :retired
     }
 
-    race.waiting_since += 90s
+    race.stage_began += 90s
     if not is_kept { race.tow_call = none }
   })
 
@@ -460,7 +460,7 @@ test "the two minutes begin exactly when the drivers are asked to signal or to c
 
   broken = broken_in_race("bo", before, 1m, race => {
     race.drivers[1].signal = :stay
-    if restarts_clock { race.waiting_since += 1m }
+    if restarts_clock { race.stage_began += 1m }
   })
 
   expect if restarts_clock == is_last_signal {

@@ -79,7 +79,7 @@ test "people say Ready for themselves, for good, and the first of them starts th
 fn start_second(edit db: State, seats: [Int], later: Duration) {
   first = db.races.get("R") else never
   var race = Race { ..first, drivers: [], first_of_cup: "R" }
-  (race.opened, race.waiting_since) = (Moment.epoch() + later, Moment.epoch() + later)
+  (race.opened, race.stage_began) = (Moment.epoch() + later, Moment.epoch() + later)
   for place, seat in seats {
     race.drivers.push(Driver { ..first.drivers[seat], place: :on(:outer(place + 1)) })
     db.deal(new_code, place, Private(first.drivers[seat].owner(), Exit.zoo))
@@ -161,7 +161,7 @@ test "a later race is its cup's next, and starts as any race does" {
   expect broken_in_second_race(race => { race.drivers[1].fibs_told = 1 }).contains(rule)
   expect broken_in_second_race(race => { race.drivers[1].signal = :stay }).contains(rule)
   expect broken_in_second_race(race => { race.drivers[2].place = :on(:inner(5)) }).contains(rule)
-  expect broken_in_second_race(race => { race.waiting_since = Moment.epoch() }).contains(rule)
+  expect broken_in_second_race(race => { race.stage_began = Moment.epoch() }).contains(rule)
   expect broken_in_race("ann", in_lobby(), race => { race.first_of_cup = "Q" })
     .contains("neither changes")
 }

@@ -48,7 +48,7 @@ pub fn waits_only_for_people(race: Race) -> Bool {
 
 pub fn truck_is_not_called_early(race: Race) -> Bool {
   call = race.tow_call else return true
-  is_under_way(race) and call.made >= race.waiting_since + 1m
+  is_under_way(race) and call.made >= race.stage_began + 1m
 }
 
 pub fn is_under_way(race: Race) -> Bool { race.stage() is :signaling | :choosing }

@@ -33,7 +33,7 @@ fn standing_call(race: Race, now: Moment) -> TowCall? {
 // Returns why this car's driver may not call the tow truck, or none if they may.
 fn call_refusal(race: Race, car: Driver, now: Moment) -> Str? {
   if race.is_waiting_for(car) { return "Take your own turn first." }
-  if now < race.waiting_since + time_to_decide { return "Every driver gets a minute to decide." }
+  if now < race.stage_began + time_to_decide { return "Every driver gets a minute to decide." }
   none
 }
 

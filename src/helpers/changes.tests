@@ -40,7 +40,7 @@ pub fn in_lobby() -> State {
   ann = Driver { user_id: "ann", name: "Ann", paint: :red }
   bo = Driver { user_id: "bo", name: "Bo", paint: :blue }
   opened = Moment.epoch()
-  db.races.insert("R", Race { host_id: "ann", opened, drivers: [ann, bo], waiting_since: opened })
+  db.races.insert("R", Race { host_id: "ann", opened, drivers: [ann, bo], stage_began: opened })
   db
 }
 

@@ -67,7 +67,7 @@ spec fn with_clock(was: Race, race: Race, time: Moment) -> Race {
   if race.stage() == was.stage() {
     race
   } else {
-    Race { ..race, waiting_since: time, tow_call: none }
+    Race { ..race, stage_began: time, tow_call: none }
   }
 }
 

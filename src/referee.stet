@@ -58,63 +58,42 @@ pub fn carry_on(user: User, edit db: State, code: Str, take race: Race, now: Mom
   claim robots.keeps_old_moves(old db, db)
   claim if succeeds and old db.is_valid() { only_robots_have_sealed(old db, db) }
 
-  earlier = access.race(db, code)
-  spec field = fair_cup.field_of(db, earlier)
-  proof if old db.is_valid() { robots_can_follow(earlier, acted, field, user.id, now) }
+  // The `spec` lines never run. They keep the race as it was at each step, for the proof below.
+  was = access.race(db, code)
   robots.take_turns(edit db, code, edit race)
   db.races.put(code, race)  // `unseal` goes only by what's saved.
+  spec var played_round: Round? = none
   if access.unseal(db, code) is some(choices) {
-    proof if old db.is_valid() {
-      robots_chose_earlier(earlier, acted, race, field, user.id, now)
-    }
-
+    spec chosen = race
     playing.play_round(edit race, choices)
-    spec played = race
-    prove robots.robots_arent_last(played) and played.stage() is not :choosing
+    spec played_round = Round { chosen, choices, played: race }
     robots.take_turns(edit db, code, edit race)
-    proof if old db.is_valid() {
-      playing_follows_the_secrets(
-        db, code, earlier, acted, choices, played, race, field, user.id, now,
-      )
-      playing_keeps_the_rules(
-        earlier,
-        acted,
-        choices,
-        played,
-        race,
-        with_clock(earlier, race, now),
-        field,
-        user.id,
-        now,
-      )
-    }
-  } else {
-    proof if old db.is_valid() {
-      prove sealed_play.exits_are_judged_right(db, code, earlier, race)
-      waiting_keeps_the_rules(
-        earlier,
-        acted,
-        race,
-        with_clock(earlier, race, now),
-        field,
-        user.id,
-        now,
-      )
-    }
   }
 
-  if race.stage() != earlier.stage() {
+  spec answered = race
+  if race.stage() != was.stage() {
     race.stage_began = now
     race.tow_call = none
   }
 
-  spec settled = race
+  spec saved = race
   db.races.put(code, race)
-  proof if old db.is_valid() {
-    robots_seal_in_turn(old db, db, code, earlier, acted, settled, field, user.id, now)
-  }
-
   save_scores(edit db, code)
+
+  proof if old db.is_valid() {
+    call = Call { code, user_id: user.id, now, field: fair_cup.field_of(old db, was), was, acted }
+    robots_can_follow(call)
+    if played_round is some(round) {
+      robots_chose_earlier(call, round.chosen)
+      prove robots.robots_arent_last(round.played) and round.played.stage() is not :choosing
+      round_follows_the_secrets(call, db, round, answered)
+    } else {
+      prove sealed_play.exits_are_judged_right(db, code, was, answered)
+    }
+
+    call_keeps_the_rules(call, played_round, answered, saved)
+    robots_seal_in_turn(call, old db, db, saved)
+  }
 }
 
 // Does nothing unless this is a cup's race, and it's over.

@@ -5,13 +5,13 @@ import ../robots
 import ../rulebook
 
 // `cup` is the saved cup, and the caller may start its next race with those who are ready in it.
-spec fn may_start(db: State, saved: Cup, cup: CupWithRaces, user_id: Str, time: Moment) -> Bool {
+spec fn may_start(db: State, saved: Cup, cup: CupWithRaces, user_id: Str, now: Moment) -> Bool {
   cup.row == Cup { ..saved, roll_call: cup.row.roll_call }
     and db.races.row(cup.code) == cup.first
     and fair_cup.is_open_to(db, cup.code, saved, user_id)
     and every car in cup.first.drivers {
       cup.is_ready(car) == fair_cup.is_ready(saved, car, user_id)
-        and (cup.is_ready(car) or fair_cup.has_waited(saved, user_id, time))
+        and (cup.is_ready(car) or fair_cup.has_waited(saved, user_id, now))
     }
 }
 
@@ -39,7 +39,7 @@ spec fn has_started_race(
   after: State,
   code: Str,
   parked: Race,
-  time: Moment,
+  now: Moment,
 ) -> Bool {
   saved = after.races.row(code) else return false
   before.races.row(code) is none
@@ -52,7 +52,7 @@ spec fn has_started_race(
     and referee.is_scored(before, after, code)
     and if before.is_valid() {
       sound_race.is_sound(saved)
-        and fair_cup.starts_afresh(saved, time)
+        and fair_cup.starts_afresh(saved, now)
         and (every seat, car in parked.drivers { fair_cup.is_same_car(car, saved.drivers[seat]) })
         and robots.keeps_old_moves(after, before)
     }
@@ -65,26 +65,26 @@ proof fn later_race_keeps_the_rules(
   code: Str,
   parked: Race,
   user_id: Str,
-  time: Moment,
+  now: Moment,
 ) {
-  require before.cups.row(cup.code) is some(saved) and may_start(before, saved, cup, user_id, time)
+  require before.cups.row(cup.code) is some(saved) and may_start(before, saved, cup, user_id, now)
   require code.size >= 12
   require parked.host_id == cup.first.host_id and parked.first_of_cup == cup.code
   require parked.drivers.size >= 2 and are_entrants(parked.drivers, cup)
-  require has_started_race(before, after, code, parked, time)
+  require has_started_race(before, after, code, parked, now)
   require after.cups.differs_only_at(before.cups, cup.code)
-  require after.cups.row(cup.code) is some(now)
-    and now == Cup { ..cup.row, races: now.races, roll_call: none }
-    and now.races == cup.row.races + [code]
-  claim acts.is_fair_change(before, after, user_id, time)
+  require after.cups.row(cup.code) is some(row)
+    and row == Cup { ..cup.row, races: row.races, roll_call: none }
+    and row.races == cup.row.races + [code]
+  claim acts.is_fair_change(before, after, user_id, now)
 
   prove rulebook.broken_lock(before, after, user_id) is none
 
   if before.is_valid() {
     prove after.is_valid()
-    prove rulebook.broken_for_drivers(before, after, user_id, time) is none
+    prove rulebook.broken_for_drivers(before, after, user_id, now) is none
     prove rulebook.broken_for_rounds(before, after) is none
     prove rulebook.broken_for_secrets(before, after, user_id) is none
-    prove rulebook.broken_for_cups(before, after, user_id, time) is none
+    prove rulebook.broken_for_cups(before, after, user_id, now) is none
   }
 }

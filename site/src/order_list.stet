@@ -3,6 +3,7 @@ import ../../share/finish { Finish }
 import ../../share/running_order
 import ../../src/watching { RaceView }
 import ./car_art { CarIcon }
+import ./words
 
 // It draws nothing until the race is over, since the exits are secret until then.
 pub view OrderList(race: RaceView, round: Int) {
@@ -10,16 +11,14 @@ pub view OrderList(race: RaceView, round: Int) {
 
   exits = race.cars.map(car => car.exit else panic("a finished race shows every exit"))
   order = running_order.after(race.history[..round], exits)
+  positions = order.map(runner => runner.position)
 
   // The log reads out what's new in it, and every round's order arrives at once.
   <ol class="order" aria-label="The order after round {round}" aria-live="off">
     for runner in order {
       car = race.cars[runner.seat]
-      is_level = order.count(other => other.position == runner.position) > 1
       <li>
-        <span class="position">
-          if is_level { "=" } "{runner.position}"
-        </span>
+        <span class="position">{words.position(runner.position, positions)}</span>
         <CarIcon paint={car.paint}/>
         <span class="name">{car.name}</span>
         <span class="to-go">{to_go(runner.finish)}</span>

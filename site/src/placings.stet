@@ -2,16 +2,16 @@
 import ../../src/cup_view { Placing }
 import ../../src/watching { Car, RaceView }
 import ./car_art { CarIcon }
+import ./words
 
 pub view Placings(race: RaceView, placings: List<Placing>) {
+  positions = placings.map(placing => placing.position)
+
   <ol class="list placings" aria-label="Placings">
     for placing in placings.sorted_by(it => it.position) {
       car = race.cars.first_where(it => it.paint == placing.paint) else continue
-      is_level = placings.count(other => other.position == placing.position) > 1
       <li>
-        <span class="position">
-          if is_level { "=" } "{placing.position}"
-        </span>
+        <span class="position">{words.position(placing.position, positions)}</span>
         <CarIcon paint={car.paint}/>
         <div class="who"><strong>{car.name}</strong><small>{reason(car, placing)}</small></div>
         <strong class="gain">"+{placing.points}"</strong>

@@ -16,13 +16,14 @@ import ./result_panel { ResultPanel }
 import ./roadside { DistantTruck, RetireButton, TowTruck }
 import ./roll_call { ReadyWarning }
 import ./turn_panel { Control, TurnPanel, commands }
+import ./viewer
 import ./wheel { wheel }
 import ./words
 
 view RaceScreen(code: Text) at "/races/{code}" in Shell {
   live race = await Server.watching.show(code)
   live title = words.title(@race.host_name, @race.length)
-  live my_car = @race.cars.first_where(car => car.is_mine)
+  live my_car = viewer.my_car(@race)
   live is_driving = @race.stage is not :finished and @my_car?.place is some(:on(_))
   live steering = wheel(@race)
   var keys = shortcuts.Listener()
@@ -113,7 +114,7 @@ view RaceScreen(code: Text) at "/races/{code}" in Shell {
           <TurnPanel race={@race} car={car} intended={@steering.intended} on.use={use(value)}/>
         } else {
           <p class="alert">
-            if @my_car is none and @race.cup is some(cup) and cup.lines.any(line => line.is_mine) {
+            if @my_car is none and viewer.takes_part(@race) {
               "You’re sitting this race out. You keep your points."
             } else if @my_car is none {
               "You’re watching this race."

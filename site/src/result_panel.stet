@@ -7,6 +7,7 @@ import ../../src/watching { RaceView }
 import ./champion { Champion }
 import ./placings { Placings }
 import ./roll_call { RollCall }
+import ./viewer
 import ./words
 
 pub view ResultPanel(race: RaceView, on.replay) {
@@ -16,9 +17,6 @@ pub view ResultPanel(race: RaceView, on.replay) {
   } else {
     true
   }
-
-  live took_part = race.cars.any(car => car.is_mine)
-    or (race.cup is some(cup) and cup.lines.any(line => line.is_mine))
 
   <section class="card stack result" class.in-cup={race.cup is not none}>
     if race.cup is some(cup) and @is_the_end {
@@ -31,7 +29,7 @@ pub view ResultPanel(race: RaceView, on.replay) {
       <RollCall code={latest} cup={cup}/>
     }
     <div class="row">
-      if @is_the_end and @took_part {
+      if @is_the_end and viewer.takes_part(race) {
         <button
           class="primary"
           on.click={

@@ -4,6 +4,7 @@ import widgets/dialog
 import ../../src/cup_view { CupView }
 import ../../src/next_race { Waiting }
 import ./timer { Timer }
+import ./viewer
 import ./warning { Warning }
 import ./words
 
@@ -36,7 +37,7 @@ pub view RollCall(code: Text, cup: CupView) {
     <div class="alert">
       <p role="status">
         <span class="missing">"Race {cup.races.size + 1} is waiting for {names}."</span>
-        if waiting.offer is not :ready and cup.lines.any(line => line.is_mine) {
+        if waiting.offer is not :ready and viewer.is_in_field(cup) {
           <span>"You’re ready."</span>
         }
       </p>

@@ -13,3 +13,10 @@ pub fn listed(names: [Text]) -> Text {
 
 expect listed(["Ann"]) == "Ann"
 expect listed(["Ann", "Bo", "Cy"]) == "Ann, Bo and Cy"
+
+// A position that several cars share is written as in "=1". `all` has each car's.
+pub fn position(own: Int, all: [Int]) -> Text {
+  if all.count(other => other == own) > 1 { "={own}" } else { "{own}" }
+}
+
+expect [1, 2, 2].map(own => position(own, [1, 2, 2])) == ["1", "=2", "=2"]

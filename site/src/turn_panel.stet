@@ -1,20 +1,13 @@
 // Where a driver signals, and then seals their real move.
 import icons { Icon }
-import widgets/shortcuts { Command, KeyCaps }
+import widgets/shortcuts { KeyCaps }
 import ../../share/roundabout { Move }
 import ../../src/watching { Car, RaceView }
 import ./advice
 import ./drivers_panel { RivalsFibs }
+import ./keys { commands }
 import ./symbols { exit_icon, move_icon }
-
-pub type Control = steer(Move) | seal
-
-pub const commands: List<Command<Control>> = [
-  Command { id: Control.steer(:move_in), label: "Move in", keys: "1" },
-  Command { id: Control.steer(:stay), label: "Stay in lane", keys: "2" },
-  Command { id: Control.steer(:move_out), label: "Move out", keys: "3" },
-  Command { id: Control.seal, label: "Seal my move", keys: "s" },
-]
+import ./wheel { Control }
 
 pub view TurnPanel(race: RaceView, car: Car, intended: Move?, on.use: Control) {
   <section class="card stack turn">

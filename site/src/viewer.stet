@@ -11,3 +11,7 @@ pub fn is_in_field(cup: CupView) -> Bool { cup.lines.any(line => line.is_mine) }
 pub fn takes_part(race: RaceView) -> Bool {
   my_car(race) is not none or (race.cup is some(cup) and is_in_field(cup))
 }
+
+pub fn is_driving(race: RaceView) -> Bool {
+  race.stage is not :finished and my_car(race)?.place is some(:on(_))
+}

@@ -5,6 +5,8 @@ import ../../src/driving
 import ../../src/watching { Car, RaceView }
 import ./advice
 
+pub type Control = steer(Move) | seal
+
 pub helper wheel(race: RaceView) {
   // A move that hasn't been sealed yet, with the round that it was picked for.
   var picked: (Int, Move)? = none
@@ -19,9 +21,16 @@ pub helper wheel(race: RaceView) {
       @my_car?.signal
     }
 
+  pub fn use(control: Control) {
+    match control {
+      :steer(move) => steer(move)
+      :seal => seal()
+    }
+  }
+
   // Picking a move doesn't seal it. Otherwise a change of signal that came a moment too late would
   // spend a fib.
-  pub action steer(move: Move) {
+  action steer(move: Move) {
     overlap if running  // The page sends its mutations in order.
 
     car = @my_car else return
@@ -34,7 +43,7 @@ pub helper wheel(race: RaceView) {
     }
   }
 
-  pub action seal() {
+  action seal() {
     skip if running
 
     (some(car), some(move)) = (@my_car, @intended) else return

@@ -5,6 +5,8 @@
 
 :root {
   --radius: 12px;
+  --yellow: #ffd43b;
+  --ink: #14171c;
   --amber: #ffb400;
   --fib: #7a3fd1;
   --asphalt: #343a43;

@@ -10,4 +10,4 @@ h2 { font-size: 1.2rem }
 
 nav { --gap: 0.3rem }
 nav a { padding-inline: 0.5rem }
-nav a[aria-current] { background: #ffd43b; color: #14171c }
+nav a[aria-current] { background: var(--yellow); color: var(--ink) }

@@ -1,9 +1,9 @@
 .plate {
   padding: 0.1em 0.5em;
-  border: 3px solid #14171c;
+  border: 3px solid var(--ink);
   border-radius: 8px;
-  background: #ffd43b;
-  color: #14171c;
+  background: var(--yellow);
+  color: var(--ink);
   font: 800 1.3rem/1.6 ui-monospace, monospace;
   letter-spacing: 0.05em;
   user-select: all;

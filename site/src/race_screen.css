@@ -22,7 +22,7 @@ h1 { overflow-wrap: anywhere }
 /* A long name mustn't make the truck's warning cover the order. */
 .track:has(> :global(.order)) + .panels :global(.caller) { display: -webkit-box; overflow: hidden; -webkit-box-orient: vertical; -webkit-line-clamp: 2 }
 
-.race-number { position: absolute; top: 0.5rem; left: 0.5rem; margin: 0; padding: 0.1rem 0.7rem; border-radius: 1rem; background: #ffd43b; color: #14171c; font-size: 0.9rem; font-weight: 750 }
+.race-number { position: absolute; top: 0.5rem; left: 0.5rem; margin: 0; padding: 0.1rem 0.7rem; border-radius: 1rem; background: var(--yellow); color: var(--ink); font-size: 0.9rem; font-weight: 750 }
 
 /* Upright, the board leaves room for the tallest turn, so it keeps one size from step to step. A
    replay leaves room for a warning. */

@@ -1,9 +1,9 @@
 .result { position: relative; overflow: hidden; padding-top: 2.5rem; text-align: center }
 
 /* A checkered flag runs along the top. */
-.result::before { content: ""; position: absolute; inset: 0 0 auto; height: 20px; background: repeating-conic-gradient(#14171c 0 25%, white 0 50%) 0 0 / 20px 20px }
+.result::before { content: ""; position: absolute; inset: 0 0 auto; height: 20px; background: repeating-conic-gradient(var(--ink) 0 25%, white 0 50%) 0 0 / 20px 20px }
 
-.emblem { width: 4rem; height: 4rem; margin-inline: auto; padding: 0.9rem; border-radius: 50%; background: #ffd43b; color: #14171c; overflow: visible }
+.emblem { width: 4rem; height: 4rem; margin-inline: auto; padding: 0.9rem; border-radius: 50%; background: var(--yellow); color: var(--ink); overflow: visible }
 h2 { font-size: 1.8rem; overflow-wrap: anywhere }
 .row { justify-content: center }
 

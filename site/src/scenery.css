@@ -12,5 +12,5 @@
 .sign { color: white }
 .sign rect { fill: var(--sign); stroke: currentColor; stroke-width: 2.5 }
 .sign text { fill: currentColor; font-size: 16px; font-weight: 700; text-anchor: middle }
-.sign.mine { color: #14171c }
-.sign.mine rect { fill: #ffd43b; filter: drop-shadow(0 0 12px #ffe98a) }
+.sign.mine { color: var(--ink) }
+.sign.mine rect { fill: var(--yellow); filter: drop-shadow(0 0 12px #ffe98a) }

@@ -1,6 +1,6 @@
 .turn { --gap: 0.75rem; padding: 1rem }
 
-.sat-nav { display: flex; align-items: center; gap: 0.7rem; padding: 0.45rem 0.9rem; border-radius: var(--radius); background: #ffd43b; color: #14171c }
+.sat-nav { display: flex; align-items: center; gap: 0.7rem; padding: 0.45rem 0.9rem; border-radius: var(--radius); background: var(--yellow); color: var(--ink) }
 .sat-nav p { display: grid; margin: 0; line-height: 1.25 }
 .sat-nav small { color: inherit }
 .sat-nav strong { font-size: 1.15rem }
@@ -11,7 +11,7 @@ h2 { font-size: 1.2rem }
 
 .moves { display: grid; grid-template-columns: repeat(3, minmax(0, 1fr)); gap: 0.5rem }
 .move { position: relative; display: flex; flex-direction: column; justify-content: start; gap: 0.15rem; height: auto; padding: 0.6rem 0.25rem; white-space: normal }
-.move[aria-pressed=true] { background: var(--amber); color: #14171c; opacity: 1 }
+.move[aria-pressed=true] { background: var(--amber); color: var(--ink); opacity: 1 }
 .move.fib[aria-pressed=true] { background: var(--fib); color: white }
 .move .key { position: absolute; top: 0.3rem; left: 0.4rem }
 .move[aria-pressed=true] .key :global(kbd) { border-color: currentColor; background: none; color: inherit }

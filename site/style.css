@@ -33,6 +33,13 @@ h1, h2 { font-weight: 750; letter-spacing: -0.02em }
 /* Any sentence may have a driver's name in it. */
 p, .alert > span, dialog h2 { overflow-wrap: anywhere }
 
+/* The header's height. On a phone the look counts a bar at the foot too, which this page lacks. */
+.shell { --header: var(--look-bars) }
+
+@media (max-width: 48rem) {
+  .shell { --header: 3.25rem }
+}
+
 .brand { margin-inline: 0 auto; white-space: nowrap }
 .account { gap: 0; flex-wrap: nowrap }
 .account > :is(a, button) { padding-inline: 0.45rem }

@@ -9,11 +9,11 @@ import ./pieces { Piece }
 import ./scenery { Scenery }
 
 // The cars act out their turns again whenever `scene` changes. `children` is drawn under them.
-pub view Board(pieces: List<Piece>, scene: Text, my_exit: Exit?, children: view()) {
+pub view Board(pieces: List<Piece>, scene: Text, my_exit: Exit?, children: view(), ...svg) {
   live plans = pieces.map(piece => piece.plan())
   live outcomes = traffic.outcomes(@plans)
 
-  <svg class="board" viewBox="-360 -360 720 720" role="img" aria-label="The roundabout">
+  <svg class="board" viewBox="-360 -360 720 720" role="img" aria-label="The roundabout" ...>
     <Scenery my_exit={my_exit}/>
     children()
     for i, piece in pieces {

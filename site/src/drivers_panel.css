@@ -13,13 +13,13 @@
 .token { display: grid; place-items: center; width: 1.6rem; height: 1.6rem; border-radius: 50%; background: var(--fib); color: white }
 .token.spent { border: 1px dashed var(--muted-foreground); background: none }
 
-.rivals { display: flex; gap: 0.2rem; margin: 0; padding: 0; list-style: none; font-size: 0.65rem }
+.rivals { display: none; gap: 0.2rem; margin: 0; padding: 0; list-style: none; font-size: 0.65rem }
 .rivals li { display: grid; flex: 1 1 0; grid-template-columns: auto 1fr; align-items: center; gap: 0 0.15rem; min-width: 0; margin: 0 }
 .rivals small { grid-column: span 2; overflow: hidden; font-size: 0.75rem; font-weight: 600; line-height: 1.25; text-overflow: ellipsis; white-space: nowrap }
 .rivals .fibs { gap: 0.1rem }
 .rivals .token { width: 0.95rem; height: 0.95rem }
 
-/* Beside the board, the list of drivers is in sight, unless the window is too short. */
-@media (min-width: 56rem) and (min-height: 36rem) {
-  .rivals { display: none }
+/* On any other screen, the list of drivers is in sight. */
+@container small-screen (width > 0) {
+  .rivals { display: flex }
 }

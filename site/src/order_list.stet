@@ -6,7 +6,7 @@ import ./car_art { CarIcon }
 import ./words
 
 // It draws nothing until the race is over, since the exits are secret until then.
-pub view OrderList(race: RaceView, round: Int) {
+pub view OrderList(race: RaceView, round: Int, ...ol) {
   if race.stage is not :finished { return }
 
   exits = race.cars.map(car => car.exit else panic("a finished race shows every exit"))
@@ -14,7 +14,7 @@ pub view OrderList(race: RaceView, round: Int) {
   positions = order.map(runner => runner.position)
 
   // The log reads out what's new in it, and every round's order arrives at once.
-  <ol class="order" aria-label="The order after round {round}" aria-live="off">
+  <ol class="order" aria-label="The order after round {round}" aria-live="off" ...>
     for runner in order {
       car = race.cars[runner.seat]
       <li>

@@ -6,7 +6,7 @@ import ./board { Board, IslandText, Options }
 import ./pieces
 import ./viewer
 
-pub view RaceBoard(race: RaceView, replayed: Int?, intended: Move?) {
+pub view RaceBoard(race: RaceView, replayed: Int?, intended: Move?, ...svg) {
   live my_car = viewer.my_car(race)
   live shown = if replayed is some(round) {
     pieces.after_round(race, round)
@@ -14,7 +14,7 @@ pub view RaceBoard(race: RaceView, replayed: Int?, intended: Move?) {
     pieces.current(race)
   }
 
-  <Board pieces={@shown} scene="{race.round} {replayed else 0}" my_exit={@my_car?.exit}>
+  <Board pieces={@shown} scene="{race.round} {replayed else 0}" my_exit={@my_car?.exit} ...>
     if replayed is some(round) {
       <IslandText above="Round" main="{round}" below="Replay"/>
     } else {

@@ -39,10 +39,22 @@ view RaceScreen(code: Text) at "/races/{code}" in Shell {
 
   <title>{@title}</title>
   <FollowStarts race={@race}/>
-  <main class="race" on.mount={@keys.listen()}>
+  <main
+    class="race"
+    class.driving={viewer.is_driving(@race)}
+    class.with-order={@replay.round is not none and @race.stage is :finished}
+    on.mount={@keys.listen()}
+  >
     <div class="track" id="track">
-      <RaceBoard race={@race} replayed={@replay.round} intended={@steering.intended}/>
-      if @replay.round is some(round) { <OrderList race={@race} round={round}/> }
+      <RaceBoard
+        class="race-board"
+        race={@race}
+        replayed={@replay.round}
+        intended={@steering.intended}
+      />
+      if @replay.round is some(round) {
+        <OrderList class="replay-order" race={@race} round={round}/>
+      }
       if @race.cup is some(cup) { <p class="race-number">{race_title(@race, cup)}</p> }
     </div>
     <div class="panels">
@@ -61,7 +73,7 @@ view RacePanel(panel: Panel, race: RaceView, steering: wheel, replay: replayer) 
     :turn => <TurnOrNotice race={race} steering={steering}/>
     :signals | :exits => <DriversPanel race={race}/>
     :retire => if viewer.is_driving(race) { <RetireButton code={race.code}/> }
-    :cup_warnings => <CupWarnings race={race}/>
+    :cup_warnings => <CupWarnings race={race} is_replaying={replay.round is not none}/>
     :result => <ResultPanel race={race} on.replay={replay.play(1, race.history.size)}/>
     :cup => if race.cup is some(cup) { <CupPanel race={race} cup={cup}/> }
     :log => <LogPanel race={race} on.replay={replay.play(value, value)}/>
@@ -83,9 +95,13 @@ fn why_not_driving(race: RaceView) -> Str {
 }
 
 // This race is over, but its cup may be waiting for whoever is looking at it.
-view CupWarnings(race: RaceView) {
+view CupWarnings(race: RaceView, is_replaying: Bool) {
   if race.cup is some(cup) and not cup.is_over and cup.races.last() is some(latest) {
     <ReadyWarning code={latest} cup={cup}/>
-    if race.code != latest and cup.is_in_latest { <DistantTruck code={latest}/> }
+
+    // A long name mustn't make this cover a replay's order.
+    if race.code != latest and cup.is_in_latest {
+      <DistantTruck code={latest} is_short={is_replaying}/>
+    }
   }
 }

@@ -45,17 +45,25 @@ pub view TowTruck(race: RaceView) {
   }
 }
 
-// For a driver who is looking at an earlier race of their cup. `code` is its latest.
-pub view DistantTruck(code: Text) {
+// For a driver who is looking at an earlier race of their cup. `code` is its latest. If it
+// `is_short`, the caller's name is cut to fit.
+pub view DistantTruck(code: Text, is_short: Bool) {
   live truck = Server.towing.truck(code)
   live latest = Server.watching.show(code)
 
   (some(countdown), some(race)) = (@truck?.countdown, @latest) else return
 
-  if is_waiting_for_me(race) { <TowWarning race={race} countdown={countdown} has_link/> }
+  if is_waiting_for_me(race) {
+    <TowWarning race={race} countdown={countdown} has_link is_short={is_short}/>
+  }
 }
 
-view TowWarning(race: RaceView, countdown: Countdown, has_link: Bool = false) {
+view TowWarning(
+  race: RaceView,
+  countdown: Countdown,
+  has_link: Bool = false,
+  is_short: Bool = false,
+) {
   live is_for_me = is_waiting_for_me(race)
 
   // Someone who is sitting the race out is only in the cup's table.
@@ -74,7 +82,7 @@ view TowWarning(race: RaceView, countdown: Countdown, has_link: Bool = false) {
     <Icon name={icons.truck}/>
     <p role="alert">
       if @is_for_me { <strong>"You’re about to be towed!"</strong> }
-      <span class="caller">"{@caller} called the tow truck."</span>
+      <span class="caller" class.short={is_short}>"{@caller} called the tow truck."</span>
       if @is_for_me {
         <span>
           if race.stage is :choosing { "Seal your move to stay in." } else { "Signal to stay in." }

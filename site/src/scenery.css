@@ -14,3 +14,11 @@
 .sign text { fill: currentColor; font-size: 16px; font-weight: 700; text-anchor: middle }
 .sign.mine { color: var(--ink) }
 .sign.mine rect { fill: var(--yellow); filter: drop-shadow(0 0 12px #ffe98a) }
+
+/* A race's small board needs larger signs, which are drawn a little nearer its center so that they
+   fit. */
+@container small-screen (width > 0) {
+  .sign { scale: 0.98 }
+  .sign > rect { scale: 1.24 1 }
+  .sign text { font-size: 24.5px; letter-spacing: -0.03em }
+}

@@ -22,8 +22,9 @@ h2 { font-size: 1.2rem }
 
 .seal { width: 100%; min-height: 3rem; font-size: 1.05rem }
 
-/* A phone has to fit the board and all of this panel, which race_screen.css leaves 17rem for. */
-@media (width < 56rem) or (height < 36rem) {
+/* A phone has to fit the board and all of this panel, which race_screen.css leaves
+   --tallest-turn for. */
+@container small-screen (width > 0) {
   .turn { --gap: 0.3rem; padding: 0.4rem 0.5rem }
 
   .sat-nav { gap: 0.4rem; padding: 0.1rem 0.6rem }

@@ -41,6 +41,7 @@ There are none.
 - The inner lane has 8 spaces, and the outer lane has 16. The exits are on the outer lane.
 - The cars start in a queue on the outer lane. In a single race, or a cup's first, a random one is at the back.
 - Each car is dealt an exit that's 7, 8 or 9 rounds away on a clear road, at random, and two drivers may have the same one.
+- An exit is taken by moving out from the outer space beside it. Whoever takes an exit that isn't theirs is out of the race.
 - A driver can change their signal until the last one is in. A signal or a move has to follow the road.
 - Robots signal and choose before any person does, and go only by what a person in their seat would know.
 - A fib is spent when its round is played, even if the car stalls.
@@ -56,6 +57,7 @@ There are none.
 - Nobody ever moves for a driver who doesn't answer, and nobody is towed automatically.
 - The truck can be called once a minute has passed since the drivers were asked to signal or to choose. The call covers everyone whom the race is waiting for.
 - The people in rule 12 can call it and tow while the race isn't waiting for them, even if they've retired, been towed or taken a wrong exit.
+- From one minute after a call, they may tow anyone whom it covers and who still hasn't taken their turn.
 - A call ends when the last signal is in, the round is played or the race ends. Otherwise it lapses three minutes after it was made. Calling while one stands changes nothing.
 
 ### Cups
@@ -77,7 +79,7 @@ There are none.
 
 ### Warnings
 - Everyone who is looking at a race sees who called the truck for it, and its countdown. Between a cup's races, everyone sees the countdown to the next.
-- The warning of rule 18 stays until it's answered or its threat has passed, and doesn't scroll the page. Someone who isn't ready has "Ready" in it. A driver who is about to be towed has a link in it to the race that's waiting, if they're looking at an earlier one, where nobody else is told of the truck.
+- The warning of rule 18 stays until it's answered or its threat has passed, and doesn't scroll the page. Someone who isn't ready has "Ready" in it. A driver who is about to be towed, and is looking at an earlier race, has a link in it to the one that's waiting, and isn't taken there automatically. Nobody else is told of the truck on an earlier race.
 - A dialog can hide that warning, so it's repeated by a toast, for ten seconds, over each dialog that's open or that they open.
 
 ### A race's screen
@@ -87,6 +89,7 @@ There are none.
 - When a race starts, everyone who is looking at its lobby is scrolled to the top, where the whole roundabout is in view. Signals and rounds don't scroll the page.
 - When a cup's later race starts, everyone who is looking at the result before it is taken there. Someone who is looking at an earlier race is taken there only if they're driving in it.
 - Each of a cup's races says which it is, and shows the table as it stands now, in the order that would decide the champion. Its result says why each car placed where it did, and the last one celebrates the champion.
+- A whole turn, in rule 20, is the roundabout, my exit, my moves, my rivals' fibs and the button that seals.
 - On a phone that's on its side, the roundabout stays put beside the panels. On any small screen its signs are larger, and a forecast that's too long for one line is cut short.
 
 ### The first screen
